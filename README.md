@@ -1,0 +1,3 @@
+# Dropping products from stores
+
+An HTTP service that reviews proposals to stop selling products in particular stores.
