@@ -1,6 +1,7 @@
 // The routes that load and show the retailer's data.
 import server/http { Request, Response, SignedIn }
 import server/verbs { Verbs }
+import ./access
 import ./catalog { Code, Store }
 import ./state { database }
 
@@ -10,7 +11,8 @@ pub fn add_routes(edit router: http.Router<Text>) {
 }
 
 fn put_store(caller: SignedIn<Text>, request: Request, id: Code, store: Store) -> Response {
-  database.write(request, caller, (state, _) => {
+  database.write(request, caller, (state, tx) => {
+    access.require_role(state, tx, :steward)
     state.stores.put(id, store)
     http.json_of(200, store)
   })

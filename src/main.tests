@@ -1,17 +1,49 @@
 // These tests run the real server on a simulated network, disk and clock.
-import server/scenarios { TestClient, anonymous, as_user }
+import server/scenarios { anonymous, as_user }
+import ./scenes { hire, is_refused, log_in, server_settings }
 
-fn sign_up(name: Str) -> TestClient {
-  as_user(name).with_login(anonymous().post("/join", "name={name}&password={name}+password", :form))
+with scenarios
+
+fn with_server(scene: fn()) { scenarios.run(main, settings: server_settings, scene) }
+
+const leeds = `{"name":"Leeds","region":"north"}`
+
+test "a store needs a plain id, a name and a region" {
+  with_server(() => {
+    sam = hire(log_in("admin"), "sam", `{"role":"steward"}`)
+    expect sam.put("/stores/leeds", leeds).body == leeds
+    expect sam.put("/stores/le%20eds", leeds).status() == 404
+    expect sam.put("/stores/leeds", `{"name":" ","region":"north"}`).status() == 400
+    expect anonymous().put("/stores/leeds", leeds).status() == 401
+  })
 }
 
-test "a store needs a plain id, a name and a region" with scenarios {
-  scenarios.run(main, () => {
-    ann = sign_up("ann")
-    leeds = `{"name":"Leeds","region":"north"}`
-    expect ann.put("/stores/leeds", leeds).body == leeds
-    expect ann.put("/stores/le%20eds", leeds).status() == 404
-    expect ann.put("/stores/leeds", `{"name":" ","region":"north"}`).status() == 400
-    expect anonymous().put("/stores/leeds", leeds).status() == 401
+test "an admin gives out jobs, and can shut someone out" {
+  with_server(() => {
+    admin = log_in("admin")
+    pat = hire(admin, "pat", `{"role":"planner"}`)
+    path = "/people/{pat.get("/people").text_at("items.1.id")}"
+    expect is_refused(pat.put("/stores/leeds", leeds), 403, "wrong_role")
+    expect is_refused(admin.put("/stores/leeds", leeds), 403, "wrong_role")
+    expect pat.put("{path}/job", `{"role":"steward"}`).status() == 403
+    expect admin.put("{path}/job", `{"role":"regional_manager"}`).status() == 400
+    expect admin.put("{path}/job", `{"role":"planner","areas":["north"]}`).status() == 400
+    expect admin.put("/people/nobody/job", `{"role":"steward"}`).status() == 404
+
+    expect admin.put("{path}/job", `{"role":"steward"}`).status() == 200
+    expect pat.put("/stores/leeds", leeds).status() == 200
+
+    expect admin.delete(path).status() == 204
+    expect pat.put("/stores/leeds", leeds).status() == 401
+  })
+}
+
+test "a person can replace the password that the admin chose" {
+  with_server(() => {
+    pat = hire(log_in("admin"), "pat", `{"role":"planner"}`)
+    reply = pat.post("/password", `{"old_password":"pat password","password":"only mine now"}`)
+    expect as_user("pat").with_login(reply).get("/people").status() == 200
+    expect pat.get("/people").status() == 401
+    expect anonymous().post("/login", "name=pat&password=pat+password", :form).status() == 401
   })
 }

@@ -2,9 +2,16 @@
 import server/saved_state { Tx }
 import server/store
 import ./catalog { Store }
+import ./people { Job }
 
-pub type State { pub stores: store.Table<Text, Store> = store.Table() }
+pub type State {
+  pub jobs: store.Table<Text, Job> = store.Table(),  // by account id
+  pub stores: store.Table<Text, Store> = store.Table(),
+}
+
 pub State is store.Tables
+
+pub const admin_role = 1
 
 pub const database = saved_state.Database<State>.new()
 
@@ -13,9 +20,13 @@ pub State is saved_state.Stored {
 
   fn rules(before: State, after: State, edit tx: Tx) {
     // A new table won't compile until it's listed here. Give it a rule, or write `name: _`.
-    State { stores } = after
+    State { jobs, stores } = after
 
-    stores_remain = stores.all_changes(before.stores, (id, _, _) => stores.has(id))
-    tx.guard_rule("a store is never deleted", stores_remain)
+    only_admins = jobs.all_changes(before.jobs, (_, _, _) => tx.role >= admin_role)
+    tx.guard_rule("only an admin gives out jobs", only_admins)
+
+    is_steward = before.jobs.get(tx.user_id)?.role == :steward
+    only_stewards = stores.all_changes(before.stores, (id, _, _) => is_steward and stores.has(id))
+    tx.guard_rule("only a steward edits the catalog, and nothing in it is deleted", only_stewards)
   }
 }
