@@ -12,3 +12,15 @@ pub type Name = Text where not it.is_blank() and it.size <= 200, "must be 1 to 2
 
 pub data Store { name: Name, region: Code }
 pub Store is Json
+
+// Something that shoppers come for, such as infant formula, which any of several products may meet.
+pub data Need { name: Name, is_essential: Bool }
+pub Need is Json
+
+pub type Money = Decimal(2)
+pub type Price = Money where 0 <= it <= 100_000
+pub type Codes = Set<Code> where it.size <= 20, "may have at most 20 items"
+
+// `needs` has no default, so that an update which forgets it can't erase an essential need.
+pub data Product { name: Name, category: Code, price: Price, cost: Price, needs: Codes }
+pub Product is Json

@@ -10,6 +10,7 @@ import server/members
 import server/saved_state
 import ./accounts
 import ./catalog_routes
+import ./refusals
 import ./state { admin_role, database }
 
 fn add_routes(edit router: http.Router<Text>) {
@@ -44,7 +45,7 @@ fn main() {
         port,
         http_config,
         sign_in,
-        http.coded_errors,
+        refusals.respond,
         add_routes,
         store: database.upkeep(),
       )
