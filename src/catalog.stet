@@ -1,5 +1,6 @@
 // The facts that the retailer supplies about its stores and products.
 import json { Json }
+import time
 
 const code_characters = ascii_set_where(c => c is 'a'..='z' | 'A'..='Z' | '0'..='9' | '-' | '_')
 
@@ -24,3 +25,20 @@ pub type Codes = Set<Code> where it.size <= 20, "may have at most 20 items"
 // `needs` has no default, so that an update which forgets it can't erase an essential need.
 pub data Product { name: Name, category: Code, price: Price, cost: Price, needs: Codes }
 pub Product is Json
+
+pub type Share = Decimal(4) where 0 <= it <= 1
+
+// The share of a product's shoppers who would switch to each alternative if it were gone. The rest
+// would buy nothing.
+pub type Shares = Map<Code, Share>
+  where it.size <= 20 and it.values().sum(share => share.units) <= whole_share,
+    "may have at most 20 alternatives, whose shares add up to at most 1"
+
+// A share of 1, in a Share's units.
+pub const whole_share = 10_000
+
+pub type Units = Int where 0 <= it <= 1_000_000
+
+// One product in one store. `stock` includes what's on order.
+pub data Listing { yearly_units: Units, stock: Units, last_sold: time.Date? = none }
+pub Listing is Json

@@ -2,10 +2,11 @@
 import error
 import format
 import json { Json }
+import time
 import server/http { Request, Response, SignedIn }
 import server/verbs { Verbs }
 import ./access
-import ./catalog { Code, Need, Product, Store }
+import ./catalog { Code, Listing, Need, Product, Shares, Store, Units }
 import ./paging { Page, Wanted }
 import ./refusals
 import ./state { database }
@@ -23,6 +24,14 @@ pub fn add_routes(edit router: http.Router<Text>) {
   router.write("PUT /products/:id", put_product)
   router.read("GET /products", list_products)
   router.read("GET /products/:id", show_product)
+
+  router.write("PUT /products/:id/shares", put_shares)
+  router.read("GET /products/:id/shares", show_shares)
+
+  router.read("GET /stores/:id/listings", list_listings)
+  router.with(http.Options { max_body: 2_000_000 }, group => {
+    group.write("POST /stores/:id/listings", save_listings)
+  })
 }
 
 // A row's fields, with its id beside them.
@@ -82,4 +91,78 @@ fn list_products(_: SignedIn<Text>, request: Request, wanted: Wanted) -> Page<En
 
 fn show_product(_: SignedIn<Text>, id: Code) -> Entry<Product> {
   entry(id, error.found(database.state().products.get(id)))
+}
+
+data SharesBody is Json { shares: Shares }
+
+fn put_shares(caller: SignedIn<Text>, request: Request, id: Code, body: SharesBody) -> Response {
+  database.write(request, caller, (state, tx) => {
+    access.require_role(state, tx, :steward)
+    if not state.products.has(id) { fail error.not_found() }
+    if body.shares.has(id) {
+      fail error.new(422, "a product can't be its own alternative", code: "own_alternative")
+    }
+
+    for alternative, _ in body.shares {
+      if not state.products.has(alternative) { fail refusals.unknown("product", alternative) }
+    }
+
+    state.shares.put(id, body.shares)
+    http.json_of(200, body)
+  })
+}
+
+fn show_shares(_: SignedIn<Text>, id: Code) -> SharesBody {
+  state = database.state()
+  if not state.products.has(id) { fail error.not_found() }
+  SharesBody { shares: state.shares.get(id) else Map() }
+}
+
+data Figures is Json { yearly_units: Units, stock: Units, last_sold: time.Date? = none }
+type FiguresByProduct = Map<Code, Figures> where it.size <= 5_000, "may have at most 5,000 products"
+data ListingsBody is Json { listings: FiguresByProduct }
+
+// Adds or updates the listings that are sent, and leaves the store's others as they are.
+fn save_listings(
+  caller: SignedIn<Text>,
+  request: Request,
+  id: Code,
+  body: ListingsBody,
+) -> Response {
+  database.write(request, caller, (state, tx) => {
+    access.require_role(state, tx, :steward)
+    if not state.stores.has(id) { fail error.not_found() }
+    for product, figures in body.listings {
+      if not state.products.has(product) { fail refusals.unknown("product", product) }
+
+      // A store's own date may be a day ahead of UTC.
+      if figures.last_sold is some(day) and day > time.date(tx.now + 24h) {
+        refusal = error.new(422, "last_sold is in the future", code: "future_sale")
+        fail refusals.about(refusal, [("product", product)])
+      }
+
+      var listing = state.listings.get((id, product)) else Listing { yearly_units: 0, stock: 0 }
+      listing.yearly_units = figures.yearly_units
+      listing.stock = figures.stock
+      listing.last_sold = figures.last_sold else listing.last_sold
+      state.listings.put((id, product), listing)
+    }
+
+    http.empty(204)
+  })
+}
+
+fn list_listings(
+  _: SignedIn<Text>,
+  request: Request,
+  id: Code,
+  wanted: Wanted,
+) -> Page<Entry<Listing>> {
+  database.read(request, state => {
+    if not state.stores.has(id) { fail error.not_found() }
+    listings = state.listings.all().under(id)
+    paging.reply(
+      listings.page(wanted.from, wanted.limit, ((_, product), row) => entry(product, row))
+    )
+  })
 }

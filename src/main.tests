@@ -1,6 +1,6 @@
 // These tests run the real server on a simulated network, disk and clock.
 import server/scenarios { anonymous, as_user }
-import ./scenes { hire, is_refused, log_in, server_settings }
+import ./scenes { hire, is_refused, load_catalog, log_in, server_settings, set_figures }
 
 with scenarios
 
@@ -75,5 +75,46 @@ test "a product can only meet needs that exist" {
     expect sam.put("/products/whole", milk).status() == 200
     expect sam.get("/products/whole").json_at("price") == "1.20"
     expect sam.get("/products").text_at("items.0.needs.0") == "milk"
+  })
+}
+
+test "shares are for other products that exist, and add up to at most 1" {
+  with_server(() => {
+    sam = hire(log_in("admin"), "sam", `{"role":"steward"}`)
+    load_catalog(sam)
+    path = "/products/mint/shares"
+    expect sam.put(path, `{"shares":{"green":0.6,"black":0.4001}}`).status() == 400
+    expect sam.put(path, `{"shares":{"green":1.2,"black":-0.5}}`).status() == 400
+    expect sam.put(path, `{"shares":{"green":0.6,"green":0.1}}`).status() == 400
+    expect is_refused(sam.put(path, `{"shares":{"mint":0.5}}`), 422, "own_alternative")
+    expect is_refused(sam.put(path, `{"shares":{"chai":0.5}}`), 422, "unknown_product")
+    expect sam.get(path).body == `{"shares":{}}`
+
+    expect sam.put(path, `{"shares":{"green":0.6,"black":0.4}}`).status() == 200
+    expect sam.get(path).body == `{"shares":{"green":0.6000,"black":0.4000}}`
+  })
+}
+
+test "a batch of listings is saved whole or not at all, and keeps the last sale's date" {
+  with_server(() => {
+    sam = hire(log_in("admin"), "sam", `{"role":"steward"}`)
+    load_catalog(sam)
+    path = "/stores/leeds/listings"
+    batch =
+      `{"listings":{"black":{"yearly_units":1,"stock":1},"chai":{"yearly_units":1,"stock":1}}}`
+    expect is_refused(sam.post(path, batch), 422, "unknown_product")
+    expect sam.get(path).int_at("items.0.stock") == 100 and sam.get(path).int_at("items.size") == 5
+
+    // The simulated date is 1 March 2027.
+    sold = `{"yearly_units":5,"stock":6,"last_sold":"2027-03-02"}`
+    expect is_refused(
+      set_figures(sam, "leeds", "black", sold.replace("-02", "-03")),
+      422,
+      "future_sale",
+    )
+    expect set_figures(sam, "leeds", "black", sold).status() == 204
+    expect set_figures(sam, "leeds", "black", `{"yearly_units":7,"stock":8}`).status() == 204
+    black = sam.get(path)
+    expect black.int_at("items.0.stock") == 8 and black.text_at("items.0.last_sold") == "2027-03-02"
   })
 }

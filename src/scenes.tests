@@ -18,3 +18,42 @@ pub fn hire(admin: TestClient, name: Str, job: Str) -> TestClient {
 pub fn is_refused(reply: Reply, status: Int, code: Str) -> Bool {
   reply.status() == status and reply.text_at("error") == code
 }
+
+// Loads a small retailer. Leeds is in the north and Bath in the south, and both sell two kinds of
+// formula, which is essential, and three teas. Half of green tea's shoppers would switch to mint,
+// and a fifth to black.
+pub fn load_catalog(steward: TestClient) {
+  rows = [
+    ("/stores/leeds", `{"name":"Leeds","region":"north"}`),
+    ("/stores/bath", `{"name":"Bath","region":"south"}`),
+    ("/needs/formula", `{"name":"Infant formula","is_essential":true}`),
+    ("/needs/tea", `{"name":"Tea","is_essential":false}`),
+    (
+      "/products/powder",
+      `{"name":"Powder","category":"baby","price":12,"cost":8,"needs":["formula"]}`,
+    ),
+    (
+      "/products/liquid",
+      `{"name":"Liquid","category":"baby","price":15,"cost":9,"needs":["formula"]}`,
+    ),
+    (
+      "/products/green",
+      `{"name":"Green","category":"drinks","price":3,"cost":1.5,"needs":["tea"]}`,
+    ),
+    ("/products/mint", `{"name":"Mint","category":"drinks","price":2.5,"cost":1,"needs":["tea"]}`),
+    ("/products/black", `{"name":"Black","category":"drinks","price":2,"cost":1,"needs":["tea"]}`),
+    ("/products/green/shares", `{"shares":{"mint":0.5,"black":0.2}}`),
+  ]
+
+  for (path, body) in rows { expect steward.put(path, body).status() == 200 }
+  for store in ["leeds", "bath"] {
+    for product in ["powder", "liquid", "green", "mint", "black"] {
+      expect set_figures(steward, store, product, `{"yearly_units":730,"stock":100}`).status()
+        == 204
+    }
+  }
+}
+
+pub fn set_figures(steward: TestClient, store: Str, product: Str, figures: Str) -> Reply {
+  steward.post("/stores/{store}/listings", "\{\"listings\":\{\"{product}\":{figures}}}")
+}

@@ -1,7 +1,7 @@
 // The stored data, and the rules that every change to it has to follow.
 import server/saved_state { Tx }
 import server/store
-import ./catalog { Need, Product, Store }
+import ./catalog { Listing, Need, Product, Shares, Store }
 import ./people { Job }
 
 pub type State {
@@ -9,6 +9,8 @@ pub type State {
   pub stores: store.Table<Text, Store> = store.Table(),
   pub needs: store.Table<Text, Need> = store.Table(),
   pub products: store.Table<Text, Product> = store.Table(),
+  pub shares: store.Table<Text, Shares> = store.Table(),             // by product
+  pub listings: store.Table<(Text, Text), Listing> = store.Table(),  // by store and product
 }
 
 pub State is store.Tables
@@ -22,7 +24,7 @@ pub State is saved_state.Stored {
 
   fn rules(before: State, after: State, edit tx: Tx) {
     // A new table won't compile until it's listed here. Give it a rule, or write `name: _`.
-    State { jobs, stores, needs, products } = after
+    State { jobs, stores, needs, products, shares, listings } = after
 
     only_admins = jobs.all_changes(before.jobs, (_, _, _) => tx.role >= admin_role)
     tx.guard_rule("only an admin gives out jobs", only_admins)
@@ -31,6 +33,13 @@ pub State is saved_state.Stored {
     only_stewards = stores.all_changes(before.stores, (id, _, _) => is_steward and stores.has(id))
       and needs.all_changes(before.needs, (id, _, _) => is_steward and needs.has(id))
       and products.all_changes(before.products, (id, _, _) => is_steward and products.has(id))
+      and shares.all_changes(before.shares, (id, _, _) => is_steward and shares.has(id))
     tx.guard_rule("only a steward edits the catalog, and nothing in it is deleted", only_stewards)
+
+    listings_are_known = listings.all_changes(before.listings, (key, _, _) => {
+      listings.has(key) and stores.has(key.0) and products.has(key.1)
+    })
+
+    tx.guard_rule("a listing has a store and a product, and is never deleted", listings_are_known)
   }
 }
