@@ -39,6 +39,20 @@ pub const whole_share = 10_000
 
 pub type Units = Int where 0 <= it <= 1_000_000
 
+// What is to become of a listing. Each text is the id of the case that decides it.
+pub type Fate = staying | proposed(Text)
+
+pub fn Fate.case_id(self) -> Text? {
+  match self {
+    :staying => none
+    :proposed(id) => id
+  }
+}
+
 // One product in one store. `stock` includes what's on order.
-pub data Listing { yearly_units: Units, stock: Units, last_sold: time.Date? = none }
-pub Listing is Json
+pub data Listing {
+  yearly_units: Units,
+  stock: Units,
+  last_sold: time.Date? = none,
+  fate: Fate = :staying,
+}

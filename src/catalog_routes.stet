@@ -152,17 +152,30 @@ fn save_listings(
   })
 }
 
+data ListingView is Json { product: Text, figures: format.Flat<Figures>, status: Text, case: Text? }
+
+fn listing_view(product: Str, listing: Listing) -> ListingView {
+  Listing { yearly_units, stock, last_sold, fate } = listing
+  status = match fate {
+    :staying => "staying"
+    :proposed(_) => "proposed"
+  }
+
+  figures = format.Flat(Figures { yearly_units, stock, last_sold })
+  ListingView { product, figures, status, case: fate.case_id() }
+}
+
 fn list_listings(
   _: SignedIn<Text>,
   request: Request,
   id: Code,
   wanted: Wanted,
-) -> Page<Entry<Listing>> {
+) -> Page<ListingView> {
   database.read(request, state => {
     if not state.stores.has(id) { fail error.not_found() }
     listings = state.listings.all().under(id)
     paging.reply(
-      listings.page(wanted.from, wanted.limit, ((_, product), row) => entry(product, row))
+      listings.page(wanted.from, wanted.limit, ((_, product), row) => listing_view(product, row))
     )
   })
 }

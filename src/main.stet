@@ -9,6 +9,7 @@ import server/http
 import server/members
 import server/saved_state
 import ./accounts
+import ./case_routes
 import ./catalog_routes
 import ./refusals
 import ./state { admin_role, database }
@@ -16,6 +17,7 @@ import ./state { admin_role, database }
 fn add_routes(edit router: http.Router<Text>) {
   accounts.add_routes(edit router)
   catalog_routes.add_routes(edit router)
+  case_routes.add_routes(edit router)
   router.health("/healthz", () => true)
 }
 

@@ -1,6 +1,6 @@
 // These tests run the real server on a simulated network, disk and clock.
 import server/scenarios { anonymous, as_user }
-import ./scenes { hire, is_refused, load_catalog, log_in, server_settings, set_figures }
+import ./scenes { hire, is_refused, load_catalog, log_in, server_settings, set_figures, set_up }
 
 with scenarios
 
@@ -116,5 +116,44 @@ test "a batch of listings is saved whole or not at all, and keeps the last sale'
     expect set_figures(sam, "leeds", "black", `{"yearly_units":7,"stock":8}`).status() == 204
     black = sam.get(path)
     expect black.int_at("items.0.stock") == 8 and black.text_at("items.0.last_sold") == "2027-03-02"
+  })
+}
+
+test "a product in a store is in one case at a time" {
+  with_server(() => {
+    team = set_up()
+    case = team.propose(["leeds/green", "bath/green"])
+    expect team.steward.get(case).text_at("stage") == "in_review"
+    expect team.status_of("leeds", "green") == "proposed"
+
+    refused = team.try_proposing(["leeds/mint", "bath/green"])
+    expect is_refused(refused, 409, "in_another_case")
+      and "/cases/{refused.text_at("case")}" == case
+    expect team.status_of("leeds", "mint") == "staying"
+    expect is_refused(team.try_proposing(["leeds/mint", "leeds/mint"]), 422, "repeated_line")
+    expect is_refused(team.try_proposing(["york/mint"]), 422, "not_listed")
+    expect team.try_proposing([]).status() == 400
+
+    // New figures don't take it out of its case.
+    _ = set_figures(team.steward, "leeds", "green", `{"yearly_units":1,"stock":1}`)
+    expect team.status_of("leeds", "green") == "proposed"
+  })
+}
+
+test "a case's author or an admin can withdraw it, which frees its products" {
+  with_server(() => {
+    team = set_up()
+    first = team.propose(["leeds/green"])
+    other_planner = hire(team.admin, "pia", `{"role":"planner"}`)
+    expect is_refused(other_planner.post("{first}/withdraw", `{}`), 403, "not_author")
+    withdrawn = team.planner.post("{first}/withdraw", `{"comment":"Too soon"}`)
+    expect withdrawn.text_at("history.1.comment") == "Too soon"
+
+    second = team.propose(["leeds/green"])
+    expect is_refused(team.planner.post("{first}/withdraw", `{}`), 409, "wrong_stage")
+    expect "/cases/{team.planner.get("/cases").text_at("items.0.id")}" == second
+    expect team.planner.get("/cases?stage=withdrawn").int_at("items.size") == 1
+    expect team.admin.post("{second}/withdraw", `{}`).status() == 200
+    expect team.status_of("leeds", "green") == "staying"
   })
 }

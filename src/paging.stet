@@ -3,7 +3,7 @@ import json { Json }
 import server/http
 import server/store
 
-type PageSize = Int where 1 <= it <= 1_000
+pub type PageSize = Int where 1 <= it <= 1_000
 
 // `from` is the previous page's `next`.
 pub data Wanted is http.Query { from: Text = "", limit: PageSize = 100 }

@@ -1,4 +1,5 @@
 // Helpers for the tests that run the real server on a simulated network, disk and clock.
+import json
 import server/scenarios { Reply, TestClient, anonymous, as_user }
 
 pub const server_settings: [Str] = ["ADMIN_NAME=admin", "ADMIN_PASSWORD=admin password"]
@@ -56,4 +57,43 @@ pub fn load_catalog(steward: TestClient) {
 
 pub fn set_figures(steward: TestClient, store: Str, product: Str, figures: Str) -> Reply {
   steward.post("/stores/{store}/listings", "\{\"listings\":\{\"{product}\":{figures}}}")
+}
+
+// The people at the small retailer.
+pub data Team { admin: TestClient, steward: TestClient, planner: TestClient }
+
+pub fn set_up() -> Team {
+  admin = log_in("admin")
+  steward = hire(admin, "sam", `{"role":"steward"}`)
+  load_catalog(steward)
+  Team { admin, steward, planner: hire(admin, "pat", `{"role":"planner"}`) }
+}
+
+// Each line is written as "store/product". The stock has 10 days to sell.
+pub fn Team.try_proposing(self, lines: [Str]) -> Reply {
+  items = lines.map(line => {
+    (store, product) = line.cut('/')
+    json.object().put("store", store).put("product", product else panic("no slash")).finish()
+  })
+
+  @planner.post(
+    "/cases",
+    "\{\"title\":\"Trim\",\"sell_down_days\":10,\"lines\":[{items.join(",")}]}",
+  )
+}
+
+// Returns the new case's path.
+pub fn Team.propose(self, lines: [Str]) -> Text {
+  reply = @try_proposing(lines)
+  expect reply.status() == 201
+  "/cases/{reply.text_at("id")}"
+}
+
+pub fn Team.status_of(self, store: Str, product: Str) -> Text {
+  page = @planner.get("/stores/{store}/listings")
+  for at in 0..page.int_at("items.size") {
+    if page.text_at("items.{at}.product") == product { return page.text_at("items.{at}.status") }
+  }
+
+  panic("the store doesn't list it")
 }

@@ -1,7 +1,8 @@
 // The stored data, and the rules that every change to it has to follow.
 import server/saved_state { Tx }
 import server/store
-import ./catalog { Listing, Need, Product, Shares, Store }
+import ./cases { Case, may_follow }
+import ./catalog { Fate, Listing, Need, Product, Shares, Store }
 import ./people { Job }
 
 pub type State {
@@ -11,6 +12,7 @@ pub type State {
   pub products: store.Table<Text, Product> = store.Table(),
   pub shares: store.Table<Text, Shares> = store.Table(),             // by product
   pub listings: store.Table<(Text, Text), Listing> = store.Table(),  // by store and product
+  pub cases: store.Table<Text, Case> = store.Table(),
 }
 
 pub State is store.Tables
@@ -24,7 +26,7 @@ pub State is saved_state.Stored {
 
   fn rules(before: State, after: State, edit tx: Tx) {
     // A new table won't compile until it's listed here. Give it a rule, or write `name: _`.
-    State { jobs, stores, needs, products, shares, listings } = after
+    State { jobs, stores, needs, products, shares, listings, cases } = after
 
     only_admins = jobs.all_changes(before.jobs, (_, _, _) => tx.role >= admin_role)
     tx.guard_rule("only an admin gives out jobs", only_admins)
@@ -41,5 +43,42 @@ pub State is saved_state.Stored {
     })
 
     tx.guard_rule("a listing has a store and a product, and is never deleted", listings_are_known)
+
+    stages_in_order =
+      cases.all_changes(before.cases, (_, earlier, later) => is_step(earlier, later))
+    tx.guard_rule("a case goes through its stages in order", stages_in_order)
+
+    // Both tables say what is leaving, so a change to either has to agree with the other.
+    fates_match = listings.all_changes(before.listings, (_, earlier, later) => {
+      (was, fate) = (earlier?.fate else :staying, later?.fate else :staying)
+      was == fate
+        or (after.case_gives(was.case_id(), fate) and after.case_gives(fate.case_id(), fate))
+    })
+      and cases.all_changes(before.cases, (id, earlier, later) => {
+        earlier?.stage == later?.stage or (later is some(case) and after.lines_match(id, case))
+      })
+
+    tx.guard_rule("a listing's fate follows its case's stage", fates_match)
   }
+}
+
+// A case starts in review and is never deleted. What was proposed stays as it is, and so does all
+// of a closed case.
+fn is_step(earlier: Case?, later: Case?) -> Bool {
+  case = later else return false
+  was = earlier else return case.stage is :in_review
+  was.proposal == case.proposal
+    and was.author == case.author
+    and (may_follow(was.stage, case.stage)
+      or (was.stage is :in_review and case.stage is :in_review))
+}
+
+// Whether this case, if there is one, is at a stage that gives its listings this fate.
+fn State.case_gives(self, case_id: Text?, fate: Fate) -> Bool {
+  id = case_id else return true
+  @cases.read(id, case => case.stage.fate(id)) == fate
+}
+
+fn State.lines_match(self, id: Str, case: Case) -> Bool {
+  case.proposal.lines.all(line => @listings.get(line.key())?.fate == case.stage.fate(id))
 }

@@ -1,0 +1,71 @@
+// The routes that propose, review and carry out cases.
+import error
+import json { Json }
+import server/http { Request, Response, SignedIn }
+import server/verbs { Verbs }
+import ./cases { Case, Comment, Days, Event, Line, Proposal, Stage }
+import ./paging { Page, PageSize }
+import ./state { database, State }
+import ./workflow
+
+pub fn add_routes(edit router: http.Router<Text>) {
+  router.with(http.Options { max_body: 2_000_000 }, group => {
+    // allow(mass-assignment): a Proposal holds just what the planner decides.
+    group.write("POST /cases", propose)
+  })
+
+  router.read("GET /cases", list)
+  router.read("GET /cases/:id", show)
+  router.write("POST /cases/:id/withdraw", withdraw)
+}
+
+data CaseView is Json {
+  id: Text,
+  title: Text,
+  author: Text,
+  stage: Stage,
+  sell_down_days: Days,
+  lines: List<Line>,
+  history: List<Event>,
+}
+
+fn view(state: State, id: Str) -> CaseView {
+  Case { proposal, author, stage, history } = error.found(state.cases.get(id))
+  Proposal { title, lines, sell_down_days } = proposal
+  CaseView { id, title, author, stage, sell_down_days, lines, history }
+}
+
+fn propose(caller: SignedIn<Text>, request: Request, proposal: Proposal) -> Response {
+  database.write(request, caller, (state, tx) => {
+    id = workflow.propose(edit state, edit tx, proposal)
+    http.json_of(201, view(state, id))
+  })
+}
+
+data Wanted is http.Query { stage: Stage? = none, from: Text = "", limit: PageSize = 100 }
+data Summary is Json { id: Text, title: Text, author: Text, stage: Stage }
+
+// The newest cases come first.
+fn list(_: SignedIn<Text>, request: Request, wanted: Wanted) -> Page<Summary> {
+  database.read(request, state => {
+    page = state.cases.all().reversed().page<Summary>(wanted.from, wanted.limit, (id, case) => {
+      if wanted.stage is some(stage) and stage != case.stage { return none }
+      Summary { id, title: case.proposal.title, author: case.author, stage: case.stage }
+    })
+
+    paging.reply(page)
+  })
+}
+
+fn show(_: SignedIn<Text>, request: Request, id: Str) -> CaseView {
+  database.read(request, state => view(state, id))
+}
+
+data Remark is Json { comment: Comment = "" }
+
+fn withdraw(caller: SignedIn<Text>, request: Request, id: Str, remark: Remark) -> Response {
+  database.write(request, caller, (state, tx) => {
+    workflow.withdraw(edit state, tx, id, remark.comment)
+    http.json_of(200, view(state, id))
+  })
+}

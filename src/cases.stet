@@ -1,0 +1,40 @@
+// A case is a proposal to drop products from stores, and all that has happened to it.
+import json { Json }
+import ./catalog { Code, Fate, Name }
+
+// One product to drop from one store.
+pub data Line { store: Code, product: Code }
+pub Line is Json
+
+pub fn Line.key(self) -> (Text, Text) { (@store, @product) }
+
+pub type Lines = List<Line> where 1 <= it.size <= 5_000, "must have 1 to 5,000 lines"
+pub type Days = Int where 0 <= it <= 3_650
+pub type Comment = Text where it.size <= 2_000
+
+pub type Stage = in_review | withdrawn
+
+pub table may_follow(earlier: Stage, later: Stage) -> Bool {
+  :in_review | :withdrawn => true
+  _          | _          => false
+}
+
+// The fate of each listing in the case `id`, once that reaches this stage.
+pub fn Stage.fate(self, id: Str) -> Fate {
+  match self {
+    :in_review => :proposed(id)
+    :withdrawn => :staying
+  }
+}
+
+pub type Action = proposed | withdrawn
+
+// `by` is an account id.
+pub data Event { at: Moment, by: Text, action: Action, comment: Comment = "" }
+pub Event is Json
+
+// What the planner asks for. `sell_down_days` is how long the stock has to sell once orders stop.
+pub data Proposal { title: Name, lines: Lines, sell_down_days: Days }
+pub Proposal is Json
+
+pub data Case { proposal: Proposal, author: Text, stage: Stage, history: List<Event> }
