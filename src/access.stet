@@ -1,7 +1,7 @@
 // Who may do what. Everyone who is signed in works for the retailer, and may read its data.
 import error
 import server/saved_state { Tx }
-import ./cases { Case }
+import ./cases { Case, Review }
 import ./people { Job, Role }
 import ./state { admin_role, State }
 
@@ -21,4 +21,30 @@ pub fn require_author_or_admin(tx: Tx, case: Case) {
   if tx.user_id != case.author and tx.role < admin_role {
     fail error.forbidden("only the case's author or an admin may do this", code: "not_author")
   }
+}
+
+pub fn gives_review(job: Job, review: Review) -> Bool {
+  claim if result { job.role == review.role }
+  claim if result and review.area is some(area) { job.areas.has(area) }
+
+  job.role == review.role and (if review.area is some(area) { job.areas.has(area) } else { true })
+}
+
+// Returns the job of a manager who may review this case. Jobs change, so the caller may have
+// proposed it, or approved it in another role, and then it needs someone else.
+pub fn reviewer_of(state: State, tx: Tx, case: Case) -> Job {
+  claim if succeeds { tx.user_id != case.author }
+
+  job = job_of(state, tx)
+  if not case.reviews.any(review => gives_review(job, review)) {
+    fail error.forbidden("this case doesn't need your review", code: "not_a_reviewer")
+  }
+
+  had_other_role = tx.user_id == case.author
+    or case.reviews.any(review => review.approved_by == tx.user_id and review.role != job.role)
+  if had_other_role {
+    fail error.forbidden("you have acted on this case in another role", code: "two_roles")
+  }
+
+  job
 }

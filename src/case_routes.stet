@@ -3,7 +3,7 @@ import error
 import json { Json }
 import server/http { Request, Response, SignedIn }
 import server/verbs { Verbs }
-import ./cases { Case, Comment, Days, Event, Line, Proposal, Stage }
+import ./cases { Case, Comment, Days, Event, Line, Proposal, Review, Stage }
 import ./paging { Page, PageSize }
 import ./state { database, State }
 import ./workflow
@@ -16,6 +16,8 @@ pub fn add_routes(edit router: http.Router<Text>) {
 
   router.read("GET /cases", list)
   router.read("GET /cases/:id", show)
+  router.write("POST /cases/:id/approve", approve)
+  router.write("POST /cases/:id/reject", reject)
   router.write("POST /cases/:id/withdraw", withdraw)
 }
 
@@ -26,13 +28,14 @@ data CaseView is Json {
   stage: Stage,
   sell_down_days: Days,
   lines: List<Line>,
+  reviews: List<Review>,
   history: List<Event>,
 }
 
 fn view(state: State, id: Str) -> CaseView {
-  Case { proposal, author, stage, history } = error.found(state.cases.get(id))
+  Case { proposal, author, stage, reviews, history } = error.found(state.cases.get(id))
   Proposal { title, lines, sell_down_days } = proposal
-  CaseView { id, title, author, stage, sell_down_days, lines, history }
+  CaseView { id, title, author, stage, sell_down_days, lines, reviews, history }
 }
 
 fn propose(caller: SignedIn<Text>, request: Request, proposal: Proposal) -> Response {
@@ -62,6 +65,20 @@ fn show(_: SignedIn<Text>, request: Request, id: Str) -> CaseView {
 }
 
 data Remark is Json { comment: Comment = "" }
+
+fn approve(caller: SignedIn<Text>, request: Request, id: Str, remark: Remark) -> Response {
+  database.write(request, caller, (state, tx) => {
+    workflow.approve(edit state, tx, id, remark.comment)
+    http.json_of(200, view(state, id))
+  })
+}
+
+fn reject(caller: SignedIn<Text>, request: Request, id: Str, remark: Remark) -> Response {
+  database.write(request, caller, (state, tx) => {
+    workflow.reject(edit state, tx, id, remark.comment)
+    http.json_of(200, view(state, id))
+  })
+}
 
 fn withdraw(caller: SignedIn<Text>, request: Request, id: Str, remark: Remark) -> Response {
   database.write(request, caller, (state, tx) => {

@@ -1,6 +1,7 @@
 // A case is a proposal to drop products from stores, and all that has happened to it.
 import json { Json }
 import ./catalog { Code, Fate, Name }
+import ./people { Role }
 
 // One product to drop from one store.
 pub data Line { store: Code, product: Code }
@@ -12,22 +13,28 @@ pub type Lines = List<Line> where 1 <= it.size <= 5_000, "must have 1 to 5,000 l
 pub type Days = Int where 0 <= it <= 3_650
 pub type Comment = Text where it.size <= 2_000
 
-pub type Stage = in_review | withdrawn
+pub type Stage = in_review | approved | rejected | withdrawn
 
 pub table may_follow(earlier: Stage, later: Stage) -> Bool {
-  :in_review | :withdrawn => true
-  _          | _          => false
+  :in_review              | :approved or :rejected => true
+  :in_review or :approved | :withdrawn             => true
+  _                       | _                      => false
 }
 
 // The fate of each listing in the case `id`, once that reaches this stage.
 pub fn Stage.fate(self, id: Str) -> Fate {
   match self {
     :in_review => :proposed(id)
-    :withdrawn => :staying
+    :approved => :leaving(id)
+    :rejected | :withdrawn => :staying
   }
 }
 
-pub type Action = proposed | withdrawn
+// One of the approvals that a case needs. `area` is a category or a region, and supply has none.
+pub data Review { role: Role, area: Text? = none, approved_by: Text? = none }
+pub Review is Json
+
+pub type Action = proposed | approved | rejected | withdrawn
 
 // `by` is an account id.
 pub data Event { at: Moment, by: Text, action: Action, comment: Comment = "" }
@@ -37,4 +44,14 @@ pub Event is Json
 pub data Proposal { title: Name, lines: Lines, sell_down_days: Days }
 pub Proposal is Json
 
-pub data Case { proposal: Proposal, author: Text, stage: Stage, history: List<Event> }
+pub data Case {
+  proposal: Proposal,
+  author: Text,
+  stage: Stage,
+  reviews: List<Review>,
+  history: List<Event>,
+}
+
+pub fn Case.has_every_approval(self) -> Bool {
+  @reviews.all(review => review.approved_by is not none)
+}

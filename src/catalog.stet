@@ -40,12 +40,12 @@ pub const whole_share = 10_000
 pub type Units = Int where 0 <= it <= 1_000_000
 
 // What is to become of a listing. Each text is the id of the case that decides it.
-pub type Fate = staying | proposed(Text)
+pub type Fate = staying | proposed(Text) | leaving(Text)
 
 pub fn Fate.case_id(self) -> Text? {
   match self {
     :staying => none
-    :proposed(id) => id
+    :proposed(id) | :leaving(id) => id
   }
 }
 

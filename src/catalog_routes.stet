@@ -159,6 +159,7 @@ fn listing_view(product: Str, listing: Listing) -> ListingView {
   status = match fate {
     :staying => "staying"
     :proposed(_) => "proposed"
+    :leaving(_) => "leaving"
   }
 
   figures = format.Flat(Figures { yearly_units, stock, last_sold })

@@ -1,6 +1,8 @@
 // These tests run the real server on a simulated network, disk and clock.
 import server/scenarios { anonymous, as_user }
-import ./scenes { hire, is_refused, load_catalog, log_in, server_settings, set_figures, set_up }
+import ./scenes {
+  approve, hire, is_refused, load_catalog, log_in, server_settings, set_figures, set_up,
+}
 
 with scenarios
 
@@ -155,5 +157,56 @@ test "a case's author or an admin can withdraw it, which frees its products" {
     expect team.planner.get("/cases?stage=withdrawn").int_at("items.size") == 1
     expect team.admin.post("{second}/withdraw", `{}`).status() == 200
     expect team.status_of("leeds", "green") == "staying"
+  })
+}
+
+test "a case is approved once every manager has approved it, in any order" {
+  with_server(() => {
+    team = set_up()
+    case = team.propose(["leeds/green", "bath/powder"])
+    expect team.planner.get(case).int_at("reviews.size") == 5  // supply, 2 categories, 2 regions
+
+    managers = [team.category, team.supply, team.north, team.south]
+    last = each(0..4)
+    for at, manager in managers {
+      if at == last { continue }
+      expect approve(manager, case).text_at("stage") == "in_review"
+      expect is_refused(approve(manager, case), 409, "already_approved")
+    }
+
+    expect approve(managers[last], case).text_at("stage") == "approved"
+    expect team.status_of("bath", "powder") == "leaving"
+    expect team.status_of("leeds", "powder") == "staying"
+    expect is_refused(team.supply.post("{case}/reject", `{}`), 409, "wrong_stage")
+  })
+}
+
+test "any of a case's reviewers can reject it, and nobody else" {
+  with_server(() => {
+    team = set_up()
+    case = team.propose(["leeds/green"])
+    toys = hire(team.admin, "tom", `{"role":"category_manager","areas":["toys","north"]}`)
+    for outsider in [team.south, toys, team.planner, team.steward] {
+      expect is_refused(approve(outsider, case), 403, "not_a_reviewer")
+      expect is_refused(outsider.post("{case}/reject", `{}`), 403, "not_a_reviewer")
+    }
+
+    expect approve(team.north, case).status() == 200
+    expect team.north.post("{case}/reject", `{"comment":"No"}`).text_at("stage") == "rejected"
+    expect is_refused(approve(team.supply, case), 409, "wrong_stage")
+    expect team.status_of("leeds", "green") == "staying"
+  })
+}
+
+test "a change of job doesn't let one person act on a case twice" {
+  with_server(() => {
+    team = set_up()
+    case = team.propose(["leeds/green"])
+    history = approve(team.north, case)
+    for at, person in [team.planner, team.north] {
+      job = "/people/{history.text_at("history.{at}.by")}/job"
+      expect team.admin.put(job, `{"role":"supply_manager"}`).status() == 200
+      expect is_refused(approve(person, case), 403, "two_roles")
+    }
   })
 }

@@ -60,13 +60,29 @@ pub fn set_figures(steward: TestClient, store: Str, product: Str, figures: Str) 
 }
 
 // The people at the small retailer.
-pub data Team { admin: TestClient, steward: TestClient, planner: TestClient }
+pub data Team {
+  admin: TestClient,
+  steward: TestClient,
+  planner: TestClient,
+  category: TestClient,
+  supply: TestClient,
+  north: TestClient,
+  south: TestClient,
+}
 
 pub fn set_up() -> Team {
   admin = log_in("admin")
   steward = hire(admin, "sam", `{"role":"steward"}`)
   load_catalog(steward)
-  Team { admin, steward, planner: hire(admin, "pat", `{"role":"planner"}`) }
+  Team {
+    admin,
+    steward,
+    planner: hire(admin, "pat", `{"role":"planner"}`),
+    category: hire(admin, "cat", `{"role":"category_manager","areas":["baby","drinks"]}`),
+    supply: hire(admin, "sue", `{"role":"supply_manager"}`),
+    north: hire(admin, "ned", `{"role":"regional_manager","areas":["north"]}`),
+    south: hire(admin, "sol", `{"role":"regional_manager","areas":["south"]}`),
+  }
 }
 
 // Each line is written as "store/product". The stock has 10 days to sell.
@@ -96,4 +112,11 @@ pub fn Team.status_of(self, store: Str, product: Str) -> Text {
   }
 
   panic("the store doesn't list it")
+}
+
+pub fn approve(manager: TestClient, case: Str) -> Reply { manager.post("{case}/approve", `{}`) }
+
+// Gives all three approvals of a case that's only about Leeds.
+pub fn Team.approve_in_leeds(self, case: Str) {
+  for manager in [@category, @supply, @north] { expect approve(manager, case).status() == 200 }
 }

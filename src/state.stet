@@ -17,6 +17,11 @@ pub type State {
 
 pub State is store.Tables
 
+// For an id that came from a listing or from shares, which only name products that exist.
+pub fn State.product(self, id: Str) -> Product {
+  @products.get(id) else panic("a product is never deleted")
+}
+
 pub const admin_role = 1
 
 pub const database = saved_state.Database<State>.new()
@@ -48,6 +53,12 @@ pub State is saved_state.Stored {
       cases.all_changes(before.cases, (_, earlier, later) => is_step(earlier, later))
     tx.guard_rule("a case goes through its stages in order", stages_in_order)
 
+    fully_reviewed = cases.all_changes(before.cases, (_, _, later) => {
+      if later is some(case) and case.stage is :approved { is_fully_reviewed(case) } else { true }
+    })
+
+    tx.guard_rule("a case needs every approval, and none from its author", fully_reviewed)
+
     // Both tables say what is leaving, so a change to either has to agree with the other.
     fates_match = listings.all_changes(before.listings, (_, earlier, later) => {
       (was, fate) = (earlier?.fate else :staying, later?.fate else :staying)
@@ -71,6 +82,10 @@ fn is_step(earlier: Case?, later: Case?) -> Bool {
     and was.author == case.author
     and (may_follow(was.stage, case.stage)
       or (was.stage is :in_review and case.stage is :in_review))
+}
+
+fn is_fully_reviewed(case: Case) -> Bool {
+  case.reviews.all(review => review.approved_by is some(by) and by != case.author)
 }
 
 // Whether this case, if there is one, is at a stage that gives its listings this fate.

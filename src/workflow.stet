@@ -3,8 +3,9 @@
 import error
 import server/saved_state { Tx }
 import ./access
-import ./cases { Action, Case, Comment, Event, Line, Proposal, Stage }
+import ./cases { Action, Case, Comment, Event, Line, Proposal, Review, Stage }
 import ./catalog { Fate }
+import ./people { Job }
 import ./refusals
 import ./state { State }
 
@@ -18,8 +19,9 @@ pub fn propose(edit state: State, edit tx: Tx, proposal: Proposal) -> Text {
   for line in proposal.lines { require_unclaimed(state, line) }
 
   id = tx.new_id()
+  reviews = reviews_needed(state, proposal.lines)
   history: List<Event> = [event(tx, :proposed, "")]
-  state.cases.insert(id, Case { proposal, author: tx.user_id, stage: :in_review, history })
+  state.cases.insert(id, Case { proposal, author: tx.user_id, stage: :in_review, reviews, history })
   set_fates(edit state, proposal.lines, :proposed(id))
   id
 }
@@ -36,6 +38,51 @@ fn require_unclaimed(state: State, line: Line) {
     refusal = error.conflict("another case has this product in this store", code: "in_another_case")
     fail refusals.about(refusal, ids + [("case", other)])
   }
+}
+
+// One review for supply, one for each product's category and one for each store's region.
+fn reviews_needed(state: State, lines: [Line]) -> List<Review> {
+  var reviews = Set.of([Review { role: :supply_manager }])
+  for line in lines {
+    store = state.stores.get(line.store) else panic("a listing has a store")
+    reviews.add(Review { role: :category_manager, area: state.product(line.product).category })
+    reviews.add(Review { role: :regional_manager, area: store.region })
+  }
+
+  reviews.into_list()
+}
+
+// Gives each of the case's reviews that is this manager's to give. The last one approves the case.
+pub fn approve(edit state: State, tx: Tx, id: Str, comment: Comment) {
+  var case = error.found(state.cases.get(id))
+  job = access.reviewer_of(state, tx, case)
+  require_next(case, :approved)
+  if not case.reviews.any(review => is_owed(job, review)) {
+    fail error.conflict("your part of this case is already approved", code: "already_approved")
+  }
+
+  for edit review in case.reviews {
+    if is_owed(job, review) { review.approved_by = tx.user_id }
+  }
+
+  case.history.push(event(tx, :approved, comment))
+  if case.has_every_approval() {
+    move_to(edit state, id, case, :approved)
+  } else {
+    state.cases.put(id, case)
+  }
+}
+
+fn is_owed(job: Job, review: Review) -> Bool {
+  review.approved_by is none and access.gives_review(job, review)
+}
+
+pub fn reject(edit state: State, tx: Tx, id: Str, comment: Comment) {
+  var case = error.found(state.cases.get(id))
+  _ = access.reviewer_of(state, tx, case)
+  require_next(case, :rejected)
+  case.history.push(event(tx, :rejected, comment))
+  move_to(edit state, id, case, :rejected)
 }
 
 pub fn withdraw(edit state: State, tx: Tx, id: Str, comment: Comment) {
