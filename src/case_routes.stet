@@ -4,6 +4,7 @@ import json { Json }
 import server/http { Request, Response, SignedIn }
 import server/verbs { Verbs }
 import ./cases { Case, Comment, Days, Event, Line, Proposal, Review, Stage }
+import ./essentials { StoreNeed }
 import ./paging { Page, PageSize }
 import ./state { database, State }
 import ./workflow
@@ -16,6 +17,7 @@ pub fn add_routes(edit router: http.Router<Text>) {
 
   router.read("GET /cases", list)
   router.read("GET /cases/:id", show)
+  router.read("GET /cases/:id/findings", show_findings)
   router.write("POST /cases/:id/approve", approve)
   router.write("POST /cases/:id/reject", reject)
   router.write("POST /cases/:id/withdraw", withdraw)
@@ -62,6 +64,25 @@ fn list(_: SignedIn<Text>, request: Request, wanted: Wanted) -> Page<Summary> {
 
 fn show(_: SignedIn<Text>, request: Request, id: Str) -> CaseView {
   database.read(request, state => view(state, id))
+}
+
+// A case that was called off has given its listings back, so there's nothing left to assess.
+fn case_to_assess(state: State, id: Str) -> Case {
+  case = error.found(state.cases.get(id))
+  if case.stage is :rejected | :withdrawn {
+    fail error.conflict("the case's stage is {case.stage}", code: "wrong_stage")
+  }
+
+  case
+}
+
+data Findings is Json { essential_gaps: List<StoreNeed> }
+
+fn show_findings(_: SignedIn<Text>, request: Request, id: Str) -> Findings {
+  database.read(request, state => {
+    lines = case_to_assess(state, id).proposal.lines
+    Findings { essential_gaps: essentials.gaps(state, id, lines) }
+  })
 }
 
 data Remark is Json { comment: Comment = "" }

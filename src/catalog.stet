@@ -49,6 +49,15 @@ pub fn Fate.case_id(self) -> Text? {
   }
 }
 
+// Whether the listing would still be sold if these cases were approved, as well as those that are.
+pub fn Fate.survives(self, case_ids: [Str]) -> Bool {
+  match self {
+    :staying => true
+    :proposed(id) => not case_ids.has(id)
+    :leaving(_) => false
+  }
+}
+
 // One product in one store. `stock` includes what's on order.
 pub data Listing {
   yearly_units: Units,

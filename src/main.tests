@@ -1,4 +1,5 @@
 // These tests run the real server on a simulated network, disk and clock.
+import tasks
 import server/scenarios { anonymous, as_user }
 import ./scenes {
   approve, hire, is_refused, load_catalog, log_in, server_settings, set_figures, set_up,
@@ -208,5 +209,48 @@ test "a change of job doesn't let one person act on a case twice" {
       expect team.admin.put(job, `{"role":"supply_manager"}`).status() == 200
       expect is_refused(approve(person, case), 403, "two_roles")
     }
+  })
+}
+
+test "a case can't take all of a store's products for an essential need" {
+  with_server(() => {
+    team = set_up()
+    teas = team.propose(["leeds/green", "leeds/mint", "leeds/black"])
+    team.approve_in_leeds(teas)
+
+    case = team.propose(["bath/powder", "leeds/powder", "leeds/liquid"])
+    gaps = team.planner.get("{case}/findings").json_at("essential_gaps")
+    expect gaps == `[{"store":"leeds","need":"formula"}]`
+    refused = approve(team.supply, case)
+    expect is_refused(refused, 409, "essential_need") and refused.text_at("store") == "leeds"
+  })
+}
+
+test "removals that are already approved count against a case, until they're withdrawn" {
+  with_server(() => {
+    team = set_up()
+    (powder, liquid) = (team.propose(["leeds/powder"]), team.propose(["leeds/liquid"]))
+    for manager in [team.category, team.supply] { expect approve(manager, liquid).status() == 200 }
+    team.approve_in_leeds(powder)
+    expect is_refused(approve(team.north, liquid), 409, "essential_need")
+
+    expect team.planner.post("{powder}/withdraw", `{}`).status() == 200
+    expect approve(team.north, liquid).status() == 200
+  })
+}
+
+test "when the last two products for a need get their last approvals at once, one stays" {
+  with_server(() => {
+    team = set_up()
+    both = [team.propose(["leeds/powder"]), team.propose(["leeds/liquid"])]
+    for case in both {
+      for manager in [team.category, team.supply] { expect approve(manager, case).status() == 200 }
+    }
+
+    statuses =
+      simulate(only: [], () => tasks.map_index(2, at => approve(team.north, both[at]).status()))
+    expect statuses.sorted() == [200, 409]
+    fates = [team.status_of("leeds", "powder"), team.status_of("leeds", "liquid")]
+    expect fates.sorted() == ["leaving", "proposed"]
   })
 }

@@ -5,11 +5,19 @@ import ./cases { Case, may_follow }
 import ./catalog { Fate, Listing, Need, Product, Shares, Store }
 import ./people { Job }
 
+pub data ProductIndexes { need: store.Index<Text> }
+
+pub ProductIndexes is store.Indexes<Text, Product> {
+  fn add_keys(edit self, _id: Text, product: Product) {
+    for need in product.needs { @need.add(need) }
+  }
+}
+
 pub type State {
   pub jobs: store.Table<Text, Job> = store.Table(),  // by account id
   pub stores: store.Table<Text, Store> = store.Table(),
   pub needs: store.Table<Text, Need> = store.Table(),
-  pub products: store.Table<Text, Product> = store.Table(),
+  pub products: store.Table<Text, Product, store.InMemory, ProductIndexes> = store.Table(),
   pub shares: store.Table<Text, Shares> = store.Table(),             // by product
   pub listings: store.Table<(Text, Text), Listing> = store.Table(),  // by store and product
   pub cases: store.Table<Text, Case> = store.Table(),
@@ -20,6 +28,13 @@ pub State is store.Tables
 // For an id that came from a listing or from shares, which only name products that exist.
 pub fn State.product(self, id: Str) -> Product {
   @products.get(id) else panic("a product is never deleted")
+}
+
+pub fn State.is_essential(self, need: Str) -> Bool { @needs.get(need)?.is_essential == true }
+
+// Whether the store sells the product, and still would if these cases were approved.
+pub fn State.survives(self, store_id: Str, product: Str, case_ids: [Str]) -> Bool {
+  @listings.get((store_id, product)) is some(listing) and listing.fate.survives(case_ids)
 }
 
 pub const admin_role = 1
@@ -59,6 +74,15 @@ pub State is saved_state.Stored {
 
     tx.guard_rule("a case needs every approval, and none from its author", fully_reviewed)
 
+    essentials_kept = listings.all_changes(
+      before.listings,
+      ((store_id, product), earlier, later) => {
+        is_approved_now = later?.fate is some(:leaving(_)) and earlier?.fate != later?.fate
+        not is_approved_now or after.has_other_essentials(store_id, product)
+      },
+    )
+    tx.guard_rule("no approval takes a store's last product for an essential need", essentials_kept)
+
     // Both tables say what is leaving, so a change to either has to agree with the other.
     fates_match = listings.all_changes(before.listings, (_, earlier, later) => {
       (was, fate) = (earlier?.fate else :staying, later?.fate else :staying)
@@ -86,6 +110,14 @@ fn is_step(earlier: Case?, later: Case?) -> Bool {
 
 fn is_fully_reviewed(case: Case) -> Bool {
   case.reviews.all(review => review.approved_by is some(by) and by != case.author)
+}
+
+// Whether the store still has a product for each essential need that this one meets.
+fn State.has_other_essentials(self, store_id: Str, product: Str) -> Bool {
+  @product(product).needs.all(need => {
+    not @is_essential(need)
+      or @products.all_with_key(it => it.need, need).any(row => @survives(store_id, row.key(), []))
+  })
 }
 
 // Whether this case, if there is one, is at a stage that gives its listings this fate.

@@ -5,6 +5,7 @@ import server/saved_state { Tx }
 import ./access
 import ./cases { Action, Case, Comment, Event, Line, Proposal, Review, Stage }
 import ./catalog { Fate }
+import ./essentials
 import ./people { Job }
 import ./refusals
 import ./state { State }
@@ -61,6 +62,7 @@ pub fn approve(edit state: State, tx: Tx, id: Str, comment: Comment) {
     fail error.conflict("your part of this case is already approved", code: "already_approved")
   }
 
+  require_essentials_kept(state, id, case.proposal.lines)
   for edit review in case.reviews {
     if is_owed(job, review) { review.approved_by = tx.user_id }
   }
@@ -70,6 +72,14 @@ pub fn approve(edit state: State, tx: Tx, id: Str, comment: Comment) {
     move_to(edit state, id, case, :approved)
   } else {
     state.cases.put(id, case)
+  }
+}
+
+fn require_essentials_kept(state: State, id: Str, lines: [Line]) {
+  if essentials.gaps(state, id, lines).first() is some(gap) {
+    refusal =
+      error.conflict("a store would have no product for an essential need", code: "essential_need")
+    fail refusals.about(refusal, [("store", gap.store), ("need", gap.need)])
   }
 }
 
