@@ -21,6 +21,9 @@ pub fn add_routes(edit router: http.Router<Text>) {
   router.write("POST /cases/:id/approve", approve)
   router.write("POST /cases/:id/reject", reject)
   router.write("POST /cases/:id/withdraw", withdraw)
+  router.write("POST /cases/:id/stop-orders", stop_orders)
+  router.write("POST /cases/:id/sell-down", begin_sell_down)
+  router.write("POST /cases/:id/remove", remove)
 }
 
 data CaseView is Json {
@@ -32,12 +35,14 @@ data CaseView is Json {
   lines: List<Line>,
   reviews: List<Review>,
   history: List<Event>,
+  written_off_units: Int,
 }
 
 fn view(state: State, id: Str) -> CaseView {
-  Case { proposal, author, stage, reviews, history } = error.found(state.cases.get(id))
+  Case { proposal, author, stage, reviews, history, written_off_units } =
+    error.found(state.cases.get(id))
   Proposal { title, lines, sell_down_days } = proposal
-  CaseView { id, title, author, stage, sell_down_days, lines, reviews, history }
+  CaseView { id, title, author, stage, sell_down_days, lines, reviews, history, written_off_units }
 }
 
 fn propose(caller: SignedIn<Text>, request: Request, proposal: Proposal) -> Response {
@@ -104,6 +109,29 @@ fn reject(caller: SignedIn<Text>, request: Request, id: Str, remark: Remark) -> 
 fn withdraw(caller: SignedIn<Text>, request: Request, id: Str, remark: Remark) -> Response {
   database.write(request, caller, (state, tx) => {
     workflow.withdraw(edit state, tx, id, remark.comment)
+    http.json_of(200, view(state, id))
+  })
+}
+
+fn stop_orders(caller: SignedIn<Text>, request: Request, id: Str, remark: Remark) -> Response {
+  database.write(request, caller, (state, tx) => {
+    workflow.stop_orders(edit state, tx, id, remark.comment)
+    http.json_of(200, view(state, id))
+  })
+}
+
+fn begin_sell_down(caller: SignedIn<Text>, request: Request, id: Str, remark: Remark) -> Response {
+  database.write(request, caller, (state, tx) => {
+    workflow.begin_sell_down(edit state, tx, id, remark.comment)
+    http.json_of(200, view(state, id))
+  })
+}
+
+data Removal is Json { comment: Comment = "", write_off_stock: Bool = false }
+
+fn remove(caller: SignedIn<Text>, request: Request, id: Str, removal: Removal) -> Response {
+  database.write(request, caller, (state, tx) => {
+    workflow.remove(edit state, tx, id, removal.comment, removal.write_off_stock)
     http.json_of(200, view(state, id))
   })
 }

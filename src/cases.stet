@@ -13,19 +13,29 @@ pub type Lines = List<Line> where 1 <= it.size <= 5_000, "must have 1 to 5,000 l
 pub type Days = Int where 0 <= it <= 3_650
 pub type Comment = Text where it.size <= 2_000
 
-pub type Stage = in_review | approved | rejected | withdrawn
+pub type Stage =
+  | in_review
+  | approved
+  | orders_stopped
+  | selling_down
+  | removed
+  | rejected
+  | withdrawn
 
 pub table may_follow(earlier: Stage, later: Stage) -> Bool {
-  :in_review              | :approved or :rejected => true
-  :in_review or :approved | :withdrawn             => true
-  _                       | _                      => false
+  :in_review      | :approved or :rejected or :withdrawn => true
+  :approved       | :orders_stopped or :withdrawn        => true
+  :orders_stopped | :selling_down or :withdrawn          => true
+  :selling_down   | :removed or :withdrawn               => true
+  _               | _                                    => false
 }
 
 // The fate of each listing in the case `id`, once that reaches this stage.
 pub fn Stage.fate(self, id: Str) -> Fate {
   match self {
     :in_review => :proposed(id)
-    :approved => :leaving(id)
+    :approved | :orders_stopped | :selling_down => :leaving(id)
+    :removed => :removed(id)
     :rejected | :withdrawn => :staying
   }
 }
@@ -34,13 +44,20 @@ pub fn Stage.fate(self, id: Str) -> Fate {
 pub data Review { role: Role, area: Text? = none, approved_by: Text? = none }
 pub Review is Json
 
-pub type Action = proposed | approved | rejected | withdrawn
+pub type Action =
+  | proposed
+  | approved
+  | rejected
+  | withdrawn
+  | stopped_orders
+  | began_sell_down
+  | removed
 
 // `by` is an account id.
 pub data Event { at: Moment, by: Text, action: Action, comment: Comment = "" }
 pub Event is Json
 
-// What the planner asks for. `sell_down_days` is how long the stock has to sell once orders stop.
+// What the planner asks for. `sell_down_days` is how long the stock is given to sell.
 pub data Proposal { title: Name, lines: Lines, sell_down_days: Days }
 pub Proposal is Json
 
@@ -50,6 +67,7 @@ pub data Case {
   stage: Stage,
   reviews: List<Review>,
   history: List<Event>,
+  written_off_units: Int = 0,
 }
 
 pub fn Case.has_every_approval(self) -> Bool {

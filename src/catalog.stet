@@ -40,12 +40,12 @@ pub const whole_share = 10_000
 pub type Units = Int where 0 <= it <= 1_000_000
 
 // What is to become of a listing. Each text is the id of the case that decides it.
-pub type Fate = staying | proposed(Text) | leaving(Text)
+pub type Fate = staying | proposed(Text) | leaving(Text) | removed(Text)
 
 pub fn Fate.case_id(self) -> Text? {
   match self {
     :staying => none
-    :proposed(id) | :leaving(id) => id
+    :proposed(id) | :leaving(id) | :removed(id) => id
   }
 }
 
@@ -54,7 +54,7 @@ pub fn Fate.survives(self, case_ids: [Str]) -> Bool {
   match self {
     :staying => true
     :proposed(id) => not case_ids.has(id)
-    :leaving(_) => false
+    :leaving(_) | :removed(_) => false
   }
 }
 

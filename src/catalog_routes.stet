@@ -160,6 +160,7 @@ fn listing_view(product: Str, listing: Listing) -> ListingView {
     :staying => "staying"
     :proposed(_) => "proposed"
     :leaving(_) => "leaving"
+    :removed(_) => "removed"
   }
 
   figures = format.Flat(Figures { yearly_units, stock, last_sold })

@@ -254,3 +254,68 @@ test "when the last two products for a need get their last approvals at once, on
     expect fates.sorted() == ["leaving", "proposed"]
   })
 }
+
+test "an approved case goes through stopping orders, selling down and removal, in that order" {
+  with_server(() => {
+    team = set_up()
+    case = team.propose(["leeds/green", "leeds/mint"])
+    expect is_refused(team.supply.post("{case}/stop-orders", `{}`), 409, "wrong_stage")
+    team.approve_in_leeds(case)
+    _ = set_figures(team.steward, "leeds", "green", `{"yearly_units":730,"stock":0}`)
+    _ = set_figures(team.steward, "leeds", "mint", `{"yearly_units":730,"stock":0}`)
+
+    steps = [
+      ("stop-orders", "orders_stopped"),
+      ("sell-down", "selling_down"),
+      ("remove", "removed"),
+    ]
+    for (step, stage) in steps {
+      expect team.status_of("leeds", "mint") == "leaving"
+      for (other, _) in steps {
+        if other != step {
+          expect is_refused(team.supply.post("{case}/{other}", `{}`), 409, "wrong_stage")
+        }
+      }
+
+      expect is_refused(team.planner.post("{case}/{step}", `{}`), 403, "wrong_role")
+      expect team.supply.post("{case}/{step}", `{}`).text_at("stage") == stage
+    }
+
+    // Neither a withdrawal nor new figures bring it back.
+    expect is_refused(team.planner.post("{case}/withdraw", `{}`), 409, "wrong_stage")
+    _ = set_figures(team.steward, "leeds", "mint", `{"yearly_units":5,"stock":5}`)
+    expect team.status_of("leeds", "mint") == "removed"
+  })
+}
+
+test "stock that's left has to be written off on purpose" {
+  with_server(() => {
+    team = set_up()
+    case = team.propose(["leeds/black", "leeds/green"])
+    team.approve_in_leeds(case)
+    for step in ["stop-orders", "sell-down"] { _ = team.supply.post("{case}/{step}", `{}`) }
+    expect is_refused(team.supply.post("{case}/remove", `{}`), 409, "stock_left")
+
+    removed = team.supply.post("{case}/remove", `{"write_off_stock":true}`)
+    expect removed.int_at("written_off_units") == 200
+    expect team.supply.get("/stores/leeds/listings").int_at("items.0.stock") == 0
+  })
+}
+
+test "a need that becomes essential after approval holds up the next step" {
+  with_server(() => {
+    team = set_up()
+    case = team.propose(["leeds/green", "leeds/mint", "leeds/black"])
+    team.approve_in_leeds(case)
+    steps = ["stop-orders", "sell-down", "remove"]
+    next = each(0..3)
+    for step in steps[..next] {
+      expect team.supply.post("{case}/{step}", `{}`).status() == 200
+    }
+
+    _ = team.steward.put("/needs/tea", `{"name":"Tea","is_essential":true}`)
+    expect is_refused(team.supply.post("{case}/{steps[next]}", `{}`), 409, "essential_need")
+    expect team.planner.post("{case}/withdraw", `{}`).status() == 200
+    expect team.status_of("leeds", "mint") == "staying"
+  })
+}

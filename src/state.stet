@@ -1,7 +1,7 @@
 // The stored data, and the rules that every change to it has to follow.
 import server/saved_state { Tx }
 import server/store
-import ./cases { Case, may_follow }
+import ./cases { Case, Line, may_follow }
 import ./catalog { Fate, Listing, Need, Product, Shares, Store }
 import ./people { Job }
 
@@ -28,6 +28,11 @@ pub State is store.Tables
 // For an id that came from a listing or from shares, which only name products that exist.
 pub fn State.product(self, id: Str) -> Product {
   @products.get(id) else panic("a product is never deleted")
+}
+
+// For a line of a case, which can only name a listing that exists.
+pub fn State.listing(self, line: Line) -> Listing {
+  @listings.get(line.key()) else panic("a listing is never deleted")
 }
 
 pub fn State.is_essential(self, need: Str) -> Bool { @needs.get(need)?.is_essential == true }

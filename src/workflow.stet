@@ -4,7 +4,7 @@ import error
 import server/saved_state { Tx }
 import ./access
 import ./cases { Action, Case, Comment, Event, Line, Proposal, Review, Stage }
-import ./catalog { Fate }
+import ./catalog { Fate, Listing }
 import ./essentials
 import ./people { Job }
 import ./refusals
@@ -103,6 +103,46 @@ pub fn withdraw(edit state: State, tx: Tx, id: Str, comment: Comment) {
   move_to(edit state, id, case, :withdrawn)
 }
 
+pub fn stop_orders(edit state: State, tx: Tx, id: Str, comment: Comment) {
+  var case = case_to_advance(state, tx, id, :orders_stopped)
+  case.history.push(event(tx, :stopped_orders, comment))
+  move_to(edit state, id, case, :orders_stopped)
+}
+
+pub fn begin_sell_down(edit state: State, tx: Tx, id: Str, comment: Comment) {
+  var case = case_to_advance(state, tx, id, :selling_down)
+  case.history.push(event(tx, :began_sell_down, comment))
+  move_to(edit state, id, case, :selling_down)
+}
+
+pub fn remove(edit state: State, tx: Tx, id: Str, comment: Comment, writes_off_stock: Bool) {
+  var case = case_to_advance(state, tx, id, :removed)
+  for line in case.proposal.lines {
+    var listing = state.listing(line)
+    if listing.stock > 0 and not writes_off_stock {
+      refusal =
+        error.conflict("stock is left: send write_off_stock to remove it", code: "stock_left")
+      fail refusals.about(refusal, [("store", line.store), ("product", line.product)])
+    }
+
+    case.written_off_units += listing.stock
+    listing.stock = 0
+    state.listings.put(line.key(), listing)
+  }
+
+  case.history.push(event(tx, :removed, comment))
+  move_to(edit state, id, case, :removed)
+}
+
+// The catalog may have changed since the case was approved, so each step checks essentials again.
+fn case_to_advance(state: State, tx: Tx, id: Str, stage: Stage) -> Case {
+  case = error.found(state.cases.get(id))
+  access.require_role(state, tx, :supply_manager)
+  require_next(case, stage)
+  require_essentials_kept(state, id, case.proposal.lines)
+  case
+}
+
 fn event(tx: Tx, action: Action, comment: Comment) -> Event {
   Event { at: tx.now, by: tx.user_id, action, comment }
 }
@@ -121,7 +161,6 @@ fn move_to(edit state: State, id: Str, take case: Case, stage: Stage) {
 
 fn set_fates(edit state: State, lines: [Line], fate: Fate) {
   for line in lines {
-    is_listed = state.listings.update(line.key(), listing => { listing.fate = fate })
-    if not is_listed { panic("a listing is never deleted") }
+    state.listings.put(line.key(), Listing { ..state.listing(line), fate })
   }
 }
