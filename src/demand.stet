@@ -1,0 +1,77 @@
+// Follows a dropped product's shoppers to where they would end up.
+import decimal
+import ./catalog { Share, whole_share }
+import ./state { State }
+
+// A shopper gives up once this many alternatives have turned out to be gone too.
+pub const max_tries = 3
+
+// `transfers` has the units that each surviving product gains.
+pub data Outcome { transfers: Map<Text, Int> = Map(), lost: Int = 0 }
+
+pub spec fn Outcome.units(self) -> Int { @transfers.values().sum() + @lost }
+
+// Where `units` of a product's demand would go in one store, if the case `case_id` went ahead
+// along with all those that are approved.
+pub fn follow(state: State, case_id: Str, store: Str, product: Str, units: Size) -> Outcome {
+  claim result.units() == units
+  claim is_sound(state, case_id, store, result)
+
+  var outcome = Outcome {}
+  turn_away(state, case_id, store, [product], units, edit outcome)
+  outcome
+}
+
+// No amount is negative, and whatever gains demand is sold in this store, and is neither approved
+// to leave it nor in this case.
+pub spec fn is_sound(state: State, case_id: Str, store: Str, outcome: Outcome) -> Bool {
+  outcome.lost >= 0 and every product, units in outcome.transfers {
+    units > 0
+      and state.listings.row((store, product)) is some(listing)
+      and (listing.fate is :staying or (listing.fate is :proposed(other) and other != case_id))
+  }
+}
+
+// Sends on the shoppers who have found that each product in `tried` is gone, by the last one's
+// shares.
+fn turn_away(
+  state: State,
+  case_id: Str,
+  store: Str,
+  tried: [Text],
+  units: Size,
+  edit outcome: Outcome,
+) {
+  require not tried.is_empty()
+  claim outcome.units() == (old outcome).units() + units
+  claim if is_sound(state, case_id, store, old outcome) { is_sound(state, case_id, store, outcome) }
+
+  shares = state.shares.get(tried[tried.size - 1]) else Map()
+  parts = split(units, shares.values())
+  outcome.lost += parts[0]
+  for at, alternative in shares.keys() {
+    invariant outcome.units() == (old outcome).units() + parts[..at + 1].sum()
+
+    part = parts[at + 1]
+    if part == 0 { continue }
+    listing = state.listings.get((store, alternative))
+    if listing is some(sold) and sold.fate.survives([case_id]) {
+      outcome.transfers.get_or_insert(alternative, 0) += part
+    } else if listing is not none and tried.size < max_tries and not tried.has(alternative) {
+      turn_away(state, case_id, store, tried + [alternative], part, edit outcome)
+    } else {
+      outcome.lost += part
+    }
+  }
+}
+
+// Divides whole units between those who give up, and then each share. Those who give up come first,
+// so that a unit which could go either way is counted as lost.
+fn split(units: Size, shares: [Share]) -> List<Int> {
+  claim result.size == shares.size + 1 and result.sum() == units
+  claim every part in result { part >= 0 }
+
+  weights = shares.map(share => share.units)
+  decimal.split_by_weights(units, [whole_share - weights.sum()] + weights)
+    else panic("shares add up to at most 1")
+}
