@@ -5,6 +5,7 @@ import server/http { Request, Response, SignedIn }
 import server/verbs { Verbs }
 import ./cases { Case, Comment, Days, Event, Line, Proposal, Review, Stage }
 import ./essentials { StoreNeed }
+import ./estimates { Estimate, LineEstimate }
 import ./paging { Page, PageSize }
 import ./state { database, State }
 import ./workflow
@@ -18,6 +19,8 @@ pub fn add_routes(edit router: http.Router<Text>) {
   router.read("GET /cases", list)
   router.read("GET /cases/:id", show)
   router.read("GET /cases/:id/findings", show_findings)
+  router.read("GET /cases/:id/estimate", show_estimate)
+  router.read("GET /cases/:id/estimate/lines", list_line_estimates)
   router.write("POST /cases/:id/approve", approve)
   router.write("POST /cases/:id/reject", reject)
   router.write("POST /cases/:id/withdraw", withdraw)
@@ -87,6 +90,30 @@ fn show_findings(_: SignedIn<Text>, request: Request, id: Str) -> Findings {
   database.read(request, state => {
     lines = case_to_assess(state, id).proposal.lines
     Findings { essential_gaps: essentials.gaps(state, id, lines) }
+  })
+}
+
+fn show_estimate(_: SignedIn<Text>, request: Request, id: Str) -> Estimate {
+  now = Clock.now()
+  database.read(request, state => estimates.for_case(state, id, case_to_assess(state, id), now))
+}
+
+// `from` is a position in the case's lines, which never change.
+data WantedLines is http.Query { from: Size = 0, limit: PageSize = 100 }
+
+fn list_line_estimates(
+  _: SignedIn<Text>,
+  request: Request,
+  id: Str,
+  wanted: WantedLines,
+) -> Page<LineEstimate> {
+  now = Clock.now()
+  database.read(request, state => {
+    case = case_to_assess(state, id)
+    (lines, days_left) = (case.proposal.lines, case.sell_down_days_left(now))
+    (start, end) = (min(wanted.from, lines.size), min(wanted.from + wanted.limit, lines.size))
+    items = lines[start..end].map(line => estimates.for_line(state, id, line, days_left))
+    Page { items, next: if end < lines.size { "{end}" } else { none } }
   })
 }
 

@@ -1,5 +1,6 @@
 // A case is a proposal to drop products from stores, and all that has happened to it.
 import json { Json }
+import time
 import ./catalog { Code, Fate, Name }
 import ./people { Role }
 
@@ -72,4 +73,15 @@ pub data Case {
 
 pub fn Case.has_every_approval(self) -> Bool {
   @reviews.all(review => review.approved_by is not none)
+}
+
+// The days that the stock still has to sell. They start to run out when selling down begins.
+pub fn Case.sell_down_days_left(self, now: Moment) -> Days {
+  if @stage is :removed { return 0 }
+  allowed = @proposal.sell_down_days
+  start = @history.first_where(event => event.action is :began_sell_down) else return allowed
+
+  // The clock may have been set back since then.
+  days_gone = max(time.days_between(time.date(start.at), time.date(now)), 0)
+  max(allowed - days_gone, 0)
 }

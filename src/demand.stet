@@ -22,13 +22,15 @@ pub fn follow(state: State, case_id: Str, store: Str, product: Str, units: Size)
   outcome
 }
 
-// No amount is negative, and whatever gains demand is sold in this store, and is neither approved
-// to leave it nor in this case.
+// The store sells the product, which is neither approved to leave it nor in this case.
+pub spec fn stays(state: State, case_id: Str, store: Str, product: Str) -> Bool {
+  state.listings.row((store, product)) is some(listing)
+    and (listing.fate is :staying or (listing.fate is :proposed(other) and other != case_id))
+}
+
 pub spec fn is_sound(state: State, case_id: Str, store: Str, outcome: Outcome) -> Bool {
   outcome.lost >= 0 and every product, units in outcome.transfers {
-    units > 0
-      and state.listings.row((store, product)) is some(listing)
-      and (listing.fate is :staying or (listing.fate is :proposed(other) and other != case_id))
+    units > 0 and stays(state, case_id, store, product)
   }
 }
 
@@ -42,7 +44,8 @@ fn turn_away(
   units: Size,
   edit outcome: Outcome,
 ) {
-  require not tried.is_empty()
+  require 1 <= tried.size <= max_tries
+  decreases max_tries - tried.size
   claim outcome.units() == (old outcome).units() + units
   claim if is_sound(state, case_id, store, old outcome) { is_sound(state, case_id, store, outcome) }
 

@@ -1,6 +1,6 @@
 // These tests run the real server on a simulated network, disk and clock.
 import tasks
-import server/scenarios { anonymous, as_user }
+import server/scenarios { anonymous, as_user, day, wait }
 import ./scenes {
   approve, hire, is_refused, load_catalog, log_in, server_settings, set_figures, set_up,
 }
@@ -317,5 +317,61 @@ test "a need that becomes essential after approval holds up the next step" {
     expect is_refused(team.supply.post("{case}/{steps[next]}", `{}`), 409, "essential_need")
     expect team.planner.post("{case}/withdraw", `{}`).status() == 200
     expect team.status_of("leeds", "mint") == "staying"
+  })
+}
+
+test "an estimate has lost sales, the survivors' gains and leftover stock" {
+  with_server(() => {
+    team = set_up()
+    case = team.propose(["leeds/green", "bath/green", "bath/mint"])
+
+    // Leeds sends 365 of its 730 green teas to mint and 146 to black. Bath drops mint too, so it
+    // only sends the 146. In 10 days, each line sells 20 of its 100 units.
+    estimate = team.north.get("{case}/estimate")
+    expect estimate.json_at("totals")
+      == `{"demand_units":2190,"transferred_units":657,"lost_units":1533,"lost_sales":4234.00,`
+        + `"net_sales_change":-4708.50,"leftover_units":240,"leftover_cost":320.00}`
+    expect estimate.json_at("survivors")
+      == `[{"product":"mint","units":365,"sales":912.50},{"product":"black","units":292,"sales":584.00}]`
+
+    first = team.north.get("{case}/estimate/lines?limit=1")
+    expect first.int_at("items.size") == 1 and first.int_at("items.0.impact.lost_units") == 219
+    rest = team.north.get("{case}/estimate/lines?from={first.text_at("next")}")
+    expect rest.json_at("items.0.transfers") == `[{"product":"black","units":146,"sales":292.00}]`
+    expect rest.int_at("items.size") == 2 and rest.json_at("next") == "null"
+    expect team.north.get("{case}/estimate/lines?from=9").int_at("items.size") == 0
+
+    _ = team.planner.post("{case}/withdraw", `{}`)
+    expect is_refused(team.north.get("{case}/estimate"), 409, "wrong_stage")
+  })
+}
+
+test "an approved case's estimate stops counting on a product once that is leaving too" {
+  with_server(() => {
+    team = set_up()
+    (green, mint) = (team.propose(["leeds/green"]), team.propose(["leeds/mint"]))
+    team.approve_in_leeds(green)
+    expect team.north.get("{green}/estimate").contains("mint")
+    team.approve_in_leeds(mint)
+    expect not team.north.get("{green}/estimate").contains("mint")
+  })
+}
+
+test "leftover stock grows as the days for selling down run out" {
+  with_server(() => {
+    team = set_up()
+    case = team.propose(["leeds/green"])
+    team.approve_in_leeds(case)
+    _ = team.supply.post("{case}/stop-orders", `{}`)
+    wait(day)
+    _ = team.supply.post("{case}/sell-down", `{}`)
+    for (days, leftover) in [(0, 80), (4, 88), (7, 100)] {
+      wait(day * days)
+      expect team.supply.get("{case}/estimate").int_at("totals.leftover_units") == leftover
+    }
+
+    quick = team.propose(["bath/green"])
+    _ = set_figures(team.steward, "bath", "green", `{"yearly_units":730,"stock":3}`)
+    expect team.supply.get("{quick}/estimate").int_at("totals.leftover_units") == 0
   })
 }

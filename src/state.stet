@@ -2,7 +2,7 @@
 import server/saved_state { Tx }
 import server/store
 import ./cases { Case, Line, may_follow }
-import ./catalog { Fate, Listing, Need, Product, Shares, Store }
+import ./catalog { Fate, Listing, Need, Price, Product, Shares, Store }
 import ./people { Job }
 
 pub data ProductIndexes { need: store.Index<Text> }
@@ -28,6 +28,10 @@ pub State is store.Tables
 // For an id that came from a listing or from shares, which only name products that exist.
 pub fn State.product(self, id: Str) -> Product {
   @products.get(id) else panic("a product is never deleted")
+}
+
+pub fn State.price_of(self, id: Str) -> Price {
+  @products.read(id, product => product.price) else panic("a product is never deleted")
 }
 
 // For a line of a case, which can only name a listing that exists.
