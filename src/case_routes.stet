@@ -1,12 +1,15 @@
 // The routes that propose, review and carry out cases.
 import error
 import json { Json }
+import time
 import server/http { Request, Response, SignedIn }
 import server/verbs { Verbs }
-import ./cases { Case, Comment, Days, Event, Line, Proposal, Review, Stage }
+import ./cases { Case, Comment, Event, Line, Proposal, Review, Stage }
+import ./catalog { Days }
 import ./essentials { StoreNeed }
 import ./estimates { Estimate, LineEstimate }
 import ./paging { Page, PageSize }
+import ./refills { RefillGap }
 import ./state { database, State }
 import ./workflow
 
@@ -84,12 +87,16 @@ fn case_to_assess(state: State, id: Str) -> Case {
   case
 }
 
-data Findings is Json { essential_gaps: List<StoreNeed> }
+data Findings is Json { essential_gaps: List<StoreNeed>, refill_gaps: List<RefillGap> }
 
 fn show_findings(_: SignedIn<Text>, request: Request, id: Str) -> Findings {
+  today = time.date(Clock.now())
   database.read(request, state => {
     lines = case_to_assess(state, id).proposal.lines
-    Findings { essential_gaps: essentials.gaps(state, id, lines) }
+    Findings {
+      essential_gaps: essentials.gaps(state, id, lines),
+      refill_gaps: refills.gaps(state, id, lines, today),
+    }
   })
 }
 
@@ -119,9 +126,11 @@ fn list_line_estimates(
 
 data Remark is Json { comment: Comment = "" }
 
-fn approve(caller: SignedIn<Text>, request: Request, id: Str, remark: Remark) -> Response {
+data Approval is Json { comment: Comment = "", accept_refill_gaps: Bool = false }
+
+fn approve(caller: SignedIn<Text>, request: Request, id: Str, approval: Approval) -> Response {
   database.write(request, caller, (state, tx) => {
-    workflow.approve(edit state, tx, id, remark.comment)
+    workflow.approve(edit state, tx, id, approval.comment, approval.accept_refill_gaps)
     http.json_of(200, view(state, id))
   })
 }

@@ -1,7 +1,7 @@
 // A case is a proposal to drop products from stores, and all that has happened to it.
 import json { Json }
 import time
-import ./catalog { Code, Fate, Name }
+import ./catalog { Code, Days, Fate, Name }
 import ./people { Role }
 
 // One product to drop from one store.
@@ -11,7 +11,6 @@ pub Line is Json
 pub fn Line.key(self) -> (Text, Text) { (@store, @product) }
 
 pub type Lines = List<Line> where 1 <= it.size <= 5_000, "must have 1 to 5,000 lines"
-pub type Days = Int where 0 <= it <= 3_650
 pub type Comment = Text where it.size <= 2_000
 
 pub type Stage =
@@ -47,6 +46,7 @@ pub Review is Json
 
 pub type Action =
   | proposed
+  | accepted_refill_gaps
   | approved
   | rejected
   | withdrawn

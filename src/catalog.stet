@@ -20,10 +20,20 @@ pub Need is Json
 
 pub type Money = Decimal(2)
 pub type Price = Money where 0 <= it <= 100_000
+pub type Days = Int where 0 <= it <= 3_650
 pub type Codes = Set<Code> where it.size <= 20, "may have at most 20 items"
 
 // `needs` has no default, so that an update which forgets it can't erase an essential need.
-pub data Product { name: Name, category: Code, price: Price, cost: Price, needs: Codes }
+pub data Product {
+  name: Name,
+  category: Code,
+  price: Price,
+  cost: Price,
+  needs: Codes,
+  refill_for: Codes = Set(),  // the devices that this is a refill for
+  refill_days: Days = 365,    // for a device, how long its buyers count on the store for refills
+}
+
 pub Product is Json
 
 pub type Share = Decimal(4) where 0 <= it <= 1

@@ -77,6 +77,10 @@ fn put_product(caller: SignedIn<Text>, request: Request, id: Code, product: Prod
       if not state.needs.has(need) { fail refusals.unknown("need", need) }
     }
 
+    for device in product.refill_for {
+      if not state.products.has(device) { fail refusals.unknown("product", device) }
+    }
+
     state.products.put(id, product)
     http.json_of(200, entry(id, product))
   })

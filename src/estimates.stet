@@ -1,7 +1,7 @@
 // What a case would do to sales and stock. Units of demand and sales are for a year.
 import json { Json }
-import ./cases { Case, Days, Line }
-import ./catalog { Listing, Money }
+import ./cases { Case, Line }
+import ./catalog { Days, Listing, Money }
 import ./demand
 import ./state { State }
 

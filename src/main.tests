@@ -375,3 +375,28 @@ test "leftover stock grows as the days for selling down run out" {
     expect team.supply.get("{quick}/estimate").int_at("totals.leftover_units") == 0
   })
 }
+
+test "a manager has to accept that a recently sold device loses its refill" {
+  with_server(() => {
+    team = set_up()
+    pods =
+      `{"name":"Pods","category":"drinks","price":4,"cost":2,"needs":[],"refill_for":["brewer"]}`
+    expect is_refused(team.steward.put("/products/pods", pods), 422, "unknown_product")
+    brewer = `{"name":"Brewer","category":"home","price":90,"cost":50,"needs":[],"refill_days":10}`
+    expect team.steward.put("/products/brewer", brewer).status() == 200
+    expect team.steward.put("/products/pods", pods).status() == 200
+    figures = `{"yearly_units":9,"stock":1,"last_sold":"2027-02-20"}`
+    for product in ["brewer", "pods"] { _ = set_figures(team.steward, "leeds", product, figures) }
+
+    case = team.propose(["leeds/pods"])
+    expect team.planner.get("{case}/findings").json_at("refill_gaps")
+      == `[{"store":"leeds","refill":"pods","device":"brewer","needed_until":"2027-03-02"}]`
+    expect is_refused(approve(team.supply, case), 409, "refill_needed")
+    accepted = team.supply.post("{case}/approve", `{"accept_refill_gaps":true}`)
+    expect accepted.text_at("history.1.action") == "accepted_refill_gaps"
+    expect is_refused(approve(team.north, case), 409, "refill_needed")
+
+    wait(day * 2)
+    expect approve(team.north, case).status() == 200
+  })
+}

@@ -5,11 +5,12 @@ import ./cases { Case, Line, may_follow }
 import ./catalog { Fate, Listing, Need, Price, Product, Shares, Store }
 import ./people { Job }
 
-pub data ProductIndexes { need: store.Index<Text> }
+pub data ProductIndexes { need: store.Index<Text>, device: store.Index<Text> }
 
 pub ProductIndexes is store.Indexes<Text, Product> {
   fn add_keys(edit self, _id: Text, product: Product) {
     for need in product.needs { @need.add(need) }
+    for device in product.refill_for { @device.add(device) }
   }
 }
 

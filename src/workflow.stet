@@ -1,12 +1,14 @@
 // The steps in a case's life. Each runs inside one change to the store, so one that fails partway
 // saves nothing.
 import error
+import time
 import server/saved_state { Tx }
 import ./access
 import ./cases { Action, Case, Comment, Event, Line, Proposal, Review, Stage }
 import ./catalog { Fate, Listing }
 import ./essentials
 import ./people { Job }
+import ./refills
 import ./refusals
 import ./state { State }
 
@@ -54,7 +56,7 @@ fn reviews_needed(state: State, lines: [Line]) -> List<Review> {
 }
 
 // Gives each of the case's reviews that is this manager's to give. The last one approves the case.
-pub fn approve(edit state: State, tx: Tx, id: Str, comment: Comment) {
+pub fn approve(edit state: State, tx: Tx, id: Str, comment: Comment, accepts_refill_gaps: Bool) {
   var case = error.found(state.cases.get(id))
   job = access.reviewer_of(state, tx, case)
   require_next(case, :approved)
@@ -63,6 +65,11 @@ pub fn approve(edit state: State, tx: Tx, id: Str, comment: Comment) {
   }
 
   require_essentials_kept(state, id, case.proposal.lines)
+  if refills.gaps(state, id, case.proposal.lines, time.date(tx.now)).first() is some(gap) {
+    if not accepts_refill_gaps { fail refill_refusal(gap) }
+    case.history.push(event(tx, :accepted_refill_gaps, ""))
+  }
+
   for edit review in case.reviews {
     if is_owed(job, review) { review.approved_by = tx.user_id }
   }
@@ -81,6 +88,14 @@ fn require_essentials_kept(state: State, id: Str, lines: [Line]) {
       error.conflict("a store would have no product for an essential need", code: "essential_need")
     fail refusals.about(refusal, [("store", gap.store), ("need", gap.need)])
   }
+}
+
+fn refill_refusal(gap: refills.RefillGap) -> error.Error {
+  refusal = error.conflict(
+    "a refill is still needed: send accept_refill_gaps to approve anyway",
+    code: "refill_needed",
+  )
+  refusals.about(refusal, [("store", gap.store), ("refill", gap.refill), ("device", gap.device)])
 }
 
 fn is_owed(job: Job, review: Review) -> Bool {
