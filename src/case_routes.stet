@@ -10,6 +10,7 @@ import ./essentials { StoreNeed }
 import ./estimates { Estimate, LineEstimate }
 import ./paging { Page, PageSize }
 import ./refills { RefillGap }
+import ./reliance { Link }
 import ./state { database, State }
 import ./workflow
 
@@ -87,15 +88,25 @@ fn case_to_assess(state: State, id: Str) -> Case {
   case
 }
 
-data Findings is Json { essential_gaps: List<StoreNeed>, refill_gaps: List<RefillGap> }
+data Findings is Json {
+  essential_gaps: List<StoreNeed>,
+  refill_gaps: List<RefillGap>,
+  conflicts: List<Text>,
+  relies_on: List<Link>,
+  relied_on_by: List<Link>,
+}
 
 fn show_findings(_: SignedIn<Text>, request: Request, id: Str) -> Findings {
   today = time.date(Clock.now())
   database.read(request, state => {
-    lines = case_to_assess(state, id).proposal.lines
+    case = case_to_assess(state, id)
+    links = reliance.links(state, id, case)
     Findings {
-      essential_gaps: essentials.gaps(state, id, lines),
-      refill_gaps: refills.gaps(state, id, lines, today),
+      essential_gaps: essentials.gaps(state, id, case.proposal.lines),
+      refill_gaps: refills.gaps(state, id, case.proposal.lines, today),
+      conflicts: links.conflicts(),
+      relies_on: links.relies_on.values(),
+      relied_on_by: links.relied_on_by.values(),
     }
   })
 }

@@ -10,6 +10,12 @@ pub Line is Json
 
 pub fn Line.key(self) -> (Text, Text) { (@store, @product) }
 
+pub fn products_by_store(lines: [Line]) -> Map<Text, List<Text>> {
+  var found = Map<Text, List<Text>>()
+  for line in lines { found.get_or_insert(line.store, []).push(line.product) }
+  found
+}
+
 pub type Lines = List<Line> where 1 <= it.size <= 5_000, "must have 1 to 5,000 lines"
 pub type Comment = Text where it.size <= 2_000
 
@@ -50,6 +56,7 @@ pub type Action =
   | approved
   | rejected
   | withdrawn
+  | reset_approvals
   | stopped_orders
   | began_sell_down
   | removed

@@ -78,3 +78,38 @@ fn split(units: Size, shares: [Share]) -> List<Int> {
   decimal.split_by_weights(units, [whole_share - weights.sum()] + weights)
     else panic("shares add up to at most 1")
 }
+
+// The store's other products that these products' shoppers might try.
+pub fn alternatives(state: State, store: Str, products: [Text]) -> List<Text> {
+  within_reach(state, store, products, product => {
+    shares = state.shares.get(product) else Map()
+    shares.filter_map((alternative, share) => if share > 0 { alternative } else { none })
+  })
+}
+
+// The store's other products whose shoppers might try one of these.
+pub fn sources(state: State, store: Str, products: [Text]) -> List<Text> {
+  within_reach(state, store, products, product => {
+    state.shares.all_with_key(it => it.alternative, product).keys()
+  })
+}
+
+// Spreads out from `products` as far as a shopper would, which is only past those that are gone.
+fn within_reach(
+  state: State,
+  store: Str,
+  products: [Text],
+  next_to: fn(Str) -> List<Text>,
+) -> List<Text> {
+  var seen = Set.of(products), edge = copy products, reached = List<Text>()
+  for _ in 0..max_tries {
+    for product in replace(edit edge, []).flat_map(product => next_to(product)) {
+      if not seen.add(product) { continue }
+      listing = state.listings.get((store, product)) else continue
+      reached.push(product)
+      if not listing.fate.survives([]) { edge.push(product) }
+    }
+  }
+
+  reached
+}

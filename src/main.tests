@@ -2,7 +2,7 @@
 import tasks
 import server/scenarios { anonymous, as_user, day, wait }
 import ./scenes {
-  approve, hire, is_refused, load_catalog, log_in, server_settings, set_figures, set_up,
+  approve, hire, is_refused, load_catalog, log_in, server_settings, set_figures, set_up, Team,
 }
 
 with scenarios
@@ -398,5 +398,63 @@ test "a manager has to accept that a recently sold device loses its refill" {
 
     wait(day * 2)
     expect approve(team.north, case).status() == 200
+  })
+}
+
+// Green tea's shoppers would switch to mint, and mint's to green.
+fn propose_rivals(team: Team) -> List<Text> {
+  expect team.steward.put("/products/mint/shares", `{"shares":{"green":0.9}}`).status() == 200
+  [team.propose(["leeds/green"]), team.propose(["leeds/mint"])]
+}
+
+test "of two cases that rely on each other, the second waits until the first is over" {
+  with_server(() => {
+    team = set_up()
+    [green, mint] = propose_rivals(team) else panic("there are two")
+    expect "/cases/{team.north.get("{green}/findings").text_at("conflicts.0")}" == mint
+    expect "/cases/{team.north.get("{mint}/findings").text_at("conflicts.0")}" == green
+
+    expect approve(team.supply, mint).contains("approved_by")
+    team.approve_in_leeds(green)
+    waiting = team.supply.get(mint)
+    expect not waiting.contains("approved_by")
+    expect waiting.text_at("history.2.action") == "reset_approvals"
+
+    for step in ["stop-orders", "sell-down"] {
+      refused = approve(team.supply, mint)
+      expect is_refused(refused, 409, "mutual_reliance")
+        and "/cases/{refused.text_at("case")}" == green
+      expect team.supply.post("{green}/{step}", `{}`).status() == 200
+    }
+
+    (who, ending, body) =
+      each((team.supply, "remove", `{"write_off_stock":true}`), (team.planner, "withdraw", `{}`))
+    expect who.post("{green}/{ending}", body).status() == 200
+    team.approve_in_leeds(mint)
+  })
+}
+
+test "the same two products in different stores aren't a conflict" {
+  with_server(() => {
+    team = set_up()
+    _ = team.steward.put("/products/mint/shares", `{"shares":{"green":0.9}}`)
+    (green, _) = (team.propose(["leeds/green"]), team.propose(["bath/mint"]))
+    expect team.north.get("{green}/findings").body
+      == `{"essential_gaps":[],"refill_gaps":[],"conflicts":[],"relies_on":[],"relied_on_by":[]}`
+  })
+}
+
+test "when two cases that rely on each other get their last approvals at once, one wins" {
+  with_server(() => {
+    team = set_up()
+    both = propose_rivals(team)
+    for case in both {
+      for manager in [team.category, team.supply] { expect approve(manager, case).status() == 200 }
+    }
+
+    statuses =
+      simulate(only: [], () => tasks.map_index(2, at => approve(team.north, both[at]).status()))
+    expect statuses.sorted() == [200, 409]
+    expect team.north.get("/cases?stage=approved").int_at("items.size") == 1
   })
 }

@@ -14,12 +14,23 @@ pub ProductIndexes is store.Indexes<Text, Product> {
   }
 }
 
+pub data ShareIndexes { alternative: store.Index<Text> }
+
+pub ShareIndexes is store.Indexes<Text, Shares> {
+  fn add_keys(edit self, _id: Text, shares: Shares) {
+    for alternative, share in shares {
+      if share > 0 { @alternative.add(alternative) }
+    }
+  }
+}
+
 pub type State {
   pub jobs: store.Table<Text, Job> = store.Table(),  // by account id
   pub stores: store.Table<Text, Store> = store.Table(),
   pub needs: store.Table<Text, Need> = store.Table(),
   pub products: store.Table<Text, Product, store.InMemory, ProductIndexes> = store.Table(),
-  pub shares: store.Table<Text, Shares> = store.Table(),             // by product
+  // by product
+  pub shares: store.Table<Text, Shares, store.InMemory, ShareIndexes> = store.Table(),
   pub listings: store.Table<(Text, Text), Listing> = store.Table(),  // by store and product
   pub cases: store.Table<Text, Case> = store.Table(),
 }

@@ -10,6 +10,7 @@ import ./essentials
 import ./people { Job }
 import ./refills
 import ./refusals
+import ./reliance
 import ./state { State }
 
 // Returns the new case's id.
@@ -65,6 +66,8 @@ pub fn approve(edit state: State, tx: Tx, id: Str, comment: Comment, accepts_ref
   }
 
   require_essentials_kept(state, id, case.proposal.lines)
+  rivals = reliance.links(state, id, case).conflicts()
+  require_still_in_review(state, rivals)
   if refills.gaps(state, id, case.proposal.lines, time.date(tx.now)).first() is some(gap) {
     if not accepts_refill_gaps { fail refill_refusal(gap) }
     case.history.push(event(tx, :accepted_refill_gaps, ""))
@@ -77,6 +80,7 @@ pub fn approve(edit state: State, tx: Tx, id: Str, comment: Comment, accepts_ref
   case.history.push(event(tx, :approved, comment))
   if case.has_every_approval() {
     move_to(edit state, id, case, :approved)
+    for rival in rivals { reset_approvals(edit state, tx, rival, id) }
   } else {
     state.cases.put(id, case)
   }
@@ -88,6 +92,27 @@ fn require_essentials_kept(state: State, id: Str, lines: [Line]) {
       error.conflict("a store would have no product for an essential need", code: "essential_need")
     fail refusals.about(refusal, [("store", gap.store), ("need", gap.need)])
   }
+}
+
+fn require_still_in_review(state: State, rivals: [Text]) {
+  for rival in rivals {
+    if state.cases.read(rival, case => case.stage) != :in_review {
+      refusal = error.conflict(
+        "this case and an approved one each rely on the other's product staying",
+        code: "mutual_reliance",
+      )
+      fail refusals.about(refusal, [("case", rival)])
+    }
+  }
+}
+
+// The rival's managers approved it on the strength of a product that is now leaving.
+fn reset_approvals(edit state: State, tx: Tx, rival: Str, winner: Str) {
+  var case = state.cases.get(rival) else panic("a case is never deleted")
+  if case.reviews.all(review => review.approved_by is none) { return }
+  for edit review in case.reviews { review.approved_by = none }
+  case.history.push(event(tx, :reset_approvals, "It conflicts with the approved case {winner}."))
+  state.cases.put(rival, case)
 }
 
 fn refill_refusal(gap: refills.RefillGap) -> error.Error {
