@@ -130,7 +130,7 @@ fn list_line_estimates(
     case = case_to_assess(state, id)
     (lines, days_left) = (case.proposal.lines, case.sell_down_days_left(now))
     (start, end) = (min(wanted.from, lines.size), min(wanted.from + wanted.limit, lines.size))
-    items = lines[start..end].map(line => estimates.for_line(state, id, line, days_left))
+    items = estimates.for_lines(state, id, lines[start..end], days_left)
     Page { items, next: if end < lines.size { "{end}" } else { none } }
   })
 }

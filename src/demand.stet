@@ -1,6 +1,7 @@
 // Follows a dropped product's shoppers to where they would end up.
 import decimal
-import ./catalog { Share, whole_share }
+import ./cases { Line }
+import ./catalog { Fate, Share, whole_share }
 import ./state { State }
 
 // A shopper gives up once this many alternatives have turned out to be gone too.
@@ -11,15 +12,54 @@ pub data Outcome { transfers: Map<Text, Int> = Map(), lost: Int = 0 }
 
 pub spec fn Outcome.units(self) -> Int { @transfers.values().sum() + @lost }
 
-// Where `units` of a product's demand would go in one store, if the case `case_id` went ahead
-// along with all those that are approved.
+// One store's shelves once every approved case has gone ahead, with or without the case `case_id`.
+data Shelves { store: Str, case_id: Str, has_case_gone_ahead: Bool }
+
+fn Shelves.keep(self, fate: Fate) -> Bool {
+  if @has_case_gone_ahead {
+    fate.survives([@case_id])
+  } else {
+    fate.survives([]) or fate == :leaving(@case_id)
+  }
+}
+
+// Where `units` of a product's demand would go in one store, if the case `case_id` went ahead along
+// with all those that are approved.
 pub fn follow(state: State, case_id: Str, store: Str, product: Str, units: Size) -> Outcome {
   claim result.units() == units
   claim is_sound(state, case_id, store, result)
 
   var outcome = Outcome {}
-  turn_away(state, case_id, store, [product], units, edit outcome)
+  turn_away(
+    state,
+    Shelves { store, case_id, has_case_gone_ahead: true },
+    [product],
+    units,
+    edit outcome,
+  )
   outcome
+}
+
+// The demand that these lines' products would have gained from other approved cases, by store and
+// product. It isn't in their own figures yet, as those cases' products haven't been removed.
+pub fn inherited(state: State, case_id: Str, lines: [Line]) -> Map<(Text, Text), Size> {
+  var found = Map<(Text, Text), Size>()
+  for store, products in cases.products_by_store(lines) {
+    shelves = Shelves { store, case_id, has_case_gone_ahead: false }
+    var outcome = Outcome {}
+    for source in sources(state, store, products) {
+      listing = state.listings.get((store, source)) else panic("a source is listed")
+      if listing.fate is :leaving(other) and other != case_id {
+        turn_away(state, shelves, [source], listing.yearly_units, edit outcome)
+      }
+    }
+
+    for product in products {
+      if outcome.transfers.get(product) is some(units) { found[(store, product)] = Size(units) }
+    }
+  }
+
+  found
 }
 
 // The store sells the product, which is neither approved to leave it nor in this case.
@@ -36,18 +76,14 @@ pub spec fn is_sound(state: State, case_id: Str, store: Str, outcome: Outcome) -
 
 // Sends on the shoppers who have found that each product in `tried` is gone, by the last one's
 // shares.
-fn turn_away(
-  state: State,
-  case_id: Str,
-  store: Str,
-  tried: [Text],
-  units: Size,
-  edit outcome: Outcome,
-) {
+fn turn_away(state: State, shelves: Shelves, tried: [Text], units: Size, edit outcome: Outcome) {
   require 1 <= tried.size <= max_tries
   decreases max_tries - tried.size
   claim outcome.units() == (old outcome).units() + units
-  claim if is_sound(state, case_id, store, old outcome) { is_sound(state, case_id, store, outcome) }
+  claim if shelves.has_case_gone_ahead
+      and is_sound(state, shelves.case_id, shelves.store, old outcome) {
+    is_sound(state, shelves.case_id, shelves.store, outcome)
+  }
 
   shares = state.shares.get(tried[tried.size - 1]) else Map()
   parts = split(units, shares.values())
@@ -57,11 +93,11 @@ fn turn_away(
 
     part = parts[at + 1]
     if part == 0 { continue }
-    listing = state.listings.get((store, alternative))
-    if listing is some(sold) and sold.fate.survives([case_id]) {
+    listing = state.listings.get((shelves.store, alternative))
+    if listing is some(sold) and shelves.keep(sold.fate) {
       outcome.transfers.get_or_insert(alternative, 0) += part
     } else if listing is not none and tried.size < max_tries and not tried.has(alternative) {
-      turn_away(state, case_id, store, tried + [alternative], part, edit outcome)
+      turn_away(state, shelves, tried + [alternative], part, edit outcome)
     } else {
       outcome.lost += part
     }

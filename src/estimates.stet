@@ -5,9 +5,11 @@ import ./catalog { Days, Listing, Money }
 import ./demand
 import ./state { State }
 
+// `inherited_units` is the part of `demand_units` that comes from other approved cases.
 // `net_sales_change` is what the survivors gain, less all of the dropped products' sales.
 pub data Impact {
   demand_units: Int = 0,
+  inherited_units: Int = 0,
   transferred_units: Int = 0,
   lost_units: Int = 0,
   lost_sales: Money = 0,
@@ -20,6 +22,7 @@ pub Impact is Json
 
 fn Impact.add(edit self, other: Impact) {
   @demand_units += other.demand_units
+  @inherited_units += other.inherited_units
   @transferred_units += other.transferred_units
   @lost_units += other.lost_units
   @lost_sales += other.lost_sales
@@ -44,8 +47,15 @@ fn gains(state: State, transfers: Map<Text, Int>) -> List<Gain> {
 pub data LineEstimate { store: Text, product: Text, impact: Impact, transfers: List<Gain> }
 pub LineEstimate is Json
 
-pub fn for_line(state: State, case_id: Str, line: Line, days_left: Days) -> LineEstimate {
-  claim state.listings.row(line.key())?.yearly_units == result.impact.demand_units
+fn for_line(
+  state: State,
+  case_id: Str,
+  line: Line,
+  inherited_units: Size,
+  days_left: Days,
+) -> LineEstimate {
+  claim state.listings.row((result.store, result.product)) is some(listed)
+    and result.impact.demand_units == listed.yearly_units + result.impact.inherited_units
   claim result.impact.transferred_units + result.impact.lost_units == result.impact.demand_units
   claim result.impact.transferred_units == result.transfers.sum(gain => gain.units)
   claim result.impact.lost_units >= 0
@@ -54,12 +64,13 @@ pub fn for_line(state: State, case_id: Str, line: Line, days_left: Days) -> Line
   }
 
   (listing, product) = (state.listing(line), state.product(line.product))
-  demand_units = listing.yearly_units
+  demand_units = listing.yearly_units + inherited_units
   outcome = demand.follow(state, case_id, line.store, line.product, demand_units)
   transfers = gains(state, outcome.transfers)
   leftover_units = leftover(listing, days_left)
   impact = Impact {
     demand_units,
+    inherited_units,
     transferred_units: transfers.sum(gain => gain.units),
     lost_units: outcome.lost,
     lost_sales: product.price * outcome.lost,
@@ -69,6 +80,11 @@ pub fn for_line(state: State, case_id: Str, line: Line, days_left: Days) -> Line
   }
 
   LineEstimate { store: line.store, product: line.product, impact, transfers }
+}
+
+pub fn for_lines(state: State, id: Str, lines: [Line], days_left: Days) -> List<LineEstimate> {
+  inherited = demand.inherited(state, id, lines)
+  lines.map(line => for_line(state, id, line, inherited.get(line.key()) else 0, days_left))
 }
 
 // The stock that's left if it goes on selling at its usual rate.
@@ -87,11 +103,12 @@ pub fn for_case(state: State, id: Str, case: Case, now: Moment) -> Estimate {
   claim result.totals.transferred_units == result.survivors.sum(gain => gain.units)
 
   days_left = case.sell_down_days_left(now)
+  inherited = demand.inherited(state, id, case.proposal.lines)
   var totals = Impact {}, transfers = Map<Text, Int>()
   for line in case.proposal.lines {
     invariant totals.transferred_units == transfers.values().sum()
 
-    estimate = for_line(state, id, line, days_left)
+    estimate = for_line(state, id, line, inherited.get(line.key()) else 0, days_left)
     totals.add(estimate.impact)
     add_gains(edit transfers, estimate.transfers)
   }

@@ -329,8 +329,9 @@ test "an estimate has lost sales, the survivors' gains and leftover stock" {
     // only sends the 146. In 10 days, each line sells 20 of its 100 units.
     estimate = team.north.get("{case}/estimate")
     expect estimate.json_at("totals")
-      == `{"demand_units":2190,"transferred_units":657,"lost_units":1533,"lost_sales":4234.00,`
-        + `"net_sales_change":-4708.50,"leftover_units":240,"leftover_cost":320.00}`
+      == `{"demand_units":2190,"inherited_units":0,"transferred_units":657,"lost_units":1533,`
+        + `"lost_sales":4234.00,"net_sales_change":-4708.50,"leftover_units":240,`
+        + `"leftover_cost":320.00}`
     expect estimate.json_at("survivors")
       == `[{"product":"mint","units":365,"sales":912.50},{"product":"black","units":292,"sales":584.00}]`
 
@@ -354,6 +355,20 @@ test "an approved case's estimate stops counting on a product once that is leavi
     expect team.north.get("{green}/estimate").contains("mint")
     team.approve_in_leeds(mint)
     expect not team.north.get("{green}/estimate").contains("mint")
+  })
+}
+
+test "an estimate counts the shoppers that an approved case was sending to its product" {
+  with_server(() => {
+    team = set_up()
+    (green, mint) = (team.propose(["leeds/green"]), team.propose(["leeds/mint"]))
+    expect team.north.get("{mint}/estimate").int_at("totals.demand_units") == 730
+    team.approve_in_leeds(green)
+    estimate = team.north.get("{mint}/estimate")
+    expect estimate.int_at("totals.inherited_units") == 365
+    expect estimate.int_at("totals.lost_units") == 730 + 365
+    expect team.north.get("{mint}/estimate/lines").json_at("items.0.impact")
+      == estimate.json_at("totals")
   })
 }
 
