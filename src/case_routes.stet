@@ -15,22 +15,27 @@ import ./state { database, State }
 import ./workflow
 
 pub fn add_routes(edit router: http.Router<Text>) {
-  router.with(http.Options { max_body: 2_000_000 }, group => {
-    // allow(mass-assignment): a Proposal holds just what the planner decides.
-    group.write("POST /cases", propose)
-  })
-
   router.read("GET /cases", list)
   router.read("GET /cases/:id", show)
-  router.read("GET /cases/:id/findings", show_findings)
-  router.read("GET /cases/:id/estimate", show_estimate)
-  router.read("GET /cases/:id/estimate/lines", list_line_estimates)
-  router.write("POST /cases/:id/approve", approve)
-  router.write("POST /cases/:id/reject", reject)
-  router.write("POST /cases/:id/withdraw", withdraw)
-  router.write("POST /cases/:id/stop-orders", stop_orders)
-  router.write("POST /cases/:id/sell-down", begin_sell_down)
-  router.write("POST /cases/:id/remove", remove)
+
+  // The largest cases take seconds to assess, and longer if thousands of their products would send
+  // shoppers to each other.
+  router.with(http.Options { time_limit: 2m }, group => {
+    group.read("GET /cases/:id/findings", show_findings)
+    group.read("GET /cases/:id/estimate", show_estimate)
+    group.read("GET /cases/:id/estimate/lines", list_line_estimates)
+  })
+
+  router.with(http.Options { max_body: 2_000_000, cpu: 15s }, group => {
+    // allow(mass-assignment): a Proposal holds just what the planner decides.
+    group.write("POST /cases", propose)
+    group.write("POST /cases/:id/approve", approve)
+    group.write("POST /cases/:id/reject", reject)
+    group.write("POST /cases/:id/withdraw", withdraw)
+    group.write("POST /cases/:id/stop-orders", stop_orders)
+    group.write("POST /cases/:id/sell-down", begin_sell_down)
+    group.write("POST /cases/:id/remove", remove)
+  })
 }
 
 data CaseView is Json {

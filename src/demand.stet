@@ -27,13 +27,16 @@ fn Shelves.keep(self, fate: Fate) -> Bool {
 // with all those that are approved.
 pub fn follow(state: State, case_id: Str, store: Str, product: Str, units: Size) -> Outcome {
   claim result.units() == units
-  claim is_sound(state, case_id, store, result)
+  claim result.lost >= 0
+  claim every gainer, gained in result.transfers {
+    gained > 0 and stays(state, case_id, store, gainer)
+  }
 
   var outcome = Outcome {}
-  turn_away(
+  send_on(
     state,
     Shelves { store, case_id, has_case_gone_ahead: true },
-    [product],
+    product,
     units,
     edit outcome,
   )
@@ -50,7 +53,7 @@ pub fn inherited(state: State, case_id: Str, lines: [Line]) -> Map<(Text, Text),
     for source in sources(state, store, products) {
       listing = state.listings.get((store, source)) else panic("a source is listed")
       if listing.fate is :leaving(other) and other != case_id {
-        turn_away(state, shelves, [source], listing.yearly_units, edit outcome)
+        send_on(state, shelves, source, listing.yearly_units, edit outcome)
       }
     }
 
@@ -68,36 +71,77 @@ pub spec fn stays(state: State, case_id: Str, store: Str, product: Str) -> Bool 
     and (listing.fate is :staying or (listing.fate is :proposed(other) and other != case_id))
 }
 
-pub spec fn is_sound(state: State, case_id: Str, store: Str, outcome: Outcome) -> Bool {
+spec fn Shelves.is_sound(self, state: State, outcome: Outcome) -> Bool {
   outcome.lost >= 0 and every product, units in outcome.transfers {
-    units > 0 and stays(state, case_id, store, product)
+    units > 0 and (not @has_case_gone_ahead or stays(state, @case_id, @store, product))
   }
 }
 
-// Sends on the shoppers who have found that each product in `tried` is gone, by the last one's
-// shares.
-fn turn_away(state: State, shelves: Shelves, tried: [Text], units: Size, edit outcome: Outcome) {
-  require 1 <= tried.size <= max_tries
-  decreases max_tries - tried.size
+// Each round is one try. Shoppers who have just found the same product gone move on as one group,
+// so the work grows with the number of products, and not with the number of ways to reach them.
+fn send_on(state: State, shelves: Shelves, first_choice: Str, units: Size, edit outcome: Outcome) {
   claim outcome.units() == (old outcome).units() + units
-  claim if shelves.has_case_gone_ahead
-      and is_sound(state, shelves.case_id, shelves.store, old outcome) {
-    is_sound(state, shelves.case_id, shelves.store, outcome)
+  claim if shelves.is_sound(state, old outcome) { shelves.is_sound(state, outcome) }
+
+  var searching = Map<Text, Size>()
+  searching[first_choice] = units
+  for _ in 0..max_tries {
+    invariant outcome.units() + searching.values().sum() == (old outcome).units() + units
+
+    searching = try_again(state, shelves, first_choice, searching, edit outcome)
   }
 
-  shares = state.shares.get(tried[tried.size - 1]) else Map()
+  outcome.lost += searching.values().sum()
+}
+
+// `searching` has the units that last tried each product. Returns those that still find nothing.
+fn try_again(
+  state: State,
+  shelves: Shelves,
+  first_choice: Str,
+  searching: Map<Text, Size>,
+  edit outcome: Outcome,
+) -> Map<Text, Size> {
+  claim outcome.units() + result.values().sum() == (old outcome).units() + searching.values().sum()
+  claim if shelves.is_sound(state, old outcome) { shelves.is_sound(state, outcome) }
+
+  var still_searching = Map<Text, Size>()
+  for product, units in searching {
+    switch_from(state, shelves, first_choice, product, units, edit outcome, edit still_searching)
+  }
+
+  still_searching
+}
+
+// Within three tries, the first choice is the only product that a shopper could come back to and
+// then go on from. A larger `max_tries` would have to remember the others.
+fn switch_from(
+  state: State,
+  shelves: Shelves,
+  first_choice: Str,
+  product: Str,
+  units: Size,
+  edit outcome: Outcome,
+  edit searching: Map<Text, Size>,
+) {
+  claim outcome.units() + searching.values().sum()
+    == (old outcome).units() + (old searching).values().sum() + units
+  claim if shelves.is_sound(state, old outcome) { shelves.is_sound(state, outcome) }
+
+  shares = state.shares.get(product) else Map()
   parts = split(units, shares.values())
   outcome.lost += parts[0]
   for at, alternative in shares.keys() {
-    invariant outcome.units() == (old outcome).units() + parts[..at + 1].sum()
+    invariant outcome.units() + searching.values().sum()
+      == (old outcome).units() + (old searching).values().sum() + parts[..at + 1].sum()
 
     part = parts[at + 1]
     if part == 0 { continue }
     listing = state.listings.get((shelves.store, alternative))
     if listing is some(sold) and shelves.keep(sold.fate) {
       outcome.transfers.get_or_insert(alternative, 0) += part
-    } else if listing is not none and tried.size < max_tries and not tried.has(alternative) {
-      turn_away(state, shelves, tried + [alternative], part, edit outcome)
+    } else if listing is not none and alternative != first_choice {
+      searching.get_or_insert(alternative, 0) += part
     } else {
       outcome.lost += part
     }

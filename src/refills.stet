@@ -10,12 +10,23 @@ pub RefillGap is Json
 
 pub fn gaps(state: State, id: Str, lines: [Line], today: Date) -> List<RefillGap> {
   var found = List<RefillGap>()
+  for (store, device), refills in refills_by_device(state, lines) {
+    needed_until = refills_needed_until(state, store, device) else continue
+    if today > needed_until or has_other_refill(state, id, store, device) { continue }
+    for refill in refills {
+      found.push(RefillGap { store, refill, device, needed_until })
+    }
+  }
+
+  found
+}
+
+// The refills among these lines, by store and device.
+fn refills_by_device(state: State, lines: [Line]) -> Map<(Text, Text), List<Text>> {
+  var found = Map<(Text, Text), List<Text>>()
   for line in lines {
     for device in state.product(line.product).refill_for {
-      needed_until = refills_needed_until(state, line.store, device) else continue
-      if today <= needed_until and not has_other_refill(state, id, line.store, device) {
-        found.push(RefillGap { store: line.store, refill: line.product, device, needed_until })
-      }
+      found.get_or_insert((line.store, device), []).push(line.product)
     }
   }
 

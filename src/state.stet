@@ -3,6 +3,7 @@ import server/saved_state { Tx }
 import server/store
 import ./cases { Case, Line, may_follow }
 import ./catalog { Fate, Listing, Need, Price, Product, Shares, Store }
+import ./essentials
 import ./people { Job }
 
 pub data ProductIndexes { need: store.Index<Text>, device: store.Index<Text> }
@@ -95,13 +96,11 @@ pub State is saved_state.Stored {
 
     tx.guard_rule("a case needs every approval, and none from its author", fully_reviewed)
 
-    essentials_kept = listings.all_changes(
-      before.listings,
-      ((store_id, product), earlier, later) => {
-        is_approved_now = later?.fate is some(:leaving(_)) and earlier?.fate != later?.fate
-        not is_approved_now or after.has_other_essentials(store_id, product)
-      },
-    )
+    essentials_kept = cases.all_changes(before.cases, (id, _, later) => {
+      case = later else return true
+      case.stage is not :approved or essentials.gaps(after, id, case.proposal.lines).is_empty()
+    })
+
     tx.guard_rule("no approval takes a store's last product for an essential need", essentials_kept)
 
     // Both tables say what is leaving, so a change to either has to agree with the other.
@@ -131,14 +130,6 @@ fn is_step(earlier: Case?, later: Case?) -> Bool {
 
 fn is_fully_reviewed(case: Case) -> Bool {
   case.reviews.all(review => review.approved_by is some(by) and by != case.author)
-}
-
-// Whether the store still has a product for each essential need that this one meets.
-fn State.has_other_essentials(self, store_id: Str, product: Str) -> Bool {
-  @product(product).needs.all(need => {
-    not @is_essential(need)
-      or @products.all_with_key(it => it.need, need).any(row => @survives(store_id, row.key(), []))
-  })
 }
 
 // Whether this case, if there is one, is at a stage that gives its listings this fate.

@@ -1,0 +1,164 @@
+// Takes the largest case that's allowed through the built server, and kills the server on the way.
+// Each of its products has the most alternatives, needs and devices, and nearly all of those
+// alternatives are leaving too, so shoppers have as many ways to turn as they can.
+import exec
+import json
+import settings
+import time
+import web
+
+const store_count = 250
+const dropped_count = 20
+const yearly_units = 1_000_000
+const password = "a long password"
+
+fn expect_that(is_true: Bool, what: Literal) {
+  if not is_true { panic("expected that {what}") }
+}
+
+// Starts the server, and waits until it says that it's ready.
+fn start() -> exec.Child {
+  program = settings.program("PROGRAM") else panic("PROGRAM isn't set")
+  options = exec.Start {
+    output: :pipe,
+    error: :inherit,
+    env: [
+      exec.Variable { name: "ADMIN_NAME", value: "admin" },
+      exec.Variable { name: "ADMIN_PASSWORD", value: password },
+    ],
+    overrides: exec.any_environment(),
+  }
+
+  :started(server) = exec.start(program, options) else panic("the server didn't start")
+  if Exec.stream(server, :output)?.next() is none { panic("the server didn't start") }
+  server
+}
+
+// Fails unless the reply's status is a 2xx.
+fn send(client: web.Client, method: Literal, path: Url, body: Str = `{}`) -> json.Doc {
+  reply =
+    client.request(path, web.Request { method, body: :bytes("application/json", copy body.bytes) })
+  json.parse(if reply.body.is_empty() { "null".bytes } else { reply.body })
+}
+
+fn get(client: web.Client, path: Url) -> json.Doc { json.parse(client.get(path).body) }
+
+fn log_in(name: Str) -> web.Client {
+  url = settings.url("URL") else panic("URL isn't set")
+  var client = web.Client { site: web.site(url), timeout: 60s }
+  login = json.object().put("name", name).put("password", password).finish()
+  client.auth =
+    web.bearer_from_secret(send(client, "POST", "/login", login).at("token").text(), url)
+  client
+}
+
+fn hire(admin: web.Client, role: Str, areas: [Text] = []) -> web.Client {
+  job = json.object().put("role", role).put("areas", areas)
+  person = json.object().put("name", role).put("password", password).object("job", job)
+  _ = send(admin, "POST", "/people", person.finish())
+  log_in(role)
+}
+
+fn ids(prefix: Str, count: Size) -> List<Text> { List.filled_by(count, at => "{prefix}{at}") }
+
+fn load_products(steward: web.Client) -> List<Text> {
+  (needs, devices, dropped) = (ids("need", 20), ids("device", 20), ids("drop", dropped_count))
+  for need in needs {
+    _ = send(steward, "PUT", "/needs/{need}", `{"name":"N","is_essential":true}`)
+  }
+
+  products = devices + dropped + ["survivor"]
+  for id in products {
+    is_device = devices.has(id)
+    product = json.object()
+      .put("name", id)
+      .put("category", "all")
+      .put("price", 100_000)
+      .put("cost", 100_000)
+      .put("needs", if is_device { needs[..0] } else { needs[..] })
+      .put("refill_for", if is_device { devices[..0] } else { devices[..] })
+    _ = send(steward, "PUT", "/products/{id}", product.finish())
+  }
+
+  for id in dropped {
+    var shares = json.object().put("survivor", 0.05)
+    for other in dropped {
+      if other != id { shares = shares.put(other, 0.05) }
+    }
+
+    _ = send(
+      steward,
+      "PUT",
+      "/products/{id}/shares",
+      json.object().object("shares", shares).finish(),
+    )
+  }
+
+  products
+}
+
+// Returns the lines that drop every product which is to go, from every store.
+fn load_stores(steward: web.Client, products: [Text]) -> List<Text> {
+  var listings = json.object(), lines = List<Text>()
+  today = time.date(Clock.now())
+  for product in products {
+    figures = json.object()
+      .put("yearly_units", yearly_units)
+      .put("stock", 1_000_000)
+      .put("last_sold", "{today}")
+    listings = listings.object(product, figures)
+  }
+
+  body = json.object().object("listings", listings).finish()
+  for store in ids("store", store_count) {
+    _ = send(steward, "PUT", "/stores/{store}", `{"name":"S","region":"north"}`)
+    _ = send(steward, "POST", "/stores/{store}/listings", body)
+    for product in ids("drop", dropped_count) {
+      lines.push(json.object().put("store", store).put("product", product).finish())
+    }
+  }
+
+  lines
+}
+
+fn main() {
+  var server = start()
+  admin = log_in("admin")
+  (steward, planner) = (hire(admin, "steward"), hire(admin, "planner"))
+  managers = [
+    hire(admin, "supply_manager"),
+    hire(admin, "category_manager", ["all"]),
+    hire(admin, "regional_manager", ["north"]),
+  ]
+
+  lines = load_stores(steward, load_products(steward))
+  proposal = `{"title":"Largest","sell_down_days":30,"lines":[` + lines.join(",") + "]}"
+  id = send(planner, "POST", "/cases", proposal).at("id").text()
+
+  estimate = get(planner, "/cases/{id}/estimate")
+  totals = estimate.at("totals")
+  expect_that(
+    totals.at("transferred_units").int() + totals.at("lost_units").int()
+      == lines.size * yearly_units,
+    "the units add up",
+  )
+
+  // The survivor gains 5% of those who make each try: 5% of 1 + 0.95 + 0.95 * 0.9.
+  expect_that(
+    totals.at("transferred_units").int() == lines.size * 140_250,
+    "14.025% is transferred",
+  )
+  page = get(planner, "/cases/{id}/estimate/lines?limit=1000")
+  expect_that(page.at("next").text() == "1000", "there's a second page")
+  findings = get(planner, "/cases/{id}/findings")
+  expect_that(findings.at("essential_gaps").items().count() == 0, "the survivor meets every need")
+
+  for manager in managers { _ = send(manager, "POST", "/cases/{id}/approve") }
+  _ = exec.stop(server, :kill, 0s)
+  server = start()
+  supply = managers[0]
+  for step in ["stop-orders", "sell-down"] { _ = send(supply, "POST", "/cases/{id}/{step}") }
+  removed = send(supply, "POST", "/cases/{id}/remove", `{"write_off_stock":true}`)
+  expect_that(removed.at("stage").text() == "removed", "the case is finished")
+  expect_that(exec.stop(server, :term, 10s) is :exited(0), "the server stops cleanly")
+}
