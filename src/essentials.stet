@@ -1,13 +1,51 @@
 // Finds the essential needs that a case would leave a store unable to meet.
 import json { Json }
 import ./cases { Line }
+import ./demand
 import ./state { State }
 
 pub data StoreNeed { store: Text, need: Text }
 pub StoreNeed is Json
 
+// The store sells a product for the need, and no approved case is taking that product away.
+pub spec fn is_met(state: State, store: Str, need: Str) -> Bool {
+  any product: Text {
+    meets(state, product, need)
+      and state.listings.row((store, product))?.fate is some(:staying | :proposed(_))
+  }
+}
+
+pub spec fn meets(state: State, product: Str, need: Str) -> Bool {
+  state.products.row(product) is some(row) and row.needs.has(need)
+}
+
+pub spec fn is_essential(state: State, need: Str) -> Bool {
+  state.needs.row(need) is some(row) and row.is_essential
+}
+
+// Each essential need that these lines meet has a product that would outlast the case `id`.
+pub spec fn are_covered(state: State, id: Str, lines: [Line]) -> Bool {
+  every line in lines {
+    every need: Text {
+      if is_essential(state, need) and meets(state, line.product, need) {
+        any other: Text {
+          meets(state, other, need) and demand.stays(state, id, line.store, other)
+        }
+      }
+    }
+  }
+}
+
 // The essential needs that these lines' products meet, in these lines' stores.
 pub fn at_stake(state: State, lines: [Line]) -> Set<StoreNeed> {
+  claim every line in lines {
+    every need: Text {
+      if is_essential(state, need) and meets(state, line.product, need) {
+        result.has(StoreNeed { store: line.store, need })
+      }
+    }
+  }
+
   var found = Set<StoreNeed>()
   for line in lines {
     for need in state.product(line.product).needs {
@@ -20,6 +58,10 @@ pub fn at_stake(state: State, lines: [Line]) -> Set<StoreNeed> {
 
 // A product for the need that the store would still sell if these cases went ahead too.
 pub fn survivor_for(state: State, wanted: StoreNeed, case_ids: [Str]) -> Text? {
+  claim if result is some(product) {
+    meets(state, product, wanted.need) and state.survives(wanted.store, product, case_ids)
+  }
+
   for row in state.products.all_with_key(it => it.need, wanted.need) {
     if state.survives(wanted.store, row.key(), case_ids) { return row.key() }
   }
@@ -28,5 +70,7 @@ pub fn survivor_for(state: State, wanted: StoreNeed, case_ids: [Str]) -> Text? {
 }
 
 pub fn gaps(state: State, id: Str, lines: [Line]) -> List<StoreNeed> {
+  claim if result.is_empty() { are_covered(state, id, lines) }
+
   at_stake(state, lines).into_list().filter(wanted => survivor_for(state, wanted, [id]) is none)
 }

@@ -10,6 +10,10 @@ pub data ProductIndexes { need: store.Index<Text>, device: store.Index<Text> }
 
 pub ProductIndexes is store.Indexes<Text, Product> {
   fn add_keys(edit self, _id: Text, product: Product) {
+    claim every need: Text {
+      @need.has(need) == ((old @need).has(need) or product.needs.has(need))
+    }
+
     for need in product.needs { @need.add(need) }
     for device in product.refill_for { @device.add(device) }
   }

@@ -26,7 +26,7 @@ pub fn propose(edit state: State, edit tx: Tx, proposal: Proposal) -> Text {
   reviews = reviews_needed(state, proposal.lines)
   history: List<Event> = [event(tx, :proposed, "")]
   state.cases.insert(id, Case { proposal, author: tx.user_id, stage: :in_review, reviews, history })
-  set_fates(edit state, proposal.lines, :proposed(id))
+  set_fates(edit state, proposal.lines, :staying, :proposed(id))
   id
 }
 
@@ -58,6 +58,14 @@ fn reviews_needed(state: State, lines: [Line]) -> List<Review> {
 
 // Gives each of the case's reviews that is this manager's to give. The last one approves the case.
 pub fn approve(edit state: State, tx: Tx, id: Str, comment: Comment, accepts_refill_gaps: Bool) {
+  claim if succeeds {
+    every store: Text, need: Text {
+      if essentials.is_essential(old state, need) and essentials.is_met(old state, store, need) {
+        essentials.is_met(state, store, need)
+      }
+    }
+  }
+
   var case = error.found(state.cases.get(id))
   job = access.reviewer_of(state, tx, case)
   require_next(case, :approved)
@@ -87,6 +95,8 @@ pub fn approve(edit state: State, tx: Tx, id: Str, comment: Comment, accepts_ref
 }
 
 fn require_essentials_kept(state: State, id: Str, lines: [Line]) {
+  claim if succeeds { essentials.are_covered(state, id, lines) }
+
   if essentials.gaps(state, id, lines).first() is some(gap) {
     refusal =
       error.conflict("a store would have no product for an essential need", code: "essential_need")
@@ -195,12 +205,20 @@ fn require_next(case: Case, stage: Stage) {
 
 // Saves the case at a new stage, and gives its listings the fate that goes with that.
 fn move_to(edit state: State, id: Str, take case: Case, stage: Stage) {
-  set_fates(edit state, case.proposal.lines, stage.fate(id))
+  set_fates(edit state, case.proposal.lines, case.stage.fate(id), stage.fate(id))
   state.cases.put(id, Case { ..case, stage })
 }
 
-fn set_fates(edit state: State, lines: [Line], fate: Fate) {
+fn set_fates(edit state: State, lines: [Line], from: Fate, to: Fate) {
+  claim identical(state.products, (old state).products)
+  claim every key: (Text, Text) {
+    state.listings.row(key) == (old state).listings.row(key)
+      or ((old state).listings.row(key)?.fate == from and lines.any(line => line.key() == key))
+  }
+
   for line in lines {
-    state.listings.put(line.key(), Listing { ..state.listing(line), fate })
+    listing = state.listing(line)
+    if listing.fate != from { panic("a listing's fate follows its case's stage") }
+    state.listings.put(line.key(), Listing { ..listing, fate: to })
   }
 }
