@@ -36,6 +36,20 @@ pub table may_follow(earlier: Stage, later: Stage) -> Bool {
   _               | _                                    => false
 }
 
+// The code and the store's rules both use that table, so only this would notice a slip in it.
+claim every earlier: Stage, later: Stage {
+  if may_follow(earlier, later) {
+    earlier is not :removed | :rejected | :withdrawn and match later {
+      :in_review => false
+      :approved | :rejected => earlier is :in_review
+      :orders_stopped => earlier is :approved
+      :selling_down => earlier is :orders_stopped
+      :removed => earlier is :selling_down
+      :withdrawn => true
+    }
+  }
+}
+
 // The fate of each listing in the case `id`, once that reaches this stage.
 pub fn Stage.fate(self, id: Str) -> Fate {
   match self {

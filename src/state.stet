@@ -1,7 +1,8 @@
 // The stored data, and the rules that every change to it has to follow.
 import server/saved_state { Tx }
 import server/store
-import ./cases { Case, Line, may_follow }
+import ./access
+import ./cases { Case, Line, may_follow, Review }
 import ./catalog { Fate, Listing, Need, Price, Product, Shares, Store }
 import ./essentials
 import ./people { Job }
@@ -92,13 +93,24 @@ pub State is saved_state.Stored {
 
     stages_in_order =
       cases.all_changes(before.cases, (_, earlier, later) => is_step(earlier, later))
-    tx.guard_rule("a case goes through its stages in order", stages_in_order)
+    kept_stages_in_order = tx.keeps_rule("a case goes through its stages in order", stages_in_order)
+    proved require kept_stages_in_order
 
     fully_reviewed = cases.all_changes(before.cases, (_, _, later) => {
       if later is some(case) and case.stage is :approved { is_fully_reviewed(case) } else { true }
     })
 
     tx.guard_rule("a case needs every approval, and none from its author", fully_reviewed)
+
+    given_by_their_managers = cases.all_changes(before.cases, (_, earlier, later) => {
+      case = later else return true
+      was = earlier else return case.reviews.all(review => review.approved_by is none)
+      was.reviews.size == case.reviews.size and every at in 0..was.reviews.size {
+        before.may_edit_review(tx, was.reviews[at], case.reviews[at])
+      }
+    })
+
+    tx.guard_rule("only a review's own manager approves it", given_by_their_managers)
 
     essentials_kept = cases.all_changes(before.cases, (id, _, later) => {
       case = later else return true
@@ -123,7 +135,7 @@ pub State is saved_state.Stored {
 
 // A case starts in review and is never deleted. What was proposed stays as it is, and so does all
 // of a closed case.
-fn is_step(earlier: Case?, later: Case?) -> Bool {
+pub fn is_step(earlier: Case?, later: Case?) -> Bool {
   case = later else return false
   was = earlier else return case.stage is :in_review
   was.proposal == case.proposal
@@ -134,6 +146,15 @@ fn is_step(earlier: Case?, later: Case?) -> Bool {
 
 fn is_fully_reviewed(case: Case) -> Bool {
   case.reviews.all(review => review.approved_by is some(by) and by != case.author)
+}
+
+// An approval may be cleared, or given by the caller if it's theirs to give.
+fn State.may_edit_review(self, tx: Tx, was: Review, review: Review) -> Bool {
+  is_callers = review.approved_by == tx.user_id
+    and @jobs.get(tx.user_id) is some(job)
+    and access.gives_review(job, review)
+  (was.role, was.area) == (review.role, review.area)
+    and (review.approved_by is none or review.approved_by == was.approved_by or is_callers)
 }
 
 // Whether this case, if there is one, is at a stage that gives its listings this fate.

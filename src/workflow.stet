@@ -11,7 +11,7 @@ import ./people { Job }
 import ./refills
 import ./refusals
 import ./reliance
-import ./state { State }
+import ./state { is_step, State }
 
 // Returns the new case's id.
 pub fn propose(edit state: State, edit tx: Tx, proposal: Proposal) -> Text {
@@ -66,6 +66,17 @@ pub fn approve(edit state: State, tx: Tx, id: Str, comment: Comment, accepts_ref
     }
   }
 
+  claim if succeeds {
+    every key: Text {
+      identical(state.cases.row(key), (old state).cases.row(key))
+        or is_step((old state).cases.row(key), state.cases.row(key))
+    }
+  }
+
+  claim if succeeds and state.cases.row(id) is some(saved) and saved.stage is not :in_review {
+    every review in saved.reviews { review.approved_by is not none }
+  }
+
   var case = error.found(state.cases.get(id))
   job = access.reviewer_of(state, tx, case)
   require_next(case, :approved)
@@ -87,8 +98,8 @@ pub fn approve(edit state: State, tx: Tx, id: Str, comment: Comment, accepts_ref
 
   case.history.push(event(tx, :approved, comment))
   if case.has_every_approval() {
-    move_to(edit state, id, case, :approved)
     for rival in rivals { reset_approvals(edit state, tx, rival, id) }
+    move_to(edit state, id, case, :approved)
   } else {
     state.cases.put(id, case)
   }
@@ -119,6 +130,7 @@ fn require_still_in_review(state: State, rivals: [Text]) {
 // The rival's managers approved it on the strength of a product that is now leaving.
 fn reset_approvals(edit state: State, tx: Tx, rival: Str, winner: Str) {
   var case = state.cases.get(rival) else panic("a case is never deleted")
+  if case.stage is not :in_review { panic("a rival that is past review stops the approval") }
   if case.reviews.all(review => review.approved_by is none) { return }
   for edit review in case.reviews { review.approved_by = none }
   case.history.push(event(tx, :reset_approvals, "It conflicts with the approved case {winner}."))
@@ -210,7 +222,7 @@ fn move_to(edit state: State, id: Str, take case: Case, stage: Stage) {
 }
 
 fn set_fates(edit state: State, lines: [Line], from: Fate, to: Fate) {
-  claim identical(state.products, (old state).products)
+  claim identical(state, State { ..old state, listings: state.listings })
   claim every key: (Text, Text) {
     state.listings.row(key) == (old state).listings.row(key)
       or ((old state).listings.row(key)?.fate == from and lines.any(line => line.key() == key))

@@ -1,0 +1,85 @@
+// These tests break each rule in `State.rules` on purpose. The routes never do, so nothing else
+// would notice if a rule were weakened or removed.
+import ./cases { Proposal, Stage }
+import ./people { Role }
+import ./samples { stock }
+
+// The case "x", by Pat, drops one of two kinds of formula, and only needs Sue's approval.
+fn sample() -> State {
+  var state = State {}
+  for (name, role) in [("sam", Role.steward), ("sue", :supply_manager), ("pat", :supply_manager)] {
+    state.jobs.put(name, Job { role })
+  }
+
+  state.stores.put("leeds", Store { name: "Leeds", region: "north" })
+  state.needs.put("formula", Need { name: "Formula", is_essential: true })
+  for (id, fate) in [("powder", Fate.proposed("x")), ("liquid", :staying)] {
+    stock(edit state, id, fate)
+    expect state.products.update(id, product => { product.needs = Set.of(["formula"]) })
+  }
+
+  lines: List<Line> = [Line { store: "leeds", product: "powder" }]
+  proposal = Proposal { title: "Drop powder", lines, sell_down_days: 0 }
+  reviews: List<Review> = [Review { role: :supply_manager }]
+  state.cases.put("x", Case { proposal, author: "pat", stage: :in_review, reviews, history: [] })
+  state
+}
+
+// The name of the rule that this edit breaks, or "".
+fn broken_by(user_id: Str, make_edit: fn(edit State), start: State? = none) -> Text {
+  before = start else sample()
+  var after = copy before, tx = saved_state.fake_tx(user_id, Moment.epoch())
+  make_edit(edit after)
+  saved_state.run_rules(before, after, edit tx)
+  if tx.broken_rule is some(rule) { "{rule.text()}" } else { "" }
+}
+
+fn move(edit state: State, stage: Stage, approved_by: Text?) {
+  stock(edit state, "powder", stage.fate("x"))
+  expect state.cases.update("x", case => {
+    case.stage = stage
+    case.reviews[0].approved_by = approved_by
+  })
+}
+
+test "jobs and the catalog are edited only by those whose work it is" {
+  expect broken_by("sam", state => state.jobs.remove("sue")).contains("only an admin")
+  tea = Need { name: "Tea", is_essential: false }
+  expect broken_by("sam", state => state.needs.put("formula", tea)) == ""
+  expect broken_by("sue", state => state.needs.put("formula", tea)).contains("only a steward")
+  expect broken_by("sam", state => state.products.remove("liquid")).contains("nothing in it")
+  expect broken_by("sam", state => state.listings.remove(("leeds", "liquid"))).contains("listing")
+}
+
+test "a case can't skip a stage or an approval" {
+  expect broken_by("sue", state => move(edit state, :approved, "sue")) == ""
+  expect broken_by("sue", state => move(edit state, :removed, "sue")).contains("in order")
+  expect broken_by("sue", state => state.cases.remove("x")).contains("in order")
+  expect broken_by("sue", state => move(edit state, :approved, none)).contains("every approval")
+  expect broken_by("pat", state => move(edit state, :approved, "pat")).contains("its author")
+  for name in ["sue", "sam"] {
+    expect broken_by("sam", state => move(edit state, :in_review, name)).contains("own manager")
+  }
+}
+
+test "a case can't be approved once the other essential product is leaving" {
+  var before = sample()
+  stock(edit before, "liquid", :leaving("y"))
+  expect broken_by("sue", state => move(edit state, :approved, "sue"), before).contains("essential")
+}
+
+test "a listing's fate can't change without its case, or the case without it" {
+  for (product, fate) in [
+    ("powder", Fate.leaving("x")),
+    ("powder", :staying),
+    ("liquid", :removed("y")),
+  ] {
+    expect broken_by("sue", state => stock(edit state, product, fate)).contains("fate")
+  }
+
+  only_the_case = broken_by("pat", state => {
+    expect state.cases.update("x", case => { case.stage = :withdrawn })
+  })
+
+  expect only_the_case.contains("fate")
+}
