@@ -1,6 +1,9 @@
 // These tests run the real server on a simulated network, disk and clock.
+import json
 import tasks
-import server/scenarios { anonymous, as_user, day, wait }
+import server/access_test { Customer }
+import server/request_search
+import server/scenarios { anonymous, as_user, day, power_loss, start, wait }
 import ./scenes {
   approve, hire, is_refused, load_catalog, log_in, server_settings, set_figures, set_up, Team,
 }
@@ -472,4 +475,99 @@ test "when two cases that rely on each other get their last approvals at once, o
     expect statuses.sorted() == [200, 409]
     expect team.north.get("/cases?stage=approved").int_at("items.size") == 1
   })
+}
+
+// This runs many times, each with a different crash, power loss or disk fault inside `simulate`.
+test "whatever fails, an approval is saved whole or not at all, and a retry doesn't repeat it" {
+  set_time_limit(120s)
+  with_server(() => {
+    team = set_up()
+    [green, mint] = propose_rivals(team) else panic("there are two")
+    for manager in [team.category, team.supply] {
+      for case in [green, mint] { expect approve(manager, case).status() == 200 }
+    }
+
+    north = team.north.with_header("idempotency-key", "last")
+    reply = simulate(() => approve(north, green))
+    is_approved = team.planner.get(green).text_at("stage") == "approved"
+    if reply.end is :status(200) { expect is_approved }
+    expect team.status_of("leeds", "green") == if is_approved { "leaving" } else { "proposed" }
+    expect team.planner.get(mint).contains("approved_by") != is_approved
+
+    expect approve(north, green).status() == 200
+    power_loss()
+    start([])
+    expect team.planner.get(green).int_at("history.size") == 4
+    expect is_refused(approve(team.supply, mint), 409, "mutual_reliance")
+  })
+}
+
+// Sends each route a request that works, for the next two tests to copy. They call this twice on
+// one server, so each name gets people and a store of its own.
+fn set_up_customer(name: Str) -> Customer {
+  admin = log_in("admin")
+  steward = hire(admin, "sam-{name}", `{"role":"steward"}`)
+  planner = hire(admin, "pat-{name}", `{"role":"planner"}`)
+  category = hire(admin, "cat-{name}", `{"role":"category_manager","areas":["baby"]}`)
+  supply = hire(admin, "sue-{name}", `{"role":"supply_manager"}`)
+  north = hire(admin, "ned-{name}", `{"role":"regional_manager","areas":["north"]}`)
+  team = Team { admin, steward, planner, category, supply, north, south: north }
+
+  _ = steward.put("/stores/{name}", leeds)
+  _ = steward.put("/needs/formula", `{"name":"Formula","is_essential":true}`)
+  formula = `{"name":"Formula","category":"baby","price":2,"cost":1,"needs":["formula"]}`
+  for product in ["a", "b", "c"] {
+    _ = steward.put("/products/{product}", formula)
+    _ = set_figures(steward, name, product, `{"yearly_units":3,"stock":2}`)
+  }
+
+  _ = steward.put("/products/a/shares", `{"shares":{"b":0.5}}`)
+  _ = supply.post("{team.propose(["{name}/a"])}/reject", `{}`)
+  _ = planner.post("{team.propose(["{name}/a"])}/withdraw", `{}`)
+  finished = team.propose(["{name}/c"])
+  team.approve_in_leeds(finished)
+  for step in ["stop-orders", "sell-down"] { _ = supply.post("{finished}/{step}", `{}`) }
+  _ = supply.post("{finished}/remove", `{"write_off_stock":true}`)
+  for product in ["a", "b"] {
+    case = team.propose(["{name}/{product}"])
+    for manager in [category, supply] { _ = approve(manager, case) }
+  }
+
+  change = json.object().put("old_password", "{name} password").put("password", "a new password")
+  changed = hire(admin, name, `{"role":"planner"}`).post("/password", change.finish())
+  spare = "/people/{changed.text_at("id")}"
+  _ = admin.put("{spare}/job", `{"role":"category_manager","areas":["baby"]}`)
+  _ = admin.put("{spare}/job", `{"role":"regional_manager","areas":["north"]}`)
+  _ = admin.delete(spare)
+
+  Customer {
+    people: [admin, steward, planner, category, supply, north],
+    refused: [
+      (steward, "POST PUT DELETE /cases/* /people/*"),
+      (planner, "POST PUT DELETE /* except /cases /cases/:id/withdraw /login /logout /password"),
+      (
+        supply,
+        "POST PUT DELETE /stores/* /products/* /needs/* /people/* /cases /cases/:id/withdraw",
+      ),
+      (
+        north,
+        "POST PUT DELETE /* except /cases/:id/approve /cases/:id/reject /login /logout /password",
+      ),
+    ],
+  }
+}
+
+test "strangers see nothing, and each role is refused what isn't its work" {
+  set_time_limit(5m)
+  access_test.run(with_server, set_up_customer, [:shared("/*")])
+}
+
+test "no sequence of requests breaks a rule or causes a panic" (seed: request_search.Seed) {
+  set_time_limit(10m)
+
+  // The search seldom gets these to save anything, and would spend minutes trying. The steps after
+  // approval are tried in generated orders by workflow.tests.
+  steps = ["POST /cases/:id/stop-orders", "POST /cases/:id/sell-down", "POST /cases/:id/remove"]
+  except = steps[..] + ["POST /login", "POST /password"]
+  request_search.run(with_server, seed, set_up_customer, except, requests: 150)
 }

@@ -47,11 +47,14 @@ pub fn load_catalog(steward: TestClient) {
   ]
 
   for (path, body) in rows { expect steward.put(path, body).status() == 200 }
+  var listings = json.object()
+  for product in ["powder", "liquid", "green", "mint", "black"] {
+    listings = listings.object(product, json.object().put("yearly_units", 730).put("stock", 100))
+  }
+
+  body = json.object().object("listings", listings).finish()
   for store in ["leeds", "bath"] {
-    for product in ["powder", "liquid", "green", "mint", "black"] {
-      expect set_figures(steward, store, product, `{"yearly_units":730,"stock":100}`).status()
-        == 204
-    }
+    expect steward.post("/stores/{store}/listings", body).status() == 204
   }
 }
 
