@@ -22,3 +22,44 @@
    nobody approves their own proposal.
 6. An approved case goes through stopping orders, selling down and removal, in that order, and a
    closed case never changes.
+
+## Other rules
+Estimates
+- Demand is in whole units a year. It's divided by largest remainder, and a tie counts as lost.
+- A share for a product that the store has never listed is lost. Shares are the same in every store.
+- A product that another case has only proposed still gains demand, and shows under `relies_on`.
+- A line's demand includes what other approved cases were sending to its product, until those are
+  removed. They're followed as if it had been their first choice. After the removal, the steward's
+  figures are taken to include those shoppers.
+- Leftover stock is what wouldn't sell at the listing's own rate in the days that are left. Those
+  count down from the start of selling down. `stock` includes what's on order.
+- Estimates and findings always use today's data. A rejected or withdrawn case has neither.
+
+Findings
+- A case relies on another if its shoppers might try that one's product, however small the share. Two
+  cases in review also conflict if together they have all of a store's products for an essential need.
+- A refill is still needed if the store sold its device within the device's `refill_days` (365 unless
+  given), and no other refill for that device would stay in the store. Dates are in UTC.
+- A product meets a need in a store while it's listed there and not approved to leave, even with no
+  stock.
+
+Cases
+- A product in a store is in one open case at a time. A proposal can't be edited, only withdrawn.
+- A case needs a review for supply, for each product's category and for each store's region, as those
+  were when it was proposed. One manager gives all of theirs at once, and any of them can reject it.
+- Every approval, and not just the last, is refused while the case has an essential gap or a conflict
+  with an approved case.
+- Nobody acts on a case in two roles. An approval stands if its manager changes job or leaves.
+- Each step after approval is refused if catalog changes have since opened an essential gap.
+- A case can be withdrawn until its removal, which puts its products back on sale.
+- Removal is refused while stock is left, unless that's written off, which sets it to 0. It needn't
+  wait for the sell-down days to end.
+- Removal is final: new figures don't bring a product back to that store.
+
+Data and people
+- Nothing in the catalog is deleted. Figures that leave out `last_sold` keep the earlier date, and a
+  date later than tomorrow is refused.
+- Each person has one job. The admin chooses their first password, so they should change it. A
+  forgotten password takes a new account.
+- Limits: 5,000 lines in a case or listings in a request; 20 alternatives, needs or devices for a
+  product; 1,000,000 units of demand or stock; prices up to 100,000.00; 3,650 days; 500 areas.
