@@ -159,37 +159,184 @@ fn split(units: Size, shares: [Share]) -> List<Int> {
     else panic("shares add up to at most 1")
 }
 
+// Some of the product's shoppers would switch to the alternative, however few.
+pub spec fn switches(state: State, product: Str, alternative: Str) -> Bool {
+  state.shares.row(product) is some(shares) and shares.get(alternative) is some(share) and share > 0
+}
+
+pub spec fn is_gone(state: State, store: Str, product: Str) -> Bool {
+  state.listings.row((store, product))?.fate is some(:leaving(_) | :removed(_))
+}
+
+// A shopper who came for `wanted` might try `product`, as one of their first three alternatives.
+pub spec fn might_try(state: State, store: Str, wanted: Str, product: Str) -> Bool {
+  switches(state, wanted, product)
+    or any first: Text {
+      switches(state, wanted, first)
+        and is_gone(state, store, first)
+        and switches(state, first, product)
+    }
+    or any first: Text, second: Text {
+      switches(state, wanted, first)
+        and is_gone(state, store, first)
+        and switches(state, first, second)
+        and is_gone(state, store, second)
+        and switches(state, second, product)
+    }
+}
+
 // The store's other products that these products' shoppers might try.
 pub fn alternatives(state: State, store: Str, products: [Text]) -> List<Text> {
-  within_reach(state, store, products, product => {
-    shares = state.shares.get(product) else Map()
-    shares.filter_map((alternative, share) => if share > 0 { alternative } else { none })
-  })
+  claim every other: Text {
+    result.has(other)
+      == (is_other(state, store, products, other)
+        and any product in products { might_try(state, store, product, other) })
+  }
+
+  prove every other: Text {
+    Search { store, products, direction: :with_shoppers }.reaches(state, 3, other)
+      == any product in products { might_try(state, store, product, other) }
+  } by {
+    three_steps_forward(state, Search { store, products, direction: :with_shoppers }, other)
+  }
+
+  Search { store, products, direction: :with_shoppers }.run(state)
 }
 
 // The store's other products whose shoppers might try one of these.
 pub fn sources(state: State, store: Str, products: [Text]) -> List<Text> {
-  within_reach(state, store, products, product => {
-    state.shares.all_with_key(it => it.alternative, product).keys()
-  })
+  claim every other: Text {
+    result.has(other)
+      == (is_other(state, store, products, other)
+        and any product in products { might_try(state, store, other, product) })
+  }
+
+  prove every other: Text {
+    Search { store, products, direction: :against_shoppers }.reaches(state, 3, other)
+      == any product in products { might_try(state, store, other, product) }
+  } by {
+    three_steps_back(state, Search { store, products, direction: :against_shoppers }, other)
+  }
+
+  Search { store, products, direction: :against_shoppers }.run(state)
+}
+
+// The store lists `other`, which isn't one of these products.
+pub spec fn is_other(state: State, store: Str, products: [Text], other: Str) -> Bool {
+  state.listings.row((store, other)) is not none and not products.has(other)
+}
+
+type Direction = with_shoppers | against_shoppers
+
+spec fn Direction.leads(self, state: State, from: Str, to: Str) -> Bool {
+  if self is :with_shoppers { switches(state, from, to) } else { switches(state, to, from) }
+}
+
+fn Direction.next_to(self, state: State, product: Str) -> List<Text> {
+  claim every other: Text { result.has(other) == @leads(state, product, other) }
+
+  match self {
+    :with_shoppers => {
+      shares = state.shares.get(product) else Map()
+      shares.filter_map((alternative, share) => if share > 0 { alternative } else { none })
+    }
+    :against_shoppers => state.shares.all_with_key(it => it.alternative, product).keys()
+  }
 }
 
 // Spreads out from `products` as far as a shopper would, which is only past those that are gone.
-fn within_reach(
-  state: State,
-  store: Str,
-  products: [Text],
-  next_to: fn(Str) -> List<Text>,
-) -> List<Text> {
-  var seen = Set.of(products), edge = copy products, reached = List<Text>()
-  for _ in 0..max_tries {
-    for product in replace(edit edge, []).flat_map(product => next_to(product)) {
-      if not seen.add(product) { continue }
-      listing = state.listings.get((store, product)) else continue
-      reached.push(product)
-      if not listing.fate.survives([]) { edge.push(product) }
+data Search { store: Str, products: [Text], direction: Direction }
+
+spec fn Search.reaches(self, state: State, steps: Int, product: Str) -> Bool {
+  decreases steps
+
+  steps > 0
+    and (@reaches(state, steps - 1, product) or any last: Text {
+      @direction.leads(state, last, product)
+        and (@products.has(last)
+          or (is_gone(state, @store, last) and @reaches(state, steps - 1, last)))
+    })
+}
+
+spec fn Search.passes(self, state: State, steps: Int, product: Str) -> Bool {
+  @products.has(product) or (is_gone(state, @store, product) and @reaches(state, steps, product))
+}
+
+fn Search.run(self, state: State) -> List<Text> {
+  claim every other: Text {
+    result.has(other) == (is_other(state, @store, @products, other) and @reaches(state, 3, other))
+  }
+
+  var seen = Set.of(@products), edge = copy @products, reached = List<Text>()
+  for steps in 0..max_tries {
+    invariant every product: Text {
+      seen.has(product) == (@products.has(product) or @reaches(state, steps, product))
     }
+
+    invariant every product: Text {
+      reached.has(product) == (is_other(state, @store, @products, product) and seen.has(product))
+    }
+
+    invariant every product in edge { @passes(state, steps, product) }
+    invariant every product: Text, next: Text {
+      if @passes(state, steps, product) and @direction.leads(state, product, next) {
+        edge.has(product) or seen.has(next)
+      }
+    }
+
+    edge = @step(state, edge, edit seen, edit reached)
   }
 
   reached
+}
+
+// Looks one step past `edge`. Returns the products that it's the first to reach, and that are gone.
+fn Search.step(
+  self,
+  state: State,
+  edge: [Text],
+  edit seen: Set<Text>,
+  edit reached: List<Text>,
+) -> List<Text> {
+  claim every product: Text {
+    seen.has(product)
+      == ((old seen).has(product) or any last in edge { @direction.leads(state, last, product) })
+  }
+
+  claim every product: Text {
+    reached.has(product)
+      == ((old reached).has(product)
+        or (seen.has(product)
+          and not (old seen).has(product)
+          and state.listings.row((@store, product)) is not none))
+  }
+
+  claim every product: Text {
+    result.has(product)
+      == (seen.has(product) and not (old seen).has(product) and is_gone(state, @store, product))
+  }
+
+  var gone = List<Text>()
+  for last in edge {
+    for product in @direction.next_to(state, last) {
+      if not seen.add(product) { continue }
+      listing = state.listings.get((@store, product)) else continue
+      reached.push(product)
+      if not listing.fate.survives([]) { gone.push(product) }
+    }
+  }
+
+  gone
+}
+
+proof fn three_steps_forward(state: State, search: Search, other: Text) {
+  require search.direction is :with_shoppers
+  claim search.reaches(state, 3, other)
+    == any product in search.products { might_try(state, search.store, product, other) }
+}
+
+proof fn three_steps_back(state: State, search: Search, other: Text) {
+  require search.direction is :against_shoppers
+  claim search.reaches(state, 3, other)
+    == any product in search.products { might_try(state, search.store, other, product) }
 }

@@ -24,6 +24,11 @@ pub data ShareIndexes { alternative: store.Index<Text> }
 
 pub ShareIndexes is store.Indexes<Text, Shares> {
   fn add_keys(edit self, _id: Text, shares: Shares) {
+    claim every id: Text {
+      @alternative.has(id)
+        == ((old @alternative).has(id) or (shares.get(id) is some(share) and share > 0))
+    }
+
     for alternative, share in shares {
       if share > 0 { @alternative.add(alternative) }
     }
