@@ -10,7 +10,16 @@ pub Line is Json
 
 pub fn Line.key(self) -> (Text, Text) { (@store, @product) }
 
+pub spec fn has_line(lines: [Line], store: Str, product: Str) -> Bool {
+  any line in lines { line.store == store and line.product == product }
+}
+
 pub fn products_by_store(lines: [Line]) -> Map<Text, List<Text>> {
+  claim every store: Text, product: Text {
+    (result.get(store) is some(products) and products.has(product))
+      == has_line(lines, store, product)
+  }
+
   var found = Map<Text, List<Text>>()
   for line in lines { found.get_or_insert(line.store, []).push(line.product) }
   found

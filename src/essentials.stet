@@ -36,6 +36,18 @@ pub spec fn are_covered(state: State, id: Str, lines: [Line]) -> Bool {
   }
 }
 
+pub spec fn is_at_stake(state: State, lines: [Line], store: Str, need: Str) -> Bool {
+  is_essential(state, need)
+    and any line in lines { line.store == store and meets(state, line.product, need) }
+}
+
+// The store would still sell a product for the need if these cases went ahead too.
+pub spec fn has_survivor(state: State, store: Str, need: Str, case_ids: [Str]) -> Bool {
+  any product: Text {
+    meets(state, product, need) and state.survives(store, product, case_ids)
+  }
+}
+
 // The essential needs that these lines' products meet, in these lines' stores.
 pub fn at_stake(state: State, lines: [Line]) -> Set<StoreNeed> {
   claim every line in lines {
@@ -45,6 +57,8 @@ pub fn at_stake(state: State, lines: [Line]) -> Set<StoreNeed> {
       }
     }
   }
+
+  claim every wanted in result { is_at_stake(state, lines, wanted.store, wanted.need) }
 
   var found = Set<StoreNeed>()
   for line in lines {
@@ -62,6 +76,8 @@ pub fn survivor_for(state: State, wanted: StoreNeed, case_ids: [Str]) -> Text? {
     meets(state, product, wanted.need) and state.survives(wanted.store, product, case_ids)
   }
 
+  claim if result is none { not has_survivor(state, wanted.store, wanted.need, case_ids) }
+
   for row in state.products.all_with_key(it => it.need, wanted.need) {
     if state.survives(wanted.store, row.key(), case_ids) { return row.key() }
   }
@@ -70,7 +86,12 @@ pub fn survivor_for(state: State, wanted: StoreNeed, case_ids: [Str]) -> Text? {
 }
 
 pub fn gaps(state: State, id: Str, lines: [Line]) -> List<StoreNeed> {
-  claim if result.is_empty() { are_covered(state, id, lines) }
+  claim result.is_empty() == are_covered(state, id, lines)
+  claim every wanted: StoreNeed {
+    result.has(wanted)
+      == (is_at_stake(state, lines, wanted.store, wanted.need)
+        and not has_survivor(state, wanted.store, wanted.need, [id]))
+  }
 
   at_stake(state, lines).into_list().filter(wanted => survivor_for(state, wanted, [id]) is none)
 }

@@ -1,8 +1,8 @@
 // Finds the open cases that count on each other's products staying.
 import json { Json }
-import ./cases { Case }
-import ./demand
-import ./essentials
+import ./cases { Case, has_line, Line }
+import ./demand { might_try }
+import ./essentials { StoreNeed }
 import ./state { State }
 
 // Another case, and one of its products that shows how the two are linked. If there's no `need`,
@@ -14,15 +14,82 @@ pub Link is Json
 pub data Links { relies_on: Map<Text, Link> = Map(), relied_on_by: Map<Text, Link> = Map() }
 
 // The cases that this one relies on, and that rely on it in turn.
-pub fn Links.conflicts(self) -> List<Text> { @relies_on.keys().filter(id => @relied_on_by.has(id)) }
-
-pub fn links(state: State, id: Str, case: Case) -> Links {
-  var found = Links {}
-  for store, products in cases.products_by_store(case.proposal.lines) {
-    add_links(state, store, demand.alternatives(state, store, products), edit found.relies_on)
-    add_links(state, store, demand.sources(state, store, products), edit found.relied_on_by)
+pub fn Links.conflicts(self) -> List<Text> {
+  claim every id: Text {
+    result.has(id) == (@relies_on.has(id) and @relied_on_by.has(id))
   }
 
+  @relies_on.keys().filter(id => @relied_on_by.has(id))
+}
+
+// The case is dropping the product from the store, or proposes to, and hasn't removed it yet.
+pub spec fn drops(state: State, case_id: Str, store: Str, product: Str) -> Bool {
+  state.listings.row((store, product))?.fate is some(:proposed(id) | :leaving(id)) and id == case_id
+}
+
+// The shoppers of one of these lines might try a product that the case `other` drops.
+pub spec fn relies_on(state: State, lines: [Line], other: Str) -> Bool {
+  any store: Text { relies_in(state, lines, other, store) }
+}
+
+pub spec fn relies_in(state: State, lines: [Line], other: Str, store: Str) -> Bool {
+  any ours: Text, theirs: Text {
+    are_opposite(state, lines, other, store, ours, theirs) and might_try(state, store, ours, theirs)
+  }
+}
+
+// The shoppers of a product that the case `other` drops might try one of these lines.
+pub spec fn is_relied_on_by(state: State, lines: [Line], other: Str) -> Bool {
+  any store: Text { is_relied_on_in(state, lines, other, store) }
+}
+
+pub spec fn is_relied_on_in(state: State, lines: [Line], other: Str, store: Str) -> Bool {
+  any ours: Text, theirs: Text {
+    are_opposite(state, lines, other, store, ours, theirs) and might_try(state, store, theirs, ours)
+  }
+}
+
+// In this store, these lines drop `ours`, and the case `other` drops `theirs`.
+pub spec fn are_opposite(
+  state: State,
+  lines: [Line],
+  other: Str,
+  store: Str,
+  ours: Str,
+  theirs: Str,
+) -> Bool {
+  has_line(lines, store, ours)
+    and not has_line(lines, store, theirs)
+    and drops(state, other, store, theirs)
+}
+
+// The case `id` leaves a store a product for an essential need, but not if `other` goes ahead too.
+pub spec fn shares_a_need(state: State, id: Str, lines: [Line], other: Str) -> Bool {
+  any store: Text, need: Text {
+    essentials.is_at_stake(state, lines, store, need) and hangs_on(state, id, store, need, other)
+  }
+}
+
+pub spec fn hangs_on(state: State, id: Str, store: Str, need: Str, other: Str) -> Bool {
+  essentials.has_survivor(state, store, need, [id])
+    and not essentials.has_survivor(state, store, need, [id, other])
+}
+
+pub fn links(state: State, id: Str, case: Case) -> Links {
+  spec lines = case.proposal.lines
+  claim every other: Text {
+    result.relies_on.has(other)
+      == (relies_on(state, lines, other)
+        or (case.stage is :in_review and shares_a_need(state, id, lines, other)))
+  }
+
+  claim every other: Text {
+    result.relied_on_by.has(other)
+      == (is_relied_on_by(state, lines, other)
+        or (case.stage is :in_review and shares_a_need(state, id, lines, other)))
+  }
+
+  var found = shopper_links(state, case.proposal.lines)
   if case.stage is :in_review {
     for link in essential_links(state, id, case) {
       found.relies_on[link.case] = link
@@ -33,7 +100,56 @@ pub fn links(state: State, id: Str, case: Case) -> Links {
   found
 }
 
+fn shopper_links(state: State, lines: [Line]) -> Links {
+  claim every other: Text {
+    result.relies_on.has(other) == relies_on(state, lines, other)
+  }
+
+  claim every other: Text {
+    result.relied_on_by.has(other) == is_relied_on_by(state, lines, other)
+  }
+
+  var found = Links {}
+  by_store = cases.products_by_store(lines)
+  for store, products in by_store {
+    invariant every other: Text {
+      found.relies_on.has(other) == any done: Text {
+        by_store.has(done) and not _rest.has(done) and relies_in(state, lines, other, done)
+      }
+    }
+
+    invariant every other: Text {
+      found.relied_on_by.has(other) == any done: Text {
+        by_store.has(done) and not _rest.has(done) and is_relied_on_in(state, lines, other, done)
+      }
+    }
+
+    prove every product: Text { products.has(product) == has_line(lines, store, product) }
+    alternatives = demand.alternatives(state, store, products)
+    sources = demand.sources(state, store, products)
+    prove every other: Text {
+      relies_in(state, lines, other, store)
+        == any product in alternatives { drops(state, other, store, product) }
+    }
+
+    prove every other: Text {
+      is_relied_on_in(state, lines, other, store)
+        == any product in sources { drops(state, other, store, product) }
+    }
+
+    add_links(state, store, alternatives, edit found.relies_on)
+    add_links(state, store, sources, edit found.relied_on_by)
+  }
+
+  found
+}
+
 fn add_links(state: State, store: Str, products: [Text], edit found: Map<Text, Link>) {
+  claim every other: Text {
+    found.has(other)
+      == ((old found).has(other) or any product in products { drops(state, other, store, product) })
+  }
+
   for product in products {
     if state.listings.get((store, product))?.fate is some(:proposed(other) | :leaving(other))
         and not found.has(other) {
@@ -45,10 +161,34 @@ fn add_links(state: State, store: Str, products: [Text], edit found: Map<Text, L
 // The cases in review that, together with this one, have all that a store has for an essential
 // need.
 fn essential_links(state: State, id: Str, case: Case) -> List<Link> {
-  essentials.at_stake(state, case.proposal.lines).filter_map(wanted => {
-    product = try essentials.survivor_for(state, wanted, [id])
-    other = try state.listings.get((wanted.store, product))?.fate.case_id()
-    if essentials.survivor_for(state, wanted, [id, other]) is not none { return none }
-    Link { case: other, store: wanted.store, product, need: wanted.need }
-  })
+  claim every other: Text {
+    result.any(link => link.case == other) == shares_a_need(state, id, case.proposal.lines, other)
+  }
+
+  var found = List<Link>()
+  at_stake = essentials.at_stake(state, case.proposal.lines)
+  for wanted in at_stake {
+    invariant every other: Text {
+      found.any(link => link.case == other) == any done: StoreNeed {
+        at_stake.has(done)
+          and not _rest.has(done)
+          and hangs_on(state, id, done.store, done.need, other)
+      }
+    }
+
+    if essential_link(state, id, wanted) is some(link) { found.push(link) }
+  }
+
+  found
+}
+
+fn essential_link(state: State, id: Str, wanted: StoreNeed) -> Link? {
+  claim every other: Text {
+    (result?.case == other) == hangs_on(state, id, wanted.store, wanted.need, other)
+  }
+
+  product = try essentials.survivor_for(state, wanted, [id])
+  other = try state.listings.get((wanted.store, product))?.fate.case_id()
+  if essentials.survivor_for(state, wanted, [id, other]) is not none { return none }
+  Link { case: other, store: wanted.store, product, need: wanted.need }
 }
