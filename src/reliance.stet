@@ -75,6 +75,30 @@ pub spec fn hangs_on(state: State, id: Str, store: Str, need: Str, other: Str) -
     and not essentials.has_survivor(state, store, need, [id, other])
 }
 
+// These lines and the case `other` each rely on the other's products staying.
+pub spec fn are_rivals(state: State, lines: [Line], other: Str) -> Bool {
+  relies_on(state, lines, other) and is_relied_on_by(state, lines, other)
+}
+
+// The case `id`, which has these lines, has a rival that's approved and not yet finished.
+pub spec fn has_approved_rival(state: State, id: Str, lines: [Line]) -> Bool {
+  any other: Text {
+    other != id
+      and state.cases.row(other)?.stage is some(:approved | :orders_stopped | :selling_down)
+      and are_rivals(state, lines, other)
+  }
+}
+
+pub fn is_free_of_approved_rivals(state: State, id: Str, lines: [Line]) -> Bool {
+  claim result == not has_approved_rival(state, id, lines)
+
+  shopper_links(state, lines).conflicts().all(other => {
+    other == id
+      or state.cases.read(other, case => case.stage)
+        is not some(:approved | :orders_stopped | :selling_down)
+  })
+}
+
 pub fn links(state: State, id: Str, case: Case) -> Links {
   spec lines = case.proposal.lines
   claim every other: Text {

@@ -6,6 +6,7 @@ import ./cases { Case, Line, may_follow, Review }
 import ./catalog { Fate, Listing, Need, Price, Product, Shares, Store }
 import ./essentials
 import ./people { Job }
+import ./reliance
 
 pub data ProductIndexes { need: store.Index<Text>, device: store.Index<Text> }
 
@@ -123,6 +124,17 @@ pub State is saved_state.Stored {
     })
 
     tx.guard_rule("no approval takes a store's last product for an essential need", essentials_kept)
+
+    rivals_wait = cases.all_changes(before.cases, (id, _, later) => {
+      case = later else return true
+      case.stage is not :approved
+        or reliance.is_free_of_approved_rivals(after, id, case.proposal.lines)
+    })
+
+    tx.guard_rule(
+      "no case is approved while it and an approved one rely on each other",
+      rivals_wait,
+    )
 
     // Both tables say what is leaving, so a change to either has to agree with the other.
     fates_match = listings.all_changes(before.listings, (_, earlier, later) => {

@@ -2,7 +2,7 @@
 // would notice if a rule were weakened or removed.
 import ./cases { Proposal, Stage }
 import ./people { Role }
-import ./samples { stock }
+import ./samples { stock, switch }
 
 // The case "x", by Pat, drops one of two kinds of formula, and only needs Sue's approval.
 fn sample() -> State {
@@ -66,6 +66,43 @@ test "a case can't be approved once the other essential product is leaving" {
   var before = sample()
   stock(edit before, "liquid", :leaving("y"))
   expect broken_by("sue", state => move(edit state, :approved, "sue"), before).contains("essential")
+}
+
+// Adds the case "y", which drops tea. Tea's shoppers would switch to powder, and powder's to tea.
+fn with_rival(stage: Stage) -> State {
+  var state = sample()
+  stock(edit state, "tea", stage.fate("y"))
+  switch(edit state, "tea", [("powder", 0.5)])
+  switch(edit state, "powder", [("tea", 0.0001)])
+  lines: List<Line> = [Line { store: "leeds", product: "tea" }]
+  proposal = Proposal { title: "Drop tea", lines, sell_down_days: 0 }
+  reviews: List<Review> = [Review { role: :supply_manager }]
+  state.cases.put("y", Case { proposal, author: "pat", stage, reviews, history: [] })
+  state
+}
+
+test "a case can't be approved while it and an approved, unfinished one rely on each other" {
+  stage = each(Stage.all)
+  var before = with_rival(stage)
+  broken = broken_by("sue", state => move(edit state, :approved, "sue"), copy before)
+  is_under_way = stage is :approved | :orders_stopped | :selling_down
+  expect if is_under_way { broken.contains("rely on each other") } else { broken == "" }
+
+  switch(edit before, each("tea", "powder"), [])
+  expect broken_by("sue", state => move(edit state, :approved, "sue"), before) == ""
+}
+
+test "one change can't approve both of two cases that rely on each other" {
+  broken = broken_by("sue", start: with_rival(:in_review), make_edit: state => {
+    move(edit state, :approved, "sue")
+    stock(edit state, "tea", :leaving("y"))
+    expect state.cases.update("y", case => {
+      case.stage = :approved
+      case.reviews[0].approved_by = "sue"
+    })
+  })
+
+  expect broken.contains("rely on each other")
 }
 
 test "a listing's fate can't change without its case, or the case without it" {

@@ -77,6 +77,21 @@ pub fn approve(edit state: State, tx: Tx, id: Str, comment: Comment, accepts_ref
     every review in saved.reviews { review.approved_by is not none }
   }
 
+  // No manager's approval is taken while the case and an approved one rely on each other.
+  claim if succeeds {
+    (old state).cases.row(id) is some(was)
+      and not reliance.has_approved_rival(old state, id, was.proposal.lines)
+  }
+
+  // When a case wins its last approval, its rivals lose all of theirs.
+  claim if succeeds and state.cases.row(id) is some(saved) and saved.stage is :approved {
+    every other: Text {
+      if other != id and reliance.are_rivals(old state, saved.proposal.lines, other) {
+        has_no_approvals(state, other)
+      }
+    }
+  }
+
   var case = error.found(state.cases.get(id))
   job = access.reviewer_of(state, tx, case)
   require_next(case, :approved)
@@ -85,8 +100,7 @@ pub fn approve(edit state: State, tx: Tx, id: Str, comment: Comment, accepts_ref
   }
 
   require_essentials_kept(state, id, case.proposal.lines)
-  rivals = reliance.links(state, id, case).conflicts()
-  require_still_in_review(state, rivals)
+  rivals = rivals_in_review(state, id, case)
   if refills.gaps(state, id, case.proposal.lines, time.date(tx.now)).first() is some(gap) {
     if not accepts_refill_gaps { fail refill_refusal(gap) }
     case.history.push(event(tx, :accepted_refill_gaps, ""))
@@ -98,11 +112,15 @@ pub fn approve(edit state: State, tx: Tx, id: Str, comment: Comment, accepts_ref
 
   case.history.push(event(tx, :approved, comment))
   if case.has_every_approval() {
-    for rival in rivals { reset_approvals(edit state, tx, rival, id) }
+    reset_approvals(edit state, tx, rivals, id)
     move_to(edit state, id, case, :approved)
   } else {
     state.cases.put(id, case)
   }
+}
+
+spec fn has_no_approvals(state: State, id: Str) -> Bool {
+  state.cases.row(id) is some(case) and every review in case.reviews { review.approved_by is none }
 }
 
 fn require_essentials_kept(state: State, id: Str, lines: [Line]) {
@@ -115,9 +133,21 @@ fn require_essentials_kept(state: State, id: Str, lines: [Line]) {
   }
 }
 
-fn require_still_in_review(state: State, rivals: [Text]) {
+// Returns the cases that conflict with this one. Fails if one of them is already approved.
+fn rivals_in_review(state: State, id: Str, case: Case) -> List<Text> {
+  claim if succeeds {
+    not reliance.has_approved_rival(state, id, case.proposal.lines)
+  }
+
+  claim if succeeds {
+    every other: Text {
+      if reliance.are_rivals(state, case.proposal.lines, other) { result.has(other) }
+    }
+  }
+
+  rivals = reliance.links(state, id, case).conflicts()
   for rival in rivals {
-    if state.cases.read(rival, case => case.stage) != :in_review {
+    if state.cases.read(rival, it => it.stage) != :in_review {
       refusal = error.conflict(
         "this case and an approved one each rely on the other's product staying",
         code: "mutual_reliance",
@@ -125,16 +155,28 @@ fn require_still_in_review(state: State, rivals: [Text]) {
       fail refusals.about(refusal, [("case", rival)])
     }
   }
+
+  rivals
 }
 
-// The rival's managers approved it on the strength of a product that is now leaving.
-fn reset_approvals(edit state: State, tx: Tx, rival: Str, winner: Str) {
-  var case = state.cases.get(rival) else panic("a case is never deleted")
-  if case.stage is not :in_review { panic("a rival that is past review stops the approval") }
-  if case.reviews.all(review => review.approved_by is none) { return }
-  for edit review in case.reviews { review.approved_by = none }
-  case.history.push(event(tx, :reset_approvals, "It conflicts with the approved case {winner}."))
-  state.cases.put(rival, case)
+// The rivals' managers approved them on the strength of a product that is now leaving.
+fn reset_approvals(edit state: State, tx: Tx, rivals: [Text], winner: Str) {
+  claim every rival in rivals { has_no_approvals(state, rival) }
+  claim identical(state, State { ..old state, cases: state.cases })
+  claim every key: Text {
+    identical(state.cases.row(key), (old state).cases.row(key))
+      or (is_step((old state).cases.row(key), state.cases.row(key))
+        and state.cases.row(key)?.stage is some(:in_review))
+  }
+
+  for rival in rivals {
+    var case = state.cases.get(rival) else panic("a case is never deleted")
+    if case.stage is not :in_review { panic("a rival that is past review stops the approval") }
+    if case.reviews.all(review => review.approved_by is none) { continue }
+    for edit review in case.reviews { review.approved_by = none }
+    case.history.push(event(tx, :reset_approvals, "It conflicts with the approved case {winner}."))
+    state.cases.put(rival, case)
+  }
 }
 
 fn refill_refusal(gap: refills.RefillGap) -> error.Error {
