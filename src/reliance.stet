@@ -216,3 +216,16 @@ fn essential_link(state: State, id: Str, wanted: StoreNeed) -> Link? {
   if essentials.survivor_for(state, wanted, [id, other]) is not none { return none }
   Link { case: other, store: wanted.store, product, need: wanted.need }
 }
+
+// Approving a case gives it no new rival. A shopper who now goes on past one of its products was
+// already counted, as one of that product's own.
+pub proof fn own_fates_are_ignored(before: State, after: State, lines: [Line], other: Str) {
+  require identical(before.shares, after.shares)
+  require every store: Text, product: Text {
+    has_line(lines, store, product)
+      or before.listings.row((store, product)) == after.listings.row((store, product))
+  }
+
+  claim if relies_on(after, lines, other) { relies_on(before, lines, other) }
+  claim if is_relied_on_by(after, lines, other) { is_relied_on_by(before, lines, other) }
+}

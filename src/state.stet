@@ -123,7 +123,11 @@ pub State is saved_state.Stored {
       case.stage is not :approved or essentials.gaps(after, id, case.proposal.lines).is_empty()
     })
 
-    tx.guard_rule("no approval takes a store's last product for an essential need", essentials_kept)
+    kept_essentials = tx.keeps_rule(
+      "no approval takes a store's last product for an essential need",
+      essentials_kept,
+    )
+    proved require kept_essentials
 
     rivals_wait = cases.all_changes(before.cases, (id, _, later) => {
       case = later else return true
@@ -131,10 +135,11 @@ pub State is saved_state.Stored {
         or reliance.is_free_of_approved_rivals(after, id, case.proposal.lines)
     })
 
-    tx.guard_rule(
+    kept_rivals_waiting = tx.keeps_rule(
       "no case is approved while it and an approved one rely on each other",
       rivals_wait,
     )
+    proved require kept_rivals_waiting
 
     // Both tables say what is leaving, so a change to either has to agree with the other.
     fates_match = listings.all_changes(before.listings, (_, earlier, later) => {

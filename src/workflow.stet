@@ -4,7 +4,7 @@ import error
 import time
 import server/saved_state { Tx }
 import ./access
-import ./cases { Action, Case, Comment, Event, Line, Proposal, Review, Stage }
+import ./cases { Action, Case, Comment, Event, has_line, Line, Proposal, Review, Stage }
 import ./catalog { Fate, Listing }
 import ./essentials
 import ./people { Job }
@@ -92,6 +92,20 @@ pub fn approve(edit state: State, tx: Tx, id: Str, comment: Comment, accepts_ref
     }
   }
 
+  // These two are what the store's rules ask of the state after an approval.
+  claim if succeeds {
+    every key: Text {
+      key == id
+        or identical(state.cases.row(key), (old state).cases.row(key))
+        or state.cases.row(key)?.stage is some(:in_review)
+    }
+  }
+
+  claim if succeeds and state.cases.row(id) is some(saved) and saved.stage is :approved {
+    essentials.are_covered(state, id, saved.proposal.lines)
+      and not reliance.has_approved_rival(state, id, saved.proposal.lines)
+  }
+
   var case = error.found(state.cases.get(id))
   job = access.reviewer_of(state, tx, case)
   require_next(case, :approved)
@@ -113,9 +127,27 @@ pub fn approve(edit state: State, tx: Tx, id: Str, comment: Comment, accepts_ref
   case.history.push(event(tx, :approved, comment))
   if case.has_every_approval() {
     reset_approvals(edit state, tx, rivals, id)
-    move_to(edit state, id, case, :approved)
+    go_ahead(edit state, id, case)
   } else {
     state.cases.put(id, case)
+  }
+}
+
+// Saves a case that has just won its last approval.
+fn go_ahead(edit state: State, id: Str, take case: Case) {
+  require case.stage is :in_review
+  proved require essentials.are_covered(state, id, case.proposal.lines)
+  proved require not reliance.has_approved_rival(state, id, case.proposal.lines)
+  claim essentials.are_covered(state, id, (old case).proposal.lines)
+  claim not reliance.has_approved_rival(state, id, (old case).proposal.lines)
+
+  spec before = state
+  spec lines = case.proposal.lines
+  move_to(edit state, id, case, :approved)
+  prove every other: Text {
+    if reliance.are_rivals(state, lines, other) { reliance.are_rivals(before, lines, other) }
+  } by {
+    reliance.own_fates_are_ignored(before, state, lines, other)
   }
 }
 
@@ -259,6 +291,15 @@ fn require_next(case: Case, stage: Stage) {
 
 // Saves the case at a new stage, and gives its listings the fate that goes with that.
 fn move_to(edit state: State, id: Str, take case: Case, stage: Stage) {
+  claim identical(state, State { ..old state, listings: state.listings, cases: state.cases })
+  claim identical(state.cases.row(id), some(Case { ..old case, stage }))
+  claim state.cases.differs_only_at((old state).cases, id)
+  claim every store: Text, product: Text {
+    state.listings.row((store, product)) == (old state).listings.row((store, product))
+      or ((old state).listings.row((store, product))?.fate == (old case).stage.fate(id)
+        and has_line((old case).proposal.lines, store, product))
+  }
+
   set_fates(edit state, case.proposal.lines, case.stage.fate(id), stage.fate(id))
   state.cases.put(id, Case { ..case, stage })
 }
