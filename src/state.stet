@@ -102,21 +102,36 @@ pub State is saved_state.Stored {
     kept_stages_in_order = tx.keeps_rule("a case goes through its stages in order", stages_in_order)
     proved require kept_stages_in_order
 
-    fully_reviewed = cases.all_changes(before.cases, (_, _, later) => {
-      if later is some(case) and case.stage is :approved { is_fully_reviewed(case) } else { true }
+    asks_everyone = cases.all_changes(before.cases, (_, earlier, later) => {
+      case = later else return true
+      earlier is not none or after.asks_every_manager(case)
     })
 
-    tx.guard_rule("a case needs every approval, and none from its author", fully_reviewed)
+    kept_asking_everyone = tx.keeps_rule(
+      "a new case asks for a review of supply, and of each category and region",
+      asks_everyone,
+    )
+    proved require kept_asking_everyone
+
+    fully_reviewed = cases.all_changes(before.cases, (_, _, later) => {
+      case = later else return true
+      case.stage is not :approved or case.reviews.all(review => review.approved_by is not none)
+    })
+
+    kept_fully_reviewed = tx.keeps_rule("a case needs every approval", fully_reviewed)
+    proved require kept_fully_reviewed
 
     given_by_their_managers = cases.all_changes(before.cases, (_, earlier, later) => {
       case = later else return true
       was = earlier else return case.reviews.all(review => review.approved_by is none)
-      was.reviews.size == case.reviews.size and every at in 0..was.reviews.size {
-        before.may_edit_review(tx, was.reviews[at], case.reviews[at])
-      }
+      before.may_edit_reviews(tx.user_id, was, case.reviews)
     })
 
-    tx.guard_rule("only a review's own manager approves it", given_by_their_managers)
+    kept_managers_own = tx.keeps_rule(
+      "only a review's own manager approves it, and never its author",
+      given_by_their_managers,
+    )
+    proved require kept_managers_own
 
     essentials_kept = cases.all_changes(before.cases, (id, _, later) => {
       case = later else return true
@@ -166,14 +181,28 @@ pub fn is_step(earlier: Case?, later: Case?) -> Bool {
       or (was.stage is :in_review and case.stage is :in_review))
 }
 
-fn is_fully_reviewed(case: Case) -> Bool {
-  case.reviews.all(review => review.approved_by is some(by) and by != case.author)
+pub fn State.asks_every_manager(self, case: Case) -> Bool {
+  asked = Set.of(case.reviews)
+  asked.has(Review { role: :supply_manager }) and case.proposal.lines.all(line => {
+    @products.read(line.product, it => it.category) is some(category)
+      and asked.has(Review { role: :category_manager, area: category })
+      and @stores.get(line.store) is some(place)
+      and asked.has(Review { role: :regional_manager, area: place.region })
+  })
 }
 
-// An approval may be cleared, or given by the caller if it's theirs to give.
-fn State.may_edit_review(self, tx: Tx, was: Review, review: Review) -> Bool {
-  is_callers = review.approved_by == tx.user_id
-    and @jobs.get(tx.user_id) is some(job)
+// The reviews that a case needs never change. An approval may be cleared, or given by the caller
+// if it's theirs to give.
+pub fn State.may_edit_reviews(self, caller: Str, case: Case, reviews: [Review]) -> Bool {
+  case.reviews.size == reviews.size and every at in 0..reviews.size {
+    @may_edit_review(caller, case.author, case.reviews[at], reviews[at])
+  }
+}
+
+pub fn State.may_edit_review(self, caller: Str, author: Str, was: Review, review: Review) -> Bool {
+  is_callers = review.approved_by == caller
+    and caller != author
+    and @jobs.get(caller) is some(job)
     and access.gives_review(job, review)
   (was.role, was.area) == (review.role, review.area)
     and (review.approved_by is none or review.approved_by == was.approved_by or is_callers)

@@ -62,6 +62,35 @@ test "a case can't skip a stage or an approval" {
   }
 }
 
+test "a review can't be dropped from a case, or handed to another manager" {
+  reviews: List<Review> = each([], [Review { role: :regional_manager, area: "north" }])
+  broken = broken_by("sue", state => {
+    expect state.cases.update("x", case => { case.reviews = reviews })
+  })
+
+  expect broken.contains("own manager")
+}
+
+test "a new case has to ask for each of its reviews" {
+  needed = [
+    Review { role: :supply_manager },
+    Review { role: :category_manager, area: "drinks" },
+    Review { role: :regional_manager, area: "north" },
+  ]
+
+  left_out = each(0..=needed.size)
+  var reviews = copy needed[..]
+  if left_out < needed.size { reviews[left_out].area = "elsewhere" }
+  broken = broken_by("pat", state => {
+    stock(edit state, "liquid", :proposed("y"))
+    lines: List<Line> = [Line { store: "leeds", product: "liquid" }]
+    proposal = Proposal { title: "Drop liquid", lines, sell_down_days: 0 }
+    state.cases.put("y", Case { proposal, author: "pat", stage: :in_review, reviews, history: [] })
+  })
+
+  expect if left_out < needed.size { broken.contains("asks for a review") } else { broken == "" }
+}
+
 test "a case can't be approved once the other essential product is leaving" {
   var before = sample()
   stock(edit before, "liquid", :leaving("y"))

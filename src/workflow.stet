@@ -45,9 +45,26 @@ fn require_unclaimed(state: State, line: Line) {
 }
 
 // One review for supply, one for each product's category and one for each store's region.
+spec fn is_needed(state: State, lines: [Line], review: Review) -> Bool {
+  review.approved_by is none and match (review.role, review.area) {
+    (:supply_manager, none) => true
+    (:category_manager, some(area)) => any line in lines {
+      state.products.row(line.product)?.category == area
+    }
+    (:regional_manager, some(area)) => any line in lines {
+      state.stores.row(line.store)?.region == area
+    }
+    else => false
+  }
+}
+
 fn reviews_needed(state: State, lines: [Line]) -> List<Review> {
+  claim every review: Review { result.has(review) == is_needed(state, lines, review) }
+
   var reviews = Set.of([Review { role: :supply_manager }])
-  for line in lines {
+  for at, line in lines {
+    invariant every review: Review { reviews.has(review) == is_needed(state, lines[..at], review) }
+
     store = state.stores.get(line.store) else panic("a listing has a store")
     reviews.add(Review { role: :category_manager, area: state.product(line.product).category })
     reviews.add(Review { role: :regional_manager, area: store.region })
@@ -89,6 +106,15 @@ pub fn approve(edit state: State, tx: Tx, id: Str, comment: Comment, accepts_ref
       if other != id and reliance.are_rivals(old state, saved.proposal.lines, other) {
         has_no_approvals(state, other)
       }
+    }
+  }
+
+  claim if succeeds {
+    every key: Text {
+      identical(state.cases.row(key), (old state).cases.row(key))
+        or ((old state).cases.row(key) is some(was)
+          and state.cases.row(key) is some(saved)
+          and (old state).may_edit_reviews(tx.user_id, was, saved.reviews))
     }
   }
 
@@ -195,6 +221,13 @@ fn rivals_in_review(state: State, id: Str, case: Case) -> List<Text> {
 fn reset_approvals(edit state: State, tx: Tx, rivals: [Text], winner: Str) {
   claim every rival in rivals { has_no_approvals(state, rival) }
   claim identical(state, State { ..old state, cases: state.cases })
+  claim every key: Text {
+    identical(state.cases.row(key), (old state).cases.row(key))
+      or ((old state).cases.row(key) is some(was)
+        and state.cases.row(key) is some(saved)
+        and (old state).may_edit_reviews(tx.user_id, was, saved.reviews))
+  }
+
   claim every key: Text {
     identical(state.cases.row(key), (old state).cases.row(key))
       or (is_step((old state).cases.row(key), state.cases.row(key))
