@@ -35,9 +35,15 @@ fn Impact.add(edit self, other: Impact) {
 pub data Gain { product: Text, units: Int, sales: Money }
 pub Gain is Json
 
+pub spec fn Gain.is_priced(self, state: State) -> Bool {
+  state.products.row(@product) is some(product) and @sales == product.price * @units
+}
+
 fn gains(state: State, transfers: Map<Text, Int>) -> List<Gain> {
   claim result.sum(gain => gain.units) == transfers.values().sum()
-  claim every gain in result { transfers.get(gain.product) == gain.units }
+  claim every gain in result {
+    transfers.get(gain.product) == gain.units and gain.is_priced(state)
+  }
 
   transfers.entry_list().map(entry => {
     Gain { product: entry.key, units: entry.value, sales: state.price_of(entry.key) * entry.value }
@@ -47,6 +53,57 @@ fn gains(state: State, transfers: Map<Text, Int>) -> List<Gain> {
 pub data LineEstimate { store: Text, product: Text, impact: Impact, transfers: List<Gain> }
 pub LineEstimate is Json
 
+// The estimate is for this line, and its demand is the listing's own plus what it inherits.
+pub spec fn LineEstimate.is_for(self, state: State, line: Line) -> Bool {
+  (@store, @product) == (line.store, line.product)
+    and state.listings.row((line.store, line.product)) is some(listing)
+    and @impact.demand_units == listing.yearly_units + @impact.inherited_units
+    and @impact.inherited_units >= 0
+}
+
+// Every unit is either lost, or goes to a product that stays in the store.
+pub spec fn LineEstimate.adds_up(self, state: State, case_id: Str) -> Bool {
+  @impact.transferred_units + @impact.lost_units == @impact.demand_units
+    and @impact.transferred_units == @transfers.sum(gain => gain.units)
+    and @impact.lost_units >= 0
+    and every gain in @transfers {
+      gain.units > 0 and demand.stays(state, case_id, @store, gain.product)
+    }
+}
+
+// Sales are at each product's own price, and leftover stock is at cost.
+pub spec fn LineEstimate.is_priced(self, state: State) -> Bool {
+  state.products.row(@product) is some(dropped)
+    and @impact.lost_sales == dropped.price * @impact.lost_units
+    and @impact.leftover_cost == dropped.cost * @impact.leftover_units
+    and @impact.net_sales_change + dropped.price * @impact.demand_units
+      == @transfers.sum(gain => gain.sales)
+    and every gain in @transfers { gain.is_priced(state) }
+}
+
+// What's left over is the stock, less the whole units that would sell in these days.
+pub spec fn is_leftover(units: Int, listing: Listing, days_left: Int) -> Bool {
+  sold = listing.stock - units
+  can_sell = listing.yearly_units * days_left
+  0 <= units <= listing.stock
+    and sold * 365 <= can_sell
+    and (units == 0 or can_sell < (sold + 1) * 365)
+}
+
+pub spec fn LineEstimate.is_right(
+  self,
+  state: State,
+  case_id: Str,
+  line: Line,
+  days_left: Int,
+) -> Bool {
+  @is_for(state, line)
+    and @adds_up(state, case_id)
+    and @is_priced(state)
+    and state.listings.row((line.store, line.product)) is some(listing)
+    and is_leftover(@impact.leftover_units, listing, days_left)
+}
+
 fn for_line(
   state: State,
   case_id: Str,
@@ -54,14 +111,8 @@ fn for_line(
   inherited_units: Size,
   days_left: Days,
 ) -> LineEstimate {
-  claim state.listings.row((result.store, result.product)) is some(listed)
-    and result.impact.demand_units == listed.yearly_units + result.impact.inherited_units
-  claim result.impact.transferred_units + result.impact.lost_units == result.impact.demand_units
-  claim result.impact.transferred_units == result.transfers.sum(gain => gain.units)
-  claim result.impact.lost_units >= 0
-  claim every gain in result.transfers {
-    gain.units > 0 and demand.stays(state, case_id, result.store, gain.product)
-  }
+  claim result.is_right(state, case_id, line, days_left)
+  claim result.impact.inherited_units == inherited_units
 
   (listing, product) = (state.listing(line), state.product(line.product))
   demand_units = listing.yearly_units + inherited_units
@@ -83,13 +134,16 @@ fn for_line(
 }
 
 pub fn for_lines(state: State, id: Str, lines: [Line], days_left: Days) -> List<LineEstimate> {
+  claim result.size == lines.size
+  claim every at, line in lines { result[at].is_right(state, id, line, days_left) }
+
   inherited = demand.inherited(state, id, lines)
   lines.map(line => for_line(state, id, line, inherited.get(line.key()) else 0, days_left))
 }
 
 // The stock that's left if it goes on selling at its usual rate.
 fn leftover(listing: Listing, days_left: Days) -> Int {
-  claim 0 <= result <= listing.stock
+  claim is_leftover(result, listing, days_left)
 
   max(listing.stock - listing.yearly_units * days_left / 365, 0)
 }
@@ -98,15 +152,65 @@ fn leftover(listing: Listing, days_left: Days) -> Int {
 pub data Estimate { totals: Impact, survivors: List<Gain> }
 pub Estimate is Json
 
+pub spec fn Impact.is_total_of(self, estimates: [LineEstimate]) -> Bool {
+  @demand_units == estimates.sum(it => it.impact.demand_units)
+    and @inherited_units == estimates.sum(it => it.impact.inherited_units)
+    and @transferred_units == estimates.sum(it => it.impact.transferred_units)
+    and @lost_units == estimates.sum(it => it.impact.lost_units)
+    and @lost_sales == estimates.sum(it => it.impact.lost_sales)
+    and @net_sales_change == estimates.sum(it => it.impact.net_sales_change)
+    and @leftover_units == estimates.sum(it => it.impact.leftover_units)
+    and @leftover_cost == estimates.sum(it => it.impact.leftover_cost)
+}
+
+spec fn units_for(transfers: [Gain], product: Str) -> Int {
+  transfers.sum(gain => if gain.product == product { gain.units } else { 0 })
+}
+
+spec fn stays_somewhere(state: State, id: Str, lines: [Line], product: Str) -> Bool {
+  any line in lines { demand.stays(state, id, line.store, product) }
+}
+
 pub fn for_case(state: State, id: Str, case: Case, now: Moment) -> Estimate {
+  claim if for_lines(
+    state,
+    id,
+    case.proposal.lines,
+    case.sell_down_days_left(now),
+  ) returns estimates {
+    result.totals.is_total_of(estimates) and every gain in result.survivors {
+      gain.units == estimates.sum(it => units_for(it.transfers, gain.product))
+    }
+  }
+
+  claim every gain in result.survivors {
+    gain.units > 0
+      and gain.is_priced(state)
+      and stays_somewhere(state, id, case.proposal.lines, gain.product)
+  }
+
   claim result.totals.transferred_units + result.totals.lost_units == result.totals.demand_units
   claim result.totals.transferred_units == result.survivors.sum(gain => gain.units)
 
   days_left = case.sell_down_days_left(now)
   inherited = demand.inherited(state, id, case.proposal.lines)
   var totals = Impact {}, transfers = Map<Text, Int>()
-  for line in case.proposal.lines {
+  for at, line in case.proposal.lines {
     invariant totals.transferred_units == transfers.values().sum()
+    invariant if for_lines(state, id, case.proposal.lines, days_left) returns estimates {
+      totals.is_total_of(estimates[..at])
+    }
+
+    invariant if for_lines(state, id, case.proposal.lines, days_left) returns estimates {
+      every product: Text {
+        (transfers.get(product) else 0)
+          == estimates[..at].sum(it => units_for(it.transfers, product))
+      }
+    }
+
+    invariant every product, units in transfers {
+      units > 0 and stays_somewhere(state, id, case.proposal.lines, product)
+    }
 
     estimate = for_line(state, id, line, inherited.get(line.key()) else 0, days_left)
     totals.add(estimate.impact)
@@ -118,6 +222,19 @@ pub fn for_case(state: State, id: Str, case: Case, now: Moment) -> Estimate {
 
 fn add_gains(edit transfers: Map<Text, Int>, more: [Gain]) {
   claim transfers.values().sum() == (old transfers).values().sum() + more.sum(gain => gain.units)
+  claim every product: Text {
+    (transfers.get(product) else 0)
+      == ((old transfers).get(product) else 0) + units_for(more, product)
+  }
+
+  claim every product, units in transfers {
+    (old transfers).get(product) == units or any gain in more { gain.product == product }
+  }
+
+  claim if (every _, units in old transfers { units > 0 })
+      and (every gain in more { gain.units > 0 }) {
+    every _, units in transfers { units > 0 }
+  }
 
   for gain in more { transfers.get_or_insert(gain.product, 0) += gain.units }
 }
