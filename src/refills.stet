@@ -1,31 +1,106 @@
 // Finds the refills that a case would take from people who have recently bought a device.
 import json { Json }
 import time { Date }
-import ./cases { Line }
+import ./cases { has_line, Line }
+import ./demand
 import ./state { State }
 
 // The store has sold `device`, and would have no refill for it once `refill` is gone.
 pub data RefillGap { store: Text, refill: Text, device: Text, needed_until: Date }
 pub RefillGap is Json
 
+pub spec fn is_refill_for(state: State, refill: Str, device: Str) -> Bool {
+  state.products.row(refill) is some(product) and product.refill_for.has(device)
+}
+
+// The day is `refill_days` after the store last sold the device.
+pub spec fn is_last_day(state: State, store: Str, device: Str, day: Date) -> Bool {
+  state.listings.row((store, device))?.last_sold is some(last_sold)
+    and state.products.row(device) is some(product)
+    and last_sold.plus_days(product.refill_days) == day
+}
+
+pub spec fn keeps_a_refill(state: State, id: Str, store: Str, device: Str) -> Bool {
+  any refill: Text {
+    is_refill_for(state, refill, device) and demand.stays(state, id, store, refill)
+  }
+}
+
+// The case `id`, which has these lines, would leave this gap today.
+pub spec fn RefillGap.is_left_by(self, state: State, id: Str, lines: [Line], today: Date) -> Bool {
+  has_line(lines, @store, @refill)
+    and is_refill_for(state, @refill, @device)
+    and @is_unmet(state, id, today)
+}
+
+// The device's owners still count on the store, and no refill for it would outlast the case `id`.
+pub spec fn RefillGap.is_unmet(self, state: State, id: Str, today: Date) -> Bool {
+  is_last_day(state, @store, @device, @needed_until)
+    and today <= @needed_until
+    and not keeps_a_refill(state, id, @store, @device)
+}
+
 pub fn gaps(state: State, id: Str, lines: [Line], today: Date) -> List<RefillGap> {
+  claim every gap: RefillGap { result.has(gap) == gap.is_left_by(state, id, lines, today) }
+
   var found = List<RefillGap>()
-  for (store, device), refills in refills_by_device(state, lines) {
-    needed_until = refills_needed_until(state, store, device) else continue
-    if today > needed_until or has_other_refill(state, id, store, device) { continue }
-    for refill in refills {
-      found.push(RefillGap { store, refill, device, needed_until })
+  by_device = refills_by_device(state, lines)
+  for (store, device), refills in by_device {
+    invariant every gap: RefillGap {
+      found.has(gap)
+        == (gap.is_left_by(state, id, lines, today) and not _rest.has((gap.store, gap.device)))
     }
+
+    prove every refill: Text {
+      refills.has(refill)
+        == (has_line(lines, store, refill) and is_refill_for(state, refill, device))
+    }
+
+    found.append(gaps_for_device(state, id, store, device, refills, today))
   }
 
   found
 }
 
+fn gaps_for_device(
+  state: State,
+  id: Str,
+  store: Str,
+  device: Str,
+  refills: [Text],
+  today: Date,
+) -> List<RefillGap> {
+  claim every gap: RefillGap {
+    result.has(gap)
+      == ((gap.store, gap.device) == (store, device)
+        and refills.has(gap.refill)
+        and gap.is_unmet(state, id, today))
+  }
+
+  needed_until = refills_needed_until(state, store, device) else return []
+  if today > needed_until or has_other_refill(state, id, store, device) { return [] }
+  refills.map(refill => RefillGap { store, refill, device, needed_until })
+}
+
 // The refills among these lines, by store and device.
 fn refills_by_device(state: State, lines: [Line]) -> Map<(Text, Text), List<Text>> {
+  claim is_by_device(result, state, lines)
+
   var found = Map<(Text, Text), List<Text>>()
-  for line in lines {
-    for device in state.product(line.product).refill_for {
+  for at, line in lines {
+    invariant is_by_device(found, state, lines[..at])
+
+    devices = state.product(line.product).refill_for
+    for device in devices {
+      invariant every store: Text, key: Text, refill: Text {
+        (found.get((store, key)) is some(refills) and refills.has(refill))
+          == ((has_line(lines[..at], store, refill) and is_refill_for(state, refill, key))
+            or (store == line.store
+              and refill == line.product
+              and devices.has(key)
+              and not _rest.has(key)))
+      }
+
       found.get_or_insert((line.store, device), []).push(line.product)
     }
   }
@@ -33,13 +108,24 @@ fn refills_by_device(state: State, lines: [Line]) -> Map<(Text, Text), List<Text
   found
 }
 
+spec fn is_by_device(found: Map<(Text, Text), List<Text>>, state: State, lines: [Line]) -> Bool {
+  every store: Text, device: Text, refill: Text {
+    (found.get((store, device)) is some(refills) and refills.has(refill))
+      == (has_line(lines, store, refill) and is_refill_for(state, refill, device))
+  }
+}
+
 // The device's own fate doesn't matter, since its owners need refills after it has left the shelf.
 fn refills_needed_until(state: State, store: Str, device: Str) -> Date? {
+  claim every day: Date { (result == day) == is_last_day(state, store, device, day) }
+
   last_sold = try state.listings.get((store, device))?.last_sold
   last_sold.plus_days(state.product(device).refill_days) else panic("no sale is far in the future")
 }
 
 fn has_other_refill(state: State, id: Str, store: Str, device: Str) -> Bool {
+  claim result == keeps_a_refill(state, id, store, device)
+
   refills = state.products.all_with_key(it => it.device, device)
   refills.any(row => state.survives(store, row.key(), [id]))
 }

@@ -16,6 +16,10 @@ pub ProductIndexes is store.Indexes<Text, Product> {
       @need.has(need) == ((old @need).has(need) or product.needs.has(need))
     }
 
+    claim every device: Text {
+      @device.has(device) == ((old @device).has(device) or product.refill_for.has(device))
+    }
+
     for need in product.needs { @need.add(need) }
     for device in product.refill_for { @device.add(device) }
   }

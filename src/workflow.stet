@@ -118,6 +118,13 @@ pub fn approve(edit state: State, tx: Tx, id: Str, comment: Comment, accepts_ref
     }
   }
 
+  // A manager who hasn't accepted the loss of a refill never approves one.
+  claim if succeeds and not accepts_refill_gaps and (old state).cases.row(id) is some(was) {
+    every gap: refills.RefillGap {
+      not gap.is_left_by(old state, id, was.proposal.lines, time.date(tx.now))
+    }
+  }
+
   // These two are what the store's rules ask of the state after an approval.
   claim if succeeds {
     every key: Text {
