@@ -38,6 +38,7 @@ Estimates
 Findings
 - A case relies on another if its shoppers might try that one's product, however small the share. Two
   cases in review also conflict if together they have all of a store's products for an essential need.
+- Nothing relies on a finished case, so it has no conflicts.
 - A refill is still needed if the store sold its device within the device's `refill_days` (365 unless
   given), and no other refill for that device would stay in the store. Dates are in UTC.
 - A product meets a need in a store while it's listed there and not approved to leave, even with no

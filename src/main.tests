@@ -452,6 +452,20 @@ test "of two cases that rely on each other, the second waits until the first is 
   })
 }
 
+test "a finished case no longer conflicts with the one that waited for it" {
+  with_server(() => {
+    team = set_up()
+    [green, mint] = propose_rivals(team) else panic("there are two")
+    team.approve_in_leeds(green)
+    for step in ["stop-orders", "sell-down"] { _ = team.supply.post("{green}/{step}", `{}`) }
+    expect team.supply.post("{green}/remove", `{"write_off_stock":true}`).status() == 200
+    for case in [green, mint] {
+      findings = team.north.get("{case}/findings")
+      expect findings.json_at("conflicts") == "[]" and findings.json_at("relied_on_by") == "[]"
+    }
+  })
+}
+
 test "the same two products in different stores aren't a conflict" {
   with_server(() => {
     team = set_up()

@@ -109,11 +109,14 @@ pub fn links(state: State, id: Str, case: Case) -> Links {
 
   claim every other: Text {
     result.relied_on_by.has(other)
-      == (is_relied_on_by(state, lines, other)
+      == ((case.stage is not :removed and is_relied_on_by(state, lines, other))
         or (case.stage is :in_review and shares_a_need(state, id, lines, other)))
   }
 
   var found = shopper_links(state, case.proposal.lines)
+
+  // Nothing counts on a product that has already been removed.
+  if case.stage is :removed { found.relied_on_by.clear() }
   if case.stage is :in_review {
     for link in essential_links(state, id, case) {
       found.relies_on[link.case] = link

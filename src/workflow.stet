@@ -200,6 +200,7 @@ fn require_essentials_kept(state: State, id: Str, lines: [Line]) {
 
 // Returns the cases that conflict with this one. Fails if one of them is already approved.
 fn rivals_in_review(state: State, id: Str, case: Case) -> List<Text> {
+  require case.stage is :in_review
   claim if succeeds {
     not reliance.has_approved_rival(state, id, case.proposal.lines)
   }
