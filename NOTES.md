@@ -50,7 +50,8 @@ Cases
   were when it was proposed. One manager gives all of theirs at once, and any of them can reject it.
 - Every approval, and not just the last, is refused while the case has an essential gap or a conflict
   with an approved case.
-- Nobody acts on a case in two roles. An approval stands if its manager changes job or leaves.
+- Nobody proposes, reviews or carries out a case in two roles, even if their approval was reset. Its
+  author or an admin can still withdraw it. An approval stands if its manager changes job or leaves.
 - Each step after approval is refused if catalog changes have since opened an essential gap.
 - A case can be withdrawn until its removal, which puts its products back on sale.
 - Removal is refused while stock is left, unless that's written off, which sets it to 0. It needn't

@@ -30,8 +30,7 @@ pub fn gives_review(job: Job, review: Review) -> Bool {
   job.role == review.role and (if review.area is some(area) { job.areas.has(area) } else { true })
 }
 
-// Returns the job of a manager who may review this case. Jobs change, so the caller may have
-// proposed it, or approved it in another role, and then it needs someone else.
+// Returns the job of a manager who may review this case.
 pub fn reviewer_of(state: State, tx: Tx, case: Case) -> Job {
   claim if succeeds { tx.user_id != case.author }
 
@@ -40,11 +39,19 @@ pub fn reviewer_of(state: State, tx: Tx, case: Case) -> Job {
     fail error.forbidden("this case doesn't need your review", code: "not_a_reviewer")
   }
 
+  require_no_other_role(tx, case, job.role)
+  job
+}
+
+// Jobs change, so the caller may have proposed the case, or approved it in another role, and then
+// it needs someone else.
+pub fn require_no_other_role(tx: Tx, case: Case, role: Role) {
   had_other_role = tx.user_id == case.author
-    or case.reviews.any(review => review.approved_by == tx.user_id and review.role != job.role)
+    or case.reviews.any(review => review.approved_by == tx.user_id and review.role != role)
+    or case.cleared_approvals.any(
+      review => review.approved_by == tx.user_id and review.role != role
+    )
   if had_other_role {
     fail error.forbidden("you have acted on this case in another role", code: "two_roles")
   }
-
-  job
 }

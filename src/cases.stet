@@ -99,6 +99,7 @@ pub data Case {
   reviews: List<Review>,
   history: List<Event>,
   written_off_units: Int = 0,
+  cleared_approvals: Set<Review> = Set(),  // those that a rival's approval has reset
 }
 
 pub fn Case.has_every_approval(self) -> Bool {

@@ -215,6 +215,31 @@ test "a change of job doesn't let one person act on a case twice" {
   })
 }
 
+test "a change of job doesn't let a case's author or reviewer carry it out" {
+  with_server(() => {
+    team = set_up()
+    case = team.propose(["leeds/green"])
+    history = approve(team.north, case)
+    for manager in [team.category, team.supply] { expect approve(manager, case).status() == 200 }
+    for at in 0..2 {
+      job = "/people/{history.text_at("history.{at}.by")}/job"
+      expect team.admin.put(job, `{"role":"supply_manager"}`).status() == 200
+    }
+
+    for step in ["stop-orders", "sell-down", "remove"] {
+      for person in [team.planner, team.north] {
+        expect is_refused(person.post("{case}/{step}", `{}`), 403, "two_roles")
+      }
+
+      if step != "remove" {
+        expect team.supply.post("{case}/{step}", `{}`).status() == 200
+      }
+    }
+
+    expect team.planner.post("{case}/withdraw", `{}`).status() == 200
+  })
+}
+
 test "a case can't take all of a store's products for an essential need" {
   with_server(() => {
     team = set_up()
@@ -448,6 +473,21 @@ test "of two cases that rely on each other, the second waits until the first is 
     (who, ending, body) =
       each((team.supply, "remove", `{"write_off_stock":true}`), (team.planner, "withdraw", `{}`))
     expect who.post("{green}/{ending}", body).status() == 200
+    team.approve_in_leeds(mint)
+  })
+}
+
+test "a manager whose approval was reset can give it again, but not in another role" {
+  with_server(() => {
+    team = set_up()
+    [green, mint] = propose_rivals(team) else panic("there are two")
+    job = "/people/{approve(team.north, mint).text_at("history.1.by")}/job"
+    team.approve_in_leeds(green)
+    expect team.planner.post("{green}/withdraw", `{}`).status() == 200
+
+    expect team.admin.put(job, `{"role":"supply_manager"}`).status() == 200
+    expect is_refused(approve(team.north, mint), 403, "two_roles")
+    expect team.admin.put(job, `{"role":"regional_manager","areas":["north"]}`).status() == 200
     team.approve_in_leeds(mint)
   })
 }

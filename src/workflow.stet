@@ -246,6 +246,7 @@ fn reset_approvals(edit state: State, tx: Tx, rivals: [Text], winner: Str) {
     var case = state.cases.get(rival) else panic("a case is never deleted")
     if case.stage is not :in_review { panic("a rival that is past review stops the approval") }
     if case.reviews.all(review => review.approved_by is none) { continue }
+    case.cleared_approvals.extend(case.reviews.filter(review => review.approved_by is not none))
     for edit review in case.reviews { review.approved_by = none }
     case.history.push(event(tx, :reset_approvals, "It conflicts with the approved case {winner}."))
     state.cases.put(rival, case)
@@ -315,6 +316,7 @@ pub fn remove(edit state: State, tx: Tx, id: Str, comment: Comment, writes_off_s
 fn case_to_advance(state: State, tx: Tx, id: Str, stage: Stage) -> Case {
   case = error.found(state.cases.get(id))
   access.require_role(state, tx, :supply_manager)
+  access.require_no_other_role(tx, case, :supply_manager)
   require_next(case, stage)
   require_essentials_kept(state, id, case.proposal.lines)
   case
