@@ -4,9 +4,11 @@ import tasks
 import server/access_test { Customer }
 import server/request_search
 import server/scenarios { anonymous, as_user, day, power_loss, start, wait }
+import ./cases { Stage }
 import ./scenes {
   approve, hire, is_refused, load_catalog, log_in, server_settings, set_figures, set_up, Team,
 }
+import ./walks
 
 with scenarios
 
@@ -554,6 +556,25 @@ test "whatever fails, an approval is saved whole or not at all, and a retry does
     expect team.planner.get(green).int_at("history.size") == 4
     expect is_refused(approve(team.supply, mint), 409, "mutual_reliance")
   })
+}
+
+test "the server agrees with a plain model, whatever people do" (seed: u64) {
+  set_time_limit(120s)
+  with_server(() => { _ = walks.walk(seed, 80) })
+}
+
+// Walks that never got far would agree with any model.
+test "a few walks reach every stage and every refusal" {
+  set_time_limit(120s)
+  var seen = Set<Text>()
+  for seed in 0..8 { with_server(() => seen.add_all(walks.walk(u64(seed), 80))) }
+  refusals =
+    "wrong_role not_listed in_another_case not_author not_a_reviewer two_roles wrong_stage "
+      + "already_approved essential_need mutual_reliance refill_needed stock_left"
+  expected = Stage.all.map(stage => copy stage.name)
+    + refusals.words().map(code => copy code)
+    + ["reset_approvals"]
+  expect expected.filter(kind => not seen.has(kind)) == []
 }
 
 // Sends each route a request that works, for the next two tests to copy. They call this twice on

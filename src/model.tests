@@ -1,0 +1,260 @@
+// A plain model of the service, written from SPEC.md and NOTES.md. It has no indexes and keeps no
+// fates, and calls none of the service's code. Money is in cents, and dates are days from the
+// start.
+import ./cases { Stage }
+import ./people { Role }
+
+pub data Product {
+  category: Text,
+  price: Int,
+  cost: Int,
+  needs: List<Text>,
+  refill_for: List<Text>,
+  refill_days: Int,
+}
+
+pub data Figures { yearly_units: Int, stock: Int, last_sold: Int? }
+pub data Job { role: Role, areas: List<Text> = [] }
+pub data Review { role: Role, area: Text?, approved_by: Text? = none }
+
+// Each line is a store and a product. `roles` has the role in which each person has acted on it.
+pub data Case {
+  author: Text,
+  lines: List<(Text, Text)>,
+  sell_down_days: Int,
+  reviews: List<Review>,
+  roles: Map<Text, Role>,
+  stage: Stage = :in_review,
+  sell_down_began: Int? = none,
+  written_off_units: Int = 0,
+}
+
+// A case is named by its position. `shares` are in ten-thousandths.
+pub data Model {
+  jobs: Map<Text, Job>,
+  regions: Map<Text, Text> = Map(),
+  is_essential: Map<Text, Bool> = Map(),
+  products: Map<Text, Product> = Map(),
+  shares: Map<Text, List<(Text, Int)>> = Map(),
+  listings: Map<(Text, Text), Figures> = Map(),
+  cases: List<Case> = [],
+  today: Int = 0,
+}
+
+pub type Action =
+  | approve(accepts_refill_gaps: Bool)
+  | reject
+  | withdraw
+  | stop_orders
+  | sell_down
+  | remove(writes_off_stock: Bool)
+
+pub type Step =
+  | set_region(store: Text, region: Text)
+  | set_essential(need: Text, is_essential: Bool)
+  | set_product(id: Text, product: Product)
+  | set_shares(id: Text, shares: List<(Text, Int)>)
+  | set_figures(store: Text, product: Text, figures: Figures)
+  | set_job(person: Text, job: Job)
+  | wait_days(Int)
+  | crash
+  | propose(person: Text, lines: List<(Text, Text)>, sell_down_days: Int)
+  | act(person: Text, at: Int, action: Action)
+
+pub fn Case.is_under_way(self) -> Bool { @stage is :approved | :orders_stopped | :selling_down }
+pub fn Case.is_open(self) -> Bool { @stage is :in_review or @is_under_way() }
+pub fn Case.is_called_off(self) -> Bool { @stage is :rejected | :withdrawn }
+
+pub fn Job.covers(self, review: Review) -> Bool {
+  @role == review.role and (@role is :supply_manager or @areas.any(area => review.area == area))
+}
+
+pub fn Model.case_with(self, line: (Text, Text)) -> Int? {
+  @cases.find_where(case => case.lines.has(line) and not case.is_called_off())
+}
+
+// The lines that approved cases are taking away or have taken, and those of these cases.
+pub fn Model.gone_with(self, ahead: [Int]) -> List<(Text, Text)> {
+  var gone = List<(Text, Text)>()
+  for at, case in @cases {
+    if case.is_under_way() or case.stage is :removed or ahead.has(at) { gone += case.lines }
+  }
+
+  gone
+}
+
+// The products that the store would have left.
+fn Model.left_in(self, store: Text, ahead: [Int]) -> List<Product> {
+  gone = @gone_with(ahead)
+  @products.filter_map((id, product) => {
+    if @listings.has((store, id)) and not gone.has((store, id)) { product } else { none }
+  })
+}
+
+// Each store and essential need that the case has a product for, and that `ahead` would leave
+// unmet.
+pub fn Model.essential_gaps(self, at: Int, ahead: [Int]) -> Set<(Text, Text)> {
+  var gaps = Set<(Text, Text)>()
+  for (store, id) in @cases[at].lines {
+    for need in @products[id].needs {
+      if @is_essential[need] and not @left_in(store, ahead).any(left => left.needs.has(need)) {
+        gaps.add((store, need))
+      }
+    }
+  }
+
+  gaps
+}
+
+// Each store, refill, device and last day.
+pub fn Model.refill_gaps(self, at: Int) -> Set<(Text, Text, Text, Int)> {
+  var gaps = Set<(Text, Text, Text, Int)>()
+  for (store, refill) in @cases[at].lines {
+    for device in @products[refill].refill_for {
+      last_sold = @listings.get((store, device))?.last_sold else continue
+      last_day = last_sold + @products[device].refill_days
+      if @today <= last_day and not @left_in(store, [at]).any(left => left.refill_for.has(device)) {
+        gaps.add((store, refill, device, last_day))
+      }
+    }
+  }
+
+  gaps
+}
+
+// Every product that a shopper might go on to try, once they have tried `path`.
+fn Model.tries(self, store: Text, path: [Text], gone: [(Text, Text)]) -> List<Text> {
+  decreases 4 - path.size
+
+  last = path[path.size - 1]
+  if path.size >= 4 or not gone.has((store, last)) { return [] }
+  var tried = List<Text>()
+  for (next, share) in @shares[last] {
+    if share > 0 and not path.has(next) { tried += [next] + @tries(store, path + [next], gone) }
+  }
+
+  tried
+}
+
+pub fn Model.relies_on(self, at: Int, other: Int) -> Bool {
+  if at == other or not @cases[other].is_open() or @cases[at].is_called_off() { return false }
+  gone = @gone_with([at])
+  is_tried = @cases[at].lines.any(((store, product)) => {
+    @tries(store, [product], gone).any(tried => @cases[other].lines.has((store, tried)))
+  })
+
+  are_in_review = @cases[at].stage is :in_review and @cases[other].stage is :in_review
+  is_tried or (are_in_review and @essential_gaps(at, [at, other]) != @essential_gaps(at, [at]))
+}
+
+// Takes a step. Returns the code of its refusal, or "".
+pub fn Model.take_step(edit self, step: Step) -> Text {
+  match step {
+    :set_region(store, region) => @regions[store] = region
+    :set_essential(need, is_essential) => @is_essential[need] = is_essential
+    :set_product(id, product) => @products[id] = product
+    :set_shares(id, shares) => @shares[id] = shares
+    :set_figures(store, product, figures) => {
+      last_sold = figures.last_sold else @listings.get((store, product))?.last_sold
+      @listings[(store, product)] = Figures { ..figures, last_sold }
+    }
+    :set_job(person, job) => @jobs[person] = job
+    :wait_days(days) => @today += days
+    :crash => {}
+    :propose(person, lines, sell_down_days) => return @propose(person, lines, sell_down_days)
+    :act(person, at, action) => {
+      if @refusal_of(person, at, action) is some(code) { return code }
+      @act(person, at, action)
+    }
+  }
+
+  ""
+}
+
+fn Model.propose(edit self, author: Text, lines: [(Text, Text)], sell_down_days: Int) -> Text {
+  if @jobs[author].role is not :planner { return "wrong_role" }
+  var reviews: List<Review> = [Review { role: :supply_manager, area: none }]
+  for (store, product) in lines {
+    if not @listings.has((store, product)) { return "not_listed" }
+    if @case_with((store, product)) is not none { return "in_another_case" }
+    reviews.push_unique(Review { role: :category_manager, area: @products[product].category })
+    reviews.push_unique(Review { role: :regional_manager, area: @regions[store] })
+  }
+
+  roles = Map.of_pairs([(copy author, Role.planner)])
+  @cases.push(Case { author, lines, sell_down_days, reviews, roles })
+  ""
+}
+
+fn Model.refusal_of(self, person: Text, at: Int, action: Action) -> Text? {
+  (case, job) = (@cases[at], @jobs[person])
+  if action is :withdraw {
+    if person != case.author { return "not_author" }
+    return if case.is_open() { none } else { "wrong_stage" }
+  }
+
+  if action is :approve(_) | :reject {
+    if not case.reviews.any(review => job.covers(review)) { return "not_a_reviewer" }
+  } else if job.role is not :supply_manager {
+    return "wrong_role"
+  }
+
+  if case.roles.get(person) is some(role) and role != job.role { return "two_roles" }
+  needed_stage: Stage = match action {
+    :approve(_) | :reject | :withdraw => :in_review
+    :stop_orders => :approved
+    :sell_down => :orders_stopped
+    :remove(_) => :selling_down
+  }
+
+  if case.stage != needed_stage { return "wrong_stage" }
+  if action is :reject { return none }
+  is_owed = case.reviews.any(review => job.covers(review) and review.approved_by is none)
+  if action is :approve(_) and not is_owed { return "already_approved" }
+  if not @essential_gaps(at, [at]).is_empty() { return "essential_need" }
+  if action is :approve(accepts_refill_gaps) {
+    if @rivals(at).any(rival => @cases[rival].is_under_way()) { return "mutual_reliance" }
+    if not accepts_refill_gaps and not @refill_gaps(at).is_empty() { return "refill_needed" }
+  }
+
+  has_stock = case.lines.any(line => @listings[line].stock > 0)
+  if action is :remove(false) and has_stock { "stock_left" } else { none }
+}
+
+pub fn Model.positions(self) -> List<Int> { List.filled_by(@cases.size, at => Int(at)) }
+
+pub fn Model.rivals(self, at: Int) -> List<Int> {
+  @positions().filter(other => @relies_on(at, other) and @relies_on(other, at))
+}
+
+fn Model.act(edit self, person: Text, at: Int, action: Action) {
+  (job, rivals) = (@jobs[person], @rivals(at))
+  var case = @cases[at]
+  match action {
+    :approve(_) => {
+      case.roles[person] = job.role
+      for edit review in case.reviews {
+        if job.covers(review) and review.approved_by is none { review.approved_by = person }
+      }
+
+      if case.reviews.all(review => review.approved_by is not none) {
+        case.stage = :approved
+        for rival in rivals {
+          for edit review in @cases[rival].reviews { review.approved_by = none }
+        }
+      }
+    }
+    :reject => case.stage = :rejected
+    :withdraw => case.stage = :withdrawn
+    :stop_orders => case.stage = :orders_stopped
+    :sell_down => (case.stage, case.sell_down_began) = (:selling_down, @today)
+    :remove(_) => {
+      case.stage = :removed
+      for line in case.lines {
+        case.written_off_units += replace(edit @listings[line].stock, 0)
+      }
+    }
+  }
+
+  @cases[at] = case
+}

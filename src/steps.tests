@@ -1,0 +1,145 @@
+// Draws the steps of a walk. Each is drawn from where the model has got to, so that most are
+// accepted and cases get to their last stages. There are few stores and products, so cases meet.
+import random { Rng }
+import ./model { Action, Case, Figures, Job, Model, Product, Step }
+
+const stores: List<Text> = ["leeds", "bath"]
+const regions: List<Text> = ["north", "south"]
+const categories: List<Text> = ["baby", "drinks"]
+const needs: List<Text> = ["formula", "tea"]
+const products: List<Text> = ["a", "b", "c", "d", "e", "f"]
+
+// Nobody's session may expire during a walk.
+const last_day = 20
+
+pub fn first_jobs() -> Map<Text, Job> {
+  Map.of_pairs([
+    ("pat", Job { role: :planner }),
+    ("sue", Job { role: :supply_manager }),
+    ("cat", Job { role: :category_manager, areas: categories }),
+    ("bob", Job { role: :category_manager, areas: ["baby"] }),
+    ("ned", Job { role: :regional_manager, areas: regions }),
+    ("sol", Job { role: :regional_manager, areas: ["south"] }),
+  ])
+}
+
+fn one_of<T: Copy + Owned>(edit rng: Rng, items: [T]) -> T { items[rng.below(items.size)] }
+
+fn draw_product(edit rng: Rng, devices: [Text]) -> Product {
+  Product {
+    category: one_of(edit rng, categories),
+    price: one_of(edit rng, [0, 1, 199, 1_250, 10_000_000]),
+    cost: rng.below(1_000),
+    needs: rng.sample(needs, rng.below(3)),
+    refill_for: rng.sample(devices, min(one_of(edit rng, [0, 0, 1, 2]), devices.size)),
+    refill_days: one_of(edit rng, [0, 1, 2, 5, 365]),
+  }
+}
+
+// Quarters and halves make ties, and the other shares leave awkward remainders.
+fn draw_shares(edit rng: Rng, id: Text) -> Step {
+  var shares = List<(Text, Int)>(), left = 10_000
+  for other in rng.sample(products.filter(other => other != id), rng.below(4)) {
+    share = min(one_of(edit rng, [0, 1, 2_500, 2_500, 3_333, 5_000, rng.below(10_001)]), left)
+    shares.push((other, share))
+    left -= share
+  }
+
+  :set_shares(id, shares)
+}
+
+fn draw_figures(edit rng: Rng, today: Int) -> Figures {
+  Figures {
+    yearly_units: one_of(edit rng, [rng.below(4), rng.below(50), rng.below(2_000), 1_000_000]),
+    stock: one_of(edit rng, [0, rng.below(10), rng.below(1_000_001)]),
+    last_sold: if rng.chance(0.6) { today + 1 - rng.below(5) } else { none },
+  }
+}
+
+// The steps that load a catalog. A store may not list every product.
+pub fn draw_catalog(edit rng: Rng) -> List<Step> {
+  var steps = List<Step>()
+  for store in stores { steps.push(:set_region(store, one_of(edit rng, regions))) }
+  for need in needs { steps.push(:set_essential(need, rng.chance(0.5))) }
+  for at, id in products {
+    steps.push(:set_product(id, draw_product(edit rng, products[..at])))
+  }
+
+  for id in products {
+    steps.push(draw_shares(edit rng, id))
+    for store in stores {
+      if rng.chance(0.9) {
+        steps.push(:set_figures(store, id, draw_figures(edit rng, 0)))
+      }
+    }
+  }
+
+  steps
+}
+
+pub fn draw_step(edit rng: Rng, model: Model) -> Step {
+  if rng.chance(0.15) { return draw_change(edit rng, model) }
+  open = model.positions().filter(at => model.cases[at].is_open())
+  if open.is_empty() or rng.chance(if open.size < 4 { 0.4 } else { 0.03 }) {
+    return draw_proposal(edit rng, model)
+  }
+
+  if rng.chance(0.15) { return draw_any_action(edit rng, model) }
+  at = one_of(edit rng, open)
+  if rng.chance(0.05) { return :act(model.cases[at].author, at, :withdraw) }
+  draw_next_action(edit rng, model, at)
+}
+
+// Something that happens around the cases.
+fn draw_change(edit rng: Rng, model: Model) -> Step {
+  (store, id) = (one_of(edit rng, stores), one_of(edit rng, products))
+  match rng.below(10) {
+    0 => :set_region(store, one_of(edit rng, regions))
+    1 => :set_essential(one_of(edit rng, needs), rng.chance(0.6))
+    2 => :set_product(id, draw_product(edit rng, products))
+    3 | 4 => draw_shares(edit rng, id)
+    5 => :set_figures(store, id, draw_figures(edit rng, model.today))
+    6 => :set_job(one_of(edit rng, ["bob", "sol"]), one_of(edit rng, first_jobs().values()))
+    7 => :crash
+    else => :wait_days(min(rng.between(1, 3), last_day - model.today))
+  }
+}
+
+fn draw_proposal(edit rng: Rng, model: Model) -> Step {
+  all = stores.flat_map(store => products.map(product => (copy store, copy product)))
+  free = all.filter(line => model.listings.has(line) and model.case_with(line) is none)
+  pool = if free.is_empty() or rng.chance(0.1) { all } else { free }
+  lines = rng.sample(pool, min(rng.between(1, 3), pool.size))
+  :propose(someone(edit rng, model, job => job.role is :planner), lines, one_of(edit rng, [
+    0, 2, 30, 3_650,
+  ]))
+}
+
+// What would move this case on, by someone whose job it is.
+fn draw_next_action(edit rng: Rng, model: Model, at: Int) -> Step {
+  case = model.cases[at]
+  action: Action = match case.stage {
+    :in_review => :approve(rng.chance(0.7))
+    :approved => :stop_orders
+    :orders_stopped => :sell_down
+    else => :remove(rng.chance(0.5))
+  }
+
+  may_repeat = rng.chance(0.1)
+  person = someone(edit rng, model, job => {
+    if action is not :approve(_) { return job.role is :supply_manager }
+    case.reviews.any(review => job.covers(review) and (may_repeat or review.approved_by is none))
+  })
+
+  :act(person, at, action)
+}
+
+fn draw_any_action(edit rng: Rng, model: Model) -> Step {
+  actions = [Action.approve(true), :reject, :withdraw, :stop_orders, :sell_down, :remove(true)]
+  :act(one_of(edit rng, model.jobs.keys()), rng.below(model.cases.size), one_of(edit rng, actions))
+}
+
+fn someone(edit rng: Rng, model: Model, is_suited: fn(Job) -> Bool) -> Text {
+  suited = model.jobs.keys().filter(person => is_suited(model.jobs[person]))
+  one_of(edit rng, if suited.is_empty() or rng.chance(0.03) { model.jobs.keys() } else { suited })
+}

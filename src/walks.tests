@@ -1,0 +1,150 @@
+// Sends generated steps to the real server, and compares each reply with the model's.
+import json { Json }
+import random
+import time { Date }
+import server/scenarios { Reply, TestClient, day, power_loss, start, wait }
+import ./cases { Review, Stage }
+import ./catalog { Money, Share }
+import ./model { Action, Job, Model, Step }
+import ./scenes { hire, log_in }
+import ./steps
+
+// `case_ids` are in the order of the model's cases.
+data Server {
+  admin: TestClient,
+  steward: TestClient,
+  people: Map<Text, TestClient>,
+  person_ids: Map<Text, Text>,
+  first_day: Date,
+  case_ids: List<Text> = [],
+}
+
+fn job_json(job: Job) -> Text {
+  json.object().put("role", job.role.name).put("areas", job.areas).finish()
+}
+
+fn hire_everyone(model: Model) -> Server {
+  admin = log_in("admin")
+  steward = hire(admin, "sam", `{"role":"steward"}`)
+  var people = Map<Text, TestClient>(), person_ids = Map<Text, Text>()
+  for name, job in model.jobs { people[name] = hire(admin, name, job_json(job)) }
+  listed = admin.get("/people")
+  for at in 0..listed.int_at("items.size") {
+    person_ids[listed.text_at("items.{at}.name")] = listed.text_at("items.{at}.id")
+  }
+
+  Server { admin, steward, people, person_ids, first_day: time.date(Clock.now()) }
+}
+
+fn Server.date(self, days: Int) -> Date { @first_day.plus_days(days) else panic("it's near today") }
+
+// Returns the code of the step's refusal, or "".
+fn Server.take_step(edit self, step: Step) -> Text {
+  reply = match step {
+    :set_region(store, region) => @steward.put(
+      "/stores/{store}",
+      json.object().put("name", store).put("region", region).finish(),
+    )
+    :set_essential(need, is_essential) => {
+      body = json.object().put("name", need).put("is_essential", is_essential)
+      @steward.put("/needs/{need}", body.finish())
+    }
+    :set_product(id, product) => {
+      body = json.object()
+        .put("name", id)
+        .put("category", product.category)
+        .put("price", Money.units(product.price))
+        .put("cost", Money.units(product.cost))
+        .put("needs", product.needs)
+        .put("refill_for", product.refill_for)
+        .put("refill_days", product.refill_days)
+      @steward.put("/products/{id}", body.finish())
+    }
+    :set_shares(id, shares) => {
+      var body = json.object()
+      for (other, share) in shares { body = body.put(other, Share.units(share)) }
+      @steward.put("/products/{id}/shares", json.object().object("shares", body).finish())
+    }
+    :set_figures(store, product, figures) => {
+      var body = json.object().put("yearly_units", figures.yearly_units).put("stock", figures.stock)
+      if figures.last_sold is some(days) { body = body.put("last_sold", "{@date(days)}") }
+      scenes.set_figures(@steward, store, product, body.finish())
+    }
+    :set_job(person, job) => @admin.put("/people/{@person_ids[person]}/job", job_json(job))
+    :wait_days(days) => {
+      wait(day * days)
+      return ""
+    }
+    :crash => {
+      power_loss()
+      start([])
+      return ""
+    }
+    :propose(person, lines, sell_down_days) => @propose(person, lines, sell_down_days)
+    :act(person, at, action) => {
+      (verb, body) = request_for(action)
+      @people[person].post("/cases/{@case_ids[at]}/{verb}", body)
+    }
+  }
+
+  if reply.status() < 300 { "" } else { reply.text_at("error") }
+}
+
+fn Server.propose(edit self, person: Text, lines: [(Text, Text)], sell_down_days: Int) -> Reply {
+  items = lines.map(((store, product)) => Map.of_pairs([("store", store), ("product", product)]))
+  body =
+    json.object().put("title", "Trim").put("sell_down_days", sell_down_days).put("lines", items)
+  reply = @people[person].post("/cases", body.finish())
+  if reply.status() == 201 { @case_ids.push(reply.text_at("id")) }
+  reply
+}
+
+table request_for(action: Action) -> (Str, Str) {
+  :approve(false) => ("approve", `{}`)
+  :approve(true)  => ("approve", `{"accept_refill_gaps":true}`)
+  :reject         => ("reject", `{}`)
+  :withdraw       => ("withdraw", `{}`)
+  :stop_orders    => ("stop-orders", `{}`)
+  :sell_down      => ("sell-down", `{}`)
+  :remove(false)  => ("remove", `{}`)
+  :remove(true)   => ("remove", `{"write_off_stock":true}`)
+}
+
+data CaseReply is Json { stage: Stage, reviews: List<Review>, written_off_units: Int }
+
+fn Server.expect_same_case(self, model: Model, at: Int) {
+  case = model.cases[at]
+  reviews = case.reviews.map(review => {
+    approved_by = review.approved_by.map(person => copy @person_ids[person])
+    Review { role: review.role, area: review.area, approved_by }
+  })
+
+  expect json.decode<CaseReply>(@admin.get("/cases/{@case_ids[at]}").body)
+    == CaseReply { stage: case.stage, reviews, written_off_units: case.written_off_units }
+}
+
+// Walks on a server that has just started. Returns the kinds of thing that happened on the way.
+pub fn walk(seed: u64, step_count: Size) -> Set<Text> {
+  var rng = random.new(seed), model = Model { jobs: steps.first_jobs() }, seen = Set<Text>()
+  var server = hire_everyone(model)
+  for step in steps.draw_catalog(edit rng) {
+    expect server.take_step(step) == model.take_step(step)
+  }
+
+  for _ in 0..step_count {
+    step = steps.draw_step(edit rng, model)
+    earlier = copy model.cases
+    refusal = model.take_step(step)
+    expect server.take_step(step) == refusal
+    seen.add(refusal)
+    for at, case in model.cases {
+      if earlier.get(at) == case { continue }
+      server.expect_same_case(model, at)
+      seen.add(case.stage.name)
+      if step is :act(_, acted_on, _) and acted_on != at { seen.add("reset_approvals") }
+    }
+  }
+
+  for at in model.positions() { server.expect_same_case(model, at) }
+  seen
+}
