@@ -25,7 +25,8 @@
 
 ## Other rules
 Estimates
-- Demand is in whole units a year. It's divided by largest remainder, and a tie counts as lost.
+- Demand is in whole units a year. At each try, a product's shoppers are divided by largest remainder.
+  In a tie, the spare unit goes to those who give up, or else to the share that was given first.
 - A share for a product that the store has never listed is lost. Shares are the same in every store.
 - A product that another case has only proposed still gains demand, and shows under `relies_on`.
 - A line's demand includes what other approved cases were sending to its product, until those are

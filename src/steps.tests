@@ -93,14 +93,14 @@ pub fn draw_step(edit rng: Rng, model: Model) -> Step {
 // Something that happens around the cases.
 fn draw_change(edit rng: Rng, model: Model) -> Step {
   (store, id) = (one_of(edit rng, stores), one_of(edit rng, products))
-  match rng.below(10) {
+  match rng.below(12) {
     0 => :set_region(store, one_of(edit rng, regions))
     1 => :set_essential(one_of(edit rng, needs), rng.chance(0.6))
     2 => :set_product(id, draw_product(edit rng, products))
     3 | 4 => draw_shares(edit rng, id)
     5 => :set_figures(store, id, draw_figures(edit rng, model.today))
-    6 => :set_job(one_of(edit rng, ["bob", "sol"]), one_of(edit rng, first_jobs().values()))
-    7 => :crash
+    6 | 7 | 8 => :set_job(one_of(edit rng, ["bob", "sol"]), one_of(edit rng, first_jobs().values()))
+    9 => :crash
     else => :wait_days(min(rng.between(1, 3), last_day - model.today))
   }
 }

@@ -5,6 +5,12 @@ import time { Date }
 import server/scenarios { Reply, TestClient, day, power_loss, start, wait }
 import ./cases { Review, Stage }
 import ./catalog { Money, Share }
+import ./essentials { StoreNeed }
+import ./estimates { Estimate, LineEstimate }
+import ./model_estimates
+import ./paging { Page }
+import ./refills { RefillGap }
+import ./reliance { Link }
 import ./model { Action, Job, Model, Step }
 import ./scenes { hire, log_in }
 import ./steps
@@ -123,6 +129,84 @@ fn Server.expect_same_case(self, model: Model, at: Int) {
     == CaseReply { stage: case.stage, reviews, written_off_units: case.written_off_units }
 }
 
+data Findings is Json {
+  essential_gaps: List<StoreNeed>,
+  refill_gaps: List<RefillGap>,
+  conflicts: List<Text>,
+  relies_on: List<Link>,
+  relied_on_by: List<Link>,
+}
+
+fn Server.position_of(self, id: Text) -> Int {
+  @case_ids.find(id) else panic("there's no such case")
+}
+
+fn Server.expect_same_findings(self, model: Model, at: Int) -> Findings {
+  found = json.decode<Findings>(@admin.get("/cases/{@case_ids[at]}/findings").body)
+  expect found.essential_gaps.map(gap => (copy gap.store, copy gap.need)).sorted()
+    == model.essential_gaps(at, [at]).keys().sorted()
+
+  refill_gaps = found.refill_gaps.map(gap => {
+    (
+      copy gap.store,
+      copy gap.refill,
+      copy gap.device,
+      time.days_between(@first_day, gap.needed_until),
+    )
+  })
+
+  expect refill_gaps.sorted() == model.refill_gaps(at).keys().sorted()
+  expect found.conflicts.map(id => @position_of(id)).sorted() == model.rivals(at)
+  expect found.relies_on.map(link => @position_of(link.case)).sorted()
+    == model.positions().filter(other => model.relies_on(at, other))
+  expect found.relied_on_by.map(link => @position_of(link.case)).sorted()
+    == model.positions()
+      .filter(other => model.cases[other].is_open() and model.relies_on(other, at))
+  for link in found.relies_on + found.relied_on_by {
+    expect model.case_with((link.store, link.product)) == @position_of(link.case)
+  }
+
+  found
+}
+
+// Reads the lines a page at a time, since a line's figures mustn't depend on what's beside it.
+fn Server.line_estimates(self, at: Int, limit: Int) -> List<LineEstimate> {
+  var lines = List<LineEstimate>(), from = "0"
+  loop {
+    reply = @admin.get("/cases/{@case_ids[at]}/estimate/lines?limit={limit}&from={from}")
+    page = json.decode<Page<LineEstimate>>(reply.body)
+    lines += page.items
+    from = page.next else return lines
+  }
+}
+
+fn Server.expect_same_estimate(self, model: Model, at: Int, limit: Int) -> List<LineEstimate> {
+  expected = model.cases[at].lines.map(line => model_estimates.for_line(model, at, line))
+  var lines = @line_estimates(at, limit)
+  for edit line in lines { line.transfers.sort_by(gain => gain.product[..]) }
+  expect lines == expected
+
+  var estimate = json.decode<Estimate>(@admin.get("/cases/{@case_ids[at]}/estimate").body)
+  expect estimate.survivors.map(gain => -gain.units).is_sorted()
+  estimate.survivors.sort_by(gain => gain.product[..])
+  expect estimate == model_estimates.total_of(model, expected)
+  lines
+}
+
+fn Server.assess(self, model: Model, at: Int, limit: Int, edit seen: Set<Text>) {
+  found = @expect_same_findings(model, at)
+  if found.relies_on.any(link => link.need is not none) { seen.add("shared_need") }
+  for line in @expect_same_estimate(model, at, limit) {
+    if line.impact.inherited_units > 0 { seen.add("inherited_units") }
+
+    // Whatever the model says, managers are told of each case whose product the estimate counts on.
+    for gain in line.transfers {
+      other = model.case_with((line.store, gain.product)) else continue
+      expect found.relies_on.any(link => link.case == @case_ids[other])
+    }
+  }
+}
+
 // Walks on a server that has just started. Returns the kinds of thing that happened on the way.
 pub fn walk(seed: u64, step_count: Size) -> Set<Text> {
   var rng = random.new(seed), model = Model { jobs: steps.first_jobs() }, seen = Set<Text>()
@@ -143,6 +227,9 @@ pub fn walk(seed: u64, step_count: Size) -> Set<Text> {
       seen.add(case.stage.name)
       if step is :act(_, acted_on, _) and acted_on != at { seen.add("reset_approvals") }
     }
+
+    live = model.positions().filter(at => not model.cases[at].is_called_off())
+    if rng.choice(live) is some(at) { server.assess(model, at, rng.between(1, 3), edit seen) }
   }
 
   for at in model.positions() { server.expect_same_case(model, at) }
