@@ -577,26 +577,31 @@ test "a few walks reach every stage and every refusal" {
   expect expected.filter(kind => not seen.has(kind)) == []
 }
 
-// Sends each route a request that works, for the next two tests to copy. They call this twice on
-// one server, so each name gets people and a store of its own.
-fn set_up_customer(name: Str) -> Customer {
+// The next tests set up twice on one server, so each name gets people and a store of its own.
+fn hire_team(name: Str) -> Team {
   admin = log_in("admin")
   steward = hire(admin, "sam-{name}", `{"role":"steward"}`)
   planner = hire(admin, "pat-{name}", `{"role":"planner"}`)
   category = hire(admin, "cat-{name}", `{"role":"category_manager","areas":["baby"]}`)
   supply = hire(admin, "sue-{name}", `{"role":"supply_manager"}`)
   north = hire(admin, "ned-{name}", `{"role":"regional_manager","areas":["north"]}`)
-  team = Team { admin, steward, planner, category, supply, north, south: north }
-
   _ = steward.put("/stores/{name}", leeds)
+  Team { admin, steward, planner, category, supply, north, south: north }
+}
+
+// Sends each route a request that works, for the next two tests to copy.
+fn set_up_customer(name: Str) -> Customer {
+  team = hire_team(name)
+  Team { admin, steward, planner, category, supply, north, south: _ } = team
   _ = steward.put("/needs/formula", `{"name":"Formula","is_essential":true}`)
-  formula = `{"name":"Formula","category":"baby","price":2,"cost":1,"needs":["formula"]}`
+  _ = steward.put("/needs/milk", `{"name":"Milk","is_essential":false}`)
+  formula = `{"name":"Formula","category":"baby","price":2,"cost":1,"needs":["formula","milk"]}`
   for product in ["a", "b", "c"] {
     _ = steward.put("/products/{product}", formula)
     _ = set_figures(steward, name, product, `{"yearly_units":3,"stock":2}`)
   }
 
-  _ = steward.put("/products/a/shares", `{"shares":{"b":0.5}}`)
+  _ = steward.put("/products/a/shares", `{"shares":{"b":0.5,"c":0.2}}`)
   _ = supply.post("{team.propose(["{name}/a"])}/reject", `{}`)
   _ = planner.post("{team.propose(["{name}/a"])}/withdraw", `{}`)
   finished = team.propose(["{name}/c"])
@@ -612,7 +617,11 @@ fn set_up_customer(name: Str) -> Customer {
   changed = hire(admin, name, `{"role":"planner"}`).post("/password", change.finish())
   spare = "/people/{changed.text_at("id")}"
   _ = admin.put("{spare}/job", `{"role":"category_manager","areas":["baby"]}`)
-  _ = admin.put("{spare}/job", `{"role":"regional_manager","areas":["north"]}`)
+  _ = admin.put("{spare}/job", `{"role":"regional_manager","areas":["north","south"]}`)
+  for role in ["planner", "supply_manager"] {
+    _ = admin.put("{spare}/job", json.object().put("role", role).finish())
+  }
+
   _ = admin.delete(spare)
 
   Customer {
@@ -637,12 +646,57 @@ test "strangers see nothing, and each role is refused what isn't its work" {
   access_test.run(with_server, set_up_customer, [:shared("/*")])
 }
 
-test "no sequence of requests breaks a rule or causes a panic" (seed: request_search.Seed) {
+// A seed takes over ten seconds, so this is as many as a release tries, and not all 128.
+type SearchSeed = request_search.Seed where it < 32
+
+test "no sequence of requests breaks a rule or causes a panic" (seed: SearchSeed) {
   set_time_limit(10m)
 
-  // The search seldom gets these to save anything, and would spend minutes trying. The steps after
-  // approval are tried in generated orders by workflow.tests.
+  // The search seldom gets these to save anything. The next test is for the steps after approval.
   steps = ["POST /cases/:id/stop-orders", "POST /cases/:id/sell-down", "POST /cases/:id/remove"]
   except = steps[..] + ["POST /login", "POST /password"]
   request_search.run(with_server, seed, set_up_customer, except, requests: 150)
+}
+
+// Leaves a case at each stage after approval, and only the supply manager to send requests.
+fn set_up_approved_cases(name: Str) -> Customer {
+  team = hire_team(name)
+  product = `{"name":"Powder","category":"baby","price":2,"cost":1,"needs":[]}`
+  steps = [("stop-orders", `{}`), ("sell-down", `{}`), ("remove", `{"write_off_stock":true}`)]
+  for steps_taken, id in ["a", "b", "c", "d"] {
+    _ = team.steward.put("/products/{id}", product)
+    _ = set_figures(team.steward, name, id, `{"yearly_units":3,"stock":2}`)
+    case = team.propose(["{name}/{id}"])
+    team.approve_in_leeds(case)
+    for (step, body) in steps[..steps_taken] {
+      expect team.supply.post("{case}/{step}", body).status() == 200
+    }
+  }
+
+  Customer { people: [team.supply] }
+}
+
+test "no sequence of requests after approval breaks a rule or causes a panic" (seed: SearchSeed) {
+  set_time_limit(10m)
+
+  // That's every write but the three steps, so the report has a note if one of those never saves.
+  except = [
+    "POST /login",
+    "POST /logout",
+    "POST /password",
+    "POST /people",
+    "PUT /people/:id/job",
+    "DELETE /people/:id",
+    "PUT /stores/:id",
+    "PUT /needs/:id",
+    "PUT /products/:id",
+    "PUT /products/:id/shares",
+    "POST /stores/:id/listings",
+    "POST /cases",
+    "POST /cases/:id/approve",
+    "POST /cases/:id/reject",
+    "POST /cases/:id/withdraw",
+  ]
+
+  request_search.run(with_server, seed, set_up_approved_cases, except, requests: 150)
 }
