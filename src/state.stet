@@ -71,6 +71,11 @@ pub fn State.is_essential(self, need: Str) -> Bool { @needs.get(need)?.is_essent
 
 // Whether the store sells the product, and still would if these cases were approved.
 pub fn State.survives(self, store_id: Str, product: Str, case_ids: [Str]) -> Bool {
+  // The claims about essential needs call this too, so only this would notice a slip in it.
+  claim result
+    == (@listings.row((store_id, product))?.fate is some(fate)
+      and (fate is :staying or (fate is :proposed(id) and not case_ids.has(id))))
+
   @listings.get((store_id, product)) is some(listing) and listing.fate.survives(case_ids)
 }
 
