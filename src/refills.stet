@@ -51,11 +51,6 @@ pub fn gaps(state: State, id: Str, lines: [Line], today: Date) -> List<RefillGap
         == (gap.is_left_by(state, id, lines, today) and not _rest.has((gap.store, gap.device)))
     }
 
-    prove every refill: Text {
-      refills.has(refill)
-        == (has_line(lines, store, refill) and is_refill_for(state, refill, device))
-    }
-
     found.append(gaps_for_device(state, id, store, device, refills, today))
   }
 

@@ -83,13 +83,6 @@ pub fn approve(edit state: State, tx: Tx, id: Str, comment: Comment, accepts_ref
     }
   }
 
-  claim if succeeds {
-    every key: Text {
-      identical(state.cases.row(key), (old state).cases.row(key))
-        or is_step((old state).cases.row(key), state.cases.row(key))
-    }
-  }
-
   claim if succeeds and state.cases.row(id) is some(saved) and saved.stage is not :in_review {
     every review in saved.reviews { review.approved_by is not none }
   }
@@ -109,6 +102,21 @@ pub fn approve(edit state: State, tx: Tx, id: Str, comment: Comment, accepts_ref
     }
   }
 
+  // A manager who hasn't accepted the loss of a refill never approves one.
+  claim if succeeds and not accepts_refill_gaps and (old state).cases.row(id) is some(was) {
+    every gap: refills.RefillGap {
+      not gap.is_left_by(old state, id, was.proposal.lines, time.date(tx.now))
+    }
+  }
+
+  // The rest are what the store's rules ask of the state after an approval.
+  claim if succeeds {
+    every key: Text {
+      identical(state.cases.row(key), (old state).cases.row(key))
+        or is_step((old state).cases.row(key), state.cases.row(key))
+    }
+  }
+
   claim if succeeds {
     every key: Text {
       identical(state.cases.row(key), (old state).cases.row(key))
@@ -118,14 +126,6 @@ pub fn approve(edit state: State, tx: Tx, id: Str, comment: Comment, accepts_ref
     }
   }
 
-  // A manager who hasn't accepted the loss of a refill never approves one.
-  claim if succeeds and not accepts_refill_gaps and (old state).cases.row(id) is some(was) {
-    every gap: refills.RefillGap {
-      not gap.is_left_by(old state, id, was.proposal.lines, time.date(tx.now))
-    }
-  }
-
-  // These two are what the store's rules ask of the state after an approval.
   claim if succeeds {
     every key: Text {
       key == id
