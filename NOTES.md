@@ -39,6 +39,7 @@ Estimates
 Findings
 - A case relies on another if its shoppers might try that one's product, however small the share. Two
   cases in review also conflict if together they have all of a store's products for an essential need.
+- If new shares make two approved cases rely on each other, findings show it, and both may go on.
 - Nothing relies on a finished case, so it has no conflicts.
 - A refill is still needed if the store sold its device within the device's `refill_days` (365 unless
   given), and no other refill for that device would stay in the store. Dates are in UTC.

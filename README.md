@@ -75,23 +75,48 @@ a `message`, and the ids that it's about. A write may carry an `Idempotency-Key`
 
 ## What's checked
 
-**Proved,** taking the library's store on trust:
-- If a store had a product for an essential need before an approval, it still has one afterward that
-  no approved case is taking away.
-- In each line of an estimate, demand goes only to products that the store sells, and that are
-  neither in that case nor approved to leave.
+**Proved for every route,** taking the library's store on trust. Each write is checked for these too.
+- A new case asks for a review of supply, of each product's category and of each store's region. Its
+  reviews never change, only a manager whose job covers one approves it, and its author never does.
+  The case is approved only once they all are.
+- When a case is approved, each essential need that its products meet has another product in that
+  store, which no approved case is taking away.
+- A case isn't approved while it and an approved, unfinished case each have shoppers who might try the
+  other's product.
+- No case goes through its stages out of order, and a closed one never changes.
+
+**Proved of the functions that the routes call.** Passing them the right case and date, and sending
+their answers as JSON and in pages, is only tested.
+- If a store had a product for an essential need before an approval, it still has one afterward.
+- When a case is approved, each rival loses all its approvals. A rival is a case whose shoppers might
+  try this one's product, and the other way round. That a case which only shares an essential need
+  with it loses them too is only tested.
+- No single approval is taken while the case has an approved rival, or would drop a refill that's
+  still needed without that manager accepting it.
+- Findings have every essential gap, refill gap, conflict and linked case, and no others. Which product
+  is shown for a link is only tested.
+- An estimate has one line for each store and product that was asked for, in order. In each, demand
+  goes only to products that the store sells, and that are neither in that case nor approved to leave.
 - In each line, transferred and lost units are never negative, and add up exactly to the listing's
-  demand plus what it inherits. They add up in the totals too, and the survivors' gains come to the
-  transferred total. How much goes to each product, and how much is inherited, is only tested.
-- An approval moves a case on only once each of its reviews is approved. Working out which reviews it
-  needs is only tested.
-- No route takes a case through its stages out of order, or changes a closed one.
+  demand plus what it inherits. How much goes to each product, and how much is inherited, is only
+  tested.
+- Sales are the units at each product's own price. Leftover stock is what wouldn't sell in the days that
+  are left, at cost. Counting those days is only tested.
+- Each total is the sum of the case's lines, each counted once. Each survivor stays in one of the case's
+  stores, its gain is the sum of what the lines send it, and the gains come to the transferred total.
 
-**Checked on every write,** which is refused if it fails: each review is approved by a manager whose
-job covers it, an approved case has no approval from its author, and a listing's status agrees with
-its case's stage.
+All of those take a listing's status as saying which case is dropping it.
 
-**Only tested:** finding and refusing cases that rely on each other, that a safe case isn't refused,
-and the units that each survivor gains (all against a plain model); money, leftover stock and
-refills; the other rules about roles; approvals that race, and crashes and disk faults during one.
-test/largest_case.stet takes a case of 5,000 lines through the built server.
+**Checked on every write,** which is refused if it fails: a listing's status agrees with its case's
+stage, only an admin gives out jobs, only a steward edits stores, needs, products and shares, and
+nothing in the catalog is deleted.
+
+**Only tested:** that a valid request is accepted; the checks on the steps after approval, and writing
+off stock; that nobody acts in two roles, and the other rules about roles; approvals that race, and
+crashes and disk faults during one.
+- Generated walks (src/walks.tests) take the real server from proposals to removals, among catalog
+  changes, job changes and power failures. They compare its refusals, reviews, findings and estimates
+  with a plain model, on two stores and six products.
+- src/workflow.tests compares the survivors' gains with a model that follows each shopper's path.
+- Two searches send generated requests, one from each side of approval, and fail on a 500.
+- test/largest_case.stet takes a case of 5,000 lines through the built server.
