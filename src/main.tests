@@ -402,6 +402,20 @@ test "an estimate counts the shoppers that an approved case was sending to its p
   })
 }
 
+test "two approved cases don't both count the same shoppers" {
+  with_server(() => {
+    team = set_up()
+    expect team.steward.put("/products/mint/shares", `{"shares":{"black":0.4}}`).status() == 200
+    both = [team.propose(["leeds/green"]), team.propose(["leeds/mint"])]
+    for case in both { team.approve_in_leeds(case) }
+
+    // Black gains 40% of each tea's 730 units. Half of green's gain comes by way of mint.
+    estimates = both.map(case => team.north.get("{case}/estimate"))
+    expect estimates.map(it => it.int_at("totals.transferred_units")) == [292, 292]
+    expect estimates.map(it => it.int_at("totals.lost_units")) == [438, 438]
+  })
+}
+
 test "leftover stock grows as the days for selling down run out" {
   with_server(() => {
     team = set_up()
