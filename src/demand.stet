@@ -46,6 +46,8 @@ pub fn follow(state: State, case_id: Str, store: Str, product: Str, units: Size)
 // The demand that these lines' products would have gained from other approved cases, by store and
 // product. It isn't in their own figures yet, as those cases' products haven't been removed.
 pub fn inherited(state: State, case_id: Str, lines: [Line]) -> Map<(Text, Text), Size> {
+  claim every key, _ in result { not is_gone(state, key.0, key.1) }
+
   var found = Map<(Text, Text), Size>()
   for store, products in cases.products_by_store(lines) {
     shelves = Shelves { store, case_id, has_case_gone_ahead: false }

@@ -53,12 +53,14 @@ fn gains(state: State, transfers: Map<Text, Int>) -> List<Gain> {
 pub data LineEstimate { store: Text, product: Text, impact: Impact, transfers: List<Gain> }
 pub LineEstimate is Json
 
-// The estimate is for this line, and its demand is the listing's own plus what it inherits.
+// The estimate is for this line, and its demand is the listing's own plus what it inherits. A
+// product that's approved to leave inherits nothing, as no other estimate sends it any demand.
 pub spec fn LineEstimate.is_for(self, state: State, line: Line) -> Bool {
   (@store, @product) == (line.store, line.product)
     and state.listings.row((line.store, line.product)) is some(listing)
     and @impact.demand_units == listing.yearly_units + @impact.inherited_units
     and @impact.inherited_units >= 0
+    and (@impact.inherited_units == 0 or not demand.is_gone(state, @store, @product))
 }
 
 // Every unit is either lost, or goes to a product that stays in the store.
@@ -111,6 +113,7 @@ fn for_line(
   inherited_units: Size,
   days_left: Days,
 ) -> LineEstimate {
+  proved require inherited_units == 0 or not demand.is_gone(state, line.store, line.product)
   claim result.is_right(state, case_id, line, days_left)
   claim result.impact.inherited_units == inherited_units
 

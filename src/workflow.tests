@@ -174,15 +174,35 @@ fn take_step(edit state: State, edit model: Model, step: Step) {
   }
 }
 
+fn estimate_of(state: State, case: ModelCase) -> estimates.Estimate {
+  saved = state.cases.get(case.id) else panic("it was proposed")
+  estimates.for_case(state, case.id, saved, Moment.epoch())
+}
+
 fn expect_same_estimates(state: State, model: Model) {
   for case in model.cases {
     if case.progress is :removed | :withdrawn { continue }
-    saved = state.cases.get(case.id) else panic("it was proposed")
-    survivors = estimates.for_case(state, case.id, saved, Moment.epoch()).survivors
+    survivors = estimate_of(state, case).survivors
     for item in Item.all {
       gained = survivors.first_where(gain => gain.product == item.name)?.units else 0
       expect gained == model.gain(case, item)
     }
+  }
+}
+
+// Whatever the model expects, the approved cases account for their products' demand just once
+// between them, and a case in review inherits just what their estimates send to its products.
+fn expect_each_unit_counted_once(state: State, model: Model) {
+  approved = model.cases.filter(case => case.progress is :approved)
+  ahead = approved.map(case => estimate_of(state, case))
+  expect ahead.sum(it => it.totals.transferred_units + it.totals.lost_units)
+    == approved.sum(case => case.items.size) * yearly_units
+
+  gains = ahead.flat_map(it => copy it.survivors)
+  for case in model.cases {
+    if case.progress is not :in_review { continue }
+    sent = gains.filter(gain => case.items.any(item => item.name == gain.product))
+    expect estimate_of(state, case).totals.inherited_units == sent.sum(gain => gain.units)
   }
 }
 
@@ -200,6 +220,7 @@ test "approvals and estimates agree with a plain model" (
   for item in [Item.a, :b, :c] { try_proposing(edit state, edit model, [item]) }
   for step in steps {
     take_step(edit state, edit model, step)
+    expect_each_unit_counted_once(state, model)
     expect_same_estimates(state, model)
   }
 }
