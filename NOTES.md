@@ -15,7 +15,8 @@
 1. No approval leaves a store without a product for an essential need, counting all the removals
    that are already approved.
 2. Demand never transfers to a product that is also leaving.
-3. Transferred and lost units add up exactly to the original demand.
+3. Transferred and lost units add up exactly to the original demand, in each case and over all the
+   approved ones.
 4. A case is never approved while an approved, unfinished case and it each rely on the other's
    product staying.
 5. A case is approved only when its category, supply and regional managers have all approved it, and
@@ -29,9 +30,10 @@ Estimates
   In a tie, the spare unit goes to those who give up, or else to the share that was given first.
 - A share for a product that the store has never listed is lost. Shares are the same in every store.
 - A product that another case has only proposed still gains demand, and shows under `relies_on`.
-- A line's demand includes what other approved cases were sending to its product, until those are
-  removed. They're followed as if it had been their first choice. After the removal, the steward's
-  figures are taken to include those shoppers.
+- While a case is in review, a line's demand includes what approved, unfinished cases send to its
+  product. Those shoppers are followed as if it had been their first choice. Once it's approved, they
+  count only in the case that they came from. After that one's removal, the steward's figures are taken
+  to include them.
 - Leftover stock is what wouldn't sell at the listing's own rate in the days that are left. Those
   count down from the start of selling down. `stock` includes what's on order.
 - Estimates and findings always use today's data. A rejected or withdrawn case has neither.

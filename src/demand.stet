@@ -12,16 +12,8 @@ pub data Outcome { transfers: Map<Text, Int> = Map(), lost: Int = 0 }
 
 pub spec fn Outcome.units(self) -> Int { @transfers.values().sum() + @lost }
 
-// One store's shelves once every approved case has gone ahead, with or without the case `case_id`.
-data Shelves { store: Str, case_id: Str, has_case_gone_ahead: Bool }
-
-fn Shelves.keep(self, fate: Fate) -> Bool {
-  if @has_case_gone_ahead {
-    fate.survives([@case_id])
-  } else {
-    fate.survives([]) or fate == :leaving(@case_id)
-  }
-}
+// One store's shelves once every approved case has gone ahead, and those in `case_ids` too.
+data Shelves { store: Str, case_ids: [Str] }
 
 // Where `units` of a product's demand would go in one store, if the case `case_id` went ahead along
 // with all those that are approved.
@@ -33,26 +25,25 @@ pub fn follow(state: State, case_id: Str, store: Str, product: Str, units: Size)
   }
 
   var outcome = Outcome {}
-  send_on(
-    state,
-    Shelves { store, case_id, has_case_gone_ahead: true },
-    product,
-    units,
-    edit outcome,
-  )
+  send_on(state, Shelves { store, case_ids: [case_id] }, product, units, edit outcome)
   outcome
 }
 
-// The demand that these lines' products would have gained from other approved cases, by store and
-// product. It isn't in their own figures yet, as those cases' products haven't been removed.
+// The demand that other approved cases' estimates send to these lines, by store and product. It
+// isn't in their own figures yet. Once the lines are approved too, those estimates follow it past
+// them.
 pub fn inherited(state: State, case_id: Str, lines: [Line]) -> Map<(Text, Text), Size> {
   claim every key, _ in result { not is_gone(state, key.0, key.1) }
 
   var found = Map<(Text, Text), Size>()
   for store, products in cases.products_by_store(lines) {
-    shelves = Shelves { store, case_id, has_case_gone_ahead: false }
+    invariant every key, _ in found { not is_gone(state, key.0, key.1) }
+
+    shelves = Shelves { store, case_ids: [] }
     var outcome = Outcome {}
     for source in sources(state, store, products) {
+      invariant shelves.is_sound(state, outcome)
+
       listing = state.listings.get((store, source)) else panic("a source is listed")
       if listing.fate is :leaving(other) and other != case_id {
         send_on(state, shelves, source, listing.yearly_units, edit outcome)
@@ -60,6 +51,8 @@ pub fn inherited(state: State, case_id: Str, lines: [Line]) -> Map<(Text, Text),
     }
 
     for product in products {
+      invariant every key, _ in found { not is_gone(state, key.0, key.1) }
+
       if outcome.transfers.get(product) is some(units) { found[(store, product)] = Size(units) }
     }
   }
@@ -75,7 +68,7 @@ pub spec fn stays(state: State, case_id: Str, store: Str, product: Str) -> Bool 
 
 spec fn Shelves.is_sound(self, state: State, outcome: Outcome) -> Bool {
   outcome.lost >= 0 and every product, units in outcome.transfers {
-    units > 0 and (not @has_case_gone_ahead or stays(state, @case_id, @store, product))
+    units > 0 and state.survives(@store, product, @case_ids)
   }
 }
 
@@ -140,7 +133,7 @@ fn switch_from(
     part = parts[at + 1]
     if part == 0 { continue }
     listing = state.listings.get((shelves.store, alternative))
-    if listing is some(sold) and shelves.keep(sold.fate) {
+    if listing is some(sold) and sold.fate.survives(shelves.case_ids) {
       outcome.transfers.get_or_insert(alternative, 0) += part
     } else if listing is not none and alternative != first_choice {
       searching.get_or_insert(alternative, 0) += part

@@ -64,7 +64,7 @@ test "shoppers give up after three alternatives" {
 
 test "demand is inherited only from other cases' products that are leaving but not yet removed" {
   var state = shop([], [])
-  stock(edit state, "a", each(Fate.proposed("x"), :leaving("x")))
+  stock(edit state, "a", :proposed("x"))
   stock(edit state, "middle", :removed("w"))
   switch(edit state, "middle", [("a", 0.5)])
   fates = [Fate.staying, :proposed("y"), :leaving("x"), :removed("y"), :leaving("y")]
@@ -75,4 +75,6 @@ test "demand is inherited only from other cases' products that are leaving but n
 
   lines = [Line { store: "leeds", product: "a" }]
   expect inherited(state, "x", lines).values() == [10 + 20]
+  stock(edit state, "a", :leaving("x"))
+  expect inherited(state, "x", lines).is_empty()
 }

@@ -53,14 +53,12 @@ fn gains(state: State, transfers: Map<Text, Int>) -> List<Gain> {
 pub data LineEstimate { store: Text, product: Text, impact: Impact, transfers: List<Gain> }
 pub LineEstimate is Json
 
-// The estimate is for this line, and its demand is the listing's own plus what it inherits. A
-// product that's approved to leave inherits nothing, as no other estimate sends it any demand.
+// The estimate is for this line, and its demand is the listing's own plus what it inherits.
 pub spec fn LineEstimate.is_for(self, state: State, line: Line) -> Bool {
   (@store, @product) == (line.store, line.product)
     and state.listings.row((line.store, line.product)) is some(listing)
     and @impact.demand_units == listing.yearly_units + @impact.inherited_units
     and @impact.inherited_units >= 0
-    and (@impact.inherited_units == 0 or not demand.is_gone(state, @store, @product))
 }
 
 // Every unit is either lost, or goes to a product that stays in the store.
@@ -113,7 +111,6 @@ fn for_line(
   inherited_units: Size,
   days_left: Days,
 ) -> LineEstimate {
-  proved require inherited_units == 0 or not demand.is_gone(state, line.store, line.product)
   claim result.is_right(state, case_id, line, days_left)
   claim result.impact.inherited_units == inherited_units
 
@@ -139,6 +136,11 @@ fn for_line(
 pub fn for_lines(state: State, id: Str, lines: [Line], days_left: Days) -> List<LineEstimate> {
   claim result.size == lines.size
   claim every at, line in lines { result[at].is_right(state, id, line, days_left) }
+
+  // No estimate sends demand to a product that's approved to leave, so it inherits none.
+  claim every at, line in lines {
+    if demand.is_gone(state, line.store, line.product) { result[at].impact.inherited_units == 0 }
+  }
 
   inherited = demand.inherited(state, id, lines)
   lines.map(line => for_line(state, id, line, inherited.get(line.key()) else 0, days_left))

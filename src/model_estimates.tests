@@ -38,11 +38,9 @@ fn follow(model: Model, line: (Text, Text), units: Int, gone: [(Text, Text)]) ->
   bought
 }
 
-// What the other approved cases would send to this line, if its own case didn't go ahead.
-fn inherited(model: Model, at: Int, line: (Text, Text)) -> Int {
-  case = model.cases[at]
-  if case.stage is :removed { return 0 }
-  gone = model.gone_with([]).filter(other => not case.lines.has(other))
+// What the approved cases send to this line.
+fn inherited(model: Model, line: (Text, Text)) -> Int {
+  gone = model.gone_with([])
   gone.sum(source => {
     is_leaving = model.cases.any(other => other.is_under_way() and other.lines.has(source))
     if source.0 != line.0 or not is_leaving { return 0 }
@@ -66,7 +64,7 @@ fn gains(model: Model, bought: Map<Text, Int>) -> List<Gain> {
 
 pub fn for_line(model: Model, at: Int, line: (Text, Text)) -> LineEstimate {
   (listing, product) = (model.listings[line], model.products[line.1])
-  inherited_units = inherited(model, at, line)
+  inherited_units = inherited(model, line)
   demand_units = listing.yearly_units + inherited_units
   transfers = gains(model, follow(model, line, demand_units, model.gone_with([at])))
   transferred_units = transfers.sum(gain => gain.units)

@@ -70,14 +70,14 @@ fn Model.refusal(self, case: ModelCase) -> Str {
   if has_rival { "mutual_reliance" } else { "" }
 }
 
-// The units that the case would send to `survivor`, including those from other approved cases.
+// The units that the case would send to `survivor`. In review, that includes approved cases'
+// shoppers.
 fn Model.gain(self, case: ModelCase, survivor: Item) -> Int {
   gone = @gone() + case.items
   if gone.has(survivor) { return 0 }
-  gone_otherwise = @gone().filter(item => not case.items.has(item))
-  leaving = gone_otherwise.filter(item => @is_in(item, :approved))
+  sources = @gone().filter(item => case.progress is :in_review and @is_in(item, :approved))
   case.items.sum(item => {
-    inherited = leaving.sum(source => @arrivals(source, yearly_units, item, gone_otherwise))
+    inherited = sources.sum(source => @arrivals(source, yearly_units, item, @gone()))
     @arrivals(item, yearly_units + inherited, survivor, gone)
   })
 }
