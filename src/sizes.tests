@@ -2,30 +2,42 @@
 // Going through them once for each store would hold up every other write while a case is approved.
 import error
 import tasks
+import time
 import server/saved_state { Tx }
 import ./cases { Line, Proposal }
 import ./catalog { Code, Listing, Need, Product, Store }
+import ./essentials
+import ./estimates
 import ./people { Job }
+import ./refills
+import ./reliance
+import ./samples { switch }
 import ./state { State }
 import ./workflow
 
 fn ids(prefix: Str, count: Size) -> List<Code> { List.filled_by(count, at => Code("{prefix}{at}")) }
 
-// 2,000 stores sell "dropped" and "survivor". The catalog has 5,000 more products that are like
+fn sell(edit state: State, store: Str, product: Str) {
+  last_sold = time.date(Moment.epoch())
+  state.listings.put((store, product), Listing { yearly_units: 1, stock: 0, last_sold })
+}
+
+// 200 stores sell "dropped" and "survivor". The catalog has 5,000 more products that are like
 // them, and whose ids come before the survivor's.
-fn chain(needs: [Code]) -> State {
+fn chain(needs: [Code] = [], devices: [Code] = []) -> State {
   var state = State {}
   for need in needs {
     state.needs.put(need, Need { name: "N", is_essential: true })
   }
 
-  product = Product { name: "P", category: "all", price: 1, cost: 1, needs: Set.of(needs) }
+  var product = Product { name: "P", category: "all", price: 1, cost: 1, needs: Set() }
+  for id in devices { state.products.put(id, product) }
+  product.needs = Set.of(needs)
+  product.refill_for = Set.of(devices)
   for id in ids("other", 5_000) + ["dropped", "survivor"] { state.products.put(id, product) }
-  for store in ids("store", 2_000) {
+  for store in ids("store", 200) {
     state.stores.put(store, Store { name: "S", region: "all" })
-    for id in ["dropped", "survivor"] {
-      state.listings.put((store, id), Listing { yearly_units: 1, stock: 0 })
-    }
+    for id in devices + ["dropped", "survivor"] { sell(edit state, store, id) }
   }
 
   state.jobs.put("planner", Job { role: :planner })
@@ -35,25 +47,81 @@ fn chain(needs: [Code]) -> State {
   state
 }
 
-fn tx_of(user: Str) -> Tx { saved_state.fake_tx(user, Moment.epoch()) }
+fn drop_everywhere(edit state: State, products: [Code] = ["dropped"]) -> Text {
+  lines =
+    state.stores.all().keys().flat_map(store => products.map(product => Line { store, product }))
 
-fn drop_everywhere(edit state: State) -> Text {
-  lines = state.stores.all().keys().map(store => Line { store, product: "dropped" })
-  var tx = tx_of("planner")
+  // A fake change's ids depend only on its time.
+  var tx = saved_state.fake_tx("planner", Moment.epoch() + 1s * state.cases.size())
   workflow.propose(edit state, edit tx, Proposal { title: "Trim", lines, sell_down_days: 0 })
 }
 
 // A test measures CPU time in steps, so this doesn't depend on the machine.
-fn expect_quick(work: fn() fails error.Error) {
-  tasks.isolated(limits: tasks.Limits { cpu: :total(5s) }, work)
+fn within_cpu<R: Copy + Owned>(limit: Duration, work: fn() -> R fails error.Error) -> R {
+  tasks.isolated(limits: tasks.Limits { cpu: :total(limit) }, work)
 }
 
 test "a product can be dropped from every store, though thousands of others meet its needs" {
   set_time_limit(120s)
   var state = chain(ids("need", 20))
   id = drop_everywhere(edit state)
-  expect_quick(() => {
+  reviews = within_cpu(2s, () => {
     var draft = copy state
-    workflow.approve(edit draft, tx_of("supply"), id, "", false)
+    workflow.approve(edit draft, saved_state.fake_tx("supply", Moment.epoch()), id, "", false)
+    error.found(draft.cases.get(id)).reviews
   })
+
+  expect reviews[0].approved_by == "supply"
+}
+
+// What the catalog's other products have to do with the one that's dropped.
+type Relation = same_need | same_device | switch_to_it
+
+type Situation = alone | in_large_stores | leaving_nothing | beside_a_rival
+
+// Findings, estimates, approvals and the store's rules are all made of these searches.
+test "no search goes through the catalog once for each store" {
+  set_time_limit(120s)
+  (relation, situation) = (each(Relation.all), each(Situation.all))
+  var state = match relation {
+    :same_need => chain(needs: ["need"])
+    :same_device => chain(devices: ["device"])
+    :switch_to_it => {
+      var plain = chain()
+      for id in ids("other", 5_000) { switch(edit plain, id, [("dropped", 0.5)]) }
+      plain
+    }
+  }
+
+  var dropped: List<Code> = ["dropped"]
+  match situation {
+    :alone => {}
+    :in_large_stores => for id in ids("filler", 1_000) {
+      state.products.put(id, Product {
+        name: "P",
+        category: "all",
+        price: 1,
+        cost: 1,
+        needs: Set(),
+      })
+
+      for store in state.stores.all().keys() { sell(edit state, store, id) }
+    }
+    :leaving_nothing => dropped.push("survivor")
+    :beside_a_rival => _ = drop_everywhere(edit state, ["survivor"])
+  }
+
+  id = drop_everywhere(edit state, dropped)
+  case = state.cases.get(id) else panic("it was proposed")
+  (lines, now) = (case.proposal.lines, Moment.epoch())
+  gap_count = if situation is :leaving_nothing { 200 } else { 0 }
+  expect within_cpu(100ms, () => essentials.gaps(state, id, lines)).size
+    == if relation is :same_need { gap_count } else { 0 }
+  expect within_cpu(100ms, () => refills.gaps(state, id, lines, time.date(now))).size
+    == if relation is :same_device { gap_count * dropped.size } else { 0 }
+  expect within_cpu(100ms, () => reliance.links(state, id, case)).conflicts().size
+    == if situation is :beside_a_rival and relation is :same_need { 1 } else { 0 }
+  expect within_cpu(100ms, () => reliance.is_free_of_approved_rivals(state, id, lines))
+  expect within_cpu(100ms, () => estimates.for_case(state, id, case, now)).totals.lost_units
+    == lines.size
 }
