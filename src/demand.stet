@@ -180,7 +180,7 @@ pub spec fn might_try(state: State, store: Str, wanted: Str, product: Str) -> Bo
     }
 }
 
-// The store's other products that these products' shoppers might try.
+// Of the store's other products that are in a case, those that these products' shoppers might try.
 pub fn alternatives(state: State, store: Str, products: [Text]) -> List<Text> {
   claim every other: Text {
     result.has(other)
@@ -190,7 +190,8 @@ pub fn alternatives(state: State, store: Str, products: [Text]) -> List<Text> {
 
   prove every other: Text {
     Search { store, products, direction: :with_shoppers }.reaches(state, 3, other)
-      == any product in products { might_try(state, store, product, other) }
+      == (is_in_a_case(state, store, other)
+        and any product in products { might_try(state, store, product, other) })
   } by {
     three_steps_forward(state, Search { store, products, direction: :with_shoppers }, other)
   }
@@ -198,7 +199,7 @@ pub fn alternatives(state: State, store: Str, products: [Text]) -> List<Text> {
   Search { store, products, direction: :with_shoppers }.run(state)
 }
 
-// The store's other products whose shoppers might try one of these.
+// Of the store's other products that are in a case, those whose shoppers might try one of these.
 pub fn sources(state: State, store: Str, products: [Text]) -> List<Text> {
   claim every other: Text {
     result.has(other)
@@ -208,7 +209,8 @@ pub fn sources(state: State, store: Str, products: [Text]) -> List<Text> {
 
   prove every other: Text {
     Search { store, products, direction: :against_shoppers }.reaches(state, 3, other)
-      == any product in products { might_try(state, store, other, product) }
+      == (is_in_a_case(state, store, other)
+        and any product in products { might_try(state, store, other, product) })
   } by {
     three_steps_back(state, Search { store, products, direction: :against_shoppers }, other)
   }
@@ -216,38 +218,87 @@ pub fn sources(state: State, store: Str, products: [Text]) -> List<Text> {
   Search { store, products, direction: :against_shoppers }.run(state)
 }
 
-// The store lists `other`, which isn't one of these products.
+pub spec fn is_in_a_case(state: State, store: Str, product: Str) -> Bool {
+  state.listings.row((store, product)) is some(listing) and listing.fate is not :staying
+}
+
+// `other` is in a case in this store, and isn't one of these products.
 pub spec fn is_other(state: State, store: Str, products: [Text], other: Str) -> Bool {
-  state.listings.row((store, other)) is not none and not products.has(other)
+  is_in_a_case(state, store, other) and not products.has(other)
 }
 
 type Direction = with_shoppers | against_shoppers
 
-spec fn Direction.leads(self, state: State, from: Str, to: Str) -> Bool {
-  if self is :with_shoppers { switches(state, from, to) } else { switches(state, to, from) }
+// Spreads out from `products` as far as a shopper would, which is only past those that are gone.
+data Search { store: Str, products: [Text], direction: Direction }
+
+// No shopper goes on from a product that's in no case, so the search leaves those out.
+spec fn Search.leads(self, state: State, from: Str, to: Str) -> Bool {
+  is_in_a_case(state, @store, to)
+    and if @direction is :with_shoppers {
+      switches(state, from, to)
+    } else {
+      switches(state, to, from)
+    }
 }
 
-fn Direction.next_to(self, state: State, product: Str) -> List<Text> {
+fn Search.next_to(self, state: State, product: Str) -> List<Text> {
   claim every other: Text { result.has(other) == @leads(state, product, other) }
 
-  match self {
-    :with_shoppers => {
-      shares = state.shares.get(product) else Map()
-      shares.filter_map((alternative, share) => if share > 0 { alternative } else { none })
+  match @direction {
+    :with_shoppers => only_in_cases(state, @store, switched_to(state, product))
+    // Thousands of products may switch to this one, so start from the shorter list.
+    :against_shoppers => if state.shares.count_by(it => it.alternative, product)
+        <= state.listings.count_by(it => it.in_a_case, @store) {
+      only_in_cases(state, @store, state.shares.all_with_key(it => it.alternative, product).keys())
+    } else {
+      all_in_cases(state, @store).filter(other => has_share(state, other, product))
     }
-    :against_shoppers => state.shares.all_with_key(it => it.alternative, product).keys()
   }
 }
 
-// Spreads out from `products` as far as a shopper would, which is only past those that are gone.
-data Search { store: Str, products: [Text], direction: Direction }
+fn switched_to(state: State, product: Str) -> List<Text> {
+  claim every other: Text { result.has(other) == switches(state, product, other) }
+
+  shares = state.shares.get(product) else Map()
+  shares.filter_map((alternative, share) => if share > 0 { alternative } else { none })
+}
+
+fn has_share(state: State, product: Str, alternative: Str) -> Bool {
+  claim result == switches(state, product, alternative)
+
+  state.shares.read(product, it => it.get(alternative) is some(share) and share > 0) == true
+}
+
+fn only_in_cases(state: State, store: Str, products: [Text]) -> List<Text> {
+  claim every product: Text {
+    result.has(product) == (products.has(product) and is_in_a_case(state, store, product))
+  }
+
+  products.filter(
+    product => state.listings.get((store, product)) is some(listing)
+      and listing.fate is not :staying
+  )
+}
+
+fn all_in_cases(state: State, store: Str) -> List<Text> {
+  claim every product: Text { result.has(product) == is_in_a_case(state, store, product) }
+
+  keys = state.listings.all_with_key(it => it.in_a_case, store).keys()
+  prove every key in keys { key.0 == store }
+  prove every product: Text {
+    keys.has((store, product)) == is_in_a_case(state, store, product)
+  }
+
+  keys.map(key => copy key.1)
+}
 
 spec fn Search.reaches(self, state: State, steps: Int, product: Str) -> Bool {
   decreases steps
 
   steps > 0
     and (@reaches(state, steps - 1, product) or any last: Text {
-      @direction.leads(state, last, product)
+      @leads(state, last, product)
         and (@products.has(last)
           or (is_gone(state, @store, last) and @reaches(state, steps - 1, last)))
     })
@@ -274,7 +325,7 @@ fn Search.run(self, state: State) -> List<Text> {
 
     invariant every product in edge { @passes(state, steps, product) }
     invariant every product: Text, next: Text {
-      if @passes(state, steps, product) and @direction.leads(state, product, next) {
+      if @passes(state, steps, product) and @leads(state, product, next) {
         edge.has(product) or seen.has(next)
       }
     }
@@ -295,7 +346,7 @@ fn Search.step(
 ) -> List<Text> {
   claim every product: Text {
     seen.has(product)
-      == ((old seen).has(product) or any last in edge { @direction.leads(state, last, product) })
+      == ((old seen).has(product) or any last in edge { @leads(state, last, product) })
   }
 
   claim every product: Text {
@@ -313,7 +364,7 @@ fn Search.step(
 
   var gone = List<Text>()
   for last in edge {
-    for product in @direction.next_to(state, last) {
+    for product in @next_to(state, last) {
       if not seen.add(product) { continue }
       listing = state.listings.get((@store, product)) else continue
       reached.push(product)
@@ -327,11 +378,13 @@ fn Search.step(
 proof fn three_steps_forward(state: State, search: Search, other: Text) {
   require search.direction is :with_shoppers
   claim search.reaches(state, 3, other)
-    == any product in search.products { might_try(state, search.store, product, other) }
+    == (is_in_a_case(state, search.store, other)
+      and any product in search.products { might_try(state, search.store, product, other) })
 }
 
 proof fn three_steps_back(state: State, search: Search, other: Text) {
   require search.direction is :against_shoppers
   claim search.reaches(state, 3, other)
-    == any product in search.products { might_try(state, search.store, other, product) }
+    == (is_in_a_case(state, search.store, other)
+      and any product in search.products { might_try(state, search.store, other, product) })
 }

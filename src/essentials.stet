@@ -3,6 +3,7 @@ import json { Json }
 import ./cases { Line }
 import ./demand
 import ./state { State }
+import ./survivors { Finder, has_survivor }
 
 pub data StoreNeed { store: Text, need: Text }
 pub StoreNeed is Json
@@ -41,13 +42,6 @@ pub spec fn is_at_stake(state: State, lines: [Line], store: Str, need: Str) -> B
     and any line in lines { line.store == store and meets(state, line.product, need) }
 }
 
-// The store would still sell a product for the need if these cases went ahead too.
-pub spec fn has_survivor(state: State, store: Str, need: Str, case_ids: [Str]) -> Bool {
-  any product: Text {
-    meets(state, product, need) and state.survives(store, product, case_ids)
-  }
-}
-
 // The essential needs that these lines' products meet, in these lines' stores.
 pub fn at_stake(state: State, lines: [Line]) -> Set<StoreNeed> {
   claim every line in lines {
@@ -70,28 +64,26 @@ pub fn at_stake(state: State, lines: [Line]) -> Set<StoreNeed> {
   found
 }
 
-// A product for the need that the store would still sell if these cases went ahead too.
-pub fn survivor_for(state: State, wanted: StoreNeed, case_ids: [Str]) -> Text? {
-  claim if result is some(product) {
-    meets(state, product, wanted.need) and state.survives(wanted.store, product, case_ids)
-  }
-
-  claim if result is none { not has_survivor(state, wanted.store, wanted.need, case_ids) }
-
-  for row in state.products.all_with_key(it => it.need, wanted.need) {
-    if state.survives(wanted.store, row.key(), case_ids) { return row.key() }
-  }
-
-  none
-}
-
 pub fn gaps(state: State, id: Str, lines: [Line]) -> List<StoreNeed> {
   claim result.is_empty() == are_covered(state, id, lines)
   claim every wanted: StoreNeed {
     result.has(wanted)
       == (is_at_stake(state, lines, wanted.store, wanted.need)
-        and not has_survivor(state, wanted.store, wanted.need, [id]))
+        and not has_survivor(state, wanted.store, :need(wanted.need), [id]))
   }
 
-  at_stake(state, lines).into_list().filter(wanted => survivor_for(state, wanted, [id]) is none)
+  var found = List<StoreNeed>(), finder = Finder()
+  needed = at_stake(state, lines)
+  for wanted in needed {
+    invariant every done: StoreNeed {
+      found.has(done)
+        == (needed.has(done)
+          and not _rest.has(done)
+          and not has_survivor(state, done.store, :need(done.need), [id]))
+    }
+
+    if finder.find(state, wanted.store, :need(wanted.need), [id]) is none { found.push(wanted) }
+  }
+
+  found
 }

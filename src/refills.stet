@@ -4,6 +4,7 @@ import time { Date }
 import ./cases { has_line, Line }
 import ./demand
 import ./state { State }
+import ./survivors { Finder }
 
 // The store has sold `device`, and would have no refill for it once `refill` is gone.
 pub data RefillGap { store: Text, refill: Text, device: Text, needed_until: Date }
@@ -43,7 +44,7 @@ pub spec fn RefillGap.is_unmet(self, state: State, id: Str, today: Date) -> Bool
 pub fn gaps(state: State, id: Str, lines: [Line], today: Date) -> List<RefillGap> {
   claim every gap: RefillGap { result.has(gap) == gap.is_left_by(state, id, lines, today) }
 
-  var found = List<RefillGap>()
+  var found = List<RefillGap>(), finder = Finder()
   by_device = refills_by_device(state, lines)
   for (store, device), refills in by_device {
     invariant every gap: RefillGap {
@@ -51,7 +52,7 @@ pub fn gaps(state: State, id: Str, lines: [Line], today: Date) -> List<RefillGap
         == (gap.is_left_by(state, id, lines, today) and not _rest.has((gap.store, gap.device)))
     }
 
-    found.append(gaps_for_device(state, id, store, device, refills, today))
+    found.append(gaps_for_device(state, id, store, device, refills, today, edit finder))
   }
 
   found
@@ -64,6 +65,7 @@ fn gaps_for_device(
   device: Str,
   refills: [Text],
   today: Date,
+  edit finder: Finder,
 ) -> List<RefillGap> {
   claim every gap: RefillGap {
     result.has(gap)
@@ -73,7 +75,7 @@ fn gaps_for_device(
   }
 
   needed_until = refills_needed_until(state, store, device) else return []
-  if today > needed_until or has_other_refill(state, id, store, device) { return [] }
+  if today > needed_until or has_other_refill(state, id, store, device, edit finder) { return [] }
   refills.map(refill => RefillGap { store, refill, device, needed_until })
 }
 
@@ -118,9 +120,8 @@ fn refills_needed_until(state: State, store: Str, device: Str) -> Date? {
   last_sold.plus_days(state.product(device).refill_days) else panic("no sale is far in the future")
 }
 
-fn has_other_refill(state: State, id: Str, store: Str, device: Str) -> Bool {
+fn has_other_refill(state: State, id: Str, store: Str, device: Str, edit finder: Finder) -> Bool {
   claim result == keeps_a_refill(state, id, store, device)
 
-  refills = state.products.all_with_key(it => it.device, device)
-  refills.any(row => state.survives(store, row.key(), [id]))
+  finder.find(state, store, :refill_for(device), [id]) is not none
 }

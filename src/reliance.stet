@@ -4,6 +4,7 @@ import ./cases { Case, has_line, Line }
 import ./demand { might_try }
 import ./essentials { StoreNeed }
 import ./state { State }
+import ./survivors { Finder, has_survivor }
 
 // Another case, and one of its products that shows how the two are linked. If there's no `need`,
 // the link is that shoppers would switch between them.
@@ -71,8 +72,8 @@ pub spec fn shares_a_need(state: State, id: Str, lines: [Line], other: Str) -> B
 }
 
 pub spec fn hangs_on(state: State, id: Str, store: Str, need: Str, other: Str) -> Bool {
-  essentials.has_survivor(state, store, need, [id])
-    and not essentials.has_survivor(state, store, need, [id, other])
+  has_survivor(state, store, :need(need), [id])
+    and not has_survivor(state, store, :need(need), [id, other])
 }
 
 // These lines and the case `other` each rely on the other's products staying.
@@ -192,7 +193,7 @@ fn essential_links(state: State, id: Str, case: Case) -> List<Link> {
     result.any(link => link.case == other) == shares_a_need(state, id, case.proposal.lines, other)
   }
 
-  var found = List<Link>()
+  var found = List<Link>(), finder = Finder()
   at_stake = essentials.at_stake(state, case.proposal.lines)
   for wanted in at_stake {
     invariant every other: Text {
@@ -203,20 +204,20 @@ fn essential_links(state: State, id: Str, case: Case) -> List<Link> {
       }
     }
 
-    if essential_link(state, id, wanted) is some(link) { found.push(link) }
+    if essential_link(state, id, wanted, edit finder) is some(link) { found.push(link) }
   }
 
   found
 }
 
-fn essential_link(state: State, id: Str, wanted: StoreNeed) -> Link? {
+fn essential_link(state: State, id: Str, wanted: StoreNeed, edit finder: Finder) -> Link? {
   claim every other: Text {
     (result?.case == other) == hangs_on(state, id, wanted.store, wanted.need, other)
   }
 
-  product = try essentials.survivor_for(state, wanted, [id])
+  product = try finder.find(state, wanted.store, :need(wanted.need), [id])
   other = try state.listings.get((wanted.store, product))?.fate.case_id()
-  if essentials.survivor_for(state, wanted, [id, other]) is not none { return none }
+  if finder.find(state, wanted.store, :need(wanted.need), [id, other]) is not none { return none }
   Link { case: other, store: wanted.store, product, need: wanted.need }
 }
 

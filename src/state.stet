@@ -40,6 +40,15 @@ pub ShareIndexes is store.Indexes<Text, Shares> {
   }
 }
 
+// By store, the listings that a case proposes to drop, is dropping or has removed.
+pub data ListingIndexes { in_a_case: store.Index<Text> }
+
+pub ListingIndexes is store.Indexes<(Text, Text), Listing> {
+  fn add_keys(edit self, key: (Text, Text), listing: Listing) {
+    if listing.fate is not :staying { @in_a_case.add(key.0) }
+  }
+}
+
 pub type State {
   pub jobs: store.Table<Text, Job> = store.Table(),  // by account id
   pub stores: store.Table<Text, Store> = store.Table(),
@@ -47,7 +56,8 @@ pub type State {
   pub products: store.Table<Text, Product, store.InMemory, ProductIndexes> = store.Table(),
   // by product
   pub shares: store.Table<Text, Shares, store.InMemory, ShareIndexes> = store.Table(),
-  pub listings: store.Table<(Text, Text), Listing> = store.Table(),  // by store and product
+  // by store and product
+  pub listings: store.Table<(Text, Text), Listing, store.InMemory, ListingIndexes> = store.Table(),
   pub cases: store.Table<Text, Case> = store.Table(),
 }
 
