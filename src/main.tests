@@ -460,6 +460,39 @@ test "a manager has to accept that a recently sold device loses its refill" {
   })
 }
 
+test "two cases that each count on the other's refill conflict, and the second is reviewed again" {
+  with_server(() => {
+    team = set_up()
+    brewer = `{"name":"Brewer","category":"home","price":90,"cost":50,"needs":[]}`
+    refill =
+      `{"name":"Pods","category":"drinks","price":4,"cost":2,"needs":[],"refill_for":["brewer"]}`
+    for (id, product) in [("brewer", brewer), ("pods", refill), ("pads", refill)] {
+      expect team.steward.put("/products/{id}", product).status() == 200
+      _ = set_figures(
+        team.steward,
+        "leeds",
+        id,
+        `{"yearly_units":9,"stock":1,"last_sold":"2027-02-20"}`,
+      )
+    }
+
+    (pods, pads) = (team.propose(["leeds/pods"]), team.propose(["leeds/pads"]))
+    findings = team.north.get("{pods}/findings")
+    expect findings.int_at("conflicts.size") == 1
+    expect findings.text_at("relies_on.0.product") == "pads"
+    expect findings.text_at("relies_on.0.device") == "brewer"
+
+    for manager in [team.category, team.supply] { expect approve(manager, pads).status() == 200 }
+    team.approve_in_leeds(pods)
+    for manager in [team.north, team.category, team.supply] {
+      expect is_refused(approve(manager, pads), 409, "refill_needed")
+      expect manager.post("{pads}/approve", `{"accept_refill_gaps":true}`).status() == 200
+    }
+
+    expect team.status_of("leeds", "pads") == "leaving"
+  })
+}
+
 // Green tea's shoppers would switch to mint, and mint's to green.
 fn propose_rivals(team: Team) -> List<Text> {
   expect team.steward.put("/products/mint/shares", `{"shares":{"green":0.9}}`).status() == 200
