@@ -21,6 +21,12 @@ pub spec fn is_last_day(state: State, store: Str, device: Str, day: Date) -> Boo
     and last_sold.plus_days(product.refill_days) == day
 }
 
+// These lines have a refill for a device whose owners still count on the store.
+pub spec fn is_at_stake(state: State, lines: [Line], today: Date, store: Str, device: Str) -> Bool {
+  (any refill: Text { has_line(lines, store, refill) and is_refill_for(state, refill, device) })
+    and any day: Date { is_last_day(state, store, device, day) and today <= day }
+}
+
 pub spec fn keeps_a_refill(state: State, id: Str, store: Str, device: Str) -> Bool {
   any refill: Text {
     is_refill_for(state, refill, device) and demand.stays(state, id, store, refill)

@@ -1,10 +1,12 @@
 // Finds the open cases that count on each other's products staying.
 import json { Json }
+import time { Date }
 import ./cases { Case, has_line, Line }
 import ./demand { might_try }
 import ./essentials { StoreNeed }
+import ./refills
 import ./state { State }
-import ./survivors { Finder, has_survivor }
+import ./survivors { Finder, has_survivor, Purpose }
 
 // Another case, and one of its products that shows how the two are linked. If there's no `need`,
 // the link is that shoppers would switch between them.
@@ -64,16 +66,29 @@ pub spec fn are_opposite(
     and drops(state, other, store, theirs)
 }
 
-// The case `id` leaves a store a product for an essential need, but not if `other` goes ahead too.
-pub spec fn shares_a_need(state: State, id: Str, lines: [Line], other: Str) -> Bool {
-  any store: Text, need: Text {
-    essentials.is_at_stake(state, lines, store, need) and hangs_on(state, id, store, need, other)
+// The case `id` leaves a store a product for an essential need, or a refill that's still needed, but
+// not if `other` goes ahead too.
+pub spec fn shares_a_purpose(state: State, id: Str, lines: [Line], today: Date, other: Str) -> Bool {
+  any store: Text, purpose: Purpose {
+    is_at_stake(state, lines, today, store, purpose) and hangs_on(state, id, store, purpose, other)
   }
 }
 
-pub spec fn hangs_on(state: State, id: Str, store: Str, need: Str, other: Str) -> Bool {
-  has_survivor(state, store, :need(need), [id])
-    and not has_survivor(state, store, :need(need), [id, other])
+pub spec fn shares_a_need(state: State, id: Str, lines: [Line], other: Str) -> Bool {
+  any store: Text, need: Text {
+    essentials.is_at_stake(state, lines, store, need) and hangs_on(state, id, store, :need(need), other)
+  }
+}
+
+pub spec fn is_at_stake(state: State, lines: [Line], today: Date, store: Str, purpose: Purpose) -> Bool {
+  match purpose {
+    :need(need) => essentials.is_at_stake(state, lines, store, need)
+    :refill_for(device) => refills.is_at_stake(state, lines, today, store, device)
+  }
+}
+
+pub spec fn hangs_on(state: State, id: Str, store: Str, purpose: Purpose, other: Str) -> Bool {
+  has_survivor(state, store, purpose, [id]) and not has_survivor(state, store, purpose, [id, other])
 }
 
 // These lines and the case `other` each rely on the other's products staying.
@@ -200,7 +215,7 @@ fn essential_links(state: State, id: Str, case: Case) -> List<Link> {
       found.any(link => link.case == other) == any done: StoreNeed {
         at_stake.has(done)
           and not _rest.has(done)
-          and hangs_on(state, id, done.store, done.need, other)
+          and hangs_on(state, id, done.store, :need(done.need), other)
       }
     }
 
@@ -212,7 +227,7 @@ fn essential_links(state: State, id: Str, case: Case) -> List<Link> {
 
 fn essential_link(state: State, id: Str, wanted: StoreNeed, edit finder: Finder) -> Link? {
   claim every other: Text {
-    (result?.case == other) == hangs_on(state, id, wanted.store, wanted.need, other)
+    (result?.case == other) == hangs_on(state, id, wanted.store, :need(wanted.need), other)
   }
 
   product = try finder.find(state, wanted.store, :need(wanted.need), [id])

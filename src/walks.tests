@@ -207,6 +207,16 @@ fn Server.assess(self, model: Model, at: Int, limit: Int, edit seen: Set<Text>) 
   }
 }
 
+// Whatever the model takes for a conflict, no approval outlasts a gap that another case has opened.
+fn expect_no_unreviewed_gaps(before: Model, after: Model) {
+  for at, case in after.cases {
+    if case.stage is :in_review and case.reviews.any(review => review.approved_by is not none) {
+      expect before.essential_gaps(at, [at]).has_all(after.essential_gaps(at, [at]))
+      expect before.refill_gaps(at).has_all(after.refill_gaps(at))
+    }
+  }
+}
+
 // Walks on a server that has just started. Returns the kinds of thing that happened on the way.
 pub fn walk(seed: u64, step_count: Size) -> Set<Text> {
   var rng = random.new(seed), model = Model { jobs: steps.first_jobs() }, seen = Set<Text>()
@@ -217,17 +227,18 @@ pub fn walk(seed: u64, step_count: Size) -> Set<Text> {
 
   for _ in 0..step_count {
     step = steps.draw_step(edit rng, model)
-    earlier = copy model.cases
+    earlier = copy model
     refusal = model.take_step(step)
     expect server.take_step(step) == refusal
     seen.add(refusal)
     for at, case in model.cases {
-      if earlier.get(at) == case { continue }
+      if earlier.cases.get(at) == case { continue }
       server.expect_same_case(model, at)
       seen.add(case.stage.name)
       if step is :act(_, acted_on, _) and acted_on != at { seen.add("reset_approvals") }
     }
 
+    if step is :act(_, _, _) { expect_no_unreviewed_gaps(earlier, model) }
     live = model.positions().filter(at => not model.cases[at].is_called_off())
     if rng.choice(live) is some(at) { server.assess(model, at, rng.between(1, 3), edit seen) }
   }

@@ -102,6 +102,15 @@ pub fn approve(edit state: State, tx: Tx, id: Str, comment: Comment, accepts_ref
     }
   }
 
+  // So does a case that is left with a store's last product for an essential need or a device.
+  claim if succeeds and state.cases.row(id) is some(saved) and saved.stage is :approved {
+    every other: Text {
+      if other != id and reliance.shares_a_purpose(old state, id, saved.proposal.lines, time.date(tx.now), other) {
+        has_no_approvals(state, other)
+      }
+    }
+  }
+
   // A manager who hasn't accepted the loss of a refill never approves one.
   claim if succeeds and not accepts_refill_gaps and (old state).cases.row(id) is some(was) {
     every gap: refills.RefillGap {
