@@ -9,7 +9,8 @@
    can't be approved until the first is finished or withdrawn. To drop both products at once,
    propose them in one case.
 3. **Does a refill that's still needed stop a case?** The spec only says that it's found. A manager
-   can approve such a case, but has to say that they accept it.
+   can approve such a case, but has to say that they accept it. So if two cases only count on each
+   other's refill, the second loses its approvals but needn't wait: each manager accepts the gap.
 
 ## Rules that must always hold
 1. No approval leaves a store without a product for an essential need, counting all the removals
@@ -40,7 +41,8 @@ Estimates
 
 Findings
 - A case relies on another if its shoppers might try that one's product, however small the share. Two
-  cases in review also conflict if together they have all of a store's products for an essential need.
+  cases in review also conflict if together they have all of a store's products for an essential need,
+  or all of its refills for a recently sold device. The link then names the `need` or the `device`.
 - If new shares make two approved cases rely on each other, findings show it, and both may go on.
 - Nothing relies on a finished case, so it has no conflicts.
 - A refill is still needed if the store sold its device within the device's `refill_days` (365 unless

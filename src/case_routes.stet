@@ -105,7 +105,7 @@ fn show_findings(_: SignedIn<Text>, request: Request, id: Str) -> Findings {
   today = time.date(Clock.now())
   database.read(request, state => {
     case = case_to_assess(state, id)
-    links = reliance.links(state, id, case)
+    links = reliance.links(state, id, case, today)
     Findings {
       essential_gaps: essentials.gaps(state, id, case.proposal.lines),
       refill_gaps: refills.gaps(state, id, case.proposal.lines, today),

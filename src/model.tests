@@ -107,13 +107,14 @@ pub fn Model.essential_gaps(self, at: Int, ahead: [Int]) -> Set<(Text, Text)> {
 }
 
 // Each store, refill, device and last day.
-pub fn Model.refill_gaps(self, at: Int) -> Set<(Text, Text, Text, Int)> {
+pub fn Model.refill_gaps(self, at: Int, ahead: [Int]) -> Set<(Text, Text, Text, Int)> {
   var gaps = Set<(Text, Text, Text, Int)>()
   for (store, refill) in @cases[at].lines {
     for device in @products[refill].refill_for {
       last_sold = @listings.get((store, device))?.last_sold else continue
       last_day = last_sold + @products[device].refill_days
-      if @today <= last_day and not @left_in(store, [at]).any(left => left.refill_for.has(device)) {
+      if @today <= last_day
+          and not @left_in(store, ahead).any(left => left.refill_for.has(device)) {
         gaps.add((store, refill, device, last_day))
       }
     }
@@ -144,7 +145,9 @@ pub fn Model.relies_on(self, at: Int, other: Int) -> Bool {
   })
 
   are_in_review = @cases[at].stage is :in_review and @cases[other].stage is :in_review
-  is_tried or (are_in_review and @essential_gaps(at, [at, other]) != @essential_gaps(at, [at]))
+  opens_a_gap = @essential_gaps(at, [at, other]) != @essential_gaps(at, [at])
+    or @refill_gaps(at, [at, other]) != @refill_gaps(at, [at])
+  is_tried or (are_in_review and opens_a_gap)
 }
 
 // Takes a step. Returns the code of its refusal, or "".
@@ -214,7 +217,7 @@ fn Model.refusal_of(self, person: Text, at: Int, action: Action) -> Text? {
   if not @essential_gaps(at, [at]).is_empty() { return "essential_need" }
   if action is :approve(accepts_refill_gaps) {
     if @rivals(at).any(rival => @cases[rival].is_under_way()) { return "mutual_reliance" }
-    if not accepts_refill_gaps and not @refill_gaps(at).is_empty() { return "refill_needed" }
+    if not accepts_refill_gaps and not @refill_gaps(at, [at]).is_empty() { return "refill_needed" }
   }
 
   has_stock = case.lines.any(line => @listings[line].stock > 0)

@@ -21,10 +21,19 @@ pub spec fn is_last_day(state: State, store: Str, device: Str, day: Date) -> Boo
     and last_sold.plus_days(product.refill_days) == day
 }
 
-// These lines have a refill for a device whose owners still count on the store.
+// The device's owners still count on the store.
+pub spec fn is_recent(state: State, store: Str, device: Str, today: Date) -> Bool {
+  any day: Date { is_last_day(state, store, device, day) and today <= day }
+}
+
+pub spec fn has_refill(state: State, lines: [Line], store: Str, device: Str) -> Bool {
+  any refill: Text {
+    has_line(lines, store, refill) and is_refill_for(state, refill, device)
+  }
+}
+
 pub spec fn is_at_stake(state: State, lines: [Line], today: Date, store: Str, device: Str) -> Bool {
-  (any refill: Text { has_line(lines, store, refill) and is_refill_for(state, refill, device) })
-    and any day: Date { is_last_day(state, store, device, day) and today <= day }
+  has_refill(state, lines, store, device) and is_recent(state, store, device, today)
 }
 
 pub spec fn keeps_a_refill(state: State, id: Str, store: Str, device: Str) -> Bool {
@@ -85,9 +94,31 @@ fn gaps_for_device(
   refills.map(refill => RefillGap { store, refill, device, needed_until })
 }
 
+// Each store and device that these lines have a refill for, and that still needs one.
+pub fn at_stake(state: State, lines: [Line], today: Date) -> List<(Text, Text)> {
+  claim every store: Text, device: Text {
+    result.has((store, device)) == is_at_stake(state, lines, today, store, device)
+  }
+
+  by_device = refills_by_device(state, lines)
+  prove every _, refills in by_device { refills.has(refills[0]) }
+  prove every store: Text, device: Text {
+    by_device.has((store, device)) == has_refill(state, lines, store, device)
+  }
+
+  by_device.keys().filter(key => needs_refills(state, key.0, key.1, today))
+}
+
+fn needs_refills(state: State, store: Str, device: Str, today: Date) -> Bool {
+  claim result == is_recent(state, store, device, today)
+
+  refills_needed_until(state, store, device) is some(last_day) and today <= last_day
+}
+
 // The refills among these lines, by store and device.
 fn refills_by_device(state: State, lines: [Line]) -> Map<(Text, Text), List<Text>> {
   claim is_by_device(result, state, lines)
+  claim every _, refills in result { not refills.is_empty() }
 
   var found = Map<(Text, Text), List<Text>>()
   for at, line in lines {

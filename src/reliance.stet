@@ -3,14 +3,14 @@ import json { Json }
 import time { Date }
 import ./cases { Case, has_line, Line }
 import ./demand { might_try }
-import ./essentials { StoreNeed }
+import ./essentials
 import ./refills
 import ./state { State }
 import ./survivors { Finder, has_survivor, Purpose }
 
-// Another case, and one of its products that shows how the two are linked. If there's no `need`,
-// the link is that shoppers would switch between them.
-pub data Link { case: Text, store: Text, product: Text, need: Text? = none }
+// Another case, and one of its products that shows how the two are linked. If there's no `need`
+// or `device`, the link is that shoppers would switch between them.
+pub data Link { case: Text, store: Text, product: Text, need: Text? = none, device: Text? = none }
 pub Link is Json
 
 // Each is by the other case's id.
@@ -66,21 +66,27 @@ pub spec fn are_opposite(
     and drops(state, other, store, theirs)
 }
 
-// The case `id` leaves a store a product for an essential need, or a refill that's still needed, but
-// not if `other` goes ahead too.
-pub spec fn shares_a_purpose(state: State, id: Str, lines: [Line], today: Date, other: Str) -> Bool {
+// The case `id` leaves a store a product for an essential need, or a refill that's still needed,
+// but not if `other` goes ahead too.
+pub spec fn shares_a_purpose(
+  state: State,
+  id: Str,
+  lines: [Line],
+  today: Date,
+  other: Str,
+) -> Bool {
   any store: Text, purpose: Purpose {
     is_at_stake(state, lines, today, store, purpose) and hangs_on(state, id, store, purpose, other)
   }
 }
 
-pub spec fn shares_a_need(state: State, id: Str, lines: [Line], other: Str) -> Bool {
-  any store: Text, need: Text {
-    essentials.is_at_stake(state, lines, store, need) and hangs_on(state, id, store, :need(need), other)
-  }
-}
-
-pub spec fn is_at_stake(state: State, lines: [Line], today: Date, store: Str, purpose: Purpose) -> Bool {
+pub spec fn is_at_stake(
+  state: State,
+  lines: [Line],
+  today: Date,
+  store: Str,
+  purpose: Purpose,
+) -> Bool {
   match purpose {
     :need(need) => essentials.is_at_stake(state, lines, store, need)
     :refill_for(device) => refills.is_at_stake(state, lines, today, store, device)
@@ -115,18 +121,18 @@ pub fn is_free_of_approved_rivals(state: State, id: Str, lines: [Line]) -> Bool 
   })
 }
 
-pub fn links(state: State, id: Str, case: Case) -> Links {
+pub fn links(state: State, id: Str, case: Case, today: Date) -> Links {
   spec lines = case.proposal.lines
   claim every other: Text {
     result.relies_on.has(other)
       == (relies_on(state, lines, other)
-        or (case.stage is :in_review and shares_a_need(state, id, lines, other)))
+        or (case.stage is :in_review and shares_a_purpose(state, id, lines, today, other)))
   }
 
   claim every other: Text {
     result.relied_on_by.has(other)
       == ((case.stage is not :removed and is_relied_on_by(state, lines, other))
-        or (case.stage is :in_review and shares_a_need(state, id, lines, other)))
+        or (case.stage is :in_review and shares_a_purpose(state, id, lines, today, other)))
   }
 
   var found = shopper_links(state, case.proposal.lines)
@@ -134,7 +140,7 @@ pub fn links(state: State, id: Str, case: Case) -> Links {
   // Nothing counts on a product that has already been removed.
   if case.stage is :removed { found.relied_on_by.clear() }
   if case.stage is :in_review {
-    for link in essential_links(state, id, case) {
+    for link in purpose_links(state, id, case.proposal.lines, today) {
       found.relies_on[link.case] = link
       found.relied_on_by[link.case] = link
     }
@@ -202,38 +208,62 @@ fn add_links(state: State, store: Str, products: [Text], edit found: Map<Text, L
 }
 
 // The cases in review that, together with this one, have all that a store has for an essential
-// need.
-fn essential_links(state: State, id: Str, case: Case) -> List<Link> {
+// need or a recently sold device.
+fn purpose_links(state: State, id: Str, lines: [Line], today: Date) -> List<Link> {
   claim every other: Text {
-    result.any(link => link.case == other) == shares_a_need(state, id, case.proposal.lines, other)
+    result.any(link => link.case == other) == shares_a_purpose(state, id, lines, today, other)
   }
 
   var found = List<Link>(), finder = Finder()
-  at_stake = essentials.at_stake(state, case.proposal.lines)
-  for wanted in at_stake {
+  wanted = at_stake(state, lines, today)
+  for (store, purpose) in wanted {
     invariant every other: Text {
-      found.any(link => link.case == other) == any done: StoreNeed {
-        at_stake.has(done)
-          and not _rest.has(done)
-          and hangs_on(state, id, done.store, :need(done.need), other)
+      found.any(link => link.case == other) == any place: Text, done: Purpose {
+        wanted.has((place, done))
+          and not _rest.has((place, done))
+          and hangs_on(state, id, place, done, other)
       }
     }
 
-    if essential_link(state, id, wanted, edit finder) is some(link) { found.push(link) }
+    if purpose_link(state, id, store, purpose, edit finder) is some(link) { found.push(link) }
   }
 
   found
 }
 
-fn essential_link(state: State, id: Str, wanted: StoreNeed, edit finder: Finder) -> Link? {
-  claim every other: Text {
-    (result?.case == other) == hangs_on(state, id, wanted.store, :need(wanted.need), other)
+fn at_stake(state: State, lines: [Line], today: Date) -> Set<(Text, Purpose)> {
+  claim every store: Text, purpose: Purpose {
+    result.has((store, purpose)) == is_at_stake(state, lines, today, store, purpose)
   }
 
-  product = try finder.find(state, wanted.store, :need(wanted.need), [id])
-  other = try state.listings.get((wanted.store, product))?.fate.case_id()
-  if finder.find(state, wanted.store, :need(wanted.need), [id, other]) is not none { return none }
-  Link { case: other, store: wanted.store, product, need: wanted.need }
+  needs = essentials.at_stake(state, lines).keys().map(it => (copy it.store, Purpose.need(it.need)))
+  prove every store: Text, purpose: Purpose {
+    needs.has((store, purpose))
+      == (purpose is :need(need) and essentials.is_at_stake(state, lines, store, need))
+  }
+
+  devices = refills.at_stake(state, lines, today).map(it => (copy it.0, Purpose.refill_for(it.1)))
+  prove every store: Text, purpose: Purpose {
+    devices.has((store, purpose))
+      == (purpose is :refill_for(device)
+        and refills.is_at_stake(state, lines, today, store, device))
+  }
+
+  Set.of(needs + devices)
+}
+
+fn purpose_link(state: State, id: Str, store: Str, purpose: Purpose, edit finder: Finder) -> Link? {
+  claim every other: Text {
+    (result?.case == other) == hangs_on(state, id, store, purpose, other)
+  }
+
+  product = try finder.find(state, store, purpose, [id])
+  other = try state.listings.get((store, product))?.fate.case_id()
+  if finder.find(state, store, purpose, [id, other]) is not none { return none }
+  match purpose {
+    :need(need) => Link { case: other, store, product, need }
+    :refill_for(device) => Link { case: other, store, product, device }
+  }
 }
 
 // Approving a case gives it no new rival. A shopper who now goes on past one of its products was

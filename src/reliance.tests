@@ -13,7 +13,8 @@ fn shop() -> State {
 fn links_of_x(state: State) -> Links {
   lines: List<Line> = [Line { store: "leeds", product: "a" }]
   proposal = Proposal { title: "Drop a", lines, sell_down_days: 0 }
-  links(state, "x", Case { proposal, author: "pat", stage: :in_review, reviews: [], history: [] })
+  case = Case { proposal, author: "pat", stage: :in_review, reviews: [], history: [] }
+  links(state, "x", case, time.date(Moment.epoch()))
 }
 
 test "reliance is a conflict only if it goes both ways" {

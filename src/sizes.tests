@@ -119,8 +119,8 @@ test "no search goes through the catalog once for each store" {
     == if relation is :same_need { gap_count } else { 0 }
   expect within_cpu(100ms, () => refills.gaps(state, id, lines, time.date(now))).size
     == if relation is :same_device { gap_count * dropped.size } else { 0 }
-  expect within_cpu(100ms, () => reliance.links(state, id, case)).conflicts().size
-    == if situation is :beside_a_rival and relation is :same_need { 1 } else { 0 }
+  expect within_cpu(100ms, () => reliance.links(state, id, case, time.date(now))).conflicts().size
+    == if situation is :beside_a_rival and relation is not :switch_to_it { 1 } else { 0 }
   expect within_cpu(100ms, () => reliance.is_free_of_approved_rivals(state, id, lines))
   expect within_cpu(100ms, () => estimates.for_case(state, id, case, now)).totals.lost_units
     == lines.size

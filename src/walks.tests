@@ -155,7 +155,7 @@ fn Server.expect_same_findings(self, model: Model, at: Int) -> Findings {
     )
   })
 
-  expect refill_gaps.sorted() == model.refill_gaps(at).keys().sorted()
+  expect refill_gaps.sorted() == model.refill_gaps(at, [at]).keys().sorted()
   expect found.conflicts.map(id => @position_of(id)).sorted() == model.rivals(at)
   expect found.relies_on.map(link => @position_of(link.case)).sorted()
     == model.positions().filter(other => model.relies_on(at, other))
@@ -196,6 +196,7 @@ fn Server.expect_same_estimate(self, model: Model, at: Int, limit: Int) -> List<
 fn Server.assess(self, model: Model, at: Int, limit: Int, edit seen: Set<Text>) {
   found = @expect_same_findings(model, at)
   if found.relies_on.any(link => link.need is not none) { seen.add("shared_need") }
+  if found.relies_on.any(link => link.device is not none) { seen.add("shared_device") }
   for line in @expect_same_estimate(model, at, limit) {
     if line.impact.inherited_units > 0 { seen.add("inherited_units") }
 
@@ -212,7 +213,7 @@ fn expect_no_unreviewed_gaps(before: Model, after: Model) {
   for at, case in after.cases {
     if case.stage is :in_review and case.reviews.any(review => review.approved_by is not none) {
       expect before.essential_gaps(at, [at]).has_all(after.essential_gaps(at, [at]))
-      expect before.refill_gaps(at).has_all(after.refill_gaps(at))
+      expect before.refill_gaps(at, [at]).has_all(after.refill_gaps(at, [at]))
     }
   }
 }

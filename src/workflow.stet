@@ -105,7 +105,14 @@ pub fn approve(edit state: State, tx: Tx, id: Str, comment: Comment, accepts_ref
   // So does a case that is left with a store's last product for an essential need or a device.
   claim if succeeds and state.cases.row(id) is some(saved) and saved.stage is :approved {
     every other: Text {
-      if other != id and reliance.shares_a_purpose(old state, id, saved.proposal.lines, time.date(tx.now), other) {
+      if other != id
+          and reliance.shares_a_purpose(
+            old state,
+            id,
+            saved.proposal.lines,
+            time.date(tx.now),
+            other,
+          ) {
         has_no_approvals(state, other)
       }
     }
@@ -156,8 +163,9 @@ pub fn approve(edit state: State, tx: Tx, id: Str, comment: Comment, accepts_ref
   }
 
   require_essentials_kept(state, id, case.proposal.lines)
-  rivals = rivals_in_review(state, id, case)
-  if refills.gaps(state, id, case.proposal.lines, time.date(tx.now)).first() is some(gap) {
+  today = time.date(tx.now)
+  rivals = rivals_in_review(state, id, case, today)
+  if refills.gaps(state, id, case.proposal.lines, today).first() is some(gap) {
     if not accepts_refill_gaps { fail refill_refusal(gap) }
     case.history.push(event(tx, :accepted_refill_gaps, ""))
   }
@@ -208,7 +216,7 @@ fn require_essentials_kept(state: State, id: Str, lines: [Line]) {
 }
 
 // Returns the cases that conflict with this one. Fails if one of them is already approved.
-fn rivals_in_review(state: State, id: Str, case: Case) -> List<Text> {
+fn rivals_in_review(state: State, id: Str, case: Case, today: time.Date) -> List<Text> {
   require case.stage is :in_review
   claim if succeeds {
     not reliance.has_approved_rival(state, id, case.proposal.lines)
@@ -216,11 +224,14 @@ fn rivals_in_review(state: State, id: Str, case: Case) -> List<Text> {
 
   claim if succeeds {
     every other: Text {
-      if reliance.are_rivals(state, case.proposal.lines, other) { result.has(other) }
+      if reliance.are_rivals(state, case.proposal.lines, other)
+          or reliance.shares_a_purpose(state, id, case.proposal.lines, today, other) {
+        result.has(other)
+      }
     }
   }
 
-  rivals = reliance.links(state, id, case).conflicts()
+  rivals = reliance.links(state, id, case, today).conflicts()
   for rival in rivals {
     if state.cases.read(rival, it => it.stage) != :in_review {
       refusal = error.conflict(
