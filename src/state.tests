@@ -149,3 +149,14 @@ test "a listing's fate can't change without its case, or the case without it" {
 
   expect only_the_case.contains("fate")
 }
+
+test "a listing can't leave along with a case that doesn't have it" {
+  var before = sample()
+  stock(edit before, "tea", :staying)
+  broken = broken_by("sue", start: before, make_edit: state => {
+    move(edit state, :approved, "sue")
+    stock(edit state, "tea", :leaving("x"))
+  })
+
+  expect broken.contains("fate")
+}
