@@ -160,3 +160,19 @@ test "a listing can't leave along with a case that doesn't have it" {
 
   expect broken.contains("fate")
 }
+
+test "after a case's step, its own listing has its fate, and every other has the one that it had" {
+  var before = with_rival(:in_review)
+  stock(edit before, "jam", :staying)
+  before.products.put("new", before.product("jam"))
+  stage = each(Stage.in_review, :approved, :rejected, :withdrawn)
+  (product, right_fate) =
+    each(("powder", stage.fate("x")), ("tea", :proposed("y")), ("jam", :staying), ("new", :staying))
+  fate = each(Stage.all).fate(each("x", "y", "nobody"))
+  broken = broken_by("sue", start: before, make_edit: state => {
+    move(edit state, stage, "sue")
+    state.listings.put(("leeds", product), Listing { yearly_units: 1, stock: 0, fate })
+  })
+
+  expect (broken == "") == (fate == right_fate)
+}
