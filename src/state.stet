@@ -176,10 +176,18 @@ pub State is saved_state.Stored {
     proved require kept_rivals_waiting
 
     // Both tables say what is leaving, so a change to either has to agree with the other.
-    fates_match = listings.all_changes(before.listings, (_, earlier, later) => {
+    var moved = Set<(Text, Text)>()
+    _ = cases.all_changes(before.cases, (_, earlier, later) => {
+      if later is some(case) and earlier?.stage != case.stage {
+        moved.extend(case.proposal.lines.map(line => line.key()))
+      }
+
+      true
+    })
+
+    fates_match = listings.all_changes(before.listings, (key, earlier, later) => {
       (was, fate) = (earlier?.fate else :staying, later?.fate else :staying)
-      was == fate
-        or (after.case_gives(was.case_id(), fate) and after.case_gives(fate.case_id(), fate))
+      was == fate or (moved.has(key) and after.case_gives(was.case_id(), fate))
     })
       and cases.all_changes(before.cases, (id, earlier, later) => {
         earlier?.stage == later?.stage or (later is some(case) and after.lines_match(id, case))
