@@ -11,6 +11,15 @@
 3. **Does a refill that's still needed stop a case?** The spec only says that it's found. A manager
    can approve such a case, but has to say that they accept it. So if two cases only count on each
    other's refill, the second loses its approvals but needn't wait: each manager accepts the gap.
+4. **Should a finding that appears after an approval undo it?** Today only an essential gap stops an
+   approved case. New shares, or a third case's approval, can make two approved cases rely on each
+   other, and a new sale can open a refill gap. Findings show those, and the cases may go on. In review,
+   approvals that came before a catalog change stand too. The alternative is to ask the managers again.
+5. **Is a ring of three or more proposals a conflict?** Each shows only under `relies_on`, and the last
+   one may be held up once the others are approved. Three that share an essential need or a device's
+   refills aren't linked until one is approved. The alternative is to flag them all from the start.
+6. **Was a device with no `last_sold` sold recently?** We take it as never sold, whatever its yearly
+   units, so its last refill can go with no finding. The alternative is to require the date.
 
 ## Rules that must always hold
 1. No approval leaves a store without a product for an essential need, counting all the removals
@@ -43,10 +52,10 @@ Findings
 - A case relies on another if its shoppers might try that one's product, however small the share. Two
   cases in review also conflict if together they have all of a store's products for an essential need,
   or all of its refills for a recently sold device. The link then names the `need` or the `device`.
-- If new shares make two approved cases rely on each other, findings show it, and both may go on.
 - Nothing relies on a finished case, so it has no conflicts.
 - A refill is still needed if the store sold its device within the device's `refill_days` (365 unless
   given), and no other refill for that device would stay in the store. Dates are in UTC.
+- An existing device can be named as its own refill, and then counts as one.
 - A product meets a need in a store while it's listed there and not approved to leave, even with no
   stock.
 
@@ -65,9 +74,11 @@ Cases
 - Removal is final: new figures don't bring a product back to that store.
 
 Data and people
-- Nothing in the catalog is deleted. Figures that leave out `last_sold` keep the earlier date, and a
-  date later than tomorrow is refused.
+- Nothing in the catalog is deleted. Figures that leave out `last_sold` keep the earlier date, an older
+  date replaces it, and a date later than tomorrow is refused.
+- A PUT replaces the whole product, so one that leaves out `refill_for` or `refill_days` resets it.
 - Each person has one job. The admin chooses their first password, so they should change it. A
   forgotten password takes a new account.
 - Limits: 5,000 lines in a case or listings in a request; 20 alternatives, needs or devices for a
-  product; 1,000,000 units of demand or stock; prices up to 100,000.00; 3,650 days; 500 areas.
+  product; 1,000,000 units of demand or stock; prices up to 100,000.00; 3,650 days; 500 areas; 2,000
+  bytes in a comment; four decimal places in a share.

@@ -12,7 +12,9 @@ open questions and the finer rules.
     ADMIN_NAME=admin ADMIN_PASSWORD='a long password' tmp/main
 
 It listens on 127.0.0.1:8080 (`HOST` and `PORT`), and saves its data in data/ (`DATA`). The data is
-also kept in memory, where a million listings took about 60 MB.
+also kept in memory, where a million listings took about 60 MB. Other writes wait for an approval, which
+usually takes up to 0.2 s at 5,000 lines. It can take seconds, and is refused after 15, if thousands of
+large stores would keep none of the catalog's thousands of products for a need.
 
 This takes one case from its proposal to its removal:
 
@@ -89,17 +91,17 @@ a `message`, and the ids that it's about. A write may carry an `Idempotency-Key`
 their answers as JSON and in pages, is only tested.
 - If a store had a product for an essential need before an approval, it still has one afterward.
 - When a case is approved, each rival loses all its approvals. A rival is a case whose shoppers might
-  try this one's product, and the other way round. That a case which only shares an essential need
-  with it loses them too is only tested.
+  try this one's product, and the other way round. So does a case that it leaves with all of a store's
+  products for an essential need, or all of its refills for a recently sold device.
 - No single approval is taken while the case has an approved rival, or would drop a refill that's
   still needed without that manager accepting it.
-- Findings have every essential gap, refill gap, conflict and linked case, and no others. Which product
-  is shown for a link is only tested.
+- Findings have every essential gap, refill gap, conflict and linked case, and no others. Which product,
+  need or device is shown for a link is only tested.
 - An estimate has one line for each store and product that was asked for, in order. In each, demand
   goes only to products that the store sells, and that are neither in that case nor approved to leave.
 - In each line, transferred and lost units are never negative, and add up exactly to the listing's
-  demand plus what it inherits. How much goes to each product, and how much is inherited, is only
-  tested.
+  demand plus what it inherits. A product that's approved to leave inherits nothing. How much goes to
+  each product, and how much a case in review inherits, is only tested.
 - Sales are the units at each product's own price. Leftover stock is what wouldn't sell in the days that
   are left, at cost. Counting those days is only tested.
 - Each total is the sum of the case's lines, each counted once. Each survivor stays in one of the case's
@@ -107,9 +109,9 @@ their answers as JSON and in pages, is only tested.
 
 All of those take a listing's status as saying which case is dropping it.
 
-**Checked on every write,** which is refused if it fails: a listing's status agrees with its case's
-stage, only an admin gives out jobs, only a steward edits stores, needs, products and shares, and
-nothing in the catalog is deleted.
+**Checked on every write,** which is refused if it fails: a listing's status agrees with the stage of
+the case that has it, only an admin gives out jobs, only a steward edits stores, needs, products and
+shares, and nothing in the catalog is deleted.
 
 **Only tested:** that a valid request is accepted; the checks on the steps after approval, and writing
 off stock; that nobody acts in two roles, and the other rules about roles; approvals that race, and
@@ -117,6 +119,8 @@ crashes and disk faults during one.
 - Generated walks (src/walks.tests) take the real server from proposals to removals, among catalog
   changes, job changes and power failures. They compare its refusals, reviews, findings and estimates
   with a plain model, on two stores and six products.
-- src/workflow.tests compares the survivors' gains with a model that follows each shopper's path.
+- src/workflow.tests compares the survivors' gains with a model that follows each shopper's path,
+  and checks that approved cases count each unit once between them.
+- src/sizes.tests holds each search to a CPU budget, with 5,000 related products in the catalog.
 - Two searches send generated requests, one from each side of approval, and fail on a 500.
 - test/largest_case.stet takes a case of 5,000 lines through the built server.
