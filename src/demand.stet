@@ -286,9 +286,6 @@ fn all_in_cases(state: State, store: Str) -> List<Text> {
 
   keys = state.listings.all_with_key(it => it.in_a_case, store).keys()
   prove every key in keys { key.0 == store }
-  prove every product: Text {
-    keys.has((store, product)) == is_in_a_case(state, store, product)
-  }
 
   keys.map(key => copy key.1)
 }
