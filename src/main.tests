@@ -6,7 +6,8 @@ import server/request_search
 import server/scenarios { anonymous, as_user, day, power_loss, start, wait }
 import ./cases { Stage }
 import ./scenes {
-  approve, hire, is_refused, load_catalog, log_in, server_settings, set_figures, set_up, Team,
+  approve, hire, ink_gap, is_refused, load_catalog, log_in, server_settings, set_figures, set_up,
+  Team,
 }
 import ./walks
 
@@ -490,6 +491,42 @@ test "two cases that each count on the other's refill conflict, and the second i
     }
 
     expect team.status_of("leeds", "pads") == "leaving"
+  })
+}
+
+test "a device that sells but has no date counts as sold today, until it's given one" {
+  with_server(() => {
+    team = set_up()
+    case = team.propose_dropping_ink(none)
+    expect team.refill_gaps(case) == ink_gap(365)
+    expect is_refused(approve(team.supply, case), 409, "refill_needed")
+    expect not team.planner.get("/stores/leeds/listings").contains("last_sold")
+    wait(day)
+    expect team.refill_gaps(case) == ink_gap(365)
+
+    team.sell("printer", yearly_units: 0)
+    expect team.refill_gaps(case) == "[]"
+    team.sell("printer", days_ago: 366)
+    expect team.refill_gaps(case) == "[]"
+    team.sell("printer", days_ago: 365, yearly_units: 0)
+    expect team.refill_gaps(case) == ink_gap(0)
+  })
+}
+
+test "a device with no date links the cases that have its refills" {
+  with_server(() => {
+    team = set_up()
+    ink = team.propose_dropping_ink(none)
+    expect team.put_product("ink2", `,"refill_for":["printer"]`).status() == 200
+    team.sell("ink2")
+    ink2 = team.propose(["leeds/ink2"])
+    for (case, other) in [(ink, ink2), (ink2, ink)] {
+      findings = team.north.get("{case}/findings")
+      expect findings.json_at("refill_gaps") == "[]"
+      expect findings.int_at("conflicts.size") == 1
+      expect "/cases/{findings.text_at("conflicts.0")}" == other
+      expect findings.text_at("relies_on.0.device") == "printer"
+    }
   })
 }
 

@@ -1,6 +1,7 @@
 // Helpers for the tests that run the real server on a simulated network, disk and clock.
 import json
-import server/scenarios { Reply, TestClient, anonymous, as_user }
+import time
+import server/scenarios { Reply, TestClient, anonymous, as_user, day }
 
 pub const server_settings: [Str] = ["ADMIN_NAME=admin", "ADMIN_PASSWORD=admin password"]
 
@@ -122,4 +123,41 @@ pub fn approve(manager: TestClient, case: Str) -> Reply { manager.post("{case}/a
 // Gives all three approvals of a case that's only about Leeds.
 pub fn Team.approve_in_leeds(self, case: Str) {
   for manager in [@category, @supply, @north] { expect approve(manager, case).status() == 200 }
+}
+
+// `more` is any further fields, each after a comma.
+pub fn Team.put_product(self, id: Str, more: Str = "", price: Int = 10) -> Reply {
+  @steward.put(
+    "/products/{id}",
+    "\{\"name\":\"{id}\",\"category\":\"drinks\",\"price\":{price},\"cost\":1,\"needs\":[]{more}}",
+  )
+}
+
+pub fn days_from_now(days: Int) -> Text { "{time.date(Clock.now() + day * days)}" }
+
+// Lists a product in Leeds, or gives it new figures.
+pub fn Team.sell(self, id: Str, days_ago: Int? = none, yearly_units: Int = 500, stock: Int = 0) {
+  var figures = json.object().put("yearly_units", yearly_units).put("stock", stock)
+  if days_ago is some(days) { figures = figures.put("last_sold", days_from_now(-days)) }
+  expect set_figures(@steward, "leeds", id, figures.finish()).status() == 204
+}
+
+// Leeds lists a printer and its only refill. Returns the path of a case that drops the ink.
+pub fn Team.propose_dropping_ink(self, printer_sold_days_ago: Int?) -> Text {
+  expect @put_product("printer").status() == 200
+  expect @put_product("ink", `,"refill_for":["printer"]`).status() == 200
+  @sell("printer", printer_sold_days_ago)
+  @sell("ink")
+  @propose(["leeds/ink"])
+}
+
+pub fn Team.refill_gaps(self, case: Str) -> Text {
+  @planner.get("{case}/findings").json_at("refill_gaps")
+}
+
+// The findings' `refill_gaps`, if the printer's owners in Leeds need ink for this many more days.
+pub fn ink_gap(days: Int) -> Text {
+  `[{"store":"leeds","refill":"ink","device":"printer","needed_until":"`
+    + days_from_now(days)
+    + `"}]`
 }
