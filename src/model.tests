@@ -111,8 +111,9 @@ pub fn Model.refill_gaps(self, at: Int, ahead: [Int]) -> Set<(Text, Text, Text, 
   var gaps = Set<(Text, Text, Text, Int)>()
   for (store, refill) in @cases[at].lines {
     for device in @products[refill].refill_for {
-      last_sold = @listings.get((store, device))?.last_sold else continue
-      last_day = last_sold + @products[device].refill_days
+      figures = @listings.get((store, device)) else continue
+      if figures.last_sold is none and figures.yearly_units == 0 { continue }
+      last_day = (figures.last_sold else @today) + @products[device].refill_days
       if @today <= last_day
           and not @left_in(store, ahead).any(left => left.refill_for.has(device)) {
         gaps.add((store, refill, device, last_day))

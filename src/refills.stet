@@ -56,8 +56,26 @@ pub spec fn RefillGap.is_unmet(self, state: State, id: Str, today: Date) -> Bool
     and not keeps_a_refill(state, id, @store, @device)
 }
 
+// Nothing in the store's figures rules out that someone bought the device today.
+spec fn may_have_sold_today(state: State, store: Str, device: Str, today: Date) -> Bool {
+  state.listings.row((store, device)) is some(listing)
+    and listing.yearly_units > 0
+    and not (listing.last_sold is some(last_sold) and last_sold < today)
+}
+
 pub fn gaps(state: State, id: Str, lines: [Line], today: Date) -> List<RefillGap> {
   claim every gap: RefillGap { result.has(gap) == gap.is_left_by(state, id, lines, today) }
+
+  // Whoever has just bought a device can still buy a refill, or else there's a gap to accept.
+  claim every store: Text, refill: Text, device: Text {
+    if has_line(lines, store, refill)
+        and is_refill_for(state, refill, device)
+        and may_have_sold_today(state, store, device, today) {
+      keeps_a_refill(state, id, store, device) or any gap in result {
+        (gap.store, gap.refill, gap.device) == (store, refill, device)
+      }
+    }
+  }
 
   var found = List<RefillGap>(), finder = Finder()
   by_device = refills_by_device(state, lines)
