@@ -18,8 +18,6 @@
 5. **Is a ring of three or more proposals a conflict?** Each shows only under `relies_on`, and the last
    one may be held up once the others are approved. Three that share an essential need or a device's
    refills aren't linked until one is approved. The alternative is to flag them all from the start.
-6. **Was a device with no `last_sold` sold recently?** We take it as never sold, whatever its yearly
-   units, so its last refill can go with no finding. The alternative is to require the date.
 
 ## Rules that must always hold
 1. No approval leaves a store without a product for an essential need, counting all the removals
@@ -55,6 +53,8 @@ Findings
 - Nothing relies on a finished case, so it has no conflicts.
 - A refill is still needed if the store sold its device within the device's `refill_days` (365 unless
   given), and no other refill for that device would stay in the store. Dates are in UTC.
+- A listed device with no `last_sold` counts as sold today if it has any yearly units, even after its
+  own removal, and as never sold if it has none. A date, once given, decides alone.
 - An existing device can be named as its own refill, and then counts as one.
 - A product meets a need in a store while it's listed there and not approved to leave, even with no
   stock.

@@ -14,16 +14,20 @@ pub spec fn is_refill_for(state: State, refill: Str, device: Str) -> Bool {
   state.products.row(refill) is some(product) and product.refill_for.has(device)
 }
 
-// The day is `refill_days` after the store last sold the device.
-pub spec fn is_last_day(state: State, store: Str, device: Str, day: Date) -> Bool {
-  state.listings.row((store, device))?.last_sold is some(last_sold)
+// The day is `refill_days` after the store last sold the device. If that sells but has no date, it
+// counts as sold today.
+pub spec fn is_last_day(state: State, store: Str, device: Str, today: Date, day: Date) -> Bool {
+  state.listings.row((store, device)) is some(listing)
+    and (listing.last_sold is not none or listing.yearly_units > 0)
     and state.products.row(device) is some(product)
-    and last_sold.plus_days(product.refill_days) == day
+    and (listing.last_sold else today).plus_days(product.refill_days) == day
 }
 
 // The device's owners still count on the store.
 pub spec fn is_recent(state: State, store: Str, device: Str, today: Date) -> Bool {
-  any day: Date { is_last_day(state, store, device, day) and today <= day }
+  any day: Date {
+    is_last_day(state, store, device, today, day) and today <= day
+  }
 }
 
 pub spec fn has_refill(state: State, lines: [Line], store: Str, device: Str) -> Bool {
@@ -51,7 +55,7 @@ pub spec fn RefillGap.is_left_by(self, state: State, id: Str, lines: [Line], tod
 
 // The device's owners still count on the store, and no refill for it would outlast the case `id`.
 pub spec fn RefillGap.is_unmet(self, state: State, id: Str, today: Date) -> Bool {
-  is_last_day(state, @store, @device, @needed_until)
+  is_last_day(state, @store, @device, today, @needed_until)
     and today <= @needed_until
     and not keeps_a_refill(state, id, @store, @device)
 }
@@ -85,7 +89,23 @@ pub fn gaps(state: State, id: Str, lines: [Line], today: Date) -> List<RefillGap
         == (gap.is_left_by(state, id, lines, today) and not _rest.has((gap.store, gap.device)))
     }
 
+    invariant every key, _ in by_device {
+      if not _rest.has(key) and may_have_sold_today(state, key.0, key.1, today) {
+        is_recent(state, key.0, key.1, today)
+      }
+    }
+
     found.append(gaps_for_device(state, id, store, device, refills, today, edit finder))
+  }
+
+  prove every store: Text, refill: Text, device: Text, needed_until: Date {
+    if has_line(lines, store, refill)
+        and is_refill_for(state, refill, device)
+        and is_last_day(state, store, device, today, needed_until)
+        and today <= needed_until
+        and not keeps_a_refill(state, id, store, device) {
+      found.has(RefillGap { store, refill, device, needed_until })
+    }
   }
 
   found
@@ -107,7 +127,11 @@ fn gaps_for_device(
         and gap.is_unmet(state, id, today))
   }
 
-  needed_until = refills_needed_until(state, store, device) else return []
+  claim if may_have_sold_today(state, store, device, today) {
+    is_recent(state, store, device, today)
+  }
+
+  needed_until = refills_needed_until(state, store, device, today) else return []
   if today > needed_until or has_other_refill(state, id, store, device, edit finder) { return [] }
   refills.map(refill => RefillGap { store, refill, device, needed_until })
 }
@@ -130,7 +154,7 @@ pub fn at_stake(state: State, lines: [Line], today: Date) -> List<(Text, Text)> 
 fn needs_refills(state: State, store: Str, device: Str, today: Date) -> Bool {
   claim result == is_recent(state, store, device, today)
 
-  refills_needed_until(state, store, device) is some(last_day) and today <= last_day
+  refills_needed_until(state, store, device, today) is some(last_day) and today <= last_day
 }
 
 // The refills among these lines, by store and device.
@@ -168,10 +192,13 @@ spec fn is_by_device(found: Map<(Text, Text), List<Text>>, state: State, lines: 
 }
 
 // The device's own fate doesn't matter, since its owners need refills after it has left the shelf.
-fn refills_needed_until(state: State, store: Str, device: Str) -> Date? {
-  claim every day: Date { (result == day) == is_last_day(state, store, device, day) }
+fn refills_needed_until(state: State, store: Str, device: Str, today: Date) -> Date? {
+  claim every day: Date {
+    (result == day) == is_last_day(state, store, device, today, day)
+  }
 
-  last_sold = try state.listings.get((store, device))?.last_sold
+  listing = try state.listings.get((store, device))
+  last_sold = listing.last_sold else if listing.yearly_units > 0 { today } else { return none }
   last_sold.plus_days(state.product(device).refill_days) else panic("no sale is far in the future")
 }
 

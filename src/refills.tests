@@ -33,8 +33,14 @@ test "a refill is needed through the device's last day, even if the device is go
 test "a store that hasn't sold the device needs no refill" {
   var state = shop()
   expect gaps_on(state, "2027-01-02", "bath").is_empty()
-  stock(edit state, "printer", :staying)
+  stock(edit state, "printer", :staying, yearly_units: 0)
   expect gaps_on(state, "2027-01-02").is_empty()
+}
+
+test "one yearly unit and no date is a sale today, even if the device is gone" {
+  var state = shop()
+  stock(edit state, "printer", each(Fate.staying, :proposed("x"), :removed("y")), yearly_units: 1)
+  expect gaps_on(state, "2031-01-01").map(gap => gap.needed_until) == [date("2031-01-31")]
 }
 
 test "another refill is enough, unless it's leaving too" {
