@@ -6,8 +6,8 @@ import server/request_search
 import server/scenarios { anonymous, as_user, day, power_loss, start, wait }
 import ./cases { Stage }
 import ./scenes {
-  approve, hire, ink_gap, is_refused, load_catalog, log_in, server_settings, set_figures, set_up,
-  Team,
+  accepting, last_actions, needs_ink_for, approve, hire, ink_gap, is_refused, load_catalog, log_in,
+  server_settings, set_figures, set_up, Team,
 }
 import ./walks
 
@@ -527,6 +527,106 @@ test "a device with no date links the cases that have its refills" {
       expect "/cases/{findings.text_at("conflicts.0")}" == other
       expect findings.text_at("relies_on.0.device") == "printer"
     }
+  })
+}
+
+test "a gap that opens after approval holds up the next step, until it's accepted" {
+  with_server(() => {
+    team = set_up()
+    case = team.propose_dropping_ink(400)
+    team.approve_in_leeds(case)
+    steps = [
+      ("stop-orders", "approved", "stopped_orders"),
+      ("sell-down", "orders_stopped", "began_sell_down"),
+      ("remove", "selling_down", "removed"),
+    ]
+    next = each(0..3)
+    for (step, _, _) in steps[..next] {
+      expect team.supply.post("{case}/{step}", `{}`).status() == 200
+    }
+
+    team.sell("printer", days_ago: 0)
+    (held_up, stage, action) = steps[next]
+    expect needs_ink_for("printer", team.supply.post("{case}/{held_up}", `{}`))
+    expect team.supply.get(case).text_at("stage") == stage
+    accepted = team.supply.post("{case}/{held_up}", accepting)
+    expect accepted.status() == 200
+      and last_actions(accepted, 2) == ["accepted_refill_gaps", action]
+
+    power_loss()
+    start([])
+    for (step, _, _) in steps[next + 1..] {
+      expect team.supply.post("{case}/{step}", `{}`).status() == 200
+    }
+  })
+}
+
+test "a later sale doesn't make an accepted gap new, but another device does" {
+  with_server(() => {
+    team = set_up()
+    case = team.propose_dropping_ink(1)
+    for manager in [team.category, team.supply, team.north] {
+      expect manager.post("{case}/approve", accepting).status() == 200
+    }
+
+    team.sell("printer", days_ago: 0)
+    stopped = team.supply.post("{case}/stop-orders", each(`{}`, accepting))
+    expect stopped.status() == 200 and last_actions(stopped, 2) == ["approved", "stopped_orders"]
+
+    expect team.put_product("copier").status() == 200
+    team.sell("copier", days_ago: 0)
+    expect team.put_product("ink", `,"refill_for":["printer","copier"]`).status() == 200
+    expect needs_ink_for("copier", team.supply.post("{case}/sell-down", `{}`))
+
+    // The printer's gap is still accepted, though it was closed when the copier's was accepted.
+    team.sell("printer", days_ago: 400)
+    expect team.supply.post("{case}/sell-down", accepting).status() == 200
+    team.sell("printer", days_ago: 0)
+    expect team.supply.post("{case}/remove", `{}`).status() == 200
+  })
+}
+
+test "a case hasn't accepted a gap that was closed when it won its last approval" {
+  with_server(() => {
+    team = set_up()
+    case = team.propose_dropping_ink(0)
+    for manager in [team.category, team.supply] {
+      expect manager.post("{case}/approve", accepting).status() == 200
+    }
+
+    team.sell("printer", days_ago: 400)
+    expect team.north.post("{case}/approve", accepting).text_at("stage") == "approved"
+    team.sell("printer", days_ago: 0)
+    expect needs_ink_for("printer", team.supply.post("{case}/stop-orders", `{}`))
+  })
+}
+
+test "a gap is refused after the stage and essentials and before stock, and a refusal accepts nothing" {
+  with_server(() => {
+    team = set_up()
+    case = team.propose_dropping_ink(400)
+    team.approve_in_leeds(case)
+    for step in ["stop-orders", "sell-down"] { _ = team.supply.post("{case}/{step}", `{}`) }
+    team.sell("printer", days_ago: 0)
+    team.sell("ink", stock: 5)
+    expect is_refused(team.supply.post("{case}/sell-down", `{}`), 409, "wrong_stage")
+
+    ink = `{"name":"Ink","category":"drinks","price":1,"cost":1,"refill_for":["printer"],"needs":["ink"]}`
+    _ = team.steward.put("/needs/ink", `{"name":"Ink","is_essential":true}`)
+    expect team.steward.put("/products/ink", ink).status() == 200
+    expect is_refused(team.supply.post("{case}/remove", `{}`), 409, "essential_need")
+    _ = team.steward.put("/needs/ink", `{"name":"Ink","is_essential":false}`)
+
+    expect needs_ink_for("printer", team.supply.post("{case}/remove", `{}`))
+    expect is_refused(team.supply.post("{case}/remove", accepting), 409, "stock_left")
+    expect needs_ink_for("printer", team.supply.post("{case}/remove", `{"write_off_stock":true}`))
+    listings = team.supply.get("/stores/leeds/listings")
+    expect listings.text_at("items.2.product") == "ink" and listings.int_at("items.2.stock") == 5
+
+    removed =
+      team.supply.post("{case}/remove", `{"accept_refill_gaps":true,"write_off_stock":true}`)
+    expect removed.int_at("written_off_units") == 5
+    expect last_actions(removed, 3) == ["began_sell_down", "accepted_refill_gaps", "removed"]
   })
 }
 

@@ -161,3 +161,16 @@ pub fn ink_gap(days: Int) -> Text {
     + days_from_now(days)
     + `"}]`
 }
+
+pub const accepting = `{"accept_refill_gaps":true}`
+
+pub fn needs_ink_for(device: Str, reply: Reply) -> Bool {
+  is_refused(reply, 409, "refill_needed")
+    and ["store", "refill", "device"].map(field => reply.text_at(field)) == ["leeds", "ink", device]
+}
+
+// The actions at the end of the history in a reply.
+pub fn last_actions(case: Reply, count: Size) -> List<Text> {
+  size = case.int_at("history.size")
+  List.filled_by(count, at => case.text_at("history.{size - count + at}.action"))
+}
