@@ -51,8 +51,17 @@ data CaseView is Json {
 }
 
 fn view(state: State, id: Str) -> CaseView {
-  Case { proposal, author, stage, reviews, history, written_off_units, cleared_approvals: _ } =
-    error.found(state.cases.get(id))
+  Case {
+    proposal,
+    author,
+    stage,
+    reviews,
+    history,
+    written_off_units,
+    cleared_approvals: _,
+    accepted_gaps: _,
+  } = error.found(state.cases.get(id))
+
   Proposal { title, lines, sell_down_days } = proposal
   CaseView { id, title, author, stage, sell_down_days, lines, reviews, history, written_off_units }
 }

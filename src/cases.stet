@@ -59,6 +59,11 @@ claim every earlier: Stage, later: Stage {
   }
 }
 
+// Whether a case at this stage is approved, or has gone on from there toward removal.
+pub fn Stage.has_gone_ahead(self) -> Bool {
+  self is :approved | :orders_stopped | :selling_down | :removed
+}
+
 // The fate of each listing in the case `id`, once that reaches this stage.
 pub fn Stage.fate(self, id: Str) -> Fate {
   match self {
@@ -92,6 +97,9 @@ pub Event is Json
 pub data Proposal { title: Name, lines: Lines, sell_down_days: Days }
 pub Proposal is Json
 
+// By store and refill, the devices that a case's managers have agreed to leave without a refill.
+pub type AcceptedGaps = Map<(Text, Text), Set<Text>>
+
 pub data Case {
   proposal: Proposal,
   author: Text,
@@ -100,6 +108,7 @@ pub data Case {
   history: List<Event>,
   written_off_units: Int = 0,
   cleared_approvals: Set<Review> = Set(),  // those that a rival's approval has reset
+  accepted_gaps: AcceptedGaps = Map(),
 }
 
 pub fn Case.has_every_approval(self) -> Bool {

@@ -757,7 +757,7 @@ test "a few walks reach every stage and every refusal" {
       + "already_approved essential_need mutual_reliance refill_needed stock_left"
   expected = Stage.all.map(stage => copy stage.name)
     + refusals.words().map(code => copy code)
-    + ["reset_approvals", "shared_need", "shared_device", "inherited_units"]
+    + ["reset_approvals", "shared_need", "shared_device", "inherited_units", "late_gap"]
   expect expected.filter(kind => not seen.has(kind)) == []
 }
 

@@ -27,6 +27,8 @@ pub data Case {
   stage: Stage = :in_review,
   sell_down_began: Int? = none,
   written_off_units: Int = 0,
+  accepted_gaps: Set<(Text, Text, Text)> = Set(),  // each store, refill and device
+  acceptances: Int = 0,  // how many times its history says that gaps were accepted
 }
 
 // A case is named by its position. `shares` are in ten-thousandths.
@@ -45,9 +47,13 @@ pub type Action =
   | approve(accepts_refill_gaps: Bool)
   | reject
   | withdraw
-  | stop_orders
-  | sell_down
-  | remove(writes_off_stock: Bool)
+  | stop_orders(accepts_refill_gaps: Bool)
+  | sell_down(accepts_refill_gaps: Bool)
+  | remove(accepts_refill_gaps: Bool, writes_off_stock: Bool)
+
+pub fn Action.accepts_refill_gaps(self) -> Bool {
+  self is :approve(true) | :stop_orders(true) | :sell_down(true) | :remove(true, _)
+}
 
 pub type Step =
   | set_region(store: Text, region: Text)
@@ -122,6 +128,11 @@ pub fn Model.refill_gaps(self, at: Int, ahead: [Int]) -> Set<(Text, Text, Text, 
   }
 
   gaps
+}
+
+fn Model.new_gaps(self, at: Int) -> Set<(Text, Text, Text)> {
+  gaps = @refill_gaps(at, [at]).map(gap => (copy gap.0, copy gap.1, copy gap.2))
+  Set.of(gaps).difference(@cases[at].accepted_gaps)
 }
 
 // Every product that a shopper might go on to try, once they have tried `path`.
@@ -206,9 +217,9 @@ fn Model.refusal_of(self, person: Text, at: Int, action: Action) -> Text? {
   if case.roles.get(person) is some(role) and role != job.role { return "two_roles" }
   needed_stage: Stage = match action {
     :approve(_) | :reject | :withdraw => :in_review
-    :stop_orders => :approved
-    :sell_down => :orders_stopped
-    :remove(_) => :selling_down
+    :stop_orders(_) => :approved
+    :sell_down(_) => :orders_stopped
+    :remove(_, _) => :selling_down
   }
 
   if case.stage != needed_stage { return "wrong_stage" }
@@ -216,13 +227,13 @@ fn Model.refusal_of(self, person: Text, at: Int, action: Action) -> Text? {
   is_owed = case.reviews.any(review => job.covers(review) and review.approved_by is none)
   if action is :approve(_) and not is_owed { return "already_approved" }
   if not @essential_gaps(at, [at]).is_empty() { return "essential_need" }
-  if action is :approve(accepts_refill_gaps) {
-    if @rivals(at).any(rival => @cases[rival].is_under_way()) { return "mutual_reliance" }
-    if not accepts_refill_gaps and not @refill_gaps(at, [at]).is_empty() { return "refill_needed" }
+  if action is :approve(_) and @rivals(at).any(rival => @cases[rival].is_under_way()) {
+    return "mutual_reliance"
   }
 
+  if not action.accepts_refill_gaps() and not @new_gaps(at).is_empty() { return "refill_needed" }
   has_stock = case.lines.any(line => @listings[line].stock > 0)
-  if action is :remove(false) and has_stock { "stock_left" } else { none }
+  if action is :remove(_, false) and has_stock { "stock_left" } else { none }
 }
 
 pub fn Model.positions(self) -> List<Int> { List.filled_by(@cases.size, at => Int(at)) }
@@ -250,14 +261,19 @@ fn Model.act(edit self, person: Text, at: Int, action: Action) {
     }
     :reject => case.stage = :rejected
     :withdraw => case.stage = :withdrawn
-    :stop_orders => case.stage = :orders_stopped
-    :sell_down => (case.stage, case.sell_down_began) = (:selling_down, @today)
-    :remove(_) => {
+    :stop_orders(_) => case.stage = :orders_stopped
+    :sell_down(_) => (case.stage, case.sell_down_began) = (:selling_down, @today)
+    :remove(_, _) => {
       case.stage = :removed
       for line in case.lines {
         case.written_off_units += replace(edit @listings[line].stock, 0)
       }
     }
+  }
+
+  if action.accepts_refill_gaps() and not @new_gaps(at).is_empty() {
+    case.acceptances += 1
+    if case.stage is not :in_review { case.accepted_gaps.add_all(@new_gaps(at)) }
   }
 
   @cases[at] = case

@@ -1,7 +1,7 @@
 // Finds the refills that a case would take from people who have recently bought a device.
 import json { Json }
 import time { Date }
-import ./cases { has_line, Line }
+import ./cases { AcceptedGaps, Case, has_line, Line }
 import ./demand
 import ./state { State }
 import ./survivors { Finder }
@@ -109,6 +109,29 @@ pub fn gaps(state: State, id: Str, lines: [Line], today: Date) -> List<RefillGap
   }
 
   found
+}
+
+// A later `needed_until` doesn't make a gap new.
+pub fn RefillGap.is_in(self, accepted: AcceptedGaps) -> Bool {
+  accepted.get((@store, @refill)) is some(devices) and devices.has(@device)
+}
+
+pub spec fn are_all_accepted(state: State, id: Str, case: Case, today: Date) -> Bool {
+  every gap: RefillGap {
+    if gap.is_left_by(state, id, case.proposal.lines, today) { gap.is_in(case.accepted_gaps) }
+  }
+}
+
+// The case's gaps that it has yet to accept.
+pub fn new_gaps(state: State, id: Str, case: Case, today: Date) -> List<RefillGap> {
+  claim result.is_empty() == are_all_accepted(state, id, case, today)
+  claim every gap: RefillGap {
+    result.has(gap)
+      == (gap.is_left_by(state, id, case.proposal.lines, today)
+        and not gap.is_in(case.accepted_gaps))
+  }
+
+  gaps(state, id, case.proposal.lines, today).filter(gap => not gap.is_in(case.accepted_gaps))
 }
 
 fn gaps_for_device(

@@ -1,4 +1,5 @@
 // The stored data, and the rules that every change to it has to follow.
+import time
 import server/saved_state { Tx }
 import server/store
 import ./access
@@ -6,6 +7,7 @@ import ./cases { Case, Line, may_follow, Review }
 import ./catalog { Fate, Listing, Need, Price, Product, Shares, Store }
 import ./essentials
 import ./people { Job }
+import ./refills
 import ./reliance
 
 pub data ProductIndexes { need: store.Index<Text>, device: store.Index<Text> }
@@ -163,6 +165,27 @@ pub State is saved_state.Stored {
     )
     proved require kept_essentials
 
+    gaps_accepted = cases.all_changes(before.cases, (id, _, later) => {
+      case = later else return true
+      not case.stage.has_gone_ahead()
+        or refills.new_gaps(after, id, case, time.date(tx.now)).is_empty()
+    })
+
+    kept_gaps_accepted = tx.keeps_rule(
+      "no case is approved or carried out with a refill gap that it hasn't accepted",
+      gaps_accepted,
+    )
+    proved require kept_gaps_accepted
+
+    managers_accept = cases.all_changes(before.cases, (_, earlier, later) => {
+      case = later else return true
+      was = earlier else return case.accepted_gaps.is_empty()
+      was.accepted_gaps == case.accepted_gaps
+        or (case.stage.has_gone_ahead() and before.is_manager_of(tx.user_id, case))
+    })
+
+    tx.guard_rule("only a case's manager accepts a refill gap, as it goes ahead", managers_accept)
+
     rivals_wait = cases.all_changes(before.cases, (id, _, later) => {
       case = later else return true
       case.stage is not :approved
@@ -233,6 +256,12 @@ pub fn State.may_edit_review(self, caller: Str, author: Str, was: Review, review
     and access.gives_review(job, review)
   (was.role, was.area) == (review.role, review.area)
     and (review.approved_by is none or review.approved_by == was.approved_by or is_callers)
+}
+
+fn State.is_manager_of(self, caller: Str, case: Case) -> Bool {
+  caller != case.author
+    and @jobs.get(caller) is some(job)
+    and case.reviews.any(review => access.gives_review(job, review))
 }
 
 // Whether this case, if there is one, is at a stage that gives its listings this fate.

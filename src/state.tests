@@ -97,6 +97,51 @@ test "a case can't be approved once the other essential product is leaving" {
   expect broken_by("sue", state => move(edit state, :approved, "sue"), before).contains("essential")
 }
 
+// Powder is the only refill for a mixer, which Leeds sells today.
+fn with_refill_gap(stage: Stage) -> State {
+  var state = sample()
+  stock(edit state, "mixer", :staying)
+  expect state.products.update("powder", product => { product.refill_for = Set.of(["mixer"]) })
+  move(edit state, stage, "sue")
+  state
+}
+
+fn accept(edit state: State, store_id: Text, refill: Text, device: Text) {
+  expect state.cases.update("x", case => {
+    case.accepted_gaps[(store_id, refill)] = Set.of([device])
+  })
+}
+
+test "a case goes ahead only if it has accepted the very gap that it has" {
+  stages = [Stage.in_review, :approved, :orders_stopped, :selling_down, :removed]
+  at = each(0..4)
+  (store_id, refill, device) =
+    (each("leeds", "bath"), each("powder", "liquid"), each("mixer", "oven"))
+  broken = broken_by("sue", start: with_refill_gap(stages[at]), make_edit: state => {
+    move(edit state, stages[at + 1], "sue")
+    accept(edit state, store_id, refill, device)
+  })
+
+  is_the_gap = store_id == "leeds" and refill == "powder" and device == "mixer"
+  expect if is_the_gap { broken == "" } else { broken.contains("hasn't accepted") }
+  expect broken_by("pat", state => move(edit state, :withdrawn, "sue"), with_refill_gap(stages[at]))
+    == ""
+}
+
+test "a gap isn't accepted by a steward or the author, or before the last approval" {
+  (user, from, to) = each(
+    ("sam", Stage.approved, Stage.orders_stopped),
+    ("pat", :approved, :orders_stopped),
+    ("sue", :in_review, :in_review),
+  )
+  broken = broken_by(user, start: with_refill_gap(from), make_edit: state => {
+    move(edit state, to, "sue")
+    accept(edit state, "leeds", "powder", "mixer")
+  })
+
+  expect broken.contains("manager accepts")
+}
+
 // Adds the case "y", which drops tea. Tea's shoppers would switch to powder, and powder's to tea.
 fn with_rival(stage: Stage) -> State {
   var state = sample()

@@ -120,9 +120,9 @@ fn draw_next_action(edit rng: Rng, model: Model, at: Int) -> Step {
   case = model.cases[at]
   action: Action = match case.stage {
     :in_review => :approve(rng.chance(0.7))
-    :approved => :stop_orders
-    :orders_stopped => :sell_down
-    else => :remove(rng.chance(0.5))
+    :approved => :stop_orders(rng.chance(0.4))
+    :orders_stopped => :sell_down(rng.chance(0.4))
+    else => :remove(rng.chance(0.4), rng.chance(0.5))
   }
 
   may_repeat = rng.chance(0.1)
@@ -135,7 +135,14 @@ fn draw_next_action(edit rng: Rng, model: Model, at: Int) -> Step {
 }
 
 fn draw_any_action(edit rng: Rng, model: Model) -> Step {
-  actions = [Action.approve(true), :reject, :withdraw, :stop_orders, :sell_down, :remove(true)]
+  actions = [
+    Action.approve(true),
+    :reject,
+    :withdraw,
+    :stop_orders(true),
+    :sell_down(true),
+    :remove(true, true),
+  ]
   :act(one_of(edit rng, model.jobs.keys()), rng.below(model.cases.size), one_of(edit rng, actions))
 }
 

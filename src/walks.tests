@@ -3,7 +3,7 @@ import json { Json }
 import random
 import time { Date }
 import server/scenarios { Reply, TestClient, day, power_loss, start, wait }
-import ./cases { Review, Stage }
+import ./cases { Event, Review, Stage }
 import ./catalog { Money, Share }
 import ./essentials { StoreNeed }
 import ./estimates { Estimate, LineEstimate }
@@ -106,17 +106,22 @@ fn Server.propose(edit self, person: Text, lines: [(Text, Text)], sell_down_days
 }
 
 table request_for(action: Action) -> (Str, Str) {
-  :approve(false) => ("approve", `{}`)
-  :approve(true)  => ("approve", `{"accept_refill_gaps":true}`)
-  :reject         => ("reject", `{}`)
-  :withdraw       => ("withdraw", `{}`)
-  :stop_orders    => ("stop-orders", `{}`)
-  :sell_down      => ("sell-down", `{}`)
-  :remove(false)  => ("remove", `{}`)
-  :remove(true)   => ("remove", `{"write_off_stock":true}`)
+  :approve(false)       => ("approve", `{}`)
+  :approve(true)        => ("approve", `{"accept_refill_gaps":true}`)
+  :reject               => ("reject", `{}`)
+  :withdraw             => ("withdraw", `{}`)
+  :stop_orders(false)   => ("stop-orders", `{}`)
+  :stop_orders(true)    => ("stop-orders", `{"accept_refill_gaps":true}`)
+  :sell_down(false)     => ("sell-down", `{}`)
+  :sell_down(true)      => ("sell-down", `{"accept_refill_gaps":true}`)
+  :remove(false, false) => ("remove", `{}`)
+  :remove(false, true)  => ("remove", `{"write_off_stock":true}`)
+  :remove(true, false)  => ("remove", `{"accept_refill_gaps":true}`)
+  :remove(true, true)   => ("remove", `{"accept_refill_gaps":true,"write_off_stock":true}`)
 }
 
 data CaseReply is Json { stage: Stage, reviews: List<Review>, written_off_units: Int }
+data History is Json { history: List<Event> }
 
 fn Server.expect_same_case(self, model: Model, at: Int) {
   case = model.cases[at]
@@ -125,8 +130,11 @@ fn Server.expect_same_case(self, model: Model, at: Int) {
     Review { role: review.role, area: review.area, approved_by }
   })
 
-  expect json.decode<CaseReply>(@admin.get("/cases/{@case_ids[at]}").body)
+  body = @admin.get("/cases/{@case_ids[at]}").body
+  expect json.decode<CaseReply>(body)
     == CaseReply { stage: case.stage, reviews, written_off_units: case.written_off_units }
+  expect json.decode<History>(body).history.count(event => event.action is :accepted_refill_gaps)
+    == case.acceptances
 }
 
 data Findings is Json {
@@ -232,6 +240,7 @@ pub fn walk(seed: u64, step_count: Size) -> Set<Text> {
     refusal = model.take_step(step)
     expect server.take_step(step) == refusal
     seen.add(refusal)
+    if refusal == "refill_needed" and step is not :act(_, _, :approve(_)) { seen.add("late_gap") }
     for at, case in model.cases {
       if earlier.cases.get(at) == case { continue }
       server.expect_same_case(model, at)
