@@ -11,9 +11,9 @@
 3. **Does a refill that's still needed stop a case?** The spec only says that it's found. A manager
    can approve such a case, but has to say that they accept it. So if two cases only count on each
    other's refill, the second loses its approvals but needn't wait: each manager accepts the gap.
-4. **Should a finding that appears after an approval undo it?** Today only an essential gap stops an
-   approved case. New shares, or a third case's approval, can make two approved cases rely on each
-   other, and a new sale can open a refill gap. Findings show those, and the cases may go on. In review,
+4. **Should a finding that appears after an approval undo it?** Only an essential gap or a new refill gap
+   stops an approved case. New shares, or a third case's approval, can make two approved cases rely on
+   each other. Findings show that, and the cases may go on. In review,
    approvals that came before a catalog change stand too. The alternative is to ask the managers again.
 5. **Is a ring of three or more proposals a conflict?** Each shows only under `relies_on`, and the last
    one may be held up once the others are approved. Three that share an essential need or a device's
@@ -31,6 +31,8 @@
    nobody approves their own proposal.
 6. An approved case goes through stopping orders, selling down and removal, in that order, and a
    closed case never changes.
+7. No case is approved, or takes a step toward removal, while it has a refill gap that none of its
+   managers has accepted.
 
 ## Other rules
 Estimates
@@ -68,6 +70,13 @@ Cases
 - Nobody proposes, reviews or carries out a case in two roles, even if their approval was reset. Its
   author or an admin can still withdraw it. An approval stands if its manager changes job or leaves.
 - Each step after approval is refused if catalog changes have since opened an essential gap.
+- Each is also refused while the case has a refill gap that it hasn't accepted, even one that another
+  case's approval opened. That comes after `wrong_stage` and `essential_need`, and before `stock_left`.
+  `accept_refill_gaps` accepts the gaps that it has at that moment, unless the step is refused. If any
+  is new, the history has `accepted_refill_gaps` just before the step.
+- A case has accepted the gaps that it had at its last approval, and those accepted at a step since.
+  A gap is its store, refill and device, so it isn't new if its date moves, or if it closes and opens
+  again. A case that was approved before acceptances were stored has accepted none.
 - A case can be withdrawn until its removal, which puts its products back on sale.
 - Removal is refused while stock is left, unless that's written off, which sets it to 0. It needn't
   wait for the sell-down days to end.

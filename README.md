@@ -67,7 +67,7 @@ a `message`, and the ids that it's about. A write may carry an `Idempotency-Key`
 | `POST /stores/:id/listings` | steward | `listings`, by product: `yearly_units`, `stock`, `last_sold?` |
 | `POST /cases` | planner | `title`, `sell_down_days`, `lines` (`store`, `product`) |
 | `POST /cases/:id/approve`, `/reject` | its managers | `comment?`, and to approve, `accept_refill_gaps?` |
-| `POST /cases/:id/stop-orders`, `/sell-down`, `/remove` | supply manager | `comment?`, and to remove, `write_off_stock?` |
+| `POST /cases/:id/stop-orders`, `/sell-down`, `/remove` | supply manager | `comment?`, `accept_refill_gaps?`, and to remove, `write_off_stock?` |
 | `POST /cases/:id/withdraw` | its author, or admin | `comment?` |
 | `GET /cases?stage=`, `/cases/:id` | | the stage, reviews and history |
 | `GET /cases/:id/findings` | | `essential_gaps`, `refill_gaps`, `conflicts`, `relies_on`, `relied_on_by` |

@@ -151,11 +151,12 @@ fn list_line_estimates(
 
 data Remark is Json { comment: Comment = "" }
 
-data Approval is Json { comment: Comment = "", accept_refill_gaps: Bool = false }
+// The body of an approval, or of a step after it.
+data GoAhead is Json { comment: Comment = "", accept_refill_gaps: Bool = false }
 
-fn approve(caller: SignedIn<Text>, request: Request, id: Str, approval: Approval) -> Response {
+fn approve(caller: SignedIn<Text>, request: Request, id: Str, body: GoAhead) -> Response {
   database.write(request, caller, (state, tx) => {
-    workflow.approve(edit state, tx, id, approval.comment, approval.accept_refill_gaps)
+    workflow.approve(edit state, tx, id, body.comment, body.accept_refill_gaps)
     http.json_of(200, view(state, id))
   })
 }
@@ -174,25 +175,36 @@ fn withdraw(caller: SignedIn<Text>, request: Request, id: Str, remark: Remark) -
   })
 }
 
-fn stop_orders(caller: SignedIn<Text>, request: Request, id: Str, remark: Remark) -> Response {
+fn stop_orders(caller: SignedIn<Text>, request: Request, id: Str, body: GoAhead) -> Response {
   database.write(request, caller, (state, tx) => {
-    workflow.stop_orders(edit state, tx, id, remark.comment)
+    workflow.stop_orders(edit state, tx, id, body.comment, body.accept_refill_gaps)
     http.json_of(200, view(state, id))
   })
 }
 
-fn begin_sell_down(caller: SignedIn<Text>, request: Request, id: Str, remark: Remark) -> Response {
+fn begin_sell_down(caller: SignedIn<Text>, request: Request, id: Str, body: GoAhead) -> Response {
   database.write(request, caller, (state, tx) => {
-    workflow.begin_sell_down(edit state, tx, id, remark.comment)
+    workflow.begin_sell_down(edit state, tx, id, body.comment, body.accept_refill_gaps)
     http.json_of(200, view(state, id))
   })
 }
 
-data Removal is Json { comment: Comment = "", write_off_stock: Bool = false }
+data Removal is Json {
+  comment: Comment = "",
+  accept_refill_gaps: Bool = false,
+  write_off_stock: Bool = false,
+}
 
 fn remove(caller: SignedIn<Text>, request: Request, id: Str, removal: Removal) -> Response {
   database.write(request, caller, (state, tx) => {
-    workflow.remove(edit state, tx, id, removal.comment, removal.write_off_stock)
+    workflow.remove(
+      edit state,
+      tx,
+      id,
+      removal.comment,
+      removal.accept_refill_gaps,
+      removal.write_off_stock,
+    )
     http.json_of(200, view(state, id))
   })
 }

@@ -630,6 +630,24 @@ test "a gap is refused after the stage and essentials and before stock, and a re
   })
 }
 
+test "when managers take a step at once, just one does, and that one has accepted the gap" {
+  with_server(() => {
+    team = set_up()
+    case = team.propose_dropping_ink(400)
+    team.approve_in_leeds(case)
+    team.sell("printer", days_ago: 0)
+    other = hire(team.admin, "sid", `{"role":"supply_manager"}`)
+    tries = [(team.supply, `{}`), (other, accepting), (team.supply, accepting)]
+    statuses = simulate(only: [], () => {
+      tasks.map_index(3, at => tries[at].0.post("{case}/stop-orders", tries[at].1).status())
+    })
+
+    expect statuses[0] == 409 and statuses.sorted() == [200, 409, 409]
+    expect last_actions(other.get(case), 3)
+      == ["approved", "accepted_refill_gaps", "stopped_orders"]
+  })
+}
+
 // Green tea's shoppers would switch to mint, and mint's to green.
 fn propose_rivals(team: Team) -> List<Text> {
   expect team.steward.put("/products/mint/shares", `{"shares":{"green":0.9}}`).status() == 200

@@ -116,6 +116,19 @@ pub fn RefillGap.is_in(self, accepted: AcceptedGaps) -> Bool {
   accepted.get((@store, @refill)) is some(devices) and devices.has(@device)
 }
 
+pub fn accept(edit accepted: AcceptedGaps, gaps: [RefillGap]) {
+  claim every gap: RefillGap {
+    gap.is_in(accepted)
+      == (gap.is_in(old accepted) or any it in gaps {
+        (it.store, it.refill, it.device) == (gap.store, gap.refill, gap.device)
+      })
+  }
+
+  for gap in gaps {
+    accepted.get_or_insert((gap.store, gap.refill), Set()).add(gap.device)
+  }
+}
+
 pub spec fn are_all_accepted(state: State, id: Str, case: Case, today: Date) -> Bool {
   every gap: RefillGap {
     if gap.is_left_by(state, id, case.proposal.lines, today) { gap.is_in(case.accepted_gaps) }
@@ -229,4 +242,20 @@ fn has_other_refill(state: State, id: Str, store: Str, device: Str, edit finder:
   claim result == keeps_a_refill(state, id, store, device)
 
   finder.find(state, store, :refill_for(device), [id]) is not none
+}
+
+// A change opens no gap for the case `id` if it leaves products and sales alone, and all that
+// stayed still stays.
+pub spec fn opens_no_gap(before: State, after: State, id: Str) -> Bool {
+  identical(before.products, after.products) and every store: Text, product: Text {
+    (was, listing) = (before.listings.row((store, product)), after.listings.row((store, product)))
+    was?.last_sold == listing?.last_sold
+      and was?.yearly_units == listing?.yearly_units
+      and (demand.stays(after, id, store, product) or not demand.stays(before, id, store, product))
+  }
+}
+
+pub proof fn stay_accepted(before: State, after: State, id: Str, case: Case, today: Date) {
+  require opens_no_gap(before, after, id) and are_all_accepted(before, id, case, today)
+  claim are_all_accepted(after, id, case, today)
 }

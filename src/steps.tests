@@ -87,7 +87,17 @@ pub fn draw_step(edit rng: Rng, model: Model) -> Step {
   if rng.chance(0.15) { return draw_any_action(edit rng, model) }
   at = one_of(edit rng, open)
   if rng.chance(0.05) { return :act(model.cases[at].author, at, :withdraw) }
+  if model.cases[at].is_under_way() and rng.chance(0.2) {
+    return draw_late_refill(edit rng, model, at)
+  }
+
   draw_next_action(edit rng, model, at)
+}
+
+// Makes one of the case's products a refill, which often opens a gap.
+fn draw_late_refill(edit rng: Rng, model: Model, at: Int) -> Step {
+  (_, id) = one_of(edit rng, model.cases[at].lines)
+  :set_product(id, Product { ..model.products[id], refill_for: rng.sample(products, 2) })
 }
 
 // Something that happens around the cases.

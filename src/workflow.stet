@@ -8,7 +8,7 @@ import ./cases { Action, Case, Comment, Event, has_line, Line, Proposal, Review,
 import ./catalog { Fate, Listing }
 import ./essentials
 import ./people { Job }
-import ./refills
+import ./refills { RefillGap }
 import ./refusals
 import ./reliance
 import ./state { is_step, State }
@@ -120,7 +120,7 @@ pub fn approve(edit state: State, tx: Tx, id: Str, comment: Comment, accepts_ref
 
   // A manager who hasn't accepted the loss of a refill never approves one.
   claim if succeeds and not accepts_refill_gaps and (old state).cases.row(id) is some(was) {
-    every gap: refills.RefillGap {
+    every gap: RefillGap {
       not gap.is_left_by(old state, id, was.proposal.lines, time.date(tx.now))
     }
   }
@@ -153,6 +153,7 @@ pub fn approve(edit state: State, tx: Tx, id: Str, comment: Comment, accepts_ref
   claim if succeeds and state.cases.row(id) is some(saved) and saved.stage is :approved {
     essentials.are_covered(state, id, saved.proposal.lines)
       and not reliance.has_approved_rival(state, id, saved.proposal.lines)
+      and refills.are_all_accepted(state, id, saved, time.date(tx.now))
   }
 
   var case = error.found(state.cases.get(id))
@@ -165,8 +166,9 @@ pub fn approve(edit state: State, tx: Tx, id: Str, comment: Comment, accepts_ref
   require_essentials_kept(state, id, case.proposal.lines)
   today = time.date(tx.now)
   rivals = rivals_in_review(state, id, case, today)
-  if refills.gaps(state, id, case.proposal.lines, today).first() is some(gap) {
-    if not accepts_refill_gaps { fail refill_refusal(gap) }
+  gaps = refills.gaps(state, id, case.proposal.lines, today)
+  if gaps.first() is some(gap) {
+    if not accepts_refill_gaps { fail refill_refusal(gap, "approve") }
     case.history.push(event(tx, :accepted_refill_gaps, ""))
   }
 
@@ -176,7 +178,10 @@ pub fn approve(edit state: State, tx: Tx, id: Str, comment: Comment, accepts_ref
 
   case.history.push(event(tx, :approved, comment))
   if case.has_every_approval() {
+    refills.accept(edit case.accepted_gaps, gaps)
+    spec before = state
     reset_approvals(edit state, tx, rivals, id)
+    proof refills.stay_accepted(before, state, id, case, today)
     go_ahead(edit state, id, case)
   } else {
     state.cases.put(id, case)
@@ -273,9 +278,9 @@ fn reset_approvals(edit state: State, tx: Tx, rivals: [Text], winner: Str) {
   }
 }
 
-fn refill_refusal(gap: refills.RefillGap) -> error.Error {
+fn refill_refusal(gap: RefillGap, verb: Literal) -> error.Error {
   refusal = error.conflict(
-    "a refill is still needed: send accept_refill_gaps to approve anyway",
+    "a refill is still needed: send accept_refill_gaps to {verb} anyway",
     code: "refill_needed",
   )
   refusals.about(refusal, [("store", gap.store), ("refill", gap.refill), ("device", gap.device)])
@@ -301,21 +306,43 @@ pub fn withdraw(edit state: State, tx: Tx, id: Str, comment: Comment) {
   move_to(edit state, id, case, :withdrawn)
 }
 
-pub fn stop_orders(edit state: State, tx: Tx, id: Str, comment: Comment) {
-  var case = case_to_advance(state, tx, id, :orders_stopped)
+pub fn stop_orders(
+  edit state: State,
+  tx: Tx,
+  id: Str,
+  comment: Comment,
+  accepts_refill_gaps: Bool,
+) {
+  var case = case_to_advance(state, tx, id, :orders_stopped, accepts_refill_gaps)
   case.history.push(event(tx, :stopped_orders, comment))
   move_to(edit state, id, case, :orders_stopped)
 }
 
-pub fn begin_sell_down(edit state: State, tx: Tx, id: Str, comment: Comment) {
-  var case = case_to_advance(state, tx, id, :selling_down)
+pub fn begin_sell_down(
+  edit state: State,
+  tx: Tx,
+  id: Str,
+  comment: Comment,
+  accepts_refill_gaps: Bool,
+) {
+  var case = case_to_advance(state, tx, id, :selling_down, accepts_refill_gaps)
   case.history.push(event(tx, :began_sell_down, comment))
   move_to(edit state, id, case, :selling_down)
 }
 
-pub fn remove(edit state: State, tx: Tx, id: Str, comment: Comment, writes_off_stock: Bool) {
-  var case = case_to_advance(state, tx, id, :removed)
+pub fn remove(
+  edit state: State,
+  tx: Tx,
+  id: Str,
+  comment: Comment,
+  accepts_refill_gaps: Bool,
+  writes_off_stock: Bool,
+) {
+  var case = case_to_advance(state, tx, id, :removed, accepts_refill_gaps)
+  spec before = state
   for line in case.proposal.lines {
+    invariant refills.opens_no_gap(before, state, id)
+
     var listing = state.listing(line)
     if listing.stock > 0 and not writes_off_stock {
       refusal =
@@ -328,17 +355,35 @@ pub fn remove(edit state: State, tx: Tx, id: Str, comment: Comment, writes_off_s
     state.listings.put(line.key(), listing)
   }
 
+  proof refills.stay_accepted(before, state, id, case, time.date(tx.now))
   case.history.push(event(tx, :removed, comment))
   move_to(edit state, id, case, :removed)
 }
 
-// The catalog may have changed since the case was approved, so each step checks essentials again.
-fn case_to_advance(state: State, tx: Tx, id: Str, stage: Stage) -> Case {
-  case = error.found(state.cases.get(id))
+// The catalog may have changed since the case was approved, so each step checks essentials and
+// refills again.
+fn case_to_advance(state: State, tx: Tx, id: Str, stage: Stage, accepts_refill_gaps: Bool) -> Case {
+  claim if succeeds {
+    refills.are_all_accepted(state, id, result, time.date(tx.now))
+  }
+
+  // A step accepts no gap unless it's asked to.
+  claim if succeeds and not accepts_refill_gaps {
+    state.cases.row(id)?.accepted_gaps == result.accepted_gaps
+  }
+
+  var case = error.found(state.cases.get(id))
   access.require_role(state, tx, :supply_manager)
   access.require_no_other_role(tx, case, :supply_manager)
   require_next(case, stage)
   require_essentials_kept(state, id, case.proposal.lines)
+  gaps = refills.new_gaps(state, id, case, time.date(tx.now))
+  if gaps.first() is some(gap) {
+    if not accepts_refill_gaps { fail refill_refusal(gap, "go on") }
+    case.history.push(event(tx, :accepted_refill_gaps, ""))
+    refills.accept(edit case.accepted_gaps, gaps)
+  }
+
   case
 }
 
@@ -363,6 +408,15 @@ fn move_to(edit state: State, id: Str, take case: Case, stage: Stage) {
         and has_line((old case).proposal.lines, store, product))
   }
 
+  claim every today: time.Date {
+    if (old case).stage is not :rejected | :withdrawn
+        and refills.are_all_accepted(old state, id, old case, today) {
+      refills.are_all_accepted(state, id, old case, today)
+    }
+  } by {
+    refills.stay_accepted(old state, state, id, old case, today)
+  }
+
   set_fates(edit state, case.proposal.lines, case.stage.fate(id), stage.fate(id))
   state.cases.put(id, Case { ..case, stage })
 }
@@ -372,6 +426,11 @@ fn set_fates(edit state: State, lines: [Line], from: Fate, to: Fate) {
   claim every key: (Text, Text) {
     state.listings.row(key) == (old state).listings.row(key)
       or ((old state).listings.row(key)?.fate == from and lines.any(line => line.key() == key))
+  }
+
+  claim every key: (Text, Text) {
+    state.listings.row(key)?.last_sold == (old state).listings.row(key)?.last_sold
+      and state.listings.row(key)?.yearly_units == (old state).listings.row(key)?.yearly_units
   }
 
   for line in lines {

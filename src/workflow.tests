@@ -155,9 +155,21 @@ fn take_step(edit state: State, edit model: Model, step: Step) {
     }
     :carry_out(_) => {
       refusals = [
-        change(edit state, "supply", (draft, tx) => stop_orders(edit draft, tx, case.id, "")),
-        change(edit state, "supply", (draft, tx) => begin_sell_down(edit draft, tx, case.id, "")),
-        change(edit state, "supply", (draft, tx) => remove(edit draft, tx, case.id, "", false)),
+        change(
+          edit state,
+          "supply",
+          (draft, tx) => stop_orders(edit draft, tx, case.id, "", false),
+        ),
+        change(
+          edit state,
+          "supply",
+          (draft, tx) => begin_sell_down(edit draft, tx, case.id, "", false),
+        ),
+        change(
+          edit state,
+          "supply",
+          (draft, tx) => remove(edit draft, tx, case.id, "", false, false),
+        ),
       ]
 
       expect refusals.all(
