@@ -648,6 +648,40 @@ test "when managers take a step at once, just one does, and that one has accepte
   })
 }
 
+test "a new price leaves a refill's devices and a device's period as they were" {
+  with_server(() => {
+    team = set_up()
+    case = team.propose_dropping_ink(0)
+    printer = team.steward.get("/products/printer")
+    expect printer.json_at("refill_for") == "[]" and printer.int_at("refill_days") == 365
+    expect team.put_product("printer", `,"refill_days":730`).status() == 200
+
+    ink = team.put_product("ink", price: 12)
+    expect ink.json_at("price") == "12.00" and ink.json_at("refill_for") == `["printer"]`
+    expect team.put_product("printer", price: 99).int_at("refill_days") == 730
+    expect team.put_product("ink", each(`,"refill_for":null`, `,"refill_days":null`)).status()
+      == 400
+    expect team.refill_gaps(case) == ink_gap(730)
+
+    expect team.put_product("ink", `,"refill_for":[]`).json_at("refill_for") == "[]"
+    expect team.refill_gaps(case) == "[]"
+  })
+}
+
+test "when a link, a period and a price are saved at once, the link and the period are both kept" {
+  with_server(() => {
+    team = set_up()
+    fields = [`,"refill_for":["mint"]`, `,"refill_days":7`, ""]
+    statuses = simulate(
+      only: [],
+      () => tasks.map_index(3, at => team.put_product("green", fields[at]).status()),
+    )
+    expect statuses == [200, 200, 200]
+    green = team.steward.get("/products/green")
+    expect green.json_at("refill_for") == `["mint"]` and green.int_at("refill_days") == 7
+  })
+}
+
 // Green tea's shoppers would switch to mint, and mint's to green.
 fn propose_rivals(team: Team) -> List<Text> {
   expect team.steward.put("/products/mint/shares", `{"shares":{"green":0.9}}`).status() == 200
