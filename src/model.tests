@@ -55,10 +55,13 @@ pub fn Action.accepts_refill_gaps(self) -> Bool {
   self is :approve(true) | :stop_orders(true) | :sell_down(true) | :remove(true, _)
 }
 
+// What a request may leave out of a product.
+pub type OptionalField = refill_for | refill_days
+
 pub type Step =
   | set_region(store: Text, region: Text)
   | set_essential(need: Text, is_essential: Bool)
-  | set_product(id: Text, product: Product)
+  | set_product(id: Text, product: Product, left_out: List<OptionalField>)
   | set_shares(id: Text, shares: List<(Text, Int)>)
   | set_figures(store: Text, product: Text, figures: Figures)
   | set_job(person: Text, job: Job)
@@ -167,7 +170,7 @@ pub fn Model.take_step(edit self, step: Step) -> Text {
   match step {
     :set_region(store, region) => @regions[store] = region
     :set_essential(need, is_essential) => @is_essential[need] = is_essential
-    :set_product(id, product) => @products[id] = product
+    :set_product(id, product, left_out) => @set_product(id, product, left_out)
     :set_shares(id, shares) => @shares[id] = shares
     :set_figures(store, product, figures) => {
       last_sold = figures.last_sold else @listings.get((store, product))?.last_sold
@@ -184,6 +187,15 @@ pub fn Model.take_step(edit self, step: Step) -> Text {
   }
 
   ""
+}
+
+fn Model.set_product(edit self, id: Text, take product: Product, left_out: [OptionalField]) {
+  if left_out.has(:refill_for) { product.refill_for = @products.get(id)?.refill_for else [] }
+  if left_out.has(:refill_days) {
+    product.refill_days = @products.get(id)?.refill_days else 365
+  }
+
+  @products[id] = product
 }
 
 fn Model.propose(edit self, author: Text, lines: [(Text, Text)], sell_down_days: Int) -> Text {

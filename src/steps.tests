@@ -1,7 +1,7 @@
 // Draws the steps of a walk. Each is drawn from where the model has got to, so that most are
 // accepted and cases get to their last stages. There are few stores and products, so cases meet.
 import random { Rng }
-import ./model { Action, Case, Figures, Job, Model, Product, Step }
+import ./model { Action, Case, Figures, Job, Model, OptionalField, Product, Step }
 
 const stores: List<Text> = ["leeds", "bath"]
 const regions: List<Text> = ["north", "south"]
@@ -25,8 +25,8 @@ pub fn first_jobs() -> Map<Text, Job> {
 
 fn one_of<T: Copy + Owned>(edit rng: Rng, items: [T]) -> T { items[rng.below(items.size)] }
 
-fn draw_product(edit rng: Rng, devices: [Text]) -> Product {
-  Product {
+fn draw_product(edit rng: Rng, id: Text, devices: [Text]) -> Step {
+  product = Product {
     category: one_of(edit rng, categories),
     price: one_of(edit rng, [0, 1, 199, 1_250, 10_000_000]),
     cost: rng.below(1_000),
@@ -34,6 +34,8 @@ fn draw_product(edit rng: Rng, devices: [Text]) -> Product {
     refill_for: rng.sample(devices, min(one_of(edit rng, [0, 0, 1, 2]), devices.size)),
     refill_days: one_of(edit rng, [0, 1, 2, 5, 365]),
   }
+
+  :set_product(id, product, rng.sample(OptionalField.all, one_of(edit rng, [0, 0, 0, 1, 2])))
 }
 
 // Quarters and halves make ties, and the other shares leave awkward remainders.
@@ -61,9 +63,7 @@ pub fn draw_catalog(edit rng: Rng) -> List<Step> {
   var steps = List<Step>()
   for store in stores { steps.push(:set_region(store, one_of(edit rng, regions))) }
   for need in needs { steps.push(:set_essential(need, rng.chance(0.5))) }
-  for at, id in products {
-    steps.push(:set_product(id, draw_product(edit rng, products[..at])))
-  }
+  for at, id in products { steps.push(draw_product(edit rng, id, products[..at])) }
 
   for id in products {
     steps.push(draw_shares(edit rng, id))
@@ -97,7 +97,9 @@ pub fn draw_step(edit rng: Rng, model: Model) -> Step {
 // Makes one of the case's products a refill, which often opens a gap.
 fn draw_late_refill(edit rng: Rng, model: Model, at: Int) -> Step {
   (_, id) = one_of(edit rng, model.cases[at].lines)
-  :set_product(id, Product { ..model.products[id], refill_for: rng.sample(products, 2) })
+  :set_product(id, Product { ..model.products[id], refill_for: rng.sample(products, 2) }, [
+    :refill_days,
+  ])
 }
 
 // Something that happens around the cases.
@@ -106,7 +108,7 @@ fn draw_change(edit rng: Rng, model: Model) -> Step {
   match rng.below(12) {
     0 => :set_region(store, one_of(edit rng, regions))
     1 => :set_essential(one_of(edit rng, needs), rng.chance(0.6))
-    2 => :set_product(id, draw_product(edit rng, products))
+    2 => draw_product(edit rng, id, products)
     3 | 4 => draw_shares(edit rng, id)
     5 => :set_figures(store, id, draw_figures(edit rng, model.today))
     6 | 7 | 8 => :set_job(one_of(edit rng, ["bob", "sol"]), one_of(edit rng, first_jobs().values()))

@@ -55,15 +55,15 @@ fn Server.take_step(edit self, step: Step) -> Text {
       body = json.object().put("name", need).put("is_essential", is_essential)
       @steward.put("/needs/{need}", body.finish())
     }
-    :set_product(id, product) => {
-      body = json.object()
+    :set_product(id, product, left_out) => {
+      var body = json.object()
         .put("name", id)
         .put("category", product.category)
         .put("price", Money.units(product.price))
         .put("cost", Money.units(product.cost))
         .put("needs", product.needs)
-        .put("refill_for", product.refill_for)
-        .put("refill_days", product.refill_days)
+      if not left_out.has(:refill_for) { body = body.put("refill_for", product.refill_for) }
+      if not left_out.has(:refill_days) { body = body.put("refill_days", product.refill_days) }
       @steward.put("/products/{id}", body.finish())
     }
     :set_shares(id, shares) => {
@@ -118,6 +118,15 @@ table request_for(action: Action) -> (Str, Str) {
   :remove(false, true)  => ("remove", `{"write_off_stock":true}`)
   :remove(true, false)  => ("remove", `{"accept_refill_gaps":true}`)
   :remove(true, true)   => ("remove", `{"accept_refill_gaps":true,"write_off_stock":true}`)
+}
+
+data Refills is Json { refill_for: List<Text>, refill_days: Int }
+
+// Looks at every product, since saving one mustn't change another's links or period either.
+fn Server.expect_same_refills(self, model: Model) {
+  expect json.decode<Page<Refills>>(@admin.get("/products").body).items
+    == model.products.values()
+      .map(it => Refills { refill_for: it.refill_for, refill_days: it.refill_days })
 }
 
 data CaseReply is Json { stage: Stage, reviews: List<Review>, written_off_units: Int }
@@ -239,6 +248,7 @@ pub fn walk(seed: u64, step_count: Size) -> Set<Text> {
     earlier = copy model
     refusal = model.take_step(step)
     expect server.take_step(step) == refusal
+    if step is :set_product(_, _, _) | :crash { server.expect_same_refills(model) }
     seen.add(refusal)
     if refusal == "refill_needed" and step is not :act(_, _, :approve(_)) { seen.add("late_gap") }
     for at, case in model.cases {
