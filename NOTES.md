@@ -33,6 +33,7 @@
    closed case never changes.
 7. No case is approved, or takes a step toward removal, while it has a refill gap that none of its
    managers has accepted.
+8. Saving a product never changes a refill link or period that the request didn't mention.
 
 ## Other rules
 Estimates
@@ -85,7 +86,8 @@ Cases
 Data and people
 - Nothing in the catalog is deleted. Figures that leave out `last_sold` keep the earlier date, an older
   date replaces it, and a date later than tomorrow is refused.
-- A PUT replaces the whole product, so one that leaves out `refill_for` or `refill_days` resets it.
+- A PUT that leaves out `refill_for` or `refill_days` keeps the product's earlier value, and a new
+  product gets no devices and 365 days. An empty `refill_for` clears it. Neither may be null.
 - Each person has one job. The admin chooses their first password, so they should change it. A
   forgotten password takes a new account.
 - Limits: 5,000 lines in a case or listings in a request; 20 alternatives, needs or devices for a

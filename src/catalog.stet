@@ -23,7 +23,6 @@ pub type Price = Money where 0 <= it <= 100_000
 pub type Days = Int where 0 <= it <= 3_650
 pub type Codes = Set<Code> where it.size <= 20, "may have at most 20 items"
 
-// `needs` has no default, so that an update which forgets it can't erase an essential need.
 pub data Product {
   name: Name,
   category: Code,

@@ -6,10 +6,10 @@ import time
 import server/http { Request, Response, SignedIn }
 import server/verbs { Verbs }
 import ./access
-import ./catalog { Code, Listing, Need, Product, Shares, Store, Units }
+import ./catalog { Code, Codes, Days, Listing, Name, Need, Price, Product, Shares, Store, Units }
 import ./paging { Page, Wanted }
 import ./refusals
-import ./state { database }
+import ./state { database, State }
 
 pub fn add_routes(edit router: http.Router<Text>) {
   // allow(mass-assignment): the sender supplies every field of a store.
@@ -20,7 +20,6 @@ pub fn add_routes(edit router: http.Router<Text>) {
   router.write("PUT /needs/:id", put_need)
   router.read("GET /needs", list_needs)
 
-  // allow(mass-assignment): the sender supplies every field of a product.
   router.write("PUT /products/:id", put_product)
   router.read("GET /products", list_products)
   router.read("GET /products/:id", show_product)
@@ -70,19 +69,54 @@ fn list_needs(_: SignedIn<Text>, request: Request, wanted: Wanted) -> Page<Entry
   })
 }
 
-fn put_product(caller: SignedIn<Text>, request: Request, id: Code, product: Product) -> Response {
+// `needs` is required, so that an update which forgets it can't erase an essential need.
+data ProductBody {
+  name: Name,
+  category: Code,
+  price: Price,
+  cost: Price,
+  needs: Codes,
+  refill_for: Codes? = none,
+  refill_days: Days? = none,
+}
+
+ProductBody is Json { null_is_none = false }
+
+fn put_product(caller: SignedIn<Text>, request: Request, id: Code, body: ProductBody) -> Response {
   database.write(request, caller, (state, tx) => {
     access.require_role(state, tx, :steward)
-    for need in product.needs {
-      if not state.needs.has(need) { fail refusals.unknown("need", need) }
-    }
+    save_product(edit state, id, body)
+    http.json_of(200, entry(id, state.product(id)))
+  })
+}
 
-    for device in product.refill_for {
-      if not state.products.has(device) { fail refusals.unknown("product", device) }
-    }
+fn save_product(edit state: State, id: Code, body: ProductBody) {
+  // No refill link or period changes unless the request mentions it.
+  claim state.products.differs_only_at((old state).products, id)
+  claim if (old state).products.row(id) is some(was) {
+    state.products.row(id) is some(saved)
+      and (body.refill_for is not none or identical(saved.refill_for, was.refill_for))
+      and (body.refill_days is not none or saved.refill_days == was.refill_days)
+  }
 
-    state.products.put(id, product)
-    http.json_of(200, entry(id, product))
+  ProductBody { name, category, price, cost, needs, refill_for, refill_days } = body
+  for need in needs {
+    if not state.needs.has(need) { fail refusals.unknown("need", need) }
+  }
+
+  for device in refill_for else Set() {
+    if not state.products.has(device) { fail refusals.unknown("product", device) }
+  }
+
+  was = state.products.get(id) else Product { name, category, price, cost, needs }
+  state.products.put(id, Product {
+    name,
+    category,
+    price,
+    cost,
+    needs,
+    refill_for: refill_for else was.refill_for,
+    refill_days: refill_days else was.refill_days,
   })
 }
 
