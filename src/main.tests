@@ -682,6 +682,24 @@ test "when a link, a period and a price are saved at once, the link and the peri
   })
 }
 
+test "a product can't be saved as its own refill, whether it's new or not" {
+  with_server(() => {
+    team = set_up()
+    case = team.propose_dropping_ink(0)
+    devices = each(`["printer"]`, `["green","printer"]`)
+    expect is_refused(
+      team.put_product("printer", `,"refill_for":` + devices, price: 99),
+      422,
+      "own_refill",
+    )
+    expect team.steward.get("/products/printer").json_at("price") == "10.00"
+    expect team.refill_gaps(case) == ink_gap(365)
+
+    expect is_refused(team.put_product("pen", `,"refill_for":["pen"]`), 422, "own_refill")
+    expect team.steward.get("/products/pen").status() == 404
+  })
+}
+
 // Green tea's shoppers would switch to mint, and mint's to green.
 fn propose_rivals(team: Team) -> List<Text> {
   expect team.steward.put("/products/mint/shares", `{"shares":{"green":0.9}}`).status() == 200

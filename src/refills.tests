@@ -50,3 +50,9 @@ test "another refill is enough, unless it's leaving too" {
   add_refill(edit state, "other_ink", fate)
   expect gaps_on(state, "2027-01-02").size == gap_count
 }
+
+test "a device that was saved as its own refill doesn't count as one" {
+  var state = shop()
+  expect state.products.update("printer", product => { product.refill_for = Set.of(["printer"]) })
+  expect gaps_on(state, "2027-01-02").map(gap => copy gap.refill) == ["ink"]
+}
