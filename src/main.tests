@@ -824,7 +824,7 @@ test "a few walks reach every stage and every refusal" {
   for seed in 0..8 { with_server(() => seen.add_all(walks.walk(u64(seed), 80))) }
   refusals =
     "wrong_role not_listed in_another_case not_author not_a_reviewer two_roles wrong_stage "
-      + "already_approved essential_need mutual_reliance refill_needed stock_left"
+      + "already_approved essential_need mutual_reliance refill_needed stock_left own_refill"
   expected = Stage.all.map(stage => copy stage.name)
     + refusals.words().map(code => copy code)
     + ["reset_approvals", "shared_need", "shared_device", "inherited_units", "late_gap"]

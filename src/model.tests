@@ -170,7 +170,7 @@ pub fn Model.take_step(edit self, step: Step) -> Text {
   match step {
     :set_region(store, region) => @regions[store] = region
     :set_essential(need, is_essential) => @is_essential[need] = is_essential
-    :set_product(id, product, left_out) => @set_product(id, product, left_out)
+    :set_product(id, product, left_out) => return @set_product(id, product, left_out)
     :set_shares(id, shares) => @shares[id] = shares
     :set_figures(store, product, figures) => {
       last_sold = figures.last_sold else @listings.get((store, product))?.last_sold
@@ -189,13 +189,20 @@ pub fn Model.take_step(edit self, step: Step) -> Text {
   ""
 }
 
-fn Model.set_product(edit self, id: Text, take product: Product, left_out: [OptionalField]) {
+fn Model.set_product(
+  edit self,
+  id: Text,
+  take product: Product,
+  left_out: [OptionalField],
+) -> Text {
+  if not left_out.has(:refill_for) and product.refill_for.has(id) { return "own_refill" }
   if left_out.has(:refill_for) { product.refill_for = @products.get(id)?.refill_for else [] }
   if left_out.has(:refill_days) {
     product.refill_days = @products.get(id)?.refill_days else 365
   }
 
   @products[id] = product
+  ""
 }
 
 fn Model.propose(edit self, author: Text, lines: [(Text, Text)], sell_down_days: Int) -> Text {

@@ -10,8 +10,11 @@ import ./survivors { Finder }
 pub data RefillGap { store: Text, refill: Text, device: Text, needed_until: Date }
 pub RefillGap is Json
 
+// Older data may name a device as its own refill, but it never counts as one.
 pub spec fn is_refill_for(state: State, refill: Str, device: Str) -> Bool {
-  state.products.row(refill) is some(product) and product.refill_for.has(device)
+  refill != device
+    and state.products.row(refill) is some(product)
+    and product.refill_for.has(device)
 }
 
 // The day is `refill_days` after the store last sold the device. If that sells but has no date, it

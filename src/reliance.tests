@@ -1,5 +1,5 @@
 import ./cases { Line, Proposal }
-import ./catalog { Need }
+import ./catalog { Code, Fate, Need, Product }
 import ./samples { stock, switch }
 
 // A store in which the case "x" drops a, and the case "y" drops b.
@@ -57,4 +57,34 @@ test "cases conflict if between them they take all the products for an essential
   stock(edit state, "c", :proposed("y"))
   expect links_of_x(state).conflicts() == ["y"]
   expect links_of_x(state).relies_on.get("y")?.need == "formula"
+}
+
+// No route saves such a link now, so the walks never have one.
+test "products that older data names as their own refills change no gap or link" {
+  var state = shop()
+  fates = [Fate.staying, :proposed("y"), :leaving("y")]
+  for id in ["b", "c"] { stock(edit state, id, each(fates)) }
+  ids: List<Code> = ["a", "b", "c"]
+  for id in ids {
+    device = each(ids)
+    if device != id {
+      expect state.products.update(id, product => { product.refill_for = Set.of([device]) })
+    }
+  }
+
+  // With more refills than the store has listings, a search goes through the listings instead.
+  for at in 0..each(0, 4) {
+    state.products.put("unlisted{at}", Product { ..state.product("a"), refill_for: Set.of(ids) })
+  }
+
+  var older = copy state
+  for id in ids {
+    expect older.products.update(id, product => {
+      product.refill_for = product.refill_for.union(Set.of([id]))
+    })
+  }
+
+  (lines, today) = ([Line { store: "leeds", product: "a" }], time.date(Moment.epoch()))
+  expect refills.gaps(older, "x", lines, today) == refills.gaps(state, "x", lines, today)
+  expect links_of_x(older) == links_of_x(state)
 }
