@@ -58,7 +58,8 @@ Findings
   given), and no other refill for that device would stay in the store. Dates are in UTC.
 - A listed device with no `last_sold` counts as sold today if it has any yearly units, even after its
   own removal, and as never sold if it has none. A date, once given, decides alone.
-- An existing device can be named as its own refill, and then counts as one.
+- A `refill_for` that names the product itself is refused with `own_refill`. A product that was already
+  saved so shows that link until it's replaced, but never counts as its own refill.
 - A product meets a need in a store while it's listed there and not approved to leave, even with no
   stock.
 

@@ -104,7 +104,12 @@ fn save_product(edit state: State, id: Code, body: ProductBody) {
     if not state.needs.has(need) { fail refusals.unknown("need", need) }
   }
 
-  for device in refill_for else Set() {
+  devices = refill_for else Set()
+  if devices.has(id) {
+    fail error.new(422, "a product can't be its own refill", code: "own_refill")
+  }
+
+  for device in devices {
     if not state.products.has(device) { fail refusals.unknown("product", device) }
   }
 

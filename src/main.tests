@@ -855,6 +855,7 @@ fn set_up_customer(name: Str) -> Customer {
     _ = set_figures(steward, name, product, `{"yearly_units":3,"stock":2}`)
   }
 
+  _ = team.put_product("scoop", `,"refill_for":["a","b"],"refill_days":30`)
   _ = steward.put("/products/a/shares", `{"shares":{"b":0.5,"c":0.2}}`)
   _ = supply.post("{team.propose(["{name}/a"])}/reject", `{}`)
   _ = planner.post("{team.propose(["{name}/a"])}/withdraw", `{}`)

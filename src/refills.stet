@@ -212,11 +212,14 @@ fn refills_by_device(state: State, lines: [Line]) -> Map<(Text, Text), List<Text
           == ((has_line(lines[..at], store, refill) and is_refill_for(state, refill, key))
             or (store == line.store
               and refill == line.product
+              and key != refill
               and devices.has(key)
               and not _rest.has(key)))
       }
 
-      found.get_or_insert((line.store, device), []).push(line.product)
+      if device != line.product {
+        found.get_or_insert((line.store, device), []).push(line.product)
+      }
     }
   }
 

@@ -4,10 +4,10 @@ import ./state { State }
 
 pub type Purpose = need(Text) | refill_for(Text)
 
-pub fn Purpose.suits(self, product: Product) -> Bool {
+pub fn Purpose.suits(self, id: Str, product: Product) -> Bool {
   match self {
     :need(need) => product.needs.has(need)
-    :refill_for(device) => product.refill_for.has(device)
+    :refill_for(device) => id != device and product.refill_for.has(device)
   }
 }
 
@@ -20,7 +20,7 @@ pub spec fn is_survivor(
   product: Str,
 ) -> Bool {
   state.products.row(product) is some(row)
-    and purpose.suits(row)
+    and purpose.suits(product, row)
     and state.survives(store, product, case_ids)
 }
 
@@ -60,7 +60,7 @@ fn would_do(state: State, store: Str, purpose: Purpose, case_ids: [Str], product
   claim result == is_survivor(state, store, purpose, case_ids, product)
 
   state.survives(store, product, case_ids)
-    and state.products.read(product, row => purpose.suits(row)) == true
+    and state.products.read(product, row => purpose.suits(product, row)) == true
 }
 
 // Goes through the store's listings or the catalog's products for the purpose, whichever are fewer.
@@ -91,7 +91,7 @@ fn search(state: State, store: Str, purpose: Purpose, case_ids: [Str]) -> Text? 
     }
 
     for row in take rows {
-      if state.survives(store, row.key(), case_ids) { return row.key() }
+      if would_do(state, store, purpose, case_ids, row.key()) { return row.key() }
     }
   }
 
