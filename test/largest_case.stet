@@ -157,7 +157,22 @@ fn main() {
   _ = exec.stop(server, :kill, 0s)
   server = start()
   supply = managers[0]
-  for step in ["stop-orders", "sell-down"] { _ = send(supply, "POST", "/cases/{id}/{step}") }
+  _ = send(supply, "POST", "/cases/{id}/stop-orders")
+
+  // Once the survivor is no longer a refill, each line has a gap for each of its devices.
+  survivor = json.object()
+    .put("name", "S")
+    .put("category", "all")
+    .put("price", 1)
+    .put("cost", 1)
+    .put("needs", ids("need", 20))
+    .put("refill_for", List<Text>())
+  _ = send(steward, "PUT", "/products/survivor", survivor.finish())
+  gaps = get(planner, "/cases/{id}/findings").at("refill_gaps").items().count()
+  expect_that(gaps == lines.size * 20, "there are 100,000 gaps")
+  _ = send(supply, "POST", "/cases/{id}/sell-down", `{"accept_refill_gaps":true}`)
+  _ = exec.stop(server, :kill, 0s)
+  server = start()
   removed = send(supply, "POST", "/cases/{id}/remove", `{"write_off_stock":true}`)
   expect_that(removed.at("stage").text() == "removed", "the case is finished")
   expect_that(exec.stop(server, :term, 10s) is :exited(0), "the server stops cleanly")
