@@ -70,14 +70,24 @@ spec fn may_have_sold_today(state: State, store: Str, device: Str, today: Date) 
     and not (listing.last_sold is some(last_sold) and last_sold < today)
 }
 
-pub fn gaps(state: State, id: Str, lines: [Line], today: Date) -> List<RefillGap> {
-  claim every gap: RefillGap { result.has(gap) == gap.is_left_by(state, id, lines, today) }
+// Leaves out the gaps that are `accepted`, without the search that it would take to find them.
+pub fn gaps(
+  state: State,
+  id: Str,
+  lines: [Line],
+  today: Date,
+  accepted: AcceptedGaps = Map(),
+) -> List<RefillGap> {
+  claim every gap: RefillGap {
+    result.has(gap) == (gap.is_left_by(state, id, lines, today) and not gap.is_in(accepted))
+  }
 
   // Whoever has just bought a device can still buy a refill, or else there's a gap to accept.
   claim every store: Text, refill: Text, device: Text {
     if has_line(lines, store, refill)
         and is_refill_for(state, refill, device)
-        and may_have_sold_today(state, store, device, today) {
+        and may_have_sold_today(state, store, device, today)
+        and not is_accepted(accepted, store, refill, device) {
       keeps_a_refill(state, id, store, device) or any gap in result {
         (gap.store, gap.refill, gap.device) == (store, refill, device)
       }
@@ -89,7 +99,9 @@ pub fn gaps(state: State, id: Str, lines: [Line], today: Date) -> List<RefillGap
   for (store, device), refills in by_device {
     invariant every gap: RefillGap {
       found.has(gap)
-        == (gap.is_left_by(state, id, lines, today) and not _rest.has((gap.store, gap.device)))
+        == (gap.is_left_by(state, id, lines, today)
+          and not gap.is_in(accepted)
+          and not _rest.has((gap.store, gap.device)))
     }
 
     invariant every key, _ in by_device {
@@ -98,7 +110,7 @@ pub fn gaps(state: State, id: Str, lines: [Line], today: Date) -> List<RefillGap
       }
     }
 
-    found.append(gaps_for_device(state, id, store, device, refills, today, edit finder))
+    found.append(gaps_for_device(state, id, store, device, refills, today, accepted, edit finder))
   }
 
   prove every store: Text, refill: Text, device: Text, needed_until: Date {
@@ -106,7 +118,8 @@ pub fn gaps(state: State, id: Str, lines: [Line], today: Date) -> List<RefillGap
         and is_refill_for(state, refill, device)
         and is_last_day(state, store, device, today, needed_until)
         and today <= needed_until
-        and not keeps_a_refill(state, id, store, device) {
+        and not keeps_a_refill(state, id, store, device)
+        and not is_accepted(accepted, store, refill, device) {
       found.has(RefillGap { store, refill, device, needed_until })
     }
   }
@@ -115,8 +128,12 @@ pub fn gaps(state: State, id: Str, lines: [Line], today: Date) -> List<RefillGap
 }
 
 // A later `needed_until` doesn't make a gap new.
-pub fn RefillGap.is_in(self, accepted: AcceptedGaps) -> Bool {
+pub spec fn RefillGap.is_in(self, accepted: AcceptedGaps) -> Bool {
   accepted.get((@store, @refill)) is some(devices) and devices.has(@device)
+}
+
+fn is_accepted(accepted: AcceptedGaps, store: Str, refill: Str, device: Str) -> Bool {
+  accepted.get((store, refill)) is some(devices) and devices.has(device)
 }
 
 pub fn accept(edit accepted: AcceptedGaps, gaps: [RefillGap]) {
@@ -147,7 +164,7 @@ pub fn new_gaps(state: State, id: Str, case: Case, today: Date) -> List<RefillGa
         and not gap.is_in(case.accepted_gaps))
   }
 
-  gaps(state, id, case.proposal.lines, today).filter(gap => not gap.is_in(case.accepted_gaps))
+  gaps(state, id, case.proposal.lines, today, case.accepted_gaps)
 }
 
 fn gaps_for_device(
@@ -157,12 +174,14 @@ fn gaps_for_device(
   device: Str,
   refills: [Text],
   today: Date,
+  accepted: AcceptedGaps,
   edit finder: Finder,
 ) -> List<RefillGap> {
   claim every gap: RefillGap {
     result.has(gap)
       == ((gap.store, gap.device) == (store, device)
         and refills.has(gap.refill)
+        and not gap.is_in(accepted)
         and gap.is_unmet(state, id, today))
   }
 
@@ -171,8 +190,14 @@ fn gaps_for_device(
   }
 
   needed_until = refills_needed_until(state, store, device, today) else return []
-  if today > needed_until or has_other_refill(state, id, store, device, edit finder) { return [] }
-  refills.map(refill => RefillGap { store, refill, device, needed_until })
+  open = refills.filter(refill => not is_accepted(accepted, store, refill, device))
+  if today > needed_until
+      or open.is_empty()
+      or has_other_refill(state, id, store, device, edit finder) {
+    return []
+  }
+
+  open.map(refill => RefillGap { store, refill, device, needed_until })
 }
 
 // Each store and device that these lines have a refill for, and that still needs one.

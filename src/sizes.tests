@@ -47,6 +47,13 @@ fn chain(needs: [Code] = [], devices: [Code] = []) -> State {
   state
 }
 
+fn enlarge_stores(edit state: State) {
+  for id in ids("filler", 1_000) {
+    state.products.put(id, Product { name: "P", category: "all", price: 1, cost: 1, needs: Set() })
+    for store in state.stores.all().keys() { sell(edit state, store, id) }
+  }
+}
+
 fn drop_everywhere(edit state: State, products: [Code] = ["dropped"]) -> Text {
   lines =
     state.stores.all().keys().flat_map(store => products.map(product => Line { store, product }))
@@ -96,17 +103,7 @@ test "no search goes through the catalog once for each store" {
   var dropped: List<Code> = ["dropped"]
   match situation {
     :alone => {}
-    :in_large_stores => for id in ids("filler", 1_000) {
-      state.products.put(id, Product {
-        name: "P",
-        category: "all",
-        price: 1,
-        cost: 1,
-        needs: Set(),
-      })
-
-      for store in state.stores.all().keys() { sell(edit state, store, id) }
-    }
+    :in_large_stores => enlarge_stores(edit state)
     :leaving_nothing => dropped.push("survivor")
     :beside_a_rival => _ = drop_everywhere(edit state, ["survivor"])
   }
@@ -124,4 +121,17 @@ test "no search goes through the catalog once for each store" {
   expect within_cpu(100ms, () => reliance.is_free_of_approved_rivals(state, id, lines))
   expect within_cpu(100ms, () => estimates.for_case(state, id, case, now)).totals.lost_units
     == lines.size
+}
+
+// That search is slow if large stores keep no refill, and each step and its rule would repeat it.
+test "no refill is searched for once its gap has been accepted" {
+  set_time_limit(120s)
+  var state = chain(devices: ["device"])
+  enlarge_stores(edit state)
+  id = drop_everywhere(edit state, ["dropped", "survivor"])
+  var case = state.cases.get(id) else panic("it was proposed")
+  today = time.date(Moment.epoch())
+  refills.accept(edit case.accepted_gaps, refills.gaps(state, id, case.proposal.lines, today))
+  expect case.accepted_gaps.size == 400
+  expect within_cpu(20ms, () => refills.new_gaps(state, id, case, today)).is_empty()
 }
