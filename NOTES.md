@@ -1,23 +1,7 @@
 # Notes
 
 ## Open questions about the spec
-1. **What does a shopper do when their alternative is leaving too?** They follow that product's
-   shares in turn, never back to a product that they've tried, and give up after three alternatives.
-   The number three is our guess.
-2. **What happens to two proposals that each rely on the other's product?** Both are flagged, and
-   the first to win all of its approvals goes ahead. The other loses the approvals that it had, and
-   can't be approved until the first is finished or withdrawn. To drop both products at once,
-   propose them in one case.
-3. **Does a refill that's still needed stop a case?** The spec only says that it's found. A manager
-   can approve such a case, but has to say that they accept it. So if two cases only count on each
-   other's refill, the second loses its approvals but needn't wait: each manager accepts the gap.
-4. **Should a finding that appears after an approval undo it?** Only an essential gap or a new refill gap
-   stops an approved case. New shares, or a third case's approval, can make two approved cases rely on
-   each other. Findings show that, and the cases may go on. In review,
-   approvals that came before a catalog change stand too. The alternative is to ask the managers again.
-5. **Is a ring of three or more proposals a conflict?** Each shows only under `relies_on`, and the last
-   one may be held up once the others are approved. Three that share an essential need or a device's
-   refills aren't linked until one is approved. The alternative is to flag them all from the start.
+None.
 
 ## Rules that must always hold
 1. No approval leaves a store without a product for an essential need, counting all the removals
@@ -39,6 +23,8 @@
 Estimates
 - Demand is in whole units a year. At each try, a product's shoppers are divided by largest remainder.
   In a tie, the spare unit goes to those who give up, or else to the share that was given first.
+- A shopper whose alternative is leaving too follows that product's shares in turn, never back to a
+  product that they've tried, and gives up after three alternatives.
 - A share for a product that the store has never listed is lost. Shares are the same in every store.
 - A product that another case has only proposed still gains demand, and shows under `relies_on`.
 - While a case is in review, a line's demand includes what approved, unfinished cases send to its
@@ -53,6 +39,11 @@ Findings
 - A case relies on another if its shoppers might try that one's product, however small the share. Two
   cases in review also conflict if together they have all of a store's products for an essential need,
   or all of its refills for a recently sold device. The link then names the `need` or the `device`.
+- A ring of three or more proposals isn't a conflict from the start. Each shows only under `relies_on`,
+  and the last may be held up once the others are approved. Three that share an essential need or a
+  device's refills aren't linked until one is approved.
+- Two approved cases can come to rely on each other, by new shares or a third case's approval. They
+  show a conflict, and both may go on.
 - Nothing relies on a finished case, so it has no conflicts.
 - A refill is still needed if the store sold its device within the device's `refill_days` (365 unless
   given), and no other refill for that device would stay in the store. Dates are in UTC.
@@ -69,6 +60,12 @@ Cases
   were when it was proposed. One manager gives all of theirs at once, and any of them can reject it.
 - Every approval, and not just the last, is refused while the case has an essential gap or a conflict
   with an approved case.
+- Of two rivals, the first to win all of its approvals goes ahead. The other loses the approvals that it
+  had, and can't be approved until the first is finished or withdrawn. To drop both products at once,
+  propose them in one case.
+- A needed refill doesn't block a case, but each manager who approves it has to accept the gap. So if two
+  cases only count on each other's refill, the second loses its approvals but needn't wait.
+- In review, approvals that came before a catalog change stand.
 - Nobody proposes, reviews or carries out a case in two roles, even if their approval was reset. Its
   author or an admin can still withdraw it. An approval stands if its manager changes job or leaves.
 - Each step after approval is refused if catalog changes have since opened an essential gap.
@@ -89,8 +86,7 @@ Data and people
   date replaces it, and a date later than tomorrow is refused.
 - A PUT that leaves out `refill_for` or `refill_days` keeps the product's earlier value, and a new
   product gets no devices and 365 days. An empty `refill_for` clears it. Neither may be null.
-- Each person has one job. The admin chooses their first password, so they should change it. A
-  forgotten password takes a new account.
+- Each person has one job. A forgotten password takes a new account.
 - Limits: 5,000 lines in a case or listings in a request; 20 alternatives, needs or devices for a
   product; 1,000,000 units of demand or stock; prices up to 100,000.00; 3,650 days; 500 areas; 2,000
   bytes in a comment; four decimal places in a share.

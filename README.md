@@ -4,7 +4,7 @@ An HTTP service that reviews proposals to stop selling products in particular st
 lost sales, the survivors' extra demand and leftover stock, and finds essential needs, refills and
 other proposals that stand in the way. Category, supply and regional managers review a case in
 parallel, and an approved case goes on to stopping orders, selling down and removal. NOTES.md has the
-open questions and the finer rules.
+finer rules.
 
 ## Running it
 
@@ -12,9 +12,16 @@ open questions and the finer rules.
     ADMIN_NAME=admin ADMIN_PASSWORD='a long password' tmp/main
 
 It listens on 127.0.0.1:8080 (`HOST` and `PORT`), and saves its data in data/ (`DATA`). The data is
-also kept in memory, where a million listings took about 60 MB. Other writes wait for an approval, which
-usually takes up to 0.2 s at 5,000 lines. It can take seconds, and is refused after 15, if thousands of
-large stores would keep none of the catalog's thousands of products for a need.
+also kept in memory, where a million listings took about 60 MB. Other writes wait for an approval or a
+later step, which usually takes up to 0.2 s at 5,000 lines, or 1 s if it accepts 100,000 refill gaps. It
+can take seconds, and is refused after 15, if thousands of large stores would keep none of the catalog's
+thousands of products for a need or a device.
+
+The admin is trusted, since they choose each person's first password. They can sign in as anyone who
+hasn't changed it, and can make an account for every job. So an admin alone could edit the catalog,
+propose a case, give all of its approvals, accept its refill gaps and remove its products, and the
+history would show those accounts. The rules about authors and roles keep accounts apart, not people.
+Everyone should change their first password, by `POST /password`.
 
 This takes one case from its proposal to its removal:
 
@@ -62,7 +69,7 @@ a `message`, and the ids that it's about. A write may carry an `Idempotency-Key`
 | `PUT /people/:id/job`, `DELETE /people/:id` | admin | `role`, `areas?`; disables the account |
 | `PUT /stores/:id` | steward | `name`, `region` |
 | `PUT /needs/:id` | steward | `name`, `is_essential` |
-| `PUT /products/:id` | steward | `name`, `category`, `price`, `cost`, `needs`, `refill_for?` (devices), `refill_days?` (of a device) |
+| `PUT /products/:id` | steward | `name`, `category`, `price`, `cost`, `needs`, `refill_for?` (devices), `refill_days?` (of a device); those two are kept if left out |
 | `PUT /products/:id/shares` | steward | `shares`, by alternative, which add up to at most 1 |
 | `POST /stores/:id/listings` | steward | `listings`, by product: `yearly_units`, `stock`, `last_sold?` |
 | `POST /cases` | planner | `title`, `sell_down_days`, `lines` (`store`, `product`) |
@@ -85,6 +92,8 @@ a `message`, and the ids that it's about. A write may carry an `Idempotency-Key`
   store, which no approved case is taking away.
 - A case isn't approved while it and an approved, unfinished case each have shoppers who might try the
   other's product.
+- No case is approved, stops orders, begins selling down or is removed while it has a refill gap that
+  isn't recorded as accepted.
 - No case goes through its stages out of order, and a closed one never changes.
 
 **Proved of the functions that the routes call.** Passing them the right case and date, and sending
@@ -95,6 +104,11 @@ their answers as JSON and in pages, is only tested.
   products for an essential need, or all of its refills for a recently sold device.
 - No single approval is taken while the case has an approved rival, or would drop a refill that's
   still needed without that manager accepting it.
+- The check that the three later steps share records no gap as accepted unless it's asked to. That
+  just the gaps of that moment are recorded, there and at the last approval, is only tested.
+- If a store sells a device and has no date to show that its last sale was before today, a case that
+  takes its last refill has a gap. A device never counts as its own refill.
+- Saving a product changes no other, and keeps its refill links and period unless the request has them.
 - Findings have every essential gap, refill gap, conflict and linked case, and no others. Which product,
   need or device is shown for a link is only tested.
 - An estimate has one line for each store and product that was asked for, in order. In each, demand
@@ -110,17 +124,18 @@ their answers as JSON and in pages, is only tested.
 All of those take a listing's status as saying which case is dropping it.
 
 **Checked on every write,** which is refused if it fails: a listing's status agrees with the stage of
-the case that has it, only an admin gives out jobs, only a steward edits stores, needs, products and
-shares, and nothing in the catalog is deleted.
+the case that has it, only one of a case's managers records a gap as accepted, only an admin gives out
+jobs, only a steward edits stores, needs, products and shares, and nothing in the catalog is deleted.
 
-**Only tested:** that a valid request is accepted; the checks on the steps after approval, and writing
-off stock; that nobody acts in two roles, and the other rules about roles; approvals that race, and
-crashes and disk faults during one.
+**Only tested:** that a valid request is accepted; the check of essential needs on the steps after
+approval, the order of refusals, the history, and writing off stock; refusing a product as its own
+refill; that nobody acts in two roles, and the other rules about roles; approvals, steps and product
+updates that race, and crashes and disk faults during an approval.
 - Generated walks (src/walks.tests) take the real server from proposals to removals, among catalog
-  changes, job changes and power failures. They compare its refusals, reviews, findings and estimates
-  with a plain model, on two stores and six products.
+  changes, job changes and power failures. They compare its refusals, reviews, refill links, findings and
+  estimates with a plain model, on two stores and six products.
 - src/workflow.tests compares the survivors' gains with a model that follows each shopper's path,
   and checks that approved cases count each unit once between them.
 - src/sizes.tests holds each search to a CPU budget, with 5,000 related products in the catalog.
 - Two searches send generated requests, one from each side of approval, and fail on a 500.
-- test/largest_case.stet takes a case of 5,000 lines through the built server.
+- test/largest_case.stet takes a case of 5,000 lines and 100,000 refill gaps through the built server.
