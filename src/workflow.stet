@@ -413,8 +413,6 @@ fn move_to(edit state: State, id: Str, take case: Case, stage: Stage) {
         and refills.are_all_accepted(old state, id, old case, today) {
       refills.are_all_accepted(state, id, old case, today)
     }
-  } by {
-    refills.stay_accepted(old state, state, id, old case, today)
   }
 
   set_fates(edit state, case.proposal.lines, case.stage.fate(id), stage.fate(id))
