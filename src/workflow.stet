@@ -183,6 +183,9 @@ pub fn approve(edit state: State, tx: Tx, id: Str, comment: Comment, accepts_ref
     reset_approvals(edit state, tx, rivals, id)
     proof refills.stay_accepted(before, state, id, case, today)
     go_ahead(edit state, id, case)
+
+    // Its own products leaving opens no gap that it didn't have.
+    prove state.cases.row(id) is some(saved) and refills.are_all_accepted(state, id, saved, today)
   } else {
     state.cases.put(id, case)
   }
