@@ -18,6 +18,9 @@ None.
 7. No case is approved, or takes a step toward removal, while it has a refill gap that none of its
    managers has accepted.
 8. Saving a product never changes a refill link or period that the request didn't mention.
+9. A product leaves a store only if supply, its category and its region each approved the case while
+   that line was in it, and the line has been in it ever since.
+10. No amendment changes a case's stage, or adds anything to a case that's past review.
 
 ## Other rules
 Estimates
@@ -55,19 +58,23 @@ Findings
   stock.
 
 Cases
-- A product in a store is in one open case at a time. A proposal can't be edited, only withdrawn.
-- A case needs a review for supply, for each product's category and for each store's region, as those
-  were when it was proposed. One manager gives all of theirs at once, and any of them can reject it.
+- A product in a store is in one open case at a time.
+- A case needs a review for supply, and for each line's category and region, as those were when the line
+  joined it. One manager gives all of theirs at once, and any of them can reject it.
+- An approval is for a `revision`, which is 1 if left out. Any but the case's own gets `stale_revision`,
+  straight after `wrong_stage`. A rejection, a withdrawal and the later steps take no revision.
 - Every approval, and not just the last, is refused while the case has an essential gap or a conflict
   with an approved case.
 - Of two rivals, the first to win all of its approvals goes ahead. The other loses the approvals that it
   had, and can't be approved until the first is finished or withdrawn. To drop both products at once,
   propose them in one case.
-- A needed refill doesn't block a case, but each manager who approves it has to accept the gap. So if two
-  cases only count on each other's refill, the second loses its approvals but needn't wait.
+- A needed refill doesn't block a case, but each manager who approves it has to accept the gaps that it
+  has then. So if two cases only count on each other's refill, the second loses its approvals but needn't
+  wait.
 - In review, approvals that came before a catalog change stand.
-- Nobody proposes, reviews or carries out a case in two roles, even if their approval was reset. Its
-  author or an admin can still withdraw it. An approval stands if its manager changes job or leaves.
+- Nobody proposes, amends, reviews or carries out a case in two roles, even if their approval was cleared
+  or dropped. Its author or an admin can still withdraw it. An approval stands if its manager changes job
+  or leaves.
 - Each step after approval is refused if catalog changes have since opened an essential gap.
 - Each is also refused while the case has a refill gap that it hasn't accepted, even one that another
   case's approval opened. That comes after `wrong_stage` and `essential_need`, and before `stock_left`.
@@ -81,12 +88,36 @@ Cases
   wait for the sell-down days to end.
 - Removal is final: new figures don't bring a product back to that store.
 
+Amendments
+- `take_out` means each line that the case had before the amendment and that matches an entry. Those
+  listings go back on sale. Added lines go at the end, and the others keep their order.
+- The author, while a planner, may make any amendment. A manager who may review the case may only take
+  lines out: supply any, and the others those whose category or region in the case is theirs. Anyone else
+  gets `not_allowed`. A manager who has acted in another role gets `two_roles`, whatever they ask for.
+- From approval until removal, lines can only be taken out, and the reviews stay as they are. An empty
+  `add`, or the `sell_down_days` that the case already has, asks for nothing, so it oversteps nothing.
+- Gaps and conflicts never block an amendment, and it accepts no gap.
+- In review, an added line clears supply's approval, and those for the category and region of each line
+  that the case now has in that store. Different days clear supply's. So does an amendment that would
+  leave no review to give. A review that no line needs is dropped, and comes back unapproved.
+- After an amendment in review, the reviews are listed as for a new case: supply's, then in the lines' order.
+- Lines that were saved before amendments existed take the category and region that they have at their
+  case's first amendment. Past review, that only decides who may take them out: the approvals that the case
+  won, for the areas that it had when it was proposed, still let it go on.
+- The refusals come in this order: who, `wrong_stage`, `not_in_case`, `repeated_line`, `not_listed` or
+  `in_another_case` for the first line that has either, `no_lines` or `too_many_lines`, and `no_change`.
+  Adding a line that the same amendment takes out is `repeated_line`. No field may be null.
+- A case starts at revision 1, and each amendment adds 1. Every revision can be read, even once the case
+  is closed.
+- A page of line estimates starts at a position in the case's present lines. So start again if the
+  revision has changed between pages.
+
 Data and people
 - Nothing in the catalog is deleted. Figures that leave out `last_sold` keep the earlier date, an older
   date replaces it, and a date later than tomorrow is refused.
 - A PUT that leaves out `refill_for` or `refill_days` keeps the product's earlier value, and a new
   product gets no devices and 365 days. An empty `refill_for` clears it. Neither may be null.
 - Each person has one job. A forgotten password takes a new account.
-- Limits: 5,000 lines in a case or listings in a request; 20 alternatives, needs or devices for a
-  product; 1,000,000 units of demand or stock; prices up to 100,000.00; 3,650 days; 500 areas; 2,000
-  bytes in a comment; four decimal places in a share.
+- Limits: 5,000 lines in a case, entries in `add` or `take_out`, or listings in a request; 20
+  alternatives, needs or devices for a product; 1,000,000 units of demand or stock; prices up to
+  100,000.00; 3,650 days; 500 areas; 2,000 bytes in a comment; four decimal places in a share.
