@@ -60,6 +60,7 @@ fn view(state: State, id: Str) -> CaseView {
     written_off_units,
     cleared_approvals: _,
     accepted_gaps: _,
+    line_areas: _,
   } = error.found(state.cases.get(id))
 
   Proposal { title, lines, sell_down_days } = proposal

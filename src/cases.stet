@@ -78,6 +78,18 @@ pub fn Stage.fate(self, id: Str) -> Fate {
 pub data Review { role: Role, area: Text? = none, approved_by: Text? = none }
 pub Review is Json
 
+// The category of a line's product, and the region of its store.
+pub data LineAreas { category: Code, region: Code }
+
+// The reviews that a line needs, before anyone has given them.
+pub fn LineAreas.reviews(self) -> [Review; 3] {
+  [
+    Review { role: :supply_manager },
+    Review { role: :category_manager, area: @category },
+    Review { role: :regional_manager, area: @region },
+  ]
+}
+
 pub type Action =
   | proposed
   | accepted_refill_gaps
@@ -109,6 +121,8 @@ pub data Case {
   written_off_units: Int = 0,
   cleared_approvals: Set<Review> = Set(),  // those that a rival's approval has reset
   accepted_gaps: AcceptedGaps = Map(),
+  // As they were when each line joined. An older case has none until its first amendment.
+  line_areas: Map<Line, LineAreas> = Map(),
 }
 
 pub fn Case.has_every_approval(self) -> Bool {

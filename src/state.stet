@@ -3,7 +3,7 @@ import time
 import server/saved_state { Tx }
 import server/store
 import ./access
-import ./cases { Case, Line, may_follow, Review }
+import ./cases { Case, Line, LineAreas, may_follow, Review }
 import ./catalog { Fate, Listing, Need, Price, Product, Shares, Store }
 import ./essentials
 import ./people { Job }
@@ -77,6 +77,11 @@ pub fn State.price_of(self, id: Str) -> Price {
 // For a line of a case, which can only name a listing that exists.
 pub fn State.listing(self, line: Line) -> Listing {
   @listings.get(line.key()) else panic("a listing is never deleted")
+}
+
+pub fn State.areas_today(self, line: Line) -> LineAreas? {
+  category = try @products.read(line.product, product => product.category)
+  LineAreas { category, region: try @stores.read(line.store, place => place.region) }
 }
 
 pub fn State.is_essential(self, need: Str) -> Bool { @needs.get(need)?.is_essential == true }
@@ -227,6 +232,7 @@ pub fn is_step(earlier: Case?, later: Case?) -> Bool {
   was = earlier else return case.stage is :in_review
   was.proposal == case.proposal
     and was.author == case.author
+    and was.line_areas == case.line_areas
     and (may_follow(was.stage, case.stage)
       or (was.stage is :in_review and case.stage is :in_review))
 }
@@ -238,6 +244,7 @@ pub fn State.asks_every_manager(self, case: Case) -> Bool {
       and asked.has(Review { role: :category_manager, area: category })
       and @stores.get(line.store) is some(place)
       and asked.has(Review { role: :regional_manager, area: place.region })
+      and case.line_areas.get(line) == LineAreas { category, region: place.region }
   })
 }
 

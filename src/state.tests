@@ -71,7 +71,7 @@ test "a review can't be dropped from a case, or handed to another manager" {
   expect broken.contains("own manager")
 }
 
-test "a new case has to ask for each of its reviews" {
+test "a new case has to ask for each of its reviews, and record its lines' areas" {
   needed = [
     Review { role: :supply_manager },
     Review { role: :category_manager, area: "drinks" },
@@ -81,14 +81,34 @@ test "a new case has to ask for each of its reviews" {
   left_out = each(0..=needed.size)
   var reviews = copy needed[..]
   if left_out < needed.size { reviews[left_out].area = "elsewhere" }
+  areas = LineAreas { category: each("drinks", "baby"), region: each("north", "south") }
   broken = broken_by("pat", state => {
     stock(edit state, "liquid", :proposed("y"))
     lines: List<Line> = [Line { store: "leeds", product: "liquid" }]
     proposal = Proposal { title: "Drop liquid", lines, sell_down_days: 0 }
-    state.cases.put("y", Case { proposal, author: "pat", stage: :in_review, reviews, history: [] })
+    line_areas = Map.of_pairs([(lines[0], areas)])
+    state.cases.put("y", Case {
+      proposal,
+      author: "pat",
+      stage: :in_review,
+      reviews,
+      history: [],
+      line_areas,
+    })
   })
 
-  expect if left_out < needed.size { broken.contains("asks for a review") } else { broken == "" }
+  is_right = left_out == needed.size and areas == LineAreas { category: "drinks", region: "north" }
+  expect if is_right { broken == "" } else { broken.contains("asks for a review") }
+}
+
+test "a step can't move a line to another area" {
+  broken = broken_by("sue", state => {
+    expect state.cases.update("x", case => {
+      case.line_areas[case.proposal.lines[0]] = LineAreas { category: "drinks", region: "south" }
+    })
+  })
+
+  expect broken.contains("in order")
 }
 
 test "a case can't be approved once the other essential product is leaving" {

@@ -11,6 +11,7 @@ import ./people { Job }
 import ./refills { RefillGap }
 import ./refusals
 import ./reliance
+import ./reviewers
 import ./state { is_step, State }
 
 // Returns the new case's id.
@@ -23,9 +24,18 @@ pub fn propose(edit state: State, edit tx: Tx, proposal: Proposal) -> Text {
   for line in proposal.lines { require_unclaimed(state, line) }
 
   id = tx.new_id()
-  reviews = reviews_needed(state, proposal.lines)
+  line_areas = reviewers.areas_of(state, proposal.lines)
+  reviews = reviewers.needed(line_areas)
   history: List<Event> = [event(tx, :proposed, "")]
-  state.cases.insert(id, Case { proposal, author: tx.user_id, stage: :in_review, reviews, history })
+  state.cases.insert(id, Case {
+    proposal,
+    author: tx.user_id,
+    stage: :in_review,
+    reviews,
+    history,
+    line_areas,
+  })
+
   set_fates(edit state, proposal.lines, :staying, :proposed(id))
   id
 }
@@ -42,35 +52,6 @@ fn require_unclaimed(state: State, line: Line) {
     refusal = error.conflict("another case has this product in this store", code: "in_another_case")
     fail refusals.about(refusal, ids + [("case", other)])
   }
-}
-
-// One review for supply, one for each product's category and one for each store's region.
-spec fn is_needed(state: State, lines: [Line], review: Review) -> Bool {
-  review.approved_by is none and match (review.role, review.area) {
-    (:supply_manager, none) => true
-    (:category_manager, some(area)) => any line in lines {
-      state.products.row(line.product)?.category == area
-    }
-    (:regional_manager, some(area)) => any line in lines {
-      state.stores.row(line.store)?.region == area
-    }
-    else => false
-  }
-}
-
-fn reviews_needed(state: State, lines: [Line]) -> List<Review> {
-  claim every review: Review { result.has(review) == is_needed(state, lines, review) }
-
-  var reviews = Set.of([Review { role: :supply_manager }])
-  for at, line in lines {
-    invariant every review: Review { reviews.has(review) == is_needed(state, lines[..at], review) }
-
-    store = state.stores.get(line.store) else panic("a listing has a store")
-    reviews.add(Review { role: :category_manager, area: state.product(line.product).category })
-    reviews.add(Review { role: :regional_manager, area: store.region })
-  }
-
-  reviews.into_list()
 }
 
 // Gives each of the case's reviews that is this manager's to give. The last one approves the case.

@@ -1,0 +1,35 @@
+// Works out whose reviews a case needs.
+import ./cases { Line, LineAreas, Review }
+import ./state { State }
+
+// Each line's areas, in the lines' order. Those that aren't `known` come from today's catalog.
+pub fn areas_of(
+  state: State,
+  lines: [Line],
+  known: Map<Line, LineAreas> = Map(),
+) -> Map<Line, LineAreas> {
+  var found = Map<Line, LineAreas>()
+  for line in lines {
+    found[line] = known.get(line) else state.areas_today(line) else panic("a line is listed")
+  }
+
+  found
+}
+
+// One review for supply, one for each line's category and one for each line's region.
+spec fn is_needed(line_areas: Map<Line, LineAreas>, review: Review) -> Bool {
+  review.approved_by is none and match (review.role, review.area) {
+    (:supply_manager, none) => true
+    (:category_manager, some(area)) => any _, areas in line_areas { areas.category == area }
+    (:regional_manager, some(area)) => any _, areas in line_areas { areas.region == area }
+    else => false
+  }
+}
+
+pub fn needed(line_areas: Map<Line, LineAreas>) -> List<Review> {
+  claim every review: Review { result.has(review) == is_needed(line_areas, review) }
+
+  var reviews = Set.of([Review { role: :supply_manager }])
+  for _, areas in line_areas { reviews.extend(areas.reviews()) }
+  reviews.into_list()
+}
