@@ -4,7 +4,7 @@ import json { Json }
 import time
 import server/http { Request, Response, SignedIn }
 import server/verbs { Verbs }
-import ./cases { Case, Comment, Event, Line, Proposal, Review, Stage }
+import ./cases { Case, Comment, Event, Line, Proposal, Review, Revision, Stage }
 import ./catalog { Days }
 import ./essentials { StoreNeed }
 import ./estimates { Estimate, LineEstimate }
@@ -17,6 +17,7 @@ import ./workflow
 pub fn add_routes(edit router: http.Router<Text>) {
   router.read("GET /cases", list)
   router.read("GET /cases/:id", show)
+  router.read("GET /cases/:id/revisions/:n", show_revision)
 
   // The largest cases take seconds to assess, and longer if thousands of their products would send
   // shoppers to each other.
@@ -43,6 +44,7 @@ data CaseView is Json {
   title: Text,
   author: Text,
   stage: Stage,
+  revision: Int,
   sell_down_days: Days,
   lines: List<Line>,
   reviews: List<Review>,
@@ -58,13 +60,25 @@ fn view(state: State, id: Str) -> CaseView {
     reviews,
     history,
     written_off_units,
+    revision,
     cleared_approvals: _,
     accepted_gaps: _,
     line_areas: _,
   } = error.found(state.cases.get(id))
 
   Proposal { title, lines, sell_down_days } = proposal
-  CaseView { id, title, author, stage, sell_down_days, lines, reviews, history, written_off_units }
+  CaseView {
+    id,
+    title,
+    author,
+    stage,
+    revision,
+    sell_down_days,
+    lines,
+    reviews,
+    history,
+    written_off_units,
+  }
 }
 
 fn propose(caller: SignedIn<Text>, request: Request, proposal: Proposal) -> Response {
@@ -91,6 +105,13 @@ fn list(_: SignedIn<Text>, request: Request, wanted: Wanted) -> Page<Summary> {
 
 fn show(_: SignedIn<Text>, request: Request, id: Str) -> CaseView {
   database.read(request, state => view(state, id))
+}
+
+fn show_revision(_: SignedIn<Text>, request: Request, id: Str, n: Int) -> Revision {
+  database.read(request, state => {
+    case = error.found(state.cases.get(id))
+    error.found(if n == case.revision { case.proposal.as_revision() } else { none })
+  })
 }
 
 // A case that was called off has given its listings back, so there's nothing left to assess.
@@ -152,12 +173,11 @@ fn list_line_estimates(
 
 data Remark is Json { comment: Comment = "" }
 
-// The body of an approval, or of a step after it.
-data GoAhead is Json { comment: Comment = "", accept_refill_gaps: Bool = false }
+data Approval is Json { comment: Comment = "", accept_refill_gaps: Bool = false, revision: Int = 1 }
 
-fn approve(caller: SignedIn<Text>, request: Request, id: Str, body: GoAhead) -> Response {
+fn approve(caller: SignedIn<Text>, request: Request, id: Str, body: Approval) -> Response {
   database.write(request, caller, (state, tx) => {
-    workflow.approve(edit state, tx, id, body.comment, body.accept_refill_gaps)
+    workflow.approve(edit state, tx, id, body.revision, body.comment, body.accept_refill_gaps)
     http.json_of(200, view(state, id))
   })
 }
@@ -175,6 +195,9 @@ fn withdraw(caller: SignedIn<Text>, request: Request, id: Str, remark: Remark) -
     http.json_of(200, view(state, id))
   })
 }
+
+// The body of a step after approval.
+data GoAhead is Json { comment: Comment = "", accept_refill_gaps: Bool = false }
 
 fn stop_orders(caller: SignedIn<Text>, request: Request, id: Str, body: GoAhead) -> Response {
   database.write(request, caller, (state, tx) => {

@@ -109,6 +109,15 @@ pub Event is Json
 pub data Proposal { title: Name, lines: Lines, sell_down_days: Days }
 pub Proposal is Json
 
+// What one revision did to a case's lines, each list in the case's order, and the days that it
+// left.
+pub data Revision { added: List<Line>, taken_out: List<Line>, sell_down_days: Days }
+pub Revision is Json
+
+pub fn Proposal.as_revision(self) -> Revision {
+  Revision { added: @lines, taken_out: [], sell_down_days: @sell_down_days }
+}
+
 // By store and refill, the devices that a case's managers have agreed to leave without a refill.
 pub type AcceptedGaps = Map<(Text, Text), Set<Text>>
 
@@ -123,6 +132,7 @@ pub data Case {
   accepted_gaps: AcceptedGaps = Map(),
   // As they were when each line joined. An older case has none until its first amendment.
   line_areas: Map<Line, LineAreas> = Map(),
+  revision: Int = 1,
 }
 
 pub fn Case.has_every_approval(self) -> Bool {

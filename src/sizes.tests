@@ -74,7 +74,7 @@ test "a product can be dropped from every store, though thousands of others meet
   id = drop_everywhere(edit state)
   reviews = within_cpu(2s, () => {
     var draft = copy state
-    workflow.approve(edit draft, saved_state.fake_tx("supply", Moment.epoch()), id, "", false)
+    workflow.approve(edit draft, saved_state.fake_tx("supply", Moment.epoch()), id, 1, "", false)
     error.found(draft.cases.get(id)).reviews
   })
 

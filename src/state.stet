@@ -233,6 +233,7 @@ pub fn is_step(earlier: Case?, later: Case?) -> Bool {
   was.proposal == case.proposal
     and was.author == case.author
     and was.line_areas == case.line_areas
+    and was.revision == case.revision
     and (may_follow(was.stage, case.stage)
       or (was.stage is :in_review and case.stage is :in_review))
 }

@@ -55,7 +55,14 @@ fn require_unclaimed(state: State, line: Line) {
 }
 
 // Gives each of the case's reviews that is this manager's to give. The last one approves the case.
-pub fn approve(edit state: State, tx: Tx, id: Str, comment: Comment, accepts_refill_gaps: Bool) {
+pub fn approve(
+  edit state: State,
+  tx: Tx,
+  id: Str,
+  revision: Int,
+  comment: Comment,
+  accepts_refill_gaps: Bool,
+) {
   claim if succeeds {
     every store: Text, need: Text {
       if essentials.is_essential(old state, need) and essentials.is_met(old state, store, need) {
@@ -67,6 +74,9 @@ pub fn approve(edit state: State, tx: Tx, id: Str, comment: Comment, accepts_ref
   claim if succeeds and state.cases.row(id) is some(saved) and saved.stage is not :in_review {
     every review in saved.reviews { review.approved_by is not none }
   }
+
+  // A manager only approves the revision that they named.
+  claim if succeeds { (old state).cases.row(id)?.revision == revision }
 
   // No manager's approval is taken while the case and an approved one rely on each other.
   claim if succeeds {
@@ -140,6 +150,10 @@ pub fn approve(edit state: State, tx: Tx, id: Str, comment: Comment, accepts_ref
   var case = error.found(state.cases.get(id))
   job = access.reviewer_of(state, tx, case)
   require_next(case, :approved)
+  if revision != case.revision {
+    fail error.conflict("the case is at revision {case.revision}", code: "stale_revision")
+  }
+
   if not case.reviews.any(review => is_owed(job, review)) {
     fail error.conflict("your part of this case is already approved", code: "already_approved")
   }

@@ -147,7 +147,7 @@ fn take_step(edit state: State, edit model: Model, step: Step) {
         expect change(
           edit state,
           manager,
-          (draft, tx) => approve(edit draft, tx, case.id, "", false),
+          (draft, tx) => approve(edit draft, tx, case.id, 1, "", false),
         ) == expected
       }
 
