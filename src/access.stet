@@ -43,6 +43,12 @@ pub fn reviewer_of(state: State, tx: Tx, case: Case) -> Job {
   job
 }
 
+pub fn require_may_amend(state: State, tx: Tx, case: Case) {
+  if tx.user_id != case.author or state.jobs.get(tx.user_id)?.role != :planner {
+    fail error.forbidden("you may not make this amendment", code: "not_allowed")
+  }
+}
+
 // Jobs change, so the caller may have proposed the case, or approved it in another role, and then
 // it needs someone else.
 pub fn require_no_other_role(tx: Tx, case: Case, role: Role) {

@@ -2,7 +2,10 @@
 import server/scenarios
 import ./main
 import ./scenes { is_refused, server_settings }
-import ./teashops { approve, approve_by, open_shops, reviews, revision, Shops }
+import ./teashops {
+  add, amend, approve, approve_by, exchange, lines, open_shops, reviews, revision, Shops,
+  sixty_days, take_out,
+}
 
 with scenarios
 
@@ -34,5 +37,63 @@ test "an approval of another revision is refused, straight after a wrong stage" 
     approve_by([shops.supply, shops.drinks], case)
     expect is_refused(approve(shops.north, case, stale), 409, "wrong_stage")
     expect shops.supply.post("{case}/stop-orders", `{"revision":1}`).status() == 400
+  })
+}
+
+test "taking out the store that has a gap lets the rest of the case go ahead" {
+  with_shops(shops => {
+    case = shops.propose("leeds/green york/green bath/green")
+    expect shops.north.get("{case}/findings").int_at("essential_gaps.size") == 1
+    amended = amend(shops.planner, case, `{"take_out":[{"store":"york"}],"comment":"No mint"}`)
+    expect amended.int_at("revision") == 2 and amended.int_at("history.1.revision") == 2
+    expect ["action", "comment"].map(it => amended.text_at("history.1.{it}"))
+      == ["amended", "No mint"]
+    expect not amended.json_at("history.0").contains("revision")
+
+    expect shops.north.get("{case}/findings").json_at("essential_gaps") == "[]"
+    estimate = shops.north.get("{case}/estimate")
+    expect ["demand", "transferred", "lost"].map(it => estimate.int_at("totals.{it}_units"))
+      == [2_000, 1_200, 800]
+    _ = shops.propose("york/green")
+
+    expect is_refused(shops.supply.post("{case}/approve", `{}`), 409, "stale_revision")
+    approve_by([shops.supply, shops.drinks, shops.north, shops.south], case, 2)
+    expect shops.north.get(case).text_at("stage") == "approved"
+    expect shops.north.get("{case}/revisions/1").body
+      == revision("leeds/green york/green bath/green", "", 30)
+    expect shops.north.get("{case}/revisions/2").body == revision("", "york/green", 30)
+    expect shops.north.get("{case}/revisions/3").status() == 404
+  })
+}
+
+test "an added line clears the approvals of every line in its store" {
+  with_shops(shops => {
+    case = shops.propose("leeds/green bath/scone")
+    approve_by([shops.supply, shops.drinks, shops.bakery, shops.south], case)
+    expect reviews(add(shops.planner, case, "york/scone")) == "supply drinks+ north bakery south+"
+    amended = add(shops.planner, case, "leeds/scone")
+    expect reviews(amended) == "supply drinks north bakery south+"
+    expect amended.json_at("lines") == lines("leeds/green bath/scone york/scone leeds/scone")
+  })
+}
+
+test "a refused amendment changes nothing" {
+  with_shops(shops => {
+    (case, pat) = (shops.propose("leeds/green"), shops.planner)
+    _ = shops.propose("leeds/scone")
+    before = pat.get(case).body
+    expect is_refused(take_out(pat, case, "bath/"), 422, "not_in_case")
+    expect is_refused(add(pat, case, "leeds/green"), 422, "repeated_line")
+    expect is_refused(add(pat, case, "york/mint"), 422, "not_listed")
+    expect is_refused(add(pat, case, "bath/green leeds/scone"), 409, "in_another_case")
+    expect is_refused(take_out(pat, case, "/green"), 422, "no_lines")
+    expect is_refused(amend(pat, case, `{"sell_down_days":30}`), 422, "no_change")
+    expect is_refused(amend(pat, case, `{"comment":"Hello"}`), 422, "no_change")
+    for other in [scenes.hire(shops.admin, "pia", `{"role":"planner"}`), shops.admin] {
+      expect is_refused(amend(other, case, sixty_days), 403, "not_allowed")
+    }
+
+    expect pat.get(case).body == before and pat.get("{case}/revisions/2").status() == 404
+    expect reviews(exchange(pat, case, "/green", "bath/green")) == "supply drinks south"
   })
 }

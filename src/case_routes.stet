@@ -4,6 +4,7 @@ import json { Json }
 import time
 import server/http { Request, Response, SignedIn }
 import server/verbs { Verbs }
+import ./amendments { Amendment }
 import ./cases { Case, Comment, Event, Line, Proposal, Review, Revision, Stage }
 import ./catalog { Days }
 import ./essentials { StoreNeed }
@@ -36,6 +37,11 @@ pub fn add_routes(edit router: http.Router<Text>) {
     group.write("POST /cases/:id/stop-orders", stop_orders)
     group.write("POST /cases/:id/sell-down", begin_sell_down)
     group.write("POST /cases/:id/remove", remove)
+  })
+
+  // An amendment can list twice as many lines as a proposal.
+  router.with(http.Options { max_body: 4_000_000, cpu: 15s }, group => {
+    group.write("POST /cases/:id/amend", amend)
   })
 }
 
@@ -88,6 +94,13 @@ fn propose(caller: SignedIn<Text>, request: Request, proposal: Proposal) -> Resp
   })
 }
 
+fn amend(caller: SignedIn<Text>, request: Request, id: Str, amendment: Amendment) -> Response {
+  database.write(request, caller, (state, tx) => {
+    workflow.amend(edit state, tx, id, amendment)
+    http.json_of(200, view(state, id))
+  })
+}
+
 data Wanted is http.Query { stage: Stage? = none, from: Text = "", limit: PageSize = 100 }
 data Summary is Json { id: Text, title: Text, author: Text, stage: Stage }
 
@@ -110,7 +123,8 @@ fn show(_: SignedIn<Text>, request: Request, id: Str) -> CaseView {
 fn show_revision(_: SignedIn<Text>, request: Request, id: Str, n: Int) -> Revision {
   database.read(request, state => {
     case = error.found(state.cases.get(id))
-    error.found(if n == case.revision { case.proposal.as_revision() } else { none })
+    if n == 1 and case.revision == 1 { return case.proposal.as_revision() }
+    error.found(state.revisions.get((id, n)))
   })
 }
 
@@ -152,7 +166,7 @@ fn show_estimate(_: SignedIn<Text>, request: Request, id: Str) -> Estimate {
   database.read(request, state => estimates.for_case(state, id, case_to_assess(state, id), now))
 }
 
-// `from` is a position in the case's lines, which never change.
+// `from` is a position in the lines of the case's present revision.
 data WantedLines is http.Query { from: Size = 0, limit: PageSize = 100 }
 
 fn list_line_estimates(

@@ -25,7 +25,9 @@ pub fn products_by_store(lines: [Line]) -> Map<Text, List<Text>> {
   found
 }
 
-pub type Lines = List<Line> where 1 <= it.size <= 5_000, "must have 1 to 5,000 lines"
+pub const max_lines = 5_000
+
+pub type Lines = List<Line> where 1 <= it.size <= max_lines, "must have 1 to 5,000 lines"
 pub type Comment = Text where it.size <= 2_000
 
 pub type Stage =
@@ -78,6 +80,8 @@ pub fn Stage.fate(self, id: Str) -> Fate {
 pub data Review { role: Role, area: Text? = none, approved_by: Text? = none }
 pub Review is Json
 
+pub fn Review.unapproved(self) -> Review { Review { role: @role, area: @area } }
+
 // The category of a line's product, and the region of its store.
 pub data LineAreas { category: Code, region: Code }
 
@@ -100,12 +104,21 @@ pub type Action =
   | stopped_orders
   | began_sell_down
   | removed
+  | amended
 
-// `by` is an account id.
-pub data Event { at: Moment, by: Text, action: Action, comment: Comment = "" }
+// `by` is an account id. Only an amendment has a `revision`, which is the one that it made.
+pub data Event {
+  at: Moment,
+  by: Text,
+  action: Action,
+  comment: Comment = "",
+  revision: Int? = none,
+}
+
 pub Event is Json
 
-// What the planner asks for. `sell_down_days` is how long the stock is given to sell.
+// What the planner asks for, with any amendments. `sell_down_days` is how long the stock is given
+// to sell.
 pub data Proposal { title: Name, lines: Lines, sell_down_days: Days }
 pub Proposal is Json
 
@@ -128,7 +141,7 @@ pub data Case {
   reviews: List<Review>,
   history: List<Event>,
   written_off_units: Int = 0,
-  cleared_approvals: Set<Review> = Set(),  // those that a rival's approval has reset
+  cleared_approvals: Set<Review> = Set(),  // by a rival's approval, or by an amendment
   accepted_gaps: AcceptedGaps = Map(),
   // As they were when each line joined. An older case has none until its first amendment.
   line_areas: Map<Line, LineAreas> = Map(),

@@ -9,6 +9,7 @@ import ./scenes {
   accepting, last_actions, needs_ink_for, approve, hire, ink_gap, is_refused, load_catalog, log_in,
   server_settings, set_figures, set_up, Team,
 }
+import ./teashops
 import ./walks
 
 with scenarios
@@ -858,7 +859,10 @@ fn set_up_customer(name: Str) -> Customer {
   _ = team.put_product("scoop", `,"refill_for":["a","b"],"refill_days":30`)
   _ = steward.put("/products/a/shares", `{"shares":{"b":0.5,"c":0.2}}`)
   _ = supply.post("{team.propose(["{name}/a"])}/reject", `{}`)
-  _ = planner.post("{team.propose(["{name}/a"])}/withdraw", `{}`)
+  amended = team.propose(["{name}/a"])
+  _ = teashops.exchange(planner, amended, "/a", "{name}/b")
+  _ = planner.post("{amended}/amend", `{"sell_down_days":20}`)
+  _ = planner.post("{amended}/withdraw", `{}`)
   finished = team.propose(["{name}/c"])
   team.approve_in_leeds(finished)
   for step in ["stop-orders", "sell-down"] { _ = supply.post("{finished}/{step}", `{}`) }
@@ -883,7 +887,10 @@ fn set_up_customer(name: Str) -> Customer {
     people: [admin, steward, planner, category, supply, north],
     refused: [
       (steward, "POST PUT DELETE /cases/* /people/*"),
-      (planner, "POST PUT DELETE /* except /cases /cases/:id/withdraw /login /logout /password"),
+      (
+        planner,
+        "POST PUT DELETE /* except /cases /cases/:id/amend /cases/:id/withdraw /login /logout /password",
+      ),
       (
         supply,
         "POST PUT DELETE /stores/* /products/* /needs/* /people/* /cases /cases/:id/withdraw",
@@ -948,6 +955,7 @@ test "no sequence of requests after approval breaks a rule or causes a panic" (s
     "PUT /products/:id/shares",
     "POST /stores/:id/listings",
     "POST /cases",
+    "POST /cases/:id/amend",
     "POST /cases/:id/approve",
     "POST /cases/:id/reject",
     "POST /cases/:id/withdraw",

@@ -1,4 +1,4 @@
-// Works out whose reviews a case needs.
+// Works out whose reviews a case needs, and which approvals outlast an amendment.
 import ./cases { Line, LineAreas, Review }
 import ./state { State }
 
@@ -32,4 +32,29 @@ pub fn needed(line_areas: Map<Line, LineAreas>) -> List<Review> {
   var reviews = Set.of([Review { role: :supply_manager }])
   for _, areas in line_areas { reviews.extend(areas.reviews()) }
   reviews.into_list()
+}
+
+// The reviews of a case that had `earlier`, and has been amended to have these lines.
+pub fn after_amendment(
+  earlier: [Review],
+  line_areas: Map<Line, LineAreas>,
+  added: [Line],
+  has_new_days: Bool,
+) -> List<Review> {
+  supply = Review { role: :supply_manager }
+  var cleared = Set<Review>()
+  if has_new_days { cleared.add(supply) }
+
+  // An added line changes where the shoppers of its store's other lines go.
+  stores = Set.of(added.map(line => copy line.store))
+  for line, areas in line_areas {
+    if stores.has(line.store) { cleared.extend(areas.reviews()) }
+  }
+
+  given = Map.of(earlier, review => (review.unapproved(), review))
+  reviews = needed(line_areas).map(it => if cleared.has(it) { it } else { given.get(it) else it })
+  if reviews.any(review => review.approved_by is none) { return reviews }
+
+  // Only an approval checks for gaps and conflicts, so one has to be left to give.
+  reviews.map(review => if review.unapproved() == supply { supply } else { review })
 }

@@ -3,7 +3,7 @@ import time
 import server/saved_state { Tx }
 import server/store
 import ./access
-import ./cases { Case, Line, LineAreas, may_follow, Review }
+import ./cases { Case, Line, LineAreas, may_follow, Review, Revision }
 import ./catalog { Fate, Listing, Need, Price, Product, Shares, Store }
 import ./essentials
 import ./people { Job }
@@ -61,6 +61,9 @@ pub type State {
   // by store and product
   pub listings: store.Table<(Text, Text), Listing, store.InMemory, ListingIndexes> = store.Table(),
   pub cases: store.Table<Text, Case> = store.Table(),
+  // By case and number, once the case has been amended. They're apart from it, since each of its
+  // steps saves it whole.
+  pub revisions: store.Table<(Text, Int), Revision> = store.Table(),
 }
 
 pub State is store.Tables
@@ -105,7 +108,7 @@ pub State is saved_state.Stored {
 
   fn rules(before: State, after: State, edit tx: Tx) {
     // A new table won't compile until it's listed here. Give it a rule, or write `name: _`.
-    State { jobs, stores, needs, products, shares, listings, cases } = after
+    State { jobs, stores, needs, products, shares, listings, cases, revisions } = after
 
     only_admins = jobs.all_changes(before.jobs, (_, _, _) => tx.role >= admin_role)
     tx.guard_rule("only an admin gives out jobs", only_admins)
@@ -123,8 +126,10 @@ pub State is saved_state.Stored {
 
     tx.guard_rule("a listing has a store and a product, and is never deleted", listings_are_known)
 
-    stages_in_order =
-      cases.all_changes(before.cases, (_, earlier, later) => is_step(earlier, later))
+    stages_in_order = cases.all_changes(
+      before.cases,
+      (_, earlier, later) => is_step(earlier, later) or is_amendment(earlier, later),
+    )
     kept_stages_in_order = tx.keeps_rule("a case goes through its stages in order", stages_in_order)
     proved require kept_stages_in_order
 
@@ -139,6 +144,27 @@ pub State is saved_state.Stored {
     )
     proved require kept_asking_everyone
 
+    areas_kept = cases.all_changes(before.cases, (_, earlier, later) => {
+      (some(was), some(case)) = (earlier, later) else return true
+      was.revision == case.revision or after.keeps_areas(was, case)
+    })
+
+    kept_areas = tx.keeps_rule("a line keeps the areas that it had on joining", areas_kept)
+    proved require kept_areas
+
+    lines_reviewed = cases.all_changes(before.cases, (_, earlier, later) => {
+      (some(was), some(case)) = (earlier, later) else return true
+      was.revision == case.revision or has_each_line_reviewed(was, case)
+    })
+
+    kept_lines_reviewed = tx.keeps_rule(
+      "an amended case asks for each line's reviews, and afresh for a new line",
+      lines_reviewed,
+    )
+    proved require kept_lines_reviewed
+
+    tx.guard_rule("a revision never changes", revisions.all_old_rows(before.revisions, _ => false))
+
     fully_reviewed = cases.all_changes(before.cases, (_, _, later) => {
       case = later else return true
       case.stage is not :approved or case.reviews.all(review => review.approved_by is not none)
@@ -150,6 +176,7 @@ pub State is saved_state.Stored {
     given_by_their_managers = cases.all_changes(before.cases, (_, earlier, later) => {
       case = later else return true
       was = earlier else return case.reviews.all(review => review.approved_by is none)
+      if was.revision != case.revision { return gives_no_approval(was.reviews, case.reviews) }
       before.may_edit_reviews(tx.user_id, was, case.reviews)
     })
 
@@ -204,10 +231,14 @@ pub State is saved_state.Stored {
     proved require kept_rivals_waiting
 
     // Both tables say what is leaving, so a change to either has to agree with the other.
-    var moved = Set<(Text, Text)>()
+    var moved = Set<(Text, Text)>(), released = Set<(Text, Text)>()
     _ = cases.all_changes(before.cases, (_, earlier, later) => {
-      if later is some(case) and earlier?.stage != case.stage {
+      if later is some(case) and moves_listings(earlier, case) {
         moved.extend(case.proposal.lines.map(line => line.key()))
+        if earlier is some(was) and was.revision != case.revision {
+          kept = Set.of(case.proposal.lines)
+          released.extend(was.proposal.lines.filter(it => not kept.has(it)).map(it => it.key()))
+        }
       }
 
       true
@@ -215,18 +246,19 @@ pub State is saved_state.Stored {
 
     fates_match = listings.all_changes(before.listings, (key, earlier, later) => {
       (was, fate) = (earlier?.fate else :staying, later?.fate else :staying)
-      was == fate or (moved.has(key) and after.case_gives(was.case_id(), fate))
+      was == fate or released.has(key) or (moved.has(key) and after.case_gives(was.case_id(), fate))
     })
       and cases.all_changes(before.cases, (id, earlier, later) => {
-        earlier?.stage == later?.stage or (later is some(case) and after.lines_match(id, case))
+        later is some(case) and (not moves_listings(earlier, case) or after.lines_match(id, case))
       })
+      and released.all(key => listings.get(key)?.fate == :staying)
 
     tx.guard_rule("a listing's fate follows its case's stage", fates_match)
   }
 }
 
-// A case starts in review and is never deleted. What was proposed stays as it is, and so does all
-// of a closed case.
+// A case starts in review and is never deleted. A step leaves what's proposed as it is, and a
+// closed case takes none.
 pub fn is_step(earlier: Case?, later: Case?) -> Bool {
   case = later else return false
   was = earlier else return case.stage is :in_review
@@ -236,6 +268,43 @@ pub fn is_step(earlier: Case?, later: Case?) -> Bool {
     and was.revision == case.revision
     and (may_follow(was.stage, case.stage)
       or (was.stage is :in_review and case.stage is :in_review))
+}
+
+// An amendment makes the next revision, and neither moves the case on nor accepts a gap.
+pub fn is_amendment(earlier: Case?, later: Case?) -> Bool {
+  (some(was), some(case)) = (earlier, later) else return false
+  was.revision < case.revision
+    and case.revision - 1 == was.revision
+    and was.stage == case.stage
+    and was.author == case.author
+    and was.proposal.title == case.proposal.title
+    and was.accepted_gaps == case.accepted_gaps
+    and case.stage is :in_review
+}
+
+// A line takes today's areas if it's new to the case, or was saved without any.
+pub fn State.keeps_areas(self, was: Case, case: Case) -> Bool {
+  had = Set.of(was.proposal.lines)
+  case.proposal.lines.all(line => {
+    known = if had.has(line) { was.line_areas.get(line) } else { none }
+    case.line_areas.get(line) == (known else @areas_today(line))
+  })
+}
+
+// No approval from before a line joined can count for it, since its own reviews are all still owed.
+pub fn has_each_line_reviewed(was: Case, case: Case) -> Bool {
+  had = Set.of(was.proposal.lines)
+  asked = Set.of(case.reviews.map(review => review.unapproved()))
+  owed = Set.of(case.reviews.filter(review => review.approved_by is none))
+  case.proposal.lines.all(line => {
+    case.line_areas.get(line) is some(areas)
+      and areas.reviews().all(review => asked.has(review) and (had.has(line) or owed.has(review)))
+  })
+}
+
+pub fn gives_no_approval(earlier: [Review], later: [Review]) -> Bool {
+  given = Set.of(earlier)
+  later.all(review => review.approved_by is none or given.has(review))
 }
 
 pub fn State.asks_every_manager(self, case: Case) -> Bool {
@@ -249,8 +318,8 @@ pub fn State.asks_every_manager(self, case: Case) -> Bool {
   })
 }
 
-// The reviews that a case needs never change. An approval may be cleared, or given by the caller
-// if it's theirs to give.
+// A step never changes which reviews a case needs. An approval may be cleared, or given by the
+// caller if it's theirs to give.
 pub fn State.may_edit_reviews(self, caller: Str, case: Case, reviews: [Review]) -> Bool {
   case.reviews.size == reviews.size and every at in 0..reviews.size {
     @may_edit_review(caller, case.author, case.reviews[at], reviews[at])
@@ -270,6 +339,10 @@ fn State.is_manager_of(self, caller: Str, case: Case) -> Bool {
   caller != case.author
     and @jobs.get(caller) is some(job)
     and case.reviews.any(review => access.gives_review(job, review))
+}
+
+fn moves_listings(earlier: Case?, case: Case) -> Bool {
+  earlier?.stage != case.stage or earlier?.revision != case.revision
 }
 
 // Whether this case, if there is one, is at a stage that gives its listings this fate.

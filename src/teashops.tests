@@ -100,6 +100,24 @@ pub fn approve_by(managers: [TestClient], case: Str, revision: Int = 1) {
   for manager in managers { expect approve(manager, case, revision).status() == 200 }
 }
 
+pub fn amend(person: TestClient, case: Str, body: Str) -> Reply {
+  person.post("{case}/amend", body)
+}
+
+pub fn take_out(person: TestClient, case: Str, words: Str) -> Reply {
+  amend(person, case, `{"take_out":` + lines(words) + "}")
+}
+
+pub fn add(person: TestClient, case: Str, words: Str) -> Reply {
+  amend(person, case, `{"add":` + lines(words) + "}")
+}
+
+pub fn exchange(person: TestClient, case: Str, taken_out: Str, added: Str) -> Reply {
+  amend(person, case, "\{\"take_out\":{lines(taken_out)},\"add\":{lines(added)}}")
+}
+
+pub const sixty_days = `{"sell_down_days":60}`
+
 // The reviews in a case's reply, in order, as in "supply+ drinks north+". Those with + are
 // approved.
 pub fn reviews(case: Reply) -> Text {

@@ -4,6 +4,7 @@ import error
 import time
 import server/saved_state { Tx }
 import ./access
+import ./amendments { Amendment }
 import ./cases { Action, Case, Comment, Event, has_line, Line, Proposal, Review, Stage }
 import ./catalog { Fate, Listing }
 import ./essentials
@@ -52,6 +53,29 @@ fn require_unclaimed(state: State, line: Line) {
     refusal = error.conflict("another case has this product in this store", code: "in_another_case")
     fail refusals.about(refusal, ids + [("case", other)])
   }
+}
+
+pub fn amend(edit state: State, tx: Tx, id: Str, amendment: Amendment) {
+  was = error.found(state.cases.get(id))
+  revision = amendment.revision_of(was.proposal)
+  known_areas = reviewers.areas_of(state, was.proposal.lines, was.line_areas)
+  access.require_may_amend(state, tx, was)
+  if was.stage is not :in_review { fail wrong_stage(was) }
+  amendment.require_fits(was.proposal.lines)
+  for line in revision.added { require_unclaimed(state, line) }
+
+  proposal = amendments.revised(was.proposal, revision)
+  line_areas = reviewers.areas_of(state, proposal.lines, known_areas)
+  var case = Case { ..was, proposal, line_areas, revision: was.revision + 1 }
+  case.history.push(Event { ..event(tx, :amended, amendment.comment), revision: case.revision })
+  has_new_days = proposal.sell_down_days != was.proposal.sell_down_days
+  case.reviews = reviewers.after_amendment(was.reviews, line_areas, revision.added, has_new_days)
+
+  if was.revision == 1 { state.revisions.insert((id, 1), was.proposal.as_revision()) }
+  state.revisions.insert((id, case.revision), revision)
+  set_fates(edit state, revision.taken_out, case.stage.fate(id), :staying)
+  set_fates(edit state, revision.added, :staying, case.stage.fate(id))
+  state.cases.put(id, case)
 }
 
 // Gives each of the case's reviews that is this manager's to give. The last one approves the case.
@@ -390,9 +414,11 @@ fn event(tx: Tx, action: Action, comment: Comment) -> Event {
 }
 
 fn require_next(case: Case, stage: Stage) {
-  if not cases.may_follow(case.stage, stage) {
-    fail error.conflict("the case's stage is {case.stage}", code: "wrong_stage")
-  }
+  if not cases.may_follow(case.stage, stage) { fail wrong_stage(case) }
+}
+
+fn wrong_stage(case: Case) -> error.Error {
+  error.conflict("the case's stage is {case.stage}", code: "wrong_stage")
 }
 
 // Saves the case at a new stage, and gives its listings the fate that goes with that.
