@@ -97,3 +97,70 @@ test "a refused amendment changes nothing" {
     expect reviews(exchange(pat, case, "/green", "bath/green")) == "supply drinks south"
   })
 }
+
+test "selectors may overlap, and a revision lists its lines in the case's order" {
+  with_shops(shops => {
+    case = shops.propose("bath/scone york/scone leeds/green bath/green leeds/mint leeds/scone")
+    amended =
+      exchange(shops.planner, case, "leeds/green /green bath/ bath/", "york/green bath/mint")
+    expect amended.json_at("lines")
+      == lines("york/scone leeds/mint leeds/scone york/green bath/mint")
+    expect amend(shops.planner, case, sixty_days).int_at("sell_down_days") == 60
+    expect shops.planner.post("{case}/withdraw", `{}`).status() == 200
+
+    expect shops.north.get("{case}/revisions/2").body
+      == revision("york/green bath/mint", "bath/scone leeds/green bath/green", 30)
+    expect shops.north.get("{case}/revisions/3").body == revision("", "", 60)
+    expect not shops.north.get("/stores/bath/listings").contains("proposed")
+  })
+}
+
+test "an amendment with two faults is refused for the earlier one" {
+  with_shops(shops => {
+    (case, pat) = (shops.propose("leeds/green"), shops.planner)
+    _ = shops.propose("leeds/scone")
+    expect is_refused(take_out(shops.steward, case, "bath/"), 403, "not_allowed")
+    refused = exchange(pat, case, "/green bath/green", "bath/green bath/green")
+    expect is_refused(refused, 422, "not_in_case") and refused.text_at("store") == "bath"
+    expect is_refused(add(pat, case, "york/mint bath/mint bath/mint"), 422, "repeated_line")
+    expect is_refused(exchange(pat, case, "/green", "leeds/green"), 422, "repeated_line")
+    expect is_refused(add(pat, case, "york/mint leeds/scone"), 422, "not_listed")
+    expect is_refused(add(pat, case, "leeds/scone york/mint"), 409, "in_another_case")
+
+    expect pat.post("{case}/withdraw", `{}`).status() == 200
+    expect is_refused(take_out(shops.steward, case, "bath/"), 403, "not_allowed")
+    expect is_refused(take_out(pat, case, "bath/"), 409, "wrong_stage")
+    expect take_out(pat, "/cases/nothing", "bath/").status() == 404
+  })
+}
+
+test "a selector needs a store or a product, no field is null, and no list has over 5,000" {
+  with_shops(shops => {
+    (case, pat) = (shops.propose("leeds/green bath/green"), shops.planner)
+    for body in [
+      `{"take_out":[{}]}`,
+      `{"take_out":[{"store":null,"product":"green"}]}`,
+      `{"take_out":null}`,
+      `{"add":[{"store":"york"}]}`,
+      `{"sell_down_days":null}`,
+      `{"sell_down_days":3651}`,
+      `{"title":"Another"}`,
+    ] {
+      expect amend(pat, case, body).status() == 400
+    }
+
+    expect add(pat, case, "york/green ".repeat(5_001)).status() == 400
+    expect is_refused(add(pat, case, "york/green ".repeat(5_000)), 422, "repeated_line")
+    expect take_out(pat, case, "bath/ ".repeat(5_001)).status() == 400
+    expect take_out(pat, case, "bath/ ".repeat(5_000)).json_at("lines") == lines("leeds/green")
+  })
+}
+
+test "a review that was dropped comes back without its approval" {
+  with_shops(shops => {
+    case = shops.propose("leeds/green bath/scone")
+    approve_by([shops.supply, shops.bakery, shops.north, shops.south], case)
+    expect reviews(take_out(shops.planner, case, "bath/")) == "supply+ drinks north+"
+    expect reviews(add(shops.planner, case, "bath/scone")) == "supply drinks north+ bakery south"
+  })
+}

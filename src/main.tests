@@ -860,8 +860,11 @@ fn set_up_customer(name: Str) -> Customer {
   _ = steward.put("/products/a/shares", `{"shares":{"b":0.5,"c":0.2}}`)
   _ = supply.post("{team.propose(["{name}/a"])}/reject", `{}`)
   amended = team.propose(["{name}/a"])
-  _ = teashops.exchange(planner, amended, "/a", "{name}/b")
-  _ = planner.post("{amended}/amend", `{"sell_down_days":20}`)
+  more = teashops.lines("{name}/b")
+  _ = planner.post(
+    "{amended}/amend",
+    `{"take_out":[{"product":"a"}],"sell_down_days":20,"add":` + more + "}",
+  )
   _ = planner.post("{amended}/withdraw", `{}`)
   finished = team.propose(["{name}/c"])
   team.approve_in_leeds(finished)

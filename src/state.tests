@@ -1,6 +1,7 @@
 // These tests break each rule in `State.rules` on purpose. The routes never do, so nothing else
 // would notice if a rule were weakened or removed.
 import ./cases { Proposal, Stage }
+import ./catalog { Code }
 import ./people { Role }
 import ./samples { stock, switch }
 
@@ -240,4 +241,126 @@ test "after a case's step, its own listing has its fate, and every other has the
   })
 
   expect (broken == "") == (fate == right_fate)
+}
+
+const drinks_in_north = LineAreas { category: "drinks", region: "north" }
+
+fn in_leeds(product: Code) -> Line { Line { store: "leeds", product } }
+
+// Here "x" drops tea as well as powder, and has all three approvals. Leeds also sells jam.
+fn amendable(stage: Stage = :in_review) -> State {
+  var state = sample()
+  for id in ["powder", "tea"] { stock(edit state, id, stage.fate("x")) }
+  stock(edit state, "jam", :staying)
+  expect state.cases.update("x", case => {
+    case.stage = stage
+    case.proposal.lines = [in_leeds("powder"), in_leeds("tea")]
+    case.line_areas = Map.of(case.proposal.lines, line => (line, drinks_in_north))
+    case.reviews = drinks_in_north.reviews().map(it => Review { ..it, approved_by: "sue" })
+  })
+
+  state
+}
+
+// Amends "x" to drop these products, and gives each listing the right fate. Then makes the edit.
+fn amend(edit state: State, products: [Code], make_edit: fn(edit Case)) {
+  var case = state.cases.get("x") else panic("it's in the sample")
+  for line in case.proposal.lines { stock(edit state, line.product, :staying) }
+  for id in products { stock(edit state, id, case.stage.fate("x")) }
+  case.proposal.lines = products.map(id => in_leeds(id))
+  case.line_areas = Map.of(case.proposal.lines, line => (line, drinks_in_north))
+  case.revision += 1
+  make_edit(edit case)
+  state.cases.put("x", case)
+}
+
+fn broken_by_amending(before: State, products: [Code], make_edit: fn(edit Case)) -> Text {
+  broken_by("pat", state => amend(edit state, products, make_edit), copy before)
+}
+
+test "an added line can't count on any approval that was given without it" {
+  stands = [each(false, true), each(false, true), each(false, true)]
+  broken = broken_by_amending(amendable(), ["powder", "jam"], case => {
+    for at in 0..3 {
+      if not stands[at] { case.reviews[at].approved_by = none }
+    }
+  })
+
+  expect if stands.has(true) { broken.contains("afresh") } else { broken == "" }
+}
+
+test "an amendment can't drop a review that a line needs, or give an approval" {
+  at = each(0..3)
+  var before = amendable()
+  expect before.cases.update("x", case => { case.reviews[at].approved_by = none })
+  expect broken_by_amending(before, ["powder"], _ => {}) == ""
+  expect broken_by_amending(before, ["powder"], case => { _ = case.reviews.remove(at) })
+    .contains("each line's reviews")
+  expect broken_by_amending(before, ["powder"], case => { case.reviews[at].approved_by = "sue" })
+    .contains("own manager")
+}
+
+test "an amendment keeps a line's areas, unless it's new or was saved without any" {
+  var before = amendable()
+  before.stores.put("leeds", Store { name: "Leeds", region: "south" })
+  expect broken_by_amending(before, ["powder"], _ => {}) == ""
+  expect broken_by_amending(before, ["powder"], case => {
+    case.line_areas[in_leeds("powder")].region = "south"
+  }).contains("areas")
+
+  expect broken_by_amending(before, ["jam"], _ => {}).contains("areas")
+
+  expect before.cases.update("x", case => { case.line_areas.clear() })
+  expect broken_by_amending(before, ["powder"], _ => {}).contains("areas")
+}
+
+test "an amendment makes the next revision of an open case, and does nothing else to it" {
+  slip = each(0..6)
+  broken = broken_by_amending(amendable(), ["powder"], case => match slip {
+    0 => case.stage = each(Stage.approved, :withdrawn)
+    1 => case.revision = 1
+    2 => case.revision = 3
+    3 => case.author = "sue"
+    4 => case.proposal.title = "Something else"
+    else => case.accepted_gaps[("leeds", "powder")] = Set.of(["mixer"])
+  })
+
+  expect broken.contains("in order")
+  closed = amendable(each(Stage.removed, :rejected, :withdrawn))
+  expect broken_by_amending(closed, ["powder"], _ => {}).contains("in order")
+}
+
+test "after an amendment, only the lines that are left are the case's" {
+  (product, right_fate) = each(
+    ("powder", Fate.proposed("x")),
+    ("tea", :staying),
+    ("jam", :proposed("x")),
+    ("liquid", :staying),
+  )
+  fate = each(Stage.all).fate(each("x", "y"))
+  broken = broken_by("pat", start: amendable(), make_edit: state => {
+    amend(edit state, ["powder", "jam"], case => { case.reviews = drinks_in_north.reviews() })
+    stock(edit state, product, fate)
+  })
+
+  expect (broken == "") == (fate == right_fate)
+}
+
+test "an amendment can't take a listing from another case" {
+  before = with_rival(:in_review)
+  broken = broken_by_amending(before, ["powder", "tea"], case => {
+    case.reviews = drinks_in_north.reviews()
+  })
+
+  expect broken.contains("fate")
+}
+
+test "a saved revision can't be edited or deleted" {
+  var before = sample()
+  revision = Revision { added: [], taken_out: [], sell_down_days: 1 }
+  before.revisions.put(("x", 1), Revision { ..revision, sell_down_days: 0 })
+  expect broken_by("pat", state => state.revisions.put(("x", 2), revision), copy before) == ""
+  expect broken_by("pat", state => state.revisions.put(("x", 1), revision), copy before)
+    .contains("never")
+  expect broken_by("pat", state => state.revisions.remove(("x", 1)), before).contains("never")
 }
