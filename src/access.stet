@@ -1,7 +1,7 @@
 // Who may do what. Everyone who is signed in works for the retailer, and may read its data.
 import error
 import server/saved_state { Tx }
-import ./cases { Case, Review }
+import ./cases { Case, LineAreas, Review }
 import ./people { Job, Role }
 import ./state { admin_role, State }
 
@@ -43,20 +43,37 @@ pub fn reviewer_of(state: State, tx: Tx, case: Case) -> Job {
   job
 }
 
-pub fn require_may_amend(state: State, tx: Tx, case: Case) {
-  if tx.user_id != case.author or state.jobs.get(tx.user_id)?.role != :planner {
-    fail error.forbidden("you may not make this amendment", code: "not_allowed")
-  }
+// Returns the role in which the caller may make an amendment. `taken_out` has the areas of each
+// line that it takes out.
+pub fn amending_role(
+  state: State,
+  tx: Tx,
+  case: Case,
+  taken_out: [LineAreas],
+  only_takes_out: Bool,
+) -> Role {
+  job = state.jobs.get(tx.user_id) else fail not_allowed()
+  if job.role is :planner and tx.user_id == case.author { return :planner }
+  if not case.reviews.any(review => gives_review(job, review)) { fail not_allowed() }
+  require_no_other_role(tx, case, job.role)
+  are_theirs = taken_out.all(areas => areas.reviews().any(review => gives_review(job, review)))
+  if not only_takes_out or not are_theirs { fail not_allowed() }
+  job.role
 }
 
-// Jobs change, so the caller may have proposed the case, or approved it in another role, and then
-// it needs someone else.
+fn not_allowed() -> error.Error {
+  error.forbidden("you may not make this amendment", code: "not_allowed")
+}
+
+// Jobs change, so the caller may have proposed the case, or approved or amended it in another role,
+// and then it needs someone else.
 pub fn require_no_other_role(tx: Tx, case: Case, role: Role) {
   had_other_role = tx.user_id == case.author
     or case.reviews.any(review => review.approved_by == tx.user_id and review.role != role)
     or case.cleared_approvals.any(
       review => review.approved_by == tx.user_id and review.role != role
     )
+    or case.amenders.any(((who, as_role)) => who == tx.user_id and as_role != role)
   if had_other_role {
     fail error.forbidden("you have acted on this case in another role", code: "two_roles")
   }

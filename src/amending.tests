@@ -164,3 +164,77 @@ test "a review that was dropped comes back without its approval" {
     expect reviews(add(shops.planner, case, "bath/scone")) == "supply drinks north+ bakery south"
   })
 }
+
+const supply_job = `{"role":"supply_manager"}`
+
+test "a manager who objects to one store takes it out, and supply has the last word" {
+  with_shops(shops => {
+    case = shops.propose("leeds/green bath/green")
+    approve_by([shops.supply, shops.drinks, shops.north], case)
+    expect is_refused(take_out(shops.south, case, "/green"), 403, "not_allowed")
+    amended = take_out(shops.south, case, "bath/")
+    expect reviews(amended) == "supply drinks+ north+" and amended.text_at("stage") == "in_review"
+
+    shops.give_job("sol", supply_job)
+    expect is_refused(approve(shops.south, case, 2), 403, "two_roles")
+    expect approve(shops.supply, case, 2).text_at("stage") == "approved"
+  })
+}
+
+test "a line keeps the region that it joined with, and a new line takes today's" {
+  with_shops(shops => {
+    case = shops.propose("leeds/green bath/green")
+    approve_by([shops.supply, shops.north, shops.south], case)
+    shops.save_store("leeds", "south")
+    expect reviews(amend(shops.planner, case, sixty_days)) == "supply drinks north+ south+"
+    expect reviews(add(shops.planner, case, "leeds/scone")) == "supply drinks north south bakery"
+    expect is_refused(take_out(shops.south, case, "leeds/green"), 403, "not_allowed")
+    expect take_out(shops.south, case, "leeds/scone").status() == 200
+  })
+}
+
+test "a manager may only take lines out, and only of a case that they may review" {
+  with_shops(shops => {
+    case = shops.propose("leeds/green york/green leeds/scone york/scone")
+    for manager in [shops.supply, shops.drinks, shops.north] {
+      expect is_refused(add(manager, case, "leeds/mint"), 403, "not_allowed")
+      expect is_refused(amend(manager, case, sixty_days), 403, "not_allowed")
+      expect is_refused(take_out(manager, case, "bath/"), 422, "not_in_case")
+    }
+
+    expect is_refused(take_out(shops.south, case, "bath/"), 403, "not_allowed")
+    expect is_refused(take_out(shops.drinks, case, "york/ bath/"), 403, "not_allowed")
+    expect take_out(shops.drinks, case, "york/green").status() == 200
+    same_days = `{"take_out":[{"store":"york"}],"add":[],"sell_down_days":30}`
+    expect amend(shops.supply, case, same_days).status() == 200
+
+    // Bakery's own amendment drops its review.
+    expect reviews(take_out(shops.bakery, case, "/scone")) == "supply drinks north"
+    expect is_refused(take_out(shops.bakery, case, "/scone"), 403, "not_allowed")
+  })
+}
+
+test "an author amends only while a planner" {
+  with_shops(shops => {
+    case = shops.propose("leeds/green bath/green")
+    shops.give_job("pat", `{"role":"steward"}`)
+    expect is_refused(take_out(shops.planner, case, "bath/"), 403, "not_allowed")
+    shops.give_job("pat", supply_job)
+    expect is_refused(take_out(shops.planner, case, "bath/"), 403, "two_roles")
+    shops.give_job("pat", `{"role":"planner"}`)
+    expect take_out(shops.planner, case, "bath/").status() == 200
+  })
+}
+
+test "an approval that was cleared or dropped still counts as acting in its role" {
+  with_shops(shops => {
+    case = shops.propose("leeds/green bath/green")
+    approve_by([shops.south], case)
+    (taken_out, added) = each(("bath/", ""), ("", "bath/scone"))
+    expect not exchange(shops.planner, case, taken_out, added).contains("approved_by")
+    shops.give_job("sol", supply_job)
+    expect is_refused(approve(shops.south, case, 2), 403, "two_roles")
+    expect is_refused(take_out(shops.south, case, "leeds/"), 403, "two_roles")
+    expect is_refused(amend(shops.south, case, sixty_days), 403, "two_roles")
+  })
+}

@@ -70,6 +70,7 @@ fn view(state: State, id: Str) -> CaseView {
     cleared_approvals: _,
     accepted_gaps: _,
     line_areas: _,
+    amenders: _,
   } = error.found(state.cases.get(id))
 
   Proposal { title, lines, sell_down_days } = proposal

@@ -146,6 +146,7 @@ pub data Case {
   // As they were when each line joined. An older case has none until its first amendment.
   line_areas: Map<Line, LineAreas> = Map(),
   revision: Int = 1,
+  amenders: Set<(Text, Role)> = Set(),  // each account that has amended it, and in which role
 }
 
 pub fn Case.has_every_approval(self) -> Bool {

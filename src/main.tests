@@ -900,7 +900,7 @@ fn set_up_customer(name: Str) -> Customer {
       ),
       (
         north,
-        "POST PUT DELETE /* except /cases/:id/approve /cases/:id/reject /login /logout /password",
+        "POST PUT DELETE /* except /cases/:id/amend /cases/:id/approve /cases/:id/reject /login /logout /password",
       ),
     ],
   }

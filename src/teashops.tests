@@ -70,6 +70,17 @@ pub fn Shops.list(self, store: Str, product: Str, sold_days_ago: Int? = none) {
   expect set_figures(@steward, store, product, figures.finish()).status() == 204
 }
 
+pub fn Shops.give_job(self, name: Str, job: Str) {
+  people = @admin.get("/people")
+  for at in 0..people.int_at("items.size") {
+    if people.text_at("items.{at}.name") != name { continue }
+    expect @admin.put("/people/{people.text_at("items.{at}.id")}/job", job).status() == 200
+    return
+  }
+
+  panic("nobody has that name")
+}
+
 // Writes lines such as "leeds/green bath/mint" as JSON. An entry such as "leeds/" or "/green"
 // leaves out the other field.
 pub fn lines(words: Str) -> Text {

@@ -59,7 +59,10 @@ pub fn amend(edit state: State, tx: Tx, id: Str, amendment: Amendment) {
   was = error.found(state.cases.get(id))
   revision = amendment.revision_of(was.proposal)
   known_areas = reviewers.areas_of(state, was.proposal.lines, was.line_areas)
-  access.require_may_amend(state, tx, was)
+  has_new_days = revision.sell_down_days != was.proposal.sell_down_days
+  only_takes_out = revision.added.is_empty() and not has_new_days
+  taken_from = revision.taken_out.map(line => known_areas[line])
+  role = access.amending_role(state, tx, was, taken_from, only_takes_out)
   if was.stage is not :in_review { fail wrong_stage(was) }
   amendment.require_fits(was.proposal.lines)
   for line in revision.added { require_unclaimed(state, line) }
@@ -68,8 +71,12 @@ pub fn amend(edit state: State, tx: Tx, id: Str, amendment: Amendment) {
   line_areas = reviewers.areas_of(state, proposal.lines, known_areas)
   var case = Case { ..was, proposal, line_areas, revision: was.revision + 1 }
   case.history.push(Event { ..event(tx, :amended, amendment.comment), revision: case.revision })
-  has_new_days = proposal.sell_down_days != was.proposal.sell_down_days
+  case.amenders.add((tx.user_id, role))
   case.reviews = reviewers.after_amendment(was.reviews, line_areas, revision.added, has_new_days)
+  standing = Set.of(case.reviews)
+  case.cleared_approvals.extend(
+    was.reviews.filter(it => it.approved_by is not none and not standing.has(it))
+  )
 
   if was.revision == 1 { state.revisions.insert((id, 1), was.proposal.as_revision()) }
   state.revisions.insert((id, case.revision), revision)
