@@ -56,9 +56,18 @@ pub fn amending_role(
   if job.role is :planner and tx.user_id == case.author { return :planner }
   if not case.reviews.any(review => gives_review(job, review)) { fail not_allowed() }
   require_no_other_role(tx, case, job.role)
+  if job.role is not :supply_manager and has_taken_a_step(tx, case) { fail two_roles() }
   are_theirs = taken_out.all(areas => areas.reviews().any(review => gives_review(job, review)))
   if not only_takes_out or not are_theirs { fail not_allowed() }
   job.role
+}
+
+// Only a supply manager takes these steps, but they needn't be the one who approved the case.
+fn has_taken_a_step(tx: Tx, case: Case) -> Bool {
+  case.history.any(
+    event => event.by == tx.user_id
+      and event.action is :stopped_orders | :began_sell_down | :removed
+  )
 }
 
 fn not_allowed() -> error.Error {
@@ -74,7 +83,9 @@ pub fn require_no_other_role(tx: Tx, case: Case, role: Role) {
       review => review.approved_by == tx.user_id and review.role != role
     )
     or case.amenders.any(((who, as_role)) => who == tx.user_id and as_role != role)
-  if had_other_role {
-    fail error.forbidden("you have acted on this case in another role", code: "two_roles")
-  }
+  if had_other_role { fail two_roles() }
+}
+
+fn two_roles() -> error.Error {
+  error.forbidden("you have acted on this case in another role", code: "two_roles")
 }

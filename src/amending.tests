@@ -1,5 +1,5 @@
 // These tests amend cases on the real server, on a simulated network, disk and clock.
-import server/scenarios
+import server/scenarios { power_loss, start }
 import ./main
 import ./scenes { is_refused, server_settings }
 import ./teashops {
@@ -111,7 +111,7 @@ test "selectors may overlap, and a revision lists its lines in the case's order"
     expect shops.north.get("{case}/revisions/2").body
       == revision("york/green bath/mint", "bath/scone leeds/green bath/green", 30)
     expect shops.north.get("{case}/revisions/3").body == revision("", "", 60)
-    expect not shops.north.get("/stores/bath/listings").contains("proposed")
+    expect shops.statuses("bath") == ["staying", "staying", "staying"]
   })
 }
 
@@ -236,5 +236,107 @@ test "an approval that was cleared or dropped still counts as acting in its role
     expect is_refused(approve(shops.south, case, 2), 403, "two_roles")
     expect is_refused(take_out(shops.south, case, "leeds/"), 403, "two_roles")
     expect is_refused(amend(shops.south, case, sixty_days), 403, "two_roles")
+  })
+}
+
+test "a case that's under way can lose the lines that hold it up, and gain nothing" {
+  with_shops(shops => {
+    case = shops.propose("leeds/green bath/green bath/scone")
+    approve_by([shops.supply, shops.drinks, shops.bakery, shops.north, shops.south], case)
+    stopped = shops.supply.post("{case}/stop-orders", `{}`)
+    shops.save_product("mint", "drinks")
+    expect is_refused(shops.supply.post("{case}/sell-down", `{}`), 409, "essential_need")
+
+    amended = take_out(shops.supply, case, "leeds/")
+    expect amended.text_at("stage") == "orders_stopped"
+    expect amended.json_at("reviews") == stopped.json_at("reviews")
+    expect shops.supply.get("{case}/findings").json_at("essential_gaps")
+      == `[{"store":"bath","need":"tea"}]`
+    expect is_refused(add(shops.planner, case, "york/scone"), 409, "wrong_stage")
+    expect is_refused(amend(shops.planner, case, sixty_days), 409, "wrong_stage")
+    expect is_refused(amend(shops.supply, case, sixty_days), 403, "not_allowed")
+    expect take_out(shops.planner, case, "/green").status() == 200
+
+    power_loss()
+    start([])
+    expect shops.supply.get(case).int_at("revision") == 3
+    for step in ["sell-down", "remove"] {
+      expect shops.supply.post("{case}/{step}", `{}`).status() == 200
+    }
+
+    expect shops.statuses("bath") == ["staying", "staying", "removed"]
+    expect shops.statuses("leeds") == ["staying", "staying", "staying"]
+    expect is_refused(take_out(shops.planner, case, "bath/"), 409, "wrong_stage")
+  })
+}
+
+test "taking a line out of an approved case frees the case that conflicted with it" {
+  with_shops(shops => {
+    shops.save("/products/green/shares", `{"shares":{"mint":0.6,"scone":0.2}}`)
+    shops.save("/products/scone/shares", `{"shares":{"green":0.5}}`)
+    first = shops.propose("leeds/green bath/green")
+    approve_by([shops.supply, shops.drinks, shops.north, shops.south], first)
+    second = shops.propose("leeds/scone")
+    expect is_refused(approve(shops.supply, second, 1), 409, "mutual_reliance")
+
+    expect take_out(shops.planner, first, "leeds/").status() == 200
+    expect shops.supply.get("{second}/findings").json_at("conflicts") == "[]"
+    estimate = shops.supply.get("{second}/estimate")
+    expect estimate.int_at("totals.inherited_units") == 0
+    expect estimate.json_at("survivors") == `[{"product":"green","units":500,"sales":1000.00}]`
+    approve_by([shops.supply, shops.bakery, shops.north], second)
+    expect shops.supply.get(second).text_at("stage") == "approved"
+  })
+}
+
+test "neither a gap nor a conflict stops a line from leaving an approved case" {
+  with_shops(shops => {
+    first = shops.propose("leeds/green bath/green")
+    approve_by([shops.supply, shops.drinks, shops.north, shops.south], first)
+    approve_by([shops.supply, shops.bakery, shops.north], shops.propose("leeds/scone"))
+    shops.save("/products/green/shares", `{"shares":{"scone":0.2}}`)
+    shops.save("/products/scone/shares", `{"shares":{"green":0.5}}`)
+    shops.save_product("mint", "drinks")
+
+    expect take_out(shops.south, first, "bath/").text_at("stage") == "approved"
+    findings = shops.south.get("{first}/findings")
+    expect findings.int_at("conflicts.size") == 1 and findings.int_at("essential_gaps.size") == 1
+  })
+}
+
+test "an amendment accepts no refill gap" {
+  with_shops(shops => {
+    shops.save_product("printer", "drinks")
+    shops.save_product("ink", "drinks", refill_for: ["printer"])
+    for store in ["leeds", "bath"] {
+      shops.list(store, "printer", sold_days_ago: 400)
+      shops.list(store, "ink")
+    }
+
+    case = shops.propose("leeds/ink bath/ink")
+    approve_by([shops.supply, shops.drinks, shops.north, shops.south], case)
+    for store in ["leeds", "bath"] { shops.list(store, "printer", sold_days_ago: 0) }
+    amended = take_out(shops.supply, case, "leeds/")
+    expect scenes.last_actions(amended, 2) == ["approved", "amended"]
+    expect amended.int_at("history.5.revision") == 2
+    refused = shops.supply.post("{case}/stop-orders", `{}`)
+    expect is_refused(refused, 409, "refill_needed") and refused.text_at("store") == "bath"
+  })
+}
+
+test "nobody both carries a case out and amends it in another role" {
+  with_shops(shops => {
+    case = shops.propose("leeds/green bath/green leeds/scone")
+    approve_by([shops.supply, shops.drinks, shops.bakery, shops.north, shops.south], case)
+    north_job = `{"role":"regional_manager","areas":["north"]}`
+    (sid, nat) =
+      (scenes.hire(shops.admin, "sid", supply_job), scenes.hire(shops.admin, "nat", north_job))
+    expect sid.post("{case}/stop-orders", `{}`).status() == 200
+    expect take_out(nat, case, "leeds/scone").status() == 200
+
+    shops.give_job("sid", north_job)
+    shops.give_job("nat", supply_job)
+    expect is_refused(take_out(sid, case, "leeds/"), 403, "two_roles")
+    expect is_refused(nat.post("{case}/sell-down", `{}`), 403, "two_roles")
   })
 }

@@ -66,6 +66,8 @@ pub fn Stage.has_gone_ahead(self) -> Bool {
   self is :approved | :orders_stopped | :selling_down | :removed
 }
 
+pub fn Stage.is_under_way(self) -> Bool { self is :approved | :orders_stopped | :selling_down }
+
 // The fate of each listing in the case `id`, once that reaches this stage.
 pub fn Stage.fate(self, id: Str) -> Fate {
   match self {

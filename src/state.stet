@@ -154,7 +154,9 @@ pub State is saved_state.Stored {
 
     lines_reviewed = cases.all_changes(before.cases, (_, earlier, later) => {
       (some(was), some(case)) = (earlier, later) else return true
-      was.revision == case.revision or has_each_line_reviewed(was, case)
+      was.revision == case.revision
+        or case.stage is not :in_review
+        or has_each_line_reviewed(was, case)
     })
 
     kept_lines_reviewed = tx.keeps_rule(
@@ -186,9 +188,13 @@ pub State is saved_state.Stored {
     )
     proved require kept_managers_own
 
-    essentials_kept = cases.all_changes(before.cases, (id, _, later) => {
+    // This rule and those on refills and rivals are for a case that moves on. One that stays at a
+    // later stage can only lose lines, which no gap or conflict holds up.
+    essentials_kept = cases.all_changes(before.cases, (id, earlier, later) => {
       case = later else return true
-      case.stage is not :approved or essentials.gaps(after, id, case.proposal.lines).is_empty()
+      case.stage is not :approved
+        or earlier?.stage == case.stage
+        or essentials.gaps(after, id, case.proposal.lines).is_empty()
     })
 
     kept_essentials = tx.keeps_rule(
@@ -197,9 +203,10 @@ pub State is saved_state.Stored {
     )
     proved require kept_essentials
 
-    gaps_accepted = cases.all_changes(before.cases, (id, _, later) => {
+    gaps_accepted = cases.all_changes(before.cases, (id, earlier, later) => {
       case = later else return true
       not case.stage.has_gone_ahead()
+        or earlier?.stage == case.stage
         or refills.new_gaps(after, id, case, time.date(tx.now)).is_empty()
     })
 
@@ -218,9 +225,10 @@ pub State is saved_state.Stored {
 
     tx.guard_rule("only a case's manager accepts a refill gap, as it goes ahead", managers_accept)
 
-    rivals_wait = cases.all_changes(before.cases, (id, _, later) => {
+    rivals_wait = cases.all_changes(before.cases, (id, earlier, later) => {
       case = later else return true
       case.stage is not :approved
+        or earlier?.stage == case.stage
         or reliance.is_free_of_approved_rivals(after, id, case.proposal.lines)
     })
 
@@ -279,7 +287,18 @@ pub fn is_amendment(earlier: Case?, later: Case?) -> Bool {
     and was.author == case.author
     and was.proposal.title == case.proposal.title
     and was.accepted_gaps == case.accepted_gaps
-    and case.stage is :in_review
+    and match case.stage {
+      :in_review => true
+      :approved | :orders_stopped | :selling_down => only_loses_lines(was, case)
+      :removed | :rejected | :withdrawn => false
+    }
+}
+
+fn only_loses_lines(was: Case, case: Case) -> Bool {
+  had = Set.of(was.proposal.lines)
+  case.proposal.lines.all(line => had.has(line))
+    and case.proposal.sell_down_days == was.proposal.sell_down_days
+    and case.reviews == was.reviews
 }
 
 // A line takes today's areas if it's new to the case, or was saved without any.

@@ -330,6 +330,16 @@ test "an amendment makes the next revision of an open case, and does nothing els
   expect broken_by_amending(closed, ["powder"], _ => {}).contains("in order")
 }
 
+test "past review, an amendment only takes lines out" {
+  before = amendable(each(Stage.approved, :orders_stopped, :selling_down))
+  expect broken_by_amending(before, ["powder"], _ => {}) == ""
+  expect broken_by_amending(before, ["powder", "jam"], _ => {}).contains("in order")
+  expect broken_by_amending(before, ["powder"], case => { case.proposal.sell_down_days = 1 })
+    .contains("in order")
+  expect broken_by_amending(before, ["powder"], case => { _ = case.reviews.pop() })
+    .contains("in order")
+}
+
 test "after an amendment, only the lines that are left are the case's" {
   (product, right_fate) = each(
     ("powder", Fate.proposed("x")),

@@ -70,6 +70,12 @@ pub fn Shops.list(self, store: Str, product: Str, sold_days_ago: Int? = none) {
   expect set_figures(@steward, store, product, figures.finish()).status() == 204
 }
 
+// The status of each of a store's listings, in the order of the products' ids.
+pub fn Shops.statuses(self, store: Str) -> List<Text> {
+  page = @planner.get("/stores/{store}/listings")
+  List.filled_by(Size(page.int_at("items.size")), at => page.text_at("items.{at}.status"))
+}
+
 pub fn Shops.give_job(self, name: Str, job: Str) {
   people = @admin.get("/people")
   for at in 0..people.int_at("items.size") {

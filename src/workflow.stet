@@ -63,7 +63,10 @@ pub fn amend(edit state: State, tx: Tx, id: Str, amendment: Amendment) {
   only_takes_out = revision.added.is_empty() and not has_new_days
   taken_from = revision.taken_out.map(line => known_areas[line])
   role = access.amending_role(state, tx, was, taken_from, only_takes_out)
-  if was.stage is not :in_review { fail wrong_stage(was) }
+  if was.stage is not :in_review and not (was.stage.is_under_way() and only_takes_out) {
+    fail wrong_stage(was)
+  }
+
   amendment.require_fits(was.proposal.lines)
   for line in revision.added { require_unclaimed(state, line) }
 
@@ -72,11 +75,13 @@ pub fn amend(edit state: State, tx: Tx, id: Str, amendment: Amendment) {
   var case = Case { ..was, proposal, line_areas, revision: was.revision + 1 }
   case.history.push(Event { ..event(tx, :amended, amendment.comment), revision: case.revision })
   case.amenders.add((tx.user_id, role))
-  case.reviews = reviewers.after_amendment(was.reviews, line_areas, revision.added, has_new_days)
-  standing = Set.of(case.reviews)
-  case.cleared_approvals.extend(
-    was.reviews.filter(it => it.approved_by is not none and not standing.has(it))
-  )
+  if case.stage is :in_review {
+    case.reviews = reviewers.after_amendment(was.reviews, line_areas, revision.added, has_new_days)
+    standing = Set.of(case.reviews)
+    case.cleared_approvals.extend(
+      was.reviews.filter(it => it.approved_by is not none and not standing.has(it))
+    )
+  }
 
   if was.revision == 1 { state.revisions.insert((id, 1), was.proposal.as_revision()) }
   state.revisions.insert((id, case.revision), revision)
