@@ -815,20 +815,22 @@ test "whatever fails, an approval is saved whole or not at all, and a retry does
 
 test "the server agrees with a plain model, whatever people do" (seed: u64) {
   set_time_limit(120s)
-  with_server(() => { _ = walks.walk(seed, 80) })
+  with_server(() => { _ = walks.walk(seed, 100) })
 }
 
 // Walks that never got far would agree with any model.
 test "a few walks reach every stage and every refusal" {
   set_time_limit(120s)
   var seen = Set<Text>()
-  for seed in 0..8 { with_server(() => seen.add_all(walks.walk(u64(seed), 80))) }
+  for seed in 0..8 { with_server(() => seen.add_all(walks.walk(u64(seed), 100))) }
   refusals =
     "wrong_role not_listed in_another_case not_author not_a_reviewer two_roles wrong_stage "
-      + "already_approved essential_need mutual_reliance refill_needed stock_left own_refill"
+      + "already_approved essential_need mutual_reliance refill_needed stock_left own_refill "
+      + "not_allowed not_in_case repeated_line no_lines no_change stale_revision"
   expected = Stage.all.map(stage => copy stage.name)
     + refusals.words().map(code => copy code)
     + ["reset_approvals", "shared_need", "shared_device", "inherited_units", "late_gap"]
+    + ["amended_removed", "amended_by_manager", "late_amendment"]
   expect expected.filter(kind => not seen.has(kind)) == []
 }
 

@@ -17,6 +17,18 @@ pub data Figures { yearly_units: Int, stock: Int, last_sold: Int? }
 pub data Job { role: Role, areas: List<Text> = [] }
 pub data Review { role: Role, area: Text?, approved_by: Text? = none }
 
+// Each entry in `take_out` is a store, a product or both.
+pub data Amendment {
+  take_out: List<(Text?, Text?)> = [],
+  add: List<(Text, Text)> = [],
+  sell_down_days: Int? = none,
+}
+
+pub data Revision { added: List<(Text, Text)>, taken_out: List<(Text, Text)>, sell_down_days: Int }
+
+// What a line needs, as of when it joined its case, and who has approved the case since then.
+pub data Membership { needs: List<Review>, approvers: List<Job> = [] }
+
 // Each line is a store and a product. `roles` has the role in which each person has acted on it.
 pub data Case {
   author: Text,
@@ -24,6 +36,9 @@ pub data Case {
   sell_down_days: Int,
   reviews: List<Review>,
   roles: Map<Text, Role>,
+  members: Map<(Text, Text), Membership>,
+  revisions: List<Revision>,
+  carried_out_by: Set<Text> = Set(),
   stage: Stage = :in_review,
   sell_down_began: Int? = none,
   written_off_units: Int = 0,
@@ -45,6 +60,7 @@ pub data Model {
 
 pub type Action =
   | approve(accepts_refill_gaps: Bool)
+  | approve_stale
   | reject
   | withdraw
   | stop_orders(accepts_refill_gaps: Bool)
@@ -68,6 +84,7 @@ pub type Step =
   | wait_days(Int)
   | crash
   | propose(person: Text, lines: List<(Text, Text)>, sell_down_days: Int)
+  | amend(person: Text, at: Int, amendment: Amendment)
   | act(person: Text, at: Int, action: Action)
 
 pub fn Case.is_under_way(self) -> Bool { @stage is :approved | :orders_stopped | :selling_down }
@@ -180,6 +197,7 @@ pub fn Model.take_step(edit self, step: Step) -> Text {
     :wait_days(days) => @today += days
     :crash => {}
     :propose(person, lines, sell_down_days) => return @propose(person, lines, sell_down_days)
+    :amend(person, at, amendment) => return @amend(person, at, amendment)
     :act(person, at, action) => {
       if @refusal_of(person, at, action) is some(code) { return code }
       @act(person, at, action)
@@ -216,8 +234,85 @@ fn Model.propose(edit self, author: Text, lines: [(Text, Text)], sell_down_days:
   }
 
   roles = Map.of_pairs([(copy author, Role.planner)])
-  @cases.push(Case { author, lines, sell_down_days, reviews, roles })
+  members = Map.of(lines, line => (line, @joining(line)))
+  revisions: List<Revision> = [Revision { added: lines, taken_out: [], sell_down_days }]
+  @cases.push(Case { author, lines, sell_down_days, reviews, roles, members, revisions })
   ""
+}
+
+fn Model.joining(self, line: (Text, Text)) -> Membership {
+  Membership {
+    needs: [
+      Review { role: :supply_manager, area: none },
+      Review { role: :category_manager, area: @products[line.1].category },
+      Review { role: :regional_manager, area: @regions[line.0] },
+    ],
+  }
+}
+
+fn matches(entry: (Text?, Text?), line: (Text, Text)) -> Bool {
+  (entry.0 else line.0) == line.0 and (entry.1 else line.1) == line.1
+}
+
+fn Model.amend(edit self, person: Text, at: Int, amendment: Amendment) -> Text {
+  var case = @cases[at]
+  (job, added) = (@jobs[person], amendment.add)
+  taken_out = case.lines.filter(line => amendment.take_out.any(entry => matches(entry, line)))
+  sell_down_days = amendment.sell_down_days else case.sell_down_days
+  does_more = not added.is_empty() or sell_down_days != case.sell_down_days
+  if person != case.author or job.role is not :planner {
+    if not case.reviews.any(review => job.covers(review)) { return "not_allowed" }
+    if case.roles.get(person) is some(role) and role != job.role { return "two_roles" }
+    if case.carried_out_by.has(person) and job.role is not :supply_manager { return "two_roles" }
+    if does_more or taken_out.any(line => not case.members[line].needs.any(it => job.covers(it))) {
+      return "not_allowed"
+    }
+  }
+
+  if not case.is_open() or (case.is_under_way() and does_more) { return "wrong_stage" }
+  if amendment.take_out.any(entry => not case.lines.any(line => matches(entry, line))) {
+    return "not_in_case"
+  }
+
+  if added.any(line => (case.lines + added).count(it => it == line) > 1) { return "repeated_line" }
+  for line in added {
+    if not @listings.has(line) { return "not_listed" }
+    if @case_with(line) is not none { return "in_another_case" }
+  }
+
+  case.lines = case.lines.filter(line => not taken_out.has(line)) + added
+  if case.lines.is_empty() { return "no_lines" }
+  if taken_out.is_empty() and not does_more { return "no_change" }
+
+  for line in added { case.members[line] = @joining(line) }
+  if case.stage is :in_review { case.review_again(added, does_more) }
+  case.sell_down_days = sell_down_days
+  case.roles[person] = job.role
+  case.revisions.push(Revision { added, taken_out, sell_down_days })
+  @cases[at] = case
+  ""
+}
+
+fn Case.review_again(edit self, added: [(Text, Text)], clears_supply: Bool) {
+  var reviews = List<Review>()
+  for line in @lines {
+    for review in @members[line].needs { reviews.push_unique(review) }
+  }
+
+  for edit review in reviews {
+    is_cleared = @lines.any(line => {
+      added.any(it => it.0 == line.0) and @members[line].needs.has(review)
+    })
+
+    earlier = @reviews.first_where(it => it.role == review.role and it.area == review.area)
+    if not is_cleared { review.approved_by = earlier?.approved_by }
+  }
+
+  if clears_supply or reviews.all(review => review.approved_by is not none) {
+    reviews[0].approved_by = none
+  }
+
+  @reviews = reviews
 }
 
 fn Model.refusal_of(self, person: Text, at: Int, action: Action) -> Text? {
@@ -227,7 +322,7 @@ fn Model.refusal_of(self, person: Text, at: Int, action: Action) -> Text? {
     return if case.is_open() { none } else { "wrong_stage" }
   }
 
-  if action is :approve(_) | :reject {
+  if action is :approve(_) | :approve_stale | :reject {
     if not case.reviews.any(review => job.covers(review)) { return "not_a_reviewer" }
   } else if job.role is not :supply_manager {
     return "wrong_role"
@@ -235,13 +330,14 @@ fn Model.refusal_of(self, person: Text, at: Int, action: Action) -> Text? {
 
   if case.roles.get(person) is some(role) and role != job.role { return "two_roles" }
   needed_stage: Stage = match action {
-    :approve(_) | :reject | :withdraw => :in_review
+    :approve(_) | :approve_stale | :reject | :withdraw => :in_review
     :stop_orders(_) => :approved
     :sell_down(_) => :orders_stopped
     :remove(_, _) => :selling_down
   }
 
   if case.stage != needed_stage { return "wrong_stage" }
+  if action is :approve_stale { return "stale_revision" }
   if action is :reject { return none }
   is_owed = case.reviews.any(review => job.covers(review) and review.approved_by is none)
   if action is :approve(_) and not is_owed { return "already_approved" }
@@ -267,6 +363,7 @@ fn Model.act(edit self, person: Text, at: Int, action: Action) {
   match action {
     :approve(_) => {
       case.roles[person] = job.role
+      for line in case.lines { case.members[line].approvers.push(job) }
       for edit review in case.reviews {
         if job.covers(review) and review.approved_by is none { review.approved_by = person }
       }
@@ -278,6 +375,7 @@ fn Model.act(edit self, person: Text, at: Int, action: Action) {
         }
       }
     }
+    :approve_stale => panic("it's always refused")
     :reject => case.stage = :rejected
     :withdraw => case.stage = :withdrawn
     :stop_orders(_) => case.stage = :orders_stopped
@@ -290,6 +388,7 @@ fn Model.act(edit self, person: Text, at: Int, action: Action) {
     }
   }
 
+  if action is :stop_orders(_) | :sell_down(_) | :remove(_, _) { case.carried_out_by.add(person) }
   if action.accepts_refill_gaps() and not @new_gaps(at).is_empty() {
     case.acceptances += 1
     if case.stage is not :in_review { case.accepted_gaps.add_all(@new_gaps(at)) }

@@ -1,7 +1,7 @@
 // Draws the steps of a walk. Each is drawn from where the model has got to, so that most are
 // accepted and cases get to their last stages. There are few stores and products, so cases meet.
 import random { Rng }
-import ./model { Action, Case, Figures, Job, Model, OptionalField, Product, Step }
+import ./model { Action, Amendment, Case, Figures, Job, Model, OptionalField, Product, Step }
 
 const stores: List<Text> = ["leeds", "bath"]
 const regions: List<Text> = ["north", "south"]
@@ -87,6 +87,14 @@ pub fn draw_step(edit rng: Rng, model: Model) -> Step {
   if rng.chance(0.15) { return draw_any_action(edit rng, model) }
   at = one_of(edit rng, open)
   if rng.chance(0.05) { return :act(model.cases[at].author, at, :withdraw) }
+  if rng.chance(0.2) {
+    return draw_amendment(
+      edit rng,
+      model,
+      if rng.chance(0.1) { rng.below(model.cases.size) } else { at },
+    )
+  }
+
   if model.cases[at].is_under_way() and rng.chance(0.2) {
     return draw_late_refill(edit rng, model, at)
   }
@@ -117,11 +125,42 @@ fn draw_change(edit rng: Rng, model: Model) -> Step {
   }
 }
 
-fn draw_proposal(edit rng: Rng, model: Model) -> Step {
+fn draw_lines(edit rng: Rng, model: Model, most: Int) -> List<(Text, Text)> {
   all = stores.flat_map(store => products.map(product => (copy store, copy product)))
   free = all.filter(line => model.listings.has(line) and model.case_with(line) is none)
   pool = if free.is_empty() or rng.chance(0.1) { all } else { free }
-  lines = rng.sample(pool, min(rng.between(1, 3), pool.size))
+  rng.sample(pool, min(rng.between(1, most), pool.size))
+}
+
+fn draw_amendment(edit rng: Rng, model: Model, at: Int) -> Step {
+  case = model.cases[at]
+  person = if rng.chance(0.6) { case.author } else { one_of(edit rng, model.jobs.keys()) }
+  may_do_more = (person == case.author and case.stage is :in_review) or rng.chance(0.2)
+  var amendment = Amendment {}
+  for _ in 0..one_of(edit rng, if may_do_more { [0, 0, 1, 2] } else { [1, 1, 1, 2] }) {
+    (store, product) =
+      one_of(edit rng, if rng.chance(0.9) { case.lines } else { draw_lines(edit rng, model, 1) })
+    amendment.take_out.push(match rng.below(4) {
+      0 => (store, none)
+      1 => (none, product)
+      else => (store, product)
+    })
+  }
+
+  if may_do_more and rng.chance(0.6) { amendment.add = draw_lines(edit rng, model, 2) }
+  if may_do_more and rng.chance(0.1) {
+    amendment.add.push(one_of(edit rng, case.lines + amendment.add))
+  }
+
+  if may_do_more and rng.chance(0.3) {
+    amendment.sell_down_days = one_of(edit rng, [case.sell_down_days, 1, 60])
+  }
+
+  :amend(person, at, amendment)
+}
+
+fn draw_proposal(edit rng: Rng, model: Model) -> Step {
+  lines = draw_lines(edit rng, model, 3)
   :propose(someone(edit rng, model, job => job.role is :planner), lines, one_of(edit rng, [
     0, 2, 30, 3_650,
   ]))
@@ -149,6 +188,7 @@ fn draw_next_action(edit rng: Rng, model: Model, at: Int) -> Step {
 fn draw_any_action(edit rng: Rng, model: Model) -> Step {
   actions = [
     Action.approve(true),
+    :approve_stale,
     :reject,
     :withdraw,
     :stop_orders(true),

@@ -3,7 +3,7 @@ import json { Json }
 import random
 import time { Date }
 import server/scenarios { Reply, TestClient, day, power_loss, start, wait }
-import ./cases { Event, Review, Stage }
+import ./cases { Event, Line, Review, Revision, Stage }
 import ./catalog { Money, Share }
 import ./essentials { StoreNeed }
 import ./estimates { Estimate, LineEstimate }
@@ -11,7 +11,7 @@ import ./model_estimates
 import ./paging { Page }
 import ./refills { RefillGap }
 import ./reliance { Link }
-import ./model { Action, Job, Model, Step }
+import ./model { Action, Amendment, Job, Model, Step }
 import ./scenes { hire, log_in }
 import ./steps
 
@@ -87,9 +87,15 @@ fn Server.take_step(edit self, step: Step) -> Text {
       return ""
     }
     :propose(person, lines, sell_down_days) => @propose(person, lines, sell_down_days)
+    :amend(person, at, amendment) =>
+      @people[person].post("/cases/{@case_ids[at]}/amend", amendment_json(amendment))
     :act(person, at, action) => {
+      case = "/cases/{@case_ids[at]}"
       (verb, body) = request_for(action)
-      @people[person].post("/cases/{@case_ids[at]}/{verb}", body)
+      var revision = 1
+      if action is :approve(_) | :approve_stale { revision = @admin.get(case).int_at("revision") }
+      if action is :approve_stale { revision -= 1 }
+      @people[person].post("{case}/{verb}", body.replace("REVISION", "{revision}"))
     }
   }
 
@@ -105,9 +111,24 @@ fn Server.propose(edit self, person: Text, lines: [(Text, Text)], sell_down_days
   reply
 }
 
+data Entry is Json { store: Text?, product: Text? }
+
+fn amendment_json(amendment: Amendment) -> Text {
+  var body = json.object()
+    .put("take_out", amendment.take_out.map(((store, product)) => Entry { store, product }))
+    .put("add", as_lines(amendment.add))
+  if amendment.sell_down_days is some(days) { body = body.put("sell_down_days", days) }
+  body.finish()
+}
+
+fn as_lines(pairs: [(Text, Text)]) -> List<Line> {
+  pairs.map(((store, product)) => Line { store, product })
+}
+
 table request_for(action: Action) -> (Str, Str) {
-  :approve(false)       => ("approve", `{}`)
-  :approve(true)        => ("approve", `{"accept_refill_gaps":true}`)
+  :approve(false)       => ("approve", `{"revision":REVISION}`)
+  :approve(true)        => ("approve", `{"revision":REVISION,"accept_refill_gaps":true}`)
+  :approve_stale        => ("approve", `{"revision":REVISION}`)
   :reject               => ("reject", `{}`)
   :withdraw             => ("withdraw", `{}`)
   :stop_orders(false)   => ("stop-orders", `{}`)
@@ -129,7 +150,15 @@ fn Server.expect_same_refills(self, model: Model) {
       .map(it => Refills { refill_for: it.refill_for, refill_days: it.refill_days })
 }
 
-data CaseReply is Json { stage: Stage, reviews: List<Review>, written_off_units: Int }
+data CaseReply is Json {
+  stage: Stage,
+  revision: Int,
+  lines: List<Line>,
+  sell_down_days: Int,
+  reviews: List<Review>,
+  written_off_units: Int,
+}
+
 data History is Json { history: List<Event> }
 
 fn Server.expect_same_case(self, model: Model, at: Int) {
@@ -140,10 +169,28 @@ fn Server.expect_same_case(self, model: Model, at: Int) {
   })
 
   body = @admin.get("/cases/{@case_ids[at]}").body
-  expect json.decode<CaseReply>(body)
-    == CaseReply { stage: case.stage, reviews, written_off_units: case.written_off_units }
+  expect json.decode<CaseReply>(body) == CaseReply {
+    stage: case.stage,
+    revision: case.revisions.size,
+    lines: as_lines(case.lines),
+    sell_down_days: case.sell_down_days,
+    reviews,
+    written_off_units: case.written_off_units,
+  }
+
   expect json.decode<History>(body).history.count(event => event.action is :accepted_refill_gaps)
     == case.acceptances
+}
+
+fn Server.expect_same_revisions(self, model: Model, at: Int) {
+  for before, it in model.cases[at].revisions {
+    reply = @admin.get("/cases/{@case_ids[at]}/revisions/{before + 1}")
+    expect json.decode<Revision>(reply.body) == Revision {
+      added: as_lines(it.added),
+      taken_out: as_lines(it.taken_out),
+      sell_down_days: it.sell_down_days,
+    }
+  }
 }
 
 data Findings is Json {
@@ -235,6 +282,16 @@ fn expect_no_unreviewed_gaps(before: Model, after: Model) {
   }
 }
 
+// Whichever approvals the model lets stand, no line goes ahead unless all of its managers have
+// approved the case since it last joined.
+fn expect_no_unapproved_lines(case: model.Case) {
+  if not case.is_under_way() and case.stage is not :removed { return }
+  for line in case.lines {
+    member = case.members[line]
+    expect member.needs.all(review => member.approvers.any(job => job.covers(review)))
+  }
+}
+
 // Walks on a server that has just started. Returns the kinds of thing that happened on the way.
 pub fn walk(seed: u64, step_count: Size) -> Set<Text> {
   var rng = random.new(seed), model = Model { jobs: steps.first_jobs() }, seen = Set<Text>()
@@ -254,7 +311,14 @@ pub fn walk(seed: u64, step_count: Size) -> Set<Text> {
     for at, case in model.cases {
       if earlier.cases.get(at) == case { continue }
       server.expect_same_case(model, at)
+      expect_no_unapproved_lines(case)
       seen.add(case.stage.name)
+      if case.revisions.size > 1 { seen.add("amended_{case.stage}") }
+      if step is :amend(person, _, _) {
+        if person != case.author { seen.add("amended_by_manager") }
+        if case.is_under_way() { seen.add("late_amendment") }
+      }
+
       if step is :act(_, acted_on, _) and acted_on != at { seen.add("reset_approvals") }
     }
 
@@ -263,6 +327,10 @@ pub fn walk(seed: u64, step_count: Size) -> Set<Text> {
     if rng.choice(live) is some(at) { server.assess(model, at, rng.between(1, 3), edit seen) }
   }
 
-  for at in model.positions() { server.expect_same_case(model, at) }
+  for at in model.positions() {
+    server.expect_same_case(model, at)
+    server.expect_same_revisions(model, at)
+  }
+
   seen
 }
