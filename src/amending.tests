@@ -1,4 +1,5 @@
 // These tests amend cases on the real server, on a simulated network, disk and clock.
+import tasks
 import server/scenarios { power_loss, start }
 import ./main
 import ./scenes { is_refused, server_settings }
@@ -338,5 +339,64 @@ test "nobody both carries a case out and amends it in another role" {
     shops.give_job("nat", supply_job)
     expect is_refused(take_out(sid, case, "leeds/"), 403, "two_roles")
     expect is_refused(nat.post("{case}/sell-down", `{}`), 403, "two_roles")
+  })
+}
+
+test "when a line is added as the last approval is given, just one of them happens" {
+  with_shops(shops => {
+    case = shops.propose("leeds/green")
+    approve_by([shops.supply, shops.drinks], case)
+    [approval, amendment] = simulate(only: [], () => tasks.map_index(2, at => {
+      if at == 0 { approve(shops.north, case, 1) } else { add(shops.planner, case, "leeds/scone") }
+    })) else panic("there are two")
+
+    if approval.status() == 200 {
+      expect is_refused(amendment, 409, "wrong_stage")
+      expect shops.statuses("leeds") == ["leaving", "staying", "staying"]
+    } else {
+      expect is_refused(approval, 409, "stale_revision")
+      expect reviews(amendment) == "supply drinks north bakery"
+      expect shops.statuses("leeds") == ["proposed", "staying", "proposed"]
+    }
+  })
+}
+
+test "amendments that race can't empty a case, or give one listing to two cases" {
+  with_shops(shops => {
+    both = [shops.propose("leeds/green bath/green"), shops.propose("york/green")]
+    statuses = simulate(
+      only: [],
+      () => tasks.map_index(2, at => {
+        (manager, store) = if at == 0 { (shops.north, "leeds/") } else { (shops.south, "bath/") }
+        take_out(manager, both[0], store).status()
+      }) + tasks.map_index(2, at => add(shops.planner, both[at], "york/scone").status()),
+    )
+
+    expect statuses[..2].sorted() == [200, 422] and statuses[2..].sorted() == [200, 409]
+  })
+}
+
+test "whatever fails, an amendment is saved whole or not at all, and a retry doesn't repeat it" {
+  set_time_limit(120s)
+  with_shops(shops => {
+    case = shops.propose("leeds/green")
+    pat = shops.planner.with_header("idempotency-key", "once")
+    reply = simulate(() => exchange(pat, case, "/green", "leeds/scone"))
+    is_amended = pat.get(case).int_at("revision") == 2
+    if reply.end is :status(200) { expect is_amended }
+    expect shops.statuses("leeds")
+      == if is_amended {
+        ["staying", "staying", "proposed"]
+      } else {
+        ["proposed", "staying", "staying"]
+      }
+
+    expect pat.get("{case}/revisions/2").status() == if is_amended { 200 } else { 404 }
+
+    expect exchange(pat, case, "/green", "leeds/scone").status() == 200
+    power_loss()
+    start([])
+    expect pat.get(case).int_at("revision") == 2
+    expect pat.get("{case}/revisions/2").body == revision("leeds/scone", "leeds/green", 30)
   })
 }

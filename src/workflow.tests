@@ -1,5 +1,6 @@
 // Runs generated steps on one store, and compares each result with a plain model that follows every
 // shopper's path one by one.
+import ./amendments { Selector }
 import ./catalog { Need, Share, Store }
 import ./estimates
 import ./people { Role }
@@ -235,4 +236,58 @@ test "approvals and estimates agree with a plain model" (
     expect_each_unit_counted_once(state, model)
     expect_same_estimates(state, model)
   }
+}
+
+fn take_out(edit state: State, user: Str, id: Str, item: Item) -> Text {
+  amendment = Amendment { take_out: [Selector { product: item.name }] }
+  change(edit state, user, (draft, tx) => amend(edit draft, tx, id, amendment))
+}
+
+fn move_leeds(edit state: State, region: catalog.Code) {
+  state.stores.put("leeds", Store { name: "Leeds", region })
+}
+
+// Saves a case as an earlier build did, with these approvals. Then Leeds moves to the south.
+fn older_case(approvers: [Str]) -> (State, Text) {
+  var model = Model { tenths: [[0; 5]; 5], essential: [] }
+  var state = shop(model)
+  try_proposing(edit state, edit model, [:a, :b, :c, :d])
+  id = model.cases[0].id
+  for manager in approvers {
+    expect change(edit state, manager, (draft, tx) => approve(edit draft, tx, id, 1, "", false))
+      == ""
+  }
+
+  expect state.cases.update(id, case => { case.line_areas.clear() })
+  move_leeds(edit state, "south")
+  (state, id)
+}
+
+fn reviews_of(state: State, id: Str) -> List<Review> { error.found(state.cases.get(id)).reviews }
+
+test "an older case's lines take the areas that they have at its first amendment, and keep them" {
+  (start, id) = older_case(["category", "region"])
+  var state = copy start
+  expect take_out(edit state, "region", id, :a) == "not_allowed"
+  expect take_out(edit state, "planner", id, :a) == ""
+  move_leeds(edit state, "north")
+  expect take_out(edit state, "planner", id, :b) == ""
+  expect reviews_of(state, id) == [
+    Review { role: :supply_manager },
+    Review { role: :category_manager, area: "drinks", approved_by: "category" },
+    Review { role: :regional_manager, area: "south" },
+  ]
+
+  expect state.revisions.get((id, 1))?.added.size == 4
+}
+
+test "an older case that's past review keeps its reviews, wherever its lines have moved" {
+  (start, id) = older_case(["category", "region", "supply"])
+  var state = copy start
+  expect take_out(edit state, "category", id, :a) == ""
+  move_leeds(edit state, "north")
+  expect take_out(edit state, "region", id, :b) == "not_allowed"
+  expect reviews_of(state, id) == reviews_of(start, id)
+  expect change(edit state, "supply", (draft, tx) => stop_orders(edit draft, tx, id, "", false))
+    == ""
 }
