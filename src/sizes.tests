@@ -4,6 +4,7 @@ import error
 import tasks
 import time
 import server/saved_state { Tx }
+import ./amendments { Amendment, Selector }
 import ./cases { Line, Proposal }
 import ./catalog { Code, Listing, Need, Product, Store }
 import ./essentials
@@ -134,4 +135,48 @@ test "no refill is searched for once its gap has been accepted" {
   refills.accept(edit case.accepted_gaps, refills.gaps(state, id, case.proposal.lines, today))
   expect case.accepted_gaps.size == 400
   expect within_cpu(20ms, () => refills.new_gaps(state, id, case, today)).is_empty()
+}
+
+// Returns the code of its refusal, or the number of reviews that the case then has.
+fn amend(state: State, id: Str, amendment: Amendment) -> Text {
+  within_cpu(1s, () => {
+    var draft = copy state, tx = saved_state.fake_tx("planner", Moment.epoch())
+    workflow.amend(edit draft, tx, id, amendment) catch e { return e.client_code() }
+    saved_state.run_rules(state, draft, edit tx)
+    expect tx.broken_rule is none
+    "{error.found(draft.cases.get(id)).reviews.size} reviews"
+  })
+}
+
+test "a case can have 5,000 lines after an amendment, each with its own areas, but no more" {
+  set_time_limit(120s)
+  var state = State {}
+  state.jobs.put("planner", Job { role: :planner })
+  lines = ids("it", 10_000).map(id => Line { store: id, product: id })
+  for Line { store, product } in lines {
+    state.stores.put(store, Store { name: "S", region: store })
+    state.products.put(product, Product {
+      name: "P",
+      category: product,
+      price: 1,
+      cost: 1,
+      needs: Set(),
+    })
+
+    sell(edit state, store, product)
+  }
+
+  (first, second) = (lines[..5_000], lines[5_000..])
+  var tx = saved_state.fake_tx("planner", Moment.epoch())
+  id = workflow.propose(edit state, edit tx, Proposal {
+    title: "Trim",
+    lines: first,
+    sell_down_days: 0,
+  })
+
+  every_line = first.map(line => Selector { product: line.product })
+  expect amend(state, id, Amendment { take_out: every_line, add: second }) == "10001 reviews"
+  expect amend(state, id, Amendment { take_out: every_line[1..], add: second }) == "too_many_lines"
+  expect amend(state, id, Amendment { add: [lines[5_000], Line { store: "it0", product: "it1" }] })
+    == "not_listed"
 }

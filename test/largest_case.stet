@@ -121,6 +121,17 @@ fn load_stores(steward: web.Client, products: [Text]) -> List<Text> {
   lines
 }
 
+fn exchange(planner: web.Client, id: Text, taken_out: [Text], added: [Text]) {
+  body = `{"take_out":[` + taken_out.join(",") + `],"add":[` + added.join(",") + "]}"
+  case = send(planner, "POST", "/cases/{id}/amend", body)
+  revision = get(planner, "/cases/{id}/revisions/{case.at("revision").int()}")
+  expect_that(
+    revision.at("added").items().count() == added.size
+      and revision.at("taken_out").items().count() == taken_out.size,
+    "every line is exchanged",
+  )
+}
+
 fn main() {
   var server = start()
   admin = log_in("admin")
@@ -134,6 +145,11 @@ fn main() {
   lines = load_stores(steward, load_products(steward))
   proposal = `{"title":"Largest","sell_down_days":30,"lines":[` + lines.join(",") + "]}"
   id = send(planner, "POST", "/cases", proposal).at("id").text()
+
+  // The largest amendments replace every line, first by the devices' and then by its own again.
+  device_lines = lines.map(line => line.replace("drop", "device"))
+  exchange(planner, id, lines, device_lines)
+  exchange(planner, id, device_lines, lines)
 
   estimate = get(planner, "/cases/{id}/estimate")
   totals = estimate.at("totals")
@@ -153,7 +169,10 @@ fn main() {
   findings = get(planner, "/cases/{id}/findings")
   expect_that(findings.at("essential_gaps").items().count() == 0, "the survivor meets every need")
 
-  for manager in managers { _ = send(manager, "POST", "/cases/{id}/approve") }
+  for manager in managers {
+    _ = send(manager, "POST", "/cases/{id}/approve", `{"revision":3}`)
+  }
+
   _ = exec.stop(server, :kill, 0s)
   server = start()
   supply = managers[0]
@@ -171,6 +190,7 @@ fn main() {
   gaps = get(planner, "/cases/{id}/findings").at("refill_gaps").items().count()
   expect_that(gaps == lines.size * 20, "there are 100,000 gaps")
   _ = send(supply, "POST", "/cases/{id}/sell-down", `{"accept_refill_gaps":true}`)
+  _ = send(supply, "POST", "/cases/{id}/amend", `{"take_out":[` + lines[0] + "]}")
   _ = exec.stop(server, :kill, 0s)
   server = start()
   removed = send(supply, "POST", "/cases/{id}/remove", `{"write_off_stock":true}`)
