@@ -41,6 +41,7 @@ pub fn add_routes(edit router: http.Router<Text>) {
 
   // An amendment can list twice as many lines as a proposal.
   router.with(http.Options { max_body: 4_000_000, cpu: 15s }, group => {
+    // allow(mass-assignment): a Line is just a store and a product, which the planner chooses.
     group.write("POST /cases/:id/amend", amend)
   })
 }
@@ -69,7 +70,6 @@ fn view(state: State, id: Str) -> CaseView {
     revision,
     cleared_approvals: _,
     accepted_gaps: _,
-    line_areas: _,
     amenders: _,
   } = error.found(state.cases.get(id))
 

@@ -87,6 +87,9 @@ pub fn Review.unapproved(self) -> Review { Review { role: @role, area: @area } }
 // The category of a line's product, and the region of its store.
 pub data LineAreas { category: Code, region: Code }
 
+// Each of a case's lines, in order, with the areas that it had on joining.
+pub type CaseAreas = Map<Line, LineAreas>
+
 // The reviews that a line needs, before anyone has given them.
 pub fn LineAreas.reviews(self) -> [Review; 3] {
   [
@@ -145,8 +148,6 @@ pub data Case {
   written_off_units: Int = 0,
   cleared_approvals: Set<Review> = Set(),  // by a rival's approval, or by an amendment
   accepted_gaps: AcceptedGaps = Map(),
-  // As they were when each line joined. An older case has none until its first amendment.
-  line_areas: Map<Line, LineAreas> = Map(),
   revision: Int = 1,
   amenders: Set<(Text, Role)> = Set(),  // each account that has amended it, and in which role
 }

@@ -1,13 +1,9 @@
 // Works out whose reviews a case needs, and which approvals outlast an amendment.
-import ./cases { Line, LineAreas, Review }
+import ./cases { CaseAreas, Line, LineAreas, Review }
 import ./state { State }
 
 // Each line's areas, in the lines' order. Those that aren't `known` come from today's catalog.
-pub fn areas_of(
-  state: State,
-  lines: [Line],
-  known: Map<Line, LineAreas> = Map(),
-) -> Map<Line, LineAreas> {
+pub fn areas_of(state: State, lines: [Line], known: CaseAreas = Map()) -> CaseAreas {
   var found = Map<Line, LineAreas>()
   for line in lines {
     found[line] = known.get(line) else state.areas_today(line) else panic("a line is listed")
@@ -17,7 +13,7 @@ pub fn areas_of(
 }
 
 // One review for supply, one for each line's category and one for each line's region.
-spec fn is_needed(line_areas: Map<Line, LineAreas>, review: Review) -> Bool {
+spec fn is_needed(line_areas: CaseAreas, review: Review) -> Bool {
   review.approved_by is none and match (review.role, review.area) {
     (:supply_manager, none) => true
     (:category_manager, some(area)) => any _, areas in line_areas { areas.category == area }
@@ -26,7 +22,7 @@ spec fn is_needed(line_areas: Map<Line, LineAreas>, review: Review) -> Bool {
   }
 }
 
-pub fn needed(line_areas: Map<Line, LineAreas>) -> List<Review> {
+pub fn needed(line_areas: CaseAreas) -> List<Review> {
   claim every review: Review { result.has(review) == is_needed(line_areas, review) }
 
   var reviews = Set.of([Review { role: :supply_manager }])
@@ -37,7 +33,7 @@ pub fn needed(line_areas: Map<Line, LineAreas>) -> List<Review> {
 // The reviews of a case that had `earlier`, and has been amended to have these lines.
 pub fn after_amendment(
   earlier: [Review],
-  line_areas: Map<Line, LineAreas>,
+  line_areas: CaseAreas,
   added: [Line],
   has_new_days: Bool,
 ) -> List<Review> {

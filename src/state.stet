@@ -3,7 +3,7 @@ import time
 import server/saved_state { Tx }
 import server/store
 import ./access
-import ./cases { Case, Line, LineAreas, may_follow, Review, Revision }
+import ./cases { Case, CaseAreas, Line, LineAreas, may_follow, Review, Revision }
 import ./catalog { Fate, Listing, Need, Price, Product, Shares, Store }
 import ./essentials
 import ./people { Job }
@@ -61,8 +61,11 @@ pub type State {
   // by store and product
   pub listings: store.Table<(Text, Text), Listing, store.InMemory, ListingIndexes> = store.Table(),
   pub cases: store.Table<Text, Case> = store.Table(),
-  // By case and number, once the case has been amended. They're apart from it, since each of its
-  // steps saves it whole.
+
+  // These are apart from their cases, since each step reads and saves a whole case.
+  // By case. An older one has none until its first amendment.
+  pub line_areas: store.Table<Text, CaseAreas> = store.Table(),
+  // By case and number, once the case has been amended.
   pub revisions: store.Table<(Text, Int), Revision> = store.Table(),
 }
 
@@ -81,6 +84,8 @@ pub fn State.price_of(self, id: Str) -> Price {
 pub fn State.listing(self, line: Line) -> Listing {
   @listings.get(line.key()) else panic("a listing is never deleted")
 }
+
+pub fn State.areas_in(self, case_id: Str) -> CaseAreas { @line_areas.get(case_id) else Map() }
 
 pub fn State.areas_today(self, line: Line) -> LineAreas? {
   category = try @products.read(line.product, product => product.category)
@@ -108,7 +113,7 @@ pub State is saved_state.Stored {
 
   fn rules(before: State, after: State, edit tx: Tx) {
     // A new table won't compile until it's listed here. Give it a rule, or write `name: _`.
-    State { jobs, stores, needs, products, shares, listings, cases, revisions } = after
+    State { jobs, stores, needs, products, shares, listings, cases, line_areas, revisions } = after
 
     only_admins = jobs.all_changes(before.jobs, (_, _, _) => tx.role >= admin_role)
     tx.guard_rule("only an admin gives out jobs", only_admins)
@@ -133,9 +138,9 @@ pub State is saved_state.Stored {
     kept_stages_in_order = tx.keeps_rule("a case goes through its stages in order", stages_in_order)
     proved require kept_stages_in_order
 
-    asks_everyone = cases.all_changes(before.cases, (_, earlier, later) => {
+    asks_everyone = cases.all_changes(before.cases, (id, earlier, later) => {
       case = later else return true
-      earlier is not none or after.asks_every_manager(case)
+      earlier is not none or after.asks_every_manager(case, after.areas_in(id))
     })
 
     kept_asking_everyone = tx.keeps_rule(
@@ -144,19 +149,23 @@ pub State is saved_state.Stored {
     )
     proved require kept_asking_everyone
 
-    areas_kept = cases.all_changes(before.cases, (_, earlier, later) => {
+    areas_kept = cases.all_changes(before.cases, (id, earlier, later) => {
       (some(was), some(case)) = (earlier, later) else return true
-      was.revision == case.revision or after.keeps_areas(was, case)
+      was.revision == case.revision
+        or after.keeps_areas(was, before.areas_in(id), case, after.areas_in(id))
     })
+      and line_areas.all_changes(before.line_areas, (id, _, _) => {
+        before.cases.read(id, case => case.revision) != cases.read(id, case => case.revision)
+      })
 
     kept_areas = tx.keeps_rule("a line keeps the areas that it had on joining", areas_kept)
     proved require kept_areas
 
-    lines_reviewed = cases.all_changes(before.cases, (_, earlier, later) => {
+    lines_reviewed = cases.all_changes(before.cases, (id, earlier, later) => {
       (some(was), some(case)) = (earlier, later) else return true
       was.revision == case.revision
         or case.stage is not :in_review
-        or has_each_line_reviewed(was, case)
+        or has_each_line_reviewed(was, case, after.areas_in(id))
     })
 
     kept_lines_reviewed = tx.keeps_rule(
@@ -272,7 +281,6 @@ pub fn is_step(earlier: Case?, later: Case?) -> Bool {
   was = earlier else return case.stage is :in_review
   was.proposal == case.proposal
     and was.author == case.author
-    and was.line_areas == case.line_areas
     and was.revision == case.revision
     and (may_follow(was.stage, case.stage)
       or (was.stage is :in_review and case.stage is :in_review))
@@ -302,21 +310,27 @@ fn only_loses_lines(was: Case, case: Case) -> Bool {
 }
 
 // A line takes today's areas if it's new to the case, or was saved without any.
-pub fn State.keeps_areas(self, was: Case, case: Case) -> Bool {
+pub fn State.keeps_areas(
+  self,
+  was: Case,
+  old_areas: CaseAreas,
+  case: Case,
+  line_areas: CaseAreas,
+) -> Bool {
   had = Set.of(was.proposal.lines)
   case.proposal.lines.all(line => {
-    known = if had.has(line) { was.line_areas.get(line) } else { none }
-    case.line_areas.get(line) == (known else @areas_today(line))
+    known = if had.has(line) { old_areas.get(line) } else { none }
+    line_areas.get(line) == (known else @areas_today(line))
   })
 }
 
 // No approval from before a line joined can count for it, since its own reviews are all still owed.
-pub fn has_each_line_reviewed(was: Case, case: Case) -> Bool {
+pub fn has_each_line_reviewed(was: Case, case: Case, line_areas: CaseAreas) -> Bool {
   had = Set.of(was.proposal.lines)
   asked = Set.of(case.reviews.map(review => review.unapproved()))
   owed = Set.of(case.reviews.filter(review => review.approved_by is none))
   case.proposal.lines.all(line => {
-    case.line_areas.get(line) is some(areas)
+    line_areas.get(line) is some(areas)
       and areas.reviews().all(review => asked.has(review) and (had.has(line) or owed.has(review)))
   })
 }
@@ -326,14 +340,14 @@ pub fn gives_no_approval(earlier: [Review], later: [Review]) -> Bool {
   later.all(review => review.approved_by is none or given.has(review))
 }
 
-pub fn State.asks_every_manager(self, case: Case) -> Bool {
+pub fn State.asks_every_manager(self, case: Case, line_areas: CaseAreas) -> Bool {
   asked = Set.of(case.reviews)
   asked.has(Review { role: :supply_manager }) and case.proposal.lines.all(line => {
     @products.read(line.product, it => it.category) is some(category)
       and asked.has(Review { role: :category_manager, area: category })
       and @stores.get(line.store) is some(place)
       and asked.has(Review { role: :regional_manager, area: place.region })
-      and case.line_areas.get(line) == LineAreas { category, region: place.region }
+      and line_areas.get(line) == LineAreas { category, region: place.region }
   })
 }
 

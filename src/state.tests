@@ -87,15 +87,8 @@ test "a new case has to ask for each of its reviews, and record its lines' areas
     stock(edit state, "liquid", :proposed("y"))
     lines: List<Line> = [Line { store: "leeds", product: "liquid" }]
     proposal = Proposal { title: "Drop liquid", lines, sell_down_days: 0 }
-    line_areas = Map.of_pairs([(lines[0], areas)])
-    state.cases.put("y", Case {
-      proposal,
-      author: "pat",
-      stage: :in_review,
-      reviews,
-      history: [],
-      line_areas,
-    })
+    state.cases.put("y", Case { proposal, author: "pat", stage: :in_review, reviews, history: [] })
+    state.line_areas.put("y", Map.of_pairs([(lines[0], areas)]))
   })
 
   is_right = left_out == needed.size and areas == LineAreas { category: "drinks", region: "north" }
@@ -104,12 +97,11 @@ test "a new case has to ask for each of its reviews, and record its lines' areas
 
 test "a step can't move a line to another area" {
   broken = broken_by("sue", state => {
-    expect state.cases.update("x", case => {
-      case.line_areas[case.proposal.lines[0]] = LineAreas { category: "drinks", region: "south" }
-    })
+    move(edit state, each(Stage.in_review, :approved), "sue")
+    set_areas(edit state, ["powder"], "south")
   })
 
-  expect broken.contains("in order")
+  expect broken.contains("areas")
 }
 
 test "a case can't be approved once the other essential product is leaving" {
@@ -247,15 +239,22 @@ const drinks_in_north = LineAreas { category: "drinks", region: "north" }
 
 fn in_leeds(product: Code) -> Line { Line { store: "leeds", product } }
 
+fn set_areas(edit state: State, products: [Code], region: Code = "north") {
+  state.line_areas.put(
+    "x",
+    Map.of(products, id => (in_leeds(id), LineAreas { category: "drinks", region })),
+  )
+}
+
 // Here "x" drops tea as well as powder, and has all three approvals. Leeds also sells jam.
 fn amendable(stage: Stage = :in_review) -> State {
   var state = sample()
   for id in ["powder", "tea"] { stock(edit state, id, stage.fate("x")) }
   stock(edit state, "jam", :staying)
+  set_areas(edit state, ["powder", "tea"])
   expect state.cases.update("x", case => {
     case.stage = stage
     case.proposal.lines = [in_leeds("powder"), in_leeds("tea")]
-    case.line_areas = Map.of(case.proposal.lines, line => (line, drinks_in_north))
     case.reviews = drinks_in_north.reviews().map(it => Review { ..it, approved_by: "sue" })
   })
 
@@ -268,7 +267,7 @@ fn amend(edit state: State, products: [Code], make_edit: fn(edit Case)) {
   for line in case.proposal.lines { stock(edit state, line.product, :staying) }
   for id in products { stock(edit state, id, case.stage.fate("x")) }
   case.proposal.lines = products.map(id => in_leeds(id))
-  case.line_areas = Map.of(case.proposal.lines, line => (line, drinks_in_north))
+  set_areas(edit state, products)
   case.revision += 1
   make_edit(edit case)
   state.cases.put("x", case)
@@ -304,13 +303,15 @@ test "an amendment keeps a line's areas, unless it's new or was saved without an
   var before = amendable()
   before.stores.put("leeds", Store { name: "Leeds", region: "south" })
   expect broken_by_amending(before, ["powder"], _ => {}) == ""
-  expect broken_by_amending(before, ["powder"], case => {
-    case.line_areas[in_leeds("powder")].region = "south"
-  }).contains("areas")
+  moved = broken_by("pat", start: copy before, make_edit: state => {
+    amend(edit state, ["powder"], _ => {})
+    set_areas(edit state, ["powder"], "south")
+  })
 
+  expect moved.contains("areas")
   expect broken_by_amending(before, ["jam"], _ => {}).contains("areas")
 
-  expect before.cases.update("x", case => { case.line_areas.clear() })
+  before.line_areas.remove("x")
   expect broken_by_amending(before, ["powder"], _ => {}).contains("areas")
 }
 

@@ -28,15 +28,8 @@ pub fn propose(edit state: State, edit tx: Tx, proposal: Proposal) -> Text {
   line_areas = reviewers.areas_of(state, proposal.lines)
   reviews = reviewers.needed(line_areas)
   history: List<Event> = [event(tx, :proposed, "")]
-  state.cases.insert(id, Case {
-    proposal,
-    author: tx.user_id,
-    stage: :in_review,
-    reviews,
-    history,
-    line_areas,
-  })
-
+  state.cases.insert(id, Case { proposal, author: tx.user_id, stage: :in_review, reviews, history })
+  state.line_areas.put(id, line_areas)
   set_fates(edit state, proposal.lines, :staying, :proposed(id))
   id
 }
@@ -58,7 +51,7 @@ fn require_unclaimed(state: State, line: Line) {
 pub fn amend(edit state: State, tx: Tx, id: Str, amendment: Amendment) {
   was = error.found(state.cases.get(id))
   revision = amendment.revision_of(was.proposal)
-  known_areas = reviewers.areas_of(state, was.proposal.lines, was.line_areas)
+  known_areas = reviewers.areas_of(state, was.proposal.lines, state.areas_in(id))
   has_new_days = revision.sell_down_days != was.proposal.sell_down_days
   only_takes_out = revision.added.is_empty() and not has_new_days
   taken_from = revision.taken_out.map(line => known_areas[line])
@@ -72,7 +65,7 @@ pub fn amend(edit state: State, tx: Tx, id: Str, amendment: Amendment) {
 
   proposal = amendments.revised(was.proposal, revision)
   line_areas = reviewers.areas_of(state, proposal.lines, known_areas)
-  var case = Case { ..was, proposal, line_areas, revision: was.revision + 1 }
+  var case = Case { ..was, proposal, revision: was.revision + 1 }
   case.history.push(Event { ..event(tx, :amended, amendment.comment), revision: case.revision })
   case.amenders.add((tx.user_id, role))
   if case.stage is :in_review {
@@ -85,6 +78,7 @@ pub fn amend(edit state: State, tx: Tx, id: Str, amendment: Amendment) {
 
   if was.revision == 1 { state.revisions.insert((id, 1), was.proposal.as_revision()) }
   state.revisions.insert((id, case.revision), revision)
+  state.line_areas.put(id, line_areas)
   set_fates(edit state, revision.taken_out, case.stage.fate(id), :staying)
   set_fates(edit state, revision.added, :staying, case.stage.fate(id))
   state.cases.put(id, case)

@@ -258,7 +258,7 @@ fn older_case(approvers: [Str]) -> (State, Text) {
       == ""
   }
 
-  expect state.cases.update(id, case => { case.line_areas.clear() })
+  state.line_areas.remove(id)
   move_leeds(edit state, "south")
   (state, id)
 }
