@@ -52,6 +52,17 @@ pub fn amending_role(
   taken_out: [LineAreas],
   only_takes_out: Bool,
 ) -> Role {
+  // Anyone but the author, as a planner, only takes out lines that are theirs to review.
+  claim if succeeds {
+    state.jobs.row(tx.user_id) is some(held)
+      and ((held.role is :planner and tx.user_id == case.author)
+        or (only_takes_out and every it in taken_out {
+          held.role is :supply_manager
+            or (held.role is :category_manager and held.areas.has(it.category))
+            or (held.role is :regional_manager and held.areas.has(it.region))
+        }))
+  }
+
   job = state.jobs.get(tx.user_id) else fail not_allowed()
   if job.role is :planner and tx.user_id == case.author { return :planner }
   if not case.reviews.any(review => gives_review(job, review)) { fail not_allowed() }

@@ -38,6 +38,11 @@ pub Amendment is Json { null_is_none = false }
 
 // What this would do to the proposal, if nothing were refused.
 pub fn Amendment.revision_of(self, proposal: Proposal) -> Revision {
+  claim every line: Line {
+    result.taken_out.has(line)
+      == (proposal.lines.has(line) and any it in @take_out { it.matches(line) })
+  }
+
   wanted = Set.of(@take_out)
   Revision {
     added: @add,

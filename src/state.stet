@@ -176,9 +176,13 @@ pub State is saved_state.Stored {
 
     tx.guard_rule("a revision never changes", revisions.all_old_rows(before.revisions, _ => false))
 
-    fully_reviewed = cases.all_changes(before.cases, (_, _, later) => {
+    // This rule, and those on essentials, refills and rivals, are for a case that moves on. One
+    // that stays at a later stage keeps its reviews and only loses lines, which nothing holds up.
+    fully_reviewed = cases.all_changes(before.cases, (_, earlier, later) => {
       case = later else return true
-      case.stage is not :approved or case.reviews.all(review => review.approved_by is not none)
+      case.stage is not :approved
+        or earlier?.stage == case.stage
+        or case.reviews.all(review => review.approved_by is not none)
     })
 
     kept_fully_reviewed = tx.keeps_rule("a case needs every approval", fully_reviewed)
@@ -197,8 +201,6 @@ pub State is saved_state.Stored {
     )
     proved require kept_managers_own
 
-    // This rule and those on refills and rivals are for a case that moves on. One that stays at a
-    // later stage can only lose lines, which no gap or conflict holds up.
     essentials_kept = cases.all_changes(before.cases, (id, earlier, later) => {
       case = later else return true
       case.stage is not :approved
@@ -326,6 +328,15 @@ pub fn State.keeps_areas(
 
 // No approval from before a line joined can count for it, since its own reviews are all still owed.
 pub fn has_each_line_reviewed(was: Case, case: Case, line_areas: CaseAreas) -> Bool {
+  claim result == every line in case.proposal.lines {
+    line_areas.get(line) is some(areas) and every review: Review {
+      if areas.reviews().has(review) {
+        case.reviews.any(it => it.unapproved() == review)
+          and (was.proposal.lines.has(line) or case.reviews.has(review))
+      }
+    }
+  }
+
   had = Set.of(was.proposal.lines)
   asked = Set.of(case.reviews.map(review => review.unapproved()))
   owed = Set.of(case.reviews.filter(review => review.approved_by is none))

@@ -49,6 +49,24 @@ fn require_unclaimed(state: State, line: Line) {
 }
 
 pub fn amend(edit state: State, tx: Tx, id: Str, amendment: Amendment) {
+  // The case has just the lines that were asked for, and is at the stage that it was at.
+  claim if succeeds {
+    (old state).cases.row(id) is some(earlier)
+      and state.cases.row(id) is some(saved)
+      and saved.stage == earlier.stage
+      and every line: Line {
+        saved.proposal.lines.has(line)
+          == (amendment.add.has(line)
+            or (earlier.proposal.lines.has(line)
+              and not any it in amendment.take_out { it.matches(line) }))
+      }
+  }
+
+  // It never leaves a case in review with no approval to wait for.
+  claim if succeeds and state.cases.row(id) is some(saved) and saved.stage is :in_review {
+    not saved.has_every_approval()
+  }
+
   was = error.found(state.cases.get(id))
   revision = amendment.revision_of(was.proposal)
   known_areas = reviewers.areas_of(state, was.proposal.lines, state.areas_in(id))
