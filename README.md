@@ -3,8 +3,8 @@
 An HTTP service that reviews proposals to stop selling products in particular stores. It estimates
 lost sales, the survivors' extra demand and leftover stock, and finds essential needs, refills and
 other proposals that stand in the way. Category, supply and regional managers review a case in
-parallel, and an approved case goes on to stopping orders, selling down and removal. NOTES.md has the
-finer rules.
+parallel, and an approved case goes on to stopping orders, selling down and removal. A case can be
+amended without starting its review again. NOTES.md has the finer rules.
 
 ## Running it
 
@@ -12,10 +12,11 @@ finer rules.
     ADMIN_NAME=admin ADMIN_PASSWORD='a long password' tmp/main
 
 It listens on 127.0.0.1:8080 (`HOST` and `PORT`), and saves its data in data/ (`DATA`). The data is
-also kept in memory, where a million listings took about 60 MB. Other writes wait for an approval or a
-later step, which usually takes up to 0.2 s at 5,000 lines, or 1 s if it accepts 100,000 refill gaps. It
-can take seconds, and is refused after 15, if thousands of large stores would keep none of the catalog's
-thousands of products for a need or a device.
+also kept in memory, where a million listings took about 60 MB. Every revision is kept, and one that
+replaces 5,000 lines takes up to about 2 MB. Other writes wait for an amendment, an approval or a later
+step, which usually takes up to 0.3 s at 5,000 lines, or 1 s if it accepts 100,000 refill gaps. An approval
+or a step can take seconds, and is refused after 15, if thousands of large stores would keep none of the
+catalog's thousands of products for a need or a device.
 
 The admin is trusted, since they choose each person's first password. They can sign in as anyone who
 hasn't changed it, and can make an account for every job. So an admin alone could edit the catalog,
@@ -50,7 +51,8 @@ id=$(call $pat POST /cases \
   '{"title":"Drop green","sell_down_days":30,"lines":[{"store":"leeds","product":"green"}]}' | field id)
 call $pat GET /cases/$id/estimate   # 438 units go to mint, 292 are lost, and 40 are left over
 call $pat GET /cases/$id/findings
-for manager in $cat $sue $ned; do call $manager POST /cases/$id/approve '{}'; done
+call $pat POST /cases/$id/amend '{"sell_down_days":45,"comment":"Give the stock longer"}'
+for manager in $cat $sue $ned; do call $manager POST /cases/$id/approve '{"revision":2}'; done
 call $sue POST /cases/$id/stop-orders '{}'
 call $sue POST /cases/$id/sell-down '{}'
 call $sue POST /cases/$id/remove '{"write_off_stock":true}'
@@ -73,10 +75,12 @@ a `message`, and the ids that it's about. A write may carry an `Idempotency-Key`
 | `PUT /products/:id/shares` | steward | `shares`, by alternative, which add up to at most 1 |
 | `POST /stores/:id/listings` | steward | `listings`, by product: `yearly_units`, `stock`, `last_sold?` |
 | `POST /cases` | planner | `title`, `sell_down_days`, `lines` (`store`, `product`) |
-| `POST /cases/:id/approve`, `/reject` | its managers | `comment?`, and to approve, `accept_refill_gaps?` |
+| `POST /cases/:id/amend` | its author, or its managers to take their lines out | `take_out?` (`store?`, `product?`), `add?` (`store`, `product`), `sell_down_days?`, `comment?` |
+| `POST /cases/:id/approve`, `/reject` | its managers | `comment?`, and to approve, `revision?` (1 if left out) and `accept_refill_gaps?` |
 | `POST /cases/:id/stop-orders`, `/sell-down`, `/remove` | supply manager | `comment?`, `accept_refill_gaps?`, and to remove, `write_off_stock?` |
 | `POST /cases/:id/withdraw` | its author, or admin | `comment?` |
-| `GET /cases?stage=`, `/cases/:id` | | the stage, reviews and history |
+| `GET /cases?stage=`, `/cases/:id` | | the stage, revision, reviews and history |
+| `GET /cases/:id/revisions/:n` | | `added`, `taken_out`, `sell_down_days` |
 | `GET /cases/:id/findings` | | `essential_gaps`, `refill_gaps`, `conflicts`, `relies_on`, `relied_on_by` |
 | `GET /cases/:id/estimate` | | `totals`, and each survivor's gain in all the stores |
 | `GET /cases/:id/estimate/lines` | | the same for each store and product |
@@ -85,9 +89,16 @@ a `message`, and the ids that it's about. A write may carry an `Idempotency-Key`
 ## What's checked
 
 **Proved for every route,** taking the library's store on trust. Each write is checked for these too.
-- A new case asks for a review of supply, of each product's category and of each store's region. Its
-  reviews never change, only a manager whose job covers one approves it, and its author never does.
-  The case is approved only once they all are.
+- A new case asks for a review of supply, of each product's category and of each store's region. Only
+  an amendment changes which reviews it needs. Only a manager whose job covers one approves it, and the
+  author never does. The case is approved only once they all are.
+- A line keeps the category and region that it joined with. One that an older build saved takes those of
+  its case's first amendment.
+- An amendment gives no approval. After one in review, the case still asks for supply's review and for
+  each line's category and region, and an added line has none of its three approvals yet. So a case is
+  approved only if those managers approved it with each line in it, and the line has stayed since.
+- No amendment changes a case's stage or accepts a refill gap. Past review, it adds no line, and leaves
+  the days and the reviews as they are.
 - When a case is approved, each essential need that its products meet has another product in that
   store, which no approved case is taking away.
 - A case isn't approved while it and an approved, unfinished case each have shoppers who might try the
@@ -104,6 +115,14 @@ their answers as JSON and in pages, is only tested.
   products for an essential need, or all of its refills for a recently sold device.
 - No single approval is taken while the case has an approved rival, or would drop a refill that's
   still needed without that manager accepting it.
+- An approval is taken only for the case's present revision.
+- An amended case has just the lines that were added, and its earlier ones that no `take_out` entry
+  matched. Their order is only tested.
+- After an amendment in review, a case has just the reviews that its lines need, and one is left to give.
+  No approval stands for a line in a store that gained one, and nor does supply's if the days changed.
+  That all the others stand is only tested.
+- The check of who may amend lets nobody but the author, as a planner, do more than take out lines in their
+  own areas, or any lines for supply. Telling it what the amendment does is only tested.
 - The check that the three later steps share records no gap as accepted unless it's asked to. That
   just the gaps of that moment are recorded, there and at the last approval, is only tested.
 - If a store sells a device and has no date to show that its last sale was before today, a case that
@@ -124,18 +143,22 @@ their answers as JSON and in pages, is only tested.
 All of those take a listing's status as saying which case is dropping it.
 
 **Checked on every write,** which is refused if it fails: a listing's status agrees with the stage of
-the case that has it, only one of a case's managers records a gap as accepted, only an admin gives out
-jobs, only a steward edits stores, needs, products and shares, and nothing in the catalog is deleted.
+the case that has it, a line that's taken out goes back on sale, a saved revision never changes, only one
+of a case's managers records a gap as accepted, only an admin gives out jobs, only a steward edits stores,
+needs, products and shares, and nothing in the catalog is deleted.
 
 **Only tested:** that a valid request is accepted; the check of essential needs on the steps after
-approval, the order of refusals, the history, and writing off stock; refusing a product as its own
-refill; that nobody acts in two roles, and the other rules about roles; approvals, steps and product
-updates that race, and crashes and disk faults during an approval.
-- Generated walks (src/walks.tests) take the real server from proposals to removals, among catalog
-  changes, job changes and power failures. They compare its refusals, reviews, refill links, findings and
-  estimates with a plain model, on two stores and six products.
+approval, the order of refusals, the history, what each revision shows, and writing off stock; refusing a
+product as its own refill; that nobody acts in two roles, and the other rules about roles; approvals,
+amendments, steps and product updates that race, and crashes and disk faults during an approval or an
+amendment.
+- Generated walks (src/walks.tests) take the real server from proposals to removals, among amendments,
+  catalog changes, job changes and power failures. They compare its refusals, lines, revisions, reviews,
+  refill links, findings and estimates with a plain model, on two stores and six products.
 - src/workflow.tests compares the survivors' gains with a model that follows each shopper's path,
   and checks that approved cases count each unit once between them.
-- src/sizes.tests holds each search to a CPU budget, with 5,000 related products in the catalog.
+- src/sizes.tests holds each search to a CPU budget, with 5,000 related products in the catalog, and
+  an amendment too, with 10,001 reviews.
 - Two searches send generated requests, one from each side of approval, and fail on a 500.
-- test/largest_case.stet takes a case of 5,000 lines and 100,000 refill gaps through the built server.
+- test/largest_case.stet takes a case of 5,000 lines and 100,000 refill gaps through the built server,
+  and replaces all of its lines on the way.
