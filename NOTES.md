@@ -1,7 +1,13 @@
 # Notes
 
 ## Open questions about the spec
-None.
+- Should an earlier author be able to approve a case that they wrote? The ticket on hand-overs treats them
+  like anyone else who has their job, but rule 5 says that nobody approves their own proposal. The rule is
+  kept, for approvals alone. So one who has become a manager may still reject the case, take lines out, or
+  carry it out and accept its new refill gaps. Should those be refused too?
+- Should a case go to a planner who approved it in an earlier job? The ticket says any planner, and that
+  the reviews stay. So it may, and its author can then show among its approvers. They approved someone
+  else's proposal, and their approval never counts for a line that they add.
 
 ## Rules that must always hold
 1. No approval leaves a store without a product for an essential need, counting all the removals
@@ -21,6 +27,9 @@ None.
 9. A product leaves a store only if supply, its category and its region each approved the case while
    that line was in it, and the line has been in it ever since.
 10. No amendment changes a case's stage, or adds anything to a case that's past review.
+11. A case's author changes only by a hand-over that its author or an admin asked for, and the history
+    shows each one.
+12. A hand-over never changes what a case drops, or how far it has got.
 
 ## Other rules
 Estimates
@@ -72,9 +81,9 @@ Cases
   has then. So if two cases only count on each other's refill, the second loses its approvals but needn't
   wait.
 - In review, approvals that came before a catalog change stand.
-- Nobody proposes, amends, reviews or carries out a case in two roles, even if their approval was cleared
-  or dropped. Its author or an admin can still withdraw it. An approval stands if its manager changes job
-  or leaves.
+- Nobody acts on a case as two kinds of manager, even if their approval was cleared or dropped, and its
+  present author doesn't act on it as any. Its author or an admin can still withdraw it or hand it over. An
+  approval stands if its manager changes job or leaves.
 - Each step after approval is refused if catalog changes have since opened an essential gap.
 - Each is also refused while the case has a refill gap that it hasn't accepted, even one that another
   case's approval opened. That comes after `wrong_stage` and `essential_need`, and before `stock_left`.
@@ -111,6 +120,15 @@ Amendments
   is closed.
 - A page of line estimates starts at a position in the case's present lines. So start again if the
   revision has changed between pages.
+
+Hand-overs
+- The author, whatever their job, or an admin may hand an open case to any planner who isn't disabled. The
+  refusals come in this order: `not_author`, `wrong_stage`, `not_a_planner` and `no_change`.
+- The new author may amend it, withdraw it and hand it over, even if they once acted on it as a manager.
+  Only `author` and the history change, and only a `handed_over` entry has `to`.
+- A case is the own proposal of its present author, of whoever proposed it, and of anyone who has amended it
+  as its author. They get `two_roles` for approving it. In all else, an earlier author is like anyone who has
+  their job, so one who only held it and passed it on may approve it.
 
 Data and people
 - Nothing in the catalog is deleted. Figures that leave out `last_sold` keep the earlier date, an older
