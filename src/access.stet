@@ -43,6 +43,15 @@ pub fn reviewer_of(state: State, tx: Tx, case: Case) -> Job {
   job
 }
 
+// Giving a case to another author doesn't free those who wrote it to approve it.
+pub fn approver_of(state: State, tx: Tx, case: Case) -> Job {
+  claim if succeeds { not case.is_proposal_of(tx.user_id) }
+
+  job = reviewer_of(state, tx, case)
+  if case.is_proposal_of(tx.user_id) { fail two_roles() }
+  job
+}
+
 // Returns the role in which the caller may make an amendment. `taken_out` has the areas of each
 // line that it takes out.
 pub fn amending_role(

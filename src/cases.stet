@@ -152,6 +152,15 @@ pub data Case {
   amenders: Set<(Text, Role)> = Set(),  // each account that has amended it, and in which role
 }
 
+// Whether this account has the case now, or had a hand in what it proposes.
+pub fn Case.is_proposal_of(self, account: Text) -> Bool {
+  account == @author or @was_proposed_by(account) or @amenders.has((account, Role.planner))
+}
+
+pub fn Case.was_proposed_by(self, account: Str) -> Bool {
+  @history.any(event => event.action is :proposed and event.by == account)
+}
+
 pub fn Case.has_every_approval(self) -> Bool {
   @reviews.all(review => review.approved_by is not none)
 }

@@ -138,6 +138,16 @@ pub State is saved_state.Stored {
     kept_stages_in_order = tx.keeps_rule("a case goes through its stages in order", stages_in_order)
     proved require kept_stages_in_order
 
+    // The rule on approvals reads these, to tell whose proposal a case is.
+    records_kept = cases.all_changes(before.cases, (_, earlier, later) => {
+      case = later else return true
+      was = earlier else return case.author == tx.user_id and case.was_proposed_by(tx.user_id)
+      case.history.first_items(was.history.size) == was.history
+        and case.amenders.has_all(was.amenders)
+    })
+
+    tx.guard_rule("a case records who proposed it, and never forgets who did what", records_kept)
+
     asks_everyone = cases.all_changes(before.cases, (id, earlier, later) => {
       case = later else return true
       earlier is not none or after.asks_every_manager(case, after.areas_in(id))
@@ -196,7 +206,7 @@ pub State is saved_state.Stored {
     })
 
     kept_managers_own = tx.keeps_rule(
-      "only a review's own manager approves it, and never its author",
+      "only a review's own manager approves it, and never its author or another who wrote it",
       given_by_their_managers,
     )
     proved require kept_managers_own
@@ -365,14 +375,15 @@ pub fn State.asks_every_manager(self, case: Case, line_areas: CaseAreas) -> Bool
 // A step never changes which reviews a case needs. An approval may be cleared, or given by the
 // caller if it's theirs to give.
 pub fn State.may_edit_reviews(self, caller: Str, case: Case, reviews: [Review]) -> Bool {
+  is_own = case.is_proposal_of(caller)
   case.reviews.size == reviews.size and every at in 0..reviews.size {
-    @may_edit_review(caller, case.author, case.reviews[at], reviews[at])
+    @may_edit_review(caller, is_own, case.reviews[at], reviews[at])
   }
 }
 
-pub fn State.may_edit_review(self, caller: Str, author: Str, was: Review, review: Review) -> Bool {
+pub fn State.may_edit_review(self, caller: Str, is_own: Bool, was: Review, review: Review) -> Bool {
   is_callers = review.approved_by == caller
-    and caller != author
+    and not is_own
     and @jobs.get(caller) is some(job)
     and access.gives_review(job, review)
   (was.role, was.area) == (review.role, review.area)

@@ -1,9 +1,13 @@
 // These tests break each rule in `State.rules` on purpose. The routes never do, so nothing else
 // would notice if a rule were weakened or removed.
-import ./cases { Proposal, Stage }
+import ./cases { Event, Proposal, Stage }
 import ./catalog { Code }
 import ./people { Role }
 import ./samples { stock, switch }
+
+fn proposed_by(account: Text) -> Event {
+  Event { at: Moment.epoch(), by: account, action: :proposed }
+}
 
 // The case "x", by Pat, drops one of two kinds of formula, and only needs Sue's approval.
 fn sample() -> State {
@@ -22,7 +26,8 @@ fn sample() -> State {
   lines: List<Line> = [Line { store: "leeds", product: "powder" }]
   proposal = Proposal { title: "Drop powder", lines, sell_down_days: 0 }
   reviews: List<Review> = [Review { role: :supply_manager }]
-  state.cases.put("x", Case { proposal, author: "pat", stage: :in_review, reviews, history: [] })
+  history: List<Event> = [proposed_by("pat")]
+  state.cases.put("x", Case { proposal, author: "pat", stage: :in_review, reviews, history })
   state
 }
 
@@ -87,7 +92,8 @@ test "a new case has to ask for each of its reviews, and record its lines' areas
     stock(edit state, "liquid", :proposed("y"))
     lines: List<Line> = [Line { store: "leeds", product: "liquid" }]
     proposal = Proposal { title: "Drop liquid", lines, sell_down_days: 0 }
-    state.cases.put("y", Case { proposal, author: "pat", stage: :in_review, reviews, history: [] })
+    history: List<Event> = [proposed_by("pat")]
+    state.cases.put("y", Case { proposal, author: "pat", stage: :in_review, reviews, history })
     state.line_areas.put("y", Map.of_pairs([(lines[0], areas)]))
   })
 
@@ -374,4 +380,50 @@ test "a saved revision can't be edited or deleted" {
   expect broken_by("pat", state => state.revisions.put(("x", 1), revision), copy before)
     .contains("never")
   expect broken_by("pat", state => state.revisions.remove(("x", 1)), before).contains("never")
+}
+
+fn change_case(edit state: State, make_edit: fn(edit Case)) {
+  expect state.cases.update("x", make_edit)
+}
+
+test "nobody approves a case that they proposed or amended as a planner, whoever has it now" {
+  (proposer, amender) = (each("pat", "sue"), each("pat", "sue"))
+  role = each(Role.planner, :supply_manager)
+  var before = sample()
+  change_case(edit before, case => {
+    case.history = [proposed_by(proposer)]
+    case.amenders.add((amender, role))
+  })
+
+  broken = broken_by("sue", state => move(edit state, :approved, "sue"), before)
+  is_hers = proposer == "sue" or (amender == "sue" and role is :planner)
+  expect if is_hers { broken.contains("who wrote it") } else { broken == "" }
+}
+
+test "a case can't lose or rewrite its history, or forget who amended it" {
+  var before = sample()
+  change_case(edit before, case => case.amenders.add(("pat", :planner)))
+  slip = each(0..4)
+  broken = broken_by("sue", start: before, make_edit: state => {
+    change_case(edit state, case => match slip {
+      0 => case.history.clear()
+      1 => case.history[0].by = "sam"
+      2 => case.history.insert(0, proposed_by("sam"))
+      else => case.amenders = Set()
+    })
+  })
+
+  expect broken.contains("never forgets")
+}
+
+test "a new case belongs to whoever proposed it, and its history says so" {
+  (author, proposer) = each(("pat", "sue"), ("sue", "pat"), ("sue", "sue"))
+  var before = sample()
+  case = before.cases.get("x") else panic("it's in the sample")
+  before.cases.remove("x")
+  broken = broken_by("pat", start: before, make_edit: state => {
+    state.cases.put("x", Case { ..case, author, history: [proposed_by(proposer)] })
+  })
+
+  expect broken.contains("who proposed it")
 }

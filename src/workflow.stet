@@ -196,7 +196,7 @@ pub fn approve(
   }
 
   var case = error.found(state.cases.get(id))
-  job = access.reviewer_of(state, tx, case)
+  job = access.approver_of(state, tx, case)
   require_next(case, :approved)
   if revision != case.revision {
     fail error.conflict("the case is at revision {case.revision}", code: "stale_revision")
