@@ -23,6 +23,11 @@ pub fn require_author_or_admin(tx: Tx, case: Case) {
   }
 }
 
+// A disabled account keeps its job, but can't do it.
+pub fn is_active_planner(state: State, tx: Tx, id: Str) -> Bool {
+  state.jobs.get(id)?.role == :planner and tx.members.get(id)?.disabled == false
+}
+
 pub fn gives_review(job: Job, review: Review) -> Bool {
   claim if result { job.role == review.role }
   claim if result and review.area is some(area) { job.areas.has(area) }

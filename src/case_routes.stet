@@ -34,6 +34,7 @@ pub fn add_routes(edit router: http.Router<Text>) {
     group.write("POST /cases/:id/approve", approve)
     group.write("POST /cases/:id/reject", reject)
     group.write("POST /cases/:id/withdraw", withdraw)
+    group.write("POST /cases/:id/hand-over", hand_over)
     group.write("POST /cases/:id/stop-orders", stop_orders)
     group.write("POST /cases/:id/sell-down", begin_sell_down)
     group.write("POST /cases/:id/remove", remove)
@@ -207,6 +208,15 @@ fn reject(caller: SignedIn<Text>, request: Request, id: Str, remark: Remark) -> 
 fn withdraw(caller: SignedIn<Text>, request: Request, id: Str, remark: Remark) -> Response {
   database.write(request, caller, (state, tx) => {
     workflow.withdraw(edit state, tx, id, remark.comment)
+    http.json_of(200, view(state, id))
+  })
+}
+
+data HandOver is Json { to: Text, comment: Comment = "" }
+
+fn hand_over(caller: SignedIn<Text>, request: Request, id: Str, body: HandOver) -> Response {
+  database.write(request, caller, (state, tx) => {
+    workflow.hand_over(edit state, tx, id, body.to, body.comment)
     http.json_of(200, view(state, id))
   })
 }

@@ -68,6 +68,8 @@ pub fn Stage.has_gone_ahead(self) -> Bool {
 
 pub fn Stage.is_under_way(self) -> Bool { self is :approved | :orders_stopped | :selling_down }
 
+pub fn Stage.is_open(self) -> Bool { self is :in_review or @is_under_way() }
+
 // The fate of each listing in the case `id`, once that reaches this stage.
 pub fn Stage.fate(self, id: Str) -> Fate {
   match self {
@@ -110,14 +112,17 @@ pub type Action =
   | began_sell_down
   | removed
   | amended
+  | handed_over
 
-// `by` is an account id. Only an amendment has a `revision`, which is the one that it made.
+// `by` is an account id. Only an amendment has a `revision`, which is the one that it made, and
+// only a hand-over has `to`, which is the new author.
 pub data Event {
   at: Moment,
   by: Text,
   action: Action,
   comment: Comment = "",
   revision: Int? = none,
+  to: Text? = none,
 }
 
 pub Event is Json

@@ -872,8 +872,11 @@ fn set_up_customer(name: Str) -> Customer {
   team.approve_in_leeds(finished)
   for step in ["stop-orders", "sell-down"] { _ = supply.post("{finished}/{step}", `{}`) }
   _ = supply.post("{finished}/remove", `{"write_off_stock":true}`)
+  _ = hire(admin, "pam-{name}", `{"role":"planner"}`)
   for product in ["a", "b"] {
     case = team.propose(["{name}/{product}"])
+    _ = scenes.hand_to(planner, case, scenes.id_of(admin, "pam-{name}"))
+    _ = scenes.hand_to(admin, case, scenes.id_of(admin, "pat-{name}"))
     for manager in [category, supply] { _ = approve(manager, case) }
   }
 
@@ -894,11 +897,11 @@ fn set_up_customer(name: Str) -> Customer {
       (steward, "POST PUT DELETE /cases/* /people/*"),
       (
         planner,
-        "POST PUT DELETE /* except /cases /cases/:id/amend /cases/:id/withdraw /login /logout /password",
+        "POST PUT DELETE /* except /cases /cases/:id/amend /cases/:id/withdraw /cases/:id/hand-over /login /logout /password",
       ),
       (
         supply,
-        "POST PUT DELETE /stores/* /products/* /needs/* /people/* /cases /cases/:id/withdraw",
+        "POST PUT DELETE /stores/* /products/* /needs/* /people/* /cases /cases/:id/withdraw /cases/:id/hand-over",
       ),
       (
         north,
@@ -964,6 +967,7 @@ test "no sequence of requests after approval breaks a rule or causes a panic" (s
     "POST /cases/:id/approve",
     "POST /cases/:id/reject",
     "POST /cases/:id/withdraw",
+    "POST /cases/:id/hand-over",
   ]
 
   request_search.run(with_server, seed, set_up_approved_cases, except, requests: 150)

@@ -17,6 +17,19 @@ pub fn hire(admin: TestClient, name: Str, job: Str) -> TestClient {
   log_in(name)
 }
 
+pub fn id_of(admin: TestClient, name: Str) -> Text {
+  people = admin.get("/people")
+  for at in 0..people.int_at("items.size") {
+    if people.text_at("items.{at}.name") == name { return people.text_at("items.{at}.id") }
+  }
+
+  panic("nobody has that name")
+}
+
+pub fn hand_to(person: TestClient, case: Str, id: Str) -> Reply {
+  person.post("{case}/hand-over", json.object().put("to", id).finish())
+}
+
 pub fn is_refused(reply: Reply, status: Int, code: Str) -> Bool {
   reply.status() == status and reply.text_at("error") == code
 }

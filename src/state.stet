@@ -131,12 +131,25 @@ pub State is saved_state.Stored {
 
     tx.guard_rule("a listing has a store and a product, and is never deleted", listings_are_known)
 
-    stages_in_order = cases.all_changes(
-      before.cases,
-      (_, earlier, later) => is_step(earlier, later) or is_amendment(earlier, later),
-    )
+    stages_in_order = cases.all_changes(before.cases, (_, earlier, later) => {
+      is_step(earlier, later) or is_amendment(earlier, later) or is_hand_over(earlier, later)
+    })
+
     kept_stages_in_order = tx.keeps_rule("a case goes through its stages in order", stages_in_order)
     proved require kept_stages_in_order
+
+    authors_agree = cases.all_changes(before.cases, (_, earlier, later) => {
+      (some(was), some(case)) = (earlier, later) else return true
+      was.author == case.author
+        or ((tx.user_id == was.author or tx.role >= admin_role)
+          and shows_hand_over(was, case, tx.user_id))
+    })
+
+    kept_authors_agreeing = tx.keeps_rule(
+      "only its author or an admin hands a case over, and its history shows it",
+      authors_agree,
+    )
+    proved require kept_authors_agreeing
 
     // The rule on approvals reads these, to tell whose proposal a case is.
     records_kept = cases.all_changes(before.cases, (_, earlier, later) => {
@@ -312,6 +325,22 @@ pub fn is_amendment(earlier: Case?, later: Case?) -> Bool {
       :approved | :orders_stopped | :selling_down => only_loses_lines(was, case)
       :removed | :rejected | :withdrawn => false
     }
+}
+
+// A hand-over changes only the author and the history, and only of an open case.
+pub fn is_hand_over(earlier: Case?, later: Case?) -> Bool {
+  (some(was), some(case)) = (earlier, later) else return false
+  was.author != case.author
+    and was.stage is not :removed | :rejected | :withdrawn
+    and case == Case { ..was, author: case.author, history: case.history }
+}
+
+fn shows_hand_over(was: Case, case: Case, caller: Str) -> Bool {
+  case.history.size == was.history.size + 1
+    and case.history.last() is some(event)
+    and event.action is :handed_over
+    and event.by == caller
+    and event.to == case.author
 }
 
 fn only_loses_lines(was: Case, case: Case) -> Bool {

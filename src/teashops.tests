@@ -77,14 +77,7 @@ pub fn Shops.statuses(self, store: Str) -> List<Text> {
 }
 
 pub fn Shops.give_job(self, name: Str, job: Str) {
-  people = @admin.get("/people")
-  for at in 0..people.int_at("items.size") {
-    if people.text_at("items.{at}.name") != name { continue }
-    expect @admin.put("/people/{people.text_at("items.{at}.id")}/job", job).status() == 200
-    return
-  }
-
-  panic("nobody has that name")
+  expect @admin.put("/people/{scenes.id_of(@admin, name)}/job", job).status() == 200
 }
 
 // Writes lines such as "leeds/green bath/mint" as JSON. An entry such as "leeds/" or "/green"

@@ -352,6 +352,23 @@ pub fn withdraw(edit state: State, tx: Tx, id: Str, comment: Comment) {
   move_to(edit state, id, case, :withdrawn)
 }
 
+pub fn hand_over(edit state: State, tx: Tx, id: Str, to: Text, comment: Comment) {
+  var case = error.found(state.cases.get(id))
+  access.require_author_or_admin(tx, case)
+  if not case.stage.is_open() { fail wrong_stage(case) }
+  if not access.is_active_planner(state, tx, to) {
+    fail error.new(422, "a case can only go to an active planner", code: "not_a_planner")
+  }
+
+  if to == case.author {
+    fail error.new(422, "that planner is already its author", code: "no_change")
+  }
+
+  case.author = to
+  case.history.push(Event { ..event(tx, :handed_over, comment), to })
+  state.cases.put(id, case)
+}
+
 pub fn stop_orders(
   edit state: State,
   tx: Tx,

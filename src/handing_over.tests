@@ -1,0 +1,150 @@
+// These tests hand cases over on the real server, on a simulated network, disk and clock.
+import json
+import server/scenarios { Reply, TestClient, power_loss, start }
+import ./cases { Event }
+import ./main
+import ./scenes { hand_to, hire, is_refused, server_settings }
+import ./teashops {
+  add, amend, approve, approve_by, open_shops, reviews, Shops, sixty_days, take_out,
+}
+
+with scenarios
+
+const planner_job = `{"role":"planner"}`
+
+// The tea shops, with Bath in the north too, and three planners. `case` is the path of Pat's
+// proposal to drop green from Leeds and Bath.
+data Office { shops: Shops, pat: TestClient, pam: TestClient, pia: TestClient, case: Text }
+
+fn with_office(scene: fn(Office)) {
+  scenarios.run(main.main, settings: server_settings, () => {
+    shops = open_shops()
+    shops.save_store("bath", "north")
+    (pam, pia) = (hire(shops.admin, "pam", planner_job), hire(shops.admin, "pia", planner_job))
+    case = shops.propose("leeds/green bath/green")
+    scene(Office { shops, pat: shops.planner, pam, pia, case })
+  })
+}
+
+fn Office.id(self, name: Str) -> Text { scenes.id_of(@shops.admin, name) }
+fn Office.hand(self, from: TestClient, to: Str) -> Reply { hand_to(from, @case, @id(to)) }
+fn Office.show(self) -> Reply { @shops.steward.get(@case) }
+
+fn Office.disable(self, name: Str) {
+  expect @shops.admin.delete("/people/{@id(name)}").status() == 204
+}
+
+fn history(case: Reply) -> List<Event> { json.decode<List<Event>>(case.json_at("history")) }
+
+test "the new author takes the earlier one's place, and the history says so" {
+  with_office(office => {
+    Office { shops: _, pat, pam, pia: _, case } = office
+    proposed = office.show().json_at("history.0")
+    body = json.object().put("to", office.id("pam")).put("comment", "On leave").finish()
+    handed = pat.post("{case}/hand-over", body)
+    expect handed.status() == 200 and handed.text_at("author") == office.id("pam")
+    expect pat.get("/cases").text_at("items.0.author") == office.id("pam")
+    expect handed.int_at("history.size") == 2 and handed.json_at("history.0") == proposed
+    expect ["action", "by"].map(it => handed.text_at("history.0.{it}"))
+      == ["proposed", office.id("pat")]
+    expect not proposed.contains(`"to"`)
+    expect ["action", "by", "comment", "to"].map(it => handed.text_at("history.1.{it}"))
+      == ["handed_over", office.id("pat"), "On leave", office.id("pam")]
+
+    expect is_refused(amend(pat, case, sixty_days), 403, "not_allowed")
+    expect is_refused(pat.post("{case}/withdraw", `{}`), 403, "not_author")
+    expect is_refused(office.hand(pat, "pia"), 403, "not_author")
+    expect amend(pam, case, sixty_days).int_at("revision") == 2
+    expect pam.post("{case}/withdraw", `{}`).text_at("stage") == "withdrawn"
+  })
+}
+
+test "an admin hands over the case of a planner who has left, and its approvals stand" {
+  with_office(office => {
+    (shops, case) = (office.shops, office.case)
+    approve_by([shops.supply, shops.drinks], case)
+    office.disable("pat")
+    handed = office.hand(shops.admin, "pam")
+    expect reviews(handed) == "supply+ drinks+ north" and handed.int_at("revision") == 1
+    expect handed.text_at("history.3.by") == office.id("admin")
+    estimate = office.pam.get("{case}/estimate")
+    expect ["demand", "transferred", "lost"].map(it => estimate.int_at("totals.{it}_units"))
+      == [2_000, 1_200, 800]
+    expect scenes.approve(shops.north, case).text_at("stage") == "approved"
+  })
+}
+
+test "a case that's under way can be handed over, and goes on from where it was" {
+  with_office(office => {
+    Office { shops, pat, pam, pia: _, case } = office
+    approve_by([shops.supply, shops.drinks, shops.north], case)
+    expect shops.supply.post("{case}/stop-orders", `{}`).status() == 200
+    expect office.hand(pat, "pam").status() == 200
+
+    power_loss()
+    start([])
+    saved = office.show()
+    expect saved.text_at("author") == office.id("pam")
+      and saved.text_at("stage") == "orders_stopped"
+    expect reviews(saved) == "supply+ drinks+ north+"
+    expect take_out(pam, case, "bath/").status() == 200
+    for step in ["sell-down", "remove"] {
+      expect shops.supply.post("{case}/{step}", `{}`).status() == 200
+    }
+
+    expect is_refused(office.hand(pam, "pia"), 409, "wrong_stage")
+  })
+}
+
+test "a refused hand-over changes nothing, and is refused for its first fault" {
+  with_office(office => {
+    Office { shops, pat, pam, pia: _, case } = office
+    before = office.show().body
+    for other in [pam, shops.supply] {
+      expect is_refused(office.hand(other, "pam"), 403, "not_author")
+    }
+
+    office.disable("pia")
+    for id in [office.id("pia"), office.id("sam"), "nobody"] {
+      expect is_refused(hand_to(pat, case, id), 422, "not_a_planner")
+    }
+
+    expect is_refused(office.hand(pat, "pat"), 422, "no_change")
+    expect pat.post("{case}/hand-over", `{}`).status() == 400
+    expect office.show().body == before
+
+    expect shops.supply.post("{case}/reject", `{}`).status() == 200
+    expect is_refused(hand_to(pat, case, "nobody"), 409, "wrong_stage")
+    expect is_refused(hand_to(pam, case, "nobody"), 403, "not_author")
+  })
+}
+
+test "a case can go round and come back, and its first author's other case stays put" {
+  with_office(office => {
+    Office { shops, pat, pam, pia, case } = office
+    second = shops.propose("bath/mint")
+    untouched = pat.get(second).body
+    expect office.hand(pat, "pam").status() == 200 and pat.get(second).body == untouched
+    expect amend(pam, case, `{"sell_down_days":45}`).status() == 200
+    expect office.hand(pam, "pia").status() == 200 and pat.get(second).body == untouched
+    back = office.hand(pia, "pat")
+    expect history(back).count(it => it.action is :handed_over) == 3
+      and back.int_at("revision") == 2
+
+    for other in [pam, pia] {
+      expect is_refused(amend(other, case, sixty_days), 403, "not_allowed")
+    }
+
+    expect amend(pat, case, sixty_days).status() == 200
+    expect pat.get(second).text_at("author") == office.id("pat")
+  })
+}
+
+test "an author who is no longer a planner can still hand the case over" {
+  with_office(office => {
+    office.shops.give_job("pat", `{"role":"steward"}`)
+    expect is_refused(office.hand(office.pat, "pat"), 422, "not_a_planner")
+    expect office.hand(office.pat, "pam").status() == 200
+    expect add(office.pam, office.case, "leeds/mint").status() == 200
+  })
+}
