@@ -99,15 +99,18 @@ fn not_allowed() -> error.Error {
   error.forbidden("you may not make this amendment", code: "not_allowed")
 }
 
-// Jobs change, so the caller may have proposed the case, or approved or amended it in another role,
-// and then it needs someone else.
+// Jobs change, so the caller may be the case's author, or have approved or amended it as another
+// kind of manager, and then it needs someone else. What an earlier author did only stops them from
+// approving it.
 pub fn require_no_other_role(tx: Tx, case: Case, role: Role) {
   had_other_role = tx.user_id == case.author
     or case.reviews.any(review => review.approved_by == tx.user_id and review.role != role)
     or case.cleared_approvals.any(
       review => review.approved_by == tx.user_id and review.role != role
     )
-    or case.amenders.any(((who, as_role)) => who == tx.user_id and as_role != role)
+    or case.amenders.any(
+      ((who, as_role)) => who == tx.user_id and as_role != role and as_role is not :planner
+    )
   if had_other_role { fail two_roles() }
 }
 

@@ -148,3 +148,80 @@ test "an author who is no longer a planner can still hand the case over" {
     expect add(office.pam, office.case, "leeds/mint").status() == 200
   })
 }
+
+const supply_job = `{"role":"supply_manager"}`
+
+table manager_job(area: Str) -> Str {
+  "drinks" => `{"role":"category_manager","areas":["drinks"]}`
+  "north"  => `{"role":"regional_manager","areas":["north"]}`
+  else     => supply_job
+}
+
+test "handing a case over doesn't let those who wrote it approve it" {
+  with_office(office => {
+    Office { shops, pat, pam, pia, case } = office
+    expect office.hand(pat, "pam").status() == 200
+    expect add(pam, case, "leeds/scone").status() == 200
+    expect office.hand(pam, "pia").status() == 200
+    power_loss()
+    start([])
+
+    job = manager_job(each("supply", "drinks", "north"))
+    for (name, person) in [("pat", pat), ("pam", pam), ("pia", pia)] {
+      shops.give_job(name, job)
+      expect is_refused(approve(person, case, 2), 403, "two_roles")
+    }
+
+    expect reviews(office.show()) == "supply drinks north bakery"
+  })
+}
+
+test "a planner who only held a case may approve it once they've passed it on" {
+  with_office(office => {
+    Office { shops, pat, pam, pia: _, case } = office
+    expect office.hand(pat, "pam").status() == 200
+    shops.give_job("pam", supply_job)
+    expect is_refused(approve(pam, case, 1), 403, "two_roles")
+    expect office.hand(pam, "pia").status() == 200
+    expect reviews(approve(pam, case, 1)) == "supply+ drinks north"
+  })
+}
+
+test "apart from approving, an earlier author may do whatever their job allows" {
+  with_office(office => {
+    Office { shops, pat, pam: _, pia: _, case } = office
+    expect add(pat, case, "leeds/scone").status() == 200
+    shops.give_job("pat", supply_job)
+    expect is_refused(take_out(pat, case, "bath/"), 403, "two_roles")
+    expect office.hand(pat, "pam").status() == 200
+    expect is_refused(amend(pat, case, sixty_days), 403, "not_allowed")
+    expect take_out(pat, case, "bath/").status() == 200
+
+    if each(true, false) {
+      expect pat.post("{case}/reject", `{}`).text_at("stage") == "rejected"
+      return
+    }
+
+    approve_by([shops.supply, shops.drinks, shops.bakery, shops.north], case, 3)
+    for step in ["stop-orders", "sell-down", "remove"] {
+      expect pat.post("{case}/{step}", `{}`).status() == 200
+    }
+  })
+}
+
+test "a former manager may take a case, but their approval never counts for a line that they add" {
+  with_office(office => {
+    (shops, case) = (office.shops, office.case)
+    ned = shops.north
+    approve_by([ned], case)
+    shops.give_job("ned", planner_job)
+    expect reviews(office.hand(office.pat, "ned")) == "supply drinks north+"
+    expect reviews(add(ned, case, "york/scone")) == "supply drinks north bakery"
+
+    expect office.hand(ned, "pam").status() == 200
+    shops.give_job("ned", manager_job("north"))
+    expect is_refused(approve(ned, case, 2), 403, "two_roles")
+    shops.give_job("ned", supply_job)
+    expect is_refused(ned.post("{case}/reject", `{}`), 403, "two_roles")
+  })
+}
