@@ -1,5 +1,6 @@
 // These tests hand cases over on the real server, on a simulated network, disk and clock.
 import json
+import tasks
 import server/scenarios { Reply, TestClient, power_loss, start }
 import ./cases { Event }
 import ./main
@@ -223,5 +224,83 @@ test "a former manager may take a case, but their approval never counts for a li
     expect is_refused(approve(ned, case, 2), 403, "two_roles")
     shops.give_job("ned", supply_job)
     expect is_refused(ned.post("{case}/reject", `{}`), 403, "two_roles")
+  })
+}
+
+test "`to` has to be text, and any text but an active planner's id is refused alike" {
+  with_office(office => {
+    Office { shops, pat, pam: _, pia: _, case } = office
+    long_comment = json.object().put("to", office.id("pam")).put("comment", "x".repeat(2_001))
+    for body in [`{"to":null}`, `{"to":7}`, `{"comment":"Hello"}`, long_comment.finish()] {
+      expect pat.post("{case}/hand-over", body).status() == 400
+    }
+
+    for id in ["", "pam", "x".repeat(1_000_000), office.id("admin"), office.id("sue")] {
+      expect is_refused(hand_to(pat, case, id), 422, "not_a_planner")
+    }
+
+    expect hand_to(pat, "/cases/nothing", office.id("pam")).status() == 404
+    expect is_refused(office.hand(shops.admin, "pat"), 422, "no_change")
+    office.disable("pat")
+    expect is_refused(office.hand(shops.admin, "pat"), 422, "not_a_planner")
+    expect shops.admin.post("{case}/withdraw", `{}`).status() == 200
+    expect is_refused(office.hand(shops.admin, "pam"), 409, "wrong_stage")
+  })
+}
+
+test "when an author hands a case to two planners and amends it at once, one of them gets it" {
+  with_office(office => {
+    ids = [office.id("pam"), office.id("pia")]
+    replies = simulate(only: [], () => tasks.map_index(3, at => {
+      if at < 2 {
+        hand_to(office.pat, office.case, ids[at])
+      } else {
+        amend(office.pat, office.case, sixty_days)
+      }
+    }))
+
+    winner = if replies[0].status() == 200 { 0 } else { 1 }
+    expect is_refused(replies[1 - winner], 403, "not_author")
+    saved = office.show()
+    expect saved.text_at("author") == ids[winner] and saved.body == replies[winner].body
+    if replies[2].status() == 200 {
+      expect history(saved).map(it => it.action) == [:proposed, :amended, :handed_over]
+    } else {
+      expect is_refused(replies[2], 403, "not_allowed") and history(saved).size == 2
+    }
+  })
+}
+
+test "when a case is handed over as its last approval is given, both happen" {
+  with_office(office => {
+    (shops, case, pam_id) = (office.shops, office.case, office.id("pam"))
+    approve_by([shops.supply, shops.drinks], case)
+    statuses = simulate(only: [], () => tasks.map_index(2, at => {
+      (if at == 0 {
+        approve(shops.north, case, 1)
+      } else {
+        hand_to(office.pat, case, pam_id)
+      }).status()
+    }))
+
+    saved = office.show()
+    expect statuses == [200, 200]
+    expect saved.text_at("author") == pam_id and saved.text_at("stage") == "approved"
+  })
+}
+
+test "whatever fails, a hand-over is saved whole or not at all, and a retry doesn't repeat it" {
+  set_time_limit(120s)
+  with_office(office => {
+    (pat, pam_id) = (office.pat.with_header("idempotency-key", "once"), office.id("pam"))
+    reply = simulate(() => hand_to(pat, office.case, pam_id))
+    is_handed_over = office.show().text_at("author") == pam_id
+    if reply.end is :status(200) { expect is_handed_over }
+    expect history(office.show()).size == if is_handed_over { 2 } else { 1 }
+
+    expect hand_to(pat, office.case, pam_id).status() == 200
+    power_loss()
+    start([])
+    expect office.show().text_at("author") == pam_id and history(office.show()).size == 2
   })
 }

@@ -32,9 +32,9 @@ fn sample() -> State {
 }
 
 // The name of the rule that this edit breaks, or "".
-fn broken_by(user_id: Str, make_edit: fn(edit State), start: State? = none) -> Text {
+fn broken_by(user_id: Str, make_edit: fn(edit State), start: State? = none, role: Int = 0) -> Text {
   before = start else sample()
-  var after = copy before, tx = saved_state.fake_tx(user_id, Moment.epoch())
+  var after = copy before, tx = saved_state.fake_tx(user_id, Moment.epoch(), role)
   make_edit(edit after)
   saved_state.run_rules(before, after, edit tx)
   if tx.broken_rule is some(rule) { "{rule.text()}" } else { "" }
@@ -426,4 +426,61 @@ test "a new case belongs to whoever proposed it, and its history says so" {
   })
 
   expect broken.contains("who proposed it")
+}
+
+// Gives "x" to Pam, and then makes the edit.
+fn hand_over(edit state: State, by: Text, make_edit: fn(edit Case)) {
+  change_case(edit state, case => {
+    case.author = "pam"
+    case.history.push(Event { at: Moment.epoch(), by, action: :handed_over, to: "pam" })
+    make_edit(edit case)
+  })
+}
+
+test "only its author or an admin hands a case over, and only while it's open" {
+  (user, role, stage) = (each("pat", "pam", "sue"), each(0, admin_role), each(Stage.all))
+  broken = broken_by(user, state => hand_over(edit state, user, _ => {}), amendable(stage), role)
+  if stage is :removed | :rejected | :withdrawn {
+    expect broken.contains("in order")
+  } else if user == "pat" or role == admin_role {
+    expect broken == ""
+  } else {
+    expect broken.contains("hands a case over")
+  }
+}
+
+test "the history has to say who handed a case over, and to whom" {
+  slip = each(0..5)
+  broken = broken_by("pat", state => hand_over(edit state, "pat", case => match slip {
+    0 => _ = case.history.pop()
+    1 => case.history[1].by = "pam"
+    2 => case.history[1].to = "pia"
+    3 => case.history[1].action = :amended
+    else => case.history.push(case.history[1])
+  }))
+
+  expect broken.contains("history shows it")
+}
+
+test "a hand-over does nothing else to a case or its listings" {
+  slip = each(0..7)
+  broken = broken_by("pat", start: amendable(), make_edit: state => {
+    hand_over(edit state, "pat", case => match slip {
+      0 => case.stage = each(Stage.approved, :withdrawn)
+      1 => case.revision = 2
+      2 => case.proposal.lines = [in_leeds("tea")]
+      3 => case.proposal.sell_down_days = 1
+      4 => case.reviews[0].approved_by = none
+      5 => case.accepted_gaps[("leeds", "powder")] = Set.of(["mixer"])
+      else => case.written_off_units = 1
+    })
+  })
+
+  expect broken.contains("in order")
+  frees_a_listing = broken_by("pat", start: amendable(), make_edit: state => {
+    hand_over(edit state, "pat", _ => {})
+    stock(edit state, "tea", :staying)
+  })
+
+  expect frees_a_listing.contains("fate")
 }

@@ -52,10 +52,15 @@ fn log_in(name: Str) -> web.Client {
   client
 }
 
-fn hire(admin: web.Client, role: Str, areas: [Text] = []) -> web.Client {
+// Returns their id.
+fn add_person(admin: web.Client, name: Str, role: Str, areas: [Text] = []) -> Text {
   job = json.object().put("role", role).put("areas", areas)
-  person = json.object().put("name", role).put("password", password).object("job", job)
-  _ = send(admin, "POST", "/people", person.finish())
+  person = json.object().put("name", name).put("password", password).object("job", job)
+  send(admin, "POST", "/people", person.finish()).at("id").text()
+}
+
+fn hire(admin: web.Client, role: Str, areas: [Text] = []) -> web.Client {
+  _ = add_person(admin, role, role, areas)
   log_in(role)
 }
 
@@ -191,9 +196,13 @@ fn main() {
   expect_that(gaps == lines.size * 20, "there are 100,000 gaps")
   _ = send(supply, "POST", "/cases/{id}/sell-down", `{"accept_refill_gaps":true}`)
   _ = send(supply, "POST", "/cases/{id}/amend", `{"take_out":[` + lines[0] + "]}")
+  colleague = add_person(admin, "colleague", "planner")
+  hand_over = json.object().put("to", colleague).put("comment", "x".repeat(2_000))
+  _ = send(planner, "POST", "/cases/{id}/hand-over", hand_over.finish())
   _ = exec.stop(server, :kill, 0s)
   server = start()
   removed = send(supply, "POST", "/cases/{id}/remove", `{"write_off_stock":true}`)
+  expect_that(removed.at("author").text() == colleague, "the case was handed over")
   expect_that(removed.at("stage").text() == "removed", "the case is finished")
   expect_that(exec.stop(server, :term, 10s) is :exited(0), "the server stops cleanly")
 }
