@@ -29,15 +29,18 @@ pub data Revision { added: List<(Text, Text)>, taken_out: List<(Text, Text)>, se
 // What a line needs, as of when it joined its case, and who has approved the case since then.
 pub data Membership { needs: List<Review>, approvers: List<Job> = [] }
 
-// Each line is a store and a product. `roles` has the role in which each person has acted on it.
+// Each line is a store and a product. `roles` has the role in which each manager has acted on it,
+// and `writers` proposed it or amended it as its author.
 pub data Case {
   author: Text,
   lines: List<(Text, Text)>,
   sell_down_days: Int,
   reviews: List<Review>,
-  roles: Map<Text, Role>,
+  writers: Set<Text>,
   members: Map<(Text, Text), Membership>,
   revisions: List<Revision>,
+  roles: Map<Text, Role> = Map(),
+  hand_overs: List<(Text, Text)> = [],  // who asked for each, and who got the case
   carried_out_by: Set<Text> = Set(),
   stage: Stage = :in_review,
   sell_down_began: Int? = none,
@@ -85,6 +88,7 @@ pub type Step =
   | crash
   | propose(person: Text, lines: List<(Text, Text)>, sell_down_days: Int)
   | amend(person: Text, at: Int, amendment: Amendment)
+  | hand_over(person: Text, at: Int, to: Text)  // The person may be "admin", who has no job.
   | act(person: Text, at: Int, action: Action)
 
 pub fn Case.is_under_way(self) -> Bool { @stage is :approved | :orders_stopped | :selling_down }
@@ -198,6 +202,7 @@ pub fn Model.take_step(edit self, step: Step) -> Text {
     :crash => {}
     :propose(person, lines, sell_down_days) => return @propose(person, lines, sell_down_days)
     :amend(person, at, amendment) => return @amend(person, at, amendment)
+    :hand_over(person, at, to) => return @hand_over(person, at, to)
     :act(person, at, action) => {
       if @refusal_of(person, at, action) is some(code) { return code }
       @act(person, at, action)
@@ -233,10 +238,10 @@ fn Model.propose(edit self, author: Text, lines: [(Text, Text)], sell_down_days:
     reviews.push_unique(Review { role: :regional_manager, area: @regions[store] })
   }
 
-  roles = Map.of_pairs([(copy author, Role.planner)])
+  writers = Set.of([copy author])
   members = Map.of(lines, line => (line, @joining(line)))
   revisions: List<Revision> = [Revision { added: lines, taken_out: [], sell_down_days }]
-  @cases.push(Case { author, lines, sell_down_days, reviews, roles, members, revisions })
+  @cases.push(Case { author, lines, sell_down_days, reviews, writers, members, revisions })
   ""
 }
 
@@ -262,7 +267,7 @@ fn Model.amend(edit self, person: Text, at: Int, amendment: Amendment) -> Text {
   does_more = not added.is_empty() or sell_down_days != case.sell_down_days
   if person != case.author or job.role is not :planner {
     if not case.reviews.any(review => job.covers(review)) { return "not_allowed" }
-    if case.roles.get(person) is some(role) and role != job.role { return "two_roles" }
+    if case.has_other_role(person, job) { return "two_roles" }
     if case.carried_out_by.has(person) and job.role is not :supply_manager { return "two_roles" }
     if does_more or taken_out.any(line => not case.members[line].needs.any(it => job.covers(it))) {
       return "not_allowed"
@@ -287,7 +292,7 @@ fn Model.amend(edit self, person: Text, at: Int, amendment: Amendment) -> Text {
   for line in added { case.members[line] = @joining(line) }
   if case.stage is :in_review { case.review_again(added, does_more) }
   case.sell_down_days = sell_down_days
-  case.roles[person] = job.role
+  if person == case.author { case.writers.add(person) } else { case.roles[person] = job.role }
   case.revisions.push(Revision { added, taken_out, sell_down_days })
   @cases[at] = case
   ""
@@ -315,6 +320,21 @@ fn Case.review_again(edit self, added: [(Text, Text)], clears_supply: Bool) {
   @reviews = reviews
 }
 
+fn Model.hand_over(edit self, person: Text, at: Int, to: Text) -> Text {
+  if person != @cases[at].author and person != "admin" { return "not_author" }
+  if not @cases[at].is_open() { return "wrong_stage" }
+  if @jobs[to].role is not :planner { return "not_a_planner" }
+  if to == @cases[at].author { return "no_change" }
+  @cases[at].author = to
+  @cases[at].hand_overs.push((person, to))
+  ""
+}
+
+// Whether something stops this person from acting on the case as a manager with this job.
+fn Case.has_other_role(self, person: Text, job: Job) -> Bool {
+  person == @author or (@roles.get(person) is some(role) and role != job.role)
+}
+
 fn Model.refusal_of(self, person: Text, at: Int, action: Action) -> Text? {
   (case, job) = (@cases[at], @jobs[person])
   if action is :withdraw {
@@ -328,7 +348,8 @@ fn Model.refusal_of(self, person: Text, at: Int, action: Action) -> Text? {
     return "wrong_role"
   }
 
-  if case.roles.get(person) is some(role) and role != job.role { return "two_roles" }
+  if case.has_other_role(person, job) { return "two_roles" }
+  if action is :approve(_) | :approve_stale and case.writers.has(person) { return "two_roles" }
   needed_stage: Stage = match action {
     :approve(_) | :approve_stale | :reject | :withdraw => :in_review
     :stop_orders(_) => :approved

@@ -15,6 +15,7 @@ const last_day = 20
 pub fn first_jobs() -> Map<Text, Job> {
   Map.of_pairs([
     ("pat", Job { role: :planner }),
+    ("pam", Job { role: :planner }),
     ("sue", Job { role: :supply_manager }),
     ("cat", Job { role: :category_manager, areas: categories }),
     ("bob", Job { role: :category_manager, areas: ["baby"] }),
@@ -87,6 +88,12 @@ pub fn draw_step(edit rng: Rng, model: Model) -> Step {
   if rng.chance(0.15) { return draw_any_action(edit rng, model) }
   at = one_of(edit rng, open)
   if rng.chance(0.05) { return :act(model.cases[at].author, at, :withdraw) }
+  if rng.chance(0.1) { return draw_hand_over(edit rng, model, at) }
+  earlier_authors = model.cases[at].writers.keys().filter(it => it != model.cases[at].author)
+  if not earlier_authors.is_empty() and rng.chance(0.3) {
+    return draw_comeback(edit rng, model, at, one_of(edit rng, earlier_authors))
+  }
+
   if rng.chance(0.2) {
     return draw_amendment(
       edit rng,
@@ -119,7 +126,8 @@ fn draw_change(edit rng: Rng, model: Model) -> Step {
     2 => draw_product(edit rng, id, products)
     3 | 4 => draw_shares(edit rng, id)
     5 => :set_figures(store, id, draw_figures(edit rng, model.today))
-    6 | 7 | 8 => :set_job(one_of(edit rng, ["bob", "sol"]), one_of(edit rng, first_jobs().values()))
+    6 | 7 | 8 =>
+      :set_job(one_of(edit rng, ["bob", "sol", "pam"]), one_of(edit rng, first_jobs().values()))
     9 => :crash
     else => :wait_days(min(rng.between(1, 3), last_day - model.today))
   }
@@ -159,7 +167,30 @@ fn draw_amendment(edit rng: Rng, model: Model, at: Int) -> Step {
   :amend(person, at, amendment)
 }
 
+fn draw_hand_over(edit rng: Rng, model: Model, open_at: Int) -> Step {
+  at = if rng.chance(0.1) { rng.below(model.cases.size) } else { open_at }
+  (author, everyone) = (model.cases[at].author, model.jobs.keys())
+  person = one_of(edit rng, [author, author, "admin", one_of(edit rng, everyone)])
+  others = everyone.filter(name => name != author and model.jobs[name].role is :planner)
+  to = one_of(edit rng, if others.is_empty() or rng.chance(0.3) { everyone } else { others })
+  :hand_over(person, at, to)
+}
+
+// An earlier author becomes a supply manager, and then tries to move their old case on.
+fn draw_comeback(edit rng: Rng, model: Model, at: Int, person: Text) -> Step {
+  if model.jobs[person].role is :planner { return :set_job(person, Job { role: :supply_manager }) }
+  :act(_, _, action) = draw_next_action(edit rng, model, at) else panic("it's an action")
+  :act(person, at, action)
+}
+
+// Planners who have become managers go back to their jobs, so that cases keep coming.
 fn draw_proposal(edit rng: Rng, model: Model) -> Step {
+  for person in ["pat", "pam"] {
+    if model.jobs[person].role is not :planner and rng.chance(0.3) {
+      return :set_job(person, Job { role: :planner })
+    }
+  }
+
   lines = draw_lines(edit rng, model, 3)
   :propose(someone(edit rng, model, job => job.role is :planner), lines, one_of(edit rng, [
     0, 2, 30, 3_650,

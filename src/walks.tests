@@ -89,6 +89,10 @@ fn Server.take_step(edit self, step: Step) -> Text {
     :propose(person, lines, sell_down_days) => @propose(person, lines, sell_down_days)
     :amend(person, at, amendment) =>
       @people[person].post("/cases/{@case_ids[at]}/amend", amendment_json(amendment))
+    :hand_over(person, at, to) => {
+      client = if person == "admin" { @admin } else { @people[person] }
+      scenes.hand_to(client, "/cases/{@case_ids[at]}", @person_ids[to])
+    }
     :act(person, at, action) => {
       case = "/cases/{@case_ids[at]}"
       (verb, body) = request_for(action)
@@ -151,6 +155,7 @@ fn Server.expect_same_refills(self, model: Model) {
 }
 
 data CaseReply is Json {
+  author: Text,
   stage: Stage,
   revision: Int,
   lines: List<Line>,
@@ -170,6 +175,7 @@ fn Server.expect_same_case(self, model: Model, at: Int) {
 
   body = @admin.get("/cases/{@case_ids[at]}").body
   expect json.decode<CaseReply>(body) == CaseReply {
+    author: @person_ids[case.author],
     stage: case.stage,
     revision: case.revisions.size,
     lines: as_lines(case.lines),
@@ -178,8 +184,10 @@ fn Server.expect_same_case(self, model: Model, at: Int) {
     written_off_units: case.written_off_units,
   }
 
-  expect json.decode<History>(body).history.count(event => event.action is :accepted_refill_gaps)
-    == case.acceptances
+  history = json.decode<History>(body).history
+  expect history.count(event => event.action is :accepted_refill_gaps) == case.acceptances
+  expect history.filter(event => event.action is :handed_over).map(it => (copy it.by, copy it.to))
+    == case.hand_overs.map(((by, to)) => (copy @person_ids[by], some(copy @person_ids[to])))
 }
 
 fn Server.expect_same_revisions(self, model: Model, at: Int) {
@@ -308,6 +316,11 @@ pub fn walk(seed: u64, step_count: Size) -> Set<Text> {
     if step is :set_product(_, _, _) | :crash { server.expect_same_refills(model) }
     seen.add(refusal)
     if refusal == "refill_needed" and step is not :act(_, _, :approve(_)) { seen.add("late_gap") }
+    if refusal == "two_roles" and step is :act(person, acted_on, :approve(_)) {
+      case = model.cases[acted_on]
+      if person != case.author and case.writers.has(person) { seen.add("own_proposal") }
+    }
+
     for at, case in model.cases {
       if earlier.cases.get(at) == case { continue }
       server.expect_same_case(model, at)
@@ -317,6 +330,11 @@ pub fn walk(seed: u64, step_count: Size) -> Set<Text> {
       if step is :amend(person, _, _) {
         if person != case.author { seen.add("amended_by_manager") }
         if case.is_under_way() { seen.add("late_amendment") }
+      }
+
+      if not case.hand_overs.is_empty() { seen.add("handed_over_{case.stage}") }
+      if step is :act(person, _, _) and person != case.author and case.writers.has(person) {
+        seen.add("step_by_earlier_author")
       }
 
       if step is :act(_, acted_on, _) and acted_on != at { seen.add("reset_approvals") }
