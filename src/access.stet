@@ -77,6 +77,8 @@ pub fn amending_role(
         }))
   }
 
+  claim if succeeds and not only_takes_out { result is :planner }
+
   job = state.jobs.get(tx.user_id) else fail not_allowed()
   if job.role is :planner and tx.user_id == case.author { return :planner }
   if not case.reviews.any(review => gives_review(job, review)) { fail not_allowed() }

@@ -159,6 +159,12 @@ pub data Case {
 
 // Whether this account has the case now, or had a hand in what it proposes.
 pub fn Case.is_proposal_of(self, account: Text) -> Bool {
+  // The code and the store's rules both call this, so only this would notice a slip in it.
+  claim result
+    == (account == @author
+      or (any event in @history { event.by == account and event.action is :proposed })
+      or @amenders.has((account, Role.planner)))
+
   account == @author or @was_proposed_by(account) or @amenders.has((account, Role.planner))
 }
 

@@ -8,7 +8,7 @@ import ./amendments { Amendment }
 import ./cases { Action, Case, Comment, Event, has_line, Line, Proposal, Review, Stage }
 import ./catalog { Fate, Listing }
 import ./essentials
-import ./people { Job }
+import ./people { Job, Role }
 import ./refills { RefillGap }
 import ./refusals
 import ./reliance
@@ -65,6 +65,15 @@ pub fn amend(edit state: State, tx: Tx, id: Str, amendment: Amendment) {
   // It never leaves a case in review with no approval to wait for.
   claim if succeeds and state.cases.row(id) is some(saved) and saved.stage is :in_review {
     not saved.has_every_approval()
+  }
+
+  // Whoever adds a line or changes the days is recorded as a planner, and so can never approve it.
+  claim if succeeds
+      and (old state).cases.row(id) is some(earlier)
+      and state.cases.row(id) is some(saved) {
+    saved.amenders.has((tx.user_id, Role.planner))
+      or (amendment.add.is_empty()
+        and saved.proposal.sell_down_days == earlier.proposal.sell_down_days)
   }
 
   was = error.found(state.cases.get(id))
@@ -353,6 +362,14 @@ pub fn withdraw(edit state: State, tx: Tx, id: Str, comment: Comment) {
 }
 
 pub fn hand_over(edit state: State, tx: Tx, id: Str, to: Text, comment: Comment) {
+  // The case goes to the planner who was named, and nothing else is touched.
+  claim if succeeds {
+    state.cases.row(id)?.author == to and state.jobs.row(to)?.role == :planner
+  }
+
+  claim identical(state, State { ..old state, cases: state.cases })
+  claim state.cases.differs_only_at((old state).cases, id)
+
   var case = error.found(state.cases.get(id))
   access.require_author_or_admin(tx, case)
   if not case.stage.is_open() { fail wrong_stage(case) }
