@@ -159,7 +159,9 @@ pub State is saved_state.Stored {
         and case.amenders.has_all(was.amenders)
     })
 
-    tx.guard_rule("a case records who proposed it, and never forgets who did what", records_kept)
+    kept_records =
+      tx.keeps_rule("a case records who proposed it, and never forgets who did what", records_kept)
+    proved require kept_records
 
     asks_everyone = cases.all_changes(before.cases, (id, earlier, later) => {
       case = later else return true
