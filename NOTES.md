@@ -102,7 +102,8 @@ Amendments
   listings go back on sale. Added lines go at the end, and the others keep their order.
 - The author, while a planner, may make any amendment. A manager who may review the case may only take
   lines out: supply any, and the others those whose category or region in the case is theirs. Anyone else
-  gets `not_allowed`. A manager who has acted in another role gets `two_roles`, whatever they ask for.
+  gets `not_allowed`. A manager who is its author, or has acted on it as another kind of manager, gets
+  `two_roles`, whatever they ask for.
 - From approval until removal, lines can only be taken out, and the reviews stay as they are. An empty
   `add`, or the `sell_down_days` that the case already has, asks for nothing, so it oversteps nothing.
 - Gaps and conflicts never block an amendment, and it accepts no gap.

@@ -4,7 +4,7 @@ An HTTP service that reviews proposals to stop selling products in particular st
 lost sales, the survivors' extra demand and leftover stock, and finds essential needs, refills and
 other proposals that stand in the way. Category, supply and regional managers review a case in
 parallel, and an approved case goes on to stopping orders, selling down and removal. A case can be
-amended without starting its review again. NOTES.md has the finer rules.
+amended, or handed to another planner, without starting its review again. NOTES.md has the finer rules.
 
 ## Running it
 
@@ -13,8 +13,8 @@ amended without starting its review again. NOTES.md has the finer rules.
 
 It listens on 127.0.0.1:8080 (`HOST` and `PORT`), and saves its data in data/ (`DATA`). The data is
 also kept in memory, where a million listings took about 60 MB. Every revision is kept, and one that
-replaces 5,000 lines takes up to about 2 MB. Other writes wait for an amendment, an approval or a later
-step, which usually takes up to 0.3 s at 5,000 lines, or 1 s if it accepts 100,000 refill gaps. An approval
+replaces 5,000 lines takes up to about 2 MB. Other writes wait for an amendment, a hand-over, an approval or
+a later step, which usually takes up to 0.3 s at 5,000 lines, or 1 s if it accepts 100,000 refill gaps. An approval
 or a step can take seconds, and is refused after 15, if thousands of large stores would keep none of the
 catalog's thousands of products for a need or a device.
 
@@ -79,7 +79,8 @@ a `message`, and the ids that it's about. A write may carry an `Idempotency-Key`
 | `POST /cases/:id/approve`, `/reject` | its managers | `comment?`, and to approve, `revision?` (1 if left out) and `accept_refill_gaps?` |
 | `POST /cases/:id/stop-orders`, `/sell-down`, `/remove` | supply manager | `comment?`, `accept_refill_gaps?`, and to remove, `write_off_stock?` |
 | `POST /cases/:id/withdraw` | its author, or admin | `comment?` |
-| `GET /cases?stage=`, `/cases/:id` | | the stage, revision, reviews and history |
+| `POST /cases/:id/hand-over` | its author, or admin | `to` (a planner's account id), `comment?` |
+| `GET /cases?stage=`, `/cases/:id` | | the author, stage, revision, reviews and history |
 | `GET /cases/:id/revisions/:n` | | `added`, `taken_out`, `sell_down_days` |
 | `GET /cases/:id/findings` | | `essential_gaps`, `refill_gaps`, `conflicts`, `relies_on`, `relied_on_by` |
 | `GET /cases/:id/estimate` | | `totals`, and each survivor's gain in all the stores |
@@ -90,8 +91,14 @@ a `message`, and the ids that it's about. A write may carry an `Idempotency-Key`
 
 **Proved for every route,** taking the library's store on trust. Each write is checked for these too.
 - A new case asks for a review of supply, of each product's category and of each store's region. Only
-  an amendment changes which reviews it needs. Only a manager whose job covers one approves it, and the
-  author never does. The case is approved only once they all are.
+  an amendment changes which reviews it needs. Only a manager whose job covers one approves it, and never
+  the case's author at that time, whoever proposed it, or anyone recorded as amending it as a planner. The case
+  is approved only once they all are.
+- A case's author changes only if that author or an admin makes the change, while the case is open. The
+  history then gains one `handed_over` entry, which says by whom and to whom, and nothing else in the case
+  changes.
+- A new case's history says who proposed it. No entry is ever changed or removed, and nor is the record of
+  who has amended the case.
 - A line keeps the category and region that it joined with. One that an older build saved takes those of
   its case's first amendment.
 - An amendment gives no approval. After one in review, the case still asks for supply's review and for
@@ -123,6 +130,9 @@ their answers as JSON and in pages, is only tested.
   That all the others stand is only tested.
 - The check of who may amend lets nobody but the author, as a planner, do more than take out lines in their
   own areas, or any lines for supply. Telling it what the amendment does is only tested.
+- Whoever adds a line or changes the days is recorded as amending the case as a planner.
+- A hand-over gives the case to the account that was named, whose job is planner, and changes no other case,
+  no listing and nothing in the catalog. That the account isn't disabled is only tested.
 - The check that the three later steps share records no gap as accepted unless it's asked to. That
   just the gaps of that moment are recorded, there and at the last approval, is only tested.
 - If a store sells a device and has no date to show that its last sale was before today, a case that
@@ -148,17 +158,17 @@ of a case's managers records a gap as accepted, only an admin gives out jobs, on
 needs, products and shares, and nothing in the catalog is deleted.
 
 **Only tested:** that a valid request is accepted; the check of essential needs on the steps after
-approval, the order of refusals, the history, what each revision shows, and writing off stock; refusing a
-product as its own refill; that nobody acts in two roles, and the other rules about roles; approvals,
-amendments, steps and product updates that race, and crashes and disk faults during an approval or an
-amendment.
+approval, the order of refusals, the rest of the history, what each revision shows, and writing off stock;
+refusing a product as its own refill; that nobody acts as two kinds of manager, and the other rules about
+roles; approvals, amendments, hand-overs, steps and product updates that race, and crashes and disk faults
+during an approval, an amendment or a hand-over.
 - Generated walks (src/walks.tests) take the real server from proposals to removals, among amendments,
-  catalog changes, job changes and power failures. They compare its refusals, lines, revisions, reviews,
-  refill links, findings and estimates with a plain model, on two stores and six products.
+  hand-overs, catalog changes, job changes and power failures. They compare its refusals, authors, lines,
+  revisions, reviews, refill links, findings and estimates with a plain model, on two stores and six products.
 - src/workflow.tests compares the survivors' gains with a model that follows each shopper's path,
   and checks that approved cases count each unit once between them.
 - src/sizes.tests holds each search to a CPU budget, with 5,000 related products in the catalog, and
   an amendment too, with 10,001 reviews.
 - Two searches send generated requests, one from each side of approval, and fail on a 500.
 - test/largest_case.stet takes a case of 5,000 lines and 100,000 refill gaps through the built server,
-  and replaces all of its lines on the way.
+  and replaces all of its lines and hands it over on the way.
