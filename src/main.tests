@@ -859,6 +859,8 @@ fn set_up_customer(name: Str) -> Customer {
     _ = set_figures(steward, name, product, `{"yearly_units":3,"stock":2}`)
   }
 
+  two = `{"listings":{"a":{"yearly_units":3,"stock":2},"b":{"yearly_units":3,"stock":2}}}`
+  _ = steward.post("/stores/{name}/listings", two)
   _ = team.put_product("scoop", `,"refill_for":["a","b"],"refill_days":30`)
   _ = steward.put("/products/a/shares", `{"shares":{"b":0.5,"c":0.2}}`)
   _ = supply.post("{team.propose(["{name}/a"])}/reject", `{}`)
@@ -878,7 +880,8 @@ fn set_up_customer(name: Str) -> Customer {
     case = team.propose(["{name}/{product}"])
     _ = scenes.hand_to(planner, case, scenes.id_of(admin, "pam-{name}"))
     _ = scenes.hand_to(admin, case, scenes.id_of(admin, "pat-{name}"))
-    for manager in [category, supply] { _ = approve(manager, case) }
+    _ = approve(category, case)
+    _ = supply.post("{case}/approve", `{"revision":1,"accept_refill_gaps":true}`)
   }
 
   change = json.object().put("old_password", "{name} password").put("password", "a new password")
