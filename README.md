@@ -89,68 +89,80 @@ a `message`, and the ids that it's about. A write may carry an `Idempotency-Key`
 
 ## What's checked
 
+Here a product *stays* in a store if it's listed there, even with no stock or sales, and neither this case
+nor an approved one drops it. Two open cases are *rivals* if each has shoppers who might try the other's
+product, among their first three alternatives. All of the proofs take a listing's status as saying which
+case is dropping it.
+
 **Proved for every route,** taking the library's store on trust. Each write is checked for these too.
 - A new case asks for a review of supply, of each product's category and of each store's region. Only
-  an amendment changes which reviews it needs. Only a manager whose job covers one approves it, and never
-  the case's author at that time, whoever proposed it, or anyone recorded as amending it as a planner. The case
-  is approved only once they all are.
+  an amendment changes which reviews it needs, and it's approved only once they all are.
+- Only a manager whose job covers a review can approve it. The case's author can't, and nor can whoever
+  proposed it or is recorded as amending it as a planner. But an approval can stand if the manager who gave it
+  later becomes the author.
 - A case's author changes only if that author or an admin makes the change, while the case is open. The
   history then gains one `handed_over` entry, which says by whom and to whom, and nothing else in the case
   changes.
-- A new case's history says who proposed it. No entry is ever changed or removed, and nor is the record of
-  who has amended the case.
+- A new case's history says who proposed it. No entry is ever changed or removed, and nobody is dropped from
+  the record of who has amended the case.
 - A line keeps the category and region that it joined with. One that an older build saved takes those of
   its case's first amendment.
 - An amendment gives no approval. After one in review, the case still asks for supply's review and for
   each line's category and region, and an added line has none of its three approvals yet. So a case is
-  approved only if those managers approved it with each line in it, and the line has stayed since.
+  approved only if those managers approved it with each line in it, and the line has been in it since.
 - No amendment changes a case's stage or accepts a refill gap. Past review, it adds no line, and leaves
   the days and the reviews as they are.
-- When a case is approved, each essential need that its products meet has another product in that
-  store, which no approved case is taking away.
-- A case isn't approved while it and an approved, unfinished case each have shoppers who might try the
-  other's product.
+- When a case is approved, each essential need that its products meet has another product that stays in
+  that store.
+- A case isn't approved while it has a rival that's approved and unfinished.
 - No case is approved, stops orders, begins selling down or is removed while it has a refill gap that
   isn't recorded as accepted.
 - No case goes through its stages out of order, and a closed one never changes.
 
 **Proved of the functions that the routes call.** Passing them the right case and date, and sending
 their answers as JSON and in pages, is only tested.
+
+Approvals and later steps:
 - If a store had a product for an essential need before an approval, it still has one afterward.
-- When a case is approved, each rival loses all its approvals. A rival is a case whose shoppers might
-  try this one's product, and the other way round. So does a case that it leaves with all of a store's
-  products for an essential need, or all of its refills for a recently sold device.
-- No single approval is taken while the case has an approved rival, or would drop a refill that's
-  still needed without that manager accepting it.
-- An approval is taken only for the case's present revision.
+- When a case is approved, each rival loses all its approvals. So does a case that it leaves with all of a
+  store's products for an essential need, or all of its refills for a recently sold device.
+- No manager can approve a case that has an approved rival. Nor can they approve one that has a refill gap,
+  unless they accept it.
+- A manager can only approve the case's present revision.
+- The refill check for stopping orders, selling down and removal accepts no gap unless it's asked to. Which
+  gaps are recorded as accepted, then and at the last approval, is only tested.
+
+Amendments and hand-overs:
 - An amended case has just the lines that were added, and its earlier ones that no `take_out` entry
   matched. Their order is only tested.
+- Only the author, as a planner, may add lines or change the days, and that's recorded. A manager may only
+  take out lines in their own areas, or any lines for supply.
 - After an amendment in review, a case has just the reviews that its lines need, and one is left to give.
-  No approval stands for a line in a store that gained one, and nor does supply's if the days changed.
-  That all the others stand is only tested.
-- The check of who may amend lets nobody but the author, as a planner, do more than take out lines in their
-  own areas, or any lines for supply. Telling it what the amendment does is only tested.
-- Whoever adds a line or changes the days is recorded as amending the case as a planner.
+  An added line clears the approvals for every line in its store, and new days clear supply's. That the
+  other approvals stand is only tested.
+- Those last two rules are proved of code that's told which lines and days have changed. Telling it that
+  correctly is only tested.
 - A hand-over gives the case to the account that was named, whose job is planner, and changes no other case,
   no listing and nothing in the catalog. That the account isn't disabled is only tested.
-- The check that the three later steps share records no gap as accepted unless it's asked to. That
-  just the gaps of that moment are recorded, there and at the last approval, is only tested.
-- If a store sells a device and has no date to show that its last sale was before today, a case that
-  takes its last refill has a gap. A device never counts as its own refill.
+
+Findings:
+- Findings have every essential gap, refill gap, conflict and linked case, and no others. A shared need or
+  device links two cases only while both are in review. Which product, need or device is shown for a link is
+  only tested.
+- If a device has yearly sales in a store, and no `last_sold` before today, a case that takes its last refill
+  there has a gap. A device never counts as its own refill.
 - Saving a product changes no other, and keeps its refill links and period unless the request has them.
-- Findings have every essential gap, refill gap, conflict and linked case, and no others. Which product,
-  need or device is shown for a link is only tested.
+
+Estimates:
 - An estimate has one line for each store and product that was asked for, in order. In each, demand
-  goes only to products that the store sells, and that are neither in that case nor approved to leave.
+  goes only to products that stay in that store.
 - In each line, transferred and lost units are never negative, and add up exactly to the listing's
-  demand plus what it inherits. A product that's approved to leave inherits nothing. How much goes to
-  each product, and how much a case in review inherits, is only tested.
+  demand plus what it inherits from approved cases. A product that's approved to leave inherits nothing. How
+  much is lost, how much goes to each product, and how much a case in review inherits, is only tested.
 - Sales are the units at each product's own price. Leftover stock is what wouldn't sell in the days that
   are left, at cost. Counting those days is only tested.
 - Each total is the sum of the case's lines, each counted once. Each survivor stays in one of the case's
   stores, its gain is the sum of what the lines send it, and the gains come to the transferred total.
-
-All of those take a listing's status as saying which case is dropping it.
 
 **Checked on every write,** which is refused if it fails: a listing's status agrees with the stage of
 the case that has it, a line that's taken out goes back on sale, a saved revision never changes, only one
