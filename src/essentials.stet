@@ -3,15 +3,16 @@ import json { Json }
 import ./cases { Line }
 import ./demand
 import ./state { State }
-import ./survivors { Finder, has_survivor }
+import ./survivors { Finder, has_survivor, is_live }
 
 pub data StoreNeed { store: Text, need: Text }
 pub StoreNeed is Json
 
-// The store sells a product for the need, and no approved case is taking that product away.
+// The store has a live product for the need, and no approved case is taking that product away.
 pub spec fn is_met(state: State, store: Str, need: Str) -> Bool {
   any product: Text {
     meets(state, product, need)
+      and is_live(state, store, product)
       and state.listings.row((store, product))?.fate is some(:staying | :proposed(_))
   }
 }
@@ -24,13 +25,15 @@ pub spec fn is_essential(state: State, need: Str) -> Bool {
   state.needs.row(need) is some(row) and row.is_essential
 }
 
-// Each essential need that these lines meet has a product that would outlast the case `id`.
+// Each essential need that these lines meet has a live product that would outlast the case `id`.
 pub spec fn are_covered(state: State, id: Str, lines: [Line]) -> Bool {
   every line in lines {
     every need: Text {
       if is_essential(state, need) and meets(state, line.product, need) {
         any other: Text {
-          meets(state, other, need) and demand.stays(state, id, line.store, other)
+          meets(state, other, need)
+            and is_live(state, line.store, other)
+            and demand.stays(state, id, line.store, other)
         }
       }
     }

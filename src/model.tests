@@ -113,11 +113,16 @@ pub fn Model.gone_with(self, ahead: [Int]) -> List<(Text, Text)> {
   gone
 }
 
+// Whether anyone buys it, or could.
+fn Model.is_live(self, line: (Text, Text)) -> Bool {
+  @listings.get(line) is some(figures) and (figures.yearly_units, figures.stock) != (0, 0)
+}
+
 // The products that the store would have left.
 fn Model.left_in(self, store: Text, ahead: [Int]) -> List<Product> {
   gone = @gone_with(ahead)
   @products.filter_map((id, product) => {
-    if @listings.has((store, id)) and not gone.has((store, id)) { product } else { none }
+    if @is_live((store, id)) and not gone.has((store, id)) { product } else { none }
   })
 }
 
@@ -154,6 +159,17 @@ pub fn Model.refill_gaps(self, at: Int, ahead: [Int]) -> Set<(Text, Text, Text, 
   gaps
 }
 
+// The store and the need or device of each gap for which the case drops a live listing.
+pub fn Model.live_gaps(self, at: Int, ahead: [Int]) -> Set<(Text, Text)> {
+  live = @cases[at].lines.filter(line => @is_live(line))
+  needs = @essential_gaps(at, ahead).filter(((store, need)) => {
+    live.any(line => line.0 == store and @products[line.1].needs.has(need))
+  })
+
+  devices = @refill_gaps(at, ahead).filter(gap => live.has((gap.0, gap.1)))
+  Set.of(needs.keys() + devices.map(gap => (copy gap.0, copy gap.2)))
+}
+
 fn Model.new_gaps(self, at: Int) -> Set<(Text, Text, Text)> {
   gaps = @refill_gaps(at, [at]).map(gap => (copy gap.0, copy gap.1, copy gap.2))
   Set.of(gaps).difference(@cases[at].accepted_gaps)
@@ -181,8 +197,7 @@ pub fn Model.relies_on(self, at: Int, other: Int) -> Bool {
   })
 
   are_in_review = @cases[at].stage is :in_review and @cases[other].stage is :in_review
-  opens_a_gap = @essential_gaps(at, [at, other]) != @essential_gaps(at, [at])
-    or @refill_gaps(at, [at, other]) != @refill_gaps(at, [at])
+  opens_a_gap = @live_gaps(at, [at, other]) != @live_gaps(at, [at])
   is_tried or (are_in_review and opens_a_gap)
 }
 

@@ -4,7 +4,7 @@ import time { Date }
 import ./cases { AcceptedGaps, Case, has_line, Line }
 import ./demand
 import ./state { State }
-import ./survivors { Finder }
+import ./survivors { Finder, is_live }
 
 // The store has sold `device`, and would have no refill for it once `refill` is gone.
 pub data RefillGap { store: Text, refill: Text, device: Text, needed_until: Date }
@@ -45,7 +45,9 @@ pub spec fn is_at_stake(state: State, lines: [Line], today: Date, store: Str, de
 
 pub spec fn keeps_a_refill(state: State, id: Str, store: Str, device: Str) -> Bool {
   any refill: Text {
-    is_refill_for(state, refill, device) and demand.stays(state, id, store, refill)
+    is_refill_for(state, refill, device)
+      and is_live(state, store, refill)
+      and demand.stays(state, id, store, refill)
   }
 }
 
@@ -56,7 +58,7 @@ pub spec fn RefillGap.is_left_by(self, state: State, id: Str, lines: [Line], tod
     and @is_unmet(state, id, today)
 }
 
-// The device's owners still count on the store, and no refill for it would outlast the case `id`.
+// The device's owners still count on the store, and no live refill would outlast the case `id`.
 pub spec fn RefillGap.is_unmet(self, state: State, id: Str, today: Date) -> Bool {
   is_last_day(state, @store, @device, today, @needed_until)
     and today <= @needed_until
@@ -276,13 +278,14 @@ fn has_other_refill(state: State, id: Str, store: Str, device: Str, edit finder:
 }
 
 // A change opens no gap for the case `id` if it leaves products and sales alone, and all that
-// stayed still stays.
+// stayed still stays, with its stock.
 pub spec fn opens_no_gap(before: State, after: State, id: Str) -> Bool {
   identical(before.products, after.products) and every store: Text, product: Text {
     (was, listing) = (before.listings.row((store, product)), after.listings.row((store, product)))
     was?.last_sold == listing?.last_sold
       and was?.yearly_units == listing?.yearly_units
-      and (demand.stays(after, id, store, product) or not demand.stays(before, id, store, product))
+      and (not demand.stays(before, id, store, product)
+        or (demand.stays(after, id, store, product) and was?.stock == listing?.stock))
   }
 }
 

@@ -6,7 +6,7 @@ import ./demand { might_try }
 import ./essentials
 import ./refills
 import ./state { State }
-import ./survivors { Finder, has_survivor, Purpose }
+import ./survivors { Finder, has_survivor, is_live, Purpose }
 
 // Another case, and one of its products that shows how the two are linked. If there's no `need`
 // or `device`, the link is that shoppers would switch between them.
@@ -66,8 +66,8 @@ pub spec fn are_opposite(
     and drops(state, other, store, theirs)
 }
 
-// The case `id` leaves a store a product for an essential need, or a refill that's still needed,
-// but not if `other` goes ahead too.
+// The case `id` drops a live product for an essential need, or a live refill that's still needed.
+// It leaves the store another, but not if `other` goes ahead too.
 pub spec fn shares_a_purpose(
   state: State,
   id: Str,
@@ -87,9 +87,13 @@ pub spec fn is_at_stake(
   store: Str,
   purpose: Purpose,
 ) -> Bool {
-  match purpose {
-    :need(need) => essentials.is_at_stake(state, lines, store, need)
-    :refill_for(device) => refills.is_at_stake(state, lines, today, store, device)
+  any line in lines {
+    line.store == store and is_live(state, store, line.product) and match purpose {
+      :need(need) =>
+        essentials.is_essential(state, need) and essentials.meets(state, line.product, need)
+      :refill_for(device) => refills.is_refill_for(state, line.product, device)
+        and refills.is_recent(state, store, device, today)
+    }
   }
 }
 

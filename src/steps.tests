@@ -52,10 +52,18 @@ fn draw_shares(edit rng: Rng, id: Text) -> Step {
 }
 
 fn draw_figures(edit rng: Rng, today: Int) -> Figures {
+  last_sold = if rng.chance(0.6) { today + 1 - rng.below(5) } else { none }
+
+  // These are dead, or only just live.
+  if rng.chance(0.25) {
+    (yearly_units, stock) = one_of(edit rng, [(0, 0), (0, 0), (0, 1), (1, 0)])
+    return Figures { yearly_units, stock, last_sold }
+  }
+
   Figures {
     yearly_units: one_of(edit rng, [rng.below(4), rng.below(50), rng.below(2_000), 1_000_000]),
     stock: one_of(edit rng, [0, rng.below(10), rng.below(1_000_001)]),
-    last_sold: if rng.chance(0.6) { today + 1 - rng.below(5) } else { none },
+    last_sold,
   }
 }
 

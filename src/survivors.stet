@@ -11,6 +11,11 @@ pub fn Purpose.suits(self, id: Str, product: Product) -> Bool {
   }
 }
 
+// The store's shoppers buy the product, or it has some for them.
+pub spec fn is_live(state: State, store: Str, product: Str) -> Bool {
+  state.listings.row((store, product)) is some(listing) and listing.yearly_units + listing.stock > 0
+}
+
 // The store would still sell this product for the purpose, if these cases went ahead too.
 pub spec fn is_survivor(
   state: State,
@@ -22,6 +27,7 @@ pub spec fn is_survivor(
   state.products.row(product) is some(row)
     and purpose.suits(product, row)
     and state.survives(store, product, case_ids)
+    and is_live(state, store, product)
 }
 
 pub spec fn has_survivor(state: State, store: Str, purpose: Purpose, case_ids: [Str]) -> Bool {

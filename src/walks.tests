@@ -280,12 +280,12 @@ fn Server.assess(self, model: Model, at: Int, limit: Int, edit seen: Set<Text>) 
   }
 }
 
-// Whatever the model takes for a conflict, no approval outlasts a gap that another case has opened.
+// Whatever the model takes for a conflict, no approval outlasts a gap that another case has opened,
+// unless its own case drops only dead listings for that need or device.
 fn expect_no_unreviewed_gaps(before: Model, after: Model) {
   for at, case in after.cases {
     if case.stage is :in_review and case.reviews.any(review => review.approved_by is not none) {
-      expect before.essential_gaps(at, [at]).has_all(after.essential_gaps(at, [at]))
-      expect before.refill_gaps(at, [at]).has_all(after.refill_gaps(at, [at]))
+      expect before.live_gaps(at, [at]).has_all(after.live_gaps(at, [at]))
     }
   }
 }
