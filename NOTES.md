@@ -10,8 +10,8 @@
   else's proposal, and their approval never counts for a line that they add.
 
 ## Rules that must always hold
-1. No approval leaves a store without a product for an essential need, counting all the removals
-   that are already approved.
+1. No approval leaves a store without a live product for an essential need that the case's products
+   meet, counting all the removals that are already approved.
 2. Demand never transfers to a product that is also leaving.
 3. Transferred and lost units add up exactly to the original demand, in each case and over all the
    approved ones.
@@ -49,8 +49,9 @@ Estimates
 
 Findings
 - A case relies on another if its shoppers might try that one's product, however small the share. Two
-  cases in review also conflict if together they have all of a store's products for an essential need,
-  or all of its refills for a recently sold device. The link then names the `need` or the `device`.
+  cases in review also conflict if together they have all of a store's live products for an essential
+  need, or all of its live refills for a recently sold device, and each has at least one of those. The
+  link then names the `need` or the `device`.
 - A ring of three or more proposals isn't a conflict from the start. Each shows only under `relies_on`,
   and the last may be held up once the others are approved. Three that share an essential need or a
   device's refills aren't linked until one is approved.
@@ -58,13 +59,16 @@ Findings
   show a conflict, and both may go on.
 - Nothing relies on a finished case, so it has no conflicts.
 - A refill is still needed if the store sold its device within the device's `refill_days` (365 unless
-  given), and no other refill for that device would stay in the store. Dates are in UTC.
+  given), and no live refill for that device would stay in the store. Dates are in UTC.
 - A listed device with no `last_sold` counts as sold today if it has any yearly units, even after its
   own removal, and as never sold if it has none. A date, once given, decides alone.
 - A `refill_for` that names the product itself is refused with `own_refill`. A product that was already
   saved so shows that link until it's replaced, but never counts as its own refill.
-- A product meets a need in a store while it's listed there and not approved to leave, even with no
-  stock.
+- A listing with 0 yearly units and no stock is dead, and either figure above 0 makes it live. A dead one
+  never counts as the product that stays for a need or a device, but dropping it is checked like any other.
+  It still gains demand in estimates, and still links cases by its shares.
+- A case that drops only dead listings for a need or a device keeps its approvals when another case takes
+  the last live one. Its next approval or step meets the gap.
 
 Cases
 - A product in a store is in one open case at a time.

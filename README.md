@@ -89,10 +89,10 @@ a `message`, and the ids that it's about. A write may carry an `Idempotency-Key`
 
 ## What's checked
 
-Here a product *stays* in a store if it's listed there, even with no stock or sales, and neither this case
-nor an approved one drops it. Two open cases are *rivals* if each has shoppers who might try the other's
-product, among their first three alternatives. All of the proofs take a listing's status as saying which
-case is dropping it.
+Here a product *stays* in a store if it's listed there, and neither this case nor an approved one drops it.
+It's *live* there if it has any yearly units or stock, and only a live product counts for a need or a device.
+Two open cases are *rivals* if each has shoppers who might try the other's product, among their first three
+alternatives. All of the proofs take a listing's status as saying which case is dropping it.
 
 **Proved for every route,** taking the library's store on trust. Each write is checked for these too.
 - A new case asks for a review of supply, of each product's category and of each store's region. Only
@@ -112,7 +112,7 @@ case is dropping it.
   approved only if those managers approved it with each line in it, and the line has been in it since.
 - No amendment changes a case's stage or accepts a refill gap. Past review, it adds no line, and leaves
   the days and the reviews as they are.
-- When a case is approved, each essential need that its products meet has another product that stays in
+- When a case is approved, each essential need that its products meet has a live product that stays in
   that store.
 - A case isn't approved while it has a rival that's approved and unfinished.
 - No case is approved, stops orders, begins selling down or is removed while it has a refill gap that
@@ -123,9 +123,9 @@ case is dropping it.
 their answers as JSON and in pages, is only tested.
 
 Approvals and later steps:
-- If a store had a product for an essential need before an approval, it still has one afterward.
+- If a store had a live product for an essential need before an approval, it still has one afterward.
 - When a case is approved, each rival loses all its approvals. So does a case that it leaves with all of a
-  store's products for an essential need, or all of its refills for a recently sold device.
+  store's live products for an essential need or a recently sold device, if it drops a live one itself.
 - No manager can approve a case that has an approved rival. Nor can they approve one that has a refill gap,
   unless they accept it.
 - A manager can only approve the case's present revision.
@@ -147,10 +147,10 @@ Amendments and hand-overs:
 
 Findings:
 - Findings have every essential gap, refill gap, conflict and linked case, and no others. A shared need or
-  device links two cases only while both are in review. Which product, need or device is shown for a link is
-  only tested.
-- If a device has yearly sales in a store, and no `last_sold` before today, a case that takes its last refill
-  there has a gap. A device never counts as its own refill.
+  device links two cases only while both are in review, and both drop a live listing for it. Which product,
+  need or device is shown for a link is only tested.
+- If a device has yearly sales in a store, and no `last_sold` before today, a case that takes its last live
+  refill there has a gap. A device never counts as its own refill.
 - Saving a product changes no other, and keeps its refill links and period unless the request has them.
 
 Estimates:

@@ -74,3 +74,6 @@ pub data Listing {
   last_sold: time.Date? = none,
   fate: Fate = :staying,
 }
+
+// Nobody can buy from a dead listing, so it keeps no need met and no device supplied.
+pub fn Listing.is_live(self) -> Bool { @yearly_units > 0 or @stock > 0 }

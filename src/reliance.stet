@@ -211,8 +211,8 @@ fn add_links(state: State, store: Str, products: [Text], edit found: Map<Text, L
   }
 }
 
-// The cases in review that, together with this one, have all that a store has for an essential
-// need or a recently sold device.
+// The cases in review that, together with this one, have all of a store's live products for an
+// essential need or a recently sold device.
 fn purpose_links(state: State, id: Str, lines: [Line], today: Date) -> List<Link> {
   claim every other: Text {
     result.any(link => link.case == other) == shares_a_purpose(state, id, lines, today, other)
@@ -240,17 +240,17 @@ fn at_stake(state: State, lines: [Line], today: Date) -> Set<(Text, Purpose)> {
     result.has((store, purpose)) == is_at_stake(state, lines, today, store, purpose)
   }
 
-  needs = essentials.at_stake(state, lines).keys().map(it => (copy it.store, Purpose.need(it.need)))
+  live = lines.filter(line => state.listings.get(line.key()) is some(it) and it.is_live())
+  needs = essentials.at_stake(state, live).keys().map(it => (copy it.store, Purpose.need(it.need)))
   prove every store: Text, purpose: Purpose {
     needs.has((store, purpose))
-      == (purpose is :need(need) and essentials.is_at_stake(state, lines, store, need))
+      == (purpose is :need(need) and essentials.is_at_stake(state, live, store, need))
   }
 
-  devices = refills.at_stake(state, lines, today).map(it => (copy it.0, Purpose.refill_for(it.1)))
+  devices = refills.at_stake(state, live, today).map(it => (copy it.0, Purpose.refill_for(it.1)))
   prove every store: Text, purpose: Purpose {
     devices.has((store, purpose))
-      == (purpose is :refill_for(device)
-        and refills.is_at_stake(state, lines, today, store, device))
+      == (purpose is :refill_for(device) and refills.is_at_stake(state, live, today, store, device))
   }
 
   Set.of(needs + devices)

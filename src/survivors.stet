@@ -65,7 +65,9 @@ pub fn Finder.find(
 fn would_do(state: State, store: Str, purpose: Purpose, case_ids: [Str], product: Str) -> Bool {
   claim result == is_survivor(state, store, purpose, case_ids, product)
 
-  state.survives(store, product, case_ids)
+  state.listings.get((store, product)) is some(listing)
+    and listing.is_live()
+    and listing.fate.survives(case_ids)
     and state.products.read(product, row => purpose.suits(product, row)) == true
 }
 

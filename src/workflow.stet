@@ -423,7 +423,9 @@ pub fn remove(
   for line in case.proposal.lines {
     invariant refills.opens_no_gap(before, state, id)
 
+    // Writing off the stock of a product that stays could leave a need or a device with nothing.
     var listing = state.listing(line)
+    if listing.fate is not :leaving(_) { panic("a listing's fate follows its case's stage") }
     if listing.stock > 0 and not writes_off_stock {
       refusal =
         error.conflict("stock is left: send write_off_stock to remove it", code: "stock_left")
