@@ -30,6 +30,7 @@
 11. A case's author changes only by a hand-over that its author or an admin asked for, and the history
     shows each one.
 12. A hand-over never changes what a case drops, or how far it has got.
+13. A disabled admin can do nothing, and no admin can disable a later one.
 
 ## Other rules
 Estimates
@@ -140,6 +141,9 @@ Data and people
   date replaces it, and a date later than tomorrow is refused.
 - A PUT that leaves out `refill_for` or `refill_days` keeps the product's earlier value, and a new
   product gets no devices and 365 days. An empty `refill_for` clears it. Neither may be null.
+- An admin may disable any admin who was added before them, and gets `outranked` for a later one or for
+  themselves. Admins that older builds added are equals, so only a newer one can disable them. The `role` in
+  a login's reply is 0 for anyone but an admin, and is higher for each new admin.
 - Each person has one job. A forgotten password takes a new account.
 - Limits: 5,000 lines in a case, entries in `add` or `take_out`, or listings in a request; 20
   alternatives, needs or devices for a product; 1,000,000 units of demand or stock; prices up to

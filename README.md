@@ -24,6 +24,12 @@ propose a case, give all of its approvals, accept its refill gaps and remove its
 history would show those accounts. The rules about authors and roles keep accounts apart, not people.
 Everyone should change their first password, by `POST /password`.
 
+**To replace an admin,** restart with an `ADMIN_NAME` that has never been used, and its `ADMIN_PASSWORD`.
+Sign in as that admin, find the earlier one's id in `GET /people`, and send `DELETE /people/:id`. An admin can
+disable any earlier admin, but not a later one or themselves. The accounts that the earlier admin made still
+work, so disable any whose password they may know. Starting with a name that was used before changes nothing:
+it neither sets a new password nor brings a disabled admin back.
+
 This takes one case from its proposal to its removal:
 
 ```sh
@@ -171,8 +177,8 @@ needs, products and shares, and nothing in the catalog is deleted.
 
 **Only tested:** that a valid request is accepted; the check of essential needs on the steps after
 approval, the order of refusals, the rest of the history, what each revision shows, and writing off stock;
-refusing a product as its own refill; that nobody acts as two kinds of manager, and the other rules about
-roles; approvals, amendments, hand-overs, steps and product updates that race, and crashes and disk faults
+refusing a product as its own refill; that nobody acts as two kinds of manager, which admin may disable
+which, and the other rules about roles; approvals, amendments, hand-overs, steps and product updates that race, and crashes and disk faults
 during an approval, an amendment or a hand-over.
 - Generated walks (src/walks.tests) take the real server from proposals to removals, among amendments,
   hand-overs, catalog changes, job changes and power failures. They compare its refusals, authors, lines,

@@ -6,7 +6,7 @@ import server/http { Anyone, Created, NoLimit, Reply, Request, Response, SignedI
 import server/members
 import server/verbs { Verbs }
 import ./people { Job }
-import ./state { database, State }
+import ./state { admin_role, database, State }
 
 pub fn add_routes(edit router: http.Router<Text>) {
   router.write("POST /logout", log_out)
@@ -74,6 +74,12 @@ fn set_job(admin: Staff<Text>, request: Request, id: Str, job: Job) -> Response 
     state.jobs.put(id, job)
     http.json_of(200, view(state, member))
   })
+}
+
+// An admin can only disable those of a lower role, so each new one is put above all the others.
+pub fn next_admin_role() -> Int {
+  highest = database.members().list().items.map(member => member.role).max() else 0
+  max(highest + 1, admin_role)
 }
 
 // The account is kept, so that a case's history still says who did what.

@@ -104,6 +104,7 @@ pub fn State.survives(self, store_id: Str, product: Str, case_ids: [Str]) -> Boo
   @listings.get((store_id, product)) is some(listing) and listing.fate.survives(case_ids)
 }
 
+// The first admin's role. Each later one has a higher role.
 pub const admin_role = 1
 
 pub const database = saved_state.Database<State>.new()
