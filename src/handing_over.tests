@@ -4,7 +4,7 @@ import tasks
 import server/scenarios { Reply, TestClient, power_loss, start }
 import ./cases { Event }
 import ./main
-import ./scenes { hand_to, hire, is_refused, server_settings }
+import ./scenes { accepting, hand_to, hire, is_refused, server_settings }
 import ./teashops {
   add, amend, approve, approve_by, open_shops, reviews, Shops, sixty_days, take_out,
 }
@@ -224,6 +224,101 @@ test "a former manager may take a case, but their approval never counts for a li
     expect is_refused(approve(ned, case, 2), 403, "two_roles")
     shops.give_job("ned", supply_job)
     expect is_refused(ned.post("{case}/reject", `{}`), 403, "two_roles")
+  })
+}
+
+test "a case can't go to someone whose approval stands on it" {
+  with_office(office => {
+    Office { shops, pat, pam: _, pia: _, case } = office
+    approve_by([shops.drinks], case)
+    expect is_refused(office.hand(pat, "dee"), 422, "not_a_planner")
+
+    shops.give_job("dee", planner_job)
+    before = office.show().body
+    for person in [pat, shops.admin] {
+      expect is_refused(office.hand(person, "dee"), 422, "has_approved")
+    }
+
+    expect office.show().body == before
+    expect reviews(add(pat, case, "leeds/scone")) == "supply drinks north bakery"
+    expect office.hand(pat, "dee").status() == 200
+  })
+}
+
+test "an approval bars a hand-over at every open stage, after the other refusals" {
+  with_office(office => {
+    Office { shops, pat, pam, pia: _, case } = office
+    approve_by([shops.supply, shops.drinks, shops.north], case)
+    shops.give_job("ned", planner_job)
+    expect is_refused(office.hand(pam, "ned"), 403, "not_author")
+    for step in ["stop-orders", "sell-down", "remove"] {
+      expect is_refused(office.hand(pat, "ned"), 422, "has_approved")
+      expect shops.supply.post("{case}/{step}", `{}`).status() == 200
+    }
+
+    expect is_refused(office.hand(pat, "ned"), 409, "wrong_stage")
+  })
+}
+
+test "an approval that was dropped doesn't bar a hand-over" {
+  with_office(office => {
+    Office { shops, pat, pam: _, pia: _, case } = office
+    expect add(pat, case, "leeds/scone").status() == 200
+    approve_by([shops.bakery], case, 2)
+    shops.give_job("bob", planner_job)
+    expect is_refused(office.hand(pat, "bob"), 422, "has_approved")
+    expect reviews(take_out(pat, case, "/scone")) == "supply drinks north"
+    expect office.hand(pat, "bob").status() == 200
+  })
+}
+
+// Green becomes the only refill for a brewer that Leeds sold today.
+fn Office.open_a_refill_gap(self) {
+  @shops.save_product("brewer", "drinks")
+  @shops.list("leeds", "brewer", sold_days_ago: 0)
+  @shops.save_product("green", "drinks", needs: ["tea"], refill_for: ["brewer"])
+}
+
+test "nobody accepts a refill gap in their own proposal, but they may go on once another has" {
+  with_office(office => {
+    Office { shops, pat, pam: _, pia: _, case } = office
+    approve_by([shops.supply, shops.drinks, shops.north], case)
+    expect office.hand(pat, "pam").status() == 200
+    shops.give_job("pat", supply_job)
+    steps = ["stop-orders", "sell-down", "remove"]
+    next = each(0..3)
+    for step in steps[..next] { expect pat.post("{case}/{step}", accepting).status() == 200 }
+
+    office.open_a_refill_gap()
+    before = office.show().body
+    expect is_refused(pat.post("{case}/{steps[next]}", `{}`), 409, "refill_needed")
+    expect is_refused(pat.post("{case}/{steps[next]}", accepting), 403, "two_roles")
+    expect office.show().body == before and not before.contains("accepted_refill_gaps")
+
+    expect shops.supply.post("{case}/{steps[next]}", accepting).status() == 200
+    for step in steps[next + 1..] { expect pat.post("{case}/{step}", accepting).status() == 200 }
+  })
+}
+
+test "an amender can't accept a gap either, and is told so after the stage and essentials" {
+  with_office(office => {
+    Office { shops, pat, pam, pia, case } = office
+    expect office.hand(pat, "pam").status() == 200
+    expect amend(pam, case, sixty_days).status() == 200
+    expect office.hand(pam, "pia").status() == 200
+    expect office.hand(pia, "pat").status() == 200
+    approve_by([shops.supply, shops.drinks, shops.north], case, 2)
+    for name in ["pam", "pia"] { shops.give_job(name, supply_job) }
+    office.open_a_refill_gap()
+
+    expect is_refused(pam.post("{case}/remove", accepting), 409, "wrong_stage")
+    shops.save_product("mint", "drinks")
+    expect is_refused(pam.post("{case}/stop-orders", accepting), 409, "essential_need")
+    shops.save_product("mint", "drinks", needs: ["tea"])
+    expect is_refused(pam.post("{case}/stop-orders", accepting), 403, "two_roles")
+
+    // Pia only held it.
+    expect pia.post("{case}/stop-orders", accepting).status() == 200
   })
 }
 
