@@ -826,12 +826,13 @@ test "a few walks reach every stage and every refusal" {
   refusals =
     "wrong_role not_listed in_another_case not_author not_a_reviewer two_roles wrong_stage "
       + "already_approved essential_need mutual_reliance refill_needed stock_left own_refill "
-      + "not_allowed not_in_case repeated_line no_lines no_change stale_revision not_a_planner"
+      + "not_allowed not_in_case repeated_line no_lines no_change stale_revision not_a_planner "
+      + "has_approved"
   expected = Stage.all.map(stage => copy stage.name)
     + refusals.words().map(code => copy code)
     + ["reset_approvals", "shared_need", "shared_device", "inherited_units", "late_gap"]
     + ["amended_removed", "amended_by_manager", "late_amendment"]
-    + ["handed_over_removed", "own_proposal", "step_by_earlier_author"]
+    + ["handed_over_removed", "own_proposal", "own_gap", "step_by_earlier_author"]
   expect expected.filter(kind => not seen.has(kind)) == []
 }
 

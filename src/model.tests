@@ -340,6 +340,7 @@ fn Model.hand_over(edit self, person: Text, at: Int, to: Text) -> Text {
   if not @cases[at].is_open() { return "wrong_stage" }
   if @jobs[to].role is not :planner { return "not_a_planner" }
   if to == @cases[at].author { return "no_change" }
+  if @cases[at].reviews.any(review => review.approved_by == to) { return "has_approved" }
   @cases[at].author = to
   @cases[at].hand_overs.push((person, to))
   ""
@@ -382,7 +383,11 @@ fn Model.refusal_of(self, person: Text, at: Int, action: Action) -> Text? {
     return "mutual_reliance"
   }
 
-  if not action.accepts_refill_gaps() and not @new_gaps(at).is_empty() { return "refill_needed" }
+  if not @new_gaps(at).is_empty() {
+    if not action.accepts_refill_gaps() { return "refill_needed" }
+    if case.writers.has(person) { return "two_roles" }
+  }
+
   has_stock = case.lines.any(line => @listings[line].stock > 0)
   if action is :remove(_, false) and has_stock { "stock_left" } else { none }
 }

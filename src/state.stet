@@ -152,7 +152,16 @@ pub State is saved_state.Stored {
     )
     proved require kept_authors_agreeing
 
-    // The rule on approvals reads these, to tell whose proposal a case is.
+    approvers_apart = cases.all_changes(before.cases, (_, earlier, later) => {
+      (some(was), some(case)) = (earlier, later) else return true
+      was.author == case.author or case.reviews.all(review => review.approved_by != case.author)
+    })
+
+    kept_approvers_apart =
+      tx.keeps_rule("no case is handed to someone whose approval stands on it", approvers_apart)
+    proved require kept_approvers_apart
+
+    // The rules on approvals and accepting gaps read these, to tell whose proposal a case is.
     records_kept = cases.all_changes(before.cases, (_, earlier, later) => {
       case = later else return true
       was = earlier else return case.author == tx.user_id and case.was_proposed_by(tx.user_id)
@@ -261,6 +270,15 @@ pub State is saved_state.Stored {
     })
 
     tx.guard_rule("only a case's manager accepts a refill gap, as it goes ahead", managers_accept)
+
+    others_accept = cases.all_changes(before.cases, (_, earlier, later) => {
+      (some(was), some(case)) = (earlier, later) else return true
+      was.accepted_gaps == case.accepted_gaps or not was.is_proposal_of(tx.user_id)
+    })
+
+    kept_others_accepting =
+      tx.keeps_rule("nobody accepts a refill gap in their own proposal", others_accept)
+    proved require kept_others_accepting
 
     rivals_wait = cases.all_changes(before.cases, (id, earlier, later) => {
       case = later else return true

@@ -484,3 +484,29 @@ test "a hand-over does nothing else to a case or its listings" {
 
   expect frees_a_listing.contains("fate")
 }
+
+test "a case can't be handed to someone whose approval stands on it, at any open stage" {
+  var before = amendable(each(Stage.in_review, :approved, :orders_stopped, :selling_down))
+  at = each(0..3)
+  change_case(edit before, case => { case.reviews[at].approved_by = "pam" })
+  expect broken_by("pat", state => hand_over(edit state, "pat", _ => {}), before)
+    .contains("approval stands")
+}
+
+test "nobody accepts a gap in a case that they proposed or amended as a planner" {
+  (proposer, amender) = (each("pat", "sue"), each("pat", "sue"))
+  role = each(Role.planner, :supply_manager)
+  var before = with_refill_gap(:approved)
+  change_case(edit before, case => {
+    case.history = [proposed_by(proposer)]
+    case.amenders.add((amender, role))
+  })
+
+  broken = broken_by("sue", start: before, make_edit: state => {
+    move(edit state, :orders_stopped, "sue")
+    accept(edit state, "leeds", "powder", "mixer")
+  })
+
+  is_hers = proposer == "sue" or (amender == "sue" and role is :planner)
+  expect if is_hers { broken.contains("own proposal") } else { broken == "" }
+}

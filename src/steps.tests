@@ -8,6 +8,7 @@ const regions: List<Text> = ["north", "south"]
 const categories: List<Text> = ["baby", "drinks"]
 const needs: List<Text> = ["formula", "tea"]
 const products: List<Text> = ["a", "b", "c", "d", "e", "f"]
+const job_changers: List<Text> = ["bob", "sol", "pam"]
 
 // Nobody's session may expire during a walk.
 const last_day = 20
@@ -134,8 +135,7 @@ fn draw_change(edit rng: Rng, model: Model) -> Step {
     2 => draw_product(edit rng, id, products)
     3 | 4 => draw_shares(edit rng, id)
     5 => :set_figures(store, id, draw_figures(edit rng, model.today))
-    6 | 7 | 8 =>
-      :set_job(one_of(edit rng, ["bob", "sol", "pam"]), one_of(edit rng, first_jobs().values()))
+    6 | 7 | 8 => :set_job(one_of(edit rng, job_changers), one_of(edit rng, first_jobs().values()))
     9 => :crash
     else => :wait_days(min(rng.between(1, 3), last_day - model.today))
   }
@@ -178,6 +178,14 @@ fn draw_amendment(edit rng: Rng, model: Model, at: Int) -> Step {
 fn draw_hand_over(edit rng: Rng, model: Model, open_at: Int) -> Step {
   at = if rng.chance(0.1) { rng.below(model.cases.size) } else { open_at }
   (author, everyone) = (model.cases[at].author, model.jobs.keys())
+
+  // Someone whose approval stands becomes a planner, and is then offered the case.
+  approvers = job_changers.filter(name => model.cases[at].reviews.any(it => it.approved_by == name))
+  if rng.choice(approvers) is some(approver) {
+    if model.jobs[approver].role is :planner { return :hand_over(author, at, approver) }
+    return :set_job(approver, Job { role: :planner })
+  }
+
   person = one_of(edit rng, [author, author, "admin", one_of(edit rng, everyone)])
   others = everyone.filter(name => name != author and model.jobs[name].role is :planner)
   to = one_of(edit rng, if others.is_empty() or rng.chance(0.3) { everyone } else { others })

@@ -316,9 +316,12 @@ pub fn walk(seed: u64, step_count: Size) -> Set<Text> {
     if step is :set_product(_, _, _) | :crash { server.expect_same_refills(model) }
     seen.add(refusal)
     if refusal == "refill_needed" and step is not :act(_, _, :approve(_)) { seen.add("late_gap") }
-    if refusal == "two_roles" and step is :act(person, acted_on, :approve(_)) {
+    if refusal == "two_roles" and step is :act(person, acted_on, action) {
       case = model.cases[acted_on]
-      if person != case.author and case.writers.has(person) { seen.add("own_proposal") }
+      if person != case.author and case.writers.has(person) {
+        if action is :approve(_) { seen.add("own_proposal") }
+        if case.is_under_way() and not case.roles.has(person) { seen.add("own_gap") }
+      }
     }
 
     for at, case in model.cases {
