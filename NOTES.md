@@ -1,13 +1,7 @@
 # Notes
 
 ## Open questions about the spec
-- Should an earlier author be able to approve a case that they wrote? The ticket on hand-overs treats them
-  like anyone else who has their job, but rule 5 says that nobody approves their own proposal. The rule is
-  kept, for approvals alone. So one who has become a manager may still reject the case, take lines out, or
-  carry it out and accept its new refill gaps. Should those be refused too?
-- Should a case go to a planner who approved it in an earlier job? The ticket says any planner, and that
-  the reviews stay. So it may, and its author can then show among its approvers. They approved someone
-  else's proposal, and their approval never counts for a line that they add.
+None.
 
 ## Rules that must always hold
 1. No approval leaves a store without a live product for an essential need that the case's products
@@ -30,7 +24,9 @@
 11. A case's author changes only by a hand-over that its author or an admin asked for, and the history
     shows each one.
 12. A hand-over never changes what a case drops, or how far it has got.
-13. A disabled admin can do nothing, and no admin can disable a later one.
+13. No case is handed to someone whose approval stands on it, and nobody accepts a refill gap in their own
+    proposal.
+14. A disabled admin can do nothing, and no admin can disable a later one.
 
 ## Other rules
 Estimates
@@ -128,13 +124,15 @@ Amendments
   revision has changed between pages.
 
 Hand-overs
-- The author, whatever their job, or an admin may hand an open case to any planner who isn't disabled. The
-  refusals come in this order: `not_author`, `wrong_stage`, `not_a_planner` and `no_change`.
+- The author, whatever their job, or an admin may hand an open case to any planner who isn't disabled,
+  unless that planner's approval stands on it. One that was cleared or dropped doesn't count. The refusals come
+  in this order: `not_author`, `wrong_stage`, `not_a_planner`, `no_change` and `has_approved`.
 - The new author may amend it, withdraw it and hand it over, even if they once acted on it as a manager.
   Only `author` and the history change, and only a `handed_over` entry has `to`.
 - A case is the own proposal of its present author, of whoever proposed it, and of anyone who has amended it
-  as its author. They get `two_roles` for approving it. In all else, an earlier author is like anyone who has
-  their job, so one who only held it and passed it on may approve it.
+  as its author. They get `two_roles` for approving it, and for a step that would accept a new refill gap, where
+  `refill_needed` would come. In all else, an earlier author is like anyone who has their job, so one who only
+  held it and passed it on may approve it.
 
 Data and people
 - Nothing in the catalog is deleted. Figures that leave out `last_sold` keep the earlier date, an older

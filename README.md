@@ -85,7 +85,7 @@ a `message`, and the ids that it's about. A write may carry an `Idempotency-Key`
 | `POST /cases/:id/approve`, `/reject` | its managers | `comment?`, and to approve, `revision?` (1 if left out) and `accept_refill_gaps?` |
 | `POST /cases/:id/stop-orders`, `/sell-down`, `/remove` | supply manager | `comment?`, `accept_refill_gaps?`, and to remove, `write_off_stock?` |
 | `POST /cases/:id/withdraw` | its author, or admin | `comment?` |
-| `POST /cases/:id/hand-over` | its author, or admin | `to` (a planner's account id), `comment?` |
+| `POST /cases/:id/hand-over` | its author, or admin | `to` (the account id of a planner with no standing approval of it), `comment?` |
 | `GET /cases?stage=`, `/cases/:id` | | the author, stage, revision, reviews and history |
 | `GET /cases/:id/revisions/:n` | | `added`, `taken_out`, `sell_down_days` |
 | `GET /cases/:id/findings` | | `essential_gaps`, `refill_gaps`, `conflicts`, `relies_on`, `relied_on_by` |
@@ -104,8 +104,10 @@ alternatives. All of the proofs take a listing's status as saying which case is 
 - A new case asks for a review of supply, of each product's category and of each store's region. Only
   an amendment changes which reviews it needs, and it's approved only once they all are.
 - Only a manager whose job covers a review can approve it. The case's author can't, and nor can whoever
-  proposed it or is recorded as amending it as a planner. But an approval can stand if the manager who gave it
-  later becomes the author.
+  proposed it or is recorded as amending it as a planner. None of those can have a refill gap recorded as
+  accepted, either.
+- No case is handed to someone whose approval stands on it. But a case that an older build had already handed
+  to one of its approvers keeps its approvals, so its author may still show among them.
 - A case's author changes only if that author or an admin makes the change, while the case is open. The
   history then gains one `handed_over` entry, which says by whom and to whom, and nothing else in the case
   changes.

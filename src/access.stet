@@ -48,13 +48,18 @@ pub fn reviewer_of(state: State, tx: Tx, case: Case) -> Job {
   job
 }
 
-// Giving a case to another author doesn't free those who wrote it to approve it.
 pub fn approver_of(state: State, tx: Tx, case: Case) -> Job {
   claim if succeeds { not case.is_proposal_of(tx.user_id) }
 
   job = reviewer_of(state, tx, case)
-  if case.is_proposal_of(tx.user_id) { fail two_roles() }
+  require_not_own_proposal(tx, case)
   job
+}
+
+// Giving a case to another author doesn't free those who wrote it to approve it, or to accept its
+// refill gaps.
+pub fn require_not_own_proposal(tx: Tx, case: Case) {
+  if case.is_proposal_of(tx.user_id) { fail two_roles() }
 }
 
 // Returns the role in which the caller may make an amendment. `taken_out` has the areas of each
@@ -103,7 +108,7 @@ fn not_allowed() -> error.Error {
 
 // Jobs change, so the caller may be the case's author, or have approved or amended it as another
 // kind of manager, and then it needs someone else. What an earlier author did only stops them from
-// approving it.
+// approving it or accepting its gaps.
 pub fn require_no_other_role(tx: Tx, case: Case, role: Role) {
   had_other_role = tx.user_id == case.author
     or case.reviews.any(review => review.approved_by == tx.user_id and review.role != role)

@@ -188,7 +188,7 @@ test "a planner who only held a case may approve it once they've passed it on" {
   })
 }
 
-test "apart from approving, an earlier author may do whatever their job allows" {
+test "apart from signing it off, an earlier author may do whatever their job allows" {
   with_office(office => {
     Office { shops, pat, pam: _, pia: _, case } = office
     expect add(pat, case, "leeds/scone").status() == 200
@@ -210,18 +210,19 @@ test "apart from approving, an earlier author may do whatever their job allows" 
   })
 }
 
-test "a former manager may take a case, but their approval never counts for a line that they add" {
+test "a former manager may take a case once their approval is cleared, and then can't review it" {
   with_office(office => {
     (shops, case) = (office.shops, office.case)
     ned = shops.north
     approve_by([ned], case)
     shops.give_job("ned", planner_job)
-    expect reviews(office.hand(office.pat, "ned")) == "supply drinks north+"
+    expect add(office.pat, case, "leeds/scone").status() == 200
+    expect reviews(office.hand(office.pat, "ned")) == "supply drinks north bakery"
     expect reviews(add(ned, case, "york/scone")) == "supply drinks north bakery"
 
     expect office.hand(ned, "pam").status() == 200
     shops.give_job("ned", manager_job("north"))
-    expect is_refused(approve(ned, case, 2), 403, "two_roles")
+    expect is_refused(approve(ned, case, 3), 403, "two_roles")
     shops.give_job("ned", supply_job)
     expect is_refused(ned.post("{case}/reject", `{}`), 403, "two_roles")
   })

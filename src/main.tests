@@ -822,7 +822,7 @@ test "the server agrees with a plain model, whatever people do" (seed: u64) {
 test "a few walks reach every stage and every refusal" {
   set_time_limit(120s)
   var seen = Set<Text>()
-  for seed in 0..8 { with_server(() => seen.add_all(walks.walk(u64(seed), 100))) }
+  for seed in 0..16 { with_server(() => seen.add_all(walks.walk(u64(seed), 100))) }
   refusals =
     "wrong_role not_listed in_another_case not_author not_a_reviewer two_roles wrong_stage "
       + "already_approved essential_need mutual_reliance refill_needed stock_left own_refill "

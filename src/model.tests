@@ -170,7 +170,7 @@ pub fn Model.live_gaps(self, at: Int, ahead: [Int]) -> Set<(Text, Text)> {
   Set.of(needs.keys() + devices.map(gap => (copy gap.0, copy gap.2)))
 }
 
-fn Model.new_gaps(self, at: Int) -> Set<(Text, Text, Text)> {
+pub fn Model.new_gaps(self, at: Int) -> Set<(Text, Text, Text)> {
   gaps = @refill_gaps(at, [at]).map(gap => (copy gap.0, copy gap.1, copy gap.2))
   Set.of(gaps).difference(@cases[at].accepted_gaps)
 }

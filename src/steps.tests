@@ -99,7 +99,7 @@ pub fn draw_step(edit rng: Rng, model: Model) -> Step {
   if rng.chance(0.05) { return :act(model.cases[at].author, at, :withdraw) }
   if rng.chance(0.1) { return draw_hand_over(edit rng, model, at) }
   earlier_authors = model.cases[at].writers.keys().filter(it => it != model.cases[at].author)
-  if not earlier_authors.is_empty() and rng.chance(0.3) {
+  if not earlier_authors.is_empty() and rng.chance(0.6) {
     return draw_comeback(edit rng, model, at, one_of(edit rng, earlier_authors))
   }
 
@@ -181,7 +181,7 @@ fn draw_hand_over(edit rng: Rng, model: Model, open_at: Int) -> Step {
 
   // Someone whose approval stands becomes a planner, and is then offered the case.
   approvers = job_changers.filter(name => model.cases[at].reviews.any(it => it.approved_by == name))
-  if rng.choice(approvers) is some(approver) {
+  if rng.chance(0.6) and rng.choice(approvers) is some(approver) {
     if model.jobs[approver].role is :planner { return :hand_over(author, at, approver) }
     return :set_job(approver, Job { role: :planner })
   }
@@ -192,9 +192,14 @@ fn draw_hand_over(edit rng: Rng, model: Model, open_at: Int) -> Step {
   :hand_over(person, at, to)
 }
 
-// An earlier author becomes a supply manager, and then tries to move their old case on.
+// An earlier author becomes a supply manager, and then tries to move their old case on, often past
+// a new gap.
 fn draw_comeback(edit rng: Rng, model: Model, at: Int, person: Text) -> Step {
   if model.jobs[person].role is :planner { return :set_job(person, Job { role: :supply_manager }) }
+  if model.cases[at].is_under_way() and model.new_gaps(at).is_empty() and rng.chance(0.5) {
+    return draw_late_refill(edit rng, model, at)
+  }
+
   :act(_, _, action) = draw_next_action(edit rng, model, at) else panic("it's an action")
   :act(person, at, action)
 }

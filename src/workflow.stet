@@ -381,6 +381,10 @@ pub fn hand_over(edit state: State, tx: Tx, id: Str, to: Text, comment: Comment)
     fail error.new(422, "that planner is already its author", code: "no_change")
   }
 
+  if case.reviews.any(review => review.approved_by == to) {
+    fail error.new(422, "that planner's approval stands on this case", code: "has_approved")
+  }
+
   case.author = to
   case.history.push(Event { ..event(tx, :handed_over, comment), to })
   state.cases.put(id, case)
@@ -462,6 +466,7 @@ fn case_to_advance(state: State, tx: Tx, id: Str, stage: Stage, accepts_refill_g
   gaps = refills.new_gaps(state, id, case, time.date(tx.now))
   if gaps.first() is some(gap) {
     if not accepts_refill_gaps { fail refill_refusal(gap, "go on") }
+    access.require_not_own_proposal(tx, case)
     case.history.push(event(tx, :accepted_refill_gaps, ""))
     refills.accept(edit case.accepted_gaps, gaps)
   }
