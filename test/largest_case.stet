@@ -3,66 +3,13 @@
 // alternatives are leaving too, so shoppers have as many ways to turn as they can.
 import exec
 import json
-import settings
 import time
 import web
+import ./built_server { add_person, expect_that, get, hire, log_in, send, start }
 
 const store_count = 250
 const dropped_count = 20
 const yearly_units = 1_000_000
-const password = "a long password"
-
-fn expect_that(is_true: Bool, what: Literal) {
-  if not is_true { panic("expected that {what}") }
-}
-
-// Starts the server, and waits until it says that it's ready.
-fn start() -> exec.Child {
-  program = settings.program("PROGRAM") else panic("PROGRAM isn't set")
-  options = exec.Start {
-    output: :pipe,
-    error: :inherit,
-    env: [
-      exec.Variable { name: "ADMIN_NAME", value: "admin" },
-      exec.Variable { name: "ADMIN_PASSWORD", value: password },
-    ],
-    overrides: exec.any_environment(),
-  }
-
-  :started(server) = exec.start(program, options) else panic("the server didn't start")
-  if Exec.stream(server, :output)?.next() is none { panic("the server didn't start") }
-  server
-}
-
-// Fails unless the reply's status is a 2xx.
-fn send(client: web.Client, method: Literal, path: Url, body: Str = `{}`) -> json.Doc {
-  reply =
-    client.request(path, web.Request { method, body: :bytes("application/json", copy body.bytes) })
-  json.parse(if reply.body.is_empty() { "null".bytes } else { reply.body })
-}
-
-fn get(client: web.Client, path: Url) -> json.Doc { json.parse(client.get(path).body) }
-
-fn log_in(name: Str) -> web.Client {
-  url = settings.url("URL") else panic("URL isn't set")
-  var client = web.Client { site: web.site(url), timeout: 60s }
-  login = json.object().put("name", name).put("password", password).finish()
-  client.auth =
-    web.bearer_from_secret(send(client, "POST", "/login", login).at("token").text(), url)
-  client
-}
-
-// Returns their id.
-fn add_person(admin: web.Client, name: Str, role: Str, areas: [Text] = []) -> Text {
-  job = json.object().put("role", role).put("areas", areas)
-  person = json.object().put("name", name).put("password", password).object("job", job)
-  send(admin, "POST", "/people", person.finish()).at("id").text()
-}
-
-fn hire(admin: web.Client, role: Str, areas: [Text] = []) -> web.Client {
-  _ = add_person(admin, role, role, areas)
-  log_in(role)
-}
 
 fn ids(prefix: Str, count: Size) -> List<Text> { List.filled_by(count, at => "{prefix}{at}") }
 
