@@ -6,7 +6,7 @@ import time
 import server/saved_state { Tx }
 import ./amendments { Amendment, Selector }
 import ./cases { Line, Proposal }
-import ./catalog { Code, Listing, Need, Product, Store }
+import ./catalog { Code, Fate, Listing, Need, Product, Share, Store }
 import ./essentials
 import ./estimates
 import ./people { Job }
@@ -41,11 +41,15 @@ fn chain(needs: [Code] = [], devices: [Code] = []) -> State {
     for id in devices + ["dropped", "survivor"] { sell(edit state, store, id) }
   }
 
+  hire_everyone(edit state)
+  state
+}
+
+fn hire_everyone(edit state: State) {
   state.jobs.put("planner", Job { role: :planner })
   state.jobs.put("supply", Job { role: :supply_manager })
   state.jobs.put("category", Job { role: :category_manager, areas: Set.of(["all"]) })
   state.jobs.put("region", Job { role: :regional_manager, areas: Set.of(["all"]) })
-  state
 }
 
 fn enlarge_stores(edit state: State) {
@@ -179,4 +183,82 @@ test "a case can have 5,000 lines after an amendment, each with its own areas, b
   expect amend(state, id, Amendment { take_out: every_line[1..], add: second }) == "too_many_lines"
   expect amend(state, id, Amendment { add: [lines[5_000], Line { store: "it0", product: "it1" }] })
     == "not_listed"
+}
+
+fn add_product(edit state: State, id: Code, needs: [Code] = []) {
+  state.products.put(id, Product {
+    name: "P",
+    category: "all",
+    price: 1,
+    cost: 1,
+    needs: Set.of(needs),
+  })
+}
+
+// Opens stores that list nothing yet.
+fn empty_chain(store_count: Size) -> State {
+  var state = State {}
+  for store in ids("store", store_count) {
+    state.stores.put(store, Store { name: "S", region: "all" })
+  }
+
+  hire_everyone(edit state)
+  state
+}
+
+// Gives the case's three approvals, each with the store's rules. `limit` is for 5,000 stores.
+fn expect_approved_within(limit: Duration, take state: State, id: Str) {
+  for manager in ["supply", "category", "region"] {
+    state = within_cpu(limit * state.stores.size() / 5_000, () => {
+      var draft = copy state, tx = saved_state.fake_tx(manager, Moment.epoch())
+      workflow.approve(edit draft, tx, id, 1, "", false)
+      saved_state.run_rules(state, draft, edit tx)
+      expect tx.broken_rule is none
+      draft
+    })
+  }
+
+  expect state.cases.get(id)?.stage == :approved
+}
+
+// The units of demand, and those that are inherited, transferred and lost.
+fn estimate_within(limit: Duration, state: State, id: Str) -> [Int; 4] {
+  case = state.cases.get(id) else panic("it was proposed")
+  totals = within_cpu(limit * state.stores.size() / 5_000, () => {
+    estimates.for_case(state, id, case, Moment.epoch()).totals
+  })
+
+  [totals.demand_units, totals.inherited_units, totals.transferred_units, totals.lost_units]
+}
+
+fn finish_the_cut(edit state: State) {
+  for (key, listing) in state.listings.all().to_list() {
+    if listing.fate == :leaving("cut") {
+      state.listings.put(key, Listing { ..listing, fate: :removed("cut") })
+    }
+  }
+}
+
+test "a national case is estimated and approved in time after a deep range cut" {
+  set_time_limit(120s)
+  var state = empty_chain(50)
+  products = ids("p", 400)
+  for at, id in products {
+    add_product(edit state, id)
+    switch(
+      edit state,
+      id,
+      List.filled_by(20, j => (products[(at + (j + 1) * (j + 2) / 2) % 400], Share(0.04))),
+    )
+    fate: Fate = if at % 4 == 0 { :staying } else { :leaving("cut") }
+    for store in state.stores.all().keys() {
+      state.listings.put((store, id), Listing { yearly_units: 1_000, stock: 0, fate })
+    }
+  }
+
+  id = drop_everywhere(edit state, ["p0"])
+  expect estimate_within(60s, state, id) == [112_050, 62_050, 42_700, 69_350]
+  finish_the_cut(edit state)
+  expect estimate_within(60s, state, id) == [50_000, 0, 19_100, 30_900]
+  expect_approved_within(3s, state, id)
 }
