@@ -1,6 +1,7 @@
 // A national catalog has thousands of products that have nothing to do with a given store's case.
 // Going through them once for each store would hold up every other write while a case is approved.
 import error
+import random
 import tasks
 import time
 import server/saved_state { Tx }
@@ -261,4 +262,47 @@ test "a national case is estimated and approved in time after a deep range cut" 
   finish_the_cut(edit state)
   expect estimate_within(60s, state, id) == [50_000, 0, 19_100, 30_900]
   expect_approved_within(3s, state, id)
+}
+
+// No two stores are alike here, so nothing that's worked out for one will do for another.
+test "so is one whose stores have figures, ranges and other open cases of their own" {
+  set_time_limit(120s)
+  (is_everyones_alternative, has_other_case) = (each(false, true), each(false, true))
+  var rng = random.new(each(u64(1), 2)), state = empty_chain(50)
+  products = ids("p", 400)
+  for id in products + ["dropped", "unrelated"] {
+    add_product(edit state, id)
+    if id == "unrelated" { continue }
+    var others = rng.sample(products.filter(other => other != id), 20)
+    if id != "dropped" and (is_everyones_alternative or rng.chance(0.05)) {
+      others[rng.below(20)] = "dropped"
+    }
+
+    switch(edit state, id, others.map(other => (other, Share.units(rng.between(300, 500)))))
+  }
+
+  for store in state.stores.all().keys() {
+    for id in ["dropped", "unrelated"] { sell(edit state, store, id) }
+    for id in rng.sample(products, 390) {
+      fate: Fate = if rng.chance(0.77) { :leaving("cut") } else { :staying }
+      state.listings.put((store, id), Listing {
+        yearly_units: rng.below(1_000_001),
+        stock: 0,
+        fate,
+      })
+    }
+  }
+
+  if has_other_case { _ = drop_everywhere(edit state, ["unrelated"]) }
+  id = drop_everywhere(edit state)
+
+  // A test's steps come to several times what a build takes, so the hardest of these get more time.
+  // Built, and with 5,000 stores, they take about 21 s and 1.6 s.
+  expect estimate_within(if is_everyones_alternative { 180s } else { 60s }, state, id)[1] > 0
+  finish_the_cut(edit state)
+  expect_approved_within(
+    if is_everyones_alternative and has_other_case { 10s } else { 3s },
+    state,
+    id,
+  )
 }
