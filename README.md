@@ -186,7 +186,8 @@ during an approval, an amendment or a hand-over.
   hand-overs, catalog changes, job changes and power failures. They compare its refusals, authors, lines,
   revisions, reviews, refill links, findings and estimates with a plain model, on two stores and six products.
 - src/workflow.tests compares the survivors' gains with a model that follows each shopper's path,
-  and checks that approved cases count each unit once between them.
+  and checks that approved cases count each unit once between them. src/inheritance.tests checks, on drawn
+  stores, that a line inherits just what the leaving products' own estimates send it.
 - src/sizes.tests holds each search to a CPU budget, with 5,000 related products in the catalog, and
   an amendment too, with 10,001 reviews.
 - Two searches send generated requests, one from each side of approval, and fail on a 500.

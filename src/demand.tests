@@ -61,20 +61,3 @@ test "shoppers give up after three alternatives" {
   switch(edit state, "d", [("fourth", 1)])
   expect from_a(state, 100) == outcome([("third", 30)], 70)
 }
-
-test "demand is inherited only from other cases' products that are leaving but not yet removed" {
-  var state = shop([], [])
-  stock(edit state, "a", :proposed("x"))
-  stock(edit state, "middle", :removed("w"))
-  switch(edit state, "middle", [("a", 0.5)])
-  fates = [Fate.staying, :proposed("y"), :leaving("x"), :removed("y"), :leaving("y")]
-  for at, fate in fates {
-    stock(edit state, "source{at}", fate)
-    switch(edit state, "source{at}", [("a", 0.1), ("middle", 0.4)])
-  }
-
-  lines = [Line { store: "leeds", product: "a" }]
-  expect inherited(state, "x", lines).values() == [10 + 20]
-  stock(edit state, "a", :leaving("x"))
-  expect inherited(state, "x", lines).is_empty()
-}

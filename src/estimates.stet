@@ -3,7 +3,9 @@ import json { Json }
 import ./cases { Case, Line }
 import ./catalog { Days, Listing, Money }
 import ./demand
+import ./inheritance
 import ./state { State }
+import ./switches
 
 // `inherited_units` is the part of `demand_units` that comes from other approved cases.
 // `net_sales_change` is what the survivors gain, less all of the dropped products' sales.
@@ -139,10 +141,10 @@ pub fn for_lines(state: State, id: Str, lines: [Line], days_left: Days) -> List<
 
   // No estimate sends demand to a product that's approved to leave, so it inherits none.
   claim every at, line in lines {
-    if demand.is_gone(state, line.store, line.product) { result[at].impact.inherited_units == 0 }
+    if switches.is_gone(state, line.store, line.product) { result[at].impact.inherited_units == 0 }
   }
 
-  inherited = demand.inherited(state, id, lines)
+  inherited = inheritance.of_lines(state, id, lines)
   lines.map(line => for_line(state, id, line, inherited.get(line.key()) else 0, days_left))
 }
 
@@ -198,7 +200,7 @@ pub fn for_case(state: State, id: Str, case: Case, now: Moment) -> Estimate {
   claim result.totals.transferred_units == result.survivors.sum(gain => gain.units)
 
   days_left = case.sell_down_days_left(now)
-  inherited = demand.inherited(state, id, case.proposal.lines)
+  inherited = inheritance.of_lines(state, id, case.proposal.lines)
   var totals = Impact {}, transfers = Map<Text, Int>()
   for at, line in case.proposal.lines {
     invariant totals.transferred_units == transfers.values().sum()

@@ -2,11 +2,11 @@
 import json { Json }
 import time { Date }
 import ./cases { Case, has_line, Line }
-import ./demand { might_try }
 import ./essentials
 import ./refills
 import ./state { State }
 import ./survivors { Finder, has_survivor, is_live, Purpose }
+import ./switches { might_try, Search }
 
 // Another case, and one of its products that shows how the two are linked. If there's no `need`
 // or `device`, the link is that shoppers would switch between them.
@@ -162,9 +162,10 @@ fn shopper_links(state: State, lines: [Line]) -> Links {
     result.relied_on_by.has(other) == is_relied_on_by(state, lines, other)
   }
 
-  var found = Links {}
+  var found = Links {}, search = Search()
   by_store = cases.products_by_store(lines)
   for store, products in by_store {
+    invariant search.is_true_of(state)
     invariant every other: Text {
       found.relies_on.has(other) == any done: Text {
         by_store.has(done) and not _rest.has(done) and relies_in(state, lines, other, done)
@@ -177,24 +178,37 @@ fn shopper_links(state: State, lines: [Line]) -> Links {
       }
     }
 
-    prove every product: Text { products.has(product) == has_line(lines, store, product) }
-    alternatives = demand.alternatives(state, store, products)
-    sources = demand.sources(state, store, products)
-    prove every other: Text {
-      relies_in(state, lines, other, store)
-        == any product in alternatives { drops(state, other, store, product) }
-    }
-
-    prove every other: Text {
-      is_relied_on_in(state, lines, other, store)
-        == any product in sources { drops(state, other, store, product) }
-    }
-
+    alternatives = search.alternatives(state, store, products)
+    sources = search.sources(state, store, products)
+    proof are_the_linked(state, lines, store, products, alternatives, sources)
     add_links(state, store, alternatives, edit found.relies_on)
     add_links(state, store, sources, edit found.relied_on_by)
   }
 
   found
+}
+
+// What the two searches find in a store belongs to just the cases that are linked there.
+proof fn are_the_linked(
+  state: State,
+  lines: [Line],
+  store: Str,
+  products: [Text],
+  alternatives: [Text],
+  sources: [Text],
+) {
+  require every product: Text { products.has(product) == has_line(lines, store, product) }
+  require switches.are_alternatives(state, store, products, alternatives)
+  require switches.are_sources(state, store, products, sources)
+  claim every other: Text {
+    relies_in(state, lines, other, store)
+      == any product in alternatives { drops(state, other, store, product) }
+  }
+
+  claim every other: Text {
+    is_relied_on_in(state, lines, other, store)
+      == any product in sources { drops(state, other, store, product) }
+  }
 }
 
 fn add_links(state: State, store: Str, products: [Text], edit found: Map<Text, Link>) {

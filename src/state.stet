@@ -42,12 +42,14 @@ pub ShareIndexes is store.Indexes<Text, Shares> {
   }
 }
 
-// By store, the listings that a case proposes to drop, is dropping or has removed.
-pub data ListingIndexes { in_a_case: store.Index<Text> }
+// By store, the listings that a case proposes to drop, is dropping or has removed, and those of
+// them that it hasn't removed yet.
+pub data ListingIndexes { in_a_case: store.Index<Text>, in_an_open_case: store.Index<Text> }
 
 pub ListingIndexes is store.Indexes<(Text, Text), Listing> {
   fn add_keys(edit self, key: (Text, Text), listing: Listing) {
     if listing.fate is not :staying { @in_a_case.add(key.0) }
+    if listing.fate is :proposed(_) | :leaving(_) { @in_an_open_case.add(key.0) }
   }
 }
 
