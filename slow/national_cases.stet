@@ -101,9 +101,31 @@ fn after_a_deep_cut(team: Team) {
   team.approve_in_time(national)
 }
 
+// Each store keeps the ten products of one of 200 suppliers for six essential needs, and lists
+// 2,000 more that meet no need.
+fn with_local_suppliers(team: Team) {
+  needs = List.filled_by(6, at => "need{at}")
+  for need in needs {
+    _ = send(team.steward, "PUT", "/needs/{need}", `{"name":"N","is_essential":true}`)
+  }
+
+  locals = List.filled_by(2_000, at => "local{(at / 10).zero_pad(3)}-{at % 10}")
+  fillers = List.filled_by(2_000, at => "filler{at}")
+  for id in locals + ["national"] { team.add_product(id, needs) }
+  for id in fillers { team.add_product(id) }
+  stores = store_ids()
+  for number, store in stores {
+    first = 77 * number % 200 * 10
+    team.add_store(store, locals[first..first + 10] + copy fillers + ["national"])
+  }
+
+  team.approve_in_time(team.propose(stores, ["national"]))
+}
+
 fn main() {
   server = start()
   team = hire_team()
   after_a_deep_cut(team)
+  with_local_suppliers(team)
   expect_that(exec.stop(server, :term, 60s) is :exited(0), "the server stops cleanly")
 }

@@ -306,3 +306,45 @@ test "so is one whose stores have figures, ranges and other open cases of their 
     id,
   )
 }
+
+// Each store lists "national", one supplier's ten products, and 2,000 that meet no need. The case
+// drops "national" from every store.
+fn with_local_suppliers(
+  needs_of: fn(Size) -> List<Code>,
+  filler: fn(Size) -> Text,
+  supplier_of: fn(Size) -> Int,
+) -> (State, Text) {
+  var state = empty_chain(100)
+  for need in six_needs() {
+    state.needs.put(need, Need { name: "N", is_essential: true })
+  }
+
+  add_product(edit state, "national", six_needs())
+  for at in 0..2_000 {
+    add_product(edit state, Code(local_product(at / 10, at % 10)), needs_of(at % 10))
+    add_product(edit state, Code(filler(at)))
+  }
+
+  for number, store in state.stores.all().keys() {
+    sell(edit state, store, "national")
+    for at in 0..10 {
+      sell(edit state, store, local_product(supplier_of(number), at))
+    }
+
+    for at in 0..2_000 { sell(edit state, store, filler(at)) }
+  }
+
+  id = drop_everywhere(edit state, ["national"])
+  (state, id)
+}
+
+fn six_needs() -> List<Code> { ids("need", 6) }
+
+fn local_product(supplier: Int, at: Int) -> Text { "local{supplier.zero_pad(3)}-{at}" }
+
+test "a national case is approved in time where stores have local suppliers" {
+  set_time_limit(120s)
+  (state, id) =
+    with_local_suppliers(_ => six_needs(), at => "filler{at}", store => 77 * store % 200)
+  expect_approved_within(3s, state, id)
+}
