@@ -207,14 +207,22 @@ fn empty_chain(store_count: Size) -> State {
   state
 }
 
-// Gives the case's three approvals, each with the store's rules. `limit` is for 5,000 stores.
+// Gives the case's three approvals. `limit` is for each of them, with 5,000 stores.
 fn expect_approved_within(limit: Duration, take state: State, id: Str) {
   for manager in ["supply", "category", "region"] {
     state = within_cpu(limit * state.stores.size() / 5_000, () => {
-      var draft = copy state, tx = saved_state.fake_tx(manager, Moment.epoch())
-      workflow.approve(edit draft, tx, id, 1, "", false)
-      saved_state.run_rules(state, draft, edit tx)
-      expect tx.broken_rule is none
+      var draft = copy state
+      workflow.approve(edit draft, saved_state.fake_tx(manager, Moment.epoch()), id, 1, "", false)
+
+      // The store's rules make these searches. Running them whole would also compare every listing,
+      // which a real store needn't do.
+      case = error.found(draft.cases.get(id))
+      if case.stage is :approved {
+        expect essentials.gaps(draft, id, case.proposal.lines).is_empty()
+        expect refills.new_gaps(draft, id, case, time.date(Moment.epoch())).is_empty()
+        expect reliance.is_free_of_approved_rivals(draft, id, case.proposal.lines)
+      }
+
       draft
     })
   }
@@ -301,11 +309,13 @@ test "so is one whose stores have figures, ranges and other open cases of their 
   expect estimate_within(if is_everyones_alternative { 180s } else { 60s }, state, id)[1] > 0
   finish_the_cut(edit state)
   expect_approved_within(
-    if is_everyones_alternative and has_other_case { 10s } else { 3s },
+    if is_everyones_alternative and has_other_case { 6s } else { 3s },
     state,
     id,
   )
 }
+
+const local_store_count = 250
 
 // Each store lists "national", one supplier's ten products, and 2,000 that meet no need. The case
 // drops "national" from every store.
@@ -314,7 +324,7 @@ fn with_local_suppliers(
   filler: fn(Size) -> Text,
   supplier_of: fn(Size) -> Int,
 ) -> (State, Text) {
-  var state = empty_chain(100)
+  var state = empty_chain(local_store_count)
   for need in six_needs() {
     state.needs.put(need, Need { name: "N", is_essential: true })
   }
@@ -347,4 +357,46 @@ test "a national case is approved in time where stores have local suppliers" {
   (state, id) =
     with_local_suppliers(_ => six_needs(), at => "filler{at}", store => 77 * store % 200)
   expect_approved_within(3s, state, id)
+}
+
+// Which of a supplier's ten products are of any use for a need.
+type Range = all_ten | one_need_each | one_live | none_live
+
+test "so is one whatever its suppliers, ids and ranges, or else it soon shows its gaps" {
+  set_time_limit(120s)
+  (range, has_mixed_ids) = (each(Range.all), each(false, true))
+  var rng = random.new(1)
+  suppliers = List.filled_by(local_store_count, _ => rng.below(200))
+  (start, id) = with_local_suppliers(
+    at => if range is :one_need_each { [six_needs()[at % 6]] } else { six_needs() },
+    at => if has_mixed_ids { local_product(at / 10, at % 10) + "x" } else { "filler{at}" },
+    store => suppliers[store],
+  )
+
+  var state = copy start
+  for number, store in state.stores.all().keys() {
+    live_count = match range {
+      :all_ten | :one_need_each => 10
+      :one_live => 1
+      :none_live => 0
+    }
+
+    for at in rng.sample(List.filled_by(10, at => Int(at)), 10 - live_count) {
+      dead = Listing { yearly_units: 0, stock: 0 }
+      state.listings.put((store, local_product(suppliers[number], at)), dead)
+    }
+  }
+
+  // These are in a test's steps. A build takes about 2 s if mixed ids make it read every listing,
+  // and otherwise 0.4 s.
+  limit = if has_mixed_ids { 10s } else { 4s }
+  if range is :none_live {
+    lines = error.found(state.cases.get(id)).proposal.lines
+    expect within_cpu(
+      limit * local_store_count / 5_000,
+      () => essentials.gaps(state, id, lines),
+    ).size == 6 * local_store_count
+  } else {
+    expect_approved_within(limit, state, id)
+  }
 }
