@@ -14,9 +14,10 @@ amended, or handed to another planner, without starting its review again. NOTES.
 It listens on 127.0.0.1:8080 (`HOST` and `PORT`), and saves its data in data/ (`DATA`). The data is
 also kept in memory, where a million listings took about 60 MB. Every revision is kept, and one that
 replaces 5,000 lines takes up to about 2 MB. Other writes wait for an amendment, a hand-over, an approval or
-a later step, which usually takes up to 0.3 s at 5,000 lines, or 1 s if it accepts 100,000 refill gaps. An approval
-or a step can take seconds, and is refused after 15, if thousands of large stores would keep none of the
-catalog's thousands of products for a need or a device.
+a later step, which usually takes up to 0.4 s at 5,000 lines, or 1 s if it accepts 100,000 refill gaps. An approval
+or a step can take about 2 s if each of 5,000 stores has hundreds of products in other cases, or thousands of
+listings to go through for a need or a device. Any of them is refused after 15 s. With 300 products leaving each
+of 5,000 stores, estimating one more takes 5 to 20 s, which holds up no write.
 
 The admin is trusted, since they choose each person's first password. They can sign in as anyone who
 hasn't changed it, and can make an account for every job. So an admin alone could edit the catalog,
@@ -189,7 +190,9 @@ during an approval, an amendment or a hand-over.
   and checks that approved cases count each unit once between them. src/inheritance.tests checks, on drawn
   stores, that a line inherits just what the leaving products' own estimates send it.
 - src/sizes.tests holds each search to a CPU budget, with 5,000 related products in the catalog, and
-  an amendment too, with 10,001 reviews.
+  an amendment too, with 10,001 reviews. It does the same for a national case's estimate and approvals, in
+  samples of stores that have had a deep range cut or have local suppliers. `slow/run` times those two on the
+  built server, with all 5,000 stores.
 - Two searches send generated requests, one from each side of approval, and fail on a 500.
 - test/largest_case.stet takes a case of 5,000 lines and 100,000 refill gaps through the built server,
   and replaces all of its lines and hands it over on the way.

@@ -78,6 +78,7 @@ pub fn gaps(state: State, id: Str, lines: [Line]) -> List<StoreNeed> {
   var found = List<StoreNeed>(), finder = Finder()
   needed = at_stake(state, lines)
   for wanted in needed {
+    invariant finder.is_true_of(state)
     invariant every done: StoreNeed {
       found.has(done)
         == (needed.has(done)

@@ -99,6 +99,7 @@ pub fn gaps(
   var found = List<RefillGap>(), finder = Finder()
   by_device = refills_by_device(state, lines)
   for (store, device), refills in by_device {
+    invariant finder.is_true_of(state)
     invariant every gap: RefillGap {
       found.has(gap)
         == (gap.is_left_by(state, id, lines, today)
@@ -179,6 +180,8 @@ fn gaps_for_device(
   accepted: AcceptedGaps,
   edit finder: Finder,
 ) -> List<RefillGap> {
+  proved require finder.is_true_of(state)
+  claim finder.is_true_of(state)
   claim every gap: RefillGap {
     result.has(gap)
       == ((gap.store, gap.device) == (store, device)
@@ -272,6 +275,8 @@ fn refills_needed_until(state: State, store: Str, device: Str, today: Date) -> D
 }
 
 fn has_other_refill(state: State, id: Str, store: Str, device: Str, edit finder: Finder) -> Bool {
+  proved require finder.is_true_of(state)
+  claim finder.is_true_of(state)
   claim result == keeps_a_refill(state, id, store, device)
 
   finder.find(state, store, :refill_for(device), [id]) is not none

@@ -235,6 +235,7 @@ fn purpose_links(state: State, id: Str, lines: [Line], today: Date) -> List<Link
   var found = List<Link>(), finder = Finder()
   wanted = at_stake(state, lines, today)
   for (store, purpose) in wanted {
+    invariant finder.is_true_of(state)
     invariant every other: Text {
       found.any(link => link.case == other) == any place: Text, done: Purpose {
         wanted.has((place, done))
@@ -271,6 +272,8 @@ fn at_stake(state: State, lines: [Line], today: Date) -> Set<(Text, Purpose)> {
 }
 
 fn purpose_link(state: State, id: Str, store: Str, purpose: Purpose, edit finder: Finder) -> Link? {
+  proved require finder.is_true_of(state)
+  claim finder.is_true_of(state)
   claim every other: Text {
     (result?.case == other) == hangs_on(state, id, store, purpose, other)
   }

@@ -1,5 +1,6 @@
 // Finds a product that a store would still sell for a need, or as a device's refill.
 import ./catalog { Product }
+import ./shortlists { Shortlist }
 import ./state { State }
 
 pub type Purpose = need(Text) | refill_for(Text)
@@ -35,9 +36,16 @@ pub spec fn has_survivor(state: State, store: Str, purpose: Purpose, case_ids: [
 }
 
 // A chain's stores sell much the same products, so this first tries those that it found in others.
-pub type Finder { found: Map<Purpose, List<Text>> = Map() }
+// Where they don't, it reads each store's listings once for all the purposes that it's asked about.
+pub type Finder {
+  found: Map<Purpose, List<Text>> = Map(),
+  searched: Set<Purpose> = Set(),
+  shortlist: Shortlist = Shortlist(),
+}
 
 pub fn Finder.new() -> Finder { Finder {} }
+
+pub spec fn Finder.is_true_of(self, state: State) -> Bool { @shortlist.is_true_of(state) }
 
 // This keeps guessing cheap where each store has a survivor of its own.
 const max_guesses = 50
@@ -49,16 +57,20 @@ pub fn Finder.find(
   purpose: Purpose,
   case_ids: [Str],
 ) -> Text? {
+  proved require @is_true_of(state)
+  claim @is_true_of(state)
   claim if result is some(product) { is_survivor(state, store, purpose, case_ids, product) }
   claim (result is not none) == has_survivor(state, store, purpose, case_ids)
 
-  edit earlier = @found.get_or_insert(purpose, [])
-  for guess in earlier.last_items(max_guesses) {
-    if would_do(state, store, purpose, case_ids, guess) { return guess }
+  if @found.get(purpose) is some(earlier) {
+    for guess in earlier.last_items(max_guesses) {
+      if @shortlist.rules_out(store, guess, purpose) { continue }
+      if would_do(state, store, purpose, case_ids, guess) { return guess }
+    }
   }
 
-  product = try search(state, store, purpose, case_ids)
-  earlier.push(product)
+  product = try @search(state, store, purpose, case_ids)
+  @found.get_or_insert(purpose, []).push(product)
   product
 }
 
@@ -71,36 +83,51 @@ fn would_do(state: State, store: Str, purpose: Purpose, case_ids: [Str], product
     and state.products.read(product, row => purpose.suits(product, row)) == true
 }
 
-// Goes through the store's listings or the catalog's products for the purpose, whichever are fewer.
-fn search(state: State, store: Str, purpose: Purpose, case_ids: [Str]) -> Text? {
+// Reading a store's listings in order is about six times as quick as looking each up, and serves
+// several purposes.
+const listings_per_lookup = 32
+
+// Either way, this returns the survivor whose id comes first.
+fn Finder.search(edit self, state: State, store: Str, purpose: Purpose, case_ids: [Str]) -> Text? {
+  proved require @is_true_of(state)
+  claim @is_true_of(state)
   claim if result is some(product) { is_survivor(state, store, purpose, case_ids, product) }
   claim if result is none { not has_survivor(state, store, purpose, case_ids) }
 
-  in_catalog = match purpose {
-    :need(need) => state.products.count_by(it => it.need, need)
-    :refill_for(device) => state.products.count_by(it => it.device, device)
+  if not @shortlist.covers(store, purpose) {
+    in_catalog = match purpose {
+      :need(need) => state.products.count_by(it => it.need, need)
+      :refill_for(device) => state.products.count_by(it => it.device, device)
+    }
+
+    // What the first search finds usually does for every other store.
+    is_first = @searched.add(purpose)
+    if is_first or in_catalog < state.listings.count_under(store) / listings_per_lookup {
+      return look_up(state, store, purpose, case_ids)
+    }
+
+    @shortlist.draw_up(state, store, purpose)
   }
 
-  if state.listings.count_under(store) < in_catalog {
-    for row in state.listings.all().under(store) {
-      invariant every left: Text {
-        if is_survivor(state, store, purpose, case_ids, left) {
-          _rest.rows_left().has((store, left))
-        }
-      }
+  for product in @shortlist.products_for(purpose) {
+    if would_do(state, store, purpose, case_ids, product) { return product }
+  }
 
-      (_, product) = row.key()
-      if would_do(state, store, purpose, case_ids, product) { return product }
-    }
-  } else {
-    rows = match purpose {
-      :need(need) => state.products.all_with_key(it => it.need, need)
-      :refill_for(device) => state.products.all_with_key(it => it.device, device)
-    }
+  none
+}
 
-    for row in take rows {
-      if would_do(state, store, purpose, case_ids, row.key()) { return row.key() }
-    }
+// Goes through the catalog's products for the purpose.
+fn look_up(state: State, store: Str, purpose: Purpose, case_ids: [Str]) -> Text? {
+  claim if result is some(product) { is_survivor(state, store, purpose, case_ids, product) }
+  claim if result is none { not has_survivor(state, store, purpose, case_ids) }
+
+  rows = match purpose {
+    :need(need) => state.products.all_with_key(it => it.need, need)
+    :refill_for(device) => state.products.all_with_key(it => it.device, device)
+  }
+
+  for row in take rows {
+    if would_do(state, store, purpose, case_ids, row.key()) { return row.key() }
   }
 
   none
