@@ -39,6 +39,11 @@ pub fn Shortlist.rules_out(self, store: Str, product: Str, purpose: Purpose) -> 
 }
 
 pub fn Shortlist.products_for(self, purpose: Purpose) -> List<Text> {
+  require @suited.has(purpose)
+  claim every product: Text {
+    result.has(product) == (@listed.has(product) and @suited[purpose].has(product))
+  }
+
   suited = @suited[purpose]
   @listed.filter_map(product => if suited.has(product) { product } else { none })
 }

@@ -109,7 +109,12 @@ fn Finder.search(edit self, state: State, store: Str, purpose: Purpose, case_ids
     @shortlist.draw_up(state, store, purpose)
   }
 
-  for product in @shortlist.products_for(purpose) {
+  products = @shortlist.products_for(purpose)
+  prove every product: Text {
+    products.has(product) or not is_survivor(state, store, purpose, case_ids, product)
+  }
+
+  for product in products {
     if would_do(state, store, purpose, case_ids, product) { return product }
   }
 
