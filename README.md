@@ -105,8 +105,8 @@ alternatives. All of the proofs take a listing's status as saying which case is 
 - A new case asks for a review of supply, of each product's category and of each store's region. Only
   an amendment changes which reviews it needs, and it's approved only once they all are.
 - Only a manager whose job covers a review can approve it. The case's author can't, and nor can whoever
-  proposed it or is recorded as amending it as a planner. None of those can have a refill gap recorded as
-  accepted, either.
+  proposed it or is recorded as amending it as a planner. Nor is a refill gap ever recorded as accepted at the
+  request of one of those.
 - No case is handed to someone whose approval stands on it. But a case that an older build had already handed
   to one of its approvers keeps its approvals, so its author may still show among them.
 - A case's author changes only if that author or an admin makes the change, while the case is open. The
@@ -134,7 +134,7 @@ their answers as JSON and in pages, is only tested.
 Approvals and later steps:
 - If a store had a live product for an essential need before an approval, it still has one afterward.
 - When a case is approved, each rival loses all its approvals. So does a case that it leaves with all of a
-  store's live products for an essential need or a recently sold device, if it drops a live one itself.
+  store's live products for an essential need or a recently sold device, if the approved case drops a live one too.
 - No manager can approve a case that has an approved rival. Nor can they approve one that has a refill gap,
   unless they accept it.
 - A manager can only approve the case's present revision.
@@ -181,8 +181,8 @@ needs, products and shares, and nothing in the catalog is deleted.
 **Only tested:** that a valid request is accepted; the check of essential needs on the steps after
 approval, the order of refusals, the rest of the history, what each revision shows, and writing off stock;
 refusing a product as its own refill; that nobody acts as two kinds of manager, which admin may disable
-which, and the other rules about roles; approvals, amendments, hand-overs, steps and product updates that race, and crashes and disk faults
-during an approval, an amendment or a hand-over.
+which, and the other rules about roles; approvals, amendments, hand-overs, steps and product updates that race,
+and crashes and disk faults during an approval, an amendment or a hand-over.
 - Generated walks (src/walks.tests) take the real server from proposals to removals, among amendments,
   hand-overs, catalog changes, job changes and power failures. They compare its refusals, authors, lines,
   revisions, reviews, refill links, findings and estimates with a plain model, on two stores and six products.
