@@ -1,8 +1,5 @@
 # Notes
 
-## Open questions about the spec
-None.
-
 ## Rules that must always hold
 1. No approval leaves a store without a live product for an essential need that the case's products
    meet, counting all the removals that are already approved.
@@ -11,22 +8,19 @@ None.
    approved ones.
 4. A case is never approved while an approved, unfinished case and it each rely on the other's
    product staying.
-5. A case is approved only when its category, supply and regional managers have all approved it, and
-   nobody approves their own proposal.
-6. An approved case goes through stopping orders, selling down and removal, in that order, and a
-   closed case never changes.
+5. A case is approved, and a product leaves a store, only if supply, the product's category and the store's
+   region each approved the case while that line was in it, and the line has been in it ever since. Nobody
+   signs off their own proposal: they can't approve it or accept its refill gaps, and no case is handed to
+   someone whose approval stands on it.
+6. An approved case goes through stopping orders, selling down and removal, in that order, and a closed
+   case never changes. No amendment or hand-over changes how far a case has got. A hand-over never changes
+   what it drops, and no amendment adds anything to it once it's past review.
 7. No case is approved, or takes a step toward removal, while it has a refill gap that none of its
    managers has accepted.
-8. Saving a product never changes a refill link or period that the request didn't mention.
-9. A product leaves a store only if supply, its category and its region each approved the case while
-   that line was in it, and the line has been in it ever since.
-10. No amendment changes a case's stage, or adds anything to a case that's past review.
-11. A case's author changes only by a hand-over that its author or an admin asked for, and the history
-    shows each one.
-12. A hand-over never changes what a case drops, or how far it has got.
-13. No case is handed to someone whose approval stands on it, and nobody accepts a refill gap in their own
-    proposal.
-14. A disabled admin can do nothing, and no admin can disable a later one.
+8. A case's author changes only by a hand-over that its author or an admin asked for, and the history
+   shows each one.
+9. Saving a product never changes a refill link or period that the request didn't mention.
+10. A disabled admin can do nothing, and no admin can disable a later one.
 
 ## Other rules
 Estimates
@@ -63,7 +57,6 @@ Findings
   saved so shows that link until it's replaced, but never counts as its own refill.
 - A listing with 0 yearly units and no stock is dead, and either figure above 0 makes it live. A dead one
   never counts as the product that stays for a need or a device, but dropping it is checked like any other.
-  It still gains demand in estimates, and still links cases by its shares.
 - A case that drops only dead listings for a need or a device keeps its approvals when another case takes
   the last live one. Its next approval or step meets the gap.
 
@@ -72,7 +65,7 @@ Cases
 - A case needs a review for supply, and for each line's category and region, as those were when the line
   joined it. One manager gives all of theirs at once, and any of them can reject it.
 - An approval is for a `revision`, which is 1 if left out. Any but the case's own gets `stale_revision`,
-  straight after `wrong_stage`. A rejection, a withdrawal and the later steps take no revision.
+  straight after `wrong_stage`.
 - Every approval, and not just the last, is refused while the case has an essential gap or a conflict
   with an approved case.
 - Of two rivals, the first to win all of its approvals goes ahead. The other loses the approvals that it
