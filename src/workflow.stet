@@ -13,7 +13,8 @@ import ./refills { RefillGap }
 import ./refusals
 import ./reliance
 import ./reviewers
-import ./state { is_step, State }
+import ./rules { is_step, may_edit_reviews }
+import ./state { State }
 
 // Returns the new case's id.
 pub fn propose(edit state: State, edit tx: Tx, proposal: Proposal) -> Text {
@@ -186,7 +187,7 @@ pub fn approve(
       identical(state.cases.row(key), (old state).cases.row(key))
         or ((old state).cases.row(key) is some(was)
           and state.cases.row(key) is some(saved)
-          and (old state).may_edit_reviews(tx.user_id, was, saved.reviews))
+          and may_edit_reviews(old state, tx.user_id, was, saved.reviews))
     }
   }
 
@@ -313,7 +314,7 @@ fn reset_approvals(edit state: State, tx: Tx, rivals: [Text], winner: Str) {
     identical(state.cases.row(key), (old state).cases.row(key))
       or ((old state).cases.row(key) is some(was)
         and state.cases.row(key) is some(saved)
-        and (old state).may_edit_reviews(tx.user_id, was, saved.reviews))
+        and may_edit_reviews(old state, tx.user_id, was, saved.reviews))
   }
 
   claim every key: Text {

@@ -1,8 +1,8 @@
-// These tests break each rule in `State.rules` on purpose. The routes never do, so nothing else
+// These tests break each rule in rules.stet on purpose. The routes never do, so nothing else
 // would notice if a rule were weakened or removed.
-import ./cases { Event, Proposal, Stage }
-import ./catalog { Code }
-import ./people { Role }
+import ./cases { Event, Line, Proposal, Revision, Stage }
+import ./catalog { Code, Listing, Need, Store }
+import ./people { Job, Role }
 import ./samples { stock, switch }
 
 fn proposed_by(account: Text) -> Event {
