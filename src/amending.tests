@@ -2,10 +2,9 @@
 import tasks
 import server/scenarios { power_loss, start }
 import ./main
-import ./scenes { is_refused, server_settings }
+import ./scenes { approve, approve_by, is_refused, lines, server_settings }
 import ./teashops {
-  add, amend, approve, approve_by, exchange, lines, open_shops, reviews, revision, Shops,
-  sixty_days, take_out,
+  add, amend, exchange, open_shops, reviews, revision, Shops, sixty_days, take_out,
 }
 
 with scenarios

@@ -3,8 +3,8 @@
 import json
 import server/scenarios
 import ./main
-import ./scenes { is_refused, server_settings, set_figures }
-import ./teashops { approve, approve_by, open_shops, reviews, Shops }
+import ./scenes { approve, approve_by, is_refused, server_settings, set_figures }
+import ./teashops { open_shops, reviews, Shops }
 
 with scenarios
 

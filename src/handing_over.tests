@@ -4,10 +4,8 @@ import tasks
 import server/scenarios { Reply, TestClient, power_loss, start }
 import ./cases { Event }
 import ./main
-import ./scenes { accepting, hand_to, hire, is_refused, server_settings }
-import ./teashops {
-  add, amend, approve, approve_by, open_shops, reviews, Shops, sixty_days, take_out,
-}
+import ./scenes { accepting, approve, approve_by, hand_to, hire, is_refused, server_settings }
+import ./teashops { add, amend, open_shops, reviews, Shops, sixty_days, take_out }
 
 with scenarios
 

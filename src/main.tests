@@ -6,15 +6,13 @@ import server/request_search
 import server/scenarios { anonymous, as_user, day, power_loss, start, wait }
 import ./cases { Stage }
 import ./scenes {
-  accepting, last_actions, needs_ink_for, approve, hire, ink_gap, is_refused, load_catalog, log_in,
-  server_settings, set_figures, set_up, Team,
+  accepting, approve, approve_by, hire, ink_gap, is_refused, last_actions, lines, log_in,
+  needs_ink_for, set_figures, with_server,
 }
-import ./teashops
+import ./team { Product, Team, hire_team, with_groceries }
 import ./walks
 
 with scenarios
-
-fn with_server(scene: fn()) { scenarios.run(main, settings: server_settings, scene) }
 
 const leeds = `{"name":"Leeds","region":"north"}`
 
@@ -89,9 +87,8 @@ test "a product can only meet needs that exist" {
 }
 
 test "shares are for other products that exist, and add up to at most 1" {
-  with_server(() => {
-    sam = hire(log_in("admin"), "sam", `{"role":"steward"}`)
-    load_catalog(sam)
+  with_groceries(team => {
+    sam = team.steward
     path = "/products/mint/shares"
     expect sam.put(path, `{"shares":{"green":0.6,"black":0.4001}}`).status() == 400
     expect sam.put(path, `{"shares":{"green":1.2,"black":-0.5}}`).status() == 400
@@ -106,9 +103,8 @@ test "shares are for other products that exist, and add up to at most 1" {
 }
 
 test "a batch of listings is saved whole or not at all, and keeps the last sale's date" {
-  with_server(() => {
-    sam = hire(log_in("admin"), "sam", `{"role":"steward"}`)
-    load_catalog(sam)
+  with_groceries(team => {
+    sam = team.steward
     path = "/stores/leeds/listings"
     batch =
       `{"listings":{"black":{"yearly_units":1,"stock":1},"chai":{"yearly_units":1,"stock":1}}}`
@@ -130,36 +126,34 @@ test "a batch of listings is saved whole or not at all, and keeps the last sale'
 }
 
 test "a product in a store is in one case at a time" {
-  with_server(() => {
-    team = set_up()
-    case = team.propose(["leeds/green", "bath/green"])
+  with_groceries(team => {
+    case = team.propose("leeds/green bath/green")
     expect team.steward.get(case).text_at("stage") == "in_review"
     expect team.status_of("leeds", "green") == "proposed"
 
-    refused = team.try_proposing(["leeds/mint", "bath/green"])
+    refused = team.try_proposing("leeds/mint bath/green")
     expect is_refused(refused, 409, "in_another_case")
       and "/cases/{refused.text_at("case")}" == case
     expect team.status_of("leeds", "mint") == "staying"
-    expect is_refused(team.try_proposing(["leeds/mint", "leeds/mint"]), 422, "repeated_line")
-    expect is_refused(team.try_proposing(["york/mint"]), 422, "not_listed")
-    expect team.try_proposing([]).status() == 400
+    expect is_refused(team.try_proposing("leeds/mint leeds/mint"), 422, "repeated_line")
+    expect is_refused(team.try_proposing("york/mint"), 422, "not_listed")
+    expect team.try_proposing("").status() == 400
 
     // New figures don't take it out of its case.
-    _ = set_figures(team.steward, "leeds", "green", `{"yearly_units":1,"stock":1}`)
+    team.list("leeds", "green", yearly_units: 1, stock: 1)
     expect team.status_of("leeds", "green") == "proposed"
   })
 }
 
 test "a case's author or an admin can withdraw it, which frees its products" {
-  with_server(() => {
-    team = set_up()
-    first = team.propose(["leeds/green"])
+  with_groceries(team => {
+    first = team.propose("leeds/green")
     other_planner = hire(team.admin, "pia", `{"role":"planner"}`)
     expect is_refused(other_planner.post("{first}/withdraw", `{}`), 403, "not_author")
     withdrawn = team.planner.post("{first}/withdraw", `{"comment":"Too soon"}`)
     expect withdrawn.text_at("history.1.comment") == "Too soon"
 
-    second = team.propose(["leeds/green"])
+    second = team.propose("leeds/green")
     expect is_refused(team.planner.post("{first}/withdraw", `{}`), 409, "wrong_stage")
     expect "/cases/{team.planner.get("/cases").text_at("items.0.id")}" == second
     expect team.planner.get("/cases?stage=withdrawn").int_at("items.size") == 1
@@ -169,9 +163,8 @@ test "a case's author or an admin can withdraw it, which frees its products" {
 }
 
 test "a case is approved once every manager has approved it, in any order" {
-  with_server(() => {
-    team = set_up()
-    case = team.propose(["leeds/green", "bath/powder"])
+  with_groceries(team => {
+    case = team.propose("leeds/green bath/powder")
     expect team.planner.get(case).int_at("reviews.size") == 5  // supply, 2 categories, 2 regions
 
     managers = [team.category, team.supply, team.north, team.south]
@@ -190,9 +183,8 @@ test "a case is approved once every manager has approved it, in any order" {
 }
 
 test "any of a case's reviewers can reject it, and nobody else" {
-  with_server(() => {
-    team = set_up()
-    case = team.propose(["leeds/green"])
+  with_groceries(team => {
+    case = team.propose("leeds/green")
     toys = hire(team.admin, "tom", `{"role":"category_manager","areas":["toys","north"]}`)
     for outsider in [team.south, toys, team.planner, team.steward] {
       expect is_refused(approve(outsider, case), 403, "not_a_reviewer")
@@ -207,9 +199,8 @@ test "any of a case's reviewers can reject it, and nobody else" {
 }
 
 test "a change of job doesn't let one person act on a case twice" {
-  with_server(() => {
-    team = set_up()
-    case = team.propose(["leeds/green"])
+  with_groceries(team => {
+    case = team.propose("leeds/green")
     history = approve(team.north, case)
     for at, person in [team.planner, team.north] {
       job = "/people/{history.text_at("history.{at}.by")}/job"
@@ -220,11 +211,10 @@ test "a change of job doesn't let one person act on a case twice" {
 }
 
 test "a change of job doesn't let a case's author or reviewer carry it out" {
-  with_server(() => {
-    team = set_up()
-    case = team.propose(["leeds/green"])
+  with_groceries(team => {
+    case = team.propose("leeds/green")
     history = approve(team.north, case)
-    for manager in [team.category, team.supply] { expect approve(manager, case).status() == 200 }
+    approve_by([team.category, team.supply], case)
     for at in 0..2 {
       job = "/people/{history.text_at("history.{at}.by")}/job"
       expect team.admin.put(job, `{"role":"supply_manager"}`).status() == 200
@@ -245,13 +235,12 @@ test "a change of job doesn't let a case's author or reviewer carry it out" {
 }
 
 test "a case can't take all of a store's products for an essential need" {
-  with_server(() => {
-    team = set_up()
-    teas = team.propose(["leeds/green", "leeds/mint", "leeds/black"])
-    team.approve_in_leeds(teas)
+  with_groceries(team => {
+    teas = team.propose("leeds/green leeds/mint leeds/black")
+    team.approve_in_north(teas)
 
-    case = team.propose(["bath/powder", "leeds/powder", "leeds/liquid"])
-    gaps = team.planner.get("{case}/findings").json_at("essential_gaps")
+    case = team.propose("bath/powder leeds/powder leeds/liquid")
+    gaps = team.finding(case, "essential_gaps")
     expect gaps == `[{"store":"leeds","need":"formula"}]`
     refused = approve(team.supply, case)
     expect is_refused(refused, 409, "essential_need") and refused.text_at("store") == "leeds"
@@ -259,11 +248,10 @@ test "a case can't take all of a store's products for an essential need" {
 }
 
 test "removals that are already approved count against a case, until they're withdrawn" {
-  with_server(() => {
-    team = set_up()
-    (powder, liquid) = (team.propose(["leeds/powder"]), team.propose(["leeds/liquid"]))
-    for manager in [team.category, team.supply] { expect approve(manager, liquid).status() == 200 }
-    team.approve_in_leeds(powder)
+  with_groceries(team => {
+    (powder, liquid) = (team.propose("leeds/powder"), team.propose("leeds/liquid"))
+    approve_by([team.category, team.supply], liquid)
+    team.approve_in_north(powder)
     expect is_refused(approve(team.north, liquid), 409, "essential_need")
 
     expect team.planner.post("{powder}/withdraw", `{}`).status() == 200
@@ -272,12 +260,9 @@ test "removals that are already approved count against a case, until they're wit
 }
 
 test "when the last two products for a need get their last approvals at once, one stays" {
-  with_server(() => {
-    team = set_up()
-    both = [team.propose(["leeds/powder"]), team.propose(["leeds/liquid"])]
-    for case in both {
-      for manager in [team.category, team.supply] { expect approve(manager, case).status() == 200 }
-    }
+  with_groceries(team => {
+    both = [team.propose("leeds/powder"), team.propose("leeds/liquid")]
+    for case in both { approve_by([team.category, team.supply], case) }
 
     statuses =
       simulate(only: [], () => tasks.map_index(2, at => approve(team.north, both[at]).status()))
@@ -288,13 +273,11 @@ test "when the last two products for a need get their last approvals at once, on
 }
 
 test "an approved case goes through stopping orders, selling down and removal, in that order" {
-  with_server(() => {
-    team = set_up()
-    case = team.propose(["leeds/green", "leeds/mint"])
+  with_groceries(team => {
+    case = team.propose("leeds/green leeds/mint")
     expect is_refused(team.supply.post("{case}/stop-orders", `{}`), 409, "wrong_stage")
-    team.approve_in_leeds(case)
-    _ = set_figures(team.steward, "leeds", "green", `{"yearly_units":730,"stock":0}`)
-    _ = set_figures(team.steward, "leeds", "mint", `{"yearly_units":730,"stock":0}`)
+    team.approve_in_north(case)
+    team.list("leeds", "green mint", yearly_units: 730, stock: 0)
 
     steps = [
       ("stop-orders", "orders_stopped"),
@@ -315,16 +298,15 @@ test "an approved case goes through stopping orders, selling down and removal, i
 
     // Neither a withdrawal nor new figures bring it back.
     expect is_refused(team.planner.post("{case}/withdraw", `{}`), 409, "wrong_stage")
-    _ = set_figures(team.steward, "leeds", "mint", `{"yearly_units":5,"stock":5}`)
+    team.list("leeds", "mint", yearly_units: 5, stock: 5)
     expect team.status_of("leeds", "mint") == "removed"
   })
 }
 
 test "stock that's left has to be written off on purpose" {
-  with_server(() => {
-    team = set_up()
-    case = team.propose(["leeds/black", "leeds/green"])
-    team.approve_in_leeds(case)
+  with_groceries(team => {
+    case = team.propose("leeds/black leeds/green")
+    team.approve_in_north(case)
     for step in ["stop-orders", "sell-down"] { _ = team.supply.post("{case}/{step}", `{}`) }
     expect is_refused(team.supply.post("{case}/remove", `{}`), 409, "stock_left")
 
@@ -335,17 +317,16 @@ test "stock that's left has to be written off on purpose" {
 }
 
 test "a need that becomes essential after approval holds up the next step" {
-  with_server(() => {
-    team = set_up()
-    case = team.propose(["leeds/green", "leeds/mint", "leeds/black"])
-    team.approve_in_leeds(case)
+  with_groceries(team => {
+    case = team.propose("leeds/green leeds/mint leeds/black")
+    team.approve_in_north(case)
     steps = ["stop-orders", "sell-down", "remove"]
     next = each(0..3)
     for step in steps[..next] {
       expect team.supply.post("{case}/{step}", `{}`).status() == 200
     }
 
-    _ = team.steward.put("/needs/tea", `{"name":"Tea","is_essential":true}`)
+    team.save_need("tea", is_essential: true)
     expect is_refused(team.supply.post("{case}/{steps[next]}", `{}`), 409, "essential_need")
     expect team.planner.post("{case}/withdraw", `{}`).status() == 200
     expect team.status_of("leeds", "mint") == "staying"
@@ -353,9 +334,8 @@ test "a need that becomes essential after approval holds up the next step" {
 }
 
 test "an estimate has lost sales, the survivors' gains and leftover stock" {
-  with_server(() => {
-    team = set_up()
-    case = team.propose(["leeds/green", "bath/green", "bath/mint"])
+  with_groceries(team => {
+    case = team.propose("leeds/green bath/green bath/mint", sell_down_days: 10)
 
     // Leeds sends 365 of its 730 green teas to mint and 146 to black. Bath drops mint too, so it
     // only sends the 146. In 10 days, each line sells 20 of its 100 units.
@@ -380,22 +360,20 @@ test "an estimate has lost sales, the survivors' gains and leftover stock" {
 }
 
 test "an approved case's estimate stops counting on a product once that is leaving too" {
-  with_server(() => {
-    team = set_up()
-    (green, mint) = (team.propose(["leeds/green"]), team.propose(["leeds/mint"]))
-    team.approve_in_leeds(green)
+  with_groceries(team => {
+    (green, mint) = (team.propose("leeds/green"), team.propose("leeds/mint"))
+    team.approve_in_north(green)
     expect team.north.get("{green}/estimate").contains("mint")
-    team.approve_in_leeds(mint)
+    team.approve_in_north(mint)
     expect not team.north.get("{green}/estimate").contains("mint")
   })
 }
 
 test "an estimate counts the shoppers that an approved case was sending to its product" {
-  with_server(() => {
-    team = set_up()
-    (green, mint) = (team.propose(["leeds/green"]), team.propose(["leeds/mint"]))
+  with_groceries(team => {
+    (green, mint) = (team.propose("leeds/green"), team.propose("leeds/mint"))
     expect team.north.get("{mint}/estimate").int_at("totals.demand_units") == 730
-    team.approve_in_leeds(green)
+    team.approve_in_north(green)
     estimate = team.north.get("{mint}/estimate")
     expect estimate.int_at("totals.inherited_units") == 365
     expect estimate.int_at("totals.lost_units") == 730 + 365
@@ -405,11 +383,10 @@ test "an estimate counts the shoppers that an approved case was sending to its p
 }
 
 test "two approved cases don't both count the same shoppers" {
-  with_server(() => {
-    team = set_up()
-    expect team.steward.put("/products/mint/shares", `{"shares":{"black":0.4}}`).status() == 200
-    both = [team.propose(["leeds/green"]), team.propose(["leeds/mint"])]
-    for case in both { team.approve_in_leeds(case) }
+  with_groceries(team => {
+    team.save_shares("mint", `{"black":0.4}`)
+    both = [team.propose("leeds/green"), team.propose("leeds/mint")]
+    for case in both { team.approve_in_north(case) }
 
     // Black gains 40% of each tea's 730 units. Half of green's gain comes by way of mint.
     estimates = both.map(case => team.north.get("{case}/estimate"))
@@ -419,10 +396,9 @@ test "two approved cases don't both count the same shoppers" {
 }
 
 test "leftover stock grows as the days for selling down run out" {
-  with_server(() => {
-    team = set_up()
-    case = team.propose(["leeds/green"])
-    team.approve_in_leeds(case)
+  with_groceries(team => {
+    case = team.propose("leeds/green", sell_down_days: 10)
+    team.approve_in_north(case)
     _ = team.supply.post("{case}/stop-orders", `{}`)
     wait(day)
     _ = team.supply.post("{case}/sell-down", `{}`)
@@ -431,26 +407,22 @@ test "leftover stock grows as the days for selling down run out" {
       expect team.supply.get("{case}/estimate").int_at("totals.leftover_units") == leftover
     }
 
-    quick = team.propose(["bath/green"])
-    _ = set_figures(team.steward, "bath", "green", `{"yearly_units":730,"stock":3}`)
+    quick = team.propose("bath/green", sell_down_days: 10)
+    team.list("bath", "green", yearly_units: 730, stock: 3)
     expect team.supply.get("{quick}/estimate").int_at("totals.leftover_units") == 0
   })
 }
 
 test "a manager has to accept that a recently sold device loses its refill" {
-  with_server(() => {
-    team = set_up()
-    pods =
-      `{"name":"Pods","category":"drinks","price":4,"cost":2,"needs":[],"refill_for":["brewer"]}`
-    expect is_refused(team.steward.put("/products/pods", pods), 422, "unknown_product")
-    brewer = `{"name":"Brewer","category":"home","price":90,"cost":50,"needs":[],"refill_days":10}`
-    expect team.steward.put("/products/brewer", brewer).status() == 200
-    expect team.steward.put("/products/pods", pods).status() == 200
-    figures = `{"yearly_units":9,"stock":1,"last_sold":"2027-02-20"}`
-    for product in ["brewer", "pods"] { _ = set_figures(team.steward, "leeds", product, figures) }
+  with_groceries(team => {
+    pods = Product { refill_for: ["brewer"] }
+    expect is_refused(team.try_saving_product("pods", pods), 422, "unknown_product")
+    team.save_product("brewer", Product { category: "home", refill_days: 10 })
+    team.save_product("pods", pods)
+    team.list("leeds", "brewer pods", sold_days_ago: 9)
 
-    case = team.propose(["leeds/pods"])
-    expect team.planner.get("{case}/findings").json_at("refill_gaps")
+    case = team.propose("leeds/pods")
+    expect team.finding(case, "refill_gaps")
       == `[{"store":"leeds","refill":"pods","device":"brewer","needed_until":"2027-03-02"}]`
     expect is_refused(approve(team.supply, case), 409, "refill_needed")
     accepted = team.supply.post("{case}/approve", `{"accept_refill_gaps":true}`)
@@ -463,29 +435,19 @@ test "a manager has to accept that a recently sold device loses its refill" {
 }
 
 test "two cases that each count on the other's refill conflict, and the second is reviewed again" {
-  with_server(() => {
-    team = set_up()
-    brewer = `{"name":"Brewer","category":"home","price":90,"cost":50,"needs":[]}`
-    refill =
-      `{"name":"Pods","category":"drinks","price":4,"cost":2,"needs":[],"refill_for":["brewer"]}`
-    for (id, product) in [("brewer", brewer), ("pods", refill), ("pads", refill)] {
-      expect team.steward.put("/products/{id}", product).status() == 200
-      _ = set_figures(
-        team.steward,
-        "leeds",
-        id,
-        `{"yearly_units":9,"stock":1,"last_sold":"2027-02-20"}`,
-      )
-    }
+  with_groceries(team => {
+    team.save_product("brewer", Product { category: "home" })
+    for id in ["pods", "pads"] { team.save_product(id, Product { refill_for: ["brewer"] }) }
+    team.list("leeds", "brewer pods pads", sold_days_ago: 9)
 
-    (pods, pads) = (team.propose(["leeds/pods"]), team.propose(["leeds/pads"]))
+    (pods, pads) = (team.propose("leeds/pods"), team.propose("leeds/pads"))
     findings = team.north.get("{pods}/findings")
     expect findings.int_at("conflicts.size") == 1
     expect findings.text_at("relies_on.0.product") == "pads"
     expect findings.text_at("relies_on.0.device") == "brewer"
 
-    for manager in [team.category, team.supply] { expect approve(manager, pads).status() == 200 }
-    team.approve_in_leeds(pods)
+    approve_by([team.category, team.supply], pads)
+    team.approve_in_north(pods)
     for manager in [team.north, team.category, team.supply] {
       expect is_refused(approve(manager, pads), 409, "refill_needed")
       expect manager.post("{pads}/approve", `{"accept_refill_gaps":true}`).status() == 200
@@ -496,31 +458,29 @@ test "two cases that each count on the other's refill conflict, and the second i
 }
 
 test "a device that sells but has no date counts as sold today, until it's given one" {
-  with_server(() => {
-    team = set_up()
+  with_groceries(team => {
     case = team.propose_dropping_ink(none)
-    expect team.refill_gaps(case) == ink_gap(365)
+    expect team.finding(case, "refill_gaps") == ink_gap(365)
     expect is_refused(approve(team.supply, case), 409, "refill_needed")
     expect not team.planner.get("/stores/leeds/listings").contains("last_sold")
     wait(day)
-    expect team.refill_gaps(case) == ink_gap(365)
+    expect team.finding(case, "refill_gaps") == ink_gap(365)
 
-    team.sell("printer", yearly_units: 0)
-    expect team.refill_gaps(case) == "[]"
-    team.sell("printer", days_ago: 366)
-    expect team.refill_gaps(case) == "[]"
-    team.sell("printer", days_ago: 365, yearly_units: 0)
-    expect team.refill_gaps(case) == ink_gap(0)
+    team.list("leeds", "printer", yearly_units: 0)
+    expect team.finding(case, "refill_gaps") == "[]"
+    team.list("leeds", "printer", sold_days_ago: 366)
+    expect team.finding(case, "refill_gaps") == "[]"
+    team.list("leeds", "printer", yearly_units: 0, sold_days_ago: 365)
+    expect team.finding(case, "refill_gaps") == ink_gap(0)
   })
 }
 
 test "a device with no date links the cases that have its refills" {
-  with_server(() => {
-    team = set_up()
+  with_groceries(team => {
     ink = team.propose_dropping_ink(none)
-    expect team.put_product("ink2", `,"refill_for":["printer"]`).status() == 200
-    team.sell("ink2")
-    ink2 = team.propose(["leeds/ink2"])
+    team.save_product("ink2", Product { refill_for: ["printer"] })
+    team.list("leeds", "ink2")
+    ink2 = team.propose("leeds/ink2")
     for (case, other) in [(ink, ink2), (ink2, ink)] {
       findings = team.north.get("{case}/findings")
       expect findings.json_at("refill_gaps") == "[]"
@@ -532,10 +492,9 @@ test "a device with no date links the cases that have its refills" {
 }
 
 test "a gap that opens after approval holds up the next step, until it's accepted" {
-  with_server(() => {
-    team = set_up()
+  with_groceries(team => {
     case = team.propose_dropping_ink(400)
-    team.approve_in_leeds(case)
+    team.approve_in_north(case)
     steps = [
       ("stop-orders", "approved", "stopped_orders"),
       ("sell-down", "orders_stopped", "began_sell_down"),
@@ -546,7 +505,7 @@ test "a gap that opens after approval holds up the next step, until it's accepte
       expect team.supply.post("{case}/{step}", `{}`).status() == 200
     }
 
-    team.sell("printer", days_ago: 0)
+    team.list("leeds", "printer", sold_days_ago: 0)
     (held_up, stage, action) = steps[next]
     expect needs_ink_for("printer", team.supply.post("{case}/{held_up}", `{}`))
     expect team.supply.get(case).text_at("stage") == stage
@@ -563,60 +522,56 @@ test "a gap that opens after approval holds up the next step, until it's accepte
 }
 
 test "a later sale doesn't make an accepted gap new, but another device does" {
-  with_server(() => {
-    team = set_up()
+  with_groceries(team => {
     case = team.propose_dropping_ink(1)
     for manager in [team.category, team.supply, team.north] {
       expect manager.post("{case}/approve", accepting).status() == 200
     }
 
-    team.sell("printer", days_ago: 0)
+    team.list("leeds", "printer", sold_days_ago: 0)
     stopped = team.supply.post("{case}/stop-orders", each(`{}`, accepting))
     expect stopped.status() == 200 and last_actions(stopped, 2) == ["approved", "stopped_orders"]
 
-    expect team.put_product("copier").status() == 200
-    team.sell("copier", days_ago: 0)
-    expect team.put_product("ink", `,"refill_for":["printer","copier"]`).status() == 200
+    team.save_product("copier")
+    team.list("leeds", "copier", sold_days_ago: 0)
+    team.save_product("ink", Product { refill_for: ["printer", "copier"] })
     expect needs_ink_for("copier", team.supply.post("{case}/sell-down", `{}`))
 
     // The printer's gap is still accepted, though it was closed when the copier's was accepted.
-    team.sell("printer", days_ago: 400)
+    team.list("leeds", "printer", sold_days_ago: 400)
     expect team.supply.post("{case}/sell-down", accepting).status() == 200
-    team.sell("printer", days_ago: 0)
+    team.list("leeds", "printer", sold_days_ago: 0)
     expect team.supply.post("{case}/remove", `{}`).status() == 200
   })
 }
 
 test "a case hasn't accepted a gap that was closed when it won its last approval" {
-  with_server(() => {
-    team = set_up()
+  with_groceries(team => {
     case = team.propose_dropping_ink(0)
     for manager in [team.category, team.supply] {
       expect manager.post("{case}/approve", accepting).status() == 200
     }
 
-    team.sell("printer", days_ago: 400)
+    team.list("leeds", "printer", sold_days_ago: 400)
     expect team.north.post("{case}/approve", accepting).text_at("stage") == "approved"
-    team.sell("printer", days_ago: 0)
+    team.list("leeds", "printer", sold_days_ago: 0)
     expect needs_ink_for("printer", team.supply.post("{case}/stop-orders", `{}`))
   })
 }
 
 test "a gap is refused after the stage and essentials and before stock, and a refusal accepts nothing" {
-  with_server(() => {
-    team = set_up()
+  with_groceries(team => {
     case = team.propose_dropping_ink(400)
-    team.approve_in_leeds(case)
+    team.approve_in_north(case)
     for step in ["stop-orders", "sell-down"] { _ = team.supply.post("{case}/{step}", `{}`) }
-    team.sell("printer", days_ago: 0)
-    team.sell("ink", stock: 5)
+    team.list("leeds", "printer", sold_days_ago: 0)
+    team.list("leeds", "ink", stock: 5)
     expect is_refused(team.supply.post("{case}/sell-down", `{}`), 409, "wrong_stage")
 
-    ink = `{"name":"Ink","category":"drinks","price":1,"cost":1,"refill_for":["printer"],"needs":["ink"]}`
-    _ = team.steward.put("/needs/ink", `{"name":"Ink","is_essential":true}`)
-    expect team.steward.put("/products/ink", ink).status() == 200
+    team.save_need("ink", is_essential: true)
+    team.save_product("ink", Product { needs: ["ink"], refill_for: ["printer"] })
     expect is_refused(team.supply.post("{case}/remove", `{}`), 409, "essential_need")
-    _ = team.steward.put("/needs/ink", `{"name":"Ink","is_essential":false}`)
+    team.save_need("ink", is_essential: false)
 
     expect needs_ink_for("printer", team.supply.post("{case}/remove", `{}`))
     expect is_refused(team.supply.post("{case}/remove", accepting), 409, "stock_left")
@@ -632,11 +587,10 @@ test "a gap is refused after the stage and essentials and before stock, and a re
 }
 
 test "when managers take a step at once, just one does, and that one has accepted the gap" {
-  with_server(() => {
-    team = set_up()
+  with_groceries(team => {
     case = team.propose_dropping_ink(400)
-    team.approve_in_leeds(case)
-    team.sell("printer", days_ago: 0)
+    team.approve_in_north(case)
+    team.list("leeds", "printer", sold_days_ago: 0)
     other = hire(team.admin, "sid", `{"role":"supply_manager"}`)
     tries = [(team.supply, `{}`), (other, accepting), (team.supply, accepting)]
     statuses = simulate(only: [], () => {
@@ -650,32 +604,33 @@ test "when managers take a step at once, just one does, and that one has accepte
 }
 
 test "a new price leaves a refill's devices and a device's period as they were" {
-  with_server(() => {
-    team = set_up()
+  with_groceries(team => {
     case = team.propose_dropping_ink(0)
     printer = team.steward.get("/products/printer")
     expect printer.json_at("refill_for") == "[]" and printer.int_at("refill_days") == 365
-    expect team.put_product("printer", `,"refill_days":730`).status() == 200
+    team.save_product("printer", Product { refill_days: 730 })
 
-    ink = team.put_product("ink", price: 12)
+    ink = team.try_saving_product("ink", Product { price: 12 })
     expect ink.json_at("price") == "12.00" and ink.json_at("refill_for") == `["printer"]`
-    expect team.put_product("printer", price: 99).int_at("refill_days") == 730
-    expect team.put_product("ink", each(`,"refill_for":null`, `,"refill_days":null`)).status()
-      == 400
-    expect team.refill_gaps(case) == ink_gap(730)
+    expect team.try_saving_product("printer", Product { price: 99 }).int_at("refill_days") == 730
+    with_null =
+      json.encode(Product {}).replace("}", each(`,"refill_for":null}`, `,"refill_days":null}`))
+    expect team.steward.put("/products/ink", with_null).status() == 400
+    expect team.finding(case, "refill_gaps") == ink_gap(730)
 
-    expect team.put_product("ink", `,"refill_for":[]`).json_at("refill_for") == "[]"
-    expect team.refill_gaps(case) == "[]"
+    expect team.try_saving_product("ink", Product { refill_for: List<Text>() })
+        .json_at("refill_for")
+      == "[]"
+    expect team.finding(case, "refill_gaps") == "[]"
   })
 }
 
 test "when a link, a period and a price are saved at once, the link and the period are both kept" {
-  with_server(() => {
-    team = set_up()
-    fields = [`,"refill_for":["mint"]`, `,"refill_days":7`, ""]
+  with_groceries(team => {
+    updates = [Product { refill_for: ["mint"] }, Product { refill_days: 7 }, Product {}]
     statuses = simulate(
       only: [],
-      () => tasks.map_index(3, at => team.put_product("green", fields[at]).status()),
+      () => tasks.map_index(3, at => team.try_saving_product("green", updates[at]).status()),
     )
     expect statuses == [200, 200, 200]
     green = team.steward.get("/products/green")
@@ -684,38 +639,34 @@ test "when a link, a period and a price are saved at once, the link and the peri
 }
 
 test "a product can't be saved as its own refill, whether it's new or not" {
-  with_server(() => {
-    team = set_up()
+  with_groceries(team => {
     case = team.propose_dropping_ink(0)
-    devices = each(`["printer"]`, `["green","printer"]`)
-    expect is_refused(
-      team.put_product("printer", `,"refill_for":` + devices, price: 99),
-      422,
-      "own_refill",
-    )
-    expect team.steward.get("/products/printer").json_at("price") == "10.00"
-    expect team.refill_gaps(case) == ink_gap(365)
+    refill_for: List<Text> = each(["printer"], ["green", "printer"])
+    refused = team.try_saving_product("printer", Product { price: 99, refill_for })
+    expect is_refused(refused, 422, "own_refill")
+    expect team.steward.get("/products/printer").json_at("price") == "2.00"
+    expect team.finding(case, "refill_gaps") == ink_gap(365)
 
-    expect is_refused(team.put_product("pen", `,"refill_for":["pen"]`), 422, "own_refill")
+    pen = Product { refill_for: ["pen"] }
+    expect is_refused(team.try_saving_product("pen", pen), 422, "own_refill")
     expect team.steward.get("/products/pen").status() == 404
   })
 }
 
 // Green tea's shoppers would switch to mint, and mint's to green.
 fn propose_rivals(team: Team) -> List<Text> {
-  expect team.steward.put("/products/mint/shares", `{"shares":{"green":0.9}}`).status() == 200
-  [team.propose(["leeds/green"]), team.propose(["leeds/mint"])]
+  team.save_shares("mint", `{"green":0.9}`)
+  [team.propose("leeds/green"), team.propose("leeds/mint")]
 }
 
 test "of two cases that rely on each other, the second waits until the first is over" {
-  with_server(() => {
-    team = set_up()
+  with_groceries(team => {
     [green, mint] = propose_rivals(team) else panic("there are two")
     expect "/cases/{team.north.get("{green}/findings").text_at("conflicts.0")}" == mint
     expect "/cases/{team.north.get("{mint}/findings").text_at("conflicts.0")}" == green
 
     expect approve(team.supply, mint).contains("approved_by")
-    team.approve_in_leeds(green)
+    team.approve_in_north(green)
     waiting = team.supply.get(mint)
     expect not waiting.contains("approved_by")
     expect waiting.text_at("history.2.action") == "reset_approvals"
@@ -730,30 +681,28 @@ test "of two cases that rely on each other, the second waits until the first is 
     (who, ending, body) =
       each((team.supply, "remove", `{"write_off_stock":true}`), (team.planner, "withdraw", `{}`))
     expect who.post("{green}/{ending}", body).status() == 200
-    team.approve_in_leeds(mint)
+    team.approve_in_north(mint)
   })
 }
 
 test "a manager whose approval was reset can give it again, but not in another role" {
-  with_server(() => {
-    team = set_up()
+  with_groceries(team => {
     [green, mint] = propose_rivals(team) else panic("there are two")
     job = "/people/{approve(team.north, mint).text_at("history.1.by")}/job"
-    team.approve_in_leeds(green)
+    team.approve_in_north(green)
     expect team.planner.post("{green}/withdraw", `{}`).status() == 200
 
     expect team.admin.put(job, `{"role":"supply_manager"}`).status() == 200
     expect is_refused(approve(team.north, mint), 403, "two_roles")
     expect team.admin.put(job, `{"role":"regional_manager","areas":["north"]}`).status() == 200
-    team.approve_in_leeds(mint)
+    team.approve_in_north(mint)
   })
 }
 
 test "a finished case no longer conflicts with the one that waited for it" {
-  with_server(() => {
-    team = set_up()
+  with_groceries(team => {
     [green, mint] = propose_rivals(team) else panic("there are two")
-    team.approve_in_leeds(green)
+    team.approve_in_north(green)
     for step in ["stop-orders", "sell-down"] { _ = team.supply.post("{green}/{step}", `{}`) }
     expect team.supply.post("{green}/remove", `{"write_off_stock":true}`).status() == 200
     for case in [green, mint] {
@@ -764,22 +713,18 @@ test "a finished case no longer conflicts with the one that waited for it" {
 }
 
 test "the same two products in different stores aren't a conflict" {
-  with_server(() => {
-    team = set_up()
-    _ = team.steward.put("/products/mint/shares", `{"shares":{"green":0.9}}`)
-    (green, _) = (team.propose(["leeds/green"]), team.propose(["bath/mint"]))
+  with_groceries(team => {
+    team.save_shares("mint", `{"green":0.9}`)
+    (green, _) = (team.propose("leeds/green"), team.propose("bath/mint"))
     expect team.north.get("{green}/findings").body
       == `{"essential_gaps":[],"refill_gaps":[],"conflicts":[],"relies_on":[],"relied_on_by":[]}`
   })
 }
 
 test "when two cases that rely on each other get their last approvals at once, one wins" {
-  with_server(() => {
-    team = set_up()
+  with_groceries(team => {
     both = propose_rivals(team)
-    for case in both {
-      for manager in [team.category, team.supply] { expect approve(manager, case).status() == 200 }
-    }
+    for case in both { approve_by([team.category, team.supply], case) }
 
     statuses =
       simulate(only: [], () => tasks.map_index(2, at => approve(team.north, both[at]).status()))
@@ -791,8 +736,7 @@ test "when two cases that rely on each other get their last approvals at once, o
 // This runs many times, each with a different crash, power loss or disk fault inside `simulate`.
 test "whatever fails, an approval is saved whole or not at all, and a retry doesn't repeat it" {
   set_time_limit(120s)
-  with_server(() => {
-    team = set_up()
+  with_groceries(team => {
     [green, mint] = propose_rivals(team) else panic("there are two")
     for manager in [team.category, team.supply] {
       for case in [green, mint] { expect approve(manager, case).status() == 200 }
@@ -837,48 +781,41 @@ test "a few walks reach every stage and every refusal" {
 }
 
 // The next tests set up twice on one server, so each name gets people and a store of its own.
-fn hire_team(name: Str) -> Team {
-  admin = log_in("admin")
-  steward = hire(admin, "sam-{name}", `{"role":"steward"}`)
-  planner = hire(admin, "pat-{name}", `{"role":"planner"}`)
-  category = hire(admin, "cat-{name}", `{"role":"category_manager","areas":["baby"]}`)
-  supply = hire(admin, "sue-{name}", `{"role":"supply_manager"}`)
-  north = hire(admin, "ned-{name}", `{"role":"regional_manager","areas":["north"]}`)
-  _ = steward.put("/stores/{name}", leeds)
-  Team { admin, steward, planner, category, supply, north, south: north }
+fn open_store(name: Str) -> Team {
+  team = hire_team("-{name}")
+  team.save_store(name, "north")
+  team
 }
 
 // Sends each route a request that works, for the next two tests to copy.
 fn set_up_customer(name: Str) -> Customer {
-  team = hire_team(name)
+  team = open_store(name)
   Team { admin, steward, planner, category, supply, north, south: _ } = team
-  _ = steward.put("/needs/formula", `{"name":"Formula","is_essential":true}`)
-  _ = steward.put("/needs/milk", `{"name":"Milk","is_essential":false}`)
-  formula = `{"name":"Formula","category":"baby","price":2,"cost":1,"needs":["formula","milk"]}`
+  team.save_need("formula", is_essential: true)
+  team.save_need("milk", is_essential: false)
   for product in ["a", "b", "c"] {
-    _ = steward.put("/products/{product}", formula)
-    _ = set_figures(steward, name, product, `{"yearly_units":3,"stock":2}`)
+    team.save_product(product, Product { category: "baby", needs: ["formula", "milk"] })
+    team.list(name, product, yearly_units: 3, stock: 2)
   }
 
-  two = `{"listings":{"a":{"yearly_units":3,"stock":2},"b":{"yearly_units":3,"stock":2}}}`
-  _ = steward.post("/stores/{name}/listings", two)
-  _ = team.put_product("scoop", `,"refill_for":["a","b"],"refill_days":30`)
-  _ = steward.put("/products/a/shares", `{"shares":{"b":0.5,"c":0.2}}`)
-  _ = supply.post("{team.propose(["{name}/a"])}/reject", `{}`)
-  amended = team.propose(["{name}/a"])
-  more = teashops.lines("{name}/b")
+  team.list(name, "a b", yearly_units: 3, stock: 2)
+  team.save_product("scoop", Product { refill_for: ["a", "b"], refill_days: 30 })
+  team.save_shares("a", `{"b":0.5,"c":0.2}`)
+  _ = supply.post("{team.propose("{name}/a")}/reject", `{}`)
+  amended = team.propose("{name}/a")
+  more = lines("{name}/b")
   _ = planner.post(
     "{amended}/amend",
     `{"take_out":[{"product":"a"}],"sell_down_days":20,"add":` + more + "}",
   )
   _ = planner.post("{amended}/withdraw", `{}`)
-  finished = team.propose(["{name}/c"])
-  team.approve_in_leeds(finished)
+  finished = team.propose("{name}/c")
+  team.approve_in_north(finished)
   for step in ["stop-orders", "sell-down"] { _ = supply.post("{finished}/{step}", `{}`) }
   _ = supply.post("{finished}/remove", `{"write_off_stock":true}`)
   _ = hire(admin, "pam-{name}", `{"role":"planner"}`)
   for product in ["a", "b"] {
-    case = team.propose(["{name}/{product}"])
+    case = team.propose("{name}/{product}")
     _ = scenes.hand_to(planner, case, scenes.id_of(admin, "pam-{name}"))
     _ = scenes.hand_to(admin, case, scenes.id_of(admin, "pat-{name}"))
     _ = approve(category, case)
@@ -935,14 +872,13 @@ test "no sequence of requests breaks a rule or causes a panic" (seed: SearchSeed
 
 // Leaves a case at each stage after approval, and only the supply manager to send requests.
 fn set_up_approved_cases(name: Str) -> Customer {
-  team = hire_team(name)
-  product = `{"name":"Powder","category":"baby","price":2,"cost":1,"needs":[]}`
+  team = open_store(name)
   steps = [("stop-orders", `{}`), ("sell-down", `{}`), ("remove", `{"write_off_stock":true}`)]
   for steps_taken, id in ["a", "b", "c", "d"] {
-    _ = team.steward.put("/products/{id}", product)
-    _ = set_figures(team.steward, name, id, `{"yearly_units":3,"stock":2}`)
-    case = team.propose(["{name}/{id}"])
-    team.approve_in_leeds(case)
+    team.save_product(id, Product { category: "baby" })
+    team.list(name, id, yearly_units: 3, stock: 2)
+    case = team.propose("{name}/{id}")
+    team.approve_in_north(case)
     for (step, body) in steps[..steps_taken] {
       expect team.supply.post("{case}/{step}", body).status() == 200
     }

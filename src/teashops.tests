@@ -4,7 +4,7 @@
 import json
 import server/scenarios { Reply, TestClient }
 import ./cases { Line, Review }
-import ./scenes { hire, log_in, set_figures }
+import ./scenes { hire, lines, log_in, set_figures }
 
 pub data Shops {
   admin: TestClient,
@@ -80,34 +80,12 @@ pub fn Shops.give_job(self, name: Str, job: Str) {
   expect @admin.put("/people/{scenes.id_of(@admin, name)}/job", job).status() == 200
 }
 
-// Writes lines such as "leeds/green bath/mint" as JSON. An entry such as "leeds/" or "/green"
-// leaves out the other field.
-pub fn lines(words: Str) -> Text {
-  items = words.words().map(word => {
-    (store, product) = word.cut('/')
-    var item = json.object()
-    if store != "" { item = item.put("store", store) }
-    if product is some(id) and id != "" { item = item.put("product", id) }
-    item.finish()
-  })
-
-  "[{items.join(",")}]"
-}
-
 // Returns the new case's path.
 pub fn Shops.propose(self, words: Str) -> Text {
   reply =
     @planner.post("/cases", `{"title":"Trim","sell_down_days":30,"lines":` + lines(words) + "}")
   expect reply.status() == 201
   "/cases/{reply.text_at("id")}"
-}
-
-pub fn approve(manager: TestClient, case: Str, revision: Int) -> Reply {
-  manager.post("{case}/approve", json.object().put("revision", revision).finish())
-}
-
-pub fn approve_by(managers: [TestClient], case: Str, revision: Int = 1) {
-  for manager in managers { expect approve(manager, case, revision).status() == 200 }
 }
 
 pub fn amend(person: TestClient, case: Str, body: Str) -> Reply {
