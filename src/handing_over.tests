@@ -3,41 +3,40 @@ import json
 import tasks
 import server/scenarios { Reply, TestClient, power_loss, start }
 import ./cases { Event }
-import ./main
-import ./scenes { accepting, approve, approve_by, hand_to, hire, is_refused, server_settings }
-import ./teashops { add, amend, open_shops, reviews, Shops, sixty_days, take_out }
+import ./scenes {
+  accepting, add, amend, approve, approve_by, hand_to, hire, id_of, is_refused, north_job,
+  planner_job, reviews, sixty_days, steward_job, supply_job, take_out,
+}
+import ./team { Product, Team, with_tea_shops }
 
 with scenarios
 
-const planner_job = `{"role":"planner"}`
-
 // The tea shops, with Bath in the north too, and three planners. `case` is the path of Pat's
 // proposal to drop green from Leeds and Bath.
-data Office { shops: Shops, pat: TestClient, pam: TestClient, pia: TestClient, case: Text }
+data Office { team: Team, pat: TestClient, pam: TestClient, pia: TestClient, case: Text }
 
 fn with_office(scene: fn(Office)) {
-  scenarios.run(main.main, settings: server_settings, () => {
-    shops = open_shops()
-    shops.save_store("bath", "north")
-    (pam, pia) = (hire(shops.admin, "pam", planner_job), hire(shops.admin, "pia", planner_job))
-    case = shops.propose("leeds/green bath/green")
-    scene(Office { shops, pat: shops.planner, pam, pia, case })
+  with_tea_shops(team => {
+    team.save_store("bath", "north")
+    (pam, pia) = (hire(team.admin, "pam", planner_job), hire(team.admin, "pia", planner_job))
+    case = team.propose("leeds/green bath/green")
+    scene(Office { team, pat: team.planner, pam, pia, case })
   })
 }
 
-fn Office.id(self, name: Str) -> Text { scenes.id_of(@shops.admin, name) }
+fn Office.id(self, name: Str) -> Text { id_of(@team.admin, name) }
 fn Office.hand(self, from: TestClient, to: Str) -> Reply { hand_to(from, @case, @id(to)) }
-fn Office.show(self) -> Reply { @shops.steward.get(@case) }
+fn Office.show(self) -> Reply { @team.steward.get(@case) }
 
 fn Office.disable(self, name: Str) {
-  expect @shops.admin.delete("/people/{@id(name)}").status() == 204
+  expect @team.admin.delete("/people/{@id(name)}").status() == 204
 }
 
 fn history(case: Reply) -> List<Event> { json.decode<List<Event>>(case.json_at("history")) }
 
 test "the new author takes the earlier one's place, and the history says so" {
   with_office(office => {
-    Office { shops: _, pat, pam, pia: _, case } = office
+    Office { team: _, pat, pam, pia: _, case } = office
     proposed = office.show().json_at("history.0")
     body = json.object().put("to", office.id("pam")).put("comment", "On leave").finish()
     handed = pat.post("{case}/hand-over", body)
@@ -60,24 +59,24 @@ test "the new author takes the earlier one's place, and the history says so" {
 
 test "an admin hands over the case of a planner who has left, and its approvals stand" {
   with_office(office => {
-    (shops, case) = (office.shops, office.case)
-    approve_by([shops.supply, shops.drinks], case)
+    (team, case) = (office.team, office.case)
+    approve_by([team.supply, team.category], case)
     office.disable("pat")
-    handed = office.hand(shops.admin, "pam")
+    handed = office.hand(team.admin, "pam")
     expect reviews(handed) == "supply+ drinks+ north" and handed.int_at("revision") == 1
     expect handed.text_at("history.3.by") == office.id("admin")
     estimate = office.pam.get("{case}/estimate")
     expect ["demand", "transferred", "lost"].map(it => estimate.int_at("totals.{it}_units"))
       == [2_000, 1_200, 800]
-    expect scenes.approve(shops.north, case).text_at("stage") == "approved"
+    expect approve(team.north, case).text_at("stage") == "approved"
   })
 }
 
 test "a case that's under way can be handed over, and goes on from where it was" {
   with_office(office => {
-    Office { shops, pat, pam, pia: _, case } = office
-    approve_by([shops.supply, shops.drinks, shops.north], case)
-    expect shops.supply.post("{case}/stop-orders", `{}`).status() == 200
+    Office { team, pat, pam, pia: _, case } = office
+    approve_by([team.supply, team.category, team.north], case)
+    expect team.supply.post("{case}/stop-orders", `{}`).status() == 200
     expect office.hand(pat, "pam").status() == 200
 
     power_loss()
@@ -88,7 +87,7 @@ test "a case that's under way can be handed over, and goes on from where it was"
     expect reviews(saved) == "supply+ drinks+ north+"
     expect take_out(pam, case, "bath/").status() == 200
     for step in ["sell-down", "remove"] {
-      expect shops.supply.post("{case}/{step}", `{}`).status() == 200
+      expect team.supply.post("{case}/{step}", `{}`).status() == 200
     }
 
     expect is_refused(office.hand(pam, "pia"), 409, "wrong_stage")
@@ -97,9 +96,9 @@ test "a case that's under way can be handed over, and goes on from where it was"
 
 test "a refused hand-over changes nothing, and is refused for its first fault" {
   with_office(office => {
-    Office { shops, pat, pam, pia: _, case } = office
+    Office { team, pat, pam, pia: _, case } = office
     before = office.show().body
-    for other in [pam, shops.supply] {
+    for other in [pam, team.supply] {
       expect is_refused(office.hand(other, "pam"), 403, "not_author")
     }
 
@@ -112,7 +111,7 @@ test "a refused hand-over changes nothing, and is refused for its first fault" {
     expect pat.post("{case}/hand-over", `{}`).status() == 400
     expect office.show().body == before
 
-    expect shops.supply.post("{case}/reject", `{}`).status() == 200
+    expect team.supply.post("{case}/reject", `{}`).status() == 200
     expect is_refused(hand_to(pat, case, "nobody"), 409, "wrong_stage")
     expect is_refused(hand_to(pam, case, "nobody"), 403, "not_author")
   })
@@ -120,8 +119,8 @@ test "a refused hand-over changes nothing, and is refused for its first fault" {
 
 test "a case can go round and come back, and its first author's other case stays put" {
   with_office(office => {
-    Office { shops, pat, pam, pia, case } = office
-    second = shops.propose("bath/mint")
+    Office { team, pat, pam, pia, case } = office
+    second = team.propose("bath/mint")
     untouched = pat.get(second).body
     expect office.hand(pat, "pam").status() == 200 and pat.get(second).body == untouched
     expect amend(pam, case, `{"sell_down_days":45}`).status() == 200
@@ -141,24 +140,22 @@ test "a case can go round and come back, and its first author's other case stays
 
 test "an author who is no longer a planner can still hand the case over" {
   with_office(office => {
-    office.shops.give_job("pat", `{"role":"steward"}`)
+    office.team.give_job("pat", steward_job)
     expect is_refused(office.hand(office.pat, "pat"), 422, "not_a_planner")
     expect office.hand(office.pat, "pam").status() == 200
     expect add(office.pam, office.case, "leeds/mint").status() == 200
   })
 }
 
-const supply_job = `{"role":"supply_manager"}`
-
 table manager_job(area: Str) -> Str {
   "drinks" => `{"role":"category_manager","areas":["drinks"]}`
-  "north"  => `{"role":"regional_manager","areas":["north"]}`
+  "north"  => north_job
   else     => supply_job
 }
 
 test "handing a case over doesn't let those who wrote it approve it" {
   with_office(office => {
-    Office { shops, pat, pam, pia, case } = office
+    Office { team, pat, pam, pia, case } = office
     expect office.hand(pat, "pam").status() == 200
     expect add(pam, case, "leeds/scone").status() == 200
     expect office.hand(pam, "pia").status() == 200
@@ -167,7 +164,7 @@ test "handing a case over doesn't let those who wrote it approve it" {
 
     job = manager_job(each("supply", "drinks", "north"))
     for (name, person) in [("pat", pat), ("pam", pam), ("pia", pia)] {
-      shops.give_job(name, job)
+      team.give_job(name, job)
       expect is_refused(approve(person, case, 2), 403, "two_roles")
     }
 
@@ -177,9 +174,9 @@ test "handing a case over doesn't let those who wrote it approve it" {
 
 test "a planner who only held a case may approve it once they've passed it on" {
   with_office(office => {
-    Office { shops, pat, pam, pia: _, case } = office
+    Office { team, pat, pam, pia: _, case } = office
     expect office.hand(pat, "pam").status() == 200
-    shops.give_job("pam", supply_job)
+    team.give_job("pam", supply_job)
     expect is_refused(approve(pam, case, 1), 403, "two_roles")
     expect office.hand(pam, "pia").status() == 200
     expect reviews(approve(pam, case, 1)) == "supply+ drinks north"
@@ -188,9 +185,9 @@ test "a planner who only held a case may approve it once they've passed it on" {
 
 test "apart from signing it off, an earlier author may do whatever their job allows" {
   with_office(office => {
-    Office { shops, pat, pam: _, pia: _, case } = office
+    Office { team, pat, pam: _, pia: _, case } = office
     expect add(pat, case, "leeds/scone").status() == 200
-    shops.give_job("pat", supply_job)
+    team.give_job("pat", supply_job)
     expect is_refused(take_out(pat, case, "bath/"), 403, "two_roles")
     expect office.hand(pat, "pam").status() == 200
     expect is_refused(amend(pat, case, sixty_days), 403, "not_allowed")
@@ -201,7 +198,7 @@ test "apart from signing it off, an earlier author may do whatever their job all
       return
     }
 
-    approve_by([shops.supply, shops.drinks, shops.bakery, shops.north], case, 3)
+    approve_by([team.supply, team.category, team.bakery, team.north], case, 3)
     for step in ["stop-orders", "sell-down", "remove"] {
       expect pat.post("{case}/{step}", `{}`).status() == 200
     }
@@ -210,49 +207,49 @@ test "apart from signing it off, an earlier author may do whatever their job all
 
 test "a former manager may take a case once their approval is cleared, and then can't review it" {
   with_office(office => {
-    (shops, case) = (office.shops, office.case)
-    ned = shops.north
+    (team, case) = (office.team, office.case)
+    ned = team.north
     approve_by([ned], case)
-    shops.give_job("ned", planner_job)
+    team.give_job("ned", planner_job)
     expect add(office.pat, case, "leeds/scone").status() == 200
     expect reviews(office.hand(office.pat, "ned")) == "supply drinks north bakery"
     expect reviews(add(ned, case, "york/scone")) == "supply drinks north bakery"
 
     expect office.hand(ned, "pam").status() == 200
-    shops.give_job("ned", manager_job("north"))
+    team.give_job("ned", manager_job("north"))
     expect is_refused(approve(ned, case, 3), 403, "two_roles")
-    shops.give_job("ned", supply_job)
+    team.give_job("ned", supply_job)
     expect is_refused(ned.post("{case}/reject", `{}`), 403, "two_roles")
   })
 }
 
 test "a case can't go to someone whose approval stands on it" {
   with_office(office => {
-    Office { shops, pat, pam: _, pia: _, case } = office
-    approve_by([shops.drinks], case)
-    expect is_refused(office.hand(pat, "dee"), 422, "not_a_planner")
+    Office { team, pat, pam: _, pia: _, case } = office
+    approve_by([team.category], case)
+    expect is_refused(office.hand(pat, "cat"), 422, "not_a_planner")
 
-    shops.give_job("dee", planner_job)
+    team.give_job("cat", planner_job)
     before = office.show().body
-    for person in [pat, shops.admin] {
-      expect is_refused(office.hand(person, "dee"), 422, "has_approved")
+    for person in [pat, team.admin] {
+      expect is_refused(office.hand(person, "cat"), 422, "has_approved")
     }
 
     expect office.show().body == before
     expect reviews(add(pat, case, "leeds/scone")) == "supply drinks north bakery"
-    expect office.hand(pat, "dee").status() == 200
+    expect office.hand(pat, "cat").status() == 200
   })
 }
 
 test "an approval bars a hand-over at every open stage, after the other refusals" {
   with_office(office => {
-    Office { shops, pat, pam, pia: _, case } = office
-    approve_by([shops.supply, shops.drinks, shops.north], case)
-    shops.give_job("ned", planner_job)
+    Office { team, pat, pam, pia: _, case } = office
+    approve_by([team.supply, team.category, team.north], case)
+    team.give_job("ned", planner_job)
     expect is_refused(office.hand(pam, "ned"), 403, "not_author")
     for step in ["stop-orders", "sell-down", "remove"] {
       expect is_refused(office.hand(pat, "ned"), 422, "has_approved")
-      expect shops.supply.post("{case}/{step}", `{}`).status() == 200
+      expect team.supply.post("{case}/{step}", `{}`).status() == 200
     }
 
     expect is_refused(office.hand(pat, "ned"), 409, "wrong_stage")
@@ -261,10 +258,10 @@ test "an approval bars a hand-over at every open stage, after the other refusals
 
 test "an approval that was dropped doesn't bar a hand-over" {
   with_office(office => {
-    Office { shops, pat, pam: _, pia: _, case } = office
+    Office { team, pat, pam: _, pia: _, case } = office
     expect add(pat, case, "leeds/scone").status() == 200
-    approve_by([shops.bakery], case, 2)
-    shops.give_job("bob", planner_job)
+    approve_by([team.bakery], case, 2)
+    team.give_job("bob", planner_job)
     expect is_refused(office.hand(pat, "bob"), 422, "has_approved")
     expect reviews(take_out(pat, case, "/scone")) == "supply drinks north"
     expect office.hand(pat, "bob").status() == 200
@@ -273,17 +270,17 @@ test "an approval that was dropped doesn't bar a hand-over" {
 
 // Green becomes the only refill for a brewer that Leeds sold today.
 fn Office.open_a_refill_gap(self) {
-  @shops.save_product("brewer", "drinks")
-  @shops.list("leeds", "brewer", sold_days_ago: 0)
-  @shops.save_product("green", "drinks", needs: ["tea"], refill_for: ["brewer"])
+  @team.save_product("brewer")
+  @team.list("leeds", "brewer", sold_days_ago: 0)
+  @team.save_product("green", Product { needs: ["tea"], refill_for: ["brewer"] })
 }
 
 test "nobody accepts a refill gap in their own proposal, but they may go on once another has" {
   with_office(office => {
-    Office { shops, pat, pam: _, pia: _, case } = office
-    approve_by([shops.supply, shops.drinks, shops.north], case)
+    Office { team, pat, pam: _, pia: _, case } = office
+    approve_by([team.supply, team.category, team.north], case)
     expect office.hand(pat, "pam").status() == 200
-    shops.give_job("pat", supply_job)
+    team.give_job("pat", supply_job)
     steps = ["stop-orders", "sell-down", "remove"]
     next = each(0..3)
     for step in steps[..next] { expect pat.post("{case}/{step}", accepting).status() == 200 }
@@ -294,26 +291,26 @@ test "nobody accepts a refill gap in their own proposal, but they may go on once
     expect is_refused(pat.post("{case}/{steps[next]}", accepting), 403, "two_roles")
     expect office.show().body == before and not before.contains("accepted_refill_gaps")
 
-    expect shops.supply.post("{case}/{steps[next]}", accepting).status() == 200
+    expect team.supply.post("{case}/{steps[next]}", accepting).status() == 200
     for step in steps[next + 1..] { expect pat.post("{case}/{step}", accepting).status() == 200 }
   })
 }
 
 test "an amender can't accept a gap either, and is told so after the stage and essentials" {
   with_office(office => {
-    Office { shops, pat, pam, pia, case } = office
+    Office { team, pat, pam, pia, case } = office
     expect office.hand(pat, "pam").status() == 200
     expect amend(pam, case, sixty_days).status() == 200
     expect office.hand(pam, "pia").status() == 200
     expect office.hand(pia, "pat").status() == 200
-    approve_by([shops.supply, shops.drinks, shops.north], case, 2)
-    for name in ["pam", "pia"] { shops.give_job(name, supply_job) }
+    approve_by([team.supply, team.category, team.north], case, 2)
+    for name in ["pam", "pia"] { team.give_job(name, supply_job) }
     office.open_a_refill_gap()
 
     expect is_refused(pam.post("{case}/remove", accepting), 409, "wrong_stage")
-    shops.save_product("mint", "drinks")
+    team.save_product("mint")
     expect is_refused(pam.post("{case}/stop-orders", accepting), 409, "essential_need")
-    shops.save_product("mint", "drinks", needs: ["tea"])
+    team.save_product("mint", Product { needs: ["tea"] })
     expect is_refused(pam.post("{case}/stop-orders", accepting), 403, "two_roles")
 
     // Pia only held it.
@@ -323,7 +320,7 @@ test "an amender can't accept a gap either, and is told so after the stage and e
 
 test "`to` has to be text, and any text but an active planner's id is refused alike" {
   with_office(office => {
-    Office { shops, pat, pam: _, pia: _, case } = office
+    Office { team, pat, pam: _, pia: _, case } = office
     long_comment = json.object().put("to", office.id("pam")).put("comment", "x".repeat(2_001))
     for body in [`{"to":null}`, `{"to":7}`, `{"comment":"Hello"}`, long_comment.finish()] {
       expect pat.post("{case}/hand-over", body).status() == 400
@@ -334,11 +331,11 @@ test "`to` has to be text, and any text but an active planner's id is refused al
     }
 
     expect hand_to(pat, "/cases/nothing", office.id("pam")).status() == 404
-    expect is_refused(office.hand(shops.admin, "pat"), 422, "no_change")
+    expect is_refused(office.hand(team.admin, "pat"), 422, "no_change")
     office.disable("pat")
-    expect is_refused(office.hand(shops.admin, "pat"), 422, "not_a_planner")
-    expect shops.admin.post("{case}/withdraw", `{}`).status() == 200
-    expect is_refused(office.hand(shops.admin, "pam"), 409, "wrong_stage")
+    expect is_refused(office.hand(team.admin, "pat"), 422, "not_a_planner")
+    expect team.admin.post("{case}/withdraw", `{}`).status() == 200
+    expect is_refused(office.hand(team.admin, "pam"), 409, "wrong_stage")
   })
 }
 
@@ -367,11 +364,11 @@ test "when an author hands a case to two planners and amends it at once, one of 
 
 test "when a case is handed over as its last approval is given, both happen" {
   with_office(office => {
-    (shops, case, pam_id) = (office.shops, office.case, office.id("pam"))
-    approve_by([shops.supply, shops.drinks], case)
+    (team, case, pam_id) = (office.team, office.case, office.id("pam"))
+    approve_by([team.supply, team.category], case)
     statuses = simulate(only: [], () => tasks.map_index(2, at => {
       (if at == 0 {
-        approve(shops.north, case, 1)
+        approve(team.north, case, 1)
       } else {
         hand_to(office.pat, case, pam_id)
       }).status()

@@ -6,10 +6,10 @@ import server/request_search
 import server/scenarios { anonymous, as_user, day, power_loss, start, wait }
 import ./cases { Stage }
 import ./scenes {
-  accepting, approve, approve_by, hire, ink_gap, is_refused, last_actions, lines, log_in,
-  needs_ink_for, set_figures, with_server,
+  accepting, approve, approve_by, hand_to, hire, id_of, ink_gap, is_refused, last_actions, lines,
+  log_in, needs_ink_for, north_job, planner_job, set_figures, steward_job, supply_job, with_server,
 }
-import ./team { Product, Team, hire_team, with_groceries }
+import ./team { hire_team, Product, Team, with_groceries }
 import ./walks
 
 with scenarios
@@ -18,7 +18,7 @@ const leeds = `{"name":"Leeds","region":"north"}`
 
 test "a store needs a plain id, a name and a region" {
   with_server(() => {
-    sam = hire(log_in("admin"), "sam", `{"role":"steward"}`)
+    sam = hire(log_in("admin"), "sam", steward_job)
     expect sam.put("/stores/leeds", leeds).body == `{"id":"leeds","name":"Leeds","region":"north"}`
     expect sam.put("/stores/le%20eds", leeds).status() == 404
     expect sam.put("/stores/leeds", `{"name":" ","region":"north"}`).status() == 400
@@ -29,16 +29,16 @@ test "a store needs a plain id, a name and a region" {
 test "an admin gives out jobs, and can shut someone out" {
   with_server(() => {
     admin = log_in("admin")
-    pat = hire(admin, "pat", `{"role":"planner"}`)
+    pat = hire(admin, "pat", planner_job)
     path = "/people/{pat.get("/people").text_at("items.1.id")}"
     expect is_refused(pat.put("/stores/leeds", leeds), 403, "wrong_role")
     expect is_refused(admin.put("/stores/leeds", leeds), 403, "wrong_role")
-    expect pat.put("{path}/job", `{"role":"steward"}`).status() == 403
+    expect pat.put("{path}/job", steward_job).status() == 403
     expect admin.put("{path}/job", `{"role":"regional_manager"}`).status() == 400
     expect admin.put("{path}/job", `{"role":"planner","areas":["north"]}`).status() == 400
-    expect admin.put("/people/nobody/job", `{"role":"steward"}`).status() == 404
+    expect admin.put("/people/nobody/job", steward_job).status() == 404
 
-    expect admin.put("{path}/job", `{"role":"steward"}`).status() == 200
+    expect admin.put("{path}/job", steward_job).status() == 200
     expect pat.put("/stores/leeds", leeds).status() == 200
 
     expect admin.delete(path).status() == 204
@@ -48,7 +48,7 @@ test "an admin gives out jobs, and can shut someone out" {
 
 test "a person can replace the password that the admin chose" {
   with_server(() => {
-    pat = hire(log_in("admin"), "pat", `{"role":"planner"}`)
+    pat = hire(log_in("admin"), "pat", planner_job)
     reply = pat.post("/password", `{"old_password":"pat password","password":"only mine now"}`)
     expect as_user("pat").with_login(reply).get("/people").status() == 200
     expect pat.get("/people").status() == 401
@@ -58,7 +58,7 @@ test "a person can replace the password that the admin chose" {
 
 test "stores are listed a page at a time" {
   with_server(() => {
-    sam = hire(log_in("admin"), "sam", `{"role":"steward"}`)
+    sam = hire(log_in("admin"), "sam", steward_job)
     for id in ["c", "a", "b"] { expect sam.put("/stores/{id}", leeds).status() == 200 }
     first = sam.get("/stores?limit=2")
     expect first.int_at("items.size") == 2 and first.text_at("items.0.id") == "a"
@@ -69,7 +69,7 @@ test "stores are listed a page at a time" {
 
 test "a product can only meet needs that exist" {
   with_server(() => {
-    sam = hire(log_in("admin"), "sam", `{"role":"steward"}`)
+    sam = hire(log_in("admin"), "sam", steward_job)
     milk = `{"name":"Milk","category":"dairy","price":1.20,"cost":0.80,"needs":["milk"]}`
     refused = sam.put("/products/whole", milk)
     expect is_refused(refused, 422, "unknown_need") and refused.text_at("need") == "milk"
@@ -148,7 +148,7 @@ test "a product in a store is in one case at a time" {
 test "a case's author or an admin can withdraw it, which frees its products" {
   with_groceries(team => {
     first = team.propose("leeds/green")
-    other_planner = hire(team.admin, "pia", `{"role":"planner"}`)
+    other_planner = hire(team.admin, "pia", planner_job)
     expect is_refused(other_planner.post("{first}/withdraw", `{}`), 403, "not_author")
     withdrawn = team.planner.post("{first}/withdraw", `{"comment":"Too soon"}`)
     expect withdrawn.text_at("history.1.comment") == "Too soon"
@@ -204,7 +204,7 @@ test "a change of job doesn't let one person act on a case twice" {
     history = approve(team.north, case)
     for at, person in [team.planner, team.north] {
       job = "/people/{history.text_at("history.{at}.by")}/job"
-      expect team.admin.put(job, `{"role":"supply_manager"}`).status() == 200
+      expect team.admin.put(job, supply_job).status() == 200
       expect is_refused(approve(person, case), 403, "two_roles")
     }
   })
@@ -217,7 +217,7 @@ test "a change of job doesn't let a case's author or reviewer carry it out" {
     approve_by([team.category, team.supply], case)
     for at in 0..2 {
       job = "/people/{history.text_at("history.{at}.by")}/job"
-      expect team.admin.put(job, `{"role":"supply_manager"}`).status() == 200
+      expect team.admin.put(job, supply_job).status() == 200
     }
 
     for step in ["stop-orders", "sell-down", "remove"] {
@@ -591,7 +591,7 @@ test "when managers take a step at once, just one does, and that one has accepte
     case = team.propose_dropping_ink(400)
     team.approve_in_north(case)
     team.list("leeds", "printer", sold_days_ago: 0)
-    other = hire(team.admin, "sid", `{"role":"supply_manager"}`)
+    other = hire(team.admin, "sid", supply_job)
     tries = [(team.supply, `{}`), (other, accepting), (team.supply, accepting)]
     statuses = simulate(only: [], () => {
       tasks.map_index(3, at => tries[at].0.post("{case}/stop-orders", tries[at].1).status())
@@ -692,9 +692,9 @@ test "a manager whose approval was reset can give it again, but not in another r
     team.approve_in_north(green)
     expect team.planner.post("{green}/withdraw", `{}`).status() == 200
 
-    expect team.admin.put(job, `{"role":"supply_manager"}`).status() == 200
+    expect team.admin.put(job, supply_job).status() == 200
     expect is_refused(approve(team.north, mint), 403, "two_roles")
-    expect team.admin.put(job, `{"role":"regional_manager","areas":["north"]}`).status() == 200
+    expect team.admin.put(job, north_job).status() == 200
     team.approve_in_north(mint)
   })
 }
@@ -716,8 +716,7 @@ test "the same two products in different stores aren't a conflict" {
   with_groceries(team => {
     team.save_shares("mint", `{"green":0.9}`)
     (green, _) = (team.propose("leeds/green"), team.propose("bath/mint"))
-    expect team.north.get("{green}/findings").body
-      == `{"essential_gaps":[],"refill_gaps":[],"conflicts":[],"relies_on":[],"relied_on_by":[]}`
+    expect team.has_no_findings(green)
   })
 }
 
@@ -790,7 +789,7 @@ fn open_store(name: Str) -> Team {
 // Sends each route a request that works, for the next two tests to copy.
 fn set_up_customer(name: Str) -> Customer {
   team = open_store(name)
-  Team { admin, steward, planner, category, supply, north, south: _ } = team
+  Team { admin, steward, planner, category, supply, north, .. } = team
   team.save_need("formula", is_essential: true)
   team.save_need("milk", is_essential: false)
   for product in ["a", "b", "c"] {
@@ -808,22 +807,22 @@ fn set_up_customer(name: Str) -> Customer {
     "{amended}/amend",
     `{"take_out":[{"product":"a"}],"sell_down_days":20,"add":` + more + "}",
   )
-  _ = planner.post("{amended}/withdraw", `{}`)
+  _ = planner.post("{amended}/withdraw", `{"comment":"Too soon"}`)
   finished = team.propose("{name}/c")
   team.approve_in_north(finished)
   for step in ["stop-orders", "sell-down"] { _ = supply.post("{finished}/{step}", `{}`) }
   _ = supply.post("{finished}/remove", `{"write_off_stock":true}`)
-  _ = hire(admin, "pam-{name}", `{"role":"planner"}`)
+  _ = hire(admin, "pam-{name}", planner_job)
   for product in ["a", "b"] {
     case = team.propose("{name}/{product}")
-    _ = scenes.hand_to(planner, case, scenes.id_of(admin, "pam-{name}"))
-    _ = scenes.hand_to(admin, case, scenes.id_of(admin, "pat-{name}"))
+    _ = hand_to(planner, case, id_of(admin, "pam-{name}"))
+    _ = hand_to(admin, case, id_of(admin, "pat-{name}"))
     _ = approve(category, case)
     _ = supply.post("{case}/approve", `{"revision":1,"accept_refill_gaps":true}`)
   }
 
   change = json.object().put("old_password", "{name} password").put("password", "a new password")
-  changed = hire(admin, name, `{"role":"planner"}`).post("/password", change.finish())
+  changed = hire(admin, name, planner_job).post("/password", change.finish())
   spare = "/people/{changed.text_at("id")}"
   _ = admin.put("{spare}/job", `{"role":"category_manager","areas":["baby"]}`)
   _ = admin.put("{spare}/job", `{"role":"regional_manager","areas":["north","south"]}`)

@@ -3,9 +3,10 @@
 import json
 import time
 import server/scenarios { Reply, TestClient, anonymous, as_user, day }
+import ./cases { Review }
 import ./main
 
-pub const server_settings: [Str] = ["ADMIN_NAME=admin", "ADMIN_PASSWORD=admin password"]
+const server_settings: [Str] = ["ADMIN_NAME=admin", "ADMIN_PASSWORD=admin password"]
 
 pub fn with_server(scene: fn()) { scenarios.run(main.main, settings: server_settings, scene) }
 
@@ -13,6 +14,11 @@ pub fn log_in(name: Str) -> TestClient {
   as_user(name)
     .with_login(anonymous().post("/login", "name={name}&password={name}+password", :form))
 }
+
+pub const steward_job = `{"role":"steward"}`
+pub const planner_job = `{"role":"planner"}`
+pub const supply_job = `{"role":"supply_manager"}`
+pub const north_job = `{"role":"regional_manager","areas":["north"]}`
 
 // Adds a person whose job is the JSON `job`, and logs them in.
 pub fn hire(admin: TestClient, name: Str, job: Str) -> TestClient {
@@ -62,12 +68,38 @@ pub fn approve_by(managers: [TestClient], case: Str, revision: Int? = none) {
 
 pub const accepting = `{"accept_refill_gaps":true}`
 
+pub fn amend(person: TestClient, case: Str, body: Str) -> Reply {
+  person.post("{case}/amend", body)
+}
+
+pub fn take_out(person: TestClient, case: Str, words: Str) -> Reply {
+  amend(person, case, `{"take_out":` + lines(words) + "}")
+}
+
+pub fn add(person: TestClient, case: Str, words: Str) -> Reply {
+  amend(person, case, `{"add":` + lines(words) + "}")
+}
+
+pub fn exchange(person: TestClient, case: Str, taken_out: Str, added: Str) -> Reply {
+  amend(person, case, "\{\"take_out\":{lines(taken_out)},\"add\":{lines(added)}}")
+}
+
+pub const sixty_days = `{"sell_down_days":60}`
+
 pub fn hand_to(person: TestClient, case: Str, id: Str) -> Reply {
   person.post("{case}/hand-over", json.object().put("to", id).finish())
 }
 
 pub fn is_refused(reply: Reply, status: Int, code: Str) -> Bool {
   reply.status() == status and reply.text_at("error") == code
+}
+
+// The reviews in a case's reply, in order, as in "supply+ drinks north+". Those with + are
+// approved.
+pub fn reviews(case: Reply) -> Text {
+  json.decode<List<Review>>(case.json_at("reviews"))
+    .map(it => "{it.area else "supply"}{if it.approved_by is none { "" } else { "+" }}")
+    .join(" ")
 }
 
 // The findings' `refill_gaps`, if the printer's owners in Leeds need ink for this many more days.

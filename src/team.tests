@@ -3,7 +3,10 @@
 import json { Json }
 import server/scenarios { Reply, TestClient }
 import ./catalog { Money }
-import ./scenes { approve_by, days_from_now, hire, lines, log_in, with_server }
+import ./scenes {
+  approve_by, days_from_now, hire, id_of, lines, log_in, north_job, planner_job, steward_job,
+  supply_job, with_server,
+}
 
 // `category` manages both the baby and the drinks categories.
 pub data Team {
@@ -11,6 +14,7 @@ pub data Team {
   steward: TestClient,
   planner: TestClient,
   category: TestClient,
+  bakery: TestClient,
   supply: TestClient,
   north: TestClient,
   south: TestClient,
@@ -21,11 +25,12 @@ pub fn hire_team(suffix: Str = "") -> Team {
   admin = log_in("admin")
   Team {
     admin,
-    steward: hire(admin, "sam{suffix}", `{"role":"steward"}`),
-    planner: hire(admin, "pat{suffix}", `{"role":"planner"}`),
+    steward: hire(admin, "sam{suffix}", steward_job),
+    planner: hire(admin, "pat{suffix}", planner_job),
     category: hire(admin, "cat{suffix}", `{"role":"category_manager","areas":["baby","drinks"]}`),
-    supply: hire(admin, "sue{suffix}", `{"role":"supply_manager"}`),
-    north: hire(admin, "ned{suffix}", `{"role":"regional_manager","areas":["north"]}`),
+    bakery: hire(admin, "bob{suffix}", `{"role":"category_manager","areas":["bakery"]}`),
+    supply: hire(admin, "sue{suffix}", supply_job),
+    north: hire(admin, "ned{suffix}", north_job),
     south: hire(admin, "sol{suffix}", `{"role":"regional_manager","areas":["south"]}`),
   }
 }
@@ -63,6 +68,29 @@ pub fn with_groceries(scene: fn(Team)) {
 
     scene(team)
   })
+}
+
+// Leeds and York are in the north, and Bath is in the south. Green and mint are drinks that meet
+// the essential need for tea, and scones are bakery. Each store lists all three, except that York
+// has no mint. Here each review has a manager of its own.
+pub fn with_tea_shops(scene: fn(Team)) {
+  with_server(() => {
+    team = hire_team()
+    team.save_need("tea", is_essential: true)
+    for id in ["green", "mint"] { team.save_product(id, Product { needs: ["tea"] }) }
+    team.save_product("scone", Product { category: "bakery" })
+    team.save_shares("green", `{"mint":0.6}`)
+    for (store, region) in [("leeds", "north"), ("york", "north"), ("bath", "south")] {
+      team.save_store(store, region)
+      team.list(store, if store == "york" { "green scone" } else { "green mint scone" })
+    }
+
+    scene(team)
+  })
+}
+
+pub fn Team.give_job(self, name: Str, job: Str) {
+  expect @admin.put("/people/{id_of(@admin, name)}/job", job).status() == 200
 }
 
 fn Team.save(self, path: Str, body: Str) { expect @steward.put(path, body).status() == 200 }
@@ -127,6 +155,12 @@ pub fn Team.status_of(self, store: Str, product: Str) -> Text {
   panic("the store doesn't list it")
 }
 
+// The status of each of a store's listings, in the order of the products' ids.
+pub fn Team.statuses(self, store: Str) -> List<Text> {
+  page = @planner.get("/stores/{store}/listings")
+  List.filled_by(Size(page.int_at("items.size")), at => page.text_at("items.{at}.status"))
+}
+
 // `words` has the lines, as in "leeds/green bath/mint".
 pub fn Team.try_proposing(self, words: Str, sell_down_days: Int = 30) -> Reply {
   @planner.post(
@@ -149,6 +183,11 @@ pub fn Team.approve_in_north(self, case: Str) { approve_by([@category, @supply, 
 // One of the lists in the case's findings, as JSON.
 pub fn Team.finding(self, case: Str, name: Str) -> Text {
   @planner.get("{case}/findings").json_at(name)
+}
+
+pub fn Team.has_no_findings(self, case: Str) -> Bool {
+  @planner.get("{case}/findings").body
+    == `{"essential_gaps":[],"refill_gaps":[],"conflicts":[],"relies_on":[],"relied_on_by":[]}`
 }
 
 // Leeds lists a printer and its only refill. Returns the path of a case that drops the ink.
