@@ -1,12 +1,10 @@
 // These tests replace admins on the real server, on a simulated network, disk and clock.
 import tasks
-import server/scenarios { Reply, TestClient, anonymous, start }
+import server/scenarios { TestClient, anonymous }
 import ./main
-import ./scenes { hire, id_of, is_refused, log_in }
+import ./scenes { disable, hire, id_of, is_refused, log_in, start_as }
 
 with scenarios
-
-fn settings_for(name: Str) -> List<Text> { ["ADMIN_NAME={name}", "ADMIN_PASSWORD={name} password"] }
 
 fn with_ann(scene: fn(TestClient)) {
   scenarios.run(
@@ -17,11 +15,9 @@ fn with_ann(scene: fn(TestClient)) {
 }
 
 fn restart_with(name: Str) -> TestClient {
-  start(settings_for(name))
+  start_as(name)
   log_in(name)
 }
-
-fn disable(admin: TestClient, name: Str) -> Reply { admin.delete("/people/{id_of(admin, name)}") }
 
 fn is_shut_out(name: Str) -> Bool {
   login = anonymous().post("/login", "name={name}&password={name}+password", :form)
@@ -35,7 +31,7 @@ test "a new admin can shut out the one who has left, and be replaced in turn" {
     expect disable(bob, "ann").status() == 204
     expect ann.get("/people").status() == 401 and is_shut_out("ann")
 
-    start(settings_for("ann"))
+    start_as("ann")
     expect ann.get("/people").status() == 401 and is_shut_out("ann")
     _ = hire(bob, "pat", `{"role":"planner"}`)
 
@@ -59,7 +55,7 @@ test "an admin can disable just the earlier ones, and a disabled one can do noth
     for step in [Step.start_as(:bob)] + steps {
       match step {
         :start_as(admin) => {
-          start(settings_for(admin.name))
+          start_as(admin.name)
           if not admins.has(admin) {
             admins[admin] = log_in(admin.name)
             ids[admin] = id_of(admins[admin], admin.name)

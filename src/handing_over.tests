@@ -4,7 +4,7 @@ import tasks
 import server/scenarios { Reply, TestClient, power_loss, start }
 import ./cases { Event }
 import ./scenes {
-  accepting, add, amend, approve, approve_by, hand_to, hire, id_of, is_refused, north_job,
+  accepting, add, amend, approve, approve_by, disable, hand_to, hire, id_of, is_refused, north_job,
   planner_job, reviews, sixty_days, steward_job, supply_job, take_out,
 }
 import ./team { Product, Team, with_tea_shops }
@@ -28,9 +28,7 @@ fn Office.id(self, name: Str) -> Text { id_of(@team.admin, name) }
 fn Office.hand(self, from: TestClient, to: Str) -> Reply { hand_to(from, @case, @id(to)) }
 fn Office.show(self) -> Reply { @team.steward.get(@case) }
 
-fn Office.disable(self, name: Str) {
-  expect @team.admin.delete("/people/{@id(name)}").status() == 204
-}
+fn Office.disable(self, name: Str) { expect disable(@team.admin, name).status() == 204 }
 
 fn history(case: Reply) -> List<Event> { json.decode<List<Event>>(case.json_at("history")) }
 

@@ -2,7 +2,7 @@
 // start it, send requests and read replies. team.tests has the people who use it.
 import json
 import time
-import server/scenarios { Reply, TestClient, anonymous, as_user, day }
+import server/scenarios { Reply, TestClient, anonymous, as_user, day, start }
 import ./cases { Review }
 import ./main
 
@@ -13,6 +13,11 @@ pub fn with_server(scene: fn()) { scenarios.run(main.main, settings: server_sett
 pub fn log_in(name: Str) -> TestClient {
   as_user(name)
     .with_login(anonymous().post("/login", "name={name}&password={name}+password", :form))
+}
+
+// Restarts the server with this admin, who is added if the name is new.
+pub fn start_as(name: Str) {
+  start(["ADMIN_NAME={name}", "ADMIN_PASSWORD={name} password"])
 }
 
 pub const steward_job = `{"role":"steward"}`
@@ -34,6 +39,10 @@ pub fn id_of(admin: TestClient, name: Str) -> Text {
   }
 
   panic("nobody has that name")
+}
+
+pub fn disable(admin: TestClient, name: Str) -> Reply {
+  admin.delete("/people/{id_of(admin, name)}")
 }
 
 pub fn set_figures(steward: TestClient, store: Str, product: Str, figures: Str) -> Reply {
