@@ -3,9 +3,10 @@ import json { Json }
 import time { Date }
 import ./cases { Case, has_line, Line }
 import ./essentials
+import ./purposes { Purpose }
 import ./refills
 import ./state { State }
-import ./survivors { Finder, has_survivor, is_live, Purpose }
+import ./survivors { Finder, has_survivor, is_live }
 import ./switches { might_try, Search }
 
 // Another case, and one of its products that shows how the two are linked. If there's no `need`

@@ -72,7 +72,7 @@ test "products that older data names as their own refills change no gap or link"
     }
   }
 
-  // With more refills than the store has listings, a search goes through the listings instead.
+  // It makes no difference if the catalog also has refills that the store doesn't list.
   for at in 0..each(0, 4) {
     state.products.put("unlisted{at}", Product { ..state.product("a"), refill_for: Set.of(ids) })
   }

@@ -1,6 +1,7 @@
 // Finds a store's products for several purposes, by reading its listings once and in order.
+// survivors.stet says when that's worth doing.
+import ./purposes { Purpose }
 import ./state { State }
-import ./survivors { Purpose }
 
 pub type Shortlist {
   suited: Map<Purpose, Set<Text>> = Map(),  // the catalog's products for each purpose
@@ -65,10 +66,7 @@ pub fn Shortlist.draw_up(edit self, state: State, store: Str, purpose: Purpose) 
 fn in_catalog(state: State, purpose: Purpose) -> Set<Text> {
   claim every product: Text { result.has(product) or not suits(state, purpose, product) }
 
-  Set.of(match purpose {
-    :need(need) => state.products.all_with_key(it => it.need, need).keys()
-    :refill_for(device) => state.products.all_with_key(it => it.device, device).keys()
-  })
+  Set.of(purpose.products(state).keys())
 }
 
 type Candidates { ids: Set<Text> = Set(), lowest: Text = "", highest: Text = "" }
