@@ -45,8 +45,9 @@ pub spec fn is_at_stake(state: State, lines: [Line], store: Str, need: Str) -> B
     and any line in lines { line.store == store and meets(state, line.product, need) }
 }
 
-// The essential needs that these lines' products meet, in these lines' stores.
-pub fn at_stake(state: State, lines: [Line]) -> Set<StoreNeed> {
+// The essential needs that these lines' products meet, in these lines' stores. A line counts even
+// if its listing is dead, since dropping that is checked like any other.
+pub fn needs_at_stake(state: State, lines: [Line]) -> Set<StoreNeed> {
   claim every line in lines {
     every need: Text {
       if is_essential(state, need) and meets(state, line.product, need) {
@@ -76,7 +77,7 @@ pub fn gaps(state: State, id: Str, lines: [Line]) -> List<StoreNeed> {
   }
 
   var found = List<StoreNeed>(), finder = Finder()
-  needed = at_stake(state, lines)
+  needed = needs_at_stake(state, lines)
   for wanted in needed {
     invariant finder.is_true_of(state)
     invariant every done: StoreNeed {

@@ -205,8 +205,9 @@ fn gaps_for_device(
   open.map(refill => RefillGap { store, refill, device, needed_until })
 }
 
-// Each store and device that these lines have a refill for, and that still needs one.
-pub fn at_stake(state: State, lines: [Line], today: Date) -> List<(Text, Text)> {
+// Each store and device that these lines have a refill for, and that still needs one. A dead
+// refill counts too, since dropping one is checked like any other.
+pub fn devices_at_stake(state: State, lines: [Line], today: Date) -> List<(Text, Text)> {
   claim every store: Text, device: Text {
     result.has((store, device)) == is_at_stake(state, lines, today, store, device)
   }

@@ -77,11 +77,12 @@ pub spec fn shares_a_purpose(
   other: Str,
 ) -> Bool {
   any store: Text, purpose: Purpose {
-    is_at_stake(state, lines, today, store, purpose) and hangs_on(state, id, store, purpose, other)
+    drops_a_live_product_for(state, lines, today, store, purpose)
+      and hangs_on(state, id, store, purpose, other)
   }
 }
 
-pub spec fn is_at_stake(
+pub spec fn drops_a_live_product_for(
   state: State,
   lines: [Line],
   today: Date,
@@ -234,7 +235,7 @@ fn purpose_links(state: State, id: Str, lines: [Line], today: Date) -> List<Link
   }
 
   var found = List<Link>(), finder = Finder()
-  wanted = at_stake(state, lines, today)
+  wanted = purposes_of_live_lines(state, lines, today)
   for (store, purpose) in wanted {
     invariant finder.is_true_of(state)
     invariant every other: Text {
@@ -251,19 +252,23 @@ fn purpose_links(state: State, id: Str, lines: [Line], today: Date) -> List<Link
   found
 }
 
-fn at_stake(state: State, lines: [Line], today: Date) -> Set<(Text, Purpose)> {
+// The needs and devices that are at stake in each store, leaving out the lines whose listings are
+// dead. Nobody counts on one of those, so it links no cases.
+fn purposes_of_live_lines(state: State, lines: [Line], today: Date) -> Set<(Text, Purpose)> {
   claim every store: Text, purpose: Purpose {
-    result.has((store, purpose)) == is_at_stake(state, lines, today, store, purpose)
+    result.has((store, purpose)) == drops_a_live_product_for(state, lines, today, store, purpose)
   }
 
   live = lines.filter(line => state.listings.get(line.key()) is some(it) and it.is_live())
-  needs = essentials.at_stake(state, live).keys().map(it => (copy it.store, Purpose.need(it.need)))
+  needs =
+    essentials.needs_at_stake(state, live).keys().map(it => (copy it.store, Purpose.need(it.need)))
   prove every store: Text, purpose: Purpose {
     needs.has((store, purpose))
       == (purpose is :need(need) and essentials.is_at_stake(state, live, store, need))
   }
 
-  devices = refills.at_stake(state, live, today).map(it => (copy it.0, Purpose.refill_for(it.1)))
+  devices =
+    refills.devices_at_stake(state, live, today).map(it => (copy it.0, Purpose.refill_for(it.1)))
   prove every store: Text, purpose: Purpose {
     devices.has((store, purpose))
       == (purpose is :refill_for(device) and refills.is_at_stake(state, live, today, store, device))
