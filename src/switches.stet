@@ -27,23 +27,22 @@ pub spec fn might_try(state: State, store: Str, wanted: Str, product: Str) -> Bo
     }
 }
 
-spec fn is_in_a_case(state: State, store: Str, product: Str) -> Bool {
+// A case has the product in this store, and may already have removed it.
+spec fn is_proposed_or_gone(state: State, store: Str, product: Str) -> Bool {
   state.listings.row((store, product)) is some(listing) and listing.fate is not :staying
 }
 
-spec fn is_open(state: State, store: Str, product: Str) -> Bool {
-  state.listings.row((store, product))?.fate is some(:proposed(_) | :leaving(_))
-}
-
-// An open case has `other` in this store, and it isn't one of these products.
-spec fn is_other(state: State, store: Str, products: [Text], other: Str) -> Bool {
-  is_open(state, store, other) and not products.has(other)
+// An open case has `other` in this store, and it isn't one of the products that the search starts
+// from.
+spec fn is_in_other_open_case(state: State, store: Str, products: [Text], other: Str) -> Bool {
+  state.listings.row((store, other))?.fate is some(:proposed(_) | :leaving(_))
+    and not products.has(other)
 }
 
 pub spec fn are_alternatives(state: State, store: Str, products: [Text], found: [Text]) -> Bool {
   every other: Text {
     found.has(other)
-      == (is_other(state, store, products, other)
+      == (is_in_other_open_case(state, store, products, other)
         and any product in products { might_try(state, store, product, other) })
   }
 }
@@ -51,7 +50,7 @@ pub spec fn are_alternatives(state: State, store: Str, products: [Text], found: 
 pub spec fn are_sources(state: State, store: Str, products: [Text], found: [Text]) -> Bool {
   every other: Text {
     found.has(other)
-      == (is_other(state, store, products, other)
+      == (is_in_other_open_case(state, store, products, other)
         and any product in products { might_try(state, store, other, product) })
   }
 }
@@ -112,7 +111,8 @@ pub fn Search.alternatives(edit self, state: State, store: Str, products: [Text]
   claim @is_true_of(state)
   claim are_alternatives(state, store, products, result)
 
-  only_others(state, store, products, @spread(state, store, :with_shoppers, products))
+  reached = @spread(state, store, :with_shoppers, products)
+  keep_those_in_other_open_cases(state, store, products, reached)
 }
 
 // Of the store's other products that are in an open case, those whose shoppers might try one of
@@ -122,7 +122,8 @@ pub fn Search.sources(edit self, state: State, store: Str, products: [Text]) -> 
   claim @is_true_of(state)
   claim are_sources(state, store, products, result)
 
-  only_others(state, store, products, @spread(state, store, :against_shoppers, products))
+  reached = @spread(state, store, :against_shoppers, products)
+  keep_those_in_other_open_cases(state, store, products, reached)
 }
 
 // Takes a step for each of a shopper's three tries, and only goes on past products that are gone.
@@ -138,59 +139,103 @@ pub fn Search.spread(
   proved require @is_true_of(state)
   claim @is_true_of(state)
   claim every other: Text {
-    if is_other(state, store, products, other) {
+    if is_in_other_open_case(state, store, products, other) {
       result.has(other) == within_three(state, store, direction, products, other)
     }
   }
 
-  open_count = state.listings.count_by(it => it.in_an_open_case, store)
-  if open_count <= products.size and all_others(state, store, products).is_empty() { return [] }
+  if has_no_other_open_case(state, store, products) { return [] }
 
   var seen = Set<Text>()
   firsts = @step(state, store, direction, products, edit seen)
-  seconds = @step(state, store, direction, only_gone(state, store, firsts), edit seen)
+  seconds = @step(state, store, direction, keep_those_gone(state, store, firsts), edit seen)
   prove every it: Text {
-    if is_in_a_case(state, store, it) {
+    if is_proposed_or_gone(state, store, it) {
       seen.has(it) == within_two(state, store, direction, products, it)
     }
   }
 
-  // The last step is the widest, so if few listings are open, look back from those to narrow it.
-  var edge = copy seconds
-  if open_count < seconds.size {
-    var near = Set<Text>()
-    _ = @step(state, store, direction.opposite(), all_others(state, store, products), edit near)
-    edge.retain(product => near.has(product))
-  }
-
-  prove every last: Text, other: Text {
-    if is_other(state, store, products, other)
-        and seconds.has(last)
-        and is_gone(state, store, last)
-        and leads(state, direction, last, other) {
-      edge.has(last)
-    }
-  }
-
-  thirds = @step(state, store, direction, only_gone(state, store, edge), edit seen)
+  edge = @narrow_last_step(state, store, direction, products, seconds)
+  thirds = @step(state, store, direction, keep_those_gone(state, store, edge), edit seen)
   firsts + seconds + thirds
 }
 
-fn all_others(state: State, store: Str, products: [Text]) -> List<Text> {
-  claim every other: Text { result.has(other) == is_other(state, store, products, other) }
+// A shortcut for most stores, where there's nothing to find. The count usually saves making the
+// list.
+fn has_no_other_open_case(state: State, store: Str, products: [Text]) -> Bool {
+  claim if result {
+    every other: Text { not is_in_other_open_case(state, store, products, other) }
+  }
+
+  open_listing_count(state, store) <= products.size
+    and products_in_other_open_cases(state, store, products).is_empty()
+}
+
+// A shortcut for the last step, which is the widest. If few listings are in open cases, this looks
+// back from those, and keeps just the part of `edge` that leads to one.
+fn Search.narrow_last_step(
+  edit self,
+  state: State,
+  store: Str,
+  direction: Direction,
+  products: [Text],
+  edge: [Text],
+) -> List<Text> {
+  proved require @is_true_of(state)
+  claim @is_true_of(state)
+  claim every last: Text {
+    if result.has(last) { edge.has(last) }
+  }
+
+  claim every last: Text, other: Text {
+    if is_in_other_open_case(state, store, products, other)
+        and edge.has(last)
+        and is_gone(state, store, last)
+        and leads(state, direction, last, other) {
+      result.has(last)
+    }
+  }
+
+  if open_listing_count(state, store) >= edge.size { return copy edge }
+  others = products_in_other_open_cases(state, store, products)
+  var near = Set<Text>()
+  _ = @step(state, store, direction.opposite(), others, edit near)
+  edge.filter(product => near.has(product))
+}
+
+fn open_listing_count(state: State, store: Str) -> Int {
+  state.listings.count_by(it => it.in_an_open_case, store)
+}
+
+fn products_in_other_open_cases(state: State, store: Str, products: [Text]) -> List<Text> {
+  claim every other: Text {
+    result.has(other) == is_in_other_open_case(state, store, products, other)
+  }
+
+  keys = state.listings.all_with_key(it => it.in_an_open_case, store).keys()
+  prove every key in keys { key.0 == store }
+
+  open = keys.map(key => copy key.1)
+  prove every it: Text { open.has(it) == is_in_other_open_case(state, store, [], it) }
 
   ours = Set.of(products)
-  all_open(state, store).filter(other => not ours.has(other))
+  open.filter(other => not ours.has(other))
 }
 
 // Goes through `reached` or the store's open listings, whichever are fewer.
-fn only_others(state: State, store: Str, products: [Text], reached: [Text]) -> List<Text> {
+fn keep_those_in_other_open_cases(
+  state: State,
+  store: Str,
+  products: [Text],
+  reached: [Text],
+) -> List<Text> {
   claim every other: Text {
-    result.has(other) == (reached.has(other) and is_other(state, store, products, other))
+    result.has(other)
+      == (reached.has(other) and is_in_other_open_case(state, store, products, other))
   }
 
-  if state.listings.count_by(it => it.in_an_open_case, store) < reached.size {
-    others = Set.of(all_others(state, store, products))
+  if open_listing_count(state, store) < reached.size {
+    others = Set.of(products_in_other_open_cases(state, store, products))
     return reached.filter(other => others.has(other))
   }
 
@@ -201,7 +246,7 @@ fn only_others(state: State, store: Str, products: [Text], reached: [Text]) -> L
   })
 }
 
-fn only_gone(state: State, store: Str, products: [Text]) -> List<Text> {
+fn keep_those_gone(state: State, store: Str, products: [Text]) -> List<Text> {
   claim every product: Text {
     result.has(product) == (products.has(product) and is_gone(state, store, product))
   }
@@ -227,13 +272,13 @@ fn Search.step(
   }
 
   claim every product: Text {
-    if is_in_a_case(state, store, product) {
+    if is_proposed_or_gone(state, store, product) {
       result.has(product)
         == (not (old seen).has(product) and follows(state, direction, edge, product))
     }
   }
 
-  in_cases = state.listings.count_by(it => it.in_a_case, store)
+  proposed_or_gone_count = state.listings.count_by(it => it.in_a_case, store)
   var found = List<Text>()
   for at, last in edge {
     invariant @is_true_of(state)
@@ -242,7 +287,7 @@ fn Search.step(
     }
 
     invariant every product: Text {
-      if is_in_a_case(state, store, product) {
+      if is_proposed_or_gone(state, store, product) {
         found.has(product)
           == (not (old seen).has(product) and follows(state, direction, edge[..at], product))
       }
@@ -251,8 +296,12 @@ fn Search.step(
     edit next = @known.get_or_insert_by((direction, last), () => next_to(state, direction, last))
 
     // Thousands of products may switch to this one, so go through the shorter list.
-    if direction is :against_shoppers and next.size > in_cases {
-      add_new(Set.of(all_in_cases(state, store).filter(it => next.has(it))), edit seen, edit found)
+    if direction is :against_shoppers and next.size > proposed_or_gone_count {
+      add_new(
+        Set.of(proposed_or_gone_products(state, store).filter(it => next.has(it))),
+        edit seen,
+        edit found,
+      )
     } else {
       add_new(next, edit seen, edit found)
     }
@@ -288,19 +337,12 @@ fn switched_to(state: State, product: Str) -> List<Text> {
   shares.filter_map((alternative, share) => if share > 0 { alternative } else { none })
 }
 
-fn all_in_cases(state: State, store: Str) -> List<Text> {
-  claim every product: Text { result.has(product) == is_in_a_case(state, store, product) }
+fn proposed_or_gone_products(state: State, store: Str) -> List<Text> {
+  claim every product: Text {
+    result.has(product) == is_proposed_or_gone(state, store, product)
+  }
 
   keys = state.listings.all_with_key(it => it.in_a_case, store).keys()
-  prove every key in keys { key.0 == store }
-
-  keys.map(key => copy key.1)
-}
-
-fn all_open(state: State, store: Str) -> List<Text> {
-  claim every product: Text { result.has(product) == is_open(state, store, product) }
-
-  keys = state.listings.all_with_key(it => it.in_an_open_case, store).keys()
   prove every key in keys { key.0 == store }
 
   keys.map(key => copy key.1)
