@@ -1,4 +1,6 @@
-// Follows a dropped product's shoppers to where they would end up.
+// Follows a dropped product's shoppers to where they would end up. inheritance.stet has a faster
+// calculation of its own that has to agree with this one, so a change to how shoppers are divided,
+// rounded or followed has to be made there too. inheritance.tests compares the two.
 import decimal
 import ./catalog { Share, whole_share }
 import ./state { State }
@@ -12,8 +14,8 @@ pub data Outcome { transfers: Map<Text, Int> = Map(), lost: Int = 0 }
 
 pub spec fn Outcome.units(self) -> Int { @transfers.values().sum() + @lost }
 
-// One store's shelves once every approved case has gone ahead, and those in `case_ids` too.
-data Shelves { store: Str, case_ids: [Str] }
+// One store's shelves once every approved case has gone ahead, and the case `case_id` too.
+data Shelves { store: Str, case_id: Str }
 
 // Where `units` of a product's demand would go in one store, if the case `case_id` went ahead along
 // with all those that are approved.
@@ -25,7 +27,7 @@ pub fn follow(state: State, case_id: Str, store: Str, product: Str, units: Size)
   }
 
   var outcome = Outcome {}
-  send_on(state, Shelves { store, case_ids: [case_id] }, product, units, edit outcome)
+  send_on(state, Shelves { store, case_id }, product, units, edit outcome)
   outcome
 }
 
@@ -37,7 +39,7 @@ pub spec fn stays(state: State, case_id: Str, store: Str, product: Str) -> Bool 
 
 spec fn Shelves.is_sound(self, state: State, outcome: Outcome) -> Bool {
   outcome.lost >= 0 and every product, units in outcome.transfers {
-    units > 0 and state.survives(@store, product, @case_ids)
+    units > 0 and state.survives(@store, product, [@case_id])
   }
 }
 
@@ -102,7 +104,7 @@ fn switch_from(
     part = parts[at + 1]
     if part == 0 { continue }
     listing = state.listings.get((shelves.store, alternative))
-    if listing is some(sold) and sold.fate.survives(shelves.case_ids) {
+    if listing is some(sold) and sold.fate.survives([shelves.case_id]) {
       outcome.transfers.get_or_insert(alternative, 0) += part
     } else if listing is not none and alternative != first_choice {
       searching.get_or_insert(alternative, 0) += part
@@ -112,7 +114,8 @@ fn switch_from(
   }
 }
 
-// Divides whole units between those who give up, and then each share.
+// Divides whole units between those who give up, and then each share, by largest remainder.
+// `part_of` in inheritance.stet has to round in the same way.
 fn split(units: Size, shares: [Share]) -> List<Int> {
   claim result.size == shares.size + 1 and result.sum() == units
   claim every part in result { part >= 0 }

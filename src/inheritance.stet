@@ -20,11 +20,11 @@ pub fn of_lines(state: State, case_id: Str, lines: [Line]) -> Map<(Text, Text), 
 
     heirs = products.filter(product => state.survives(store, product, []))
     sources = search.spread(state, store, :against_shoppers, heirs)
-    arrivals = follow_all(map_out(state, case_id, store, heirs, sources))
+    inherited = follow_all(map_out(state, case_id, store, heirs, sources), heirs.size)
     for at, heir in heirs {
       invariant every key, _ in found { not is_gone(state, key.0, key.1) }
 
-      if arrivals[at] > 0 { found[(store, heir)] = Size(arrivals[at]) }
+      if inherited[at] > 0 { found[(store, heir)] = Size(inherited[at]) }
     }
   }
 
@@ -95,9 +95,12 @@ fn map_out(state: State, case_id: Str, store: Str, heirs: [Text], sources: [Text
   stops
 }
 
-// Returns the units that end up at each heir, by its position among the stops.
-fn follow_all(stops: [Stop]) -> List<Int> {
-  var arrivals = List.filled(stops.size, 0)
+// Returns the units that end up at each heir. The heirs are the first `heir_count` stops.
+fn follow_all(stops: [Stop], heir_count: Size) -> List<Int> {
+  var inherited = List.filled(heir_count, 0)
+
+  // Scratch space, for the units that reach each other stop on one try. It's all 0 between tries.
+  var waiting = List.filled(stops.size, 0)
   for first_choice, start in stops {
     if start.leaving_units == 0 { continue }
     var searching: List<(Size, Units)> = [(first_choice, start.leaving_units)]
@@ -108,19 +111,24 @@ fn follow_all(stops: [Stop]) -> List<Int> {
         for Turn { at, to } in stops[from].turns {
           if to == first_choice or stops[to].distance > tries_left { continue }
           part = part_of(units, stops[from].weights, at)
-          if stops[to].distance > 0 and arrivals[to] == 0 and part > 0 { reached.push(to) }
-          arrivals[to] += part
+          if to < heir_count {
+            inherited[to] += part
+          } else {
+            if waiting[to] == 0 and part > 0 { reached.push(to) }
+            waiting[to] += part
+          }
         }
       }
 
-      searching = reached.map(to => (to, Units(replace(edit arrivals[to], 0))))
+      searching = reached.map(to => (to, Units(replace(edit waiting[to], 0))))
     }
   }
 
-  arrivals
+  inherited
 }
 
-// One part of a split by largest remainder, found without sorting the others.
+// One part of a split by largest remainder, found without sorting the others. It has to round just
+// as `split` in demand.stet does.
 simd fn part_of(units: Units, weights: Weights, at: Size) -> Int {
   // Each whole share's worth of units divides exactly, so only the rest leave remainders.
   rest = u32(units % whole_share)
