@@ -11,9 +11,10 @@ import ./essentials { StoreNeed }
 import ./estimates { Estimate, LineEstimate }
 import ./paging { Page, PageSize }
 import ./refills { RefillGap }
+import ./refusals
 import ./reliance { Link }
 import ./state { database, State }
-import ./workflow
+import ./workflow { Approval, GoAhead, Removal }
 
 pub fn add_routes(edit router: http.Router<Text>) {
   router.read("GET /cases", list)
@@ -133,10 +134,7 @@ fn show_revision(_: SignedIn<Text>, request: Request, id: Str, n: Int) -> Revisi
 // A case that was called off has given its listings back, so there's nothing left to assess.
 fn case_to_assess(state: State, id: Str) -> Case {
   case = error.found(state.cases.get(id))
-  if case.stage is :rejected | :withdrawn {
-    fail error.conflict("the case's stage is {case.stage}", code: "wrong_stage")
-  }
-
+  if case.stage is :rejected | :withdrawn { fail refusals.wrong_stage(case.stage) }
   case
 }
 
@@ -189,11 +187,9 @@ fn list_line_estimates(
 
 data Remark is Json { comment: Comment = "" }
 
-data Approval is Json { comment: Comment = "", accept_refill_gaps: Bool = false, revision: Int = 1 }
-
 fn approve(caller: SignedIn<Text>, request: Request, id: Str, body: Approval) -> Response {
   database.write(request, caller, (state, tx) => {
-    workflow.approve(edit state, tx, id, body.revision, body.comment, body.accept_refill_gaps)
+    workflow.approve(edit state, tx, id, body)
     http.json_of(200, view(state, id))
   })
 }
@@ -221,39 +217,23 @@ fn hand_over(caller: SignedIn<Text>, request: Request, id: Str, body: HandOver) 
   })
 }
 
-// The body of a step after approval.
-data GoAhead is Json { comment: Comment = "", accept_refill_gaps: Bool = false }
-
 fn stop_orders(caller: SignedIn<Text>, request: Request, id: Str, body: GoAhead) -> Response {
   database.write(request, caller, (state, tx) => {
-    workflow.stop_orders(edit state, tx, id, body.comment, body.accept_refill_gaps)
+    workflow.wind_down(edit state, tx, id, :stop_orders, body)
     http.json_of(200, view(state, id))
   })
 }
 
 fn begin_sell_down(caller: SignedIn<Text>, request: Request, id: Str, body: GoAhead) -> Response {
   database.write(request, caller, (state, tx) => {
-    workflow.begin_sell_down(edit state, tx, id, body.comment, body.accept_refill_gaps)
+    workflow.wind_down(edit state, tx, id, :begin_sell_down, body)
     http.json_of(200, view(state, id))
   })
 }
 
-data Removal is Json {
-  comment: Comment = "",
-  accept_refill_gaps: Bool = false,
-  write_off_stock: Bool = false,
-}
-
 fn remove(caller: SignedIn<Text>, request: Request, id: Str, removal: Removal) -> Response {
   database.write(request, caller, (state, tx) => {
-    workflow.remove(
-      edit state,
-      tx,
-      id,
-      removal.comment,
-      removal.accept_refill_gaps,
-      removal.write_off_stock,
-    )
+    workflow.remove(edit state, tx, id, removal)
     http.json_of(200, view(state, id))
   })
 }

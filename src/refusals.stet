@@ -1,7 +1,9 @@
-// Refusals that say which stores, products or cases they're about.
+// The refusals that several modules share, and how one says which stores, products or cases it's
+// about.
 import error { Error }
 import json
 import server/http { Request, Response }
+import ./cases { Stage }
 
 // Adds the ids that a refusal is about. They're sent to the caller, and kept out of the log.
 pub fn about(take refusal: Error, ids: [(Text, Text)]) -> Error {
@@ -11,6 +13,10 @@ pub fn about(take refusal: Error, ids: [(Text, Text)]) -> Error {
 // For a request's body that names something which isn't in the catalog.
 pub fn unknown(kind: Literal, id: Str) -> Error {
   about(error.new(422, "there is no such {kind}", code: "unknown_{kind}"), [("{kind}", id)])
+}
+
+pub fn wrong_stage(stage: Stage) -> Error {
+  error.conflict("the case's stage is {stage}", code: "wrong_stage")
 }
 
 // Makes the response to every failure. It's the library's usual one, with a field for each id.

@@ -15,7 +15,7 @@ import ./refills
 import ./reliance
 import ./samples { switch }
 import ./state { State }
-import ./workflow
+import ./workflow { Approval }
 
 fn ids(prefix: Str, count: Size) -> List<Code> { List.filled_by(count, at => Code("{prefix}{at}")) }
 
@@ -80,7 +80,7 @@ test "a product can be dropped from every store, though thousands of others meet
   id = drop_everywhere(edit state)
   reviews = within_cpu(2s, () => {
     var draft = copy state
-    workflow.approve(edit draft, saved_state.fake_tx("supply", Moment.epoch()), id, 1, "", false)
+    workflow.approve(edit draft, saved_state.fake_tx("supply", Moment.epoch()), id, Approval {})
     error.found(draft.cases.get(id)).reviews
   })
 
@@ -212,7 +212,7 @@ fn expect_approved_within(limit: Duration, take state: State, id: Str) {
   for manager in ["supply", "category", "region"] {
     state = within_cpu(limit * state.stores.size() / 5_000, () => {
       var draft = copy state
-      workflow.approve(edit draft, saved_state.fake_tx(manager, Moment.epoch()), id, 1, "", false)
+      workflow.approve(edit draft, saved_state.fake_tx(manager, Moment.epoch()), id, Approval {})
 
       // The store's rules make these searches. Running them whole would also compare every listing,
       // which a real store needn't do.

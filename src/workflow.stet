@@ -1,6 +1,7 @@
 // The steps in a case's life. Each runs inside one change to the store, so one that fails partway
 // saves nothing.
 import error
+import json { Json }
 import time
 import server/saved_state { Tx }
 import ./access
@@ -85,7 +86,7 @@ pub fn amend(edit state: State, tx: Tx, id: Str, amendment: Amendment) {
   taken_from = revision.taken_out.map(line => known_areas[line])
   role = access.amending_role(state, tx, was, taken_from, only_takes_out)
   if was.stage is not :in_review and not (was.stage.is_under_way() and only_takes_out) {
-    fail wrong_stage(was)
+    fail refusals.wrong_stage(was.stage)
   }
 
   amendment.require_fits(was.proposal.lines)
@@ -112,15 +113,11 @@ pub fn amend(edit state: State, tx: Tx, id: Str, amendment: Amendment) {
   state.cases.put(id, case)
 }
 
+pub data Approval { comment: Comment = "", accept_refill_gaps: Bool = false, revision: Int = 1 }
+pub Approval is Json
+
 // Gives each of the case's reviews that is this manager's to give. The last one approves the case.
-pub fn approve(
-  edit state: State,
-  tx: Tx,
-  id: Str,
-  revision: Int,
-  comment: Comment,
-  accepts_refill_gaps: Bool,
-) {
+pub fn approve(edit state: State, tx: Tx, id: Str, approval: Approval) {
   claim if succeeds {
     every store: Text, need: Text {
       if essentials.is_essential(old state, need) and essentials.is_met(old state, store, need) {
@@ -134,7 +131,7 @@ pub fn approve(
   }
 
   // A manager only approves the revision that they named.
-  claim if succeeds { (old state).cases.row(id)?.revision == revision }
+  claim if succeeds { (old state).cases.row(id)?.revision == approval.revision }
 
   // No manager's approval is taken while the case and an approved one rely on each other.
   claim if succeeds {
@@ -168,7 +165,7 @@ pub fn approve(
   }
 
   // A manager who hasn't accepted the loss of a refill never approves one.
-  claim if succeeds and not accepts_refill_gaps and (old state).cases.row(id) is some(was) {
+  claim if succeeds and not approval.accept_refill_gaps and (old state).cases.row(id) is some(was) {
     every gap: RefillGap {
       not gap.is_left_by(old state, id, was.proposal.lines, time.date(tx.now))
     }
@@ -208,7 +205,7 @@ pub fn approve(
   var case = error.found(state.cases.get(id))
   job = access.approver_of(state, tx, case)
   require_next(case, :approved)
-  if revision != case.revision {
+  if approval.revision != case.revision {
     fail error.conflict("the case is at revision {case.revision}", code: "stale_revision")
   }
 
@@ -221,7 +218,7 @@ pub fn approve(
   rivals = rivals_in_review(state, id, case, today)
   gaps = refills.gaps(state, id, case.proposal.lines, today)
   if gaps.first() is some(gap) {
-    if not accepts_refill_gaps { fail refill_refusal(gap, "approve") }
+    if not approval.accept_refill_gaps { fail refill_refusal(gap, "approve") }
     case.history.push(event(tx, :accepted_refill_gaps, ""))
   }
 
@@ -229,7 +226,7 @@ pub fn approve(
     if is_owed(job, review) { review.approved_by = tx.user_id }
   }
 
-  case.history.push(event(tx, :approved, comment))
+  case.history.push(event(tx, :approved, approval.comment))
   if case.has_every_approval() {
     refills.accept(edit case.accepted_gaps, gaps)
     spec before = state
@@ -373,7 +370,7 @@ pub fn hand_over(edit state: State, tx: Tx, id: Str, to: Text, comment: Comment)
 
   var case = error.found(state.cases.get(id))
   access.require_author_or_admin(tx, case)
-  if not case.stage.is_open() { fail wrong_stage(case) }
+  if not case.stage.is_open() { fail refusals.wrong_stage(case.stage) }
   if not access.is_active_planner(state, tx, to) {
     fail error.new(422, "a case can only go to an active planner", code: "not_a_planner")
   }
@@ -391,39 +388,31 @@ pub fn hand_over(edit state: State, tx: Tx, id: Str, to: Text, comment: Comment)
   state.cases.put(id, case)
 }
 
-pub fn stop_orders(
-  edit state: State,
-  tx: Tx,
-  id: Str,
-  comment: Comment,
-  accepts_refill_gaps: Bool,
-) {
-  var case = case_to_advance(state, tx, id, :orders_stopped, accepts_refill_gaps)
-  case.history.push(event(tx, :stopped_orders, comment))
-  move_to(edit state, id, case, :orders_stopped)
+// The two steps between approval and removal, which differ only in what they record.
+pub table WindDown | stage: Stage    | action: Action {
+  stop_orders      | :orders_stopped | :stopped_orders
+  begin_sell_down  | :selling_down   | :began_sell_down
 }
 
-pub fn begin_sell_down(
-  edit state: State,
-  tx: Tx,
-  id: Str,
-  comment: Comment,
-  accepts_refill_gaps: Bool,
-) {
-  var case = case_to_advance(state, tx, id, :selling_down, accepts_refill_gaps)
-  case.history.push(event(tx, :began_sell_down, comment))
-  move_to(edit state, id, case, :selling_down)
+pub data GoAhead { comment: Comment = "", accept_refill_gaps: Bool = false }
+pub GoAhead is Json
+
+pub fn wind_down(edit state: State, tx: Tx, id: Str, step: WindDown, asked: GoAhead) {
+  var case = case_to_advance(state, tx, id, step.stage, asked.accept_refill_gaps)
+  case.history.push(event(tx, step.action, asked.comment))
+  move_to(edit state, id, case, step.stage)
 }
 
-pub fn remove(
-  edit state: State,
-  tx: Tx,
-  id: Str,
-  comment: Comment,
-  accepts_refill_gaps: Bool,
-  writes_off_stock: Bool,
-) {
-  var case = case_to_advance(state, tx, id, :removed, accepts_refill_gaps)
+pub data Removal {
+  comment: Comment = "",
+  accept_refill_gaps: Bool = false,
+  write_off_stock: Bool = false,
+}
+
+pub Removal is Json
+
+pub fn remove(edit state: State, tx: Tx, id: Str, removal: Removal) {
+  var case = case_to_advance(state, tx, id, :removed, removal.accept_refill_gaps)
   spec before = state
   for line in case.proposal.lines {
     invariant refills.opens_no_gap(before, state, id)
@@ -431,7 +420,7 @@ pub fn remove(
     // Writing off the stock of a product that stays could leave a need or a device with nothing.
     var listing = state.listing(line)
     if listing.fate is not :leaving(_) { panic("a listing's fate follows its case's stage") }
-    if listing.stock > 0 and not writes_off_stock {
+    if listing.stock > 0 and not removal.write_off_stock {
       refusal =
         error.conflict("stock is left: send write_off_stock to remove it", code: "stock_left")
       fail refusals.about(refusal, [("store", line.store), ("product", line.product)])
@@ -443,7 +432,7 @@ pub fn remove(
   }
 
   proof refills.stay_accepted(before, state, id, case, time.date(tx.now))
-  case.history.push(event(tx, :removed, comment))
+  case.history.push(event(tx, :removed, removal.comment))
   move_to(edit state, id, case, :removed)
 }
 
@@ -480,11 +469,7 @@ fn event(tx: Tx, action: Action, comment: Comment) -> Event {
 }
 
 fn require_next(case: Case, stage: Stage) {
-  if not cases.may_follow(case.stage, stage) { fail wrong_stage(case) }
-}
-
-fn wrong_stage(case: Case) -> error.Error {
-  error.conflict("the case's stage is {case.stage}", code: "wrong_stage")
+  if not cases.may_follow(case.stage, stage) { fail refusals.wrong_stage(case.stage) }
 }
 
 // Saves the case at a new stage, and gives its listings the fate that goes with that.

@@ -148,7 +148,7 @@ fn take_step(edit state: State, edit model: Model, step: Step) {
         expect change(
           edit state,
           manager,
-          (draft, tx) => approve(edit draft, tx, case.id, 1, "", false),
+          (draft, tx) => approve(edit draft, tx, case.id, Approval {}),
         ) == expected
       }
 
@@ -159,18 +159,14 @@ fn take_step(edit state: State, edit model: Model, step: Step) {
         change(
           edit state,
           "supply",
-          (draft, tx) => stop_orders(edit draft, tx, case.id, "", false),
+          (draft, tx) => wind_down(edit draft, tx, case.id, :stop_orders, GoAhead {}),
         ),
         change(
           edit state,
           "supply",
-          (draft, tx) => begin_sell_down(edit draft, tx, case.id, "", false),
+          (draft, tx) => wind_down(edit draft, tx, case.id, :begin_sell_down, GoAhead {}),
         ),
-        change(
-          edit state,
-          "supply",
-          (draft, tx) => remove(edit draft, tx, case.id, "", false, false),
-        ),
+        change(edit state, "supply", (draft, tx) => remove(edit draft, tx, case.id, Removal {})),
       ]
 
       expect refusals.all(
@@ -254,7 +250,7 @@ fn older_case(approvers: [Str]) -> (State, Text) {
   try_proposing(edit state, edit model, [:a, :b, :c, :d])
   id = model.cases[0].id
   for manager in approvers {
-    expect change(edit state, manager, (draft, tx) => approve(edit draft, tx, id, 1, "", false))
+    expect change(edit state, manager, (draft, tx) => approve(edit draft, tx, id, Approval {}))
       == ""
   }
 
@@ -288,6 +284,9 @@ test "an older case that's past review keeps its reviews, wherever its lines hav
   move_leeds(edit state, "north")
   expect take_out(edit state, "region", id, :b) == "not_allowed"
   expect reviews_of(state, id) == reviews_of(start, id)
-  expect change(edit state, "supply", (draft, tx) => stop_orders(edit draft, tx, id, "", false))
-    == ""
+  expect change(
+    edit state,
+    "supply",
+    (draft, tx) => wind_down(edit draft, tx, id, :stop_orders, GoAhead {}),
+  ) == ""
 }
