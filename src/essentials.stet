@@ -17,6 +17,13 @@ pub spec fn is_met(state: State, store: Str, need: Str) -> Bool {
   }
 }
 
+// Each store that could meet an essential need before a change still can.
+pub spec fn stay_met(before: State, after: State) -> Bool {
+  every store: Text, need: Text {
+    if is_essential(before, need) and is_met(before, store, need) { is_met(after, store, need) }
+  }
+}
+
 pub spec fn meets(state: State, product: Str, need: Str) -> Bool {
   state.products.row(product) is some(row) and row.needs.has(need)
 }

@@ -152,6 +152,10 @@ pub fn accept(edit accepted: AcceptedGaps, gaps: [RefillGap]) {
   }
 }
 
+pub spec fn has_no_gaps(state: State, id: Str, case: Case, today: Date) -> Bool {
+  every gap: RefillGap { not gap.is_left_by(state, id, case.proposal.lines, today) }
+}
+
 pub spec fn are_all_accepted(state: State, id: Str, case: Case, today: Date) -> Bool {
   every gap: RefillGap {
     if gap.is_left_by(state, id, case.proposal.lines, today) { gap.is_in(case.accepted_gaps) }

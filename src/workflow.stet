@@ -118,89 +118,34 @@ pub Approval is Json
 
 // Gives each of the case's reviews that is this manager's to give. The last one approves the case.
 pub fn approve(edit state: State, tx: Tx, id: Str, approval: Approval) {
+  // A store that had a live product for an essential need still has one.
+  claim if succeeds { essentials.stay_met(old state, state) }
+
+  // A manager only approves the revision that they named, and never beside an approved rival. If
+  // they haven't accepted the loss of a refill, they don't approve one.
   claim if succeeds {
-    every store: Text, need: Text {
-      if essentials.is_essential(old state, need) and essentials.is_met(old state, store, need) {
-        essentials.is_met(state, store, need)
-      }
-    }
+    (old state).cases.row(id) is some(was)
+      and was.revision == approval.revision
+      and not reliance.has_approved_rival(old state, id, was.proposal.lines)
+      and (approval.accept_refill_gaps
+        or refills.has_no_gaps(old state, id, was, time.date(tx.now)))
   }
 
+  // A case leaves review only with every approval, and the cases that conflict with it lose theirs.
   claim if succeeds and state.cases.row(id) is some(saved) and saved.stage is not :in_review {
     every review in saved.reviews { review.approved_by is not none }
   }
 
-  // A manager only approves the revision that they named.
-  claim if succeeds { (old state).cases.row(id)?.revision == approval.revision }
-
-  // No manager's approval is taken while the case and an approved one rely on each other.
-  claim if succeeds {
-    (old state).cases.row(id) is some(was)
-      and not reliance.has_approved_rival(old state, id, was.proposal.lines)
-  }
-
-  // When a case wins its last approval, its rivals lose all of theirs.
   claim if succeeds and state.cases.row(id) is some(saved) and saved.stage is :approved {
     every other: Text {
-      if other != id and reliance.are_rivals(old state, saved.proposal.lines, other) {
+      if other != id and conflicts_with(old state, id, saved, time.date(tx.now), other) {
         has_no_approvals(state, other)
       }
     }
   }
 
-  // So does a case that is left with a store's last product for an essential need or a device.
-  claim if succeeds and state.cases.row(id) is some(saved) and saved.stage is :approved {
-    every other: Text {
-      if other != id
-          and reliance.shares_a_purpose(
-            old state,
-            id,
-            saved.proposal.lines,
-            time.date(tx.now),
-            other,
-          ) {
-        has_no_approvals(state, other)
-      }
-    }
-  }
-
-  // A manager who hasn't accepted the loss of a refill never approves one.
-  claim if succeeds and not approval.accept_refill_gaps and (old state).cases.row(id) is some(was) {
-    every gap: RefillGap {
-      not gap.is_left_by(old state, id, was.proposal.lines, time.date(tx.now))
-    }
-  }
-
-  // The rest are what the store's rules ask of the state after an approval.
-  claim if succeeds {
-    every key: Text {
-      identical(state.cases.row(key), (old state).cases.row(key))
-        or is_step((old state).cases.row(key), state.cases.row(key))
-    }
-  }
-
-  claim if succeeds {
-    every key: Text {
-      identical(state.cases.row(key), (old state).cases.row(key))
-        or ((old state).cases.row(key) is some(was)
-          and state.cases.row(key) is some(saved)
-          and may_edit_reviews(old state, tx.user_id, was, saved.reviews))
-    }
-  }
-
-  claim if succeeds {
-    every key: Text {
-      key == id
-        or identical(state.cases.row(key), (old state).cases.row(key))
-        or state.cases.row(key)?.stage is some(:in_review)
-    }
-  }
-
-  claim if succeeds and state.cases.row(id) is some(saved) and saved.stage is :approved {
-    essentials.are_covered(state, id, saved.proposal.lines)
-      and not reliance.has_approved_rival(state, id, saved.proposal.lines)
-      and refills.are_all_accepted(state, id, saved, time.date(tx.now))
-  }
+  // This one is only for the proofs of the store's rules.
+  claim if succeeds { suits_the_rules(old state, state, tx, id) }
 
   var case = error.found(state.cases.get(id))
   job = access.approver_of(state, tx, case)
@@ -259,8 +204,42 @@ fn go_ahead(edit state: State, id: Str, take case: Case) {
   }
 }
 
+// The two are rivals, or `other` would be left with all of a store's live products for an essential
+// need or a device.
+spec fn conflicts_with(state: State, id: Str, case: Case, today: time.Date, other: Str) -> Bool {
+  reliance.are_rivals(state, case.proposal.lines, other)
+    or reliance.shares_a_purpose(state, id, case.proposal.lines, today, other)
+}
+
 spec fn has_no_approvals(state: State, id: Str) -> Bool {
   state.cases.row(id) is some(case) and every review in case.reviews { review.approved_by is none }
+}
+
+// What the proofs of the store's rules need to know about an approval of the case `id`.
+spec fn suits_the_rules(before: State, after: State, tx: Tx, id: Str) -> Bool {
+  only_takes_steps(before, after, tx.user_id)
+    and (every key: Text { key == id or is_untouched_or_in_review(before, after, key) })
+    and if after.cases.row(id) is some(saved) and saved.stage is :approved {
+      essentials.are_covered(after, id, saved.proposal.lines)
+        and not reliance.has_approved_rival(after, id, saved.proposal.lines)
+        and refills.are_all_accepted(after, id, saved, time.date(tx.now))
+    }
+}
+
+// Each case that has changed has taken a step, and gained no approval but the caller's own.
+spec fn only_takes_steps(before: State, after: State, caller: Str) -> Bool {
+  every key: Text {
+    identical(after.cases.row(key), before.cases.row(key))
+      or (is_step(before.cases.row(key), after.cases.row(key))
+        and before.cases.row(key) is some(was)
+        and after.cases.row(key) is some(saved)
+        and may_edit_reviews(before, caller, was, saved.reviews))
+  }
+}
+
+spec fn is_untouched_or_in_review(before: State, after: State, id: Str) -> Bool {
+  identical(after.cases.row(id), before.cases.row(id))
+    or after.cases.row(id)?.stage is some(:in_review)
 }
 
 fn require_essentials_kept(state: State, id: Str, lines: [Line]) {
@@ -282,10 +261,7 @@ fn rivals_in_review(state: State, id: Str, case: Case, today: time.Date) -> List
 
   claim if succeeds {
     every other: Text {
-      if reliance.are_rivals(state, case.proposal.lines, other)
-          or reliance.shares_a_purpose(state, id, case.proposal.lines, today, other) {
-        result.has(other)
-      }
+      if conflicts_with(state, id, case, today, other) { result.has(other) }
     }
   }
 
@@ -307,18 +283,8 @@ fn rivals_in_review(state: State, id: Str, case: Case, today: time.Date) -> List
 fn reset_approvals(edit state: State, tx: Tx, rivals: [Text], winner: Str) {
   claim every rival in rivals { has_no_approvals(state, rival) }
   claim identical(state, State { ..old state, cases: state.cases })
-  claim every key: Text {
-    identical(state.cases.row(key), (old state).cases.row(key))
-      or ((old state).cases.row(key) is some(was)
-        and state.cases.row(key) is some(saved)
-        and may_edit_reviews(old state, tx.user_id, was, saved.reviews))
-  }
-
-  claim every key: Text {
-    identical(state.cases.row(key), (old state).cases.row(key))
-      or (is_step((old state).cases.row(key), state.cases.row(key))
-        and state.cases.row(key)?.stage is some(:in_review))
-  }
+  claim only_takes_steps(old state, state, tx.user_id)
+  claim every key: Text { is_untouched_or_in_review(old state, state, key) }
 
   for rival in rivals {
     var case = state.cases.get(rival) else panic("a case is never deleted")
