@@ -44,7 +44,7 @@ pub fn reviewer_of(state: State, tx: Tx, case: Case) -> Job {
     fail error.forbidden("this case doesn't need your review", code: "not_a_reviewer")
   }
 
-  require_no_other_role(tx, case, job.role)
+  require_no_other_role(tx, case, job.role, :review)
   job
 }
 
@@ -87,38 +87,40 @@ pub fn amending_role(
   job = state.jobs.get(tx.user_id) else fail not_allowed()
   if job.role is :planner and tx.user_id == case.author { return :planner }
   if not case.reviews.any(review => gives_review(job, review)) { fail not_allowed() }
-  require_no_other_role(tx, case, job.role)
-  if job.role is not :supply_manager and has_taken_a_step(tx, case) { fail two_roles() }
+  require_no_other_role(tx, case, job.role, :amend)
   are_theirs = taken_out.all(areas => areas.reviews().any(review => gives_review(job, review)))
   if not only_takes_out or not are_theirs { fail not_allowed() }
   job.role
-}
-
-// Only a supply manager takes these steps, but they needn't be the one who approved the case.
-fn has_taken_a_step(tx: Tx, case: Case) -> Bool {
-  case.history.any(
-    event => event.by == tx.user_id
-      and event.action is :stopped_orders | :began_sell_down | :removed
-  )
 }
 
 fn not_allowed() -> error.Error {
   error.forbidden("you may not make this amendment", code: "not_allowed")
 }
 
-// Jobs change, so the caller may be the case's author, or have approved or amended it as another
-// kind of manager, and then it needs someone else. What an earlier author did only stops them from
-// approving it or accepting its gaps.
-pub fn require_no_other_role(tx: Tx, case: Case, role: Role) {
-  had_other_role = tx.user_id == case.author
-    or case.reviews.any(review => review.approved_by == tx.user_id and review.role != role)
-    or case.cleared_approvals.any(
-      review => review.approved_by == tx.user_id and review.role != role
-    )
+// What a manager asks to do to a case. To review it is to approve or reject it.
+pub type Task = review | amend | carry_out
+
+// Jobs change, so the caller may be the case's author, or have approved it, amended it or carried
+// it out as another kind of manager, and then it needs someone else. What an earlier author did
+// only stops them from approving it or accepting its gaps.
+pub fn require_no_other_role(tx: Tx, case: Case, role: Role, task: Task) {
+  caller = tx.user_id
+  had_other_role = caller == case.author
+    or case.reviews.any(review => review.approved_by == caller and review.role != role)
+    or case.cleared_approvals.any(review => review.approved_by == caller and review.role != role)
     or case.amenders.any(
-      ((who, as_role)) => who == tx.user_id and as_role != role and as_role is not :planner
+      ((who, as_role)) => who == caller and as_role != role and as_role is not :planner
     )
+    // Once a case has taken a step it's too late for any review, which gets `wrong_stage` instead.
+    or (task is not :review and role is not :supply_manager and has_taken_a_step(case, caller))
   if had_other_role { fail two_roles() }
+}
+
+// Only a supply manager takes these steps, but they needn't be the one who approved the case.
+fn has_taken_a_step(case: Case, account: Str) -> Bool {
+  case.history.any(
+    event => event.by == account and event.action is :stopped_orders | :began_sell_down | :removed
+  )
 }
 
 fn two_roles() -> error.Error {

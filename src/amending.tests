@@ -334,6 +334,11 @@ test "nobody both carries a case out and amends it in another role" {
     team.give_job("nat", supply_job)
     expect is_refused(take_out(sid, case, "leeds/"), 403, "two_roles")
     expect is_refused(nat.post("{case}/sell-down", `{}`), 403, "two_roles")
+
+    // For a review, what matters is that it's too late.
+    for review in ["approve", "reject"] {
+      expect is_refused(sid.post("{case}/{review}", `{}`), 409, "wrong_stage")
+    }
   })
 }
 

@@ -416,7 +416,7 @@ fn case_to_advance(state: State, tx: Tx, id: Str, stage: Stage, accepts_refill_g
 
   var case = error.found(state.cases.get(id))
   access.require_role(state, tx, :supply_manager)
-  access.require_no_other_role(tx, case, :supply_manager)
+  access.require_no_other_role(tx, case, :supply_manager, :carry_out)
   require_next(case, stage)
   require_essentials_kept(state, id, case.proposal.lines)
   gaps = refills.new_gaps(state, id, case, time.date(tx.now))
