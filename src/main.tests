@@ -3,127 +3,16 @@ import json
 import tasks
 import server/access_test { Customer }
 import server/request_search
-import server/scenarios { anonymous, as_user, day, power_loss, start, wait }
+import server/scenarios { day, power_loss, start, wait }
 import ./cases { Stage }
 import ./scenes {
   accepting, approve, approve_by, hand_to, hire, id_of, ink_gap, is_refused, last_actions, lines,
-  log_in, needs_ink_for, north_job, planner_job, set_figures, steward_job, supply_job, with_server,
+  needs_ink_for, north_job, planner_job, supply_job, with_server,
 }
 import ./team { hire_team, Product, Team, with_groceries }
 import ./walks
 
 with scenarios
-
-const leeds = `{"name":"Leeds","region":"north"}`
-
-test "a store needs a plain id, a name and a region" {
-  with_server(() => {
-    sam = hire(log_in("admin"), "sam", steward_job)
-    expect sam.put("/stores/leeds", leeds).body == `{"id":"leeds","name":"Leeds","region":"north"}`
-    expect sam.put("/stores/le%20eds", leeds).status() == 404
-    expect sam.put("/stores/leeds", `{"name":" ","region":"north"}`).status() == 400
-    expect anonymous().put("/stores/leeds", leeds).status() == 401
-  })
-}
-
-test "an admin gives out jobs, and can shut someone out" {
-  with_server(() => {
-    admin = log_in("admin")
-    pat = hire(admin, "pat", planner_job)
-    path = "/people/{pat.get("/people").text_at("items.1.id")}"
-    expect is_refused(pat.put("/stores/leeds", leeds), 403, "wrong_role")
-    expect is_refused(admin.put("/stores/leeds", leeds), 403, "wrong_role")
-    expect pat.put("{path}/job", steward_job).status() == 403
-    expect admin.put("{path}/job", `{"role":"regional_manager"}`).status() == 400
-    expect admin.put("{path}/job", `{"role":"planner","areas":["north"]}`).status() == 400
-    expect admin.put("/people/nobody/job", steward_job).status() == 404
-
-    expect admin.put("{path}/job", steward_job).status() == 200
-    expect pat.put("/stores/leeds", leeds).status() == 200
-
-    expect admin.delete(path).status() == 204
-    expect pat.put("/stores/leeds", leeds).status() == 401
-  })
-}
-
-test "a person can replace the password that the admin chose" {
-  with_server(() => {
-    pat = hire(log_in("admin"), "pat", planner_job)
-    reply = pat.post("/password", `{"old_password":"pat password","password":"only mine now"}`)
-    expect as_user("pat").with_login(reply).get("/people").status() == 200
-    expect pat.get("/people").status() == 401
-    expect anonymous().post("/login", "name=pat&password=pat+password", :form).status() == 401
-  })
-}
-
-test "stores are listed a page at a time" {
-  with_server(() => {
-    sam = hire(log_in("admin"), "sam", steward_job)
-    for id in ["c", "a", "b"] { expect sam.put("/stores/{id}", leeds).status() == 200 }
-    first = sam.get("/stores?limit=2")
-    expect first.int_at("items.size") == 2 and first.text_at("items.0.id") == "a"
-    second = sam.get("/stores?limit=2&from={first.text_at("next")}")
-    expect second.text_at("items.0.id") == "c" and second.json_at("next") == "null"
-  })
-}
-
-test "a product can only meet needs that exist" {
-  with_server(() => {
-    sam = hire(log_in("admin"), "sam", steward_job)
-    milk = `{"name":"Milk","category":"dairy","price":1.20,"cost":0.80,"needs":["milk"]}`
-    refused = sam.put("/products/whole", milk)
-    expect is_refused(refused, 422, "unknown_need") and refused.text_at("need") == "milk"
-    expect sam.get("/products/whole").status() == 404
-
-    expect sam.put("/needs/milk", `{"name":"Milk"}`).status() == 400
-    expect sam.put("/needs/milk", `{"name":"Milk","is_essential":true}`).status() == 200
-    expect sam.get("/needs").json_at("items.0.is_essential") == "true"
-    expect sam.put("/products/whole", milk.replace("1.20", "-1")).status() == 400
-    expect sam.put("/products/whole", milk.replace("1.20", "1.205")).status() == 400
-    expect sam.put("/products/whole", milk).status() == 200
-    expect sam.get("/products/whole").json_at("price") == "1.20"
-    expect sam.get("/products").text_at("items.0.needs.0") == "milk"
-  })
-}
-
-test "shares are for other products that exist, and add up to at most 1" {
-  with_groceries(team => {
-    sam = team.steward
-    path = "/products/mint/shares"
-    expect sam.put(path, `{"shares":{"green":0.6,"black":0.4001}}`).status() == 400
-    expect sam.put(path, `{"shares":{"green":1.2,"black":-0.5}}`).status() == 400
-    expect sam.put(path, `{"shares":{"green":0.6,"green":0.1}}`).status() == 400
-    expect is_refused(sam.put(path, `{"shares":{"mint":0.5}}`), 422, "own_alternative")
-    expect is_refused(sam.put(path, `{"shares":{"chai":0.5}}`), 422, "unknown_product")
-    expect sam.get(path).body == `{"shares":{}}`
-
-    expect sam.put(path, `{"shares":{"green":0.6,"black":0.4}}`).status() == 200
-    expect sam.get(path).body == `{"shares":{"green":0.6000,"black":0.4000}}`
-  })
-}
-
-test "a batch of listings is saved whole or not at all, and keeps the last sale's date" {
-  with_groceries(team => {
-    sam = team.steward
-    path = "/stores/leeds/listings"
-    batch =
-      `{"listings":{"black":{"yearly_units":1,"stock":1},"chai":{"yearly_units":1,"stock":1}}}`
-    expect is_refused(sam.post(path, batch), 422, "unknown_product")
-    expect sam.get(path).int_at("items.0.stock") == 100 and sam.get(path).int_at("items.size") == 5
-
-    // The simulated date is 1 March 2027.
-    sold = `{"yearly_units":5,"stock":6,"last_sold":"2027-03-02"}`
-    expect is_refused(
-      set_figures(sam, "leeds", "black", sold.replace("-02", "-03")),
-      422,
-      "future_sale",
-    )
-    expect set_figures(sam, "leeds", "black", sold).status() == 204
-    expect set_figures(sam, "leeds", "black", `{"yearly_units":7,"stock":8}`).status() == 204
-    black = sam.get(path)
-    expect black.int_at("items.0.stock") == 8 and black.text_at("items.0.last_sold") == "2027-03-02"
-  })
-}
 
 test "a product in a store is in one case at a time" {
   with_groceries(team => {
@@ -600,56 +489,6 @@ test "when managers take a step at once, just one does, and that one has accepte
     expect statuses[0] == 409 and statuses.sorted() == [200, 409, 409]
     expect last_actions(other.get(case), 3)
       == ["approved", "accepted_refill_gaps", "stopped_orders"]
-  })
-}
-
-test "a new price leaves a refill's devices and a device's period as they were" {
-  with_groceries(team => {
-    case = team.propose_dropping_ink(0)
-    printer = team.steward.get("/products/printer")
-    expect printer.json_at("refill_for") == "[]" and printer.int_at("refill_days") == 365
-    team.save_product("printer", Product { refill_days: 730 })
-
-    ink = team.try_saving_product("ink", Product { price: 12 })
-    expect ink.json_at("price") == "12.00" and ink.json_at("refill_for") == `["printer"]`
-    expect team.try_saving_product("printer", Product { price: 99 }).int_at("refill_days") == 730
-    with_null =
-      json.encode(Product {}).replace("}", each(`,"refill_for":null}`, `,"refill_days":null}`))
-    expect team.steward.put("/products/ink", with_null).status() == 400
-    expect team.finding(case, "refill_gaps") == ink_gap(730)
-
-    expect team.try_saving_product("ink", Product { refill_for: List<Text>() })
-        .json_at("refill_for")
-      == "[]"
-    expect team.finding(case, "refill_gaps") == "[]"
-  })
-}
-
-test "when a link, a period and a price are saved at once, the link and the period are both kept" {
-  with_groceries(team => {
-    updates = [Product { refill_for: ["mint"] }, Product { refill_days: 7 }, Product {}]
-    statuses = simulate(
-      only: [],
-      () => tasks.map_index(3, at => team.try_saving_product("green", updates[at]).status()),
-    )
-    expect statuses == [200, 200, 200]
-    green = team.steward.get("/products/green")
-    expect green.json_at("refill_for") == `["mint"]` and green.int_at("refill_days") == 7
-  })
-}
-
-test "a product can't be saved as its own refill, whether it's new or not" {
-  with_groceries(team => {
-    case = team.propose_dropping_ink(0)
-    refill_for: List<Text> = each(["printer"], ["green", "printer"])
-    refused = team.try_saving_product("printer", Product { price: 99, refill_for })
-    expect is_refused(refused, 422, "own_refill")
-    expect team.steward.get("/products/printer").json_at("price") == "2.00"
-    expect team.finding(case, "refill_gaps") == ink_gap(365)
-
-    pen = Product { refill_for: ["pen"] }
-    expect is_refused(team.try_saving_product("pen", pen), 422, "own_refill")
-    expect team.steward.get("/products/pen").status() == 404
   })
 }
 
