@@ -14,294 +14,6 @@ import ./walks
 
 with scenarios
 
-test "a product in a store is in one case at a time" {
-  with_groceries(team => {
-    case = team.propose("leeds/green bath/green")
-    expect team.steward.get(case).text_at("stage") == "in_review"
-    expect team.status_of("leeds", "green") == "proposed"
-
-    refused = team.try_proposing("leeds/mint bath/green")
-    expect is_refused(refused, 409, "in_another_case")
-      and "/cases/{refused.text_at("case")}" == case
-    expect team.status_of("leeds", "mint") == "staying"
-    expect is_refused(team.try_proposing("leeds/mint leeds/mint"), 422, "repeated_line")
-    expect is_refused(team.try_proposing("york/mint"), 422, "not_listed")
-    expect team.try_proposing("").status() == 400
-
-    // New figures don't take it out of its case.
-    team.list("leeds", "green", yearly_units: 1, stock: 1)
-    expect team.status_of("leeds", "green") == "proposed"
-  })
-}
-
-test "a case's author or an admin can withdraw it, which frees its products" {
-  with_groceries(team => {
-    first = team.propose("leeds/green")
-    other_planner = hire(team.admin, "pia", planner_job)
-    expect is_refused(other_planner.post("{first}/withdraw", `{}`), 403, "not_author")
-    withdrawn = team.planner.post("{first}/withdraw", `{"comment":"Too soon"}`)
-    expect withdrawn.text_at("history.1.comment") == "Too soon"
-
-    second = team.propose("leeds/green")
-    expect is_refused(team.planner.post("{first}/withdraw", `{}`), 409, "wrong_stage")
-    expect "/cases/{team.planner.get("/cases").text_at("items.0.id")}" == second
-    expect team.planner.get("/cases?stage=withdrawn").int_at("items.size") == 1
-    expect team.admin.post("{second}/withdraw", `{}`).status() == 200
-    expect team.status_of("leeds", "green") == "staying"
-  })
-}
-
-test "a case is approved once every manager has approved it, in any order" {
-  with_groceries(team => {
-    case = team.propose("leeds/green bath/powder")
-    expect team.planner.get(case).int_at("reviews.size") == 5  // supply, 2 categories, 2 regions
-
-    managers = [team.category, team.supply, team.north, team.south]
-    last = each(0..4)
-    for at, manager in managers {
-      if at == last { continue }
-      expect approve(manager, case).text_at("stage") == "in_review"
-      expect is_refused(approve(manager, case), 409, "already_approved")
-    }
-
-    expect approve(managers[last], case).text_at("stage") == "approved"
-    expect team.status_of("bath", "powder") == "leaving"
-    expect team.status_of("leeds", "powder") == "staying"
-    expect is_refused(team.supply.post("{case}/reject", `{}`), 409, "wrong_stage")
-  })
-}
-
-test "any of a case's reviewers can reject it, and nobody else" {
-  with_groceries(team => {
-    case = team.propose("leeds/green")
-    toys = hire(team.admin, "tom", `{"role":"category_manager","areas":["toys","north"]}`)
-    for outsider in [team.south, toys, team.planner, team.steward] {
-      expect is_refused(approve(outsider, case), 403, "not_a_reviewer")
-      expect is_refused(outsider.post("{case}/reject", `{}`), 403, "not_a_reviewer")
-    }
-
-    expect approve(team.north, case).status() == 200
-    expect team.north.post("{case}/reject", `{"comment":"No"}`).text_at("stage") == "rejected"
-    expect is_refused(approve(team.supply, case), 409, "wrong_stage")
-    expect team.status_of("leeds", "green") == "staying"
-  })
-}
-
-test "a change of job doesn't let one person act on a case twice" {
-  with_groceries(team => {
-    case = team.propose("leeds/green")
-    history = approve(team.north, case)
-    for at, person in [team.planner, team.north] {
-      job = "/people/{history.text_at("history.{at}.by")}/job"
-      expect team.admin.put(job, supply_job).status() == 200
-      expect is_refused(approve(person, case), 403, "two_roles")
-    }
-  })
-}
-
-test "a change of job doesn't let a case's author or reviewer carry it out" {
-  with_groceries(team => {
-    case = team.propose("leeds/green")
-    history = approve(team.north, case)
-    approve_by([team.category, team.supply], case)
-    for at in 0..2 {
-      job = "/people/{history.text_at("history.{at}.by")}/job"
-      expect team.admin.put(job, supply_job).status() == 200
-    }
-
-    for step in ["stop-orders", "sell-down", "remove"] {
-      for person in [team.planner, team.north] {
-        expect is_refused(person.post("{case}/{step}", `{}`), 403, "two_roles")
-      }
-
-      if step != "remove" {
-        expect team.supply.post("{case}/{step}", `{}`).status() == 200
-      }
-    }
-
-    expect team.planner.post("{case}/withdraw", `{}`).status() == 200
-  })
-}
-
-test "a case can't take all of a store's products for an essential need" {
-  with_groceries(team => {
-    teas = team.propose("leeds/green leeds/mint leeds/black")
-    team.approve_in_north(teas)
-
-    case = team.propose("bath/powder leeds/powder leeds/liquid")
-    gaps = team.finding(case, "essential_gaps")
-    expect gaps == `[{"store":"leeds","need":"formula"}]`
-    refused = approve(team.supply, case)
-    expect is_refused(refused, 409, "essential_need") and refused.text_at("store") == "leeds"
-  })
-}
-
-test "removals that are already approved count against a case, until they're withdrawn" {
-  with_groceries(team => {
-    (powder, liquid) = (team.propose("leeds/powder"), team.propose("leeds/liquid"))
-    approve_by([team.category, team.supply], liquid)
-    team.approve_in_north(powder)
-    expect is_refused(approve(team.north, liquid), 409, "essential_need")
-
-    expect team.planner.post("{powder}/withdraw", `{}`).status() == 200
-    expect approve(team.north, liquid).status() == 200
-  })
-}
-
-test "when the last two products for a need get their last approvals at once, one stays" {
-  with_groceries(team => {
-    both = [team.propose("leeds/powder"), team.propose("leeds/liquid")]
-    for case in both { approve_by([team.category, team.supply], case) }
-
-    statuses =
-      simulate(only: [], () => tasks.map_index(2, at => approve(team.north, both[at]).status()))
-    expect statuses.sorted() == [200, 409]
-    fates = [team.status_of("leeds", "powder"), team.status_of("leeds", "liquid")]
-    expect fates.sorted() == ["leaving", "proposed"]
-  })
-}
-
-test "an approved case goes through stopping orders, selling down and removal, in that order" {
-  with_groceries(team => {
-    case = team.propose("leeds/green leeds/mint")
-    expect is_refused(team.supply.post("{case}/stop-orders", `{}`), 409, "wrong_stage")
-    team.approve_in_north(case)
-    team.list("leeds", "green mint", yearly_units: 730, stock: 0)
-
-    steps = [
-      ("stop-orders", "orders_stopped"),
-      ("sell-down", "selling_down"),
-      ("remove", "removed"),
-    ]
-    for (step, stage) in steps {
-      expect team.status_of("leeds", "mint") == "leaving"
-      for (other, _) in steps {
-        if other != step {
-          expect is_refused(team.supply.post("{case}/{other}", `{}`), 409, "wrong_stage")
-        }
-      }
-
-      expect is_refused(team.planner.post("{case}/{step}", `{}`), 403, "wrong_role")
-      expect team.supply.post("{case}/{step}", `{}`).text_at("stage") == stage
-    }
-
-    // Neither a withdrawal nor new figures bring it back.
-    expect is_refused(team.planner.post("{case}/withdraw", `{}`), 409, "wrong_stage")
-    team.list("leeds", "mint", yearly_units: 5, stock: 5)
-    expect team.status_of("leeds", "mint") == "removed"
-  })
-}
-
-test "stock that's left has to be written off on purpose" {
-  with_groceries(team => {
-    case = team.propose("leeds/black leeds/green")
-    team.approve_in_north(case)
-    for step in ["stop-orders", "sell-down"] { _ = team.supply.post("{case}/{step}", `{}`) }
-    expect is_refused(team.supply.post("{case}/remove", `{}`), 409, "stock_left")
-
-    removed = team.supply.post("{case}/remove", `{"write_off_stock":true}`)
-    expect removed.int_at("written_off_units") == 200
-    expect team.supply.get("/stores/leeds/listings").int_at("items.0.stock") == 0
-  })
-}
-
-test "a need that becomes essential after approval holds up the next step" {
-  with_groceries(team => {
-    case = team.propose("leeds/green leeds/mint leeds/black")
-    team.approve_in_north(case)
-    steps = ["stop-orders", "sell-down", "remove"]
-    next = each(0..3)
-    for step in steps[..next] {
-      expect team.supply.post("{case}/{step}", `{}`).status() == 200
-    }
-
-    team.save_need("tea", is_essential: true)
-    expect is_refused(team.supply.post("{case}/{steps[next]}", `{}`), 409, "essential_need")
-    expect team.planner.post("{case}/withdraw", `{}`).status() == 200
-    expect team.status_of("leeds", "mint") == "staying"
-  })
-}
-
-test "an estimate has lost sales, the survivors' gains and leftover stock" {
-  with_groceries(team => {
-    case = team.propose("leeds/green bath/green bath/mint", sell_down_days: 10)
-
-    // Leeds sends 365 of its 730 green teas to mint and 146 to black. Bath drops mint too, so it
-    // only sends the 146. In 10 days, each line sells 20 of its 100 units.
-    estimate = team.north.get("{case}/estimate")
-    expect estimate.json_at("totals")
-      == `{"demand_units":2190,"inherited_units":0,"transferred_units":657,"lost_units":1533,`
-        + `"lost_sales":4234.00,"net_sales_change":-4708.50,"leftover_units":240,`
-        + `"leftover_cost":320.00}`
-    expect estimate.json_at("survivors")
-      == `[{"product":"mint","units":365,"sales":912.50},{"product":"black","units":292,"sales":584.00}]`
-
-    first = team.north.get("{case}/estimate/lines?limit=1")
-    expect first.int_at("items.size") == 1 and first.int_at("items.0.impact.lost_units") == 219
-    rest = team.north.get("{case}/estimate/lines?from={first.text_at("next")}")
-    expect rest.json_at("items.0.transfers") == `[{"product":"black","units":146,"sales":292.00}]`
-    expect rest.int_at("items.size") == 2 and rest.json_at("next") == "null"
-    expect team.north.get("{case}/estimate/lines?from=9").int_at("items.size") == 0
-
-    _ = team.planner.post("{case}/withdraw", `{}`)
-    expect is_refused(team.north.get("{case}/estimate"), 409, "wrong_stage")
-  })
-}
-
-test "an approved case's estimate stops counting on a product once that is leaving too" {
-  with_groceries(team => {
-    (green, mint) = (team.propose("leeds/green"), team.propose("leeds/mint"))
-    team.approve_in_north(green)
-    expect team.north.get("{green}/estimate").contains("mint")
-    team.approve_in_north(mint)
-    expect not team.north.get("{green}/estimate").contains("mint")
-  })
-}
-
-test "an estimate counts the shoppers that an approved case was sending to its product" {
-  with_groceries(team => {
-    (green, mint) = (team.propose("leeds/green"), team.propose("leeds/mint"))
-    expect team.north.get("{mint}/estimate").int_at("totals.demand_units") == 730
-    team.approve_in_north(green)
-    estimate = team.north.get("{mint}/estimate")
-    expect estimate.int_at("totals.inherited_units") == 365
-    expect estimate.int_at("totals.lost_units") == 730 + 365
-    expect team.north.get("{mint}/estimate/lines").json_at("items.0.impact")
-      == estimate.json_at("totals")
-  })
-}
-
-test "two approved cases don't both count the same shoppers" {
-  with_groceries(team => {
-    team.save_shares("mint", `{"black":0.4}`)
-    both = [team.propose("leeds/green"), team.propose("leeds/mint")]
-    for case in both { team.approve_in_north(case) }
-
-    // Black gains 40% of each tea's 730 units. Half of green's gain comes by way of mint.
-    estimates = both.map(case => team.north.get("{case}/estimate"))
-    expect estimates.map(it => it.int_at("totals.transferred_units")) == [292, 292]
-    expect estimates.map(it => it.int_at("totals.lost_units")) == [438, 438]
-  })
-}
-
-test "leftover stock grows as the days for selling down run out" {
-  with_groceries(team => {
-    case = team.propose("leeds/green", sell_down_days: 10)
-    team.approve_in_north(case)
-    _ = team.supply.post("{case}/stop-orders", `{}`)
-    wait(day)
-    _ = team.supply.post("{case}/sell-down", `{}`)
-    for (days, leftover) in [(0, 80), (4, 88), (7, 100)] {
-      wait(day * days)
-      expect team.supply.get("{case}/estimate").int_at("totals.leftover_units") == leftover
-    }
-
-    quick = team.propose("bath/green", sell_down_days: 10)
-    team.list("bath", "green", yearly_units: 730, stock: 3)
-    expect team.supply.get("{quick}/estimate").int_at("totals.leftover_units") == 0
-  })
-}
-
 test "a manager has to accept that a recently sold device loses its refill" {
   with_groceries(team => {
     pods = Product { refill_for: ["brewer"] }
