@@ -12,8 +12,10 @@ import ./paging { Page }
 import ./refills { RefillGap }
 import ./reliance { Link }
 import ./model { Action, Amendment, Job, Model, Step }
-import ./scenes { hire, log_in }
+import ./scenes { hire, log_in, with_server }
 import ./steps
+
+with scenarios
 
 // `case_ids` are in the order of the model's cases.
 data Server {
@@ -301,7 +303,7 @@ fn expect_no_unapproved_lines(case: model.Case) {
 }
 
 // Walks on a server that has just started. Returns the kinds of thing that happened on the way.
-pub fn walk(seed: u64, step_count: Size) -> Set<Text> {
+fn walk(seed: u64, step_count: Size) -> Set<Text> {
   var rng = random.new(seed), model = Model { jobs: steps.first_jobs() }, seen = Set<Text>()
   var server = hire_everyone(model)
   for step in steps.draw_catalog(edit rng) {
@@ -354,4 +356,27 @@ pub fn walk(seed: u64, step_count: Size) -> Set<Text> {
   }
 
   seen
+}
+
+test "the server agrees with a plain model, whatever people do" (seed: u64) {
+  set_time_limit(120s)
+  with_server(() => { _ = walk(seed, 100) })
+}
+
+// Walks that never got far would agree with any model.
+test "a few walks reach every stage and every refusal" {
+  set_time_limit(120s)
+  var seen = Set<Text>()
+  for seed in 0..16 { with_server(() => seen.add_all(walk(u64(seed), 100))) }
+  refusals =
+    "wrong_role not_listed in_another_case not_author not_a_reviewer two_roles wrong_stage "
+      + "already_approved essential_need mutual_reliance refill_needed stock_left own_refill "
+      + "not_allowed not_in_case repeated_line no_lines no_change stale_revision not_a_planner "
+      + "has_approved"
+  expected = Stage.all.map(stage => copy stage.name)
+    + refusals.words().map(code => copy code)
+    + ["reset_approvals", "shared_need", "shared_device", "inherited_units", "late_gap"]
+    + ["amended_removed", "amended_by_manager", "late_amendment"]
+    + ["handed_over_removed", "own_proposal", "own_gap", "step_by_earlier_author"]
+  expect expected.filter(kind => not seen.has(kind)) == []
 }
