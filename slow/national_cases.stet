@@ -23,7 +23,7 @@ fn timed<E>(what: Str, limit: Duration, request: fn() -> json.Doc fails E) -> js
   began = Clock.monotonic()
   reply = request()
   taken = Clock.monotonic() - began
-  Console.print("{what} took {taken}")
+  Console.print("  {what} took {taken}")
   expect_that(taken <= limit, "it's in time")
   reply
 }
@@ -84,6 +84,7 @@ fn after_a_deep_cut(team: Team) {
   }
 
   national = team.propose(stores, ["p000"])
+  Console.print("During a deep range cut:")
   expect_that(
     team.estimate_in_time(national) == [11_205_000, 6_205_000, 4_270_000, 6_935_000],
     "it inherits from the cut",
@@ -94,6 +95,7 @@ fn after_a_deep_cut(team: Team) {
     }
   }
 
+  Console.print("Once the cut is over:")
   expect_that(
     team.estimate_in_time(national) == [5_000_000, 0, 1_910_000, 3_090_000],
     "it inherits nothing once the cut is over",
@@ -119,6 +121,7 @@ fn with_local_suppliers(team: Team) {
     team.add_store(store, locals[first..first + 10] + copy fillers + ["national"])
   }
 
+  Console.print("With local suppliers:")
   team.approve_in_time(team.propose(stores, ["national"]))
 }
 

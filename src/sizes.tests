@@ -19,6 +19,23 @@ import ./workflow { Approval }
 
 fn ids(prefix: Str, count: Size) -> List<Code> { List.filled_by(count, at => Code("{prefix}{at}")) }
 
+fn add_product(
+  edit state: State,
+  id: Code,
+  needs: [Code] = [],
+  devices: [Code] = [],
+  category: Code = "all",
+) {
+  state.products.put(id, Product {
+    name: "P",
+    category,
+    price: 1,
+    cost: 1,
+    needs: Set.of(needs),
+    refill_for: Set.of(devices),
+  })
+}
+
 fn sell(edit state: State, store: Str, product: Str) {
   last_sold = time.date(Moment.epoch())
   state.listings.put((store, product), Listing { yearly_units: 1, stock: 0, last_sold })
@@ -32,11 +49,11 @@ fn chain(needs: [Code] = [], devices: [Code] = []) -> State {
     state.needs.put(need, Need { name: "N", is_essential: true })
   }
 
-  var product = Product { name: "P", category: "all", price: 1, cost: 1, needs: Set() }
-  for id in devices { state.products.put(id, product) }
-  product.needs = Set.of(needs)
-  product.refill_for = Set.of(devices)
-  for id in ids("other", 5_000) + ["dropped", "survivor"] { state.products.put(id, product) }
+  for id in devices { add_product(edit state, id) }
+  for id in ids("other", 5_000) + ["dropped", "survivor"] {
+    add_product(edit state, id, needs, devices)
+  }
+
   for store in ids("store", 200) {
     state.stores.put(store, Store { name: "S", region: "all" })
     for id in devices + ["dropped", "survivor"] { sell(edit state, store, id) }
@@ -55,7 +72,7 @@ fn hire_everyone(edit state: State) {
 
 fn enlarge_stores(edit state: State) {
   for id in ids("filler", 1_000) {
-    state.products.put(id, Product { name: "P", category: "all", price: 1, cost: 1, needs: Set() })
+    add_product(edit state, id)
     for store in state.stores.all().keys() { sell(edit state, store, id) }
   }
 }
@@ -160,14 +177,7 @@ test "a case can have 5,000 lines after an amendment, each with its own areas, b
   lines = ids("it", 10_000).map(id => Line { store: id, product: id })
   for Line { store, product } in lines {
     state.stores.put(store, Store { name: "S", region: store })
-    state.products.put(product, Product {
-      name: "P",
-      category: product,
-      price: 1,
-      cost: 1,
-      needs: Set(),
-    })
-
+    add_product(edit state, product, category: product)
     sell(edit state, store, product)
   }
 
@@ -184,16 +194,6 @@ test "a case can have 5,000 lines after an amendment, each with its own areas, b
   expect amend(state, id, Amendment { take_out: every_line[1..], add: second }) == "too_many_lines"
   expect amend(state, id, Amendment { add: [lines[5_000], Line { store: "it0", product: "it1" }] })
     == "not_listed"
-}
-
-fn add_product(edit state: State, id: Code, needs: [Code] = []) {
-  state.products.put(id, Product {
-    name: "P",
-    category: "all",
-    price: 1,
-    cost: 1,
-    needs: Set.of(needs),
-  })
 }
 
 // Opens stores that list nothing yet.
@@ -273,7 +273,7 @@ test "a national case is estimated and approved in time after a deep range cut" 
 }
 
 // No two stores are alike here, so nothing that's worked out for one will do for another.
-test "so is one whose stores have figures, ranges and other open cases of their own" {
+test "a national case is in time after a cut, though stores have their own figures, ranges and cases" {
   set_time_limit(120s)
   (is_everyones_alternative, has_other_case) = (each(false, true), each(false, true))
   var rng = random.new(each(u64(1), 2)), state = empty_chain(50)
@@ -362,7 +362,7 @@ test "a national case is approved in time where stores have local suppliers" {
 // Which of a supplier's ten products are of any use for a need.
 type Range = all_ten | one_need_each | one_live | none_live
 
-test "so is one whatever its suppliers, ids and ranges, or else it soon shows its gaps" {
+test "a national case is approved in time or soon shows its gaps, whatever the local ranges and ids" {
   set_time_limit(120s)
   (range, has_mixed_ids) = (each(Range.all), each(false, true))
   var rng = random.new(1)
