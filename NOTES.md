@@ -34,8 +34,8 @@ Estimates
   product. Those shoppers are followed as if it had been their first choice. Once it's approved, they
   count only in the case that they came from. After that one's removal, the steward's figures are taken
   to include them.
-- Leftover stock is what wouldn't sell at the listing's own rate in the days that are left. Those
-  count down from the start of selling down. `stock` includes what's on order.
+- Stock is taken to sell at the listing's own yearly rate, and the days that are left count down from the
+  start of selling down. `stock` includes what's on order.
 - Estimates and findings always use today's data. A rejected or withdrawn case has neither.
 
 Findings
@@ -54,60 +54,45 @@ Findings
 - A listed device with no `last_sold` counts as sold today if it has any yearly units, even after its
   own removal, and as never sold if it has none. A date, once given, decides alone.
 - A `refill_for` that names the product itself is refused with `own_refill`. A product that was already
-  saved so shows that link until it's replaced, but never counts as its own refill.
-- A listing with 0 yearly units and no stock is dead, and either figure above 0 makes it live. A dead one
-  never counts as the product that stays for a need or a device, but dropping it is checked like any other.
-- A case that drops only dead listings for a need or a device keeps its approvals when another case takes
-  the last live one. Its next approval or step meets the gap.
+  saved so shows that link until it's replaced.
+- Dropping a listing that isn't live is checked like any other. But a case that drops no live one for a need
+  or a device keeps its approvals when another case takes the last. Its next approval or step meets the gap.
 
 Cases
 - A product in a store is in one open case at a time.
-- A case needs a review for supply, and for each line's category and region, as those were when the line
-  joined it. One manager gives all of theirs at once, and any of them can reject it.
-- An approval is for a `revision`, which is 1 if left out. Any but the case's own gets `stale_revision`,
-  straight after `wrong_stage`.
-- Every approval, and not just the last, is refused while the case has an essential gap or a conflict
-  with an approved case.
-- Of two rivals, the first to win all of its approvals goes ahead. The other loses the approvals that it
-  had, and can't be approved until the first is finished or withdrawn. To drop both products at once,
-  propose them in one case.
-- A needed refill doesn't block a case, but each manager who approves it has to accept the gaps that it
-  has then. So if two cases only count on each other's refill, the second loses its approvals but needn't
-  wait.
-- In review, approvals that came before a catalog change stand.
+- One manager gives all of their reviews of a case at once, and any of its managers can reject it.
+- An approval of any revision but the case's own gets `stale_revision`, straight after `wrong_stage`.
+- Every approval, and not just the last, is refused while the case has an essential gap.
+- Of two rivals, the first to win all of its approvals goes ahead, and the other waits until it's finished
+  or withdrawn. To drop both products at once, propose them in one case. But if two cases only count on each
+  other's refill, the second needn't wait, since its managers can accept the gap.
 - Nobody acts on a case as two kinds of manager, even if their approval was cleared or dropped, and its
   present author doesn't act on it as any. Its author or an admin can still withdraw it or hand it over. An
   approval stands if its manager changes job or leaves.
 - Each step after approval is refused if catalog changes have since opened an essential gap.
-- Each is also refused while the case has a refill gap that it hasn't accepted, even one that another
-  case's approval opened. That comes after `wrong_stage` and `essential_need`, and before `stock_left`.
-  `accept_refill_gaps` accepts the gaps that it has at that moment, unless the step is refused. If any
-  is new, the history has `accepted_refill_gaps` just before the step.
+- A step gets `refill_needed` for any gap that the case hasn't accepted, even one that another case's approval
+  opened. That comes after `wrong_stage` and `essential_need`, and before `stock_left`. A step that's refused
+  accepts nothing. If it accepts a new gap, the history has `accepted_refill_gaps` just before it.
 - A case has accepted the gaps that it had at its last approval, and those accepted at a step since.
   A gap is its store, refill and device, so it isn't new if its date moves, or if it closes and opens
   again. A case that was approved before acceptances were stored has accepted none.
 - A case can be withdrawn until its removal, which puts its products back on sale.
 - Removal is refused while stock is left, unless that's written off, which sets it to 0. It needn't
   wait for the sell-down days to end.
-- Removal is final: new figures don't bring a product back to that store.
 
 Amendments
-- `take_out` means each line that the case had before the amendment and that matches an entry. Those
-  listings go back on sale. Added lines go at the end, and the others keep their order.
-- The author, while a planner, may make any amendment. A manager who may review the case may only take
-  lines out: supply any, and the others those whose category or region in the case is theirs. Anyone else
-  gets `not_allowed`. A manager who is its author, or has acted on it as another kind of manager, gets
-  `two_roles`, whatever they ask for.
-- From approval until removal, lines can only be taken out, and the reviews stay as they are. An empty
-  `add`, or the `sell_down_days` that the case already has, asks for nothing, so it oversteps nothing.
-- Gaps and conflicts never block an amendment, and it accepts no gap.
-- In review, an added line clears supply's approval, and those for the category and region of each line
-  that the case now has in that store. Different days clear supply's. So does an amendment that would
-  leave no review to give. A review that no line needs is dropped, and comes back unapproved.
+- `take_out` only matches the lines that the case had before the amendment. Added lines go at the end, and
+  the others keep their order.
+- A manager may only amend a case that they may review, and a line is theirs by the category or region that it
+  has in the case. Anyone who asks for more than they may gets `not_allowed`. A manager who is its author, or
+  has acted on it as another kind of manager, gets `two_roles`, whatever they ask for.
+- An empty `add`, or the `sell_down_days` that the case already has, asks for nothing, so it oversteps nothing.
+- Gaps and conflicts never block an amendment.
+- An amendment that would leave no review to give clears supply's approval. A review that was dropped comes
+  back unapproved.
 - After an amendment in review, the reviews are listed as for a new case: supply's, then in the lines' order.
-- Lines that were saved before amendments existed take the category and region that they have at their
-  case's first amendment. Past review, that only decides who may take them out: the approvals that the case
-  won, for the areas that it had when it was proposed, still let it go on.
+- If a case is past review when its lines from an older build get their category and region, those only decide
+  who may take them out. The approvals that it won still let it go on.
 - The refusals come in this order: who, `wrong_stage`, `not_in_case`, `repeated_line`, `not_listed` or
   `in_another_case` for the first line that has either, `no_lines` or `too_many_lines`, and `no_change`.
   Adding a line that the same amendment takes out is `repeated_line`. No field may be null.
@@ -117,25 +102,25 @@ Amendments
   revision has changed between pages.
 
 Hand-overs
-- The author, whatever their job, or an admin may hand an open case to any planner who isn't disabled,
-  unless that planner's approval stands on it. One that was cleared or dropped doesn't count. The refusals come
-  in this order: `not_author`, `wrong_stage`, `not_a_planner`, `no_change` and `has_approved`.
+- An author may hand a case over whatever their job is now. An approval that was cleared or dropped doesn't
+  bar a planner from getting it. The refusals come in this order: `not_author`, `wrong_stage`, `not_a_planner`,
+  `no_change` and `has_approved`.
 - The new author may amend it, withdraw it and hand it over, even if they once acted on it as a manager.
-  Only `author` and the history change, and only a `handed_over` entry has `to`.
+- Only a `handed_over` entry in the history has `to`.
 - A case is the own proposal of its present author, of whoever proposed it, and of anyone who has amended it
   as its author. They get `two_roles` for approving it, and for a step that would accept a new refill gap, where
   `refill_needed` would come. In all else, an earlier author is like anyone who has their job, so one who only
   held it and passed it on may approve it.
 
 Data and people
-- Nothing in the catalog is deleted. Figures that leave out `last_sold` keep the earlier date, an older
-  date replaces it, and a date later than tomorrow is refused.
-- A PUT that leaves out `refill_for` or `refill_days` keeps the product's earlier value, and a new
-  product gets no devices and 365 days. An empty `refill_for` clears it. Neither may be null.
-- An admin may disable any admin who was added before them, and gets `outranked` for a later one or for
-  themselves. Admins that older builds added are equals, so only a newer one can disable them. The `role` in
-  a login's reply is 0 for anyone but an admin, and is higher for each new admin.
-- Each person has one job. A forgotten password takes a new account.
+- Figures that leave out `last_sold` keep the earlier date, an older date replaces it, and a date later than
+  tomorrow is refused.
+- A new product has no devices and 365 `refill_days`, unless the request gives them. An empty `refill_for`
+  clears it. Neither may be null.
+- An admin gets `outranked` for disabling a later admin or themselves. Admins that older builds added are
+  equals, so only a newer one can disable them. The `role` in a login's reply is 0 for anyone but an admin, and
+  is higher for each new admin.
+- A forgotten password takes a new account.
 - Limits: 5,000 lines in a case, entries in `add` or `take_out`, or listings in a request; 20
   alternatives, needs or devices for a product; 1,000,000 units of demand or stock; prices up to
   100,000.00; 3,650 days; 500 areas; 2,000 bytes in a comment; four decimal places in a share.

@@ -1,6 +1,6 @@
-// A plain model of the service, written from SPEC.md and NOTES.md. It has no indexes and keeps no
-// fates, and calls none of the service's code. Money is in cents, and dates are days from the
-// start.
+// A plain model of the service, written from SPEC.md, README.md and NOTES.md. It has no indexes and
+// keeps no fates, and calls none of the service's code. Money is in cents, and dates are days from
+// the start.
 import ./cases { Stage }
 import ./people { Role }
 
