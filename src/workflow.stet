@@ -381,6 +381,7 @@ pub fn remove(edit state: State, tx: Tx, id: Str, removal: Removal) {
   var case = case_to_advance(state, tx, id, :removed, removal.accept_refill_gaps)
   spec before = state
   for line in case.proposal.lines {
+    // Only this case's own stock is written off, so its accepted gaps are still all that it has.
     invariant refills.opens_no_gap(before, state, id)
 
     // Writing off the stock of a product that stays could leave a need or a device with nothing.
