@@ -32,13 +32,18 @@ fn set_up_customer(name: Str) -> Customer {
   team.save_product("scoop", Product { refill_for: ["a", "b"], refill_days: 30 })
   team.save_shares("a", `{"b":0.5,"c":0.2}`)
   _ = supply.post("{team.propose("{name}/a")}/reject", `{}`)
-  amended = team.propose("{name}/a")
-  more = lines("{name}/b")
+
+  // No other case takes d or e, so the search can make this proposal and amendment again.
+  for product in ["d", "e"] { team.save_product(product) }
+  team.list(name, "d e", yearly_units: 3, stock: 2)
+  amended = team.propose("{name}/d")
+  more = lines("{name}/e")
   _ = planner.post(
     "{amended}/amend",
-    `{"take_out":[{"product":"a"}],"sell_down_days":20,"add":` + more + "}",
+    `{"take_out":[{"product":"d"}],"sell_down_days":20,"add":` + more + "}",
   )
   _ = planner.post("{amended}/withdraw", `{"comment":"Too soon"}`)
+
   finished = team.propose("{name}/c")
   team.approve_in_north(finished)
   for step in ["stop-orders", "sell-down"] { _ = supply.post("{finished}/{step}", `{}`) }
